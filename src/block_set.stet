@@ -2,15 +2,66 @@
 // and no two are the halves of a larger one. An edit touches only the blocks near it, so its cost
 // doesn't grow with the set.
 import server/store
-import ./blocks { Address, Block }
+import ./blocks {
+  Address, Block, are_siblings, has_one_sibling, overlapping_blocks_nest, parent_is_smallest,
+}
 
 pub type BlockSet { by_first: store.Table<Address, Block> = store.Table() }
 pub BlockSet is store.Tables
 
-pub fn BlockSet.new() -> BlockSet { BlockSet {} }
+// Whether this very block is one of the set's.
+pub spec fn BlockSet.is_listed(self, block: Block) -> Bool {
+  opaque
+  @by_first.row(block.first) == some(block)
+}
+
+pub spec fn BlockSet.has(self, address: Address) -> Bool {
+  any block: Block { @is_listed(block) and block.has(address) }
+}
+
+// A new set is compact, and each edit keeps it so.
+pub spec fn BlockSet.is_compact(self) -> Bool { @is_keyed() and @is_disjoint() and @is_merged() }
+
+spec fn BlockSet.is_keyed(self) -> Bool {
+  every key: Address {
+    if @by_first.row(key) is some(block) { block.first == key }
+  }
+}
+
+spec fn BlockSet.is_disjoint(self) -> Bool {
+  every a: Block, b: Block {
+    if @is_listed(a) and @is_listed(b) and a.overlaps(b) { a == b }
+  }
+}
+
+spec fn BlockSet.is_merged(self) -> Bool {
+  every a: Block, b: Block {
+    if @is_listed(a) and @is_listed(b) { not are_siblings(a, b) }
+  }
+}
+
+spec fn BlockSet.is_apart_from(self, block: Block) -> Bool {
+  every other: Block {
+    if @is_listed(other) { not other.overlaps(block) }
+  }
+}
+
+pub fn BlockSet.new() -> BlockSet {
+  claim result.is_compact()
+  claim every address: Address { not result.has(address) }
+
+  BlockSet {}
+}
 
 // Returns the addresses that are in any of `allowed` and in none of `excluded`.
 pub fn BlockSet.of(allowed: [Block], excluded: [Block] = []) -> BlockSet {
+  claim result.is_compact()
+  claim every address: Address {
+    result.has(address)
+      == (allowed.any(block => block.has(address))
+        and not excluded.any(block => block.has(address)))
+  }
+
   var set = BlockSet.new()
   for block in allowed { set.add(block) }
   for block in excluded { set.remove(block) }
@@ -18,42 +69,159 @@ pub fn BlockSet.of(allowed: [Block], excluded: [Block] = []) -> BlockSet {
 }
 
 // Returns the set's blocks, in order.
-pub fn BlockSet.blocks(self) -> List<Block> { @by_first.all().values() }
+pub fn BlockSet.blocks(self) -> List<Block> {
+  claim if @is_compact() {
+    every block: Block { result.has(block) == @is_listed(block) }
+  }
+
+  claim if @is_compact() {
+    every i in 0..result.size, j in 0..i { result[j].last < result[i].first }
+  }
+
+  blocks = @by_first.all().values()
+  spec rows = @by_first.entries()
+  prove blocks.size == rows.size and every i in 0..blocks.size { blocks[i] == rows[i].1 }
+  prove if @is_compact() {
+    every i in 0..blocks.size { blocks[i].first == rows[i].0 and @is_listed(blocks[i]) }
+  }
+
+  prove every i in 0..rows.size, j in 0..i { rows[j].0 < rows[i].0 }
+  blocks
+}
 
 pub fn BlockSet.add(edit self, block: Block) {
+  claim if (old self).is_compact() { @is_compact() }
+  claim if (old self).is_compact() {
+    every address: Address {
+      @has(address) == ((old self).has(address) or block.has(address))
+    }
+  }
+
   if @enclosing(block) is not none { return }
   @remove_inside(block)
 
   var merged = block
-  while merged.parent_and_sibling() is some((parent, sibling)) and @lists(sibling) {
-    @by_first.remove(sibling.first)
+  loop {
+    invariant if (old self).is_compact() { @is_compact() and @is_apart_from(merged) }
+    invariant if (old self).is_compact() {
+      every address: Address {
+        (@has(address) or merged.has(address)) == ((old self).has(address) or block.has(address))
+      }
+    }
+
+    (parent, sibling) = merged.parent_and_sibling() else break
+    if not @lists(sibling) {
+      proof has_one_sibling(parent, merged, sibling)
+      break
+    }
+
+    @unlist(sibling)
     merged = parent
   }
 
-  @by_first.put(merged.first, merged)
+  @list(merged)
 }
 
 pub fn BlockSet.remove(edit self, block: Block) {
+  claim if (old self).is_compact() { @is_compact() }
+  claim if (old self).is_compact() {
+    every address: Address {
+      @has(address) == ((old self).has(address) and not block.has(address))
+    }
+  }
+
   outer = @enclosing(block) else return @remove_inside(block)
 
   // What's left of the outer block is the other half at each step up to it.
-  @by_first.remove(outer.first)
+  @unlist(outer)
   var gap = block
   while gap != outer {
+    invariant outer.contains(gap) and gap.contains(block)
+    invariant if (old self).is_compact() { @is_compact() }
+    invariant if (old self).is_compact() {
+      every address: Address {
+        @has(address)
+          == if gap.has(address) {
+            not block.has(address)
+          } else {
+            (old self).has(address) and not outer.has(address)
+          }
+      }
+    }
+
     (parent, sibling) = gap.parent_and_sibling() else panic("the outer block is larger")
-    @by_first.put(sibling.first, sibling)
+    proof parent_is_smallest(parent, gap, sibling)
+    proof has_one_sibling(parent, sibling, gap)
+    prove if (old self).is_compact() { not @has(block.first) and not @is_listed(gap) }
+    prove if (old self).is_compact() { @is_apart_from(sibling) }
+    @list(sibling)
     gap = parent
   }
 }
 
-// Whether this very block is one of the set's.
-fn BlockSet.lists(self, block: Block) -> Bool { @by_first.get(block.first) == some(block) }
+fn BlockSet.lists(self, block: Block) -> Bool {
+  claim result == @is_listed(block)
+
+  @by_first.get(block.first) == some(block)
+}
+
+fn BlockSet.list(edit self, block: Block) {
+  spec fits = (old self).is_compact() and (old self).is_apart_from(block) and every other: Block {
+    if (old self).is_listed(other) { not are_siblings(block, other) }
+  }
+
+  claim if fits { @is_compact() }
+  claim if fits {
+    every address: Address {
+      @has(address) == ((old self).has(address) or block.has(address))
+    }
+  }
+
+  @by_first.put(block.first, block)
+  prove if fits {
+    every other: Block {
+      @is_listed(other) == (other == block or (old self).is_listed(other))
+    }
+  }
+
+  prove @is_listed(block)
+}
+
+fn BlockSet.unlist(edit self, block: Block) {
+  spec fits = (old self).is_compact() and (old self).is_listed(block)
+  claim if fits { @is_compact() and @is_apart_from(block) }
+  claim if fits {
+    every address: Address {
+      @has(address) == ((old self).has(address) and not block.has(address))
+    }
+  }
+
+  @by_first.remove(block.first)
+  prove if fits {
+    every other: Block {
+      @is_listed(other) == (other != block and (old self).is_listed(other))
+    }
+  }
+}
 
 // Returns the set's block that contains all of this one.
 fn BlockSet.enclosing(self, block: Block) -> Block? {
+  claim match result {
+    some(outer) => @is_listed(outer) and outer.contains(block)
+    none => every outer: Block {
+      if outer.contains(block) { not @is_listed(outer) }
+    }
+  }
+
   var candidate = block
   while not @lists(candidate) {
-    (parent, _) = try candidate.parent_and_sibling()
+    invariant candidate.contains(block)
+    invariant every outer: Block {
+      if outer.contains(block) and @is_listed(outer) { outer.contains(candidate) }
+    }
+
+    (parent, sibling) = try candidate.parent_and_sibling()
+    proof parent_is_smallest(parent, candidate, sibling)
     candidate = parent
   }
 
@@ -62,6 +230,80 @@ fn BlockSet.enclosing(self, block: Block) -> Block? {
 
 // Removes the set's blocks that begin inside this one.
 fn BlockSet.remove_inside(edit self, block: Block) {
+  spec fits = (old self).is_compact() and every outer: Block {
+    if outer.contains(block) { not (old self).is_listed(outer) }
+  }
+
+  claim if fits { @is_compact() and @is_apart_from(block) }
+  claim if fits {
+    every address: Address {
+      @has(address) == ((old self).has(address) and not block.has(address))
+    }
+  }
+
   _ = @by_first.remove_range(:between(block.first, block.last))
   @by_first.remove(block.last)
+  prove if fits { @is_keyed() }
+  prove every other: Block {
+    @is_listed(other) == ((old self).is_listed(other) and not block.has(other.first))
+  }
+
+  prove every other: Block {
+    if fits and (old self).is_listed(other) and other.overlaps(block) { block.contains(other) }
+  } by {
+    overlapping_blocks_nest(other, block)
+  }
+}
+
+// No list of blocks has the same addresses as a compact set with fewer blocks, even if they
+// overlap.
+pub proof fn no_list_is_shorter(set: BlockSet, others: [Block]) {
+  require set.is_compact()
+  require every address: Address { set.has(address) == others.any(other => other.has(address)) }
+  claim set.blocks().size <= others.size
+
+  prove every block: Block {
+    if set.is_listed(block) { others.any(other => other.first == block.first) }
+  } by {
+    some_block_starts_there(set, others, block)
+  }
+
+  pigeonhole(set.blocks(), block => block.first, others.map(other => other.first))
+}
+
+proof fn some_block_starts_there(set: BlockSet, others: [Block], block: Block) {
+  require set.is_compact()
+  require every address: Address { set.has(address) == others.any(other => other.has(address)) }
+  claim if set.is_listed(block) { others.any(other => other.first == block.first) }
+
+  if set.is_listed(block) {
+    prove set.has(block.first)
+    prove every other in others {
+      any outer: Block { set.is_listed(outer) and outer.contains(other) }
+    } by {
+      lies_in_one_block(set, other)
+    }
+  }
+}
+
+// A block whose addresses are all in a compact set isn't spread over several of the set's blocks.
+proof fn lies_in_one_block(set: BlockSet, block: Block) {
+  require set.is_compact()
+  require every address: Address {
+    if block.has(address) { set.has(address) }
+  }
+
+  decreases block.last.number() - block.first.number()
+  claim any outer: Block { set.is_listed(outer) and outer.contains(block) }
+
+  if block.first < block.last {
+    (lower, upper) = block.halves()
+    lies_in_one_block(set, lower)
+    lies_in_one_block(set, upper)
+    parent_is_smallest(block, lower, upper)
+    parent_is_smallest(block, upper, lower)
+    prove are_siblings(lower, upper)
+  } else {
+    prove set.has(block.first)
+  }
 }

@@ -14,13 +14,15 @@ pub fn Address.of(ip: addr.Addr) -> Address {
   }
 }
 
+pub spec fn Address.number(self) -> Int { @high * (1 << 64) + @low }
+
 // The bits that are set in just one of the two.
 fn Address.xor(self, other: Address) -> Address {
   Address { high: @high ^ other.high, low: @low ^ other.low }
 }
 
 // The addresses that share a prefix, from `first` through `last`.
-pub data Block { first: Address, last: Address } where share_a_prefix(first, last)
+pub data Block { first: Address, last: Address } where first <= last, share_a_prefix(first, last)
 
 // After their common prefix, `first` has only zeros and `last` has only ones.
 fn share_a_prefix(first: Address, last: Address) -> Bool {
@@ -53,6 +55,45 @@ pub fn Block.contains(self, other: Block) -> Bool { @first <= other.first and ot
 
 pub fn Block.overlaps(self, other: Block) -> Bool { @first <= other.last and other.first <= @last }
 
+pub proof fn overlapping_blocks_nest(a: Block, b: Block) {
+  claim if a.overlaps(b) { a.contains(b) or b.contains(a) }
+}
+
+// Whether `a` and `b`, in either order, are this block's halves.
+pub spec fn Block.splits_into(self, a: Block, b: Block) -> Bool { @joins(a, b) or @joins(b, a) }
+
+spec fn Block.joins(self, lower: Block, upper: Block) -> Bool {
+  @first == lower.first and lower.last.number() + 1 == upper.first.number() and upper.last == @last
+}
+
+pub spec fn are_siblings(a: Block, b: Block) -> Bool {
+  any parent: Block { parent.splits_into(a, b) }
+}
+
+pub proof fn parent_is_smallest(parent: Block, half: Block, sibling: Block) {
+  require parent.splits_into(half, sibling)
+  claim every outer: Block {
+    if outer.contains(half) and outer != half { outer.contains(parent) }
+  } by {
+    overlapping_blocks_nest(outer, parent)
+    overlapping_blocks_nest(outer, sibling)
+  }
+}
+
+pub proof fn has_one_sibling(parent: Block, half: Block, sibling: Block) {
+  require parent.splits_into(half, sibling)
+  claim every other: Block {
+    if are_siblings(half, other) { other == sibling }
+  }
+
+  prove every whole: Block, other: Block {
+    if whole.splits_into(half, other) { other == sibling }
+  } by {
+    parent_is_smallest(parent, half, sibling)
+    if whole.splits_into(half, other) { parent_is_smallest(whole, half, other) }
+  }
+}
+
 pub fn Block.is_ipv4(self) -> Bool { ipv4.contains(self) }
 
 pub fn Block.prefix_length(self) -> Int {
@@ -63,6 +104,12 @@ pub fn Block.prefix_length(self) -> Int {
 // Returns the block of twice the size that this is half of, and its other half. Returns none for
 // the block of all addresses.
 pub fn Block.parent_and_sibling(self) -> (Block, Block)? {
+  claim never panics
+  claim match result {
+    some((parent, sibling)) => parent.splits_into(self, sibling)
+    none => @first.number() == 0 and @last.number() == (1 << 128) - 1
+  }
+
   host = @first.xor(@last)
   if host.high == all_ones { return none }
   last_prefix_bit = if host.low == all_ones {
@@ -77,6 +124,25 @@ pub fn Block.parent_and_sibling(self) -> (Block, Block)? {
   } else {
     (Block { first: sibling.first, last: @last }, sibling)
   }
+}
+
+// Returns the lower and the upper half. Only proofs need this.
+pub fn Block.halves(self) -> (Block, Block) {
+  require @first < @last
+  claim never panics
+  claim @splits_into(result.0, result.1)
+
+  host = @first.xor(@last)
+  first_host_bit = if host.high == 0 {
+    Address { high: 0, low: (host.low >> 1) + 1 }
+  } else {
+    Address { high: (host.high >> 1) + 1, low: 0 }
+  }
+
+  (
+    Block { first: @first, last: @last.xor(first_host_bit) },
+    Block { first: @first.xor(first_host_bit), last: @last },
+  )
 }
 
 pub Block is Shown {
