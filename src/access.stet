@@ -1,11 +1,42 @@
 // Who is calling, and which routes they may use.
+import codec
+import error
 import server/auth
 import server/config
 import server/http
+import server/verbs
+import ./state { database }
 
+const partner_role = 1
 pub const operator_role = 3
 
+pub fn is_operator(role: Int) -> Bool { role == operator_role }
+
+// Each kind of caller has a prefix on its id, so that two kinds can't share a name.
+fn caller_id_of(partner: Str) -> Text { "partner:{partner}" }
+
+// Whether this caller may read a partner's records, and ask for or give up its grants.
+pub fn acts_for(caller_id: Str, role: Int, partner: Str) -> Bool {
+  is_operator(role) or caller_id == caller_id_of(partner)
+}
+
 pub type Operator = http.Staff<Text>
+
+// The caller of a route under /partners/:partner, who is that partner or an operator.
+pub check ForPartner { pub caller: http.SignedIn<Text>, pub partner: Text }
+
+data InPath { partner: Text }
+
+pub ForPartner is verbs.Caller<Text> {
+  checks = ["partner or operator"]
+
+  fn admit(take by: http.SignedIn<Text>, given: InPath, edit _tx: verbs.NoDatabase) -> ForPartner {
+    // Another partner gets the same answer whether or not this one exists.
+    if not acts_for(by.id, by.role, given.partner) { fail error.not_found() }
+    database.state().require_partner(given.partner)
+    ForPartner { caller: by, partner: given.partner }
+  }
+}
 
 // The tokens that the service is started with.
 pub type Tokens { operators: config.Tokens }
@@ -14,8 +45,14 @@ pub fn Tokens.from_env() -> Tokens {
   Tokens { operators: config.tokens_from_env("OPERATOR_TOKENS") }
 }
 
-// Each kind of caller has a prefix on its id, so that two kinds can't share a name.
 pub fn sign_in(tokens: Tokens, request: http.SignInRequest) -> auth.SignIn<Text> {
-  operator = auth.verify_token(request.bearer(), tokens.operators)
-  auth.by_proof_lookup(operator, known => :found("operator:{known.id}", operator_role))
+  if auth.verify_token(request.bearer(), tokens.operators) is some(operator) {
+    return auth.by_proof_lookup(operator, known => :found("operator:{known.id}", operator_role))
+  }
+
+  auth.by_hash(request.bearer(), hash => {
+    ((partner, _), _) =
+      database.state().keys.find(it => it.hash, codec.hex(hash)) else return :unknown
+    :found(caller_id_of(partner), partner_role)
+  })
 }

@@ -1,6 +1,8 @@
 // The stored data, and the rules that every change to it has to pass.
+import error
 import server/saved_state { Tx }
 import server/store
+import ./access
 
 const id_letters = ascii_set("abcdefghijklmnopqrstuvwxyz0123456789-")
 
@@ -10,17 +12,45 @@ pub type PartnerId = Text
 
 pub data Partner { added_at: Moment }
 
-pub type State { pub partners: store.Table<Text, Partner> = store.Table() }
+// A partner signs in with a key, of which only the hash is stored.
+pub data Key { hash: Text, issued_at: Moment }
+pub data KeyIndexes { hash: store.Index<Text> }
+
+KeyIndexes is store.Indexes<(Text, Text), Key> {
+  fn add_keys(edit self, _id: (Text, Text), key: Key) { @hash.add_unique(key.hash) }
+}
+
+// A row that belongs to a partner has the partner's id as the first part of its key.
+pub type State {
+  pub partners: store.Table<Text, Partner> = store.Table(),
+  pub keys: store.Table<(Text, Text), Key, store.InMemory, KeyIndexes> = store.Table(),
+}
+
 pub State is store.Tables
 
 pub const database = saved_state.Database<State>.new()
 
+pub fn State.require_partner(self, id: Str) {
+  if not @partners.has(id) { fail error.not_found() }
+}
+
 pub State is saved_state.Stored {
+  // A key may have been revoked since its request began.
+  fn check_caller(self, user: saved_state.AppUser, _now: Moment) {
+    hash = user.key_hash else return
+    if @keys.find(it => it.hash, hash) is none { fail error.new(401, code: "key_revoked") }
+  }
+
   fn rules(before: State, after: State, edit tx: Tx) {
     // A new table won't compile until it's listed here.
-    State { partners } = after
+    State { partners, keys } = after
 
     // Otherwise a new partner could take the id, along with the old one's records.
     tx.guard_rule("a partner is never removed", partners.all_old_rows(before.partners, _ => false))
+
+    by_operator = access.is_operator(tx.role)
+    kept_partners = partners.all_changes(before.partners, (_, _, _) => by_operator)
+    kept_keys = keys.all_changes(before.keys, (_, _, _) => by_operator)
+    tx.guard_rule("only an operator changes partners and keys", kept_partners and kept_keys)
   }
 }
