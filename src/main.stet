@@ -8,11 +8,13 @@ import server/config
 import server/http
 import server/saved_state
 import ./access
+import ./grants
 import ./partners
 import ./state { database }
 
 fn add_routes(edit router: http.Router<Text>) {
   partners.add_routes(edit router)
+  grants.add_routes(edit router)
   router.health("/healthz", () => true)
 }
 

@@ -3,6 +3,7 @@ import error
 import server/saved_state { Tx }
 import server/store
 import ./access
+import ./grant { Grant, GrantIndexes }
 
 const id_letters = ascii_set("abcdefghijklmnopqrstuvwxyz0123456789-")
 
@@ -24,6 +25,7 @@ KeyIndexes is store.Indexes<(Text, Text), Key> {
 pub type State {
   pub partners: store.Table<Text, Partner> = store.Table(),
   pub keys: store.Table<(Text, Text), Key, store.InMemory, KeyIndexes> = store.Table(),
+  pub grants: store.Table<(Text, Text), Grant, store.InMemory, GrantIndexes> = store.Table(),
 }
 
 pub State is store.Tables
@@ -43,7 +45,7 @@ pub State is saved_state.Stored {
 
   fn rules(before: State, after: State, edit tx: Tx) {
     // A new table won't compile until it's listed here.
-    State { partners, keys } = after
+    State { partners, keys, grants } = after
 
     // Otherwise a new partner could take the id, along with the old one's records.
     tx.guard_rule("a partner is never removed", partners.all_old_rows(before.partners, _ => false))
@@ -52,5 +54,17 @@ pub State is saved_state.Stored {
     kept_partners = partners.all_changes(before.partners, (_, _, _) => by_operator)
     kept_keys = keys.all_changes(before.keys, (_, _, _) => by_operator)
     tx.guard_rule("only an operator changes partners and keys", kept_partners and kept_keys)
+
+    own_grants = grants.all_changes(before.grants, ((partner, _), _, _) => {
+      access.acts_for(tx.user_id, tx.role, partner)
+    })
+
+    tx.guard_rule("a partner changes only its own grants", own_grants)
+
+    in_order = grants.all_changes(before.grants, (_, was, now) => {
+      grant.may_become(was?.status, now?.status, by_operator)
+    })
+
+    tx.guard_rule("a grant moves forward, and only an operator decides on one", in_order)
   }
 }

@@ -1,0 +1,40 @@
+// A grant, from the partner's request to its end.
+import server/store
+import ./blocks { Block }
+
+pub type Blocks = List<Block> where 1 <= it.size <= 500, "must have 1 to 500 blocks"
+
+pub type Status = pending | rejected
+
+pub data Decision { operator: Text, at: Moment }
+
+pub data Grant {
+  blocks: Blocks,
+  requested_at: Moment,
+  ends_at: Moment,
+  status: Status = :pending,
+  decision: Decision? = none,
+}
+
+// The steps that a grant may take. None stands for a grant that isn't stored.
+pub table may_become(was: Status?, now: Status?, by_operator: Bool) -> Bool {
+  none           | some(:pending)  | _    => true
+  some(:pending) | none            | _    => true
+  some(:pending) | some(:rejected) | true => true
+  _              | _               | _    => false
+}
+
+pub data GrantIndexes {
+  queue: store.Index<Text>,       // the pending grants, oldest first
+  quota_used: store.Index<Text>,  // how many blocks each partner has that are pending or live
+}
+
+pub GrantIndexes is store.Indexes<(Text, Text), Grant> {
+  fn add_keys(edit self, key: (Text, Text), grant: Grant) {
+    (partner, id) = key
+    if grant.status is :pending {
+      @queue.add(id)
+      @quota_used.add_amount(partner, grant.blocks.size)
+    }
+  }
+}

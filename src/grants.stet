@@ -1,0 +1,115 @@
+// The routes by which partners ask for grants, and operators decide on them.
+import error
+import json { Json }
+import server/http { Created, Reply, Request, Response }
+import server/verbs { Verbs }
+import ./access { ForPartner, Operator }
+import ./blocks { Block }
+import ./grant { Blocks, Decision, Grant, Status }
+import ./paging { Paging }
+import ./state { State, database }
+
+// How many blocks a partner may have in its pending and live grants.
+const max_blocks = 2_000
+
+pub fn add_routes(edit router: http.Router<Text>) {
+  router.write("POST /partners/:partner/grants", ask)
+  router.read("GET /partners/:partner/grants", list)
+  router.read("GET /partners/:partner/grants/:id", show)
+  router.write("DELETE /partners/:partner/grants/:id", withdraw)
+  router.read("GET /requests", list_pending)
+  router.write("POST /partners/:partner/grants/:id/reject", reject)
+}
+
+data GrantView is Json {
+  id: Text,
+  partner: Text,
+  status: Status,
+  blocks: List<Block>,
+  requested_at: Moment,
+  ends_at: Moment,
+  decided_by: Text?,
+  decided_at: Moment?,
+}
+
+data GrantPage is Json { grants: List<GrantView>, next: Text? }
+
+fn view(key: (Text, Text), grant: Grant) -> GrantView {
+  GrantView {
+    id: key.1,
+    partner: key.0,
+    status: grant.status,
+    blocks: grant.blocks,
+    requested_at: grant.requested_at,
+    ends_at: grant.ends_at,
+    decided_by: grant.decision?.operator,
+    decided_at: grant.decision?.at,
+  }
+}
+
+fn pending_grant(state: State, key: (Text, Text)) -> Grant {
+  grant = error.found(state.grants.get(key))
+  if grant.status is not :pending {
+    fail error.conflict("The grant is {grant.status}.", code: "not_pending")
+  }
+
+  grant
+}
+
+data NewGrant is Json { blocks: Blocks, ends_at: Moment }
+
+fn ask(who: ForPartner, request: Request, new: NewGrant) -> Response {
+  database.write(request, who.caller, (state, tx) => {
+    error.check(tx.now < new.ends_at, "The end date has passed.", code: "already_ended")
+    if state.grants.sum_by(it => it.quota_used, who.partner) + new.blocks.size > max_blocks {
+      fail error.conflict(
+        "A partner can have at most {max_blocks} blocks that are pending or live.",
+        code: "too_many_blocks",
+      )
+    }
+
+    key: (Text, Text) = (who.partner, tx.new_id())
+    grant = Grant { blocks: new.blocks, requested_at: tx.now, ends_at: new.ends_at }
+    state.grants.insert(key, grant)
+    Created(view(key, grant)).respond()
+  })
+}
+
+fn list(who: ForPartner, request: Request, paging: Paging) -> GrantPage {
+  database.read(request, state => {
+    page = state.grants.all().under(who.partner).reversed().page(paging.from, paging.limit, view)
+    GrantPage { grants: page.items, next: page.next }
+  })
+}
+
+fn show(who: ForPartner, request: Request, id: Str) -> GrantView {
+  key: (Text, Text) = (who.partner, id)
+  database.read(request, state => view(key, error.found(state.grants.get(key))))
+}
+
+// A withdrawn request is deleted, so that a partner can't fill the store by asking again and again.
+fn withdraw(who: ForPartner, request: Request, id: Str) -> Response {
+  key: (Text, Text) = (who.partner, id)
+  database.write(request, who.caller, (state, _) => {
+    _ = pending_grant(state, key)
+    state.grants.remove(key)
+    http.empty(204)
+  })
+}
+
+fn list_pending(_: Operator, request: Request, paging: Paging) -> GrantPage {
+  database.read(request, state => {
+    page = state.grants.all_by(it => it.queue).page(paging.from, paging.limit, view)
+    GrantPage { grants: page.items, next: page.next }
+  })
+}
+
+fn reject(operator: Operator, request: Request, partner: Str, id: Str) -> Response {
+  key: (Text, Text) = (partner, id)
+  database.write(request, operator, (state, tx) => {
+    decision = Decision { operator: tx.user_id, at: tx.now }
+    grant = Grant { ..pending_grant(state, key), status: :rejected, decision }
+    state.grants.put(key, grant)
+    http.json_of(200, view(key, grant))
+  })
+}
