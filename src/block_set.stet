@@ -89,6 +89,22 @@ pub fn BlockSet.blocks(self) -> List<Block> {
   blocks
 }
 
+// Returns a block of addresses that are both in this block and in the set, if there are any.
+pub fn BlockSet.find_overlap(self, block: Block) -> Block? {
+  claim if @is_compact() and result is some(common) {
+    block.has(common.first) and @has(common.first)
+  }
+
+  claim if @is_compact() and result is none {
+    every address: Address { not (block.has(address) and @has(address)) }
+  }
+
+  nearest = try @last_to_start_by(block.last)
+  if not nearest.overlaps(block) { return none }
+  proof overlapping_blocks_nest(nearest, block)
+  if nearest.contains(block) { block } else { nearest }
+}
+
 pub fn BlockSet.add(edit self, block: Block) {
   claim if (old self).is_compact() { @is_compact() }
   claim if (old self).is_compact() {
@@ -206,26 +222,40 @@ fn BlockSet.unlist(edit self, block: Block) {
 
 // Returns the set's block that contains all of this one.
 fn BlockSet.enclosing(self, block: Block) -> Block? {
-  claim match result {
-    some(outer) => @is_listed(outer) and outer.contains(block)
-    none => every outer: Block {
-      if outer.contains(block) { not @is_listed(outer) }
+  claim if result is some(outer) { outer.contains(block) }
+  claim if @is_compact() {
+    match result {
+      some(outer) => @is_listed(outer)
+      none => every outer: Block {
+        if outer.contains(block) { not @is_listed(outer) }
+      }
     }
   }
 
-  var candidate = block
-  while not @lists(candidate) {
-    invariant candidate.contains(block)
-    invariant every outer: Block {
-      if outer.contains(block) and @is_listed(outer) { outer.contains(candidate) }
-    }
+  nearest = try @last_to_start_by(block.first)
+  if nearest.contains(block) { nearest } else { none }
+}
 
-    (parent, sibling) = try candidate.parent_and_sibling()
-    proof parent_is_smallest(parent, candidate, sibling)
-    candidate = parent
+// Returns the last of the set's blocks that starts at or before this address.
+fn BlockSet.last_to_start_by(self, address: Address) -> Block? {
+  claim if @is_compact() and result is some(found) { @is_listed(found) and found.first <= address }
+  claim every other: Block {
+    if @is_compact() and @is_listed(other) and other.first <= address {
+      result is some(found) and other.first <= found.first
+    }
   }
 
-  candidate
+  keys = @by_first.all().through(address).reversed().limit(1).keys()
+  prove keys.size <= 1
+  prove every key: Address {
+    if key <= address and @by_first.row(key) is not none { keys.size == 1 }
+  }
+
+  prove every key: Address {
+    if key <= address and @by_first.row(key) is not none { key <= keys[0] }
+  }
+
+  @by_first.get(try keys.first())
 }
 
 // Removes the set's blocks that begin inside this one.

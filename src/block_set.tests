@@ -31,6 +31,9 @@ test "IPv4 blocks come before IPv6 blocks" {
 test "a set agrees with a flag for each host" (edits: List<(Range, Bool)>) {
   var set = BlockSet.new(), is_open = List.filled(host_count, false)
   for (range, is_added) in edits {
+    overlaps = any host in 0..host_count { range.has(host) and is_open[host] }
+    expect (set.find_overlap(block(range.cidr())) is not none) == overlaps
+
     if is_added { set.add(block(range.cidr())) } else { set.remove(block(range.cidr())) }
     for host in 0..host_count {
       if range.has(host) { is_open[host] = is_added }
