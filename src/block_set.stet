@@ -3,7 +3,8 @@
 // doesn't grow with the set.
 import server/store
 import ./blocks {
-  Address, Block, are_siblings, has_one_sibling, overlapping_blocks_nest, parent_is_smallest,
+  Address, Block, are_siblings, covers, has_one_sibling, overlapping_blocks_nest,
+  parent_is_smallest,
 }
 
 pub type BlockSet { by_first: store.Table<Address, Block> = store.Table() }
@@ -57,19 +58,21 @@ pub fn BlockSet.new() -> BlockSet {
 pub fn BlockSet.of(allowed: [Block], excluded: [Block] = []) -> BlockSet {
   claim result.is_compact()
   claim every address: Address {
-    result.has(address)
-      == (allowed.any(block => block.has(address))
-        and not excluded.any(block => block.has(address)))
+    result.has(address) == (covers(allowed, address) and not covers(excluded, address))
   }
 
   var set = BlockSet.new()
-  for block in allowed { set.add(block) }
-  for block in excluded { set.remove(block) }
+  set.add_all(allowed)
+  set.remove_all(excluded)
   set
 }
 
 // Returns the set's blocks, in order.
 pub fn BlockSet.blocks(self) -> List<Block> {
+  claim if @is_compact() {
+    every address: Address { covers(result, address) == @has(address) }
+  }
+
   claim if @is_compact() {
     every block: Block { result.has(block) == @is_listed(block) }
   }
@@ -103,6 +106,42 @@ pub fn BlockSet.find_overlap(self, block: Block) -> Block? {
   if not nearest.overlaps(block) { return none }
   proof overlapping_blocks_nest(nearest, block)
   if nearest.contains(block) { block } else { nearest }
+}
+
+pub fn BlockSet.find_any_overlap(self, blocks: [Block]) -> Block? {
+  claim if @is_compact() and result is some(common) {
+    covers(blocks, common.first) and @has(common.first)
+  }
+
+  claim if @is_compact() and result is none {
+    every address: Address { not (covers(blocks, address) and @has(address)) }
+  }
+
+  for block in blocks {
+    if @find_overlap(block) is some(common) { return common }
+  }
+
+  none
+}
+
+pub fn BlockSet.add_all(edit self, blocks: [Block]) {
+  claim if (old self).is_compact() {
+    @is_compact() and every address: Address {
+      @has(address) == ((old self).has(address) or covers(blocks, address))
+    }
+  }
+
+  for block in blocks { @add(block) }
+}
+
+pub fn BlockSet.remove_all(edit self, blocks: [Block]) {
+  claim if (old self).is_compact() {
+    @is_compact() and every address: Address {
+      @has(address) == ((old self).has(address) and not covers(blocks, address))
+    }
+  }
+
+  for block in blocks { @remove(block) }
 }
 
 pub fn BlockSet.add(edit self, block: Block) {
@@ -289,7 +328,7 @@ fn BlockSet.remove_inside(edit self, block: Block) {
 // overlap.
 pub proof fn no_list_is_shorter(set: BlockSet, others: [Block]) {
   require set.is_compact()
-  require every address: Address { set.has(address) == others.any(other => other.has(address)) }
+  require every address: Address { set.has(address) == covers(others, address) }
   claim set.blocks().size <= others.size
 
   prove every block: Block {
@@ -303,7 +342,7 @@ pub proof fn no_list_is_shorter(set: BlockSet, others: [Block]) {
 
 proof fn some_block_starts_there(set: BlockSet, others: [Block], block: Block) {
   require set.is_compact()
-  require every address: Address { set.has(address) == others.any(other => other.has(address)) }
+  require every address: Address { set.has(address) == covers(others, address) }
   claim if set.is_listed(block) { others.any(other => other.first == block.first) }
 
   if set.is_listed(block) {

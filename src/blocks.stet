@@ -55,6 +55,10 @@ pub fn Block.contains(self, other: Block) -> Bool { @first <= other.first and ot
 
 pub fn Block.overlaps(self, other: Block) -> Bool { @first <= other.last and other.first <= @last }
 
+pub spec fn covers(blocks: [Block], address: Address) -> Bool {
+  blocks.any(block => block.has(address))
+}
+
 pub proof fn overlapping_blocks_nest(a: Block, b: Block) {
   claim if a.overlaps(b) { a.contains(b) or b.contains(a) }
 }
