@@ -1,6 +1,7 @@
 // Who is calling, and which routes they may use.
 import codec
 import error
+import settings
 import server/auth
 import server/config
 import server/http
@@ -8,6 +9,7 @@ import server/verbs
 import ./state { database }
 
 const partner_role = 1
+const gateway_role = 2
 pub const operator_role = 3
 
 pub fn is_operator(role: Int) -> Bool { role == operator_role }
@@ -21,6 +23,9 @@ pub fn acts_for(caller_id: Str, role: Int, partner: Str) -> Bool {
 }
 
 pub type Operator = http.Staff<Text>
+
+// A gateway, or an operator.
+pub type Gateway = verbs.HasRole<Text, gateway_role>
 
 // The caller of a route under /partners/:partner, who is that partner or an operator.
 pub check ForPartner { pub caller: http.SignedIn<Text>, pub partner: Text }
@@ -39,15 +44,25 @@ pub ForPartner is verbs.Caller<Text> {
 }
 
 // The tokens that the service is started with.
-pub type Tokens { operators: config.Tokens }
+pub type Tokens { operators: config.Tokens, gateways: config.Tokens }
 
 pub fn Tokens.from_env() -> Tokens {
-  Tokens { operators: config.tokens_from_env("OPERATOR_TOKENS") }
+  operators = config.tokens_from_env("OPERATOR_TOKENS")
+  gateways = config.tokens_from_env("GATEWAY_TOKENS")
+  if gateways.overlaps(operators) {
+    fail settings.invalid("GATEWAY_TOKENS", "it has a token that's also in OPERATOR_TOKENS")
+  }
+
+  Tokens { operators, gateways }
 }
 
 pub fn sign_in(tokens: Tokens, request: http.SignInRequest) -> auth.SignIn<Text> {
   if auth.verify_token(request.bearer(), tokens.operators) is some(operator) {
     return auth.by_proof_lookup(operator, known => :found("operator:{known.id}", operator_role))
+  }
+
+  if auth.verify_token(request.bearer(), tokens.gateways) is some(gateway) {
+    return auth.by_proof_lookup(gateway, known => :found("gateway:{known.id}", gateway_role))
   }
 
   auth.by_hash(request.bearer(), hash => {

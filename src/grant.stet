@@ -4,7 +4,7 @@ import ./blocks { Block }
 
 pub type Blocks = List<Block> where 1 <= it.size <= 500, "must have 1 to 500 blocks"
 
-pub type Status = pending | rejected
+pub type Status = pending | rejected | live
 
 pub data Decision { operator: Text, at: Moment }
 
@@ -21,20 +21,21 @@ pub table may_become(was: Status?, now: Status?, by_operator: Bool) -> Bool {
   none           | some(:pending)  | _    => true
   some(:pending) | none            | _    => true
   some(:pending) | some(:rejected) | true => true
+  some(:pending) | some(:live)     | true => true
   _              | _               | _    => false
 }
 
 pub data GrantIndexes {
   queue: store.Index<Text>,       // the pending grants, oldest first
+  live: store.Index<Text>,        // by partner
   quota_used: store.Index<Text>,  // how many blocks each partner has that are pending or live
 }
 
 pub GrantIndexes is store.Indexes<(Text, Text), Grant> {
   fn add_keys(edit self, key: (Text, Text), grant: Grant) {
     (partner, id) = key
-    if grant.status is :pending {
-      @queue.add(id)
-      @quota_used.add_amount(partner, grant.blocks.size)
-    }
+    if grant.status is :pending { @queue.add(id) }
+    if grant.status is :live { @live.add(partner) }
+    if grant.status is :pending | :live { @quota_used.add_amount(partner, grant.blocks.size) }
   }
 }

@@ -19,6 +19,7 @@ pub fn add_routes(edit router: http.Router<Text>) {
   router.write("DELETE /partners/:partner/grants/:id", withdraw)
   router.read("GET /requests", list_pending)
   router.write("POST /partners/:partner/grants/:id/reject", reject)
+  router.write("POST /partners/:partner/grants/:id/approve", approve)
 }
 
 data GrantView is Json {
@@ -110,6 +111,21 @@ fn reject(operator: Operator, request: Request, partner: Str, id: Str) -> Respon
     decision = Decision { operator: tx.user_id, at: tx.now }
     grant = Grant { ..pending_grant(state, key), status: :rejected, decision }
     state.grants.put(key, grant)
+    http.json_of(200, view(key, grant))
+  })
+}
+
+fn approve(operator: Operator, request: Request, partner: Str, id: Str) -> Response {
+  key: (Text, Text) = (partner, id)
+  database.write(request, operator, (state, tx) => {
+    decision = Decision { operator: tx.user_id, at: tx.now }
+    grant = Grant { ..pending_grant(state, key), status: :live, decision }
+    if grant.ends_at <= tx.now {
+      fail error.conflict("The end date has passed.", code: "already_ended")
+    }
+
+    state.grants.put(key, grant)
+    state.compile(partner)
     http.json_of(200, view(key, grant))
   })
 }

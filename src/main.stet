@@ -2,6 +2,8 @@
 // of address blocks that its gateways enforce. NOTES.md has the rules that must always hold.
 
 import cores
+import error
+import json
 import settings
 import system
 import server/config
@@ -9,13 +11,23 @@ import server/http
 import server/saved_state
 import ./access
 import ./grants
+import ./lists
 import ./partners
 import ./state { database }
 
 fn add_routes(edit router: http.Router<Text>) {
   partners.add_routes(edit router)
   grants.add_routes(edit router)
+  lists.add_routes(edit router)
   router.health("/healthz", () => true)
+}
+
+// An error that has values, such as the block that's taken, sends each as a field of its own.
+fn error_response(request: http.Request, failure: error.Error) -> http.Response {
+  (message, values) = failure.sentence() else return http.coded_errors(request, failure)
+  var body = json.object().put("error", failure.code).put("message", message)
+  for (name, value) in values { body = body.put(name, value) }
+  http.json(failure.status, body.finish())
 }
 
 fn main() {
@@ -38,7 +50,7 @@ fn main() {
         port,
         http_config,
         request => access.sign_in(tokens, request),
-        http.coded_errors,
+        error_response,
         add_routes,
         store: database.upkeep(),
       )

@@ -1,16 +1,21 @@
 // These tests run the real server on a simulated network, disk and clock.
 import json
+import tasks
 import time
 import server/access_test { Customer }
 import server/request_search
-import server/scenarios { Reply, TestClient, anonymous, as_user, checkpoint, day, kill, start }
+import server/scenarios {
+  Reply, TestClient, anonymous, as_user, checkpoint, day, kill, start, wait,
+}
 
 with scenarios
 
 const operator_token = "operator-token-for-tests"
+const gateway_token = "gateway-token-for-tests"
 
 fn with_server(scene: fn()) {
-  scenarios.run(main, settings: ["OPERATOR_TOKENS=olga:{operator_token}"], scene)
+  tokens = ["OPERATOR_TOKENS=olga:{operator_token}", "GATEWAY_TOKENS=edge:{gateway_token}"]
+  scenarios.run(main, settings: tokens, scene)
 }
 
 fn with_token(name: Str, token: Str) -> TestClient {
@@ -18,6 +23,8 @@ fn with_token(name: Str, token: Str) -> TestClient {
 }
 
 fn operator() -> TestClient { with_token("olga", operator_token) }
+
+fn gateway() -> TestClient { with_token("edge", gateway_token) }
 
 fn add_partner(client: TestClient, id: Str) -> Reply {
   client.post("/partners", json.object().put("id", id).finish())
@@ -42,6 +49,18 @@ fn ask(partner: TestClient, blocks: List<Text>, duration: Duration = day) -> Rep
 fn path_of(grant: Reply) -> Text {
   "/partners/{grant.text_at("partner")}/grants/{grant.text_at("id")}"
 }
+
+fn approve(grant: Reply) -> Reply { operator().post("{path_of(grant)}/approve", "") }
+
+fn live_grant(partner: TestClient, blocks: List<Text>, duration: Duration = day) -> Reply {
+  grant = approve(ask(partner, blocks, duration))
+  expect grant.status() == 200
+  grant
+}
+
+fn texts_at(reply: Reply, path: Str) -> List<Text> { json.decode<List<Text>>(reply.json_at(path)) }
+
+fn open_blocks() -> List<Text> { texts_at(gateway().get("/allowlist"), "blocks") }
 
 test "an operator adds a partner, whose id stays taken after a crash" {
   with_server(() => {
@@ -120,6 +139,55 @@ test "a partner has at most 2,000 blocks that are pending or live" {
   })
 }
 
+test "approved blocks merge in the gateways' list, and pending ones stay out" {
+  with_server(() => {
+    (acme, bolt) = (new_partner("acme"), new_partner("bolt"))
+    _ = live_grant(acme, ["192.0.2.0/26", "2001:db8::/48"])
+    _ = live_grant(acme, ["192.0.2.0/25"])
+    waiting = ask(bolt, ["192.0.2.128/25"])
+    expect bolt.post("{path_of(waiting)}/approve", "").status() == 403
+    expect open_blocks() == ["192.0.2.0/25", "2001:db8::/48"]
+
+    expect approve(waiting).text_at("status") == "live"
+    expect approve(waiting).text_at("error") == "not_pending"
+    kill()
+    start([])
+    expect open_blocks() == ["192.0.2.0/24", "2001:db8::/48"]
+    expect texts_at(bolt.get("/partners/bolt/addresses"), "blocks") == ["192.0.2.128/25"]
+    expect operator().get("/addresses/192.0.2.127").text_at("partner") == "acme"
+    expect operator().get("/addresses/192.0.3.0").status() == 404
+  })
+}
+
+test "a grant isn't approved while another partner holds any of it" {
+  with_server(() => {
+    _ = live_grant(new_partner("acme"), ["192.0.2.64/26"])
+    wanted = ask(new_partner("bolt"), ["198.51.100.0/24", "192.0.2.0/24"])
+    refusal = approve(wanted)
+    expect refusal.status() == 409 and refusal.text_at("error") == "address_taken"
+    expect refusal.text_at("block") == "192.0.2.64/26" and refusal.text_at("held_by") == "acme"
+    expect operator().get(path_of(wanted)).text_at("status") == "pending"
+    expect open_blocks() == ["192.0.2.64/26"]
+  })
+}
+
+test "of two partners' overlapping requests that are approved at once, only one wins" {
+  with_server(() => {
+    asked = [ask(new_partner("acme"), ["10.0.0.0/8"]), ask(new_partner("bolt"), ["10.1.0.0/16"])]
+    statuses = simulate(only: [], () => tasks.map_index(2, i => approve(asked[i]).status()))
+    expect statuses.sorted() == [200, 409]
+    expect open_blocks() == [if statuses[0] == 200 { "10.0.0.0/8" } else { "10.1.0.0/16" }]
+  })
+}
+
+test "a request can't be approved after its end date" {
+  with_server(() => {
+    late = ask(new_partner("acme"), ["192.0.2.0/24"], 1m)
+    wait(1m)
+    expect approve(late).text_at("error") == "already_ended"
+  })
+}
+
 // Returns a block that's different for each of the access test's partners.
 fn block_for(name: Str, number: Int) -> Text {
   "10.{name.bytes.sum(byte => Int(byte)) % 256}.{number}.0/24"
@@ -128,15 +196,21 @@ fn block_for(name: Str, number: Int) -> Text {
 fn set_up_customer(name: Str) -> Customer {
   partner = new_partner(name)
   _ = ask(partner, [block_for(name, 0)])
+  _ = live_grant(partner, [block_for(name, 1)])
+  _ = operator().get("/addresses/{block_for(name, 1).trim_suffix("/24")}")
   spare = issue_key(name)
   revoke = operator().new_request("DELETE", "/partners/{name}/keys/{spare.text_at("id")}", "")
   Customer {
     people: [partner],
-    staff: [operator()],
+    staff: [operator(), gateway()],
+    refused: [(gateway(), "/* except /allowlist/* /healthz")],
     staff_only: [
       "GET POST /partners",
       "POST DELETE /partners/:partner/keys/*",
       "/requests",
+      "/allowlist/*",
+      "/addresses/*",
+      "/partners/:partner/grants/:id/approve",
       "/partners/:partner/grants/:id/reject",
     ],
     leavers: [(with_token(name, spare.text_at("key")), revoke)],

@@ -3,6 +3,8 @@ import error
 import server/saved_state { Tx }
 import server/store
 import ./access
+import ./allowlist { Allowlist }
+import ./block_set { BlockSet }
 import ./grant { Grant, GrantIndexes }
 
 const id_letters = ascii_set("abcdefghijklmnopqrstuvwxyz0123456789-")
@@ -26,6 +28,7 @@ pub type State {
   pub partners: store.Table<Text, Partner> = store.Table(),
   pub keys: store.Table<(Text, Text), Key, store.InMemory, KeyIndexes> = store.Table(),
   pub grants: store.Table<(Text, Text), Grant, store.InMemory, GrantIndexes> = store.Table(),
+  pub readonly allowlist: Allowlist = Allowlist.new(),
 }
 
 pub State is store.Tables
@@ -34,6 +37,21 @@ pub const database = saved_state.Database<State>.new()
 
 pub fn State.require_partner(self, id: Str) {
   if not @partners.has(id) { fail error.not_found() }
+}
+
+// Brings the allowlist up to date with a partner's grants. A change calls this after editing them.
+// It fails with 409 if the partner would get an address that another holds.
+pub fn State.compile(edit self, partner: Str) {
+  live = @grants.all_with_key(it => it.live, partner).values()
+  wanted = BlockSet.of(live.flat_map(grant => grant.blocks))
+  @allowlist.assign(partner, wanted.blocks()) catch taken {
+    (holder, _) = @allowlist.find_holder(taken.block.first) else panic("what's taken has a holder")
+    fail error.with_sentence(
+      error.conflict(code: "address_taken"),
+      "Another partner holds some of these addresses.",
+      [("block", "{taken.block}"), ("held_by", holder)],
+    )
+  }
 }
 
 pub State is saved_state.Stored {
@@ -45,7 +63,7 @@ pub State is saved_state.Stored {
 
   fn rules(before: State, after: State, edit tx: Tx) {
     // A new table won't compile until it's listed here.
-    State { partners, keys, grants } = after
+    State { partners, keys, grants, allowlist: _ } = after
 
     // Otherwise a new partner could take the id, along with the old one's records.
     tx.guard_rule("a partner is never removed", partners.all_old_rows(before.partners, _ => false))
