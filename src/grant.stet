@@ -4,7 +4,8 @@ import ./blocks { Block }
 
 pub type Blocks = List<Block> where 1 <= it.size <= 500, "must have 1 to 500 blocks"
 
-pub type Status = pending | rejected | live
+// A grant has `expired` if it reached its end date, and `ended` if someone ended it before that.
+pub type Status = pending | rejected | live | expired | ended
 
 pub data Decision { operator: Text, at: Moment }
 
@@ -18,16 +19,18 @@ pub data Grant {
 
 // The steps that a grant may take. None stands for a grant that isn't stored.
 pub table may_become(was: Status?, now: Status?, by_operator: Bool) -> Bool {
-  none           | some(:pending)  | _    => true
-  some(:pending) | none            | _    => true
-  some(:pending) | some(:rejected) | true => true
-  some(:pending) | some(:live)     | true => true
-  _              | _               | _    => false
+  none           | some(:pending)                 | _    => true
+  some(:pending) | none                           | _    => true
+  some(:pending) | some(:rejected)                | true => true
+  some(:pending) | some(:live)                    | true => true
+  some(:live)    | some(:expired) or some(:ended) | _    => true
+  _              | _                              | _    => false
 }
 
 pub data GrantIndexes {
-  queue: store.Index<Text>,       // the pending grants, oldest first
-  live: store.Index<Text>,        // by partner
+  queue: store.Index<Text>,  // the pending grants, oldest first
+  live: store.Index<Text>,   // by partner
+  expires: store.Due,
   quota_used: store.Index<Text>,  // how many blocks each partner has that are pending or live
 }
 
@@ -35,7 +38,11 @@ pub GrantIndexes is store.Indexes<(Text, Text), Grant> {
   fn add_keys(edit self, key: (Text, Text), grant: Grant) {
     (partner, id) = key
     if grant.status is :pending { @queue.add(id) }
-    if grant.status is :live { @live.add(partner) }
+    if grant.status is :live {
+      @live.add(partner)
+      @expires.add(grant.ends_at)
+    }
+
     if grant.status is :pending | :live { @quota_used.add_amount(partner, grant.blocks.size) }
   }
 }

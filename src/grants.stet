@@ -5,6 +5,7 @@ import server/http { Created, Reply, Request, Response }
 import server/verbs { Verbs }
 import ./access { ForPartner, Operator }
 import ./blocks { Block }
+import ./expiry
 import ./grant { Blocks, Decision, Grant, Status }
 import ./paging { Paging }
 import ./state { State, database }
@@ -20,6 +21,7 @@ pub fn add_routes(edit router: http.Router<Text>) {
   router.read("GET /requests", list_pending)
   router.write("POST /partners/:partner/grants/:id/reject", reject)
   router.write("POST /partners/:partner/grants/:id/approve", approve)
+  router.write("POST /partners/:partner/grants/:id/end", end)
 }
 
 data GrantView is Json {
@@ -52,6 +54,16 @@ fn pending_grant(state: State, key: (Text, Text)) -> Grant {
   grant = error.found(state.grants.get(key))
   if grant.status is not :pending {
     fail error.conflict("The grant is {grant.status}.", code: "not_pending")
+  }
+
+  grant
+}
+
+// A grant counts as over from its end date, even if that isn't saved yet.
+fn live_grant(state: State, key: (Text, Text), now: Moment) -> Grant {
+  grant = error.found(state.grants.get(key))
+  if grant.status is not :live or grant.ends_at <= now {
+    fail error.conflict("The grant isn't live.", code: "not_live")
   }
 
   grant
@@ -116,6 +128,7 @@ fn reject(operator: Operator, request: Request, partner: Str, id: Str) -> Respon
 }
 
 fn approve(operator: Operator, request: Request, partner: Str, id: Str) -> Response {
+  expiry.catch_up()  // so that a grant that has just ended isn't in the way
   key: (Text, Text) = (partner, id)
   database.write(request, operator, (state, tx) => {
     decision = Decision { operator: tx.user_id, at: tx.now }
@@ -126,6 +139,17 @@ fn approve(operator: Operator, request: Request, partner: Str, id: Str) -> Respo
 
     state.grants.put(key, grant)
     state.compile(partner)
+    http.json_of(200, view(key, grant))
+  })
+}
+
+fn end(who: ForPartner, request: Request, id: Str) -> Response {
+  key: (Text, Text) = (who.partner, id)
+  database.write(request, who.caller, (state, tx) => {
+    tx.allow_when_full()
+    grant = Grant { ..live_grant(state, key, tx.now), status: :ended, ends_at: tx.now }
+    state.grants.put(key, grant)
+    state.compile(who.partner)
     http.json_of(200, view(key, grant))
   })
 }

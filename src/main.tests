@@ -5,7 +5,8 @@ import time
 import server/access_test { Customer }
 import server/request_search
 import server/scenarios {
-  Reply, TestClient, anonymous, as_user, checkpoint, day, kill, start, wait,
+  Reply, TestClient, anonymous, as_user, checkpoint, day, kill, move_clock, set_disk_fault, start,
+  wait,
 }
 
 with scenarios
@@ -185,6 +186,73 @@ test "a request can't be approved after its end date" {
     late = ask(new_partner("acme"), ["192.0.2.0/24"], 1m)
     wait(1m)
     expect approve(late).text_at("error") == "already_ended"
+  })
+}
+
+test "when a grant expires, the addresses of another live grant stay open" {
+  with_server(() => {
+    acme = new_partner("acme")
+    wide = live_grant(acme, ["192.0.2.0/24"], 1m)
+    _ = live_grant(acme, ["192.0.2.64/26"], 2m)
+    wait(59s)
+    expect open_blocks() == ["192.0.2.0/24"]
+
+    wait(1s)
+    expect open_blocks() == ["192.0.2.64/26"]
+    expect acme.get(path_of(wide)).text_at("status") == "expired"
+    _ = live_grant(new_partner("bolt"), ["192.0.2.0/26"])
+
+    wait(1m)
+    expect open_blocks() == ["192.0.2.0/26"]
+  })
+}
+
+test "an end date with a fraction of a millisecond is kept too" {
+  with_server(() => {
+    body = `{"blocks":["192.0.2.0/24"],"ends_at":"2027-03-01T09:01:00.000500Z"}`
+    expect approve(new_partner("acme").post("/partners/acme/grants", body)).status() == 200
+    since = checkpoint()
+    wait(1m)
+    expect open_blocks().is_empty() and not since.was_logged("error")
+  })
+}
+
+test "a grant that ran out while the server was down is never served, even if the clock goes back" {
+  with_server(() => {
+    _ = live_grant(new_partner("acme"), ["192.0.2.0/24"])
+    kill()
+    move_clock(day)
+    start([])
+    expect open_blocks().is_empty()
+
+    move_clock(-12h)
+    expect open_blocks().is_empty()
+  })
+}
+
+test "while an expiry can't be saved, gateways get 503 and not the old list" {
+  with_server(() => {
+    _ = live_grant(new_partner("acme"), ["192.0.2.0/24"], 1m)
+    set_disk_fault(:slow(20s))
+    wait(1m)
+    expect gateway().get("/allowlist").status() == 503
+
+    set_disk_fault(:ok)
+    wait(1m)
+    expect open_blocks().is_empty()
+  })
+}
+
+test "a partner or an operator ends a grant early" {
+  with_server(() => {
+    acme = new_partner("acme")
+    (wide, narrow) = (live_grant(acme, ["192.0.2.0/24"]), live_grant(acme, ["192.0.2.7"]))
+    expect acme.post("{path_of(wide)}/end", "").text_at("status") == "ended"
+    expect acme.post("{path_of(wide)}/end", "").text_at("error") == "not_live"
+    expect open_blocks() == ["192.0.2.7/32"]
+
+    expect operator().post("{path_of(narrow)}/end", "").status() == 200
+    expect open_blocks().is_empty()
   })
 }
 

@@ -73,8 +73,10 @@ pub State is saved_state.Stored {
     kept_keys = keys.all_changes(before.keys, (_, _, _) => by_operator)
     tx.guard_rule("only an operator changes partners and keys", kept_partners and kept_keys)
 
-    own_grants = grants.all_changes(before.grants, ((partner, _), _, _) => {
-      access.acts_for(tx.user_id, tx.role, partner)
+    own_grants = grants.all_changes(before.grants, ((partner, _), _, now) => {
+      is_expiry =
+        now is some(after_edit) and after_edit.status is :expired and after_edit.ends_at <= tx.now
+      is_expiry or access.acts_for(tx.user_id, tx.role, partner)
     })
 
     tx.guard_rule("a partner changes only its own grants", own_grants)

@@ -1,0 +1,35 @@
+// Closes grants at their end dates. An expiry is saved like any other change, so it stays done even
+// if the clock is set back.
+import error
+import tasks
+import server/jobs
+import server/saved_state { Tx }
+import ./state { State, database }
+
+const max_wait = 5s
+
+pub fn run() {
+  jobs.when_due(database, state => state.grants.times(it => it.expires), expire)
+}
+
+// Expires all of the partner's grants that are due, so that it's compiled only once for them.
+fn expire(edit state: State, edit tx: Tx, due: (Text, Text)) {
+  tx.allow_when_full()
+  (partner, _) = due
+  for key in state.grants.all_with_key(it => it.live, partner).keys() {
+    _ = state.grants.update(key, grant => if grant.ends_at <= tx.now { grant.status = :expired })
+  }
+
+  state.compile(partner)
+}
+
+// Waits until every grant that's past its end date has left the allowlist, or fails with 503. The
+// job can run late, as after a restart, so call this before relying on the allowlist.
+pub fn catch_up() {
+  (now, started) = (Clock.now(), Clock.monotonic())
+  while database.state().grants.all_by(it => it.expires.index).through(now).limit(1).count() > 0 {
+    if Clock.monotonic() - started > max_wait or tasks.sleep(10ms) is not :woke {
+      fail error.unavailable("an expiry is overdue", code: "expiry_overdue")
+    }
+  }
+}
