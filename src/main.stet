@@ -10,6 +10,7 @@ import server/config
 import server/http
 import server/saved_state
 import ./access
+import ./exclusions
 import ./expiry
 import ./grants
 import ./lists
@@ -19,6 +20,7 @@ import ./state { database }
 fn add_routes(edit router: http.Router<Text>) {
   partners.add_routes(edit router)
   grants.add_routes(edit router)
+  exclusions.add_routes(edit router)
   lists.add_routes(edit router)
   router.background(() => expiry.run())
   router.health("/healthz", () => true)

@@ -63,6 +63,13 @@ fn texts_at(reply: Reply, path: Str) -> List<Text> { json.decode<List<Text>>(rep
 
 fn open_blocks() -> List<Text> { texts_at(gateway().get("/allowlist"), "blocks") }
 
+// Cuts a block out from a partner, and returns the exclusion's path.
+fn exclude(partner: Str, block: Str) -> Text {
+  body = json.object().put("block", block).put("reason", "{partner} sold it").finish()
+  path = "/partners/{partner}/exclusions"
+  "{path}/{operator().post(path, body).text_at("id")}"
+}
+
 test "an operator adds a partner, whose id stays taken after a crash" {
   with_server(() => {
     expect add_partner(anonymous(), "acme").status() == 401
@@ -256,6 +263,48 @@ test "a partner or an operator ends a grant early" {
   })
 }
 
+test "a range that's cut out stays out of the partner's later grants, until it's lifted" {
+  with_server(() => {
+    acme = new_partner("acme")
+    _ = live_grant(acme, ["192.0.2.0/24"])
+    cut = exclude("acme", "192.0.2.64/26")
+    _ = live_grant(acme, ["192.0.2.0/25"])
+    expect open_blocks() == ["192.0.2.0/26", "192.0.2.128/25"]
+    expect acme.get("/partners/acme/exclusions").text_at("exclusions.0.reason") == "acme sold it"
+
+    expect acme.delete(cut).status() == 403
+    expect operator().delete(cut).status() == 204
+    expect operator().delete(cut).status() == 404
+    expect open_blocks() == ["192.0.2.0/24"]
+  })
+}
+
+test "a range changes hands, and can't be given back while its new holder has it" {
+  with_server(() => {
+    (acme, bolt) = (new_partner("acme"), new_partner("bolt"))
+    _ = live_grant(acme, ["192.0.2.0/24"])
+    cut = exclude("acme", "192.0.2.128/25")
+    _ = live_grant(bolt, ["192.0.2.128/25"], 1m)
+    expect open_blocks() == ["192.0.2.0/24"]
+    expect texts_at(acme.get("/partners/acme/addresses"), "blocks") == ["192.0.2.0/25"]
+    expect bolt.get("/partners/acme/addresses").status() == 404
+    expect operator().delete(cut).text_at("held_by") == "bolt"
+
+    wait(1m)
+    expect open_blocks() == ["192.0.2.0/25"]
+    expect operator().delete(cut).status() == 204
+  })
+}
+
+test "a partner has at most 250 exclusions" {
+  with_server(() => {
+    _ = new_partner("acme")
+    for host in 0..250 { _ = exclude("acme", "192.0.2.{host}") }
+    refusal = operator().post("/partners/acme/exclusions", `{"block":"192.0.2.250"}`)
+    expect refusal.text_at("error") == "too_many_exclusions"
+  })
+}
+
 // Returns a block that's different for each of the access test's partners.
 fn block_for(name: Str, number: Int) -> Text {
   "10.{name.bytes.sum(byte => Int(byte)) % 256}.{number}.0/24"
@@ -266,6 +315,7 @@ fn set_up_customer(name: Str) -> Customer {
   _ = ask(partner, [block_for(name, 0)])
   _ = live_grant(partner, [block_for(name, 1)])
   _ = operator().get("/addresses/{block_for(name, 1).trim_suffix("/24")}")
+  _ = exclude(name, block_for(name, 2))
   spare = issue_key(name)
   revoke = operator().new_request("DELETE", "/partners/{name}/keys/{spare.text_at("id")}", "")
   Customer {
@@ -275,6 +325,7 @@ fn set_up_customer(name: Str) -> Customer {
     staff_only: [
       "GET POST /partners",
       "POST DELETE /partners/:partner/keys/*",
+      "POST DELETE /partners/:partner/exclusions/*",
       "/requests",
       "/allowlist/*",
       "/addresses/*",

@@ -5,6 +5,7 @@ import server/store
 import ./access
 import ./allowlist { Allowlist }
 import ./block_set { BlockSet }
+import ./blocks { Block }
 import ./grant { Grant, GrantIndexes }
 
 const id_letters = ascii_set("abcdefghijklmnopqrstuvwxyz0123456789-")
@@ -23,11 +24,15 @@ KeyIndexes is store.Indexes<(Text, Text), Key> {
   fn add_keys(edit self, _id: (Text, Text), key: Key) { @hash.add_unique(key.hash) }
 }
 
+// A range that one partner doesn't hold, whatever its grants say.
+pub data Exclusion { block: Block, reason: Text, added_by: Text, added_at: Moment }
+
 // A row that belongs to a partner has the partner's id as the first part of its key.
 pub type State {
   pub partners: store.Table<Text, Partner> = store.Table(),
   pub keys: store.Table<(Text, Text), Key, store.InMemory, KeyIndexes> = store.Table(),
   pub grants: store.Table<(Text, Text), Grant, store.InMemory, GrantIndexes> = store.Table(),
+  pub exclusions: store.Table<(Text, Text), Exclusion> = store.Table(),
   pub readonly allowlist: Allowlist = Allowlist.new(),
 }
 
@@ -39,11 +44,12 @@ pub fn State.require_partner(self, id: Str) {
   if not @partners.has(id) { fail error.not_found() }
 }
 
-// Brings the allowlist up to date with a partner's grants. A change calls this after editing them.
-// It fails with 409 if the partner would get an address that another holds.
+// Brings the allowlist up to date with a partner's grants and exclusions. A change calls this after
+// editing them. It fails with 409 if the partner would get an address that another holds.
 pub fn State.compile(edit self, partner: Str) {
   live = @grants.all_with_key(it => it.live, partner).values()
-  wanted = BlockSet.of(live.flat_map(grant => grant.blocks))
+  excluded = @exclusions.all().under(partner).values().map(exclusion => exclusion.block)
+  wanted = BlockSet.of(live.flat_map(grant => grant.blocks), excluded)
   @allowlist.assign(partner, wanted.blocks()) catch taken {
     (holder, _) = @allowlist.find_holder(taken.block.first) else panic("what's taken has a holder")
     fail error.with_sentence(
@@ -63,7 +69,7 @@ pub State is saved_state.Stored {
 
   fn rules(before: State, after: State, edit tx: Tx) {
     // A new table won't compile until it's listed here.
-    State { partners, keys, grants, allowlist: _ } = after
+    State { partners, keys, grants, exclusions, allowlist: _ } = after
 
     // Otherwise a new partner could take the id, along with the old one's records.
     tx.guard_rule("a partner is never removed", partners.all_old_rows(before.partners, _ => false))
@@ -72,6 +78,9 @@ pub State is saved_state.Stored {
     kept_partners = partners.all_changes(before.partners, (_, _, _) => by_operator)
     kept_keys = keys.all_changes(before.keys, (_, _, _) => by_operator)
     tx.guard_rule("only an operator changes partners and keys", kept_partners and kept_keys)
+
+    kept_exclusions = exclusions.all_changes(before.exclusions, (_, _, _) => by_operator)
+    tx.guard_rule("only an operator changes exclusions", kept_exclusions)
 
     own_grants = grants.all_changes(before.grants, ((partner, _), _, now) => {
       is_expiry =

@@ -1,0 +1,80 @@
+// The routes by which operators cut a range out from a partner, and give it back.
+import error
+import json { Json }
+import server/http { Created, Reply, Request, Response }
+import server/verbs { Verbs }
+import ./access { ForPartner, Operator }
+import ./blocks { Block }
+import ./expiry
+import ./paging { Paging }
+import ./state { Exclusion, database }
+
+// For each partner. One exclusion can break an IPv6 block into about a hundred, and this keeps the
+// time to compile a partner well within what one change may take.
+const max_exclusions = 250
+
+pub fn add_routes(edit router: http.Router<Text>) {
+  router.write("POST /partners/:partner/exclusions", add)
+  router.read("GET /partners/:partner/exclusions", list)
+  router.write("DELETE /partners/:partner/exclusions/:id", lift)
+}
+
+type Reason = Text where it.char_count() <= 500
+
+data NewExclusion is Json { block: Block, reason: Reason = "" }
+
+data ExclusionView is Json {
+  id: Text,
+  block: Block,
+  reason: Text,
+  added_by: Text,
+  added_at: Moment,
+}
+
+data ExclusionPage is Json { exclusions: List<ExclusionView>, next: Text? }
+
+fn view(key: (Text, Text), exclusion: Exclusion) -> ExclusionView {
+  Exclusion { block, reason, added_by, added_at } = exclusion
+  ExclusionView { id: key.1, block, reason, added_by, added_at }
+}
+
+fn add(operator: Operator, request: Request, partner: Str, new: NewExclusion) -> Response {
+  database.write(request, operator, (state, tx) => {
+    state.require_partner(partner)
+    if state.exclusions.count_under(partner) >= max_exclusions {
+      fail error.conflict(
+        "A partner can have at most {max_exclusions} exclusions.",
+        code: "too_many_exclusions",
+      )
+    }
+
+    key: (Text, Text) = (partner, tx.new_id())
+    exclusion = Exclusion {
+      block: new.block,
+      reason: new.reason,
+      added_by: tx.user_id,
+      added_at: tx.now,
+    }
+
+    state.exclusions.insert(key, exclusion)
+    state.compile(partner)
+    Created(view(key, exclusion)).respond()
+  })
+}
+
+fn list(who: ForPartner, request: Request, paging: Paging) -> ExclusionPage {
+  database.read(request, state => {
+    page = state.exclusions.all().under(who.partner).page(paging.from, paging.limit, view)
+    ExclusionPage { exclusions: page.items, next: page.next }
+  })
+}
+
+fn lift(operator: Operator, request: Request, partner: Str, id: Str) -> Response {
+  expiry.catch_up()  // so that a grant that has just ended isn't in the way
+  database.write(request, operator, (state, _) => {
+    if not state.exclusions.has((partner, id)) { fail error.not_found() }
+    state.exclusions.remove((partner, id))
+    state.compile(partner)
+    http.empty(204)
+  })
+}
