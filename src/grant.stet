@@ -1,4 +1,5 @@
 // A grant, from the partner's request to its end.
+import json { Json }
 import server/store
 import ./blocks { Block }
 
@@ -9,12 +10,28 @@ pub type Status = pending | rejected | live | expired | ended
 
 pub data Decision { operator: Text, at: Moment }
 
+// A server move: the id of the partner's grant that this one replaces, and how long both are open.
+pub data Move is Json { grant: Text, overlap_seconds: Size }
+
 pub data Grant {
   blocks: Blocks,
   requested_at: Moment,
   ends_at: Moment,
   status: Status = :pending,
   decision: Decision? = none,
+  replaces: Move? = none,
+}
+
+// Returns when the old grant of a move ends, given when it was going to.
+pub fn Move.old_grant_ends_at(self, approved_at: Moment, planned_end: Moment) -> Moment {
+  // It's never open for longer than an operator approved, and never closes during the overlap
+  // unless it would have anyway.
+  claim result <= planned_end
+  claim result == planned_end or result - approved_at == Duration.from_seconds(@overlap_seconds)
+  claim result - approved_at <= Duration.from_seconds(@overlap_seconds)
+
+  overlap = Duration.from_seconds(@overlap_seconds)
+  if overlap < planned_end - approved_at { approved_at + overlap } else { planned_end }
 }
 
 // The steps that a grant may take. None stands for a grant that isn't stored.
@@ -24,6 +41,7 @@ pub table may_become(was: Status?, now: Status?, by_operator: Bool) -> Bool {
   some(:pending) | some(:rejected)                | true => true
   some(:pending) | some(:live)                    | true => true
   some(:live)    | some(:expired) or some(:ended) | _    => true
+  some(:live)    | some(:live)                    | true => true
   _              | _                              | _    => false
 }
 

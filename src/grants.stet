@@ -6,7 +6,7 @@ import server/verbs { Verbs }
 import ./access { ForPartner, Operator }
 import ./blocks { Block }
 import ./expiry
-import ./grant { Blocks, Decision, Grant, Status }
+import ./grant { Blocks, Decision, Grant, Move, Status }
 import ./paging { Paging }
 import ./state { State, database }
 
@@ -31,6 +31,7 @@ data GrantView is Json {
   blocks: List<Block>,
   requested_at: Moment,
   ends_at: Moment,
+  replaces: Move?,
   decided_by: Text?,
   decided_at: Moment?,
 }
@@ -45,6 +46,7 @@ fn view(key: (Text, Text), grant: Grant) -> GrantView {
     blocks: grant.blocks,
     requested_at: grant.requested_at,
     ends_at: grant.ends_at,
+    replaces: grant.replaces,
     decided_by: grant.decision?.operator,
     decided_at: grant.decision?.at,
   }
@@ -69,11 +71,12 @@ fn live_grant(state: State, key: (Text, Text), now: Moment) -> Grant {
   grant
 }
 
-data NewGrant is Json { blocks: Blocks, ends_at: Moment }
+data NewGrant is Json { blocks: Blocks, ends_at: Moment, replaces: Move? }
 
 fn ask(who: ForPartner, request: Request, new: NewGrant) -> Response {
   database.write(request, who.caller, (state, tx) => {
     error.check(tx.now < new.ends_at, "The end date has passed.", code: "already_ended")
+    if new.replaces is some(move) { _ = live_grant(state, (who.partner, move.grant), tx.now) }
     if state.grants.sum_by(it => it.quota_used, who.partner) + new.blocks.size > max_blocks {
       fail error.conflict(
         "A partner can have at most {max_blocks} blocks that are pending or live.",
@@ -82,7 +85,13 @@ fn ask(who: ForPartner, request: Request, new: NewGrant) -> Response {
     }
 
     key: (Text, Text) = (who.partner, tx.new_id())
-    grant = Grant { blocks: new.blocks, requested_at: tx.now, ends_at: new.ends_at }
+    grant = Grant {
+      blocks: new.blocks,
+      requested_at: tx.now,
+      ends_at: new.ends_at,
+      replaces: new.replaces,
+    }
+
     state.grants.insert(key, grant)
     Created(view(key, grant)).respond()
   })
@@ -138,8 +147,18 @@ fn approve(operator: Operator, request: Request, partner: Str, id: Str) -> Respo
     }
 
     state.grants.put(key, grant)
+    if grant.replaces is some(move) { start_overlap(edit state, partner, move, tx.now) }
     state.compile(partner)
     http.json_of(200, view(key, grant))
+  })
+}
+
+// If the old grant has closed since the move was requested, the new one is an ordinary grant.
+fn start_overlap(edit state: State, partner: Str, move: Move, now: Moment) {
+  _ = state.grants.update((partner, move.grant), replaced => {
+    if replaced.status is :live {
+      replaced.ends_at = move.old_grant_ends_at(now, replaced.ends_at)
+    }
   })
 }
 

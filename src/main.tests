@@ -47,6 +47,15 @@ fn ask(partner: TestClient, blocks: List<Text>, duration: Duration = day) -> Rep
   partner.post("/partners/{partner.name}/grants", body)
 }
 
+// Asks to move from a grant to a new block, for a week.
+fn ask_to_move(partner: TestClient, grant: Reply, block: Str, overlap: Duration) -> Reply {
+  move = json.object().put("grant", grant.text_at("id")).put("overlap_seconds", overlap.seconds())
+  blocks: List<Text> = [block]
+  body =
+    json.object().put("blocks", blocks).put("ends_at", from_now(day * 7)).object("replaces", move)
+  partner.post("/partners/{partner.name}/grants", body.finish())
+}
+
 fn path_of(grant: Reply) -> Text {
   "/partners/{grant.text_at("partner")}/grants/{grant.text_at("id")}"
 }
@@ -305,6 +314,59 @@ test "a partner has at most 250 exclusions" {
   })
 }
 
+test "in a move, both grants are open for the overlap, which starts at the approval" {
+  with_server(() => {
+    acme = new_partner("acme")
+    move = ask_to_move(acme, live_grant(acme, ["192.0.2.0/24"]), "198.51.100.0/24", 1m)
+    wait(2m)
+    expect open_blocks() == ["192.0.2.0/24"]
+
+    expect approve(move).status() == 200
+    wait(59s)
+    expect open_blocks() == ["192.0.2.0/24", "198.51.100.0/24"]
+    wait(1s)
+    expect open_blocks() == ["198.51.100.0/24"]
+  })
+}
+
+test "a move with no overlap keeps the addresses that both grants have" {
+  with_server(() => {
+    acme = new_partner("acme")
+    move = ask_to_move(acme, live_grant(acme, ["192.0.2.0/24"]), "192.0.2.0/28", 0s)
+    expect approve(move).status() == 200
+    expect open_blocks() == ["192.0.2.0/28"]
+  })
+}
+
+test "a long overlap doesn't extend the old grant, or bring it back" {
+  with_server(() => {
+    acme = new_partner("acme")
+    grant = live_grant(acme, ["192.0.2.0/24"], 1m)
+    (early, late) = (
+      ask_to_move(acme, grant, "10.0.0.1", day * 365_000),
+      ask_to_move(acme, grant, "10.0.0.2", day),
+    )
+    expect approve(early).status() == 200
+    wait(1m)
+    expect approve(late).status() == 200
+    expect open_blocks() == ["10.0.0.1/32", "10.0.0.2/32"]
+  })
+}
+
+test "a move replaces a live grant of the partner's own, and only once it's approved" {
+  with_server(() => {
+    (acme, bolt) = (new_partner("acme"), new_partner("bolt"))
+    (ours, theirs) = (live_grant(acme, ["192.0.2.0/24"]), live_grant(bolt, ["10.0.0.0/8"]))
+    expect ask_to_move(acme, theirs, "192.0.3.0/24", 0s).status() == 404
+    expect ask_to_move(acme, ours, "192.0.3.0/24", -1s).status() == 400
+    expect ask_to_move(acme, ask(acme, ["10.0.0.1"]), "192.0.3.0/24", 0s).text_at("error")
+      == "not_live"
+
+    expect approve(ask_to_move(acme, ours, "10.0.0.0/24", 0s)).text_at("error") == "address_taken"
+    expect open_blocks() == ["10.0.0.0/8", "192.0.2.0/24"]
+  })
+}
+
 // Returns a block that's different for each of the access test's partners.
 fn block_for(name: Str, number: Int) -> Text {
   "10.{name.bytes.sum(byte => Int(byte)) % 256}.{number}.0/24"
@@ -313,7 +375,8 @@ fn block_for(name: Str, number: Int) -> Text {
 fn set_up_customer(name: Str) -> Customer {
   partner = new_partner(name)
   _ = ask(partner, [block_for(name, 0)])
-  _ = live_grant(partner, [block_for(name, 1)])
+  grant = live_grant(partner, [block_for(name, 1)])
+  _ = ask_to_move(partner, grant, block_for(name, 3), 1h)
   _ = operator().get("/addresses/{block_for(name, 1).trim_suffix("/24")}")
   _ = exclude(name, block_for(name, 2))
   spare = issue_key(name)

@@ -95,5 +95,12 @@ pub State is saved_state.Stored {
     })
 
     tx.guard_rule("a grant moves forward, and only an operator decides on one", in_order)
+
+    never_grows = grants.all_changes(before.grants, (_, was, now) => {
+      (some(earlier), some(later)) = (was, now) else return true
+      later.blocks == earlier.blocks and later.ends_at <= earlier.ends_at
+    })
+
+    tx.guard_rule("a grant never gets other blocks or a later end", never_grows)
   }
 }
