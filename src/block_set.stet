@@ -92,6 +92,21 @@ pub fn BlockSet.blocks(self) -> List<Block> {
   blocks
 }
 
+// The blocks that joined and left a set. A block that was split or merged counts as having left.
+pub data Changes { added: List<Block> = [], removed: List<Block> = [] }
+
+// `before` has to be a copy of this set from earlier in the same change to the store.
+pub fn BlockSet.changes_from(self, before: BlockSet) -> Changes {
+  var changes = Changes {}
+  _ = @by_first.all_changes(before.by_first, (_, was, now) => {
+    if was is some(block) { changes.removed.push(block) }
+    if now is some(block) { changes.added.push(block) }
+    true
+  })
+
+  changes
+}
+
 // Returns a block of addresses that are both in this block and in the set, if there are any.
 pub fn BlockSet.find_overlap(self, block: Block) -> Block? {
   claim if @is_compact() and result is some(common) {

@@ -5,8 +5,8 @@ import time
 import server/access_test { Customer }
 import server/request_search
 import server/scenarios {
-  Reply, TestClient, anonymous, as_user, checkpoint, day, kill, move_clock, set_disk_fault, start,
-  wait,
+  Reply, TestClient, anonymous, as_user, checkpoint, day, kill, move_clock, power_loss,
+  set_disk_fault, start, wait,
 }
 
 with scenarios
@@ -71,6 +71,15 @@ fn live_grant(partner: TestClient, blocks: List<Text>, duration: Duration = day)
 fn texts_at(reply: Reply, path: Str) -> List<Text> { json.decode<List<Text>>(reply.json_at(path)) }
 
 fn open_blocks() -> List<Text> { texts_at(gateway().get("/allowlist"), "blocks") }
+
+fn version() -> Text { gateway().get("/allowlist").text_at("version") }
+
+// Returns the blocks that were added, and those that were removed.
+fn changes_since(earlier: Str) -> (List<Text>, List<Text>) {
+  reply = gateway().get("/allowlist/changes?since={earlier}")
+  expect reply.text_at("version") == version()
+  (texts_at(reply, "added"), texts_at(reply, "removed"))
+}
 
 // Cuts a block out from a partner, and returns the exclusion's path.
 fn exclude(partner: Str, block: Str) -> Text {
@@ -367,6 +376,47 @@ test "a move replaces a live grant of the partner's own, and only once it's appr
   })
 }
 
+test "a gateway gets the additions and removals since any earlier version" {
+  with_server(() => {
+    acme = new_partner("acme")
+    empty = version()
+    _ = live_grant(acme, ["192.0.2.0/25"])
+    half = version()
+    _ = live_grant(acme, ["192.0.2.128/25", "10.0.0.0/8"], 1m)
+    whole = version()
+    expect changes_since(half) == (["10.0.0.0/8", "192.0.2.0/24"], ["192.0.2.0/25"])
+    expect changes_since(whole) == ([], [])
+
+    power_loss()
+    start([])
+    wait(1m)
+    expect changes_since(empty) == (["192.0.2.0/25"], [])
+    expect changes_since(half) == ([], [])
+    expect changes_since(whole) == (["192.0.2.0/25"], ["10.0.0.0/8", "192.0.2.0/24"])
+  })
+}
+
+test "the version changes only when the list does" {
+  with_server(() => {
+    acme = new_partner("acme")
+    _ = live_grant(acme, ["192.0.2.0/24"])
+    before = version()
+    _ = live_grant(acme, ["192.0.2.0/25"])
+    _ = exclude("acme", "10.0.0.0/8")
+    expect version() == before
+  })
+}
+
+test "a gateway whose version isn't known is told to fetch the whole list" {
+  with_server(() => {
+    _ = live_grant(new_partner("acme"), ["192.0.2.0/24"])
+    for unknown in ["00", "1", "{version()}0"] {
+      expect gateway().get("/allowlist/changes?since={unknown}").text_at("error")
+        == "unknown_version"
+    }
+  })
+}
+
 // Returns a block that's different for each of the access test's partners.
 fn block_for(name: Str, number: Int) -> Text {
   "10.{name.bytes.sum(byte => Int(byte)) % 256}.{number}.0/24"
@@ -379,6 +429,7 @@ fn set_up_customer(name: Str) -> Customer {
   _ = ask_to_move(partner, grant, block_for(name, 3), 1h)
   _ = operator().get("/addresses/{block_for(name, 1).trim_suffix("/24")}")
   _ = exclude(name, block_for(name, 2))
+  _ = gateway().get("/allowlist/changes?since=0")
   spare = issue_key(name)
   revoke = operator().new_request("DELETE", "/partners/{name}/keys/{spare.text_at("id")}", "")
   Customer {

@@ -7,6 +7,7 @@ import ./allowlist { Allowlist }
 import ./block_set { BlockSet }
 import ./blocks { Block }
 import ./grant { Grant, GrantIndexes }
+import ./history { History }
 
 const id_letters = ascii_set("abcdefghijklmnopqrstuvwxyz0123456789-")
 
@@ -34,6 +35,7 @@ pub type State {
   pub grants: store.Table<(Text, Text), Grant, store.InMemory, GrantIndexes> = store.Table(),
   pub exclusions: store.Table<(Text, Text), Exclusion> = store.Table(),
   pub readonly allowlist: Allowlist = Allowlist.new(),
+  pub readonly history: History = History.new(),
 }
 
 pub State is store.Tables
@@ -67,9 +69,14 @@ pub State is saved_state.Stored {
     if @keys.find(it => it.hash, hash) is none { fail error.new(401, code: "key_revoked") }
   }
 
+  // Whichever route or job changes the list, its new version is saved in the same change.
+  fn add_to_change(before: State, edit after: State, edit tx: Tx) {
+    after.history.record(edit tx, after.allowlist.open.changes_from(before.allowlist.open))
+  }
+
   fn rules(before: State, after: State, edit tx: Tx) {
     // A new table won't compile until it's listed here.
-    State { partners, keys, grants, exclusions, allowlist: _ } = after
+    State { partners, keys, grants, exclusions, allowlist: _, history: _ } = after
 
     // Otherwise a new partner could take the id, along with the old one's records.
     tx.guard_rule("a partner is never removed", partners.all_old_rows(before.partners, _ => false))
