@@ -16,12 +16,14 @@ import ./grants
 import ./lists
 import ./partners
 import ./state { database }
+import ./traffic
 
 fn add_routes(edit router: http.Router<Text>) {
   partners.add_routes(edit router)
   grants.add_routes(edit router)
   exclusions.add_routes(edit router)
   lists.add_routes(edit router)
+  traffic.add_routes(edit router)
   router.background(() => expiry.run())
   router.health("/healthz", () => true)
 }

@@ -81,6 +81,10 @@ fn changes_since(earlier: Str) -> (List<Text>, List<Text>) {
   (texts_at(reply, "added"), texts_at(reply, "removed"))
 }
 
+fn report(addresses: List<Text>) -> Reply {
+  gateway().post("/traffic", json.object().put("addresses", addresses).finish())
+}
+
 // Cuts a block out from a partner, and returns the exclusion's path.
 fn exclude(partner: Str, block: Str) -> Text {
   body = json.object().put("block", block).put("reason", "{partner} sold it").finish()
@@ -417,6 +421,22 @@ test "a gateway whose version isn't known is told to fetch the whole list" {
   })
 }
 
+test "traffic from held addresses is kept for 30 days after it was last reported" {
+  with_server(() => {
+    _ = live_grant(new_partner("acme"), ["192.0.2.0/24"], day * 90)
+    receipt = report(["192.0.2.1", "::ffff:192.0.2.2", "192.0.2.3", "192.0.3.1", "::1"])
+    expect receipt.int_at("recorded") == 3 and receipt.int_at("ignored") == 2
+    expect report(["192.0.2"]).status() == 400
+
+    move_clock(day * 29)
+    _ = report(["192.0.2.2"])
+    expect scenarios.stored_rows("sightings.rows").size == 3
+    move_clock(day)
+    wait(5s)
+    expect scenarios.stored_rows("sightings.rows").size == 1
+  })
+}
+
 // Returns a block that's different for each of the access test's partners.
 fn block_for(name: Str, number: Int) -> Text {
   "10.{name.bytes.sum(byte => Int(byte)) % 256}.{number}.0/24"
@@ -427,7 +447,9 @@ fn set_up_customer(name: Str) -> Customer {
   _ = ask(partner, [block_for(name, 0)])
   grant = live_grant(partner, [block_for(name, 1)])
   _ = ask_to_move(partner, grant, block_for(name, 3), 1h)
-  _ = operator().get("/addresses/{block_for(name, 1).trim_suffix("/24")}")
+  address = block_for(name, 1).trim_suffix("/24")
+  _ = operator().get("/addresses/{address}")
+  _ = report([address])
   _ = exclude(name, block_for(name, 2))
   _ = gateway().get("/allowlist/changes?since=0")
   spare = issue_key(name)
@@ -435,12 +457,13 @@ fn set_up_customer(name: Str) -> Customer {
   Customer {
     people: [partner],
     staff: [operator(), gateway()],
-    refused: [(gateway(), "/* except /allowlist/* /healthz")],
+    refused: [(gateway(), "/* except /allowlist/* /traffic /healthz")],
     staff_only: [
       "GET POST /partners",
       "POST DELETE /partners/:partner/keys/*",
       "POST DELETE /partners/:partner/exclusions/*",
       "/requests",
+      "/traffic",
       "/allowlist/*",
       "/addresses/*",
       "/partners/:partner/grants/:id/approve",

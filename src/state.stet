@@ -8,6 +8,7 @@ import ./block_set { BlockSet }
 import ./blocks { Block }
 import ./grant { Grant, GrantIndexes }
 import ./history { History }
+import ./sightings { Sightings }
 
 const id_letters = ascii_set("abcdefghijklmnopqrstuvwxyz0123456789-")
 
@@ -36,6 +37,7 @@ pub type State {
   pub exclusions: store.Table<(Text, Text), Exclusion> = store.Table(),
   pub readonly allowlist: Allowlist = Allowlist.new(),
   pub readonly history: History = History.new(),
+  pub sightings: Sightings = Sightings.new(),
 }
 
 pub State is store.Tables
@@ -76,7 +78,7 @@ pub State is saved_state.Stored {
 
   fn rules(before: State, after: State, edit tx: Tx) {
     // A new table won't compile until it's listed here.
-    State { partners, keys, grants, exclusions, allowlist: _, history: _ } = after
+    State { partners, keys, grants, exclusions, allowlist: _, history: _, sightings: _ } = after
 
     // Otherwise a new partner could take the id, along with the old one's records.
     tx.guard_rule("a partner is never removed", partners.all_old_rows(before.partners, _ => false))
