@@ -61,22 +61,12 @@ fn pending_grant(state: State, key: (Text, Text)) -> Grant {
   grant
 }
 
-// A grant counts as over from its end date, even if that isn't saved yet.
-fn live_grant(state: State, key: (Text, Text), now: Moment) -> Grant {
-  grant = error.found(state.grants.get(key))
-  if grant.status is not :live or grant.ends_at <= now {
-    fail error.conflict("The grant isn't live.", code: "not_live")
-  }
-
-  grant
-}
-
 data NewGrant is Json { blocks: Blocks, ends_at: Moment, replaces: Move? }
 
 fn ask(who: ForPartner, request: Request, new: NewGrant) -> Response {
   database.write(request, who.caller, (state, tx) => {
     error.check(tx.now < new.ends_at, "The end date has passed.", code: "already_ended")
-    if new.replaces is some(move) { _ = live_grant(state, (who.partner, move.grant), tx.now) }
+    if new.replaces is some(move) { _ = state.live_grant((who.partner, move.grant), tx.now) }
     if state.grants.sum_by(it => it.quota_used, who.partner) + new.blocks.size > max_blocks {
       fail error.conflict(
         "A partner can have at most {max_blocks} blocks that are pending or live.",
@@ -166,7 +156,7 @@ fn end(who: ForPartner, request: Request, id: Str) -> Response {
   key: (Text, Text) = (who.partner, id)
   database.write(request, who.caller, (state, tx) => {
     tx.allow_when_full()
-    grant = Grant { ..live_grant(state, key, tx.now), status: :ended, ends_at: tx.now }
+    grant = Grant { ..state.live_grant(key, tx.now), status: :ended, ends_at: tx.now }
     state.grants.put(key, grant)
     state.compile(who.partner)
     http.json_of(200, view(key, grant))

@@ -437,6 +437,45 @@ test "traffic from held addresses is kept for 30 days after it was last reported
   })
 }
 
+test "after a week, a grant's traffic suggests tighter blocks" {
+  with_server(() => {
+    acme = new_partner("acme")
+    grant = live_grant(acme, ["192.0.2.0/24", "2001:db8::/48"], day * 90)
+    path = "{path_of(grant)}/suggestion"
+    _ = report(["192.0.2.9", "192.0.2.14", "192.0.2.200"])
+    _ = exclude("acme", "192.0.2.128/25")
+    expect acme.get(path).text_at("verdict") == "too_early"
+
+    move_clock(day * 7)
+    _ = report(["2001:db8::1"])
+    expect acme.get(path).text_at("verdict") == "tighter"
+    expect texts_at(acme.get(path), "blocks") == ["192.0.2.8/29", "2001:db8::1/128"]
+
+    move_clock(day * 23)
+    wait(5s)
+    expect texts_at(acme.get(path), "blocks") == ["2001:db8::1/128"]
+    move_clock(day * 7)
+    wait(5s)
+    expect acme.get(path).text_at("verdict") == "no_traffic"
+  })
+}
+
+test "traffic follows a partner to its next grant, but doesn't go with a range to its next holder" {
+  with_server(() => {
+    (acme, bolt) = (new_partner("acme"), new_partner("bolt"))
+    first = live_grant(acme, ["192.0.2.0/24"])
+    _ = report(["192.0.2.1", "192.0.2.200"])
+    expect acme.post("{path_of(first)}/end", "").status() == 200
+    ours = live_grant(acme, ["192.0.2.1"], day * 90)
+    theirs = live_grant(bolt, ["192.0.2.128/25"], day * 90)
+
+    move_clock(day * 7)
+    expect acme.get("{path_of(first)}/suggestion").text_at("error") == "not_live"
+    expect acme.get("{path_of(ours)}/suggestion").text_at("verdict") == "already_tight"
+    expect bolt.get("{path_of(theirs)}/suggestion").text_at("verdict") == "no_traffic"
+  })
+}
+
 // Returns a block that's different for each of the access test's partners.
 fn block_for(name: Str, number: Int) -> Text {
   "10.{name.bytes.sum(byte => Int(byte)) % 256}.{number}.0/24"

@@ -3,7 +3,7 @@ import server/store
 import ./blocks { Address, Block }
 
 // How long an address counts as in use after it was last reported.
-pub const retention = 720h
+const retention = 720h
 
 // A partner's rows, past which no more single addresses are added.
 const max_rows = 20_000

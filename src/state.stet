@@ -48,12 +48,25 @@ pub fn State.require_partner(self, id: Str) {
   if not @partners.has(id) { fail error.not_found() }
 }
 
+// A grant counts as over from its end date, even if that isn't saved yet.
+pub fn State.live_grant(self, key: (Text, Text), now: Moment) -> Grant {
+  found = error.found(@grants.get(key))
+  if found.status is not :live or found.ends_at <= now {
+    fail error.conflict("The grant isn't live.", code: "not_live")
+  }
+
+  found
+}
+
+pub fn State.excluded_from(self, partner: Str) -> List<Block> {
+  @exclusions.all().under(partner).values().map(exclusion => exclusion.block)
+}
+
 // Brings the allowlist up to date with a partner's grants and exclusions. A change calls this after
 // editing them. It fails with 409 if the partner would get an address that another holds.
 pub fn State.compile(edit self, partner: Str) {
   live = @grants.all_with_key(it => it.live, partner).values()
-  excluded = @exclusions.all().under(partner).values().map(exclusion => exclusion.block)
-  wanted = BlockSet.of(live.flat_map(grant => grant.blocks), excluded)
+  wanted = BlockSet.of(live.flat_map(grant => grant.blocks), @excluded_from(partner))
   @allowlist.assign(partner, wanted.blocks()) catch taken {
     (holder, _) = @allowlist.find_holder(taken.block.first) else panic("what's taken has a holder")
     fail error.with_sentence(

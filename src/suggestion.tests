@@ -1,0 +1,39 @@
+import ./samples { Host, Range, block, fewest_blocks, host_count, texts }
+
+fn tightened(held: [Str], used: [Str]) -> List<Text> {
+  texts(tighten(held.map(block), used.map(block)))
+}
+
+test "each subnet in use shrinks to the smallest block around its addresses" {
+  expect tightened(["10.0.0.0/16"], ["10.0.0.10", "10.0.0.13", "10.0.1.0", "10.0.7.200"])
+    == ["10.0.0.8/29", "10.0.1.0/32", "10.0.7.200/32"]
+  expect tightened(["2001:db8::/48"], ["2001:db8::1", "2001:db8::ff", "2001:db8:0:1::5"])
+    == ["2001:db8::/120", "2001:db8:0:1::5/128"]
+}
+
+test "IPv4 and IPv6 traffic are never joined" {
+  expect tightened(["0.0.0.0/0", "100::/8"], ["255.255.255.255", "100::"])
+    == ["255.255.255.255/32", "100::/128"]
+}
+
+test "a block that's in use as a whole is kept whole" {
+  expect tightened(["10.0.0.0/16"], ["10.0.0.0/8", "10.0.0.1"]) == ["10.0.0.0/16"]
+}
+
+test "a suggestion is the held part of the smallest block around the traffic" (
+  held: List<Range>,
+  reported: List<Host>,
+) {
+  used = reported.filter(host => held.any(range => range.has(host)))
+  around = List
+      .filled_by(6, bits => Range { host: used.first() else 0, bits })
+      .first_where(range => used.all(host => range.has(host)))
+    else panic("the last has every host")
+  wanted = List.filled_by(host_count, host => {
+    not used.is_empty() and around.has(host) and held.any(range => range.has(host))
+  })
+
+  blocks = held.map(range => block(range.cidr()))
+  seen = reported.sorted().map(host => block("192.0.2.{host}"))
+  expect texts(tighten(blocks, seen)) == fewest_blocks(wanted)
+}
