@@ -56,8 +56,7 @@ fn add(operator: Operator, request: Request, partner: Str, new: NewExclusion) ->
       added_at: tx.now,
     }
 
-    state.exclusions.insert(key, exclusion)
-    state.compile(partner)
+    state.save_exclusion(key, exclusion)
     Created(view(key, exclusion)).respond()
   })
 }
@@ -73,8 +72,7 @@ fn lift(operator: Operator, request: Request, partner: Str, id: Str) -> Response
   expiry.catch_up()  // so that a grant that has just ended isn't in the way
   database.write(request, operator, (state, _) => {
     if not state.exclusions.has((partner, id)) { fail error.not_found() }
-    state.exclusions.remove((partner, id))
-    state.compile(partner)
+    state.save_exclusion((partner, id), none)
     http.empty(204)
   })
 }

@@ -16,11 +16,7 @@ pub fn run() {
 fn expire(edit state: State, edit tx: Tx, due: (Text, Text)) {
   tx.allow_when_full()
   (partner, _) = due
-  for key in state.grants.all_with_key(it => it.live, partner).keys() {
-    _ = state.grants.update(key, grant => if grant.ends_at <= tx.now { grant.status = :expired })
-  }
-
-  state.compile(partner)
+  state.expire_grants(partner, tx.now)
 }
 
 // Waits until every grant that's past its end date has left the allowlist, or fails with 503. The

@@ -136,19 +136,20 @@ fn approve(operator: Operator, request: Request, partner: Str, id: Str) -> Respo
       fail error.conflict("The end date has passed.", code: "already_ended")
     }
 
-    state.grants.put(key, grant)
+    state.save_grant(key, grant)
     if grant.replaces is some(move) { start_overlap(edit state, partner, move, tx.now) }
-    state.compile(partner)
     http.json_of(200, view(key, grant))
   })
 }
 
 // If the old grant has closed since the move was requested, the new one is an ordinary grant.
 fn start_overlap(edit state: State, partner: Str, move: Move, now: Moment) {
-  _ = state.grants.update((partner, move.grant), replaced => {
-    if replaced.status is :live {
-      replaced.ends_at = move.old_grant_ends_at(now, replaced.ends_at)
-    }
+  key: (Text, Text) = (partner, move.grant)
+  replaced = state.grants.get(key) else panic("a grant that was once live is never removed")
+  if replaced.status is not :live { return }
+  state.save_grant(key, Grant {
+    ..replaced,
+    ends_at: move.old_grant_ends_at(now, replaced.ends_at),
   })
 }
 
@@ -157,8 +158,7 @@ fn end(who: ForPartner, request: Request, id: Str) -> Response {
   database.write(request, who.caller, (state, tx) => {
     tx.allow_when_full()
     grant = Grant { ..state.live_grant(key, tx.now), status: :ended, ends_at: tx.now }
-    state.grants.put(key, grant)
-    state.compile(who.partner)
+    state.save_grant(key, grant)
     http.json_of(200, view(key, grant))
   })
 }

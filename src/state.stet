@@ -5,7 +5,7 @@ import server/store
 import ./access
 import ./allowlist { Allowlist }
 import ./block_set { BlockSet }
-import ./blocks { Block }
+import ./blocks { Address, Block, covers }
 import ./grant { Grant, GrantIndexes }
 import ./history { History }
 import ./sightings { Sightings }
@@ -34,7 +34,7 @@ pub type State {
   pub partners: store.Table<Text, Partner> = store.Table(),
   pub keys: store.Table<(Text, Text), Key, store.InMemory, KeyIndexes> = store.Table(),
   pub grants: store.Table<(Text, Text), Grant, store.InMemory, GrantIndexes> = store.Table(),
-  pub exclusions: store.Table<(Text, Text), Exclusion> = store.Table(),
+  pub readonly exclusions: store.Table<(Text, Text), Exclusion> = store.Table(),
   pub readonly allowlist: Allowlist = Allowlist.new(),
   pub readonly history: History = History.new(),
   pub sightings: Sightings = Sightings.new(),
@@ -43,6 +43,74 @@ pub type State {
 pub State is store.Tables
 
 pub const database = saved_state.Database<State>.new()
+
+// Whether the address is in one of the partner's live grants, and in none of its exclusions.
+spec fn State.is_entitled(self, partner: Str, address: Address) -> Bool {
+  @is_granted(partner, address) and not @is_excluded(partner, address)
+}
+
+spec fn State.is_granted(self, partner: Str, address: Address) -> Bool {
+  any id: Text {
+    @grants.row((partner, id)) is some(row) and row.status is :live and covers(row.blocks, address)
+  }
+}
+
+spec fn State.is_excluded(self, partner: Str, address: Address) -> Bool {
+  any id: Text {
+    @exclusions.row((partner, id)) is some(row) and row.block.has(address)
+  }
+}
+
+// Each partner holds just what it's entitled to. A new store is valid, and `rules` proves that
+// every change keeps it so.
+pub spec fn State.is_valid(self) -> Bool {
+  @allowlist.is_valid() and every partner: Text, address: Address {
+    @allowlist.holds(partner, address) == @is_entitled(partner, address)
+  }
+}
+
+spec fn State.is_valid_except_for(self, edited: Str) -> Bool {
+  opaque
+  @allowlist.is_valid() and every partner: Text, address: Address {
+    partner == edited or @allowlist.holds(partner, address) == @is_entitled(partner, address)
+  }
+}
+
+// After one partner's rows are edited, only that partner needs to be compiled.
+proof fn others_stay_valid(before: State, after: State, edited: Str) {
+  require identical(after.allowlist, before.allowlist)
+  require every key: (Text, Text) {
+    key.0 == edited
+      or (identical(after.grants.row(key), before.grants.row(key))
+        and identical(after.exclusions.row(key), before.exclusions.row(key)))
+  }
+
+  claim if before.is_valid() { after.is_valid_except_for(edited) }
+
+  prove every partner: Text, address: Address {
+    partner == edited or after.is_granted(partner, address) == before.is_granted(partner, address)
+  }
+
+  prove every partner: Text, address: Address {
+    partner == edited or after.is_excluded(partner, address) == before.is_excluded(partner, address)
+  }
+}
+
+pub proof fn new_state_is_valid() { claim State {}.is_valid() }
+
+// What that means for gateways and partners.
+pub proof fn valid_state_is_safe(state: State, address: Address) {
+  require state.is_valid()
+
+  // The list that's served opens an address exactly when some partner is entitled to it.
+  claim covers(state.allowlist.open.blocks(), address)
+    == any partner: Text { state.is_entitled(partner, address) }
+
+  // No address belongs to two partners.
+  claim every one: Text, other: Text {
+    if state.is_entitled(one, address) and state.is_entitled(other, address) { one == other }
+  }
+}
 
 pub fn State.require_partner(self, id: Str) {
   if not @partners.has(id) { fail error.not_found() }
@@ -59,14 +127,76 @@ pub fn State.live_grant(self, key: (Text, Text), now: Moment) -> Grant {
 }
 
 pub fn State.excluded_from(self, partner: Str) -> List<Block> {
-  @exclusions.all().under(partner).values().map(exclusion => exclusion.block)
+  claim every address: Address { covers(result, address) == @is_excluded(partner, address) }
+
+  rows = @exclusions.all().under(partner).to_list()
+  prove every (key, row) in rows {
+    key.0 == partner and @exclusions.row((partner, key.1)) == some(row)
+  }
+
+  rows.map(((_, exclusion)) => exclusion.block)
 }
 
-// Brings the allowlist up to date with a partner's grants and exclusions. A change calls this after
-// editing them. It fails with 409 if the partner would get an address that another holds.
-pub fn State.compile(edit self, partner: Str) {
-  live = @grants.all_with_key(it => it.live, partner).values()
-  wanted = BlockSet.of(live.flat_map(grant => grant.blocks), @excluded_from(partner))
+fn State.granted_to(self, partner: Str) -> List<Block> {
+  claim every address: Address { covers(result, address) == @is_granted(partner, address) }
+
+  rows = @grants.all_with_key(it => it.live, partner).to_list()
+  prove every (key, row) in rows {
+    key.0 == partner and row.status is :live and @grants.row((partner, key.1)) == some(row)
+  }
+
+  rows.flat_map(((_, row)) => row.blocks)
+}
+
+// Saves a grant, and opens or closes its addresses. It fails as `compile` does.
+pub fn State.save_grant(edit self, key: (Text, Text), take row: Grant) {
+  claim if succeeds and (old self).is_valid() { @is_valid() }
+
+  @grants.put(key, row)
+  proof others_stay_valid(old self, self, key.0)
+  @compile(key.0)
+}
+
+// Saves an exclusion, or removes it if `row` is none. It fails as `compile` does.
+pub fn State.save_exclusion(edit self, key: (Text, Text), take row: Exclusion?) {
+  claim if succeeds and (old self).is_valid() { @is_valid() }
+
+  if take row is some(exclusion) {
+    @exclusions.put(key, exclusion)
+  } else {
+    @exclusions.remove(key)
+  }
+
+  proof others_stay_valid(old self, self, key.0)
+  @compile(key.0)
+}
+
+// Closes each of a partner's grants whose end date has come.
+pub fn State.expire_grants(edit self, partner: Str, now: Moment) {
+  claim if succeeds and (old self).is_valid() { @is_valid() }
+  claim every key: (Text, Text) {
+    if (old @grants).row(key) is some(row) and now < row.ends_at { @grants.row(key) == some(row) }
+  }
+
+  for key in @grants.all_with_key(it => it.live, partner).keys() {
+    invariant every other: (Text, Text) {
+      other.0 == partner or identical(@grants.row(other), (old @grants).row(other))
+    }
+
+    _ = @grants.update(key, row => if row.ends_at <= now { row.status = :expired })
+  }
+
+  proof others_stay_valid(old self, self, partner)
+  @compile(partner)
+}
+
+// Brings the allowlist up to date with a partner's grants and exclusions. It fails with 409 if the
+// partner would get an address that another holds.
+fn State.compile(edit self, partner: Str) {
+  claim identical(self, State { ..old self, allowlist: @allowlist })
+  claim if succeeds and (old self).is_valid_except_for(partner) { @is_valid() }
+
+  wanted = BlockSet.of(@granted_to(partner), @excluded_from(partner))
   @allowlist.assign(partner, wanted.blocks()) catch taken {
     (holder, _) = @allowlist.find_holder(taken.block.first) else panic("what's taken has a holder")
     fail error.with_sentence(
@@ -124,5 +254,10 @@ pub State is saved_state.Stored {
     })
 
     tx.guard_rule("a grant never gets other blocks or a later end", never_grows)
+
+    // No route or job can leave the allowlist out of step with the grants and exclusions.
+    if not tx.skips_proof {
+      proved require if before.is_valid() { after.is_valid() }
+    }
   }
 }
