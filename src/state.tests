@@ -1,0 +1,69 @@
+// These tests break each rule in `State.rules` on purpose. The routes never do, so nothing else
+// would notice if a rule were weakened or removed.
+import ./grant { Status }
+import ./samples { block }
+
+const now = Moment.epoch()
+
+fn sample_grant(status: Status, ends_at: Moment = now + 1h) -> Grant {
+  Grant { blocks: [block("192.0.2.0/24")], requested_at: now, ends_at, status }
+}
+
+// Returns whether the rules let a caller make this edit to a State in which Acme has a pending, a
+// live and an expired grant, each under the name of its status.
+fn is_allowed(caller: Str, make_edit: fn(edit State)) -> Bool {
+  var before = State {}
+  before.partners.put("acme", Partner { added_at: now })
+  for status in [Status.pending, Status.live, Status.expired] {
+    before.grants.put(("acme", status.name), sample_grant(status))
+  }
+
+  role = if caller == "operator:olga" { access.operator_role } else { 0 }
+  var after = copy before, tx = saved_state.fake_tx(caller, now, role: role)
+  make_edit(edit after)
+  saved_state.run_rules(before, after, edit tx)
+  tx.broken_rule is none
+}
+
+fn may_save(caller: Str, id: Str, row: Grant) -> Bool {
+  is_allowed(caller, state => state.grants.put(("acme", id), row))
+}
+
+test "only an operator changes partners, keys and exclusions, and no partner is removed" {
+  caller = each("operator:olga", "partner:acme", "gateway:edge", "")
+  by_operator = caller == "operator:olga"
+  exclusion = Exclusion { block: block("10.0.0.1"), reason: "", added_by: caller, added_at: now }
+  key = Key { hash: "00", issued_at: now }
+  expect is_allowed(caller, state => state.partners.put("bolt", Partner { added_at: now }))
+    == by_operator
+  expect is_allowed(caller, state => state.keys.put(("acme", "1"), key)) == by_operator
+  expect is_allowed(caller, state => state.exclusions.put(("acme", "1"), exclusion)) == by_operator
+  expect not is_allowed(caller, state => state.partners.remove("acme"))
+}
+
+test "only an operator approves or rejects a grant" {
+  decided = sample_grant(each(Status.live, Status.rejected))
+  expect may_save("operator:olga", "pending", decided)
+  expect not may_save("partner:acme", "pending", decided)
+  expect not may_save("partner:acme", "new", decided)
+}
+
+test "a partner changes only its own grants" {
+  (id, row) = each(("new", sample_grant(:pending)), ("live", sample_grant(:ended)))
+  expect may_save("partner:acme", id, row)
+  expect not may_save(each("partner:bolt", "gateway:edge", ""), id, row)
+}
+
+test "a job expires a grant only at its end date" {
+  expect may_save("", "live", sample_grant(:expired, ends_at: now))
+  expect not may_save("", "live", sample_grant(:expired))
+}
+
+test "a grant never grows, comes back or vanishes, even for an operator" {
+  wider = Grant { ..sample_grant(:live), blocks: [block("192.0.0.0/8")] }
+  expect may_save("operator:olga", "live", sample_grant(:live, ends_at: now + 1m))
+  expect not may_save("operator:olga", "live", sample_grant(:live, ends_at: now + 2h))
+  expect not may_save("operator:olga", each("pending", "live"), wider)
+  expect not may_save("operator:olga", "expired", sample_grant(:live))
+  expect not is_allowed("operator:olga", state => state.grants.remove(("acme", "live")))
+}
