@@ -8,6 +8,8 @@ import server/scenarios {
   Reply, TestClient, anonymous, as_user, checkpoint, day, kill, move_clock, power_loss,
   set_disk_fault, start, wait,
 }
+import ./model { Model, ModelCut, ModelGrant, Who }
+import ./samples { Range }
 
 with scenarios
 
@@ -473,6 +475,143 @@ test "traffic follows a partner to its next grant, but doesn't go with a range t
     expect acme.get("{path_of(first)}/suggestion").text_at("error") == "not_live"
     expect acme.get("{path_of(ours)}/suggestion").text_at("verdict") == "already_tight"
     expect bolt.get("{path_of(theirs)}/suggestion").text_at("verdict") == "no_traffic"
+  })
+}
+
+test "whatever fails, an acknowledged approval is kept, and the list and its versions agree" {
+  with_server(() => {
+    (acme, bolt) = (new_partner("acme"), new_partner("bolt"))
+    asked = [ask(acme, ["10.0.0.0/25"]), ask(bolt, ["10.0.0.128/25"]), ask(bolt, ["10.0.0.7"])]
+    replies = simulate(() => tasks.map_index(3, i => approve(asked[i])))
+
+    is_live = asked.map(grant => operator().get(path_of(grant)).text_at("status") == "live")
+    for i, reply in replies {
+      if reply.end is :status(200) { expect is_live[i] }
+    }
+
+    expect not (is_live[0] and is_live[2])
+    expected: List<Text> = match (is_live[0], is_live[1], is_live[2]) {
+      (true, true, _) => ["10.0.0.0/24"]
+      (true, false, _) => ["10.0.0.0/25"]
+      (false, true, true) => ["10.0.0.7/32", "10.0.0.128/25"]
+      (false, true, false) => ["10.0.0.128/25"]
+      (false, false, true) => ["10.0.0.7/32"]
+      (false, false, false) => []
+    }
+
+    expect open_blocks() == expected and changes_since("0") == (expected, [])
+  })
+}
+
+test "whatever fails during an expiry, no gateway is sent the expired addresses" {
+  with_server(() => {
+    acme = new_partner("acme")
+    _ = live_grant(acme, ["192.0.2.0/24"], 1h)
+    _ = live_grant(acme, ["192.0.2.7"])
+    before = version()
+    reply = simulate(() => {
+      move_clock(1h)
+      gateway().get("/allowlist")
+    })
+
+    if reply.end is :status(200) { expect texts_at(reply, "blocks") == ["192.0.2.7/32"] }
+    wait(2m)
+    expect changes_since(before) == (["192.0.2.7/32"], ["192.0.2.0/24"])
+  })
+}
+
+type Hours = Int where 0 <= it <= 2
+
+// A u8 picks one of the grants or exclusions so far.
+type Step =
+  | grant(Who, Range, Hours)
+  | move(u8, Range, Hours)
+  | end(u8)
+  | cut(Who, Range)
+  | lift(u8)
+  | next_hour
+  | restart
+
+type Steps = List<Step> where it.size <= 20
+
+// Takes one step in both the service and the model.
+fn take_step(edit model: Model, partners: [TestClient], step: Step) {
+  var next = copy model
+  match step {
+    :grant(who, range, hours) => {
+      asked = ask(partners[Int(who)], [range.cidr()], 1h * hours + 30m)
+      next.grants.push(ModelGrant {
+        path: path_of(asked),
+        who,
+        range,
+        end_hour: model.hour + hours + 1,
+      })
+
+      expect approve(asked).status() == if next.shares_an_address() { 409 } else { 200 }
+    }
+    :move(pick, range, overlap) => {
+      if model.grants.is_empty() { return }
+      at = pick % model.grants.size
+      ModelGrant { path, who, end_hour, .. } = model.grants[at]
+      asked = ask_to_move(partners[Int(who)], operator().get(path), range.cidr(), 1h * overlap)
+      expect asked.status() == if model.hour < end_hour { 201 } else { 409 }
+      if asked.status() != 201 { return }
+      next.grants[at].end_hour = min(end_hour, model.hour + overlap)
+      next.grants.push(ModelGrant { path: path_of(asked), who, range, end_hour: model.hour + 168 })
+      expect approve(asked).status() == if next.shares_an_address() { 409 } else { 200 }
+    }
+    :end(pick) => {
+      if model.grants.is_empty() { return }
+      edit grant = next.grants[pick % model.grants.size]
+      status = partners[Int(grant.who)].post("{grant.path}/end", "").status()
+      expect status == if model.hour < grant.end_hour { 200 } else { 409 }
+      grant.end_hour = model.hour
+    }
+    :cut(who, range) =>
+      next.cuts.push(ModelCut { path: exclude(who.name, range.cidr()), who, range })
+    :lift(pick) => {
+      if model.cuts.is_empty() { return }
+      cut = next.cuts.remove(pick % model.cuts.size)
+      expect operator().delete(cut.path).status()
+        == if next.shares_an_address() { 409 } else { 204 }
+    }
+    :next_hour => {
+      move_clock(1h)
+      next.hour += 1
+    }
+    :restart => {
+      power_loss()
+      start([])
+    }
+  }
+
+  if not next.shares_an_address() { model = next }
+}
+
+test "the service agrees with a plain model, and so do its changes since every version" (
+  steps: Steps,
+) {
+  set_time_limit(120s)
+  with_server(() => {
+    partners = Who.all.map(who => new_partner(who.name))
+    var model = Model {}, lists = Map<Text, List<Text>>()
+    lists[version()] = []
+    for step in steps {
+      take_step(edit model, partners, step)
+      list = model.blocks_of(Who.all)
+      expect open_blocks() == list
+      for who in Who.all {
+        held = operator().get("/partners/{who.name}/addresses")
+        expect texts_at(held, "blocks") == model.blocks_of([who])
+      }
+
+      // A version that a gateway has seen never comes to mean another list.
+      expect lists.get_or_insert(version(), list) == list
+      for earlier, had in lists {
+        added = list.filter(block => not had.has(block))
+        expect changes_since(earlier) == (added, had.filter(block => not list.has(block)))
+      }
+    }
   })
 }
 
