@@ -69,8 +69,7 @@ pub fn Allowlist.assign(edit self, partner: Str, wanted: [Block]) {
   }
 
   was = @held_by(partner)
-  gained = BlockSet.of(wanted, excluded: was).blocks()
-  lost = BlockSet.of(was, excluded: wanted).blocks()
+  (gained, lost) = (difference(wanted, was), difference(was, wanted))
   if @open.find_any_overlap(gained) is some(block) { fail Taken { block } }
 
   @open.remove_all(lost)
@@ -80,6 +79,19 @@ pub fn Allowlist.assign(edit self, partner: Str, wanted: [Block]) {
     @holds(other, address)
       == if other == partner { covers(wanted, address) } else { (old self).holds(other, address) }
   }
+}
+
+// Returns the addresses of `blocks` that aren't in `others`.
+fn difference(blocks: [Block], others: [Block]) -> List<Block> {
+  claim every address: Address {
+    covers(result, address) == (covers(blocks, address) and not covers(others, address))
+  }
+
+  // A change leaves most of a partner's blocks as they were, and it's quicker to drop those first.
+  unchanged = Set.of(others)
+  changed = blocks.filter(block => not unchanged.has(block))
+  if changed.is_empty() { return [] }
+  BlockSet.of(changed, excluded: others).blocks()
 }
 
 // Returns the partner that holds an address, and the block of theirs that it's in.
