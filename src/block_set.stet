@@ -139,6 +139,37 @@ pub fn BlockSet.find_any_overlap(self, blocks: [Block]) -> Block? {
   none
 }
 
+// Returns the addresses that are both in this block and in the set.
+pub fn BlockSet.within(self, block: Block) -> List<Block> {
+  claim if @is_compact() {
+    every address: Address {
+      covers(result, address) == (block.has(address) and @has(address))
+    }
+  }
+
+  if @enclosing(block) is not none { return [block] }
+  starts = @by_first.keys_in(:between(block.first, block.last)) + [block.last]
+  prove every start in starts { block.has(start) }
+  prove every other: Block {
+    if @is_listed(other) and block.has(other.first) { starts.has(other.first) }
+  }
+
+  inside = starts.filter_map(start => @by_first.get(start))
+  prove if @is_compact() {
+    every other: Block {
+      inside.has(other) == (@is_listed(other) and block.has(other.first))
+    }
+  }
+
+  prove every other: Block {
+    if @is_compact() and @is_listed(other) and other.overlaps(block) { block.contains(other) }
+  } by {
+    overlapping_blocks_nest(other, block)
+  }
+
+  inside
+}
+
 pub fn BlockSet.add_all(edit self, blocks: [Block]) {
   claim if (old self).is_compact() {
     @is_compact() and every address: Address {

@@ -16,8 +16,17 @@ pub fn tighten(held: [Block], used: [Block]) -> List<Block> {
   // Traffic from outside `held`, such as another grant's, mustn't widen a block inside it.
   all_held = BlockSet.of(held)
   relevant = used.filter(block => all_held.find_overlap(block) is not none)
-  unused = BlockSet.of(held, excluded: join_neighbors(relevant)).blocks()
-  BlockSet.of(held, excluded: unused).blocks()
+  var kept = List<Block>()
+  joined = join_neighbors(relevant)
+  for done, block in joined {
+    invariant every address: Address {
+      covers(kept, address) == (covers(joined[..done], address) and all_held.has(address))
+    }
+
+    kept.append(all_held.within(block))
+  }
+
+  BlockSet.of(kept).blocks()
 }
 
 // Replaces the blocks in each subnet with the smallest one that has them all. Servers that are

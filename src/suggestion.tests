@@ -37,3 +37,8 @@ test "a suggestion is the held part of the smallest block around the traffic" (
   seen = reported.sorted().map(host => block("192.0.2.{host}"))
   expect texts(tighten(blocks, seen)) == fewest_blocks(wanted)
 }
+
+test "scattered IPv6 traffic doesn't take long" {
+  used = List.filled_by(20_000, number => block("2001:db8:{(number * 3).hex(1)}::1"))
+  expect tighten([block("2001:db8::/32")], used) == used
+}
