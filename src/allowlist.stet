@@ -27,9 +27,18 @@ pub spec fn Allowlist.holds(self, partner: Str, address: Address) -> Bool {
   @held.row(partner) is some(blocks) and covers(blocks, address)
 }
 
+spec fn are_disjoint(blocks: [Block]) -> Bool {
+  every a in blocks, b in blocks {
+    if a.overlaps(b) { a == b }
+  }
+}
+
 // The list is compact, it opens just the addresses that are held, and each has only one holder.
 pub spec fn Allowlist.is_valid(self) -> Bool {
   @open.is_compact()
+    and every partner: Text {
+      if @held.row(partner) is some(blocks) { are_disjoint(blocks) }
+    }
     and every address: Address {
       @open.has(address) == any partner: Text { @holds(partner, address) }
     }
@@ -52,46 +61,71 @@ pub fn Allowlist.held_by(self, partner: Str) -> List<Block> {
 }
 
 // Makes `wanted` all that the partner holds, or fails if another partner holds any of it.
-pub fn Allowlist.assign(edit self, partner: Str, wanted: [Block]) {
+pub fn Allowlist.assign(edit self, partner: Str, wanted: BlockSet) {
+  proved require wanted.is_compact()
   claim if (old self).is_valid() { @is_valid() }
-  claim if succeeds {
-    every other: Text, address: Address {
-      @holds(other, address)
-        == if other == partner { covers(wanted, address) } else { (old self).holds(other, address) }
-    }
+  claim every other: Text, address: Address {
+    @holds(other, address)
+      == if succeeds and other == partner {
+        wanted.has(address)
+      } else {
+        (old self).holds(other, address)
+      }
   }
 
-  claim if fails { identical(self, old self) }
   claim if (old self).is_valid() and fails {
     any other: Text, address: Address {
-      other != partner and @holds(other, address) and covers(wanted, address)
+      other != partner and @holds(other, address) and wanted.has(address)
     }
   }
 
-  was = @held_by(partner)
-  (gained, lost) = (difference(wanted, was), difference(was, wanted))
-  if @open.find_any_overlap(gained) is some(block) { fail Taken { block } }
+  // This swaps whole blocks. Working out just the addresses that differ would be far slower, since
+  // a wide block less a few thousand single addresses is hundreds of thousands of blocks.
+  (was, now) = (@held_by(partner), wanted.blocks())
+  (added, removed) = (without(now, was), without(was, now))
+  spec is_valid = (old self).is_valid()
+  prove if is_valid { are_disjoint(was) }
+  prove are_disjoint(now)
+  prove every address: Address {
+    if is_valid {
+      (covers(was, address) and not covers(removed, address))
+        == (covers(now, address) and not covers(added, address))
+    }
+  }
 
-  @open.remove_all(lost)
-  @open.add_all(gained)
-  @held.put(partner, wanted)
+  prove every address: Address {
+    if covers(removed, address) { covers(was, address) }
+  }
+
+  prove every address: Address {
+    if covers(added, address) { covers(now, address) }
+  }
+
+  @open.remove_all(removed)
+  if @open.find_any_overlap(added) is some(block) {
+    @open.add_all(removed)
+    prove every other: Text, address: Address {
+      @holds(other, address) == (old self).holds(other, address)
+    }
+
+    fail Taken { block }
+  }
+
+  @open.add_all(added)
+  @held.put(partner, now)
   prove every other: Text, address: Address {
     @holds(other, address)
-      == if other == partner { covers(wanted, address) } else { (old self).holds(other, address) }
+      == if other == partner { wanted.has(address) } else { (old self).holds(other, address) }
   }
 }
 
-// Returns the addresses of `blocks` that aren't in `others`.
-fn difference(blocks: [Block], others: [Block]) -> List<Block> {
-  claim every address: Address {
-    covers(result, address) == (covers(blocks, address) and not covers(others, address))
+fn without(blocks: [Block], others: [Block]) -> List<Block> {
+  claim every block: Block {
+    result.has(block) == (blocks.has(block) and not others.has(block))
   }
 
-  // A change leaves most of a partner's blocks as they were, and it's quicker to drop those first.
-  unchanged = Set.of(others)
-  changed = blocks.filter(block => not unchanged.has(block))
-  if changed.is_empty() { return [] }
-  BlockSet.of(changed, excluded: others).blocks()
+  unwanted = Set.of(others)
+  blocks.filter(block => not unwanted.has(block))
 }
 
 // Returns the partner that holds an address, and the block of theirs that it's in.

@@ -6,21 +6,21 @@ fn holder_of(list: Allowlist, address: Str) -> Text? {
 
 test "two partners' halves merge in the list, and part when one gives its half up" {
   var list = Allowlist.new()
-  list.assign("acme", [block("10.0.0.0/25"), block("10.0.5.0/24")])
-  list.assign("bolt", [block("10.0.0.128/25")])
+  list.assign("acme", BlockSet.of([block("10.0.0.0/25"), block("10.0.5.0/24")]))
+  list.assign("bolt", BlockSet.of([block("10.0.0.128/25")]))
   expect texts(list.open.blocks()) == ["10.0.0.0/24", "10.0.5.0/24"]
   expect ["9.0.0.0", "10.0.0.127", "10.0.0.128", "10.0.1.0", "10.0.5.0"].map(
     address => holder_of(list, address) else "nobody"
   ) == ["nobody", "acme", "bolt", "nobody", "acme"]
 
-  list.assign("acme", [])
+  list.assign("acme", BlockSet.of([]))
   expect texts(list.open.blocks()) == ["10.0.0.128/25"]
 }
 
 test "a partner can't be given an address that another holds" {
   var list = Allowlist.new()
-  list.assign("acme", [block("10.0.0.0/24")])
+  list.assign("acme", BlockSet.of([block("10.0.0.0/24")]))
   wanted = each("10.0.0.0/24", "10.0.0.255/32", "10.0.0.0/8", "::ffff:10.0.0.7")
-  expect list.assign("bolt", [block(wanted)]) fails Taken { .. }
+  expect list.assign("bolt", BlockSet.of([block(wanted)])) fails Taken { .. }
   expect list.held_by("bolt").is_empty() and texts(list.open.blocks()) == ["10.0.0.0/24"]
 }

@@ -197,7 +197,7 @@ fn State.compile(edit self, partner: Str) {
   claim if succeeds and (old self).is_valid_except_for(partner) { @is_valid() }
 
   wanted = BlockSet.of(@granted_to(partner), @excluded_from(partner))
-  @allowlist.assign(partner, wanted.blocks()) catch taken {
+  @allowlist.assign(partner, wanted) catch taken {
     (holder, _) = @allowlist.find_holder(taken.block.first) else panic("what's taken has a holder")
     fail error.with_sentence(
       error.conflict(code: "address_taken"),

@@ -105,10 +105,19 @@ try:
     call("end", "POST", f"{broken}/end")
     check(ipv4, [], largest)
 
-    # A grant expires by the real clock.
-    grant("holes", [IPv4Network("192.0.2.0/24")], seconds=5)
+    # A wide grant comes and goes around many single addresses, which leave a great many gaps.
+    around = IPv6Network("2001:db8::/32")
+    singles = [IPv6Network(around[rng.getrandbits(96)]) for _ in range(1999)]
+    call("add partner", "POST", "/partners", {"id": "singles"})
+    for at in range(0, len(singles), 500):
+        grant("singles", singles[at : at + 500])
+    call("end", "POST", grant("singles", [around]) + "/end")
+    check(ipv4, singles, largest)
+
+    # The grant with the most blocks expires by the real clock.
+    grant("holes", wide, seconds=5)
     time.sleep(5)
-    check(ipv4, [], empty)
+    check(ipv4, singles, empty)
 
     server.terminate()
     assert server.wait(30) == 0, "the server didn't stop cleanly"
