@@ -7,6 +7,9 @@
   can't reopen the range. Another partner can be granted the range, since it has changed hands.
 - **When does a server move's overlap begin?** Here it begins when the new grant is approved, so a
   slow approval can't use it up. It never keeps the old grant past its approved end date.
+- **Can a grant start later?** SPEC.md gives only end dates, so a grant opens when it's approved.
+- **How wide may a block be?** There's no limit, so it's up to operators to refuse 0.0.0.0/0, or a
+  range that the partner doesn't own.
 
 ## Rules that must always hold
 
@@ -16,6 +19,31 @@
 3. One address never belongs to two partners at once.
 4. When a grant ends, the addresses that another live grant covers stay open.
 5. A gateway that applies the additions and removals since its version has exactly the current list.
-6. A suggestion never drops an address that the partner is using, or adds one that it wasn't granted.
+6. A suggestion never drops an address that the partner was seen using, or adds one that it wasn't granted.
 7. Only an operator can approve a grant or change an exclusion, and no partner can read or change
    another's records.
+
+## Other rules
+
+- A block has no bits set after its prefix, and an address alone is a block of one. An IPv4-mapped
+  IPv6 address is that IPv4 address, and any other block that overlaps ::/8 is refused.
+- A grant is over at its `ends_at`, and stays over if the clock is then set back. Ending one early
+  sets its `ends_at`.
+- While an expiry is overdue, reads of the list, approvals and lifts wait for it, and get 503 after
+  five seconds.
+- A partner's own grants may overlap, so it renews by requesting the same blocks again.
+- A request for another partner's addresses is accepted. Its approval is refused as a whole until
+  they're free.
+- A request whose end date has passed can't be approved, and stays pending until it's rejected or
+  withdrawn.
+- A move has to name a grant that's live when it's requested. If that has closed by the approval,
+  the new grant is approved all the same. Ending the new grant doesn't undo the old one's earlier end.
+- The version changes only when the list does, and every version is kept. "0" is the empty list.
+- Traffic counts for the partner that holds the address when it's reported, for 30 days. Traffic from
+  an address that nobody holds is ignored.
+- A grant gets a suggestion once it has been live for 7 days. In each /24 or /64 that's in use, that's
+  the grant's part of the smallest block around the traffic, less any exclusions. It changes nothing by itself.
+- Once a partner has traffic from 20,000 addresses, a new one marks the whole block that it's in as
+  in use, so suggestions get looser but stay safe.
+- A request has at most 500 blocks, and a report 1,000 addresses. A partner has at most 2,000 blocks
+  in its pending and live grants, and 250 exclusions.

@@ -1,4 +1,98 @@
 # Partner address allowlist
 
-An HTTP service that grants partners temporary network access to a travel search feed, and compiles
-their address ranges and exclusions into a compact list for gateways.
+An HTTP service that grants partners temporary network access to a travel search feed. Partners
+request IPv4 and IPv6 blocks with an end date. Operators approve them, and cut out ranges that have
+changed hands. Gateways fetch the compiled list or its changes, and report traffic, from which the
+service suggests tighter blocks.
+
+## Running it
+
+    stet build
+    export OPERATOR_TOKENS=olga:a-long-random-operator-token
+    export GATEWAY_TOKENS=edge:a-long-random-gateway-token
+    tmp/main
+
+Both settings are lists of `name:token` pairs, separated by commas. It listens on `HOST` (127.0.0.1)
+and `PORT` (8080), answers to the names in `HOSTS`, and keeps its data in the folder `DATA` (data).
+
+In another shell, add a partner and give it a key. Then ask for a block as that partner, approve
+it, cut a range out and fetch the list:
+
+    api() { curl -s "127.0.0.1:8080$2" -H "Authorization: Bearer $1" "${@:3}"; echo; }
+    field() { sed -E "s/.*\"$1\":\"([^\"]*)\".*/\1/"; }
+    operator=a-long-random-operator-token gateway=a-long-random-gateway-token
+
+    api $operator /partners --json '{"id": "acme"}'
+    key=$(api $operator /partners/acme/keys -X POST | field key)
+    grant=$(api $key /partners/acme/grants \
+      --json '{"blocks": ["192.0.2.0/24"], "ends_at": "2035-01-01T00:00:00Z"}' | field id)
+    api $operator /partners/acme/grants/$grant/approve -X POST
+    api $operator /partners/acme/exclusions --json '{"block": "192.0.2.64/26", "reason": "sold"}'
+    api $gateway /allowlist
+    # {"version":"…","blocks":["192.0.2.0/26","192.0.2.128/25"]}
+
+## Routes
+
+Callers send a bearer token. An operator may use every route, and a partner only its own. Below, `…`
+is `/partners/:partner`.
+
+| Route | For | What it does |
+|-|-|-|
+| `POST /partners`, `GET /partners` | operators | Adds a partner, from `{id}`, or lists them |
+| `POST …/keys`, `DELETE …/keys/:id` | operators | Issues a key, which is shown once, or revokes one |
+| `GET …`, `GET …/keys` | the partner | Shows the partner, or its keys' ids |
+| `POST …/grants` | the partner | Requests `{blocks, ends_at}`. For a server move, add `replaces: {grant, overlap_seconds}` |
+| `GET …/grants`, `GET …/grants/:id` | the partner | Shows grants, newest first. Each is `pending`, `rejected`, `live`, `expired` or `ended` |
+| `DELETE …/grants/:id` | the partner | Withdraws a pending request, and deletes it |
+| `POST …/grants/:id/end` | the partner | Ends a live grant now |
+| `GET …/grants/:id/suggestion` | the partner | Gives the `verdict` `too_early` or `no_traffic`, or else `already_tight` or `tighter` with `blocks` |
+| `GET …/addresses`, `GET …/exclusions` | the partner | Shows the blocks that it holds now, or what was cut out |
+| `GET /requests` | operators | Lists the pending requests, oldest first |
+| `POST …/grants/:id/approve`, `POST …/grants/:id/reject` | operators | Decides on a request |
+| `POST …/exclusions`, `DELETE …/exclusions/:id` | operators | Cuts `{block, reason}` out from the partner, or lifts that |
+| `GET /addresses/:address` | operators | Says which partner holds an address |
+| `GET /allowlist` | gateways | Gives `{version, blocks}` |
+| `GET /allowlist/changes?since=VERSION` | gateways | Gives `{version, added, removed}` |
+| `POST /traffic` | gateways | Reports `{addresses}` that have just used the feed |
+| `GET /healthz` | anyone | Says that the service is up |
+
+- **Pages.** Lists of records take `limit`, and `from`, which is the `next` of the page before.
+- **Errors** are `{error, message}`. An approval or a lift that would give an address to a second
+  partner gets 409 `address_taken`, with the `block` and whom it's `held_by`.
+- **Changes** are whole blocks to put in and take out of the gateway's list. If a /24 shrinks to a
+  /25, the /24 is removed and the /25 is added. So apply both at once, or the additions first. On
+  409 `unknown_version`, as after a restore from a backup, fetch the whole list.
+- **To take up a suggestion,** request its blocks with `replaces`.
+
+## What's proved
+
+These hold after every change that a route or a job can make, starting from an empty store:
+
+- The list covers exactly the addresses that are in a partner's live grant and in none of that
+  partner's exclusions. So when a grant expires, the addresses of another live grant stay open.
+- Its blocks never overlap, and no list that covers the same addresses is shorter.
+- No address belongs to two partners.
+
+"Live" there is the grant's saved status. That it's changed on time is only tested. Also proved:
+
+- The expiry job leaves a grant alone until its end date.
+- The end date that a move works out for the old grant is the end of the overlap or the date that it
+  already had, whichever is sooner.
+- Given the addresses that a grant opens and those in use, a suggestion keeps each that's in both,
+  and adds none to the grant's. Finding those two, and how tight the suggestion is, are only tested.
+
+The proofs rely on the store's tables working as documented.
+
+## What's checked on every change
+
+Only an operator decides on a grant, or changes partners, keys and exclusions. A partner changes
+only its own grants. No grant gets other blocks or a later end date, or comes back once it's closed.
+
+## What's only tested
+
+- A gateway's changes since every earlier version, against a plain model of the whole service.
+- That an expired grant is never served, through restarts, clock changes and disk faults, and that an
+  acknowledged approval survives them.
+- Reading and writing blocks as text, finding an address's holder, and who may read what.
+- Size: test/largest.py builds a list of 58,000 blocks, with partners at their limits, and compares it
+  with Python's. On four cores, fetching it took about 25 ms, and the slowest change about 0.2 s.
