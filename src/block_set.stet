@@ -357,7 +357,15 @@ fn BlockSet.remove_inside(edit self, block: Block) {
   }
 
   _ = @by_first.remove_range(:between(block.first, block.last))
+  prove every start: Address {
+    if block.first <= start and start < block.last { @by_first.row(start) is none }
+  }
+
   @by_first.remove(block.last)
+  prove every start: Address {
+    @by_first.row(start) == if block.has(start) { none } else { (old @by_first).row(start) }
+  }
+
   prove if fits { @is_keyed() }
   prove every other: Block {
     @is_listed(other) == ((old self).is_listed(other) and not block.has(other.first))
