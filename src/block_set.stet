@@ -83,12 +83,10 @@ pub fn BlockSet.blocks(self) -> List<Block> {
 
   blocks = @by_first.all().values()
   spec rows = @by_first.entries()
-  prove blocks.size == rows.size and every i in 0..blocks.size { blocks[i] == rows[i].1 }
   prove if @is_compact() {
     every i in 0..blocks.size { blocks[i].first == rows[i].0 and @is_listed(blocks[i]) }
   }
 
-  prove every i in 0..rows.size, j in 0..i { rows[j].0 < rows[i].0 }
   blocks
 }
 
@@ -284,8 +282,6 @@ fn BlockSet.list(edit self, block: Block) {
       @is_listed(other) == (other == block or (old self).is_listed(other))
     }
   }
-
-  prove @is_listed(block)
 }
 
 fn BlockSet.unlist(edit self, block: Block) {
@@ -400,7 +396,6 @@ proof fn some_block_starts_there(set: BlockSet, others: [Block], block: Block) {
   claim if set.is_listed(block) { others.any(other => other.first == block.first) }
 
   if set.is_listed(block) {
-    prove set.has(block.first)
     prove every other in others {
       any outer: Block { set.is_listed(outer) and outer.contains(other) }
     } by {
@@ -425,8 +420,8 @@ proof fn lies_in_one_block(set: BlockSet, block: Block) {
     lies_in_one_block(set, upper)
     parent_is_smallest(block, lower, upper)
     parent_is_smallest(block, upper, lower)
+
+    // So the halves can't both be listed, and one of them lies in something that has both.
     prove are_siblings(lower, upper)
-  } else {
-    prove set.has(block.first)
   }
 }

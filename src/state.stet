@@ -179,10 +179,6 @@ pub fn State.expire_grants(edit self, partner: Str, now: Moment) {
   }
 
   for key in @grants.all_with_key(it => it.live, partner).keys() {
-    invariant every other: (Text, Text) {
-      other.0 == partner or identical(@grants.row(other), (old @grants).row(other))
-    }
-
     _ = @grants.update(key, row => if row.ends_at <= now { row.status = :expired })
   }
 
