@@ -509,7 +509,10 @@ test "whatever fails during an expiry, no gateway is sent the expired addresses"
     _ = live_grant(acme, ["192.0.2.0/24"], 1h)
     _ = live_grant(acme, ["192.0.2.7"])
     before = version()
-    reply = simulate(() => {
+
+    // If the clock jumps back before the server reads it, then to the server the end date hasn't
+    // come.
+    reply = simulate(except: [:clock_jump], () => {
       move_clock(1h)
       gateway().get("/allowlist")
     })
