@@ -19,7 +19,8 @@
 3. One address never belongs to two partners at once.
 4. When a grant ends, the addresses that another live grant covers stay open.
 5. A gateway that applies the additions and removals since its version has exactly the current list.
-6. A suggestion never drops an address that the partner was seen using, or adds one that it wasn't granted.
+6. A suggestion never drops an address that the partner was seen using, or adds one that it wasn't
+   granted.
 7. Only an operator can approve a grant or change an exclusion, and no partner can read or change
    another's records.
 
@@ -37,12 +38,14 @@
 - A request whose end date has passed can't be approved, and stays pending until it's rejected or
   withdrawn.
 - A move has to name a grant that's live when it's requested. If that has closed by the approval,
-  the new grant is approved all the same. Ending the new grant doesn't undo the old one's earlier end.
+  the new grant is approved all the same. Ending the new grant doesn't undo the old one's earlier
+  end.
 - The version changes only when the list does, and every version is kept. "0" is the empty list.
-- Traffic counts for the partner that holds the address when it's reported, for 30 days. Traffic from
-  an address that nobody holds is ignored.
-- A grant gets a suggestion once it has been live for 7 days. In each /24 or /64 that's in use, that's
-  the grant's part of the smallest block around the traffic, less any exclusions. It changes nothing by itself.
+- Traffic counts for the partner that holds the address when it's reported, for 30 days. Traffic
+  from an address that nobody holds is ignored.
+- A grant gets a suggestion once it has been live for 7 days. In each /24 or /64 that's in use,
+  that's the grant's part of the smallest block around the traffic, less any exclusions. It changes
+  nothing by itself.
 - Once a partner has traffic from 20,000 addresses, a new one marks the whole block that it's in as
   in use, so suggestions get looser but stay safe.
 - A request has at most 500 blocks, and a report 1,000 addresses. A partner has at most 2,000 blocks
