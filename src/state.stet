@@ -61,6 +61,13 @@ spec fn State.is_excluded(self, partner: Str, address: Address) -> Bool {
   }
 }
 
+// Whether the partner is entitled to an address that another partner is entitled to as well.
+spec fn State.has_rival(self, partner: Str) -> Bool {
+  any other: Text, address: Address {
+    other != partner and @is_entitled(partner, address) and @is_entitled(other, address)
+  }
+}
+
 // Each partner holds just what it's entitled to. A new store is valid, and `rules` proves that
 // every change keeps it so.
 pub spec fn State.is_valid(self) -> Bool {
@@ -150,7 +157,13 @@ fn State.granted_to(self, partner: Str) -> List<Block> {
 
 // Saves a grant, and opens or closes its addresses. It fails as `compile` does.
 pub fn State.save_grant(edit self, key: (Text, Text), take row: Grant) {
+  claim @grants.row(key) == some(old row) and @grants.differs_only_at(old @grants, key)
+  claim identical(self, State { ..old self, grants: @grants, allowlist: @allowlist })
   claim if succeeds and (old self).is_valid() { @is_valid() }
+  claim if (old self).is_valid() { fails == @has_rival(key.0) }
+
+  // Nothing can stop a grant from being closed.
+  claim if (old self).is_valid() and (old row).status is not :live { succeeds }
 
   @grants.put(key, row)
   proof others_stay_valid(old self, self, key.0)
@@ -159,7 +172,13 @@ pub fn State.save_grant(edit self, key: (Text, Text), take row: Grant) {
 
 // Saves an exclusion, or removes it if `row` is none. It fails as `compile` does.
 pub fn State.save_exclusion(edit self, key: (Text, Text), take row: Exclusion?) {
+  claim @exclusions.row(key) == old row and @exclusions.differs_only_at(old @exclusions, key)
+  claim identical(self, State { ..old self, exclusions: @exclusions, allowlist: @allowlist })
   claim if succeeds and (old self).is_valid() { @is_valid() }
+  claim if (old self).is_valid() { fails == @has_rival(key.0) }
+
+  // Nothing can stop a range from being cut out.
+  claim if (old self).is_valid() and (old @exclusions).row(key) is none { succeeds }
 
   if take row is some(exclusion) {
     @exclusions.put(key, exclusion)
@@ -191,6 +210,7 @@ pub fn State.expire_grants(edit self, partner: Str, now: Moment) {
 fn State.compile(edit self, partner: Str) {
   claim identical(self, State { ..old self, allowlist: @allowlist })
   claim if succeeds and (old self).is_valid_except_for(partner) { @is_valid() }
+  claim if (old self).is_valid_except_for(partner) { fails == (old self).has_rival(partner) }
 
   wanted = BlockSet.of(@granted_to(partner), @excluded_from(partner))
   @allowlist.assign(partner, wanted) catch taken {
