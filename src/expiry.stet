@@ -22,8 +22,10 @@ fn expire(edit state: State, edit tx: Tx, due: (Text, Text)) {
 // Waits until every grant that's past its end date has left the allowlist, or fails with 503. The
 // job can run late, as after a restart, so call this before relying on the allowlist.
 pub fn catch_up() {
+  claim if succeeds { last State.has_overdue_grant(_, _) returned false }
+
   (now, started) = (Clock.now(), Clock.monotonic())
-  while database.state().grants.all_by(it => it.expires.index).through(now).limit(1).count() > 0 {
+  while database.state().has_overdue_grant(now) {
     if Clock.monotonic() - started > max_wait or tasks.sleep(10ms) is not :woke {
       fail error.unavailable("an expiry is overdue", code: "expiry_overdue")
     }

@@ -261,12 +261,20 @@ test "a grant that ran out while the server was down is never served, even if th
   })
 }
 
-test "while an expiry can't be saved, gateways get 503 and not the old list" {
+test "while an expiry can't be saved, every read of the list gets 503 and not the old one" {
   with_server(() => {
     _ = live_grant(new_partner("acme"), ["192.0.2.0/24"], 1m)
     set_disk_fault(:slow(20s))
     wait(1m)
-    expect gateway().get("/allowlist").status() == 503
+    path = each(
+      "/allowlist",
+      "/allowlist/changes?since=0",
+      "/partners/acme/addresses",
+      "/addresses/192.0.2.1",
+    )
+
+    reader = if path.starts_with("/allowlist") { gateway() } else { operator() }
+    expect reader.get(path).status() == 503
 
     set_disk_fault(:ok)
     wait(1m)

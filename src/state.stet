@@ -49,6 +49,16 @@ spec fn State.is_entitled(self, partner: Str, address: Address) -> Bool {
   @is_granted(partner, address) and not @is_excluded(partner, address)
 }
 
+// The same, but leaving out the grants whose end date has come, whatever their saved status.
+spec fn State.is_entitled_at(self, partner: Str, address: Address, now: Moment) -> Bool {
+  not @is_excluded(partner, address) and any id: Text {
+    @grants.row((partner, id)) is some(row)
+      and row.status is :live
+      and now < row.ends_at
+      and covers(row.blocks, address)
+  }
+}
+
 spec fn State.is_granted(self, partner: Str, address: Address) -> Bool {
   any id: Text {
     @grants.row((partner, id)) is some(row) and row.status is :live and covers(row.blocks, address)
@@ -117,6 +127,15 @@ pub proof fn valid_state_is_safe(state: State, address: Address) {
   claim every one: Text, other: Text {
     if state.is_entitled(one, address) and state.is_entitled(other, address) { one == other }
   }
+}
+
+// Once nothing is overdue, which reads of the list wait for, that holds by the clock too.
+pub proof fn list_is_up_to_date(state: State, address: Address, now: Moment) {
+  require state.is_valid() and not state.has_overdue_grant(now)
+  claim covers(state.allowlist.open.blocks(), address)
+    == any partner: Text { state.is_entitled_at(partner, address, now) }
+
+  valid_state_is_safe(state, address)
 }
 
 pub fn State.require_partner(self, id: Str) {
@@ -190,14 +209,59 @@ pub fn State.save_exclusion(edit self, key: (Text, Text), take row: Exclusion?) 
   @compile(key.0)
 }
 
-// Closes each of a partner's grants whose end date has come.
-pub fn State.expire_grants(edit self, partner: Str, now: Moment) {
-  claim if succeeds and (old self).is_valid() { @is_valid() }
-  claim every key: (Text, Text) {
-    if (old @grants).row(key) is some(row) and now < row.ends_at { @grants.row(key) == some(row) }
+// Whether the grant is still saved as live, though its end date has come.
+spec fn State.is_overdue(self, key: (Text, Text), now: Moment) -> Bool {
+  @grants.row(key) is some(row) and row.status is :live and row.ends_at <= now
+}
+
+pub fn State.has_overdue_grant(self, now: Moment) -> Bool {
+  claim result == any key: (Text, Text) { @is_overdue(key, now) }
+
+  due = @grants.all_by(it => it.expires.index).through(now).limit(1).keys()
+  prove every key in due { @grants.row(key) is not none }
+  prove every key in due { @is_overdue(key, now) }
+  prove every key: (Text, Text) {
+    if @is_overdue(key, now) { due.size > 0 }
   }
 
-  for key in @grants.all_with_key(it => it.live, partner).keys() {
+  not due.is_empty()
+}
+
+// Closes each of a partner's grants whose end date has come.
+pub fn State.expire_grants(edit self, partner: Str, now: Moment) {
+  claim if (old self).is_valid() { succeeds and @is_valid() }
+  claim identical(self, State { ..old self, grants: @grants, allowlist: @allowlist })
+  claim every key: (Text, Text) {
+    if key.0 == partner and (old self).is_overdue(key, now) {
+      (old @grants).row(key) is some(row)
+        and @grants.row(key) == some(Grant { ..row, status: :expired })
+    } else {
+      @grants.row(key) == (old @grants).row(key)
+    }
+  }
+
+  // Afterward the partner holds the addresses of its grants that haven't ended, and no others.
+  claim if (old self).is_valid() {
+    every address: Address {
+      @allowlist.holds(partner, address) == (old self).is_entitled_at(partner, address, now)
+    }
+  }
+
+  keys = @grants.all_with_key(it => it.live, partner).keys()
+  prove every key: (Text, Text) {
+    keys.has(key) == (key.0 == partner and @grants.row(key) is some(row) and row.status is :live)
+  }
+
+  for done, key in keys {
+    invariant every other: (Text, Text) {
+      if keys[..done].has(other) and (old self).is_overdue(other, now) {
+        (old @grants).row(other) is some(row)
+          and @grants.row(other) == some(Grant { ..row, status: :expired })
+      } else {
+        @grants.row(other) == (old @grants).row(other)
+      }
+    }
+
     _ = @grants.update(key, row => if row.ends_at <= now { row.status = :expired })
   }
 
