@@ -2,7 +2,7 @@
 // doesn't say whose an address is, so neighboring blocks of two partners merge in it.
 import server/store
 import ./block_set { BlockSet }
-import ./blocks { Address, Block, covers }
+import ./blocks { Address, Block, covers, overlapping_blocks_nest, parent_is_smallest }
 
 pub type Allowlist {
   held: store.Table<Text, List<Block>, store.InMemory, HeldIndexes> = store.Table(),  // by partner
@@ -11,11 +11,16 @@ pub type Allowlist {
 
 pub Allowlist is store.Tables
 
-data HeldIndexes { start: store.Index<Address> }
+data HeldIndexes { ends: store.Index<(Address, Address)> }  // each block's first and last address
 
 HeldIndexes is store.Indexes<Text, List<Block>> {
   fn add_keys(edit self, _partner: Text, blocks: List<Block>) {
-    for block in blocks { @start.add(block.first) }
+    claim every key: (Address, Address) {
+      @ends.has(key)
+        == ((old @ends).has(key) or blocks.any(block => (block.first, block.last) == key))
+    }
+
+    for block in blocks { @ends.add((block.first, block.last)) }
   }
 }
 
@@ -73,10 +78,8 @@ pub fn Allowlist.assign(edit self, partner: Str, wanted: BlockSet) {
       }
   }
 
-  claim if (old self).is_valid() and fails {
-    any other: Text, address: Address {
-      other != partner and @holds(other, address) and wanted.has(address)
-    }
+  claim if (old self).is_valid() and fails Taken { block } {
+    wanted.has(block.first) and any other: Text { other != partner and @holds(other, block.first) }
   }
 
   // This swaps whole blocks. Working out just the addresses that differ would be far slower, since
@@ -130,11 +133,59 @@ fn without(blocks: [Block], others: [Block]) -> List<Block> {
 
 // Returns the partner that holds an address, and the block of theirs that it's in.
 pub fn Allowlist.find_holder(self, address: Address) -> (Text, Block)? {
-  nearest = @held.all_by(it => it.start).through(address).reversed().limit(1).keys()
-  partner = try nearest.first()
-  block = try @held.read(partner, blocks => {
-    blocks[blocks.partition_point(block => block.first <= address) - 1]
-  })
+  claim if result is some((partner, block)) {
+    block.has(address) and @lists_under(partner, block) and @holds(partner, address)
+  }
 
-  if block.has(address) { (partner, block) } else { none }
+  claim if @is_valid() and result is none {
+    every partner: Text { not @holds(partner, address) }
+  }
+
+  // The holder's block is usually the listed one. It's smaller if it was merged with a neighbor's.
+  var around = try @open.block_around(address)
+  spec is_held = any partner: Text, block: Block {
+    @lists_under(partner, block) and block.has(address)
+  }
+
+  prove if @is_valid() { is_held }
+  loop {
+    invariant around.has(address)
+    invariant every partner: Text, block: Block {
+      if @is_valid() and @lists_under(partner, block) and block.has(address) {
+        around.contains(block)
+      }
+    }
+
+    if @partner_with(around) is some(partner) { return (partner, around) }
+
+    // So `halves` doesn't panic.
+    prove if @is_valid() { around.first < around.last }
+    (lower, upper) = around.halves()
+    prove every block: Block {
+      if around.contains(block) and block != around {
+        lower.contains(block) or upper.contains(block)
+      }
+    } by {
+      overlapping_blocks_nest(block, lower)
+      overlapping_blocks_nest(block, upper)
+      parent_is_smallest(around, lower, upper)
+      parent_is_smallest(around, upper, lower)
+    }
+
+    around = if lower.has(address) { lower } else { upper }
+  }
+}
+
+// Whether this very block is one of the partner's.
+pub spec fn Allowlist.lists_under(self, partner: Str, block: Block) -> Bool {
+  @held.row(partner) is some(blocks) and blocks.has(block)
+}
+
+fn Allowlist.partner_with(self, block: Block) -> Text? {
+  claim match result {
+    some(partner) => @lists_under(partner, block)
+    none => every partner: Text { not @lists_under(partner, block) }
+  }
+
+  @held.all_with_key(it => it.ends, (block.first, block.last)).keys().first()
 }

@@ -17,6 +17,18 @@ test "two partners' halves merge in the list, and part when one gives its half u
   expect texts(list.open.blocks()) == ["10.0.0.128/25"]
 }
 
+test "a holder is found inside a listed block that's merged from two partners' blocks" {
+  (wide, hole, beside) =
+    each(("0.0.0.0/0", "10.0.0.7/32", "10.0.0.6/32"), ("8000::/1", "fd00::7/128", "fd00::6/128"))
+
+  var list = Allowlist.new()
+  list.assign("acme", BlockSet.of([block(wide)], [block(hole)]))
+  list.assign("bolt", BlockSet.of([block(hole)]))
+  expect texts(list.open.blocks()) == [wide]
+  expect list.find_holder(block(hole).first) == some(("bolt", block(hole)))
+  expect list.find_holder(block(beside).first) == some(("acme", block(beside)))
+}
+
 test "a partner can't be given an address that another holds" {
   var list = Allowlist.new()
   list.assign("acme", BlockSet.of([block("10.0.0.0/24")]))

@@ -20,6 +20,12 @@ pub spec fn BlockSet.has(self, address: Address) -> Bool {
   any block: Block { @is_listed(block) and block.has(address) }
 }
 
+pub spec fn BlockSet.has_all(self, block: Block) -> Bool {
+  every address: Address {
+    if block.has(address) { @has(address) }
+  }
+}
+
 // A new set is compact, and each edit keeps it so.
 pub spec fn BlockSet.is_compact(self) -> Bool { @is_keyed() and @is_disjoint() and @is_merged() }
 
@@ -135,6 +141,27 @@ pub fn BlockSet.find_any_overlap(self, blocks: [Block]) -> Block? {
   }
 
   none
+}
+
+// Returns the largest block that has this address, and only addresses that are in the set.
+pub fn BlockSet.block_around(self, address: Address) -> Block? {
+  claim if @is_compact() { (result is not none) == @has(address) }
+  claim if result is some(outer) { outer.has(address) }
+  claim every inner: Block {
+    if @is_compact() and inner.has(address) and @has_all(inner) {
+      result is some(outer) and outer.contains(inner)
+    }
+  }
+
+  prove every inner: Block {
+    if @is_compact() and @has_all(inner) {
+      any outer: Block { @is_listed(outer) and outer.contains(inner) }
+    }
+  } by {
+    lies_in_one_block(self, inner)
+  }
+
+  @enclosing(Block.single(address))
 }
 
 // Returns the addresses that are both in this block and in the set.
@@ -407,10 +434,7 @@ proof fn some_block_starts_there(set: BlockSet, others: [Block], block: Block) {
 // A block whose addresses are all in a compact set isn't spread over several of the set's blocks.
 proof fn lies_in_one_block(set: BlockSet, block: Block) {
   require set.is_compact()
-  require every address: Address {
-    if block.has(address) { set.has(address) }
-  }
-
+  require set.has_all(block)
   decreases block.last.number() - block.first.number()
   claim any outer: Block { set.is_listed(outer) and outer.contains(block) }
 

@@ -130,7 +130,7 @@ pub fn Block.parent_and_sibling(self) -> (Block, Block)? {
   }
 }
 
-// Returns the lower and the upper half. Only proofs need this.
+// Returns the lower and the upper half.
 pub fn Block.halves(self) -> (Block, Block) {
   require @first < @last
   claim never panics

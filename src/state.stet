@@ -278,7 +278,14 @@ fn State.compile(edit self, partner: Str) {
 
   wanted = BlockSet.of(@granted_to(partner), @excluded_from(partner))
   @allowlist.assign(partner, wanted) catch taken {
-    (holder, _) = @allowlist.find_holder(taken.block.first) else panic("what's taken has a holder")
+    found = @allowlist.find_holder(taken.block.first)
+
+    // So the refusal names another partner, and is never a panic.
+    prove if (old self).is_valid_except_for(partner) {
+      found is some((other, _)) and other != partner
+    }
+
+    (holder, _) = found else panic("what's taken has a holder")
     fail error.with_sentence(
       error.conflict(code: "address_taken"),
       "Another partner holds some of these addresses.",

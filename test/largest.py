@@ -81,9 +81,10 @@ try:
     # One partner has the most exclusions, each of which breaks an IPv6 /32 into 96 blocks.
     call("add partner", "POST", "/partners", {"id": "holes"})
     wide = [IPv6Network((0x2001_0000 + 2 * number << 96, 32)) for number in range(250)]
-    ipv6 = []
+    ipv6, holes = [], []
     for block in wide:
         hole = IPv6Network(block[rng.getrandbits(96)])
+        holes.append(hole)
         last = call("exclude", "POST", "/partners/holes/exclusions", {"block": str(hole)})
         ipv6 += block.address_exclude(hole)
     broken = grant("holes", wide)
@@ -101,6 +102,15 @@ try:
     server.wait()
     server = start()
     assert whole_list() == largest
+
+    # Another partner fills the holes, so each of its addresses is deep inside a listed block.
+    call("add partner", "POST", "/partners", {"id": "filler"})
+    filling = grant("filler", holes)
+    check(ipv4, wide, largest)
+    addresses = [str(hole[0]) for hole in holes] * 4
+    receipt = call("traffic from merged blocks", "POST", "/traffic", {"addresses": addresses}, GATEWAY)
+    assert receipt == {"recorded": 1000, "ignored": 0}
+    call("end", "POST", f"{filling}/end")
 
     call("end", "POST", f"{broken}/end")
     check(ipv4, [], largest)
