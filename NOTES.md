@@ -41,8 +41,9 @@
   the new grant is approved all the same. Ending the new grant doesn't undo the old one's earlier
   end.
 - The version changes only when the list does, and every version is kept. "0" is the empty list.
-- Traffic counts for the partner that holds the address when it's reported, for 30 days. Traffic
-  from an address that nobody holds is ignored.
+- Traffic counts for the partner that holds the address when it's reported, for 30 days. A report
+  made while the clock is behind doesn't shorten that. Traffic from an address that nobody holds is
+  ignored.
 - A grant gets a suggestion once it has been live for 7 days. In each /24 or /64 that's in use,
   that's the grant's part of the smallest block around the traffic, less any exclusions. It changes
   nothing by itself.

@@ -447,6 +447,21 @@ test "traffic from held addresses is kept for 30 days after it was last reported
   })
 }
 
+test "a report made while the clock is behind doesn't cut short an earlier one's 30 days" {
+  with_server(() => {
+    acme = new_partner("acme")
+    grant = live_grant(acme, ["192.0.2.0/24"], day * 90)
+    _ = report(["192.0.2.9"])
+    move_clock(day * -25)
+    _ = report(["192.0.2.9"])
+
+    move_clock(day * (25 + 7))
+    wait(5s)
+    _ = report(["192.0.2.14"])
+    expect texts_at(acme.get("{path_of(grant)}/suggestion"), "blocks") == ["192.0.2.8/29"]
+  })
+}
+
 test "after a week, a grant's traffic suggests tighter blocks" {
   with_server(() => {
     acme = new_partner("acme")

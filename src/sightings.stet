@@ -35,7 +35,11 @@ pub fn Sightings.new() -> Sightings { Sightings {} }
 pub fn Sightings.record(edit self, partner: Str, address: Address, held: Block, now: Moment) {
   has_room = @rows.has((partner, address, address)) or @rows.count_under(partner) < max_rows
   block = if has_room { Block.single(address) } else { held }
-  @rows.put((partner, block.first, block.last), Sighting { block, reported_at: now })
+  key: SightingKey = (partner, block.first, block.last)
+
+  // If the clock is behind, this mustn't cut short the time that an earlier report is kept for.
+  if @rows.get(key) is some(earlier) and now <= earlier.reported_at { return }
+  @rows.put(key, Sighting { block, reported_at: now })
 }
 
 // Returns the blocks that a partner is using, in order.
@@ -49,8 +53,7 @@ pub fn Sightings.times_to_forget(self) -> store.Times<SightingKey> {
 
 // Removes a sighting that's due, and a batch of any others, since a report's all fall due together.
 pub fn Sightings.forget(edit self, due: SightingKey, now: Moment) {
-  @rows.remove(due)
-  for key in @rows.all_by(it => it.forgotten.index).through(now).limit(1_000).keys() {
-    @rows.remove(key)
+  for key in [due] + @rows.all_by(it => it.forgotten.index).through(now).limit(1_000).keys() {
+    if @rows.get(key) is some(row) and row.reported_at + retention <= now { @rows.remove(key) }
   }
 }

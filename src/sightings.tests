@@ -15,3 +15,12 @@ test "past the limit on addresses, the whole held block counts as in use" {
   seen.record("bolt", block("10.0.0.1").first, block("10.0.0.0/8"), Moment.epoch())
   expect seen.used_by("bolt") == [block("10.0.0.1")]
 }
+
+test "a sighting that was reported again after it fell due isn't forgotten" {
+  var seen = Sightings.new()
+  (host, now) = (block("10.0.0.1"), Moment.epoch() + 720h)
+  seen.record("acme", host.first, host, Moment.epoch())
+  seen.record("acme", host.first, host, now)
+  seen.forget(("acme", host.first, host.last), now)
+  expect seen.used_by("acme") == [host]
+}
