@@ -134,7 +134,9 @@ fn without(blocks: [Block], others: [Block]) -> List<Block> {
 // Returns the partner that holds an address, and the block of theirs that it's in.
 pub fn Allowlist.find_holder(self, address: Address) -> (Text, Block)? {
   claim if result is some((partner, block)) {
-    block.has(address) and @lists_under(partner, block) and @holds(partner, address)
+    block.has(address) and every other: Address {
+      if block.has(other) { @holds(partner, other) }
+    }
   }
 
   claim if @is_valid() and result is none {
@@ -177,7 +179,7 @@ pub fn Allowlist.find_holder(self, address: Address) -> (Text, Block)? {
 }
 
 // Whether this very block is one of the partner's.
-pub spec fn Allowlist.lists_under(self, partner: Str, block: Block) -> Bool {
+spec fn Allowlist.lists_under(self, partner: Str, block: Block) -> Bool {
   @held.row(partner) is some(blocks) and blocks.has(block)
 }
 

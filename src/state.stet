@@ -113,7 +113,7 @@ proof fn others_stay_valid(before: State, after: State, edited: Str) {
   }
 }
 
-pub proof fn new_state_is_valid() { claim State {}.is_valid() }
+pub proof fn new_state_is_valid() { claim State {}.is_valid() and State {}.sightings.is_valid() }
 
 // What that means for gateways and partners.
 pub proof fn valid_state_is_safe(state: State, address: Address) {
@@ -342,9 +342,14 @@ pub State is saved_state.Stored {
 
     tx.guard_rule("a grant never gets other blocks or a later end", never_grows)
 
-    // No route or job can leave the allowlist out of step with the grants and exclusions.
     if not tx.skips_proof {
+      // No route or job can leave the allowlist out of step with the grants and exclusions.
       proved require if before.is_valid() { after.is_valid() }
+
+      // Nor can one lose traffic that was reported in the last 30 days.
+      proved require if before.sightings.is_valid() {
+        after.sightings.is_valid() and after.sightings.keeps_recent(before.sightings, tx.now)
+      }
     }
   }
 }

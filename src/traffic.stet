@@ -32,18 +32,11 @@ type Addresses = List<addr.Addr> where it.size <= 1_000, "must have at most 1,00
 data Report is Json { addresses: Addresses }
 data Receipt is Json { recorded: Int, ignored: Int }
 
-// An address that nobody holds is ignored, since a gateway's list can be a little behind.
 fn report(gateway: Gateway, request: Request, sent: Report) -> Response {
+  addresses = sent.addresses.map(ip => Address.of(ip))
   database.write(request, gateway.caller, (state, tx) => {
-    var recorded = 0
-    for ip in sent.addresses {
-      address = Address.of(ip)
-      (partner, held) = state.allowlist.find_holder(address) else continue
-      state.sightings.record(partner, address, held, tx.now)
-      recorded += 1
-    }
-
-    http.json_of(200, Receipt { recorded, ignored: sent.addresses.size - recorded })
+    recorded = state.sightings.record_all(state.allowlist, addresses, tx.now)
+    http.json_of(200, Receipt { recorded, ignored: addresses.size - recorded })
   })
 }
 
