@@ -65,7 +65,7 @@ spec fn State.is_granted(self, partner: Str, address: Address) -> Bool {
   }
 }
 
-spec fn State.is_excluded(self, partner: Str, address: Address) -> Bool {
+pub spec fn State.is_excluded(self, partner: Str, address: Address) -> Bool {
   any id: Text {
     @exclusions.row((partner, id)) is some(row) and row.block.has(address)
   }
@@ -144,6 +144,9 @@ pub fn State.require_partner(self, id: Str) {
 
 // A grant counts as over from its end date, even if that isn't saved yet.
 pub fn State.live_grant(self, key: (Text, Text), now: Moment) -> Grant {
+  claim succeeds == (@grants.row(key) is some(row) and row.status is :live and now < row.ends_at)
+  claim if succeeds { @grants.row(key) == some(result) }
+
   found = error.found(@grants.get(key))
   if found.status is not :live or found.ends_at <= now {
     fail error.conflict("The grant isn't live.", code: "not_live")

@@ -6,8 +6,8 @@ import server/jobs
 import server/verbs { Verbs }
 import ./access { ForPartner, Gateway }
 import ./block_set { BlockSet }
-import ./blocks { Address, Block }
-import ./state { database }
+import ./blocks { Address, Block, covers }
+import ./state { State, database }
 import ./suggestion
 
 // How long a grant has to be live before it gets a suggestion, so that a weekly job is seen.
@@ -45,14 +45,51 @@ data Suggestion is Json { verdict: Verdict, blocks: List<Block>? = none }
 
 fn suggest(who: ForPartner, request: Request, id: Str) -> Suggestion {
   now = Clock.now()
-  database.read(request, state => {
-    grant = state.live_grant((who.partner, id), now)
-    approval = grant.decision else panic("a live grant was approved")
-    if now - approval.at < min_observation { return Suggestion { verdict: :too_early } }
+  database.read(request, state => suggestion_for(state, who.partner, id, now))
+}
 
-    held = BlockSet.of(grant.blocks, state.excluded_from(who.partner)).blocks()
-    blocks = suggestion.tighten(held, state.sightings.used_by(who.partner))
-    if blocks.is_empty() { return Suggestion { verdict: :no_traffic } }
-    Suggestion { verdict: if blocks == held { :already_tight } else { :tighter }, blocks }
-  })
+// Whether the address is in this grant, and hasn't been cut out from its partner.
+spec fn opens(state: State, partner: Str, id: Str, address: Address) -> Bool {
+  state.grants.row((partner, id)) is some(grant)
+    and covers(grant.blocks, address)
+    and not state.is_excluded(partner, address)
+}
+
+fn suggestion_for(state: State, partner: Str, id: Str, now: Moment) -> Suggestion {
+  claim succeeds
+    == (state.grants.row((partner, id)) is some(grant)
+      and grant.status is :live
+      and now < grant.ends_at)
+  claim if succeeds and state.grants.row((partner, id))?.decision is some(approval) {
+    (result.verdict is :too_early) == (now - approval.at < 24h * 7)
+  }
+
+  // It keeps each of the grant's addresses that the partner was seen using, so `no_traffic` means
+  // that there are none.
+  claim every address: Address {
+    if succeeds
+        and result.verdict is not :too_early
+        and opens(state, partner, id, address)
+        and state.sightings.has(partner, address) {
+      result.verdict is not :no_traffic
+        and result.blocks is some(blocks)
+        and covers(blocks, address)
+    }
+  }
+
+  // It adds nothing to the grant, and reopens nothing that was cut out.
+  claim every address: Address {
+    if succeeds and result.blocks is some(blocks) and covers(blocks, address) {
+      opens(state, partner, id, address)
+    }
+  }
+
+  grant = state.live_grant((partner, id), now)
+  approval = grant.decision else panic("a live grant was approved")
+  if now - approval.at < min_observation { return Suggestion { verdict: :too_early } }
+
+  held = BlockSet.of(grant.blocks, state.excluded_from(partner)).blocks()
+  blocks = suggestion.tighten(held, state.sightings.used_by(partner))
+  if blocks.is_empty() { return Suggestion { verdict: :no_traffic } }
+  Suggestion { verdict: if blocks == held { :already_tight } else { :tighter }, blocks }
 }
