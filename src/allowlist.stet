@@ -68,6 +68,7 @@ pub fn Allowlist.held_by(self, partner: Str) -> List<Block> {
 // Makes `wanted` all that the partner holds, or fails if another partner holds any of it.
 pub fn Allowlist.assign(edit self, partner: Str, wanted: BlockSet) {
   proved require wanted.is_compact()
+  claim @open.is_edit_of(old @open)
   claim if (old self).is_valid() { @is_valid() }
   claim every other: Text, address: Address {
     @holds(other, address)

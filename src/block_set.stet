@@ -99,16 +99,73 @@ pub fn BlockSet.blocks(self) -> List<Block> {
 // The blocks that joined and left a set. A block that was split or merged counts as having left.
 pub data Changes { added: List<Block> = [], removed: List<Block> = [] }
 
-// `before` has to be a copy of this set from earlier in the same change to the store.
+pub spec fn has_no_repeats(blocks: [Block]) -> Bool {
+  every i in 0..blocks.size, j in 0..i { blocks[i] != blocks[j] }
+}
+
+// Whether this set is `before`, after any edits in the same change to the store.
+pub spec fn BlockSet.is_edit_of(self, before: BlockSet) -> Bool {
+  @by_first.has_same_origin(before.by_first)
+}
+
 pub fn BlockSet.changes_from(self, before: BlockSet) -> Changes {
-  var changes = Changes {}
-  _ = @by_first.all_changes(before.by_first, (_, was, now) => {
-    if was is some(block) { changes.removed.push(block) }
-    if now is some(block) { changes.added.push(block) }
+  spec fits = @is_edit_of(before) and @is_compact() and before.is_compact()
+  claim if fits {
+    has_no_repeats(result.added) and has_no_repeats(result.removed)
+  }
+
+  claim every block: Block {
+    if fits {
+      result.added.has(block) == (@is_listed(block) and not before.is_listed(block))
+    }
+  }
+
+  claim every block: Block {
+    if fits {
+      result.removed.has(block) == (before.is_listed(block) and not @is_listed(block))
+    }
+  }
+
+  var edited = Set<Address>()
+  _ = @by_first.all_changes(before.by_first, (start, _, _) => {
+    edited.add(start)
     true
   })
 
-  changes
+  // A proof can't follow a closure that collects the keys, but it can follow one that tests them.
+  if not @by_first.all_changes(before.by_first, (start, _, _) => edited.has(start)) {
+    panic("the store reports the same edits each time")
+  }
+
+  starts = edited.keys()
+  Changes { added: @not_in(before, starts), removed: before.not_in(self, starts) }
+}
+
+// Returns the set's blocks that begin at one of `starts`, and that `other` doesn't list.
+fn BlockSet.not_in(self, other: BlockSet, starts: [Address]) -> List<Block> {
+  proved require every i in 0..starts.size, j in 0..i { starts[i] != starts[j] }
+  claim if @is_keyed() { has_no_repeats(result) }
+  claim every block: Block {
+    if @is_keyed() {
+      result.has(block)
+        == (starts.has(block.first) and @is_listed(block) and not other.is_listed(block))
+    }
+  }
+
+  var found = List<Block>()
+  for done, start in starts {
+    invariant if @is_keyed() { has_no_repeats(found) }
+    invariant every block: Block {
+      if @is_keyed() {
+        found.has(block)
+          == (starts[..done].has(block.first) and @is_listed(block) and not other.is_listed(block))
+      }
+    }
+
+    if @by_first.get(start) is some(block) and not other.lists(block) { found.push(block) }
+  }
+
+  found
 }
 
 // Returns a block of addresses that are both in this block and in the set, if there are any.
@@ -196,6 +253,7 @@ pub fn BlockSet.within(self, block: Block) -> List<Block> {
 }
 
 pub fn BlockSet.add_all(edit self, blocks: [Block]) {
+  claim @is_edit_of(old self)
   claim if (old self).is_compact() {
     @is_compact() and every address: Address {
       @has(address) == ((old self).has(address) or covers(blocks, address))
@@ -206,6 +264,7 @@ pub fn BlockSet.add_all(edit self, blocks: [Block]) {
 }
 
 pub fn BlockSet.remove_all(edit self, blocks: [Block]) {
+  claim @is_edit_of(old self)
   claim if (old self).is_compact() {
     @is_compact() and every address: Address {
       @has(address) == ((old self).has(address) and not covers(blocks, address))
@@ -216,6 +275,7 @@ pub fn BlockSet.remove_all(edit self, blocks: [Block]) {
 }
 
 pub fn BlockSet.add(edit self, block: Block) {
+  claim @is_edit_of(old self)
   claim if (old self).is_compact() { @is_compact() }
   claim if (old self).is_compact() {
     every address: Address {
@@ -249,6 +309,7 @@ pub fn BlockSet.add(edit self, block: Block) {
 }
 
 pub fn BlockSet.remove(edit self, block: Block) {
+  claim @is_edit_of(old self)
   claim if (old self).is_compact() { @is_compact() }
   claim if (old self).is_compact() {
     every address: Address {
@@ -292,6 +353,7 @@ fn BlockSet.lists(self, block: Block) -> Bool {
 }
 
 fn BlockSet.list(edit self, block: Block) {
+  claim @is_edit_of(old self)
   spec fits = (old self).is_compact() and (old self).is_apart_from(block) and every other: Block {
     if (old self).is_listed(other) { not are_siblings(block, other) }
   }
@@ -312,6 +374,7 @@ fn BlockSet.list(edit self, block: Block) {
 }
 
 fn BlockSet.unlist(edit self, block: Block) {
+  claim @is_edit_of(old self)
   spec fits = (old self).is_compact() and (old self).is_listed(block)
   claim if fits { @is_compact() and @is_apart_from(block) }
   claim if fits {
@@ -368,6 +431,7 @@ fn BlockSet.last_to_start_by(self, address: Address) -> Block? {
 
 // Removes the set's blocks that begin inside this one.
 fn BlockSet.remove_inside(edit self, block: Block) {
+  claim @is_edit_of(old self)
   spec fits = (old self).is_compact() and every outer: Block {
     if outer.contains(block) { not (old self).is_listed(outer) }
   }
@@ -379,7 +443,24 @@ fn BlockSet.remove_inside(edit self, block: Block) {
     }
   }
 
-  _ = @by_first.remove_range(:between(block.first, block.last))
+  // After `remove_range`, a proof wouldn't know that this is an edit of the same table.
+  starts = @by_first.keys_in(:between(block.first, block.last))
+  prove every start in starts { block.has(start) }
+  prove every start: Address {
+    if block.first <= start and start < block.last and @by_first.row(start) is not none {
+      starts.has(start)
+    }
+  }
+
+  for done, start in starts {
+    invariant @is_edit_of(old self)
+    invariant every key: Address {
+      @by_first.row(key) == if starts[..done].has(key) { none } else { (old @by_first).row(key) }
+    }
+
+    @by_first.remove(start)
+  }
+
   prove every start: Address {
     if block.first <= start and start < block.last { @by_first.row(start) is none }
   }

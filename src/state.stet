@@ -181,6 +181,7 @@ fn State.granted_to(self, partner: Str) -> List<Block> {
 pub fn State.save_grant(edit self, key: (Text, Text), take row: Grant) {
   claim @grants.row(key) == some(old row) and @grants.differs_only_at(old @grants, key)
   claim identical(self, State { ..old self, grants: @grants, allowlist: @allowlist })
+  claim @allowlist.open.is_edit_of(old @allowlist.open)
   claim if succeeds and (old self).is_valid() { @is_valid() }
   claim if (old self).is_valid() { fails == @has_rival(key.0) }
 
@@ -196,6 +197,7 @@ pub fn State.save_grant(edit self, key: (Text, Text), take row: Grant) {
 pub fn State.save_exclusion(edit self, key: (Text, Text), take row: Exclusion?) {
   claim @exclusions.row(key) == old row and @exclusions.differs_only_at(old @exclusions, key)
   claim identical(self, State { ..old self, exclusions: @exclusions, allowlist: @allowlist })
+  claim @allowlist.open.is_edit_of(old @allowlist.open)
   claim if succeeds and (old self).is_valid() { @is_valid() }
   claim if (old self).is_valid() { fails == @has_rival(key.0) }
 
@@ -234,6 +236,7 @@ pub fn State.has_overdue_grant(self, now: Moment) -> Bool {
 pub fn State.expire_grants(edit self, partner: Str, now: Moment) {
   claim if (old self).is_valid() { succeeds and @is_valid() }
   claim identical(self, State { ..old self, grants: @grants, allowlist: @allowlist })
+  claim @allowlist.open.is_edit_of(old @allowlist.open)
   claim every key: (Text, Text) {
     if key.0 == partner and (old self).is_overdue(key, now) {
       (old @grants).row(key) is some(row)
@@ -276,6 +279,7 @@ pub fn State.expire_grants(edit self, partner: Str, now: Moment) {
 // partner would get an address that another holds.
 fn State.compile(edit self, partner: Str) {
   claim identical(self, State { ..old self, allowlist: @allowlist })
+  claim @allowlist.open.is_edit_of(old @allowlist.open)
   claim if succeeds and (old self).is_valid_except_for(partner) { @is_valid() }
   claim if (old self).is_valid_except_for(partner) { fails == (old self).has_rival(partner) }
 
