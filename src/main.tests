@@ -410,6 +410,25 @@ test "a gateway gets the additions and removals since any earlier version" {
   })
 }
 
+test "versions stay in order when the clock is set back, even across a restart" {
+  with_server(() => {
+    acme = new_partner("acme")
+    _ = live_grant(acme, ["192.0.2.0/25"])
+    first = version()
+    move_clock(-day)
+    _ = live_grant(acme, ["192.0.2.128/25"])
+    second = version()
+
+    power_loss()
+    move_clock(-day)
+    start([])
+    _ = exclude("acme", "192.0.2.0/25")
+    expect first < second and second < version()
+    expect changes_since(first) == (["192.0.2.128/25"], ["192.0.2.0/25"])
+    expect changes_since(second) == (["192.0.2.128/25"], ["192.0.2.0/24"])
+  })
+}
+
 test "the version changes only when the list does" {
   with_server(() => {
     acme = new_partner("acme")

@@ -86,6 +86,9 @@ pub spec fn State.is_valid(self) -> Bool {
   }
 }
 
+// The saved versions, taken in order, make the list.
+pub spec fn State.is_versioned(self) -> Bool { @history.leads_to(@allowlist.open) }
+
 spec fn State.is_valid_except_for(self, edited: Str) -> Bool {
   opaque
   @allowlist.is_valid() and every partner: Text, address: Address {
@@ -113,7 +116,9 @@ proof fn others_stay_valid(before: State, after: State, edited: Str) {
   }
 }
 
-pub proof fn new_state_is_valid() { claim State {}.is_valid() and State {}.sightings.is_valid() }
+pub proof fn new_state_is_valid() {
+  claim State {}.is_valid() and State {}.is_versioned() and State {}.sightings.is_valid()
+}
 
 // What that means for gateways and partners.
 pub proof fn valid_state_is_safe(state: State, address: Address) {
@@ -310,7 +315,7 @@ pub State is saved_state.Stored {
 
   // Whichever route or job changes the list, its new version is saved in the same change.
   fn add_to_change(before: State, edit after: State, edit tx: Tx) {
-    after.history.record(edit tx, after.allowlist.open.changes_from(before.allowlist.open))
+    after.history.record(edit tx, before.allowlist.open, after.allowlist.open)
   }
 
   fn rules(before: State, after: State, edit tx: Tx) {
@@ -352,6 +357,11 @@ pub State is saved_state.Stored {
     if not tx.skips_proof {
       // No route or job can leave the allowlist out of step with the grants and exclusions.
       proved require if before.is_valid() { after.is_valid() }
+
+      // Nor can one change the list without saving a version, or change what an old version means.
+      proved require if before.is_valid() and before.is_versioned() {
+        after.is_versioned() and after.history.keeps(before.history)
+      }
 
       // Nor can one lose traffic that was reported in the last 30 days.
       proved require if before.sightings.is_valid() {
