@@ -8,8 +8,7 @@ import server/scenarios {
   Reply, TestClient, anonymous, as_user, checkpoint, day, kill, move_clock, power_loss,
   set_disk_fault, start, wait,
 }
-import ./model { Model, ModelCut, ModelGrant, Who }
-import ./samples { Range }
+import ./model { Model, ModelCut, ModelGrant, ModelMove, Net, Outcome, Stage, Who }
 
 with scenarios
 
@@ -51,10 +50,19 @@ fn ask(partner: TestClient, blocks: List<Text>, duration: Duration = day) -> Rep
 
 // Asks to move from a grant to a new block, for a week.
 fn ask_to_move(partner: TestClient, grant: Reply, block: Str, overlap: Duration) -> Reply {
+  ask_to_replace(partner, grant, [block], day * 7, overlap)
+}
+
+fn ask_to_replace(
+  partner: TestClient,
+  grant: Reply,
+  blocks: List<Text>,
+  duration: Duration,
+  overlap: Duration,
+) -> Reply {
   move = json.object().put("grant", grant.text_at("id")).put("overlap_seconds", overlap.seconds())
-  blocks: List<Text> = [block]
   body =
-    json.object().put("blocks", blocks).put("ends_at", from_now(day * 7)).object("replaces", move)
+    json.object().put("blocks", blocks).put("ends_at", from_now(duration)).object("replaces", move)
   partner.post("/partners/{partner.name}/grants", body.finish())
 }
 
@@ -567,97 +575,184 @@ test "whatever fails during an expiry, no gateway is sent the expired addresses"
 
 type Hours = Int where 0 <= it <= 2
 
+table Term    | hours: Int {
+  one_hour    | 1
+  two_hours   | 2
+  three_hours | 3
+  week        | 168
+  year        | 8_760
+}
+
+table Jump  | hours: Int {
+  hour      | 1
+  hour_back | -1
+  week      | 168
+  week_back | -168
+}
+
+// A request is approved at once, unless it `waits` for a later step to decide on it.
+data Wanted { first: Net, second: Net?, third: Net?, term: Term, waits: Bool }
+
 // A u8 picks one of the grants or exclusions so far.
 type Step =
-  | grant(Who, Range, Hours)
-  | move(u8, Range, Hours)
+  | grant(Who, Wanted)
+  | move(u8, Wanted, Hours)
+  | approve(u8)
+  | reject(u8)
+  | withdraw(u8)
   | end(u8)
-  | cut(Who, Range)
+  | cut(Who, Net)
   | lift(u8)
-  | next_hour
+  | clock(Jump)
   | restart
 
 type Steps = List<Step> where it.size <= 20
 
+fn Wanted.nets(self) -> List<Net> { [some(@first), @second, @third].filter_map(net => net) }
+
+fn Wanted.blocks(self) -> List<Text> { @nets().map(net => net.cidr()) }
+
+// It ends on the half hour, so that the time that requests take makes no difference.
+fn Wanted.duration(self) -> Duration { 1h * @term.hours - 30m }
+
+// Usually picks a grant at this stage, and sometimes any, which the service may have to refuse.
+fn Model.pick(self, pick: u8, stage: Stage) -> Int? {
+  all = List.filled_by(@grants.size, at => at)
+  suitable = all.filter(at => @grants[at].stage == stage)
+  choices = if suitable.is_empty() or pick % 4 == 3 { all } else { suitable }
+  if choices.is_empty() { none } else { choices[(pick / 4) % choices.size] }
+}
+
+fn expect_outcome(reply: Reply, success: Int, outcome: Outcome) {
+  expect reply.status() == if outcome is :done { success } else { 409 }
+  if outcome is not :done { expect reply.text_at("error") == outcome.name }
+}
+
+fn note_request(edit model: Model, asked: Reply, who: Who, wanted: Wanted, replaces: ModelMove?) {
+  expect asked.status() == 201
+  end_hour = model.hour + wanted.term.hours
+  model.grants.push(ModelGrant {
+    path: path_of(asked),
+    who,
+    nets: wanted.nets(),
+    end_hour,
+    replaces,
+  })
+
+  if not wanted.waits {
+    expect_outcome(approve(asked), 200, model.approve(model.grants.size - 1))
+  }
+}
+
 // Takes one step in both the service and the model.
 fn take_step(edit model: Model, partners: [TestClient], step: Step) {
-  var next = copy model
   match step {
-    :grant(who, range, hours) => {
-      asked = ask(partners[Int(who)], [range.cidr()], 1h * hours + 30m)
-      next.grants.push(ModelGrant {
-        path: path_of(asked),
-        who,
-        range,
-        end_hour: model.hour + hours + 1,
-      })
-
-      expect approve(asked).status() == if next.shares_an_address() { 409 } else { 200 }
+    :grant(who, wanted) => {
+      asked = ask(partners[Int(who)], wanted.blocks(), wanted.duration())
+      note_request(edit model, asked, who, wanted, none)
     }
-    :move(pick, range, overlap) => {
-      if model.grants.is_empty() { return }
-      at = pick % model.grants.size
-      ModelGrant { path, who, end_hour, .. } = model.grants[at]
-      asked = ask_to_move(partners[Int(who)], operator().get(path), range.cidr(), 1h * overlap)
-      expect asked.status() == if model.hour < end_hour { 201 } else { 409 }
-      if asked.status() != 201 { return }
-      next.grants[at].end_hour = min(end_hour, model.hour + overlap)
-      next.grants.push(ModelGrant { path: path_of(asked), who, range, end_hour: model.hour + 168 })
-      expect approve(asked).status() == if next.shares_an_address() { 409 } else { 200 }
+    :move(pick, wanted, overlap_hours) => {
+      ModelGrant { path, who, stage, .. } = model.grants[model.pick(pick, :live) else return]
+      (partner, grant) = (partners[Int(who)], operator().get(path))
+      asked = ask_to_replace(partner, grant, wanted.blocks(), wanted.duration(), 1h * overlap_hours)
+      if stage is not :live { return expect_outcome(asked, 201, :not_live) }
+      note_request(edit model, asked, who, wanted, ModelMove { path, overlap_hours })
+    }
+    :approve(pick) => {
+      at = model.pick(pick, :pending) else return
+      reply = operator().post("{model.grants[at].path}/approve", "")
+      expect_outcome(reply, 200, model.approve(at))
+    }
+    :reject(pick) => {
+      at = model.pick(pick, :pending) else return
+      reply = operator().post("{model.grants[at].path}/reject", "")
+      expect_outcome(reply, 200, model.reject(at))
+    }
+    :withdraw(pick) => {
+      at = model.pick(pick, :pending) else return
+      reply = partners[Int(model.grants[at].who)].delete(model.grants[at].path)
+      expect_outcome(reply, 204, model.withdraw(at))
     }
     :end(pick) => {
-      if model.grants.is_empty() { return }
-      edit grant = next.grants[pick % model.grants.size]
-      status = partners[Int(grant.who)].post("{grant.path}/end", "").status()
-      expect status == if model.hour < grant.end_hour { 200 } else { 409 }
-      grant.end_hour = model.hour
+      at = model.pick(pick, :live) else return
+      reply = partners[Int(model.grants[at].who)].post("{model.grants[at].path}/end", "")
+      expect_outcome(reply, 200, model.end(at))
     }
-    :cut(who, range) =>
-      next.cuts.push(ModelCut { path: exclude(who.name, range.cidr()), who, range })
+    :cut(who, net) => model.cuts.push(ModelCut { path: exclude(who.name, net.cidr()), who, net })
     :lift(pick) => {
       if model.cuts.is_empty() { return }
-      cut = next.cuts.remove(pick % model.cuts.size)
-      expect operator().delete(cut.path).status()
-        == if next.shares_an_address() { 409 } else { 204 }
+      at = pick % model.cuts.size
+      reply = operator().delete(model.cuts[at].path)
+      expect_outcome(reply, 204, model.lift(at))
     }
-    :next_hour => {
-      move_clock(1h)
-      next.hour += 1
+    :clock(jump) => {
+      move_clock(1h * jump.hours)
+      model.move_clock(jump.hours)
     }
     :restart => {
       power_loss()
       start([])
     }
   }
-
-  if not next.shares_an_address() { model = next }
 }
 
-test "the service agrees with a plain model, and so do its changes since every version" (
-  steps: Steps,
-) {
-  set_time_limit(120s)
+// `lists` has the list at each version so far.
+fn expect_same_lists(model: Model, edit lists: Map<Text, List<Text>>) {
+  list = model.blocks_of(Who.all)
+  expect open_blocks() == list
+  for who in Who.all {
+    held = operator().get("/partners/{who.name}/addresses")
+    expect texts_at(held, "blocks") == model.blocks_of([who])
+  }
+
+  // A version that a gateway has seen never comes to mean another list.
+  expect lists.get_or_insert(version(), list) == list
+  for earlier, had in lists {
+    added = list.filter(block => not had.has(block))
+    expect changes_since(earlier) == (added, had.filter(block => not list.has(block)))
+  }
+}
+
+// Returns the path and the status of each grant on a page.
+fn grants_at(path: Str) -> List<(Text, Text)> {
+  page = operator().get(path)
+  List.filled_by(page.int_at("grants.size"), at => {
+    (partner, id) = (page.text_at("grants.{at}.partner"), page.text_at("grants.{at}.id"))
+    ("/partners/{partner}/grants/{id}", page.text_at("grants.{at}.status"))
+  })
+}
+
+fn paths_and_stages(grants: [ModelGrant]) -> List<(Text, Text)> {
+  grants.map(grant => (copy grant.path, "{grant.stage.name}"))
+}
+
+fn expect_same_grants(model: Model) {
+  pending = model.grants.filter(grant => grant.stage is :pending)
+  expect grants_at("/requests") == paths_and_stages(pending)
+  for who in Who.all {
+    own = model.grants.filter(grant => grant.who == who)
+    expect grants_at("/partners/{who.name}/grants") == paths_and_stages(own).reversed()
+  }
+}
+
+fn compare_with_model(steps: [Step]) {
   with_server(() => {
     partners = Who.all.map(who => new_partner(who.name))
     var model = Model {}, lists = Map<Text, List<Text>>()
     lists[version()] = []
     for step in steps {
       take_step(edit model, partners, step)
-      list = model.blocks_of(Who.all)
-      expect open_blocks() == list
-      for who in Who.all {
-        held = operator().get("/partners/{who.name}/addresses")
-        expect texts_at(held, "blocks") == model.blocks_of([who])
-      }
-
-      // A version that a gateway has seen never comes to mean another list.
-      expect lists.get_or_insert(version(), list) == list
-      for earlier, had in lists {
-        added = list.filter(block => not had.has(block))
-        expect changes_since(earlier) == (added, had.filter(block => not list.has(block)))
-      }
+      expect_same_lists(model, edit lists)
+      expect_same_grants(model)
     }
   })
+}
+
+test "the service agrees with a plain model, and so do its changes since every version" (
+  steps: Steps,
+) {
+  set_time_limit(120s)
+  compare_with_model(steps)
 }
 
 // Returns a block that's different for each of the access test's partners.

@@ -18,16 +18,20 @@ pub fn Range.has(self, host: Int) -> Bool { host >> @bits == @host >> @bits }
 
 pub fn Range.cidr(self) -> Text { "192.0.2.{(@host >> @bits) << @bits}/{32 - @bits}" }
 
+pub fn fewest_blocks(is_open: [Bool]) -> List<Text> {
+  fewest_ranges(is_open).map(range => range.cidr())
+}
+
 // From each open host that isn't covered yet, takes the largest block of open hosts that starts
 // there.
-pub fn fewest_blocks(is_open: [Bool]) -> List<Text> {
-  var found = List<Text>(), host = 0
+pub fn fewest_ranges(is_open: [Bool]) -> List<Range> {
+  var found = List<Range>(), host = 0
   while host < host_count {
     var size = 1
     for bits in reverse 0..6 {
       wanted = 1 << bits
       if host % wanted == 0 and is_open[host..host + wanted].all(open => open) {
-        found.push("192.0.2.{host}/{32 - bits}")
+        found.push(Range { host, bits })
         size = wanted
         break
       }
