@@ -8,7 +8,8 @@ import server/scenarios {
   Reply, TestClient, anonymous, as_user, checkpoint, day, kill, move_clock, power_loss,
   set_disk_fault, start, wait,
 }
-import ./model { Model, ModelCut, ModelGrant, ModelMove, Net, Outcome, Stage, Who }
+import ./model { Model, ModelCut, ModelGrant, ModelMove, Net, Outcome, Spot, Stage, Who, all_spots }
+import ./samples { Host, Range }
 
 with scenarios
 
@@ -583,11 +584,12 @@ table Term    | hours: Int {
   year        | 8_760
 }
 
-table Jump  | hours: Int {
-  hour      | 1
-  hour_back | -1
-  week      | 168
-  week_back | -168
+table Jump          | hours: Int {
+  hour              | 1
+  hour_back         | -1
+  week              | 168
+  week_back         | -168
+  month_less_a_week | 552
 }
 
 // A request is approved at once, unless it `waits` for a later step to decide on it.
@@ -603,6 +605,7 @@ type Step =
   | end(u8)
   | cut(Who, Net)
   | lift(u8)
+  | traffic(Spot, List<Spot>)
   | clock(Jump)
   | restart
 
@@ -685,9 +688,20 @@ fn take_step(edit model: Model, partners: [TestClient], step: Step) {
       reply = operator().delete(model.cuts[at].path)
       expect_outcome(reply, 204, model.lift(at))
     }
+    :traffic(first, others) => {
+      spots = [first] + others
+      receipt = report(spots.map(spot => spot.address()))
+      expect receipt.int_at("recorded") == model.report(spots)
+      expect receipt.int_at("ignored") == spots.size - receipt.int_at("recorded")
+      expect_same_holder(model, first)
+    }
     :clock(jump) => {
+      visits = model.visits.size
       move_clock(1h * jump.hours)
       model.move_clock(jump.hours)
+
+      // Nothing waits for the job that forgets traffic, as reads do for an expiry.
+      if model.visits.size < visits { wait(5s) }
     }
     :restart => {
       power_loss()
@@ -735,6 +749,24 @@ fn expect_same_grants(model: Model) {
   }
 }
 
+fn expect_same_holder(model: Model, spot: Spot) {
+  reply = operator().get("/addresses/{spot.address()}")
+  if model.holder_of(spot) is some((who, block)) {
+    expect reply.text_at("partner") == who.name and reply.text_at("block") == block
+  } else {
+    expect reply.status() == 404
+  }
+}
+
+fn expect_same_suggestions(model: Model, partners: [TestClient]) {
+  for grant in model.grants.filter(each_grant => each_grant.stage is :live) {
+    reply = partners[Int(grant.who)].get("{grant.path}/suggestion")
+    (verdict, blocks) = model.suggestion(grant)
+    expect reply.text_at("verdict") == verdict
+    if not blocks.is_empty() { expect texts_at(reply, "blocks") == blocks }
+  }
+}
+
 fn compare_with_model(steps: [Step]) {
   with_server(() => {
     partners = Who.all.map(who => new_partner(who.name))
@@ -744,7 +776,10 @@ fn compare_with_model(steps: [Step]) {
       take_step(edit model, partners, step)
       expect_same_lists(model, edit lists)
       expect_same_grants(model)
+      expect_same_suggestions(model, partners)
     }
+
+    for spot in all_spots() { expect_same_holder(model, spot) }
   })
 }
 
@@ -753,6 +788,28 @@ test "the service agrees with a plain model, and so do its changes since every v
 ) {
   set_time_limit(120s)
   compare_with_model(steps)
+}
+
+// Gives a partner one half of each family's hosts, for a year.
+fn grant_halves(who: Who, host: Host) -> Step {
+  range = Range { host, bits: 4 }
+  (first, second) = (Net { family: :ipv4, range }, Net { family: :ipv6, range })
+  :grant(who, Wanted { first, second, third: none, term: :year, waits: false })
+}
+
+// Drawn steps seldom get as far as a suggestion by themselves.
+test "from week-old grants with traffic, the service agrees with a plain model" (
+  traffic: [Spot; 8],
+  steps: Steps,
+) {
+  set_time_limit(120s)
+  opening: List<Step> = [
+    grant_halves(:acme, 0),
+    grant_halves(:bolt, 16),
+    :traffic(traffic[0], copy traffic[1..]),
+    :clock(:week),
+  ]
+  compare_with_model(opening + steps)
 }
 
 // Returns a block that's different for each of the access test's partners.

@@ -20,6 +20,11 @@ pub fn Spot.address(self) -> Text {
   }
 }
 
+// Whether both are in one /24 or /64.
+fn Spot.shares_subnet(self, other: Spot) -> Bool {
+  @family == other.family and (@family is :ipv4 or @host / 4 == other.host / 4)
+}
+
 fn Net.has(self, spot: Spot) -> Bool { spot.family == @family and @range.has(spot.host) }
 
 pub fn Net.cidr(self) -> Text {
@@ -48,12 +53,20 @@ pub data ModelGrant {
   end_hour: Int,
   replaces: ModelMove? = none,
   stage: Stage = :pending,
+  approved_hour: Int = 0,
 }
 
 pub data ModelMove { path: Text, overlap_hours: Int }
 pub data ModelCut { path: Text, who: Who, net: Net }
 
-pub data Model { hour: Int = 0, grants: List<ModelGrant> = [], cuts: List<ModelCut> = [] }
+pub data ModelVisit { who: Who, spot: Spot, hour: Int }
+
+pub data Model {
+  hour: Int = 0,
+  grants: List<ModelGrant> = [],
+  cuts: List<ModelCut> = [],
+  visits: List<ModelVisit> = [],
+}
 
 // What a request comes to. The refusals have the names of the service's errors.
 pub type Outcome = done | not_pending | not_live | already_ended | address_taken
@@ -72,11 +85,57 @@ pub fn Model.blocks_of(self, partners: [Who]) -> List<Text> {
   fewest_nets(spot => partners.any(who => @holds(who, spot))).map(net => net.cidr())
 }
 
+// Returns the partner that holds this host, and the block of theirs that it's in.
+pub fn Model.holder_of(self, spot: Spot) -> (Who, Text)? {
+  who = try Who.all.first_where(each_partner => @holds(each_partner, spot))
+  nets = fewest_nets(other => @holds(who, other))
+  (who, (try nets.first_where(net => net.has(spot))).cidr())
+}
+
+// Returns how many of the hosts had a holder.
+pub fn Model.report(edit self, spots: [Spot]) -> Int {
+  visits = spots.filter_map(spot => ModelVisit { who: (try @holder_of(spot)).0, spot, hour: @hour })
+  @visits.extend(visits)
+  visits.size
+}
+
+// Returns a live grant's verdict, and the blocks that are suggested, if any.
+pub fn Model.suggestion(self, grant: ModelGrant) -> (Text, List<Text>) {
+  if @hour - grant.approved_hour < 7 * 24 { return ("too_early", []) }
+  used = all_spots().filter(spot => {
+    @opens(grant, spot) and @visits.any(visit => visit.who == grant.who and visit.spot == spot)
+  })
+
+  if used.is_empty() { return ("no_traffic", []) }
+  around = used.map(spot => smallest_net(used.filter(other => other.shares_subnet(spot))))
+  kept = fewest_nets(spot => @opens(grant, spot) and around.any(net => net.has(spot)))
+
+  // An IPv6 host's traffic comes from its first address, so alone in its subnet it shrinks to that.
+  blocks = kept.map(net => {
+    is_alone = net.family is :ipv6 and net.range.bits == 0 and around.has(net)
+    if is_alone {
+      "{Spot { family: :ipv6, host: net.range.host }.address()}/128"
+    } else {
+      net.cidr()
+    }
+  })
+
+  held = fewest_nets(spot => @opens(grant, spot)).map(net => net.cidr())
+  (if blocks == held { "already_tight" } else { "tighter" }, blocks)
+}
+
+fn smallest_net(spots: [Spot]) -> Net {
+  Spot { family, host } = spots[0]
+  nets = List.filled_by(6, bits => Net { family, range: Range { host, bits } })
+  nets.first_where(net => spots.all(spot => net.has(spot))) else panic("the last has every host")
+}
+
 pub fn Model.approve(edit self, at: Int) -> Outcome {
   if @grants[at].stage is not :pending { return :not_pending }
   if @grants[at].end_hour <= @hour { return :already_ended }
   var next = copy self
   next.grants[at].stage = :live
+  next.grants[at].approved_hour = @hour
   if @grants[at].replaces is some(move) {
     for edit grant in next.grants {
       if grant.path == move.path {
@@ -113,9 +172,11 @@ pub fn Model.lift(edit self, at: Int) -> Outcome {
   @become(next)
 }
 
-// What has expired stays so, even if the clock then goes back.
+// What has expired or been forgotten stays so, even if the clock then goes back.
 pub fn Model.move_clock(edit self, hours: Int) {
   @hour += hours
+  now = @hour
+  @visits.retain(visit => now - visit.hour < 30 * 24)
   for edit grant in @grants {
     if grant.stage is :live and grant.end_hour <= @hour { grant.stage = :expired }
   }
