@@ -8,6 +8,7 @@ import server/scenarios {
   Reply, TestClient, anonymous, as_user, checkpoint, day, kill, move_clock, power_loss,
   set_disk_fault, start, wait,
 }
+import server/two_worlds
 import ./model { Model, ModelCut, ModelGrant, ModelMove, Net, Outcome, Spot, Stage, Who, all_spots }
 import ./samples { Host, Range }
 
@@ -175,6 +176,7 @@ test "a partner has at most 2,000 blocks that are pending or live" {
     acme = new_partner("acme")
     asked = List.filled_by(4, _ => ask(acme, List.filled(500, "192.0.2.0/24")))
     expect ask(acme, ["192.0.2.0/24"]).text_at("error") == "too_many_blocks"
+    expect ask(new_partner("bolt"), ["192.0.2.0/24"]).status() == 201
     expect acme.delete(path_of(asked[3])).status() == 204
     expect ask(acme, ["192.0.2.0/24"]).status() == 201
   })
@@ -856,6 +858,72 @@ test "each route keeps partners apart" {
   // The items of a list have no name, so they're the input "".
   asks_for_blocks = access_test.Exception.shared_input("POST /partners/:partner/grants", "")
   access_test.run(with_server, set_up_customer, [asks_for_blocks])
+}
+
+type Secret = request | grant | rejection | ended_grant | exclusion | traffic | key
+
+// Gives Acme a record that Bolt mustn't learn of. Its addresses are among those that Bolt asks for,
+// or next to those that Bolt holds.
+fn make_secret(acme: TestClient, secret: Secret, earlier: Reply) -> Reply {
+  blocks: List<Text> = ["192.0.2.128/26", "2001:db8:1::/48"]
+  match secret {
+    :request => ask(acme, blocks)
+    :grant => live_grant(acme, blocks)
+    :rejection => operator().post("{path_of(ask(acme, blocks))}/reject", "")
+    :ended_grant => acme.post("{path_of(earlier)}/end", "")
+    :exclusion => operator().post("/partners/acme/exclusions", `{"block":"192.0.2.0/24"}`)
+    :traffic => report(["192.0.2.65", "192.0.2.127"])
+    :key => issue_key("acme")
+  }
+}
+
+// Bolt's replies have to be the same, byte for byte, with and without each of Acme's records.
+test "a partner can't tell what records another has, by a count, an order or a refusal" {
+  set_time_limit(5m)
+  secret = each(Secret.all)
+  two_worlds.run(with_server, worlds => {
+    (acme, bolt) = (new_partner("acme"), new_partner("bolt"))
+    theirs = live_grant(acme, ["192.0.2.64/26"], day * 90)
+    ours = live_grant(bolt, ["192.0.2.0/26", "2001:db8::/48"], day * 90)
+    _ = exclude("bolt", "192.0.2.0/30")
+    _ = report(["192.0.2.9"])
+    move_clock(day * 7)
+
+    _ = worlds.secretly(
+      owner: acme,
+      outsiders: [bolt, anonymous()],
+      () => make_secret(acme, secret, theirs),
+    )
+
+    _ = ask(bolt, ["192.0.2.0/24", "2001:db8::/32"])
+    _ = ask_to_move(bolt, ours, "192.0.2.128/26", 1h)
+    _ = ask_to_move(bolt, theirs, "192.0.2.64/26", 1h)
+    worlds.also_get([
+      "/partners/bolt/grants?limit=1",
+      "{path_of(ours)}/suggestion",
+      "{path_of(theirs)}/suggestion",
+    ])
+  })
+}
+
+test "a partner can't tell whether another exists" {
+  set_time_limit(5m)
+  two_worlds.run(with_server, worlds => {
+    bolt = new_partner("bolt")
+    _ = live_grant(bolt, ["192.0.2.0/26"])
+    _ = report(["192.0.2.1"])
+    _ = worlds.secretly(
+      owner: operator(),
+      outsiders: [bolt, anonymous()],
+      () => add_partner(operator(), "acme"),
+    )
+    _ = ask(bolt, ["192.0.2.0/24"])
+    for outsider in [bolt, anonymous()] {
+      _ = outsider.post("/traffic", `{"addresses":["192.0.2.1"]}`)
+    }
+
+    worlds.also_get(["/partners/acme", "/partners/acme/grants", "/partners/acme/addresses"])
+  })
 }
 
 // This sends thousands of generated requests, and fails if one breaks a rule or gets a 500.
