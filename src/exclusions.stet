@@ -6,6 +6,7 @@ import server/verbs { Verbs }
 import ./access { ForPartner, Operator }
 import ./blocks { Block }
 import ./expiry
+import ./ids
 import ./paging { Paging }
 import ./state { Exclusion, database }
 
@@ -48,7 +49,7 @@ fn add(operator: Operator, request: Request, partner: Str, new: NewExclusion) ->
       )
     }
 
-    key: (Text, Text) = (partner, tx.new_id())
+    key = ids.new_key(state.exclusions, partner, tx.now)
     exclusion = Exclusion {
       block: new.block,
       reason: new.reason,

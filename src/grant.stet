@@ -20,6 +20,10 @@ pub data Grant {
   status: Status = :pending,
   decision: Decision? = none,
   replaces: Move? = none,
+
+  // Orders all partners' requests, so no partner may see it. If it's none, the grant's id does
+  // that.
+  queue_place: Text? = none,
 }
 
 // Returns when the old grant of a move ends, given when it was going to.
@@ -55,7 +59,7 @@ pub data GrantIndexes {
 pub GrantIndexes is store.Indexes<(Text, Text), Grant> {
   fn add_keys(edit self, key: (Text, Text), grant: Grant) {
     (partner, id) = key
-    if grant.status is :pending { @queue.add(id) }
+    if grant.status is :pending { @queue.add(grant.queue_place else id) }
     if grant.status is :live {
       @live.add(partner)
       @expires.add(grant.ends_at)

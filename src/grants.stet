@@ -7,6 +7,7 @@ import ./access { ForPartner, Operator }
 import ./blocks { Block }
 import ./expiry
 import ./grant { Blocks, Decision, Grant, Move, Status }
+import ./ids
 import ./paging { Paging }
 import ./state { State, database }
 
@@ -74,12 +75,13 @@ fn ask(who: ForPartner, request: Request, new: NewGrant) -> Response {
       )
     }
 
-    key: (Text, Text) = (who.partner, tx.new_id())
+    key = ids.new_key(state.grants, who.partner, tx.now)
     grant = Grant {
       blocks: new.blocks,
       requested_at: tx.now,
       ends_at: new.ends_at,
       replaces: new.replaces,
+      queue_place: tx.new_id(),
     }
 
     state.grants.insert(key, grant)

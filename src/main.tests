@@ -161,6 +161,17 @@ test "a request waits in the operators' queue until it's rejected or withdrawn" 
   })
 }
 
+test "requests keep their order when the clock is set back" {
+  with_server(() => {
+    (acme, bolt) = (new_partner("acme"), new_partner("bolt"))
+    first = path_of(ask(acme, ["192.0.2.1"]))
+    move_clock(-1h)
+    (second, third) = (path_of(ask(bolt, ["192.0.2.2"])), path_of(ask(acme, ["192.0.2.3"])))
+    expect grants_at("/requests").map(((path, _)) => path) == [first, second, third]
+    expect grants_at("/partners/acme/grants").map(((path, _)) => path) == [third, first]
+  })
+}
+
 test "a request needs well-formed blocks and an end date in the future" {
   with_server(() => {
     acme = new_partner("acme")
@@ -903,6 +914,21 @@ test "a partner can't tell what records another has, by a count, an order or a r
       "{path_of(ours)}/suggestion",
       "{path_of(theirs)}/suggestion",
     ])
+  })
+}
+
+// While the clock is behind, the store's own ids count up from the last one, whoever that was for.
+test "a partner's ids don't count another's records, even while the clock is behind" {
+  set_time_limit(5m)
+  two_worlds.run(with_server, worlds => {
+    (acme, bolt) = (new_partner("acme"), new_partner("bolt"))
+    _ = live_grant(bolt, ["192.0.2.0/26"])
+    _ = report(["192.0.2.1"])
+    move_clock(-1h)
+    _ = worlds.secretly(owner: acme, outsiders: [bolt], () => ask(acme, ["198.51.100.0/24"]))
+    _ = ask(bolt, ["192.0.2.0/24"])
+    _ = exclude("bolt", "192.0.2.0/30")
+    _ = issue_key("bolt")
   })
 }
 

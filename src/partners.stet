@@ -6,6 +6,7 @@ import server/auth
 import server/http { Created, Reply, Request, Response }
 import server/verbs { Verbs }
 import ./access { ForPartner, Operator }
+import ./ids
 import ./paging { Paging }
 import ./state { Key, Partner, PartnerId, database }
 
@@ -54,7 +55,7 @@ fn issue_key(operator: Operator, request: Request, partner: Str) -> Response {
   token = auth.new_token()
   database.write(request, operator, (state, tx) => {
     state.require_partner(partner)
-    id = tx.new_id()
+    (_, id) = ids.new_key(state.keys, partner, tx.now)
     state.keys.insert((partner, id), Key { hash: codec.hex(token.hash), issued_at: tx.now })
     http.json_of(201, KeyView { id, issued_at: tx.now }).with_token("key", token)
   })

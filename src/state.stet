@@ -22,7 +22,7 @@ pub data Partner { added_at: Moment }
 pub data Key { hash: Text, issued_at: Moment }
 pub data KeyIndexes { hash: store.Index<Text> }
 
-KeyIndexes is store.Indexes<(Text, Text), Key> {
+pub KeyIndexes is store.Indexes<(Text, Text), Key> {
   fn add_keys(edit self, _id: (Text, Text), key: Key) { @hash.add_unique(key.hash) }
 }
 
