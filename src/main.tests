@@ -542,6 +542,37 @@ test "traffic follows a partner to its next grant, but doesn't go with a range t
   })
 }
 
+test "a gateway that polls while others approve, end and cut out grants still catches up" {
+  with_server(() => {
+    (acme, bolt) = (new_partner("acme"), new_partner("bolt"))
+    (leaving, asked) =
+      (live_grant(acme, ["10.0.0.0/25", "10.1.0.0/16"]), ask(bolt, ["10.0.0.128/25"]))
+    earlier = gateway().get("/allowlist")
+    replies = simulate(only: [], () => tasks.map_index(4, i => match i {
+      0 => approve(asked)
+      1 => acme.post("{path_of(leaving)}/end", "")
+      2 => operator().post("/partners/bolt/exclusions", `{"block":"10.0.0.192/26"}`)
+      else => gateway().get("/allowlist/changes?since={earlier.text_at("version")}")
+    }))
+
+    expect replies.map(reply => reply.status()) == [200, 200, 201, 200]
+    var list = texts_at(earlier, "blocks")
+    apply_changes(edit list, replies[3])
+    apply_changes(
+      edit list,
+      gateway().get("/allowlist/changes?since={replies[3].text_at("version")}"),
+    )
+    expect list == ["10.0.0.128/26"] and open_blocks() == list
+  })
+}
+
+fn apply_changes(edit list: List<Text>, changes: Reply) {
+  removed = texts_at(changes, "removed")
+  expect removed.all(block => list.has(block))
+  list.retain(block => not removed.has(block))
+  list.append(texts_at(changes, "added"))
+}
+
 test "whatever fails, an acknowledged approval is kept, and the list and its versions agree" {
   with_server(() => {
     (acme, bolt) = (new_partner("acme"), new_partner("bolt"))

@@ -323,8 +323,11 @@ pub State is saved_state.Stored {
     State { partners, keys, grants, exclusions, allowlist: _, history: _, sightings: _ } = after
 
     // Otherwise a new partner could take the id, along with the old one's records.
-    tx.guard_rule("a partner is never removed", partners.all_old_rows(before.partners, _ => false))
+    none_removed = partners.all_old_rows(before.partners, _ => false)
+    kept_none_removed = tx.keeps_rule("a partner is never removed", none_removed)
+    proved require kept_none_removed
 
+    // A proof doesn't know a caller's role, so the rules about who may do what are only guarded.
     by_operator = access.is_operator(tx.role)
     kept_partners = partners.all_changes(before.partners, (_, _, _) => by_operator)
     kept_keys = keys.all_changes(before.keys, (_, _, _) => by_operator)
@@ -352,7 +355,12 @@ pub State is saved_state.Stored {
       later.blocks == earlier.blocks and later.ends_at <= earlier.ends_at
     })
 
-    tx.guard_rule("a grant never gets other blocks or a later end", never_grows)
+    kept_never_grows = tx.keeps_rule("a grant never gets other blocks or a later end", never_grows)
+    proved require kept_never_grows
+
+    stays_closed = grants.all_old_rows(before.grants, row => row.status is :pending | :live)
+    kept_stays_closed = tx.keeps_rule("a grant that's closed never changes", stays_closed)
+    proved require kept_stays_closed
 
     if not tx.skips_proof {
       // No route or job can leave the allowlist out of step with the grants and exclusions.
