@@ -131,6 +131,33 @@ test "a partner's key works until it's revoked, and isn't stored" {
   })
 }
 
+test "a key that's revoked while its request is arriving changes nothing" {
+  with_server(() => {
+    _ = new_partner("acme")
+    issued = issue_key("acme")
+    slow = with_token("acme", issued.text_at("key")).with_slow_body(400ms)
+    (refusal, _) = tasks.all(
+      () => ask(slow, ["192.0.2.0/24"]),
+      () => {
+        wait(200ms)
+        operator().delete("/partners/acme/keys/{issued.text_at("id")}")
+      },
+    )
+
+    expect refusal.status() == 401 and refusal.text_at("error") == "key_revoked"
+    expect grants_at("/requests").is_empty()
+  })
+}
+
+test "the service doesn't start if a gateway has an operator's token" {
+  tokens = ["OPERATOR_TOKENS=olga:{operator_token}", "GATEWAY_TOKENS=edge:{operator_token}"]
+  scenarios.run(main, autostart: false, settings: tokens, () => {
+    since = checkpoint()
+    expect scenarios.start_command("").wait_for_exit(5s) == 2
+    expect since.was_logged("also in OPERATOR_TOKENS")
+  })
+}
+
 test "an operator pages through the partners" {
   with_server(() => {
     for id in ["cove", "acme", "bolt"] { _ = new_partner(id) }
