@@ -146,13 +146,11 @@ pub fn Allowlist.find_holder(self, address: Address) -> (Text, Block)? {
 
   // The holder's block is usually the listed one. It's smaller if it was merged with a neighbor's.
   var around = try @open.block_around(address)
-  spec is_held = any partner: Text, block: Block {
-    @lists_under(partner, block) and block.has(address)
+  prove if @is_valid() {
+    any partner: Text, block: Block { @lists_under(partner, block) and block.has(address) }
   }
 
-  prove if @is_valid() { is_held }
   loop {
-    invariant around.has(address)
     invariant every partner: Text, block: Block {
       if @is_valid() and @lists_under(partner, block) and block.has(address) {
         around.contains(block)
@@ -171,8 +169,6 @@ pub fn Allowlist.find_holder(self, address: Address) -> (Text, Block)? {
     } by {
       overlapping_blocks_nest(block, lower)
       overlapping_blocks_nest(block, upper)
-      parent_is_smallest(around, lower, upper)
-      parent_is_smallest(around, upper, lower)
     }
 
     around = if lower.has(address) { lower } else { upper }

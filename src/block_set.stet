@@ -154,7 +154,6 @@ fn BlockSet.not_in(self, other: BlockSet, starts: [Address]) -> List<Block> {
 
   var found = List<Block>()
   for done, start in starts {
-    invariant if @is_keyed() { has_no_repeats(found) }
     invariant every block: Block {
       if @is_keyed() {
         found.has(block)

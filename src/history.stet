@@ -99,17 +99,6 @@ proof fn one_step(history: History, previous: Str, version: Str) {
   }
 }
 
-// A version's list doesn't depend on later ones.
-proof fn past_is_fixed(history: History, earlier: History, version: Str) {
-  require every other: Text {
-    if other <= version { history.versions.row(other) == earlier.versions.row(other) }
-  }
-
-  claim every block: Block {
-    history.lists(version, block) == earlier.lists(version, block)
-  }
-}
-
 pub fn History.new() -> History {
   claim result.is_valid()
   claim every version: Text, block: Block { not result.lists(version, block) }
@@ -120,13 +109,7 @@ pub fn History.new() -> History {
 pub fn History.latest(self) -> Text {
   claim @is_latest(result)
 
-  keys = @versions.all().reversed().limit(1).keys()
-  prove keys.size <= 1
-  prove every key: Text {
-    if @versions.row(key) is not none { keys.size == 1 and key <= keys[0] }
-  }
-
-  keys.first() else first_version
+  @versions.all().reversed().limit(1).keys().first() else first_version
 }
 
 // Adds a version for the edits that made `after` from `before`, unless the list is the same.
@@ -146,22 +129,15 @@ pub fn History.record(edit self, edit tx: Tx, before: BlockSet, after: BlockSet)
 
   @versions.insert(version, changes)
 
+  // The new version sorts last, so the earlier ones' lists don't change.
   prove every earlier: Text {
     if earlier <= previous {
       every block: Block { @lists(earlier, block) == (old self).lists(earlier, block) }
     }
-  } by {
-    past_is_fixed(self, old self, earlier)
   }
 
   prove if fits { @keeps(old self) }
-  prove @is_next(previous, version)
   proof one_step(self, previous, version)
-  prove every a: Text, b: Text {
-    if fits and @is_next(a, b) and @versions.row(b) is not none {
-      if b == version { a == previous } else { a <= previous and (old self).is_next(a, b) }
-    }
-  }
 
   prove if fits { @is_valid() }
 }

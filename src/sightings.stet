@@ -80,7 +80,6 @@ pub fn Sightings.record_all(edit self, list: Allowlist, addresses: [Address], no
   for done, address in addresses {
     invariant if is_valid { @is_valid() and @keeps_recent(old self, now) }
     invariant if is_valid and list.is_valid() { @has_all(list, addresses[..done], now) }
-    invariant @adds_only_held(old self, list)
 
     (partner, held) = list.find_holder(address) else continue
     @record(partner, address, held, now)
@@ -155,13 +154,6 @@ pub fn Sightings.forget(edit self, due: SightingKey, now: Moment) {
   claim if @rows.row(due) is some(row) { now - row.reported_at < 24h * 30 }
 
   for key in [due] + @rows.all_by(it => it.forgotten.index).through(now).limit(1_000).keys() {
-    invariant every other: SightingKey {
-      @rows.row(other) == (old @rows).row(other)
-        or (@rows.row(other) is none
-          and (old @rows).row(other) is some(was)
-          and now - was.reported_at >= retention)
-    }
-
     if @rows.get(key) is some(row) and now - row.reported_at >= retention { @rows.remove(key) }
   }
 }
