@@ -22,7 +22,7 @@
 6. A suggestion never drops an address that the partner was seen using, or adds one that it wasn't
    granted.
 7. Only an operator can approve a grant or change an exclusion, and no partner can read or change
-   another's records.
+   another's records, or learn of them through a count, an order or a refusal.
 
 ## Other rules
 
@@ -40,6 +40,7 @@
 - A move has to name a grant that's live when it's requested. If that has closed by the approval,
   the new grant is approved all the same. Ending the new grant doesn't undo the old one's earlier
   end.
+- Records are listed in the order that they were made, even if the clock was set back in between.
 - The version changes only when the list does, and every version is kept. "0" is the empty list.
 - Traffic counts for the partner that holds the address when it's reported, for 30 days. A report
   made while the clock is behind doesn't shorten that. Traffic from an address that nobody holds is

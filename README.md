@@ -72,27 +72,57 @@ These hold after every change that a route or a job can make, starting from an e
   partner's exclusions. So when a grant expires, the addresses of another live grant stay open.
 - Its blocks never overlap, and no list that covers the same addresses is shorter.
 - No address belongs to two partners.
+- A gateway with any earlier version is sent exactly the blocks that have joined and left the list
+  since, and the current version. It's never told that its version is unknown, unless a backup was
+  restored. This rests on two things that are checked on every change (below).
+- Traffic that's on record stays there for at least 30 days after it was reported, by the server's
+  clock.
+- No partner is removed. No grant gets other blocks or a later end date, or changes once it's
+  rejected, expired or ended.
 
-"Live" there is the grant's saved status. That it's changed on time is only tested. Also proved:
+"Live" there is the grant's saved status. These are proved of the functions that the routes and jobs
+call:
 
-- The expiry job leaves a grant alone until its end date.
-- The end date that a move works out for the old grant is the end of the overlap or the date that it
-  already had, whichever is sooner.
-- Given the addresses that a grant opens and those in use, a suggestion keeps each that's in both,
-  and adds none to the grant's. Finding those two, and how tight the suggestion is, are only tested.
+- **Saving.** A grant or an exclusion is saved as given, and no other is touched. Saving is refused
+  if, and only if, it would give an address to a second partner, so that never stops a grant from
+  being closed or a range from being cut out. The routes' own refusals, such as quotas, are only
+  tested.
+- **Expiry.** The job's step closes each of a partner's live grants whose end date has come, leaves
+  all others alone, and isn't refused. The wait before a read of the list ends only once no grant is
+  overdue, and the list then has just the grants that haven't reached their end dates. That the job
+  runs on time, and that each read does wait, are only tested.
+- **Moves.** The end date that's worked out for the old grant is the end of the overlap or the date
+  that it already had, whichever is sooner. That an approval applies it is only tested.
+- **Holders.** A lookup gives the partner that holds an address, and nobody only if none does.
+- **Traffic.** Each reported address is recorded for the partner that holds it, and nothing is
+  recorded for a partner outside what it holds.
+- **Suggestions.** One keeps each address that's in the grant, hasn't been cut out, and is on record
+  as the partner's traffic, so `no_traffic` means that there's none. It has no address that's outside
+  the grant or was cut out. The verdict is `too_early` for just the first 7 days. How tight a
+  suggestion is, and that old traffic does get forgotten, are only tested.
 
-The proofs rely on the store's tables working as documented.
+The proofs rely on the store's tables working as documented. They cover calls that return, and stop
+short of HTTP: reading a request, passing on its values and writing the reply are only tested.
 
 ## What's checked on every change
 
-Only an operator decides on a grant, or changes partners, keys and exclusions. A partner changes
-only its own grants. No grant gets other blocks or a later end date, or comes back once it's closed.
+A change that fails one of these saves nothing:
+
+- Only an operator decides on a grant, or changes partners, keys and exclusions. A partner changes
+  only its own grants, and a grant's status only moves forward.
+- A new version's id sorts after the earlier ones, and the store names the same edited blocks each
+  time that it's asked. The store promises both, but a proof can't see that.
 
 ## What's only tested
 
-- A gateway's changes since every earlier version, against a plain model of the whole service.
+- The whole service against a plain model, with IPv4 and IPv6, grants of several blocks, requests
+  that wait, moves, exclusions, traffic, suggestions, restarts, and a clock that's set both ways.
 - That an expired grant is never served, through restarts, clock changes and disk faults, and that an
   acknowledged approval survives them.
-- Reading and writing blocks as text, finding an address's holder, and who may read what.
+- Who may read what, and that a partner can't tell from any reply whether another exists, or has a
+  request, a grant, an exclusion, a key or traffic. That covers counts, orders, ids and refusals, but
+  not how long a reply takes. A partner whose request is approved does learn that nobody else held
+  those addresses.
+- Reading and writing blocks as text.
 - Size: test/largest.py builds a list of 58,000 blocks, with partners at their limits, and compares it
-  with Python's. On four cores, fetching it took about 25 ms, and the slowest change about 0.2 s.
+  with Python's. On four cores, fetching it took about 10 ms, and the slowest change about 0.15 s.
