@@ -88,18 +88,18 @@ call:
   being closed or a range from being cut out. The routes' own refusals, such as quotas, are only
   tested.
 - **Expiry.** The job's step closes each of a partner's live grants whose end date has come, leaves
-  all others alone, and isn't refused. The wait before a read of the list ends only once no grant is
-  overdue, and the list then has just the grants that haven't reached their end dates. That the job
-  runs on time, and that each read does wait, are only tested.
+  all others alone, and never refuses. The wait before a read of the list succeeds only once no
+  grant that was due at its start is still live, and the list then has just the grants that hadn't
+  reached their end dates. That the job runs on time, and that each read does wait, are only tested.
 - **Moves.** The end date that's worked out for the old grant is the end of the overlap or the date
   that it already had, whichever is sooner. That an approval applies it is only tested.
 - **Holders.** A lookup gives the partner that holds an address, and nobody only if none does.
 - **Traffic.** Each reported address is recorded for the partner that holds it, and nothing is
   recorded for a partner outside what it holds.
 - **Suggestions.** One keeps each address that's in the grant, hasn't been cut out, and is on record
-  as the partner's traffic, so `no_traffic` means that there's none. It has no address that's outside
-  the grant or was cut out. The verdict is `too_early` for just the first 7 days. How tight a
-  suggestion is, and that old traffic does get forgotten, are only tested.
+  as the partner's traffic, so `no_traffic` means that there's none. It has no address that's
+  outside the grant or was cut out. The verdict is `too_early` for just the first 7 days. How tight
+  a suggestion is, and that old traffic does get forgotten, are only tested.
 
 The proofs rely on the store's tables working as documented. They cover calls that return, and stop
 short of HTTP: reading a request, passing on its values and writing the reply are only tested.
@@ -117,12 +117,13 @@ A change that fails one of these saves nothing:
 
 - The whole service against a plain model, with IPv4 and IPv6, grants of several blocks, requests
   that wait, moves, exclusions, traffic, suggestions, restarts, and a clock that's set both ways.
-- That an expired grant is never served, through restarts, clock changes and disk faults, and that an
-  acknowledged approval survives them.
+- That an expired grant is never served, through restarts, clock changes and disk faults, and that
+  an acknowledged approval survives them.
 - Who may read what, and that a partner can't tell from any reply whether another exists, or has a
-  request, a grant, an exclusion, a key or traffic. That covers counts, orders, ids and refusals, but
-  not how long a reply takes. A partner whose request is approved does learn that nobody else held
-  those addresses.
+  request, a grant, an exclusion, a key or traffic. That covers counts, orders, ids and refusals,
+  but not how long a reply takes. A partner whose request is approved does learn that nobody else
+  held those addresses.
 - Reading and writing blocks as text.
-- Size: test/largest.py builds a list of 58,000 blocks, with partners at their limits, and compares it
-  with Python's. On four cores, fetching it took about 10 ms, and the slowest change about 0.15 s.
+- Size: test/largest.py builds a list of 58,000 blocks, with partners at their limits, and compares
+  it with Python's. On four cores, fetching it took about 10 ms, and the slowest change about 0.15
+  s.

@@ -22,7 +22,9 @@ fn expire(edit state: State, edit tx: Tx, due: (Text, Text)) {
 // Waits until every grant that's past its end date has left the allowlist, or fails with 503. The
 // job can run late, as after a restart, so call this before relying on the allowlist.
 pub fn catch_up() {
-  claim if succeeds { last State.has_overdue_grant(_, _) returned false }
+  claim if succeeds {
+    last Clock.now() returned time and last State.has_overdue_grant(_, time) returned false
+  }
 
   (now, started) = (Clock.now(), Clock.monotonic())
   while database.state().has_overdue_grant(now) {
