@@ -220,6 +220,40 @@ test "a partner has at most 2,000 blocks that are pending or live" {
   })
 }
 
+type RequestSize = Int where 100 <= it <= 500
+
+// The writes that a partner can make without an operator.
+type OwnWrite = request(RequestSize) | move(RequestSize) | withdraw | end
+
+type Round = List<OwnWrite> where it.size <= 5
+
+// The store keeps a write's reply for a day if it has an idempotency key, even if its row is gone.
+test "whatever a partner repeats by itself, it soon has no more saved" (round: Round) {
+  set_time_limit(120s)
+  with_server(() => {
+    acme = new_partner("acme")
+    held = live_grant(acme, ["192.0.2.0/24"])
+    var pending = List<Text>(), reply_bytes = 0
+    loop {
+      before = reply_bytes
+      for write in round {
+        reply = match write {
+          :request(size) => ask(acme, List.filled(size, "10.0.0.1"))
+          :move(size) => ask_to_replace(acme, held, List.filled(size, "10.0.0.1"), day, 1h)
+          :withdraw => acme.delete(pending.pop() else continue)
+          :end => acme.post("{path_of(held)}/end", "")
+        }
+
+        if reply.status() == 201 { pending.push(path_of(reply)) }
+        if reply.status() < 300 { reply_bytes += reply.body.size }
+      }
+
+      expect reply_bytes < 150_000
+      if reply_bytes == before { break }
+    }
+  })
+}
+
 test "approved blocks merge in the gateways' list, and pending ones stay out" {
   with_server(() => {
     (acme, bolt) = (new_partner("acme"), new_partner("bolt"))
