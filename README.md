@@ -123,6 +123,7 @@ A change that fails one of these saves nothing:
   request, a grant, an exclusion, a key or traffic. That covers counts, orders, ids and refusals,
   but not how long a reply takes. A partner whose request is approved does learn that nobody else
   held those addresses.
+- That a partner can't fill the server's memory without an operator's approvals (test/flood.py).
 - Reading and writing blocks as text.
 - Size: test/largest.py builds a list of 58,000 blocks, with partners at their limits, and compares
   it with Python's. On four cores, fetching it took about 10 ms, and the slowest change about 0.15

@@ -2,6 +2,7 @@
 import error
 import json { Json }
 import server/http { Created, Reply, Request, Response }
+import server/rate
 import server/verbs { Verbs }
 import ./access { ForPartner, Operator }
 import ./blocks { Block }
@@ -13,6 +14,10 @@ import ./state { State, database }
 
 // How many blocks a partner may have in its pending and live grants.
 const max_blocks = 2_000
+
+// How many blocks a partner may withdraw. The store keeps a write's idempotency key and reply for a
+// day, so without this a partner could fill its memory by asking and withdrawing again and again.
+const withdrawals = rate.Rate { name: "withdrawals", n: 2 * max_blocks, per: 24h }
 
 pub fn add_routes(edit router: http.Router<Text>) {
   router.write("POST /partners/:partner/grants", ask)
@@ -101,9 +106,15 @@ fn show(who: ForPartner, request: Request, id: Str) -> GrantView {
   database.read(request, state => view(key, error.found(state.grants.get(key))))
 }
 
-// A withdrawn request is deleted, so that a partner can't fill the store by asking again and again.
+// A withdrawn request is deleted, so that they can't pile up.
 fn withdraw(who: ForPartner, request: Request, id: Str) -> Response {
   key: (Text, Text) = (who.partner, id)
+  if not access.is_operator(who.caller.role)
+      and database.state().grants.get(key) is some(grant)
+      and grant.status is :pending {
+    rate.enforce(withdrawals, who.partner, grant.blocks.size)
+  }
+
   database.write(request, who.caller, (state, _) => {
     _ = pending_grant(state, key)
     state.grants.remove(key)

@@ -220,6 +220,27 @@ test "a partner has at most 2,000 blocks that are pending or live" {
   })
 }
 
+test "a partner may withdraw its whole quota twice in a day, and an operator any amount" {
+  with_server(() => {
+    (acme, bolt) = (new_partner("acme"), new_partner("bolt"))
+    for _ in 0..8 {
+      path = path_of(ask(acme, List.filled(500, "192.0.2.0/24")))
+
+      // A retry gets the first answer, and isn't counted again.
+      retrying = acme.with_header("idempotency-key", path)
+      expect retrying.delete(path).status() == 204 and retrying.delete(path).status() == 204
+    }
+
+    (first, second) = (path_of(ask(acme, ["192.0.2.1"])), path_of(ask(acme, ["192.0.2.2"])))
+    expect acme.delete(first).status() == 429
+    expect operator().delete(first).status() == 204
+    expect bolt.delete(path_of(ask(bolt, ["192.0.2.1"]))).status() == 204
+
+    wait(25h)
+    expect acme.delete(second).status() == 204
+  })
+}
+
 type RequestSize = Int where 100 <= it <= 500
 
 // The writes that a partner can make without an operator.
