@@ -608,6 +608,23 @@ test "after a week, a grant's traffic suggests tighter blocks" {
   })
 }
 
+test "a suggestion can be taken up, even with traffic from more subnets than a request has blocks" {
+  with_server(() => {
+    acme = new_partner("acme")
+    grant = live_grant(acme, ["10.0.0.0/8"], day * 90)
+    used = List.filled_by(501, subnet => "10.{subnet / 256}.{subnet % 256}.1")
+    _ = report(used)
+    move_clock(day * 7)
+
+    suggestion = acme.get("{path_of(grant)}/suggestion")
+    expect suggestion.text_at("verdict") == "tighter"
+    move = ask_to_replace(acme, grant, texts_at(suggestion, "blocks"), day, 0s)
+    expect move.status() == 201 and approve(move).status() == 200
+    expect report(used).int_at("ignored") == 0
+    expect report(["10.2.0.0"]).int_at("ignored") == 1
+  })
+}
+
 test "traffic follows a partner to its next grant, but doesn't go with a range to its next holder" {
   with_server(() => {
     (acme, bolt) = (new_partner("acme"), new_partner("bolt"))
