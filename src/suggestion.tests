@@ -38,6 +38,25 @@ test "a suggestion is the held part of the smallest block around the traffic" (
   expect texts(tighten(blocks, seen)) == fewest_blocks(wanted)
 }
 
+type Stride = Int where 1 <= it <= 5_000
+type Crowd = Int where 400 <= it <= 1_200
+
+// The subnets in use are `stride` apart, in each family.
+test "however traffic is spread, a suggestion fits in a request unless there are exclusions" (
+  count: Crowd,
+  stride: Stride,
+  families: [Bool; 2],
+) {
+  var used = List<Block>()
+  for subnet in List.filled_by(count, number => (number * stride) % 65_536).sorted() {
+    if families[0] { used.push(block("10.{subnet / 256}.{subnet % 256}.1")) }
+    if families[1] { used.push(block("2001:db8:{subnet.hex(1)}::1")) }
+  }
+
+  held = [block("10.0.0.0/8"), block("2001:db8::/32")]
+  expect tighten(held, used.sorted_by(each_block => each_block.first)).size <= 500
+}
+
 test "scattered IPv6 traffic doesn't take long" {
   used = List.filled_by(20_000, number => block("2001:db8:{(number * 3).hex(1)}::1"))
   expect tighten([block("2001:db8::/32")], used) == used

@@ -7,6 +7,7 @@ import server/verbs { Verbs }
 import ./access { ForPartner, Gateway }
 import ./block_set { BlockSet }
 import ./blocks { Address, Block, covers }
+import ./grant { Blocks }
 import ./state { State, database }
 import ./suggestion
 
@@ -82,6 +83,11 @@ fn suggestion_for(state: State, partner: Str, id: Str, now: Moment) -> Suggestio
     if succeeds and result.blocks is some(blocks) and covers(blocks, address) {
       opens(state, partner, id, address)
     }
+  }
+
+  // What a partner is told to change to fits in a request.
+  claim if succeeds and result.verdict is :tighter {
+    result.blocks is some(blocks) and Blocks.of(blocks) is not none
   }
 
   grant = state.live_grant((partner, id), now)
