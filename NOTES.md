@@ -46,8 +46,9 @@
   made while the clock is behind doesn't shorten that. Traffic from an address that nobody holds is
   ignored.
 - A grant gets a suggestion once it has been live for 7 days. In each /24 or /64 that's in use,
-  that's the grant's part of the smallest block around the traffic, less any exclusions. It changes
-  nothing by itself.
+  that's the grant's part of the smallest block around the traffic, less any exclusions. If that
+  comes to over 500 blocks, the subnets are widened by 1, 2, 4 or more bits until it doesn't, which
+  may leave the grant `already_tight`. A suggestion changes nothing by itself.
 - Once a partner has traffic from 20,000 addresses, a new one marks the whole block that it's in as
   in use, so suggestions get looser but stay safe.
 - A request has at most 500 blocks, and a report 1,000 addresses. A partner has at most 2,000 blocks

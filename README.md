@@ -45,7 +45,7 @@ is `/partners/:partner`.
 | `GET …/grants`, `GET …/grants/:id` | the partner | Shows grants, newest first. Each is `pending`, `rejected`, `live`, `expired` or `ended` |
 | `DELETE …/grants/:id` | the partner | Withdraws a pending request, and deletes it |
 | `POST …/grants/:id/end` | the partner | Ends a live grant now |
-| `GET …/grants/:id/suggestion` | the partner | Gives the `verdict` `too_early` or `no_traffic`, or else `already_tight` or `tighter` with `blocks` |
+| `GET …/grants/:id/suggestion` | the partner | Gives the `verdict` `too_early` or `no_traffic`, or else `already_tight`, `tighter` or `too_many_blocks` with `blocks` |
 | `GET …/addresses`, `GET …/exclusions` | the partner | Shows the blocks that it holds now, or what was cut out |
 | `GET /requests` | operators | Lists the pending requests, oldest first |
 | `POST …/grants/:id/approve`, `POST …/grants/:id/reject` | operators | Decides on a request |
@@ -62,7 +62,9 @@ is `/partners/:partner`.
 - **Changes** are whole blocks to put in and take out of the gateway's list. If a /24 shrinks to a
   /25, the /24 is removed and the /25 is added. So apply both at once, or the additions first. On
   409 `unknown_version`, as after a restore from a backup, fetch the whole list.
-- **To take up a suggestion,** request its blocks with `replaces`.
+- **To take up a suggestion,** request its blocks with `replaces`. `too_many_blocks` means that
+  exclusions break it into more than one request may have. Request wider blocks that span those
+  gaps, since the exclusions apply to the new grant too.
 
 ## What's proved
 
@@ -98,8 +100,9 @@ call:
   recorded for a partner outside what it holds.
 - **Suggestions.** One keeps each address that's in the grant, hasn't been cut out, and is on record
   as the partner's traffic, so `no_traffic` means that there's none. It has no address that's
-  outside the grant or was cut out. The verdict is `too_early` for just the first 7 days. How tight
-  a suggestion is, and that old traffic does get forgotten, are only tested.
+  outside the grant or was cut out. The verdict is `too_early` for just the first 7 days. That a
+  `tighter` one fits in a request is checked on every call. How tight a suggestion is, that only
+  exclusions can keep it from fitting, and that old traffic does get forgotten, are only tested.
 
 The proofs rely on the store's tables working as documented. They cover calls that return, and stop
 short of HTTP: reading a request, passing on its values and writing the reply are only tested.

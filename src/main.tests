@@ -625,6 +625,20 @@ test "a suggestion can be taken up, even with traffic from more subnets than a r
   })
 }
 
+test "a suggestion says so if exclusions break it into more blocks than a request may have" {
+  with_server(() => {
+    acme = new_partner("acme")
+    grant = live_grant(acme, ["2001:db8::/48"], day * 90)
+    for host in 1..=10 { _ = exclude("acme", "2001:db8::{host.hex(1)}000:0:0:1") }
+    _ = report(["2001:db8::1", "2001:db8::ffff:0:0:1"])
+    move_clock(day * 7)
+
+    suggestion = acme.get("{path_of(grant)}/suggestion")
+    expect suggestion.text_at("verdict") == "too_many_blocks"
+    expect suggestion.int_at("blocks.size") == 10 * 60 + 3  // the /64, less its exclusions
+  })
+}
+
 test "traffic follows a partner to its next grant, but doesn't go with a range to its next holder" {
   with_server(() => {
     (acme, bolt) = (new_partner("acme"), new_partner("bolt"))

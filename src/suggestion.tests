@@ -38,6 +38,16 @@ test "a suggestion is the held part of the smallest block around the traffic" (
   expect texts(tighten(blocks, seen)) == fewest_blocks(wanted)
 }
 
+test "subnets are widened only if there are too many for a request" {
+  used = List.filled_by(501, subnet => block("10.{subnet / 256}.{subnet % 256}.1"))
+  held = [block("10.0.0.0/8")]
+  expect tighten(held, used[..500]) == used[..500]
+  expect texts(tighten(held, used)) == [
+    "10.0.0.0/16", "10.1.0.0/17", "10.1.128.0/18", "10.1.192.0/19", "10.1.224.0/20",
+    "10.1.240.0/22", "10.1.244.1/32",
+  ]
+}
+
 type Stride = Int where 1 <= it <= 5_000
 type Crowd = Int where 400 <= it <= 1_200
 
@@ -59,5 +69,5 @@ test "however traffic is spread, a suggestion fits in a request unless there are
 
 test "scattered IPv6 traffic doesn't take long" {
   used = List.filled_by(20_000, number => block("2001:db8:{(number * 3).hex(1)}::1"))
-  expect tighten([block("2001:db8::/32")], used) == used
+  expect texts(tighten([block("2001:db8::/29")], used)) == ["2001:db8::/32"]
 }

@@ -41,7 +41,7 @@ fn report(gateway: Gateway, request: Request, sent: Report) -> Response {
   })
 }
 
-type Verdict = too_early | no_traffic | already_tight | tighter
+type Verdict = too_early | no_traffic | already_tight | tighter | too_many_blocks
 data Suggestion is Json { verdict: Verdict, blocks: List<Block>? = none }
 
 fn suggest(who: ForPartner, request: Request, id: Str) -> Suggestion {
@@ -97,5 +97,10 @@ fn suggestion_for(state: State, partner: Str, id: Str, now: Moment) -> Suggestio
   held = BlockSet.of(grant.blocks, state.excluded_from(partner)).blocks()
   blocks = suggestion.tighten(held, state.sightings.used_by(partner))
   if blocks.is_empty() { return Suggestion { verdict: :no_traffic } }
-  Suggestion { verdict: if blocks == held { :already_tight } else { :tighter }, blocks }
+  if blocks == held { return Suggestion { verdict: :already_tight, blocks } }
+  if not suggestion.fits_a_request(blocks) {
+    return Suggestion { verdict: :too_many_blocks, blocks }
+  }
+
+  Suggestion { verdict: :tighter, blocks }
 }
