@@ -386,6 +386,19 @@ test "while an expiry can't be saved, every read of the list gets 503 and not th
   })
 }
 
+test "another partner's overdue expiry doesn't keep a partner from reading its own addresses" {
+  with_server(() => {
+    (acme, bolt) = (new_partner("acme"), new_partner("bolt"))
+    _ = live_grant(acme, ["192.0.2.0/24"], 1m)
+    _ = live_grant(bolt, ["198.51.100.0/24"])
+    set_disk_fault(:full)
+    wait(1m)
+    expect acme.get("/partners/acme/addresses").status() == 503
+    reply = bolt.get("/partners/bolt/addresses")
+    expect reply.status() == 200 and texts_at(reply, "blocks") == ["198.51.100.0/24"]
+  })
+}
+
 test "a partner or an operator ends a grant early" {
   with_server(() => {
     acme = new_partner("acme")
