@@ -1074,6 +1074,26 @@ test "a partner can't tell what records another has, by a count, an order or a r
   })
 }
 
+// On a full disk no expiry gets saved, so any route that waits for one shows it. Both worlds have
+// the same number of requests, since the library's `x-request-id` on a 5xx counts them.
+test "no route tells a partner that another's grant has reached its end date" {
+  set_time_limit(5m)
+  two_worlds.run(with_server, worlds => {
+    (acme, bolt) = (new_partner("acme"), new_partner("bolt"))
+    _ = live_grant(bolt, ["192.0.2.0/26"], day * 90)
+    _ = worlds.secretly_either(
+      owner: operator(),
+      outsiders: [bolt],
+      () => live_grant(acme, ["192.0.2.64/26"], day),
+      () => live_grant(acme, ["192.0.2.64/26"], day * 90),
+    )
+
+    set_disk_fault(:full)
+    move_clock(day * 7)
+    _ = ask(bolt, ["192.0.2.0/24"])
+  })
+}
+
 // While the clock is behind, the store's own ids count up from the last one, whoever that was for.
 test "a partner's ids don't count another's records, even while the clock is behind" {
   set_time_limit(5m)
