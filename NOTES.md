@@ -31,7 +31,7 @@
 - A grant is over at its `ends_at`, and stays over if the clock is then set back. Ending one early
   sets its `ends_at`.
 - While an expiry is overdue, reads of the list, approvals and lifts wait for it, and get 503 after
-  five seconds.
+  five seconds. A read of one partner's addresses waits only for that partner's.
 - A partner's own grants may overlap, so it renews by requesting the same blocks again.
 - A request for another partner's addresses is accepted. Its approval is refused as a whole until
   they're free.

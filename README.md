@@ -92,7 +92,8 @@ call:
 - **Expiry.** The job's step closes each of a partner's live grants whose end date has come, leaves
   all others alone, and never refuses. The wait before a read of the list succeeds only once no
   grant that was due at its start is still live, and the list then has just the grants that hadn't
-  reached their end dates. That the job runs on time, and that each read does wait, are only tested.
+  reached their end dates. For one partner's addresses, it waits until none of that partner's is
+  overdue. That the job runs on time, and that each read does wait, are only tested.
 - **Moves.** The end date that's worked out for the old grant is the end of the overlap or the date
   that it already had, whichever is sooner. That an approval applies it is only tested.
 - **Holders.** A lookup gives the partner that holds an address, and nobody only if none does.

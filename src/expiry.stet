@@ -27,9 +27,23 @@ pub fn catch_up() {
   }
 
   (now, started) = (Clock.now(), Clock.monotonic())
-  while database.state().has_overdue_grant(now) {
-    if Clock.monotonic() - started > max_wait or tasks.sleep(10ms) is not :woke {
-      fail error.unavailable("an expiry is overdue", code: "expiry_overdue")
-    }
+  while database.state().has_overdue_grant(now) { pause(started) }
+}
+
+// The same for one partner's grants. A route that partners can call has to use this one, or its
+// wait would tell them when another's grant ends.
+pub fn catch_up_for(partner: Str) {
+  claim if succeeds {
+    last Clock.now() returned time
+      and last State.has_own_overdue_grant(_, partner, time) returned false
+  }
+
+  (now, started) = (Clock.now(), Clock.monotonic())
+  while database.state().has_own_overdue_grant(partner, now) { pause(started) }
+}
+
+fn pause(started: MonotonicTime) {
+  if Clock.monotonic() - started > max_wait or tasks.sleep(10ms) is not :woke {
+    fail error.unavailable("an expiry is overdue", code: "expiry_overdue")
   }
 }

@@ -67,7 +67,7 @@ pub fn gateway_catches_up(then: State, now: State) -> ProofOnly<Bool> {
 data BlockList is Json { blocks: List<Block> }
 
 fn held_by_partner(who: ForPartner, request: Request) -> BlockList {
-  expiry.catch_up()
+  expiry.catch_up_for(who.partner)
   database.read(request, state => BlockList { blocks: state.allowlist.held_by(who.partner) })
 }
 

@@ -1080,7 +1080,9 @@ test "no route tells a partner that another's grant has reached its end date" {
   set_time_limit(5m)
   two_worlds.run(with_server, worlds => {
     (acme, bolt) = (new_partner("acme"), new_partner("bolt"))
-    _ = live_grant(bolt, ["192.0.2.0/26"], day * 90)
+    (ours, waiting) = (live_grant(bolt, ["192.0.2.0/26"], day * 90), ask(bolt, ["10.0.0.1"]))
+    _ = report(["192.0.2.1"])
+    (cut, key) = (exclude("bolt", "192.0.2.0/30"), issue_key("bolt").text_at("id"))
     _ = worlds.secretly_either(
       owner: operator(),
       outsiders: [bolt],
@@ -1091,6 +1093,9 @@ test "no route tells a partner that another's grant has reached its end date" {
     set_disk_fault(:full)
     move_clock(day * 7)
     _ = ask(bolt, ["192.0.2.0/24"])
+    _ = bolt.post("{path_of(waiting)}/reject", "")
+    _ = bolt.post("{path_of(ours)}/end", "")
+    for path in [path_of(waiting), cut, "/partners/bolt/keys/{key}"] { _ = bolt.delete(path) }
   })
 }
 

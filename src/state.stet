@@ -237,6 +237,17 @@ pub fn State.has_overdue_grant(self, now: Moment) -> Bool {
   not due.is_empty()
 }
 
+pub fn State.has_own_overdue_grant(self, partner: Str, now: Moment) -> Bool {
+  claim result == any id: Text { @is_overdue((partner, id), now) }
+
+  rows = @grants.all_with_key(it => it.live, partner).to_list()
+  prove every (key, row) in rows {
+    key.0 == partner and row.status is :live and @grants.row((partner, key.1)) == some(row)
+  }
+
+  rows.any(((_, row)) => row.ends_at <= now)
+}
+
 // Closes each of a partner's grants whose end date has come.
 pub fn State.expire_grants(edit self, partner: Str, now: Moment) {
   claim if (old self).is_valid() { succeeds and @is_valid() }
