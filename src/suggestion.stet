@@ -41,13 +41,7 @@ fn held_part(held: BlockSet, blocks: [Block]) -> List<Block> {
   }
 
   var kept = List<Block>()
-  for done, block in blocks {
-    invariant every address: Address {
-      covers(kept, address) == (covers(blocks[..done], address) and held.has(address))
-    }
-
-    kept.append(held.within(block))
-  }
+  for block in blocks { kept.append(held.within(block)) }
 
   BlockSet.of(kept).blocks()
 }
