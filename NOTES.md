@@ -10,6 +10,20 @@
 - **Can a grant start later?** SPEC.md gives only end dates, so a grant opens when it's approved.
 - **How wide may a block be?** There's no limit, so it's up to operators to refuse 0.0.0.0/0, or a
   range that the partner doesn't own.
+- **What should gateways get while an expiry can't be saved,** as on a full disk? Here it's 503, so
+  one that keeps its last list leaves the expired addresses open. Ending a grant or cutting out a
+  range can fail then too. The alternative is to serve a list that has no saved version.
+- **Should a move to addresses that were all cut out be approved?** Here it is, with no warning, so
+  the partner holds nothing of either grant after the overlap. It could be refused.
+- **Should the grant that a move replaces count toward the quota?** Here it does, so a partner with
+  2,000 blocks has to end a grant before it can renew, move or take up a suggestion.
+- **Is 20,000 addresses enough traffic to keep?** Past that, a /8 of which 0.1% is in use is called
+  `already_tight`. Keeping subnets past the limit would be tighter, and take more memory.
+- **Should lifting an exclusion restart a suggestion's 7 days?** Here it doesn't, so a range that
+  was just given back is suggested away before it could have had traffic.
+- **May a partner learn how busy the service is?** The library's `x-request-id` on a 5xx counts all
+  callers' requests, and a write waits for others' changes. Neither says whose they were. A proxy
+  could remove the header, but it's how a failure is found in the log.
 
 ## Rules that must always hold
 
@@ -40,7 +54,8 @@
 - A move has to name a grant that's live when it's requested. If that has closed by the approval,
   the new grant is approved all the same. Ending the new grant doesn't undo the old one's earlier
   end.
-- Records are listed in the order that they were made, even if the clock was set back in between.
+- Partners are listed by id. Other records go by the order that they were made in, even if the clock
+  was set back in between.
 - The version changes only when the list does, and every version is kept. "0" is the empty list.
 - Traffic counts for the partner that holds the address when it's reported, for 30 days. A report
   made while the clock is behind doesn't shorten that. Traffic from an address that nobody holds is

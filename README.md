@@ -13,7 +13,9 @@ service suggests tighter blocks.
     tmp/main
 
 Both settings are lists of `name:token` pairs, separated by commas. It listens on `HOST` (127.0.0.1)
-and `PORT` (8080), answers to the names in `HOSTS`, and keeps its data in the folder `DATA` (data).
+and `PORT` (8080), answers to the names in `HOSTS`, and keeps its data in the folder `DATA` (data). All
+of that is held in memory too, including every version of the list. A list of 230,000 blocks needed
+160 MB, and with 128 MB the expiry that led to it couldn't be saved.
 
 In another shell, add a partner and give it a key. Then ask for a block as that partner, approve
 it, cut a range out and fetch the list:
@@ -105,8 +107,9 @@ call:
   `tighter` one fits in a request is checked on every call. How tight a suggestion is, that only
   exclusions can keep it from fitting, and that old traffic does get forgotten, are only tested.
 
-The proofs rely on the store's tables working as documented. They cover calls that return, and stop
-short of HTTP: reading a request, passing on its values and writing the reply are only tested.
+The proofs rely on the store's tables working as documented. They cover calls that return, so any
+change, even an expiry, can still fail for lack of memory or disk. They stop short of HTTP: reading
+a request, passing on its values and writing the reply are only tested.
 
 ## What's checked on every change
 
@@ -125,8 +128,8 @@ A change that fails one of these saves nothing:
   an acknowledged approval survives them.
 - Who may read what, and that a partner can't tell from any reply whether another exists, or has a
   request, a grant, an exclusion, a key or traffic. That covers counts, orders, ids and refusals,
-  but not how long a reply takes. A partner whose request is approved does learn that nobody else
-  held those addresses.
+  but not how long a reply takes, or the `x-request-id` of a 5xx, which counts everyone's requests.
+  A partner whose request is approved does learn that nobody else held those addresses.
 - That a partner can't fill the server's memory without an operator's approvals (test/flood.py).
 - Reading and writing blocks as text.
 - Size: test/largest.py builds a list of 58,000 blocks, with partners at their limits, and compares
