@@ -68,5 +68,5 @@
   in use, so suggestions get looser but stay safe.
 - A request has at most 500 blocks, and a report 1,000 addresses. A partner has at most 2,000 blocks
   in its pending and live grants, and 250 exclusions.
-- A partner can withdraw requests for 4,000 blocks in any 24 hours, counted since the server started.
-  Past that it gets 429, but an operator can still withdraw or reject them.
+- A partner can withdraw requests for 4,000 blocks in any 24 hours, counted since the server
+  started. Past that it gets 429, but an operator can still withdraw or reject them.

@@ -13,9 +13,9 @@ service suggests tighter blocks.
     tmp/main
 
 Both settings are lists of `name:token` pairs, separated by commas. It listens on `HOST` (127.0.0.1)
-and `PORT` (8080), answers to the names in `HOSTS`, and keeps its data in the folder `DATA` (data). All
-of that is held in memory too, including every version of the list. A list of 230,000 blocks needed
-160 MB, and with 128 MB the expiry that led to it couldn't be saved.
+and `PORT` (8080), answers to the names in `HOSTS`, and keeps its data in the folder `DATA` (data).
+All of that is held in memory too, including every version of the list. A list of 230,000 blocks
+needed 160 MB, and with 128 MB the expiry that led to it couldn't be saved.
 
 In another shell, add a partner and give it a key. Then ask for a block as that partner, approve
 it, cut a range out and fetch the list:
