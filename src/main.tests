@@ -507,6 +507,45 @@ test "a move replaces a live grant of the partner's own, and only once it's appr
   })
 }
 
+test "a move isn't approved until some of its addresses are no longer cut out" {
+  with_server(() => {
+    acme = new_partner("acme")
+    grant = live_grant(acme, ["192.0.2.0/24"], day * 90)
+    (_, upper) = (exclude("acme", "198.51.100.0/25"), exclude("acme", "198.51.100.128/25"))
+    before = version()
+    move = ask_to_replace(acme, grant, ["198.51.100.0/24"], day * 90, 0s)
+    expect move.status() == 201
+
+    refusal = approve(move)
+    expect refusal.status() == 409 and refusal.text_at("error") == "all_excluded"
+    expect acme.get(path_of(move)).text_at("status") == "pending"
+    expect acme.get(path_of(grant)).text_at("ends_at") == grant.text_at("ends_at")
+    expect open_blocks() == ["192.0.2.0/24"] and version() == before
+
+    expect operator().delete(upper).status() == 204
+    expect approve(move).status() == 200
+    expect open_blocks() == ["198.51.100.128/25"]
+  })
+}
+
+test "addresses that were all cut out are approved if they replace no live grant" {
+  with_server(() => {
+    acme = new_partner("acme")
+    grant = live_grant(acme, ["192.0.2.0/24"], day * 90)
+    move = ask_to_replace(acme, grant, ["198.51.100.0/24"], day * 90, each(1h, day * 365))
+    _ = exclude("acme", "198.51.100.0/24")
+    refusal = approve(move)
+    expect refusal.status() == 409 and refusal.text_at("error") == "all_excluded"
+
+    _ = live_grant(acme, ["198.51.100.0/24"], day * 90)
+    expect open_blocks() == ["192.0.2.0/24"]
+
+    expect acme.post("{path_of(grant)}/end", "").status() == 200
+    expect approve(move).status() == 200
+    expect open_blocks().is_empty()
+  })
+}
+
 test "a gateway gets the additions and removals since any earlier version" {
   with_server(() => {
     acme = new_partner("acme")
