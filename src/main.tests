@@ -1021,6 +1021,32 @@ test "from week-old grants with traffic, the service agrees with a plain model" 
   compare_with_model(opening + steps)
 }
 
+fn in_ipv4(range: Range) -> Net { Net { family: :ipv4, range } }
+
+fn for_a_year(ranges: [Range; 2]) -> Wanted {
+  (first, second) = (in_ipv4(ranges[0]), in_ipv4(ranges[1]))
+  Wanted { first, second, third: none, term: :year, waits: false }
+}
+
+fn cuts_from_acme(ranges: [Range]) -> List<Step> {
+  ranges.map(range => Step.cut(:acme, in_ipv4(range)))
+}
+
+test "on a move among exclusions, the service agrees with a plain model" (
+  cuts: [Range; 4],
+  target: [Range; 2],
+  overlap: Hours,
+) {
+  set_time_limit(120s)
+  move: List<Step> = [
+    grant_halves(:acme, 0),
+    :move(0, for_a_year(target), overlap),
+    :lift(0),
+    :approve(0),
+  ]
+  compare_with_model(cuts_from_acme(cuts) + move)
+}
+
 // Returns a block that's different for each of the access test's partners.
 fn block_for(name: Str, number: Int) -> Text {
   "10.{name.bytes.sum(byte => Int(byte)) % 256}.{number}.0/24"

@@ -69,7 +69,7 @@ pub data Model {
 }
 
 // What a request comes to. The refusals have the names of the service's errors.
-pub type Outcome = done | not_pending | not_live | already_ended | address_taken
+pub type Outcome = done | not_pending | not_live | already_ended | all_excluded | address_taken
 
 fn Model.opens(self, grant: ModelGrant, spot: Spot) -> Bool {
   grant.stage is :live
@@ -137,6 +137,11 @@ pub fn Model.approve(edit self, at: Int) -> Outcome {
   next.grants[at].stage = :live
   next.grants[at].approved_hour = @hour
   if @grants[at].replaces is some(move) {
+    if @grants.any(grant => grant.path == move.path and grant.stage is :live)
+        and not all_spots().any(spot => next.opens(next.grants[at], spot)) {
+      return :all_excluded
+    }
+
     for edit grant in next.grants {
       if grant.path == move.path {
         grant.end_hour = min(grant.end_hour, @hour + move.overlap_hours)

@@ -71,6 +71,31 @@ pub spec fn State.is_excluded(self, partner: Str, address: Address) -> Bool {
   }
 }
 
+// Whether the address is in this grant, and hasn't been cut out from its partner.
+pub spec fn State.opens(self, partner: Str, id: Str, address: Address) -> Bool {
+  @grants.row((partner, id)) is some(row)
+    and covers(row.blocks, address)
+    and not @is_excluded(partner, address)
+}
+
+// Whether each grant that has been shortened, but not ended, is replaced by one with an open
+// address.
+spec fn State.moves_keep_access(self, before: State) -> Bool {
+  every partner: Text, id: Text {
+    if before.grants.row((partner, id)) is some(earlier)
+        and @grants.row((partner, id)) is some(later)
+        and later.ends_at < earlier.ends_at
+        and later.status is not :ended {
+      any next: Text, address: Address {
+        @grants.row((partner, next)) is some(successor)
+          and successor.status is :live
+          and successor.replaces?.grant == id
+          and @opens(partner, next, address)
+      }
+    }
+  }
+}
+
 // Whether the partner is entitled to an address that another partner is entitled to as well.
 spec fn State.has_rival(self, partner: Str) -> Bool {
   any other: Text, address: Address {
@@ -381,6 +406,9 @@ pub State is saved_state.Stored {
       proved require if before.is_valid() and before.is_versioned() {
         after.is_versioned() and after.history.keeps(before.history)
       }
+
+      // Nor can one shorten a grant for a move to addresses that were all cut out.
+      proved require after.moves_keep_access(before)
 
       // Nor can one lose traffic that was reported in the last 30 days.
       proved require if before.sightings.is_valid() {

@@ -49,13 +49,6 @@ fn suggest(who: ForPartner, request: Request, id: Str) -> Suggestion {
   database.read(request, state => suggestion_for(state, who.partner, id, now))
 }
 
-// Whether the address is in this grant, and hasn't been cut out from its partner.
-spec fn opens(state: State, partner: Str, id: Str, address: Address) -> Bool {
-  state.grants.row((partner, id)) is some(grant)
-    and covers(grant.blocks, address)
-    and not state.is_excluded(partner, address)
-}
-
 fn suggestion_for(state: State, partner: Str, id: Str, now: Moment) -> Suggestion {
   claim succeeds
     == (state.grants.row((partner, id)) is some(grant)
@@ -70,7 +63,7 @@ fn suggestion_for(state: State, partner: Str, id: Str, now: Moment) -> Suggestio
   claim every address: Address {
     if succeeds
         and result.verdict is not :too_early
-        and opens(state, partner, id, address)
+        and state.opens(partner, id, address)
         and state.sightings.has(partner, address) {
       result.verdict is not :no_traffic
         and result.blocks is some(blocks)
@@ -81,7 +74,7 @@ fn suggestion_for(state: State, partner: Str, id: Str, now: Moment) -> Suggestio
   // It adds nothing to the grant, and reopens nothing that was cut out.
   claim every address: Address {
     if succeeds and result.blocks is some(blocks) and covers(blocks, address) {
-      opens(state, partner, id, address)
+      state.opens(partner, id, address)
     }
   }
 
