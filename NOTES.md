@@ -13,8 +13,6 @@
 - **What should gateways get while an expiry can't be saved,** as on a full disk? Here it's 503, so
   one that keeps its last list leaves the expired addresses open. Ending a grant or cutting out a
   range can fail then too. The alternative is to serve a list that has no saved version.
-- **Should a move to addresses that were all cut out be approved?** Here it is, with no warning, so
-  the partner holds nothing of either grant after the overlap. It could be refused.
 - **Should the grant that a move replaces count toward the quota?** Here it does, so a partner with
   2,000 blocks has to end a grant before it can renew, move or take up a suggestion.
 - **Is 20,000 addresses enough traffic to keep?** Past that, a /8 of which 0.1% is in use is called
@@ -37,6 +35,7 @@
    granted.
 7. Only an operator can approve a grant or change an exclusion, and no partner can read or change
    another's records, or learn of them through a count, an order or a refusal.
+8. Approving a move never shortens the old grant when all of the new one is cut out.
 
 ## Other rules
 

@@ -60,7 +60,9 @@ is `/partners/:partner`.
 
 - **Pages.** Lists of records take `limit`, and `from`, which is the `next` of the page before.
 - **Errors** are `{error, message}`. An approval or a lift that would give an address to a second
-  partner gets 409 `address_taken`, with the `block` and whom it's `held_by`.
+  partner gets 409 `address_taken`, with the `block` and whom it's `held_by`. While the grant that a
+  move replaces is live, the move's approval gets 409 `all_excluded` if the partner's exclusions
+  cover all of its addresses. The request stays pending.
 - **Changes** are whole blocks to put in and take out of the gateway's list. If a /24 shrinks to a
   /25, the /24 is removed and the /25 is added. So apply both at once, or the additions first. On
   409 `unknown_version`, as after a restore from a backup, fetch the whole list.

@@ -5,7 +5,7 @@ import server/http { Created, Reply, Request, Response }
 import server/rate
 import server/verbs { Verbs }
 import ./access { ForPartner, Operator }
-import ./blocks { Block }
+import ./blocks { Address, Block, covers }
 import ./expiry
 import ./grant { Blocks, Decision, Grant, Move, Status }
 import ./ids
@@ -143,23 +143,58 @@ fn approve(operator: Operator, request: Request, partner: Str, id: Str) -> Respo
   expiry.catch_up()  // so that a grant that has just ended isn't in the way
   key: (Text, Text) = (partner, id)
   database.write(request, operator, (state, tx) => {
-    decision = Decision { operator: tx.user_id, at: tx.now }
-    grant = Grant { ..pending_grant(state, key), status: :live, decision }
-    if grant.ends_at <= tx.now {
-      fail error.conflict("The end date has passed.", code: "already_ended")
-    }
-
-    state.save_grant(key, grant)
-    if grant.replaces is some(move) { start_overlap(edit state, partner, move, tx.now) }
+    grant = make_live(edit state, key, Decision { operator: tx.user_id, at: tx.now })
     http.json_of(200, view(key, grant))
   })
 }
 
-// If the old grant has closed since the move was requested, the new one is an ordinary grant.
-fn start_overlap(edit state: State, partner: Str, move: Move, now: Moment) {
+fn make_live(edit state: State, key: (Text, Text), decision: Decision) -> Grant {
+  claim if succeeds { state.moves_keep_access(old state) }
+
+  grant = Grant { ..pending_grant(state, key), status: :live, decision }
+  if grant.ends_at <= decision.at {
+    fail error.conflict("The end date has passed.", code: "already_ended")
+  }
+
+  state.save_grant(key, grant)
+  if grant.replaces is some(move) {
+    start_overlap(edit state, key.0, move, grant.blocks, decision.at)
+    prove state.grants.row((key.0, key.1)) is some(row)
+      and row.status is :live
+      and row.replaces == some(move)
+      and row.blocks == grant.blocks
+    prove every address: Address {
+      state.opens(key.0, key.1, address)
+        == (covers(grant.blocks, address) and not state.is_excluded(key.0, address))
+    }
+  }
+
+  grant
+}
+
+// Shortens the old grant of a move to `blocks`, or fails if they were all cut out. If the old grant
+// has closed since the move was requested, the new one is an ordinary grant.
+fn start_overlap(edit state: State, partner: Str, move: Move, blocks: [Block], now: Moment) {
+  claim if (old state).is_valid() {
+    fails
+      == ((old state).grants.row((partner, move.grant)) is some(row)
+        and row.status is :live
+        and now < row.ends_at
+        and every address: Address {
+          if covers(blocks, address) { (old state).is_excluded(partner, address) }
+        })
+  }
+
   key: (Text, Text) = (partner, move.grant)
   replaced = state.grants.get(key) else panic("a grant that was once live is never removed")
-  if replaced.status is not :live { return }
+  if not replaced.is_live(now) { return }
+  if state.excludes_all(partner, blocks) {
+    fail error.conflict(
+      "All of the move's addresses are cut out from the partner.",
+      code: "all_excluded",
+    )
+  }
+
   state.save_grant(key, Grant {
     ..replaced,
     ends_at: move.old_grant_ends_at(now, replaced.ends_at),

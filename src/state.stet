@@ -80,7 +80,7 @@ pub spec fn State.opens(self, partner: Str, id: Str, address: Address) -> Bool {
 
 // Whether each grant that has been shortened, but not ended, is replaced by one with an open
 // address.
-spec fn State.moves_keep_access(self, before: State) -> Bool {
+pub spec fn State.moves_keep_access(self, before: State) -> Bool {
   every partner: Text, id: Text {
     if before.grants.row((partner, id)) is some(earlier)
         and @grants.row((partner, id)) is some(later)
@@ -172,13 +172,12 @@ pub fn State.require_partner(self, id: Str) {
   if not @partners.has(id) { fail error.not_found() }
 }
 
-// A grant counts as over from its end date, even if that isn't saved yet.
 pub fn State.live_grant(self, key: (Text, Text), now: Moment) -> Grant {
   claim succeeds == (@grants.row(key) is some(row) and row.status is :live and now < row.ends_at)
   claim if succeeds { @grants.row(key) == some(result) }
 
   found = error.found(@grants.get(key))
-  if found.status is not :live or found.ends_at <= now {
+  if not found.is_live(now) {
     fail error.conflict("The grant isn't live.", code: "not_live")
   }
 
@@ -194,6 +193,17 @@ pub fn State.excluded_from(self, partner: Str) -> List<Block> {
   }
 
   rows.map(((_, exclusion)) => exclusion.block)
+}
+
+// Whether the partner's exclusions together cover every address of these blocks.
+pub fn State.excludes_all(self, partner: Str, blocks: [Block]) -> Bool {
+  claim result == every address: Address {
+    if covers(blocks, address) { @is_excluded(partner, address) }
+  }
+
+  left = BlockSet.of(blocks, @excluded_from(partner)).blocks()
+  prove if left.size > 0 { covers(left, left[0].first) }
+  left.is_empty()
 }
 
 fn State.granted_to(self, partner: Str) -> List<Block> {
