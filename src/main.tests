@@ -660,6 +660,70 @@ test "after a week, a grant's traffic suggests tighter blocks" {
   })
 }
 
+// Returns a grant's verdict, and the blocks that are suggested, if any.
+fn suggestion_of(grant: Reply) -> (Text, List<Text>) {
+  reply = operator().get("{path_of(grant)}/suggestion")
+  (
+    reply.text_at("verdict"),
+    if reply.body.contains(`"blocks"`) { texts_at(reply, "blocks") } else { [] },
+  )
+}
+
+test "a lift restarts the 7 days of just the grant that gets addresses back, across a restart" {
+  with_server(() => {
+    acme = new_partner("acme")
+    regained = live_grant(acme, ["192.0.2.0/24"], day * 90)
+    other = live_grant(acme, ["198.51.100.0/24"], day * 90)
+    cut = exclude("acme", "192.0.2.128/25")
+    _ = report(["192.0.2.10", "192.0.2.11", "198.51.100.7"])
+    move_clock(day * 10)
+    expect operator().delete(cut).status() == 204
+    lifted_at = checkpoint().at
+
+    kill()
+    start([])
+    expect suggestion_of(other) == ("tighter", ["198.51.100.7/32"])
+    expect suggestion_of(regained) == ("too_early", [])
+
+    move_clock(day * 7 - 1s - Duration.from_ms(checkpoint().at - lifted_at))
+    expect suggestion_of(regained) == ("too_early", [])
+    move_clock(1s)
+    expect suggestion_of(regained) == ("tighter", ["192.0.2.10/31"])
+  })
+}
+
+test "a lift that gives nothing back, or is refused, restarts nothing" {
+  with_server(() => {
+    grant = live_grant(new_partner("acme"), ["192.0.2.0/24"], day * 90)
+    (half, quarter) = (exclude("acme", "192.0.2.128/25"), exclude("acme", "192.0.2.192/26"))
+    _ = report(["192.0.2.10", "192.0.2.11"])
+    move_clock(day * 10)
+    expect operator().delete(quarter).status() == 204
+    expect suggestion_of(grant) == ("tighter", ["192.0.2.10/31"])
+
+    _ = live_grant(new_partner("bolt"), ["192.0.2.128/25"])
+    expect operator().delete(half).text_at("error") == "address_taken"
+    expect suggestion_of(grant) == ("tighter", ["192.0.2.10/31"])
+  })
+}
+
+test "a lift while the clock is behind doesn't cut short the 7 days of an approval or a lift" {
+  with_server(() => {
+    grant = live_grant(new_partner("acme"), ["192.0.2.0/24"], day * 90)
+    if each(false, true) {
+      move_clock(day * 10)
+      expect operator().delete(exclude("acme", "192.0.2.1")).status() == 204
+    }
+
+    move_clock(day * -5)
+    expect operator().delete(exclude("acme", "192.0.2.2")).status() == 204
+    move_clock(day * (5 + 6))
+    expect suggestion_of(grant) == ("too_early", [])
+    move_clock(day)
+    expect suggestion_of(grant) == ("no_traffic", [])
+  })
+}
+
 test "a suggestion can be taken up, even with traffic from more subnets than a request has blocks" {
   with_server(() => {
     acme = new_partner("acme")
