@@ -29,6 +29,9 @@ pub data Grant {
 // A grant counts as over from its end date, even if that isn't saved yet.
 pub fn Grant.is_live(self, now: Moment) -> Bool { @status is :live and now < @ends_at }
 
+// When the wait for a suggestion began, or none if no operator has decided on the grant.
+pub fn Grant.watched_since(self) -> Moment? { @decision?.at }
+
 // Returns when the old grant of a move ends, given when it was going to.
 pub fn Move.old_grant_ends_at(self, approved_at: Moment, planned_end: Moment) -> Moment {
   // It's never open for longer than an operator approved, and never closes during the overlap

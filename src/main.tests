@@ -1111,6 +1111,18 @@ test "on a move among exclusions, the service agrees with a plain model" (
   compare_with_model(cuts_from_acme(cuts) + move)
 }
 
+test "as exclusions are lifted from week-old grants, the service agrees with a plain model" (
+  cuts: [Range; 3],
+  grants: [[Range; 2]; 2],
+  jumps: [Jump; 3],
+) {
+  set_time_limit(120s)
+  var steps = cuts_from_acme(cuts) + grants.map(ranges => Step.grant(:acme, for_a_year(ranges)))
+  steps.push(:clock(:week))
+  for jump in jumps { steps.append([:lift(0), :clock(jump)]) }
+  compare_with_model(steps)
+}
+
 // Returns a block that's different for each of the access test's partners.
 fn block_for(name: Str, number: Int) -> Text {
   "10.{name.bytes.sum(byte => Int(byte)) % 256}.{number}.0/24"

@@ -54,6 +54,7 @@ pub data ModelGrant {
   replaces: ModelMove? = none,
   stage: Stage = :pending,
   approved_hour: Int = 0,
+  lift_hours: List<Int> = [],  // of the lifts that gave it an address back
 }
 
 pub data ModelMove { path: Text, overlap_hours: Int }
@@ -101,7 +102,8 @@ pub fn Model.report(edit self, spots: [Spot]) -> Int {
 
 // Returns a live grant's verdict, and the blocks that are suggested, if any.
 pub fn Model.suggestion(self, grant: ModelGrant) -> (Text, List<Text>) {
-  if @hour - grant.approved_hour < 7 * 24 { return ("too_early", []) }
+  starts = grant.lift_hours + [grant.approved_hour]
+  if starts.any(start => @hour - start < 7 * 24) { return ("too_early", []) }
   used = all_spots().filter(spot => {
     @opens(grant, spot) and @visits.any(visit => visit.who == grant.who and visit.spot == spot)
   })
@@ -174,6 +176,12 @@ pub fn Model.end(edit self, at: Int) -> Outcome {
 pub fn Model.lift(edit self, at: Int) -> Outcome {
   var next = copy self
   _ = next.cuts.remove(at)
+  for index, grant in @grants {
+    if all_spots().any(spot => next.opens(grant, spot) and not @opens(grant, spot)) {
+      next.grants[index].lift_hours.push(@hour)
+    }
+  }
+
   @become(next)
 }
 

@@ -96,6 +96,23 @@ pub spec fn State.moves_keep_access(self, before: State) -> Bool {
   }
 }
 
+// Whether the wait for a suggestion has begun again for just the live grants that got an address
+// back.
+pub spec fn State.watches_what_reopened(self, before: State, now: Moment) -> Bool {
+  every partner: Text, id: Text {
+    if before.grants.row((partner, id)) is some(earlier)
+        and earlier.status is :live
+        and earlier.watched_since() is some(start)
+        and @grants.row((partner, id)) is some(later) {
+      has_regained = any address: Address {
+        @opens(partner, id, address) and not before.opens(partner, id, address)
+      }
+
+      later.watched_since() == some(if has_regained { max(start, now) } else { start })
+    }
+  }
+}
+
 // Whether the partner is entitled to an address that another partner is entitled to as well.
 spec fn State.has_rival(self, partner: Str) -> Bool {
   any other: Text, address: Address {
@@ -419,6 +436,9 @@ pub State is saved_state.Stored {
 
       // Nor can one shorten a grant for a move to addresses that were all cut out.
       proved require after.moves_keep_access(before)
+
+      // Nor can one reopen a grant's address and leave it to be suggested away at once.
+      proved require after.watches_what_reopened(before, tx.now)
 
       // Nor can one lose traffic that was reported in the last 30 days.
       proved require if before.sightings.is_valid() {

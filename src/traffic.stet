@@ -54,8 +54,10 @@ fn suggestion_for(state: State, partner: Str, id: Str, now: Moment) -> Suggestio
     == (state.grants.row((partner, id)) is some(grant)
       and grant.status is :live
       and now < grant.ends_at)
-  claim if succeeds and state.grants.row((partner, id))?.decision is some(approval) {
-    (result.verdict is :too_early) == (now - approval.at < 24h * 7)
+  claim if succeeds
+      and state.grants.row((partner, id)) is some(grant)
+      and grant.watched_since() is some(start) {
+    (result.verdict is :too_early) == (now - start < 24h * 7)
   }
 
   // It keeps each of the grant's addresses that the partner was seen using, so `no_traffic` means
@@ -84,8 +86,8 @@ fn suggestion_for(state: State, partner: Str, id: Str, now: Moment) -> Suggestio
   }
 
   grant = state.live_grant((partner, id), now)
-  approval = grant.decision else panic("a live grant was approved")
-  if now - approval.at < min_observation { return Suggestion { verdict: :too_early } }
+  start = grant.watched_since() else panic("a live grant was approved")
+  if now - start < min_observation { return Suggestion { verdict: :too_early } }
 
   held = BlockSet.of(grant.blocks, state.excluded_from(partner)).blocks()
   blocks = suggestion.tighten(held, state.sightings.used_by(partner))
