@@ -17,8 +17,6 @@
   2,000 blocks has to end a grant before it can renew, move or take up a suggestion.
 - **Is 20,000 addresses enough traffic to keep?** Past that, a /8 of which 0.1% is in use is called
   `already_tight`. Keeping subnets past the limit would be tighter, and take more memory.
-- **Should lifting an exclusion restart a suggestion's 7 days?** Here it doesn't, so a range that
-  was just given back is suggested away before it could have had traffic.
 - **May a partner learn how busy the service is?** The library's `x-request-id` on a 5xx counts all
   callers' requests, and a write waits for others' changes. Neither says whose they were. A proxy
   could remove the header, but it's how a failure is found in the log.
@@ -36,6 +34,7 @@
 7. Only an operator can approve a grant or change an exclusion, and no partner can read or change
    another's records, or learn of them through a count, an order or a refusal.
 8. Approving a move never shortens the old grant when all of the new one is cut out.
+9. No suggestion drops an address within 7 days of a lift giving it back to that grant.
 
 ## Other rules
 
@@ -59,10 +58,13 @@
 - Traffic counts for the partner that holds the address when it's reported, for 30 days. A report
   made while the clock is behind doesn't shorten that. Traffic from an address that nobody holds is
   ignored.
-- A grant gets a suggestion once it has been live for 7 days. In each /24 or /64 that's in use,
-  that's the grant's part of the smallest block around the traffic, less any exclusions. If that
-  comes to over 500 blocks, the subnets are widened by 1, 2, 4 or more bits until it doesn't, which
-  may leave the grant `already_tight`. A suggestion changes nothing by itself.
+- A grant is `too_early` for a suggestion until 7 days after the latest of its approval and the
+  lifts that gave it an address back while it was live. A lift made while the clock is behind
+  doesn't shorten that. Lifts made under a release that didn't record them don't count.
+- In each /24 or /64 that's in use, a suggestion is the grant's part of the smallest block around
+  the traffic, less any exclusions. If that comes to over 500 blocks, the subnets are widened by 1,
+  2, 4 or more bits until it doesn't, which may leave the grant `already_tight`. A suggestion
+  changes nothing by itself.
 - Once a partner has traffic from 20,000 addresses, a new one marks the whole block that it's in as
   in use, so suggestions get looser but stay safe.
 - A request has at most 500 blocks, and a report 1,000 addresses. A partner has at most 2,000 blocks

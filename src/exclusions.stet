@@ -57,7 +57,7 @@ fn add(operator: Operator, request: Request, partner: Str, new: NewExclusion) ->
       added_at: tx.now,
     }
 
-    state.save_exclusion(key, exclusion)
+    state.save_exclusion(key, exclusion, tx.now)
     Created(view(key, exclusion)).respond()
   })
 }
@@ -71,9 +71,9 @@ fn list(who: ForPartner, request: Request, paging: Paging) -> ExclusionPage {
 
 fn lift(operator: Operator, request: Request, partner: Str, id: Str) -> Response {
   expiry.catch_up()  // so that a grant that has just ended isn't in the way
-  database.write(request, operator, (state, _) => {
+  database.write(request, operator, (state, tx) => {
     if not state.exclusions.has((partner, id)) { fail error.not_found() }
-    state.save_exclusion((partner, id), none)
+    state.save_exclusion((partner, id), none, tx.now)
     http.empty(204)
   })
 }

@@ -24,13 +24,33 @@ pub data Grant {
   // Orders all partners' requests, so no partner may see it. If it's none, the grant's id does
   // that.
   queue_place: Text? = none,
+
+  // The latest time that lifting an exclusion gave it an address back.
+  reopened_at: Moment? = none,
 }
 
 // A grant counts as over from its end date, even if that isn't saved yet.
 pub fn Grant.is_live(self, now: Moment) -> Bool { @status is :live and now < @ends_at }
 
 // When the wait for a suggestion began, or none if no operator has decided on the grant.
-pub fn Grant.watched_since(self) -> Moment? { @decision?.at }
+pub fn Grant.watched_since(self) -> Moment? {
+  // It's the later of the approval and any lift.
+  claim if @decision is some(approval) {
+    result is some(start)
+      and approval.at <= start
+      and (start == approval.at or result == @reopened_at)
+  }
+
+  claim if result is some(start) and @reopened_at is some(lift) { lift <= start }
+
+  approval = try @decision
+  max(approval.at, @reopened_at else approval.at)
+}
+
+// If the clock is behind, this mustn't cut short the wait that an earlier lift began.
+pub fn Grant.reopened(self, now: Moment) -> Grant {
+  Grant { ..self, reopened_at: max(now, @reopened_at else now) }
+}
 
 // Returns when the old grant of a move ends, given when it was going to.
 pub fn Move.old_grant_ends_at(self, approved_at: Moment, planned_end: Moment) -> Moment {

@@ -250,10 +250,18 @@ pub fn State.save_grant(edit self, key: (Text, Text), take row: Grant) {
   @compile(key.0)
 }
 
-// Saves an exclusion, or removes it if `row` is none. It fails as `compile` does.
-pub fn State.save_exclusion(edit self, key: (Text, Text), take row: Exclusion?) {
+// Saves an exclusion, or removes it if `row` is none. A grant that gets an address back begins its
+// wait for a suggestion again. It fails as `compile` does.
+pub fn State.save_exclusion(edit self, key: (Text, Text), take row: Exclusion?, now: Moment) {
   claim @exclusions.row(key) == old row and @exclusions.differs_only_at(old @exclusions, key)
-  claim identical(self, State { ..old self, exclusions: @exclusions, allowlist: @allowlist })
+  claim identical(self, State {
+    ..old self,
+    exclusions: @exclusions,
+    grants: @grants,
+    allowlist: @allowlist,
+  })
+
+  claim @only_restarts_waits(old self, key.0) and @watches_what_reopened(old self, now)
   claim @allowlist.open.is_edit_of(old @allowlist.open)
   claim if succeeds and (old self).is_valid() { @is_valid() }
   claim if (old self).is_valid() { fails == @has_rival(key.0) }
@@ -261,14 +269,75 @@ pub fn State.save_exclusion(edit self, key: (Text, Text), take row: Exclusion?) 
   // Nothing can stop a range from being cut out.
   claim if (old self).is_valid() and (old @exclusions).row(key) is none { succeeds }
 
+  previous = @exclusions.get(key)
   if take row is some(exclusion) {
     @exclusions.put(key, exclusion)
   } else {
     @exclusions.remove(key)
   }
 
+  if previous is some(lifted) { @restart_waits(key.0, lifted.block, now) }
+  prove every partner: Text, address: Address {
+    ((old self).is_excluded(partner, address) and not @is_excluded(partner, address))
+      == (partner == key.0
+        and previous is some(lifted)
+        and lifted.block.has(address)
+        and not @is_excluded(partner, address))
+  }
+
   proof others_stay_valid(old self, self, key.0)
   @compile(key.0)
+}
+
+// Whether the grants are as before, apart from when this partner's live ones were reopened.
+spec fn State.only_restarts_waits(self, before: State, partner: Str) -> Bool {
+  @grants.has_same_origin(before.grants) and every key: (Text, Text) {
+    if key.0 == partner and before.grants.row(key) is some(earlier) and earlier.status is :live {
+      @grants.row(key) is some(later)
+        and later == Grant { ..earlier, reopened_at: later.reopened_at }
+    } else {
+      @grants.row(key) == before.grants.row(key)
+    }
+  }
+}
+
+// Restarts the wait for a suggestion of each of a partner's live grants that now opens any of
+// `lifted`.
+fn State.restart_waits(edit self, partner: Str, lifted: Block, now: Moment) {
+  claim identical(self, State { ..old self, grants: @grants })
+  claim @only_restarts_waits(old self, partner)
+  claim every id: Text {
+    if (old @grants).row((partner, id)) is some(earlier) and earlier.status is :live {
+      has_regained = any address: Address {
+        lifted.has(address) and (old self).opens(partner, id, address)
+      }
+
+      @grants.row((partner, id)) == some(if has_regained { earlier.reopened(now) } else { earlier })
+    }
+  }
+
+  given_back = BlockSet.of([lifted], @excluded_from(partner))
+  keys = @grants.all_with_key(it => it.live, partner).keys()
+  prove every key: (Text, Text) {
+    keys.has(key) == (key.0 == partner and @grants.row(key) is some(row) and row.status is :live)
+  }
+
+  for done, key in keys {
+    invariant @grants.has_same_origin(old @grants)
+    invariant every other: (Text, Text) {
+      if keys[..done].has(other)
+          and (old @grants).row(other) is some(row)
+          and any address: Address { covers(row.blocks, address) and given_back.has(address) } {
+        @grants.row(other) == some(row.reopened(now))
+      } else {
+        @grants.row(other) == (old @grants).row(other)
+      }
+    }
+
+    if @grants.get(key) is some(row) and given_back.find_any_overlap(row.blocks) is not none {
+      @grants.put(key, row.reopened(now))
+    }
+  }
 }
 
 // Whether the grant is still saved as live, though its end date has come.
