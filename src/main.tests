@@ -5,8 +5,8 @@ import time
 import server/access_test { Customer }
 import server/request_search
 import server/scenarios {
-  Reply, TestClient, anonymous, as_user, checkpoint, day, kill, move_clock, power_loss,
-  set_disk_fault, start, wait,
+  Reply, TestClient, anonymous, as_user, becomes_true, checkpoint, day, kill, move_clock,
+  power_loss, set_disk_fault, start, wait,
 }
 import server/two_worlds
 import ./model { Model, ModelCut, ModelGrant, ModelMove, Net, Outcome, Spot, Stage, Who, all_spots }
@@ -217,6 +217,45 @@ test "a partner has at most 2,000 blocks that are pending or live" {
     expect ask(new_partner("bolt"), ["192.0.2.0/24"]).status() == 201
     expect acme.delete(path_of(asked[3])).status() == 204
     expect ask(acme, ["192.0.2.0/24"]).status() == 201
+  })
+}
+
+// Returns this many single addresses, all in 10.`net`.0.0/16.
+fn hosts(net: Int, count: Int) -> List<Text> {
+  List.filled_by(count, host => "10.{net}.{host / 256}.{host % 256}")
+}
+
+// Gives the partner a live grant with each of these numbers of blocks.
+fn grants_of_sizes(partner: TestClient, sizes: [Int]) -> List<Reply> {
+  List.filled_by(sizes.size, net => live_grant(partner, hosts(net, sizes[net]), day * 90))
+}
+
+fn is_over_quota(reply: Reply) -> Bool {
+  reply.status() == 409 and reply.text_at("error") == "too_many_blocks"
+}
+
+test "a partner at its quota renews its grants by moves, one at a time" {
+  with_server(() => {
+    acme = new_partner("acme")
+    held = grants_of_sizes(acme, [500, 500, 500, 500])
+    renewal = ask_to_replace(acme, held[0], hosts(0, 500), day * 90, 0s)
+    expect renewal.status() == 201
+    expect is_over_quota(ask(acme, ["192.0.2.1"]))
+    expect is_over_quota(ask_to_move(acme, held[1], "192.0.2.1", 0s))
+    expect is_over_quota(ask_to_move(acme, held[0], "192.0.2.1", 0s))
+
+    expect approve(renewal).status() == 200
+    expect becomes_true(5s, () => acme.get(path_of(held[0])).text_at("status") == "expired")
+    expect ask_to_replace(acme, held[1], hosts(1, 500), day * 90, 0s).status() == 201
+  })
+}
+
+test "at the quota, a move has no more blocks than the grant that it replaces" {
+  with_server(() => {
+    acme = new_partner("acme")
+    held = grants_of_sizes(acme, [500, 500, 500, 499, 1])
+    expect is_over_quota(ask_to_replace(acme, held[4], hosts(9, 2), day * 90, 0s))
+    expect ask_to_replace(acme, held[4], hosts(9, 1), day * 90, 0s).status() == 201
   })
 }
 
