@@ -259,6 +259,61 @@ test "at the quota, a move has no more blocks than the grant that it replaces" {
   })
 }
 
+// Few sizes, so that totals often land on the quota, or just past it.
+table Bulk    | blocks: Int {
+  one         | 1
+  two         | 2
+  nearly_most | 499
+  most        | 500
+}
+
+// `replaces` picks one of the live grants.
+data Attempt { bulk: Bulk, replaces: u8?, is_approved: Bool }
+
+test "the quota counts all that's pending or live, except the grant that the request replaces" (
+  last_two: [Bulk; 2],
+  attempts: [Attempt; 6],
+) {
+  set_time_limit(120s)
+  with_server(() => {
+    acme = new_partner("acme")
+    var live = grants_of_sizes(acme, [500, 500, 500]), total = 1_500
+    filling = last_two.map(bulk => Attempt { bulk, replaces: none, is_approved: true })
+    for attempt in filling + attempts {
+      blocks = hosts(9, attempt.bulk.blocks)
+      (reply, freed) = if attempt.replaces is some(pick) {
+        named = live[pick % live.size]
+        (ask_to_replace(acme, named, blocks, day, day), named.int_at("blocks.size"))
+      } else {
+        (ask(acme, blocks), 0)
+      }
+
+      // Whatever the rule, a move that adds nothing is never refused within the quota.
+      if total <= 2_000 and blocks.size <= freed { expect reply.status() == 201 }
+      if total - freed + blocks.size > 2_000 {
+        expect is_over_quota(reply)
+        continue
+      }
+
+      total += blocks.size
+      expect reply.status() == 201 and total <= 2_500
+      if attempt.is_approved { live.push(approve(reply)) }
+    }
+  })
+}
+
+test "of the largest moves that a partner at its quota asks for at once, only one is accepted" {
+  with_server(() => {
+    acme = new_partner("acme")
+    held = grants_of_sizes(acme, [500, 500, 500, 500])
+    statuses = simulate(only: [], () => tasks.map_index(3, i => {
+      ask_to_replace(acme, held[i / 2], hosts(9, 500), day, 0s).status()
+    }))
+
+    expect statuses.sorted() == [201, 409, 409]
+  })
+}
+
 test "a partner may withdraw its whole quota twice in a day, and an operator any amount" {
   with_server(() => {
     (acme, bolt) = (new_partner("acme"), new_partner("bolt"))
