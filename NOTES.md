@@ -13,8 +13,6 @@
 - **What should gateways get while an expiry can't be saved,** as on a full disk? Here it's 503, so
   one that keeps its last list leaves the expired addresses open. Ending a grant or cutting out a
   range can fail then too. The alternative is to serve a list that has no saved version.
-- **Should the grant that a move replaces count toward the quota?** Here it does, so a partner with
-  2,000 blocks has to end a grant before it can renew, move or take up a suggestion.
 - **Is 20,000 addresses enough traffic to keep?** Past that, a /8 of which 0.1% is in use is called
   `already_tight`. Keeping subnets past the limit would be tighter, and take more memory.
 - **May a partner learn how busy the service is?** The library's `x-request-id` on a 5xx counts all
@@ -35,6 +33,8 @@
    another's records, or learn of them through a count, an order or a refusal.
 8. Approving a move never shortens the old grant when all of the new one is cut out.
 9. No suggestion drops an address within 7 days of a lift giving it back to that grant.
+10. A partner within 2,000 blocks is never refused, for its quota, a move to as many blocks as it
+    replaces, or fewer.
 
 ## Other rules
 
@@ -43,7 +43,8 @@
 - A grant is over at its `ends_at`, and stays over if the clock is then set back. Ending one early
   sets its `ends_at`.
 - While an expiry is overdue, reads of the list, approvals and lifts wait for it, and get 503 after
-  five seconds. A read of one partner's addresses waits only for that partner's.
+  five seconds. A read of one partner's addresses waits only for that partner's, as does a request
+  by a partner that has over 2,000 blocks.
 - A partner's own grants may overlap, so it renews by requesting the same blocks again.
 - A request for another partner's addresses is accepted. Its approval is refused as a whole until
   they're free.
@@ -67,7 +68,10 @@
   changes nothing by itself.
 - Once a partner has traffic from 20,000 addresses, a new one marks the whole block that it's in as
   in use, so suggestions get looser but stay safe.
-- A request has at most 500 blocks, and a report 1,000 addresses. A partner has at most 2,000 blocks
-  in its pending and live grants, and 250 exclusions.
+- A request has at most 500 blocks, and a report 1,000 addresses. A partner has at most 250
+  exclusions.
+- A request is refused if it would give the partner over 2,000 blocks in its pending and live
+  grants. A move leaves the grant that it names out of that count, for that request alone, so a
+  partner never has over 2,500.
 - A partner can withdraw requests for 4,000 blocks in any 24 hours, counted since the server
   started. Past that it gets 429, but an operator can still withdraw or reject them.

@@ -66,6 +66,10 @@ is `/partners/:partner`.
 - **Changes** are whole blocks to put in and take out of the gateway's list. If a /24 shrinks to a
   /25, the /24 is removed and the /25 is added. So apply both at once, or the additions first. On
   409 `unknown_version`, as after a restore from a backup, fetch the whole list.
+- **The quota** is 2,000 blocks in a partner's pending and live grants. A request that would go past
+  it gets 409 `too_many_blocks`, but a move doesn't count the grant that it replaces. So a partner
+  at its quota renews by a move to the same blocks. For its other requests, both grants count until
+  the old one is over.
 - **To take up a suggestion,** request its blocks with `replaces`. `too_many_blocks` means that
   exclusions break it into more than one request may have. Request wider blocks that span those
   gaps, since the exclusions apply to the new grant too.

@@ -12,7 +12,8 @@ import ./ids
 import ./paging { Paging }
 import ./state { State, database }
 
-// How many blocks a partner may have in its pending and live grants.
+// How many blocks a partner may have in its pending and live grants. A move's request leaves out
+// the grant that it replaces, so the total can be over this by one grant.
 const max_blocks = 2_000
 
 // How many blocks a partner may withdraw. The store keeps a write's idempotency key and reply for a
@@ -67,13 +68,24 @@ fn pending_grant(state: State, key: (Text, Text)) -> Grant {
   grant
 }
 
+fn quota_used(state: State, partner: Str) -> Size {
+  state.grants.sum_by(it => it.quota_used, partner)
+}
+
 data NewGrant is Json { blocks: Blocks, ends_at: Moment, replaces: Move? }
 
 fn ask(who: ForPartner, request: Request, new: NewGrant) -> Response {
+  // The partner may be over its quota only by a grant whose overlap has just ended.
+  if quota_used(database.state(), who.partner) > max_blocks { expiry.catch_up_for(who.partner) }
   database.write(request, who.caller, (state, tx) => {
     error.check(tx.now < new.ends_at, "The end date has passed.", code: "already_ended")
-    if new.replaces is some(move) { _ = state.live_grant((who.partner, move.grant), tx.now) }
-    if state.grants.sum_by(it => it.quota_used, who.partner) + new.blocks.size > max_blocks {
+    replaced = if new.replaces is some(move) {
+      state.live_grant((who.partner, move.grant), tx.now).blocks.size
+    } else {
+      0
+    }
+
+    if quota_used(state, who.partner) - replaced + new.blocks.size > max_blocks {
       fail error.conflict(
         "A partner can have at most {max_blocks} blocks that are pending or live.",
         code: "too_many_blocks",

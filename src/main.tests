@@ -259,6 +259,18 @@ test "at the quota, a move has no more blocks than the grant that it replaces" {
   })
 }
 
+test "a grant whose overlap has just ended isn't in the way of the partner's next move" {
+  with_server(() => {
+    acme = new_partner("acme")
+    held = grants_of_sizes(acme, [500, 500, 500, 500])
+    expect approve(ask_to_replace(acme, held[0], hosts(0, 500), day * 90, 1h)).status() == 200
+    wait(1s)
+    move_clock(1h)
+    expect acme.get(path_of(held[0])).text_at("status") == "live"  // The expiry isn't saved yet.
+    expect ask_to_replace(acme, held[1], hosts(1, 500), day * 90, 1h).status() == 201
+  })
+}
+
 // Few sizes, so that totals often land on the quota, or just past it.
 table Bulk    | blocks: Int {
   one         | 1
