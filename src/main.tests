@@ -861,6 +861,56 @@ test "a suggestion says so if exclusions break it into more blocks than a reques
   })
 }
 
+// Reports traffic from the 20,000 addresses from 10.0.0.0 to 10.0.78.31.
+fn report_up_to_the_limit() {
+  for batch in hosts(0, 20_000).chunks(1_000) {
+    expect report(copy batch).int_at("recorded") == 1_000
+  }
+}
+
+test "past the limit on traffic, a barely used grant isn't called tight" {
+  set_time_limit(120s)
+  with_server(() => {
+    acme = new_partner("acme")
+    wide = live_grant(acme, ["10.0.0.0/8"], day * 90)
+    single = live_grant(acme, ["192.0.2.1"], day * 90)
+    half_used = live_grant(acme, ["198.51.100.0/24", "203.0.113.0/24"], day * 90)
+    unused = live_grant(acme, ["2001:db8::/48"], day * 90)
+    move_clock(day * 8)
+    report_up_to_the_limit()
+    expect suggestion_of(wide)
+      == (
+        "tighter",
+        ["10.0.0.0/18", "10.0.64.0/21", "10.0.72.0/22", "10.0.76.0/23", "10.0.78.0/27"],
+      )
+
+    _ = report(["10.0.78.32"])
+    expect suggestion_of(wide) == ("too_much_traffic", ["10.0.0.0/8"])
+
+    // The partner's other verdicts stay, even where the limit marked a block.
+    _ = report(["192.0.2.1", "198.51.100.7"])
+    expect suggestion_of(single) == ("already_tight", ["192.0.2.1/32"])
+    expect suggestion_of(half_used) == ("tighter", ["198.51.100.0/24"])
+    expect suggestion_of(unused) == ("no_traffic", [])
+  })
+}
+
+test "a block that the limit marked counts against a grant only while they share an open address" {
+  set_time_limit(120s)
+  with_server(() => {
+    acme = new_partner("acme")
+    _ = live_grant(acme, ["10.0.0.0/8"], day * 90)
+    grant = live_grant(acme, ["10.9.9.9", "192.0.2.1"], day * 90)
+    move_clock(day * 8)
+    report_up_to_the_limit()
+    _ = report(["10.0.78.32", "192.0.2.1"])
+    expect suggestion_of(grant) == ("too_much_traffic", ["10.9.9.9/32", "192.0.2.1/32"])
+
+    _ = exclude("acme", "10.9.9.9")
+    expect suggestion_of(grant) == ("already_tight", ["192.0.2.1/32"])
+  })
+}
+
 test "traffic follows a partner to its next grant, but doesn't go with a range to its next holder" {
   with_server(() => {
     (acme, bolt) = (new_partner("acme"), new_partner("bolt"))
