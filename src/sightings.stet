@@ -51,6 +51,16 @@ pub spec fn Sightings.has(self, partner: Str, address: Address) -> Bool {
   }
 }
 
+// Whether the address is in a block of several that counts as in use, which only the limit causes.
+pub spec fn Sightings.presumes(self, partner: Str, address: Address) -> Bool {
+  any key: SightingKey {
+    key.0 == partner
+      and @rows.row(key) is some(row)
+      and row.block.has(address)
+      and row.block.first < row.block.last
+  }
+}
+
 // Whether all that `earlier` had from the last 30 days is still on record.
 pub spec fn Sightings.keeps_recent(self, earlier: Sightings, now: Moment) -> Bool {
   every partner: Text, address: Address, since: Moment {

@@ -80,6 +80,13 @@ fn suggestion_for(state: State, partner: Str, id: Str, now: Moment) -> Suggestio
     }
   }
 
+  // A grant is never called tight on the strength of traffic that's only presumed.
+  spec is_presumed = any address: Address {
+    state.opens(partner, id, address) and state.sightings.presumes(partner, address)
+  }
+
+  claim if succeeds and result.verdict is :already_tight { not is_presumed }
+
   // What a partner is told to change to fits in a request.
   claim if succeeds and result.verdict is :tighter {
     result.blocks is some(blocks) and Blocks.of(blocks) is not none
