@@ -13,8 +13,6 @@
 - **What should gateways get while an expiry can't be saved,** as on a full disk? Here it's 503, so
   one that keeps its last list leaves the expired addresses open. Ending a grant or cutting out a
   range can fail then too. The alternative is to serve a list that has no saved version.
-- **Is 20,000 addresses enough traffic to keep?** Past that, a /8 of which 0.1% is in use is called
-  `already_tight`. Keeping subnets past the limit would be tighter, and take more memory.
 - **May a partner learn how busy the service is?** The library's `x-request-id` on a 5xx counts all
   callers' requests, and a write waits for others' changes. Neither says whose they were. A proxy
   could remove the header, but it's how a failure is found in the log.
@@ -66,8 +64,6 @@
   the traffic, less any exclusions. If that comes to over 500 blocks, the subnets are widened by 1,
   2, 4 or more bits until it doesn't, which may leave the grant `already_tight`. A suggestion
   changes nothing by itself.
-- Once a partner has traffic from 20,000 addresses, a new one marks the whole block that it's in as
-  in use, so suggestions get looser but stay safe.
 - A request has at most 500 blocks, and a report 1,000 addresses. A partner has at most 250
   exclusions.
 - A request is refused if it would give the partner over 2,000 blocks in its pending and live

@@ -47,7 +47,7 @@ is `/partners/:partner`.
 | `GET …/grants`, `GET …/grants/:id` | the partner | Shows grants, newest first. Each is `pending`, `rejected`, `live`, `expired` or `ended` |
 | `DELETE …/grants/:id` | the partner | Withdraws a pending request, and deletes it |
 | `POST …/grants/:id/end` | the partner | Ends a live grant now |
-| `GET …/grants/:id/suggestion` | the partner | Gives the `verdict` `too_early` or `no_traffic`, or else `already_tight`, `tighter` or `too_many_blocks` with `blocks` |
+| `GET …/grants/:id/suggestion` | the partner | Gives the `verdict` `too_early` or `no_traffic`, or else `already_tight`, `too_much_traffic`, `tighter` or `too_many_blocks` with `blocks` |
 | `GET …/addresses`, `GET …/exclusions` | the partner | Shows the blocks that it holds now, or what was cut out |
 | `GET /requests` | operators | Lists the pending requests, oldest first |
 | `POST …/grants/:id/approve`, `POST …/grants/:id/reject` | operators | Decides on a request |
@@ -73,6 +73,10 @@ is `/partners/:partner`.
 - **To take up a suggestion,** request its blocks with `replaces`. `too_many_blocks` means that
   exclusions break it into more than one request may have. Request wider blocks that span those
   gaps, since the exclusions apply to the new grant too.
+- **Traffic** is kept for up to 20,000 addresses of each partner. Past that limit, a new address
+  marks the partner's whole block around it as in use, so suggestions get looser but stay safe. A
+  grant that would be `already_tight` is `too_much_traffic` if any of its open addresses is in such
+  a block of several addresses. It may be wider than it needs to be.
 
 ## What's proved
 

@@ -147,10 +147,22 @@ fn Sightings.record(edit self, partner: Str, address: Address, held: Block, now:
 // Returns the blocks that a partner is using, in order.
 pub fn Sightings.used_by(self, partner: Str) -> List<Block> {
   claim every address: Address { covers(result, address) == @has(partner, address) }
+  claim every block: Block {
+    result.has(block) == any key: SightingKey {
+      key.0 == partner and @rows.row(key) is some(row) and row.block == block
+    }
+  }
 
   rows = @rows.all().under(partner).to_list()
   prove every (key, row) in rows { key.0 == partner and @rows.row(key) == some(row) }
   rows.map(((_, row)) => row.block)
+}
+
+// Returns the blocks of several addresses that the limit has marked as in use for a partner.
+pub fn Sightings.presumed_for(self, partner: Str) -> List<Block> {
+  claim every address: Address { covers(result, address) == @presumes(partner, address) }
+
+  @used_by(partner).filter(block => block.first < block.last)
 }
 
 pub fn Sightings.times_to_forget(self) -> store.Times<SightingKey> {

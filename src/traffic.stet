@@ -41,7 +41,7 @@ fn report(gateway: Gateway, request: Request, sent: Report) -> Response {
   })
 }
 
-type Verdict = too_early | no_traffic | already_tight | tighter | too_many_blocks
+type Verdict = too_early | no_traffic | already_tight | too_much_traffic | tighter | too_many_blocks
 data Suggestion is Json { verdict: Verdict, blocks: List<Block>? = none }
 
 fn suggest(who: ForPartner, request: Request, id: Str) -> Suggestion {
@@ -86,6 +86,7 @@ fn suggestion_for(state: State, partner: Str, id: Str, now: Moment) -> Suggestio
   }
 
   claim if succeeds and result.verdict is :already_tight { not is_presumed }
+  claim if succeeds and result.verdict is :too_much_traffic { is_presumed }
 
   // What a partner is told to change to fits in a request.
   claim if succeeds and result.verdict is :tighter {
@@ -96,10 +97,16 @@ fn suggestion_for(state: State, partner: Str, id: Str, now: Moment) -> Suggestio
   start = grant.watched_since() else panic("a live grant was approved")
   if now - start < min_observation { return Suggestion { verdict: :too_early } }
 
-  held = BlockSet.of(grant.blocks, state.excluded_from(partner)).blocks()
+  open = BlockSet.of(grant.blocks, state.excluded_from(partner))
+  held = open.blocks()
   blocks = suggestion.tighten(held, state.sightings.used_by(partner))
   if blocks.is_empty() { return Suggestion { verdict: :no_traffic } }
-  if blocks == held { return Suggestion { verdict: :already_tight, blocks } }
+  if blocks == held {
+    presumed = open.find_any_overlap(state.sightings.presumed_for(partner))
+    verdict: Verdict = if presumed is none { :already_tight } else { :too_much_traffic }
+    return Suggestion { verdict, blocks }
+  }
+
   if not suggestion.fits_a_request(blocks) {
     return Suggestion { verdict: :too_many_blocks, blocks }
   }
