@@ -2,6 +2,7 @@
 import error
 import json { Json }
 import server/http { Created, Reply, Request, Response }
+import server/saved_state
 import server/verbs { Verbs }
 import ./access { ForPartner, Operator }
 import ./blocks { Block }
@@ -70,6 +71,8 @@ fn list(who: ForPartner, request: Request, paging: Paging) -> ExclusionPage {
 }
 
 fn lift(operator: Operator, request: Request, partner: Str, id: Str) -> Response {
+  claim before saved_state.Database.write { expiry.catch_up() returned _ }
+
   expiry.catch_up()  // so that a grant that has just ended isn't in the way
   database.write(request, operator, (state, tx) => {
     if not state.exclusions.has((partner, id)) { fail error.not_found() }

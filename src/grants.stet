@@ -3,6 +3,7 @@ import error
 import json { Json }
 import server/http { Created, Reply, Request, Response }
 import server/rate
+import server/saved_state
 import server/verbs { Verbs }
 import ./access { ForPartner, Operator }
 import ./blocks { Address, Block, covers }
@@ -152,6 +153,8 @@ fn reject(operator: Operator, request: Request, partner: Str, id: Str) -> Respon
 }
 
 fn approve(operator: Operator, request: Request, partner: Str, id: Str) -> Response {
+  claim before saved_state.Database.write { expiry.catch_up() returned _ }
+
   expiry.catch_up()  // so that a grant that has just ended isn't in the way
   key: (Text, Text) = (partner, id)
   database.write(request, operator, (state, tx) => {

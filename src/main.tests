@@ -505,6 +505,60 @@ test "another partner's overdue expiry doesn't keep a partner from reading its o
   })
 }
 
+type Handover = approval | lift
+
+// Gives Acme 192.0.2.0/24 for a minute. Returns that grant, and the path of Bolt's request or
+// exclusion, which is all that keeps Bolt from holding the block too.
+fn prepare(handover: Handover) -> (Reply, Text) {
+  (acme, bolt) = (new_partner("acme"), new_partner("bolt"))
+  leaving = live_grant(acme, ["192.0.2.0/24"], 1m)
+  wanted = ask(bolt, ["192.0.2.0/24"], day * 90)
+  if handover is :approval { return (leaving, path_of(wanted)) }
+  cut = exclude("bolt", "192.0.2.0/24")
+  expect approve(wanted).status() == 200
+  (leaving, cut)
+}
+
+fn hand_over(handover: Handover, path: Str) -> Reply {
+  if handover is :approval {
+    operator().post("{path}/approve", "")
+  } else {
+    operator().delete(path)
+  }
+}
+
+test "an approval or a lift just after another partner's end date waits for the expiry" {
+  with_server(() => {
+    (handover, success) = each((Handover.approval, 200), (Handover.lift, 204))
+    (leaving, path) = prepare(handover)
+    wait(1s)
+    move_clock(1m)
+    expect operator().get(path_of(leaving)).text_at("status") == "live"  // It isn't saved yet.
+
+    expect hand_over(handover, path).status() == success
+    expect operator().get(path_of(leaving)).text_at("status") == "expired"
+    expect operator().get("/addresses/192.0.2.1").text_at("partner") == "bolt"
+  })
+}
+
+test "an approval or a lift gets 503 if the expiry can't be saved, while /healthz says 200" {
+  with_server(() => {
+    (handover, success) = each((Handover.approval, 200), (Handover.lift, 204))
+    (_, path) = prepare(handover)
+    set_disk_fault(each(:full, :slow(20s)))
+    wait(1m)
+    began = checkpoint().at
+    refusal = hand_over(handover, path)
+    expect refusal.status() == 503 and refusal.text_at("error") == "expiry_overdue"
+    expect 5_000 <= checkpoint().at - began < 6_000
+    expect anonymous().get("/healthz").status() == 200
+
+    set_disk_fault(:ok)
+    wait(2m)
+    expect hand_over(handover, path).status() == success
+  })
+}
+
 test "a partner or an operator ends a grant early" {
   with_server(() => {
     acme = new_partner("acme")
