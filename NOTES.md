@@ -1,22 +1,5 @@
 # Notes
 
-## Open questions
-
-- **Whom is a range cut out from?** SPEC.md doesn't say. Here an exclusion names one partner. It
-  applies to all of that partner's grants, even later ones, until an operator lifts it, so a renewal
-  can't reopen the range. Another partner can be granted the range, since it has changed hands.
-- **When does a server move's overlap begin?** Here it begins when the new grant is approved, so a
-  slow approval can't use it up. It never keeps the old grant past its approved end date.
-- **Can a grant start later?** SPEC.md gives only end dates, so a grant opens when it's approved.
-- **How wide may a block be?** There's no limit, so it's up to operators to refuse 0.0.0.0/0, or a
-  range that the partner doesn't own.
-- **What should gateways get while an expiry can't be saved,** as on a full disk? Here it's 503, so
-  one that keeps its last list leaves the expired addresses open. Ending a grant or cutting out a
-  range can fail then too. The alternative is to serve a list that has no saved version.
-- **May a partner learn how busy the service is?** The library's `x-request-id` on a 5xx counts all
-  callers' requests, and a write waits for others' changes. Neither says whose they were. A proxy
-  could remove the header, but it's how a failure is found in the log.
-
 ## Rules that must always hold
 
 1. The list opens an address if, and only if, it's in an approved grant that hasn't ended, and
@@ -38,11 +21,15 @@
 
 - A block has no bits set after its prefix, and an address alone is a block of one. An IPv4-mapped
   IPv6 address is that IPv4 address, and any other block that overlaps ::/8 is refused.
+- A grant opens when it's approved, and may be of any width. It's up to operators to refuse
+  0.0.0.0/0, or a range that the partner doesn't own.
 - A grant is over at its `ends_at`, and stays over if the clock is then set back. Ending one early
   sets its `ends_at`.
 - While an expiry is overdue, reads of the list, approvals and lifts wait for it, and get 503 after
   five seconds. A read of one partner's addresses waits only for that partner's, as does a request
   by a partner that has over 2,000 blocks.
+- An exclusion names one partner. It applies to all of that partner's grants, even later ones, until
+  an operator lifts it. Another partner can be granted the range.
 - A partner's own grants may overlap, so it renews by requesting the same blocks again.
 - A request for another partner's addresses is accepted. Its approval is refused as a whole until
   they're free.
@@ -51,6 +38,8 @@
 - A move has to name a grant that's live when it's requested. If that has closed by the approval,
   the new grant is approved all the same. Ending the new grant doesn't undo the old one's earlier
   end.
+- A move's overlap begins when the new grant is approved. It never keeps the old grant past its
+  approved end date.
 - Partners are listed by id. Other records go by the order that they were made in, even if the clock
   was set back in between.
 - The version changes only when the list does, and every version is kept. "0" is the empty list.
@@ -71,3 +60,5 @@
   partner never has over 2,500.
 - A partner can withdraw requests for 4,000 blocks in any 24 hours, counted since the server
   started. Past that it gets 429, but an operator can still withdraw or reject them.
+- A partner may learn how busy the service is. A 5xx has an `x-request-id`, which counts all
+  callers' requests, and a write waits for others' changes. Neither says whose they were.

@@ -33,6 +33,11 @@ it, cut a range out and fetch the list:
     api $gateway /allowlist
     # {"version":"…","blocks":["192.0.2.0/26","192.0.2.128/25"]}
 
+**Watch for 503s, and not just `/healthz`.** While an expiry can't be saved, as on a full disk,
+gateways get 503 `expiry_overdue`. A gateway that keeps its last list then leaves the expired
+addresses open, and `/healthz` still says 200. Ending a grant or cutting out a range can fail then
+too.
+
 ## Routes
 
 Callers send a bearer token. An operator may use every route, and a partner only its own. Below, `…`
