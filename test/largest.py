@@ -37,9 +37,11 @@ def call(label, method, path, body=None, token=OPERATOR):
     return text and json.loads(text)
 
 
-def grant(partner, blocks, seconds=86_400):
+def grant(partner, blocks, seconds=86_400, replaces=None):
     ends_at = datetime.now(timezone.utc) + timedelta(seconds=seconds)
     body = {"blocks": [block.exploded for block in blocks], "ends_at": ends_at.isoformat()}
+    if replaces:
+        body["replaces"] = {"grant": replaces.split("/")[-1], "overlap_seconds": 0}
     path = f"/partners/{partner}/grants"
     path += "/" + call("request", "POST", path, body)["id"]
     call("approve", "POST", f"{path}/approve")
@@ -89,7 +91,7 @@ try:
         ipv6 += block.address_exclude(hole)
     broken = grant("holes", wide)
     call("lift", "DELETE", f"/partners/holes/exclusions/{last['id']}")
-    call("exclude", "POST", "/partners/holes/exclusions", {"block": last["block"]})
+    last = call("exclude", "POST", "/partners/holes/exclusions", {"block": last["block"]})
     largest = check(ipv4, ipv6, full)
 
     # The largest reports, until the partner is past its limit on addresses.
@@ -128,6 +130,16 @@ try:
     grant("holes", wide, seconds=5)
     time.sleep(5)
     check(ipv4, singles, empty)
+
+    # At its quota, that partner has everything cut out and given back, and renews each grant.
+    call("lift", "DELETE", f"/partners/holes/exclusions/{last['id']}")
+    held = [grant("holes", wide * 2) for _ in range(4)]
+    before = whole_list()
+    everything = call("exclude", "POST", "/partners/holes/exclusions", {"block": "2000::/3"})
+    call("lift", "DELETE", f"/partners/holes/exclusions/{everything['id']}")
+    for path in held:
+        grant("holes", wide * 2, replaces=path)
+    assert whole_list()["blocks"] == before["blocks"]
 
     server.terminate()
     assert server.wait(30) == 0, "the server didn't stop cleanly"
