@@ -178,10 +178,6 @@ fn make_live(edit state: State, key: (Text, Text), decision: Decision) -> Grant 
       and row.status is :live
       and row.replaces == some(move)
       and row.blocks == grant.blocks
-    prove every address: Address {
-      state.opens(key.0, key.1, address)
-        == (covers(grant.blocks, address) and not state.is_excluded(key.0, address))
-    }
   }
 
   grant

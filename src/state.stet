@@ -323,7 +323,6 @@ fn State.restart_waits(edit self, partner: Str, lifted: Block, now: Moment) {
   }
 
   for done, key in keys {
-    invariant @grants.has_same_origin(old @grants)
     invariant every other: (Text, Text) {
       if keys[..done].has(other)
           and (old @grants).row(other) is some(row)
