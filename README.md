@@ -98,29 +98,39 @@ These hold after every change that a route or a job can make, starting from an e
   clock.
 - No partner is removed. No grant gets other blocks or a later end date, or changes once it's
   rejected, expired or ended.
+- A grant is shortened, other than by ending it, only if a live grant that replaces it has an
+  address that isn't cut out at that moment.
+- A change that gives a live grant an address back restarts its 7 days' wait for a suggestion,
+  unless that would shorten the wait. No other change moves it.
 
 "Live" there is the grant's saved status. These are proved of the functions that the routes and jobs
 call:
 
-- **Saving.** A grant or an exclusion is saved as given, and no other is touched. Saving is refused
-  if, and only if, it would give an address to a second partner, so that never stops a grant from
-  being closed or a range from being cut out. The routes' own refusals, such as quotas, are only
-  tested.
+- **Saving.** A grant or an exclusion is saved as given, and no other is touched, except that a lift
+  restarts those 7 days. Saving is refused if, and only if, it would give an address to a second
+  partner, so that never stops a grant from being closed or a range from being cut out. The routes'
+  own refusals are only tested, apart from a move's (below).
 - **Expiry.** The job's step closes each of a partner's live grants whose end date has come, leaves
   all others alone, and never refuses. The wait before a read of the list succeeds only once no
   grant that was due at its start is still live, and the list then has just the grants that hadn't
   reached their end dates. For one partner's addresses, it waits until none of that partner's is
-  overdue. That the job runs on time, and that each read does wait, are only tested.
+  overdue. An approval or a lift begins its change only once the list's wait has succeeded. That the
+  job runs on time, and that each read does wait, are only tested.
 - **Moves.** The end date that's worked out for the old grant is the end of the overlap or the date
-  that it already had, whichever is sooner. That an approval applies it is only tested.
+  that it already had, whichever is sooner. That an approval applies it is only tested. The step
+  that does so refuses if, and only if, the old grant is live and before its end date, and all of
+  the new one is cut out.
 - **Holders.** A lookup gives the partner that holds an address, and nobody only if none does.
 - **Traffic.** Each reported address is recorded for the partner that holds it, and nothing is
   recorded for a partner outside what it holds.
 - **Suggestions.** One keeps each address that's in the grant, hasn't been cut out, and is on record
   as the partner's traffic, so `no_traffic` means that there's none. It has no address that's
-  outside the grant or was cut out. The verdict is `too_early` for just the first 7 days. That a
-  `tighter` one fits in a request is checked on every call. How tight a suggestion is, that only
-  exclusions can keep it from fitting, and that old traffic does get forgotten, are only tested.
+  outside the grant or was cut out. The verdict is `too_early` until just 7 days after the approval
+  or the latest lift that gave it an address back, whichever is later. It's never `already_tight` if
+  any of the grant's open addresses is on record in a block of several, and never `too_much_traffic`
+  if none is. That a `tighter` one fits in a request is checked on every call. How tight a
+  suggestion is, that only exclusions can keep it from fitting, that blocks are marked only past
+  20,000 addresses, and that old traffic does get forgotten, are only tested.
 
 The proofs rely on the store's tables working as documented. They cover calls that return, so any
 change, even an expiry, can still fail for lack of memory or disk. They stop short of HTTP: reading
@@ -145,6 +155,8 @@ A change that fails one of these saves nothing:
   request, a grant, an exclusion, a key or traffic. That covers counts, orders, ids and refusals,
   but not how long a reply takes, or the `x-request-id` of a 5xx, which counts everyone's requests.
   A partner whose request is approved does learn that nobody else held those addresses.
+- The quota, against a plain count: a partner within it can always request a move that adds no
+  blocks, and never gets past 2,500.
 - That a partner can't fill the server's memory without an operator's approvals (test/flood.py).
 - Reading and writing blocks as text.
 - Size: test/largest.py builds a list of 58,000 blocks, with partners at their limits, and compares
