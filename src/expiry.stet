@@ -9,14 +9,13 @@ import ./state { State, database }
 const max_wait = 5s
 
 pub fn run() {
-  jobs.when_due(database, state => state.grants.times(it => it.expires), expire)
+  jobs.when_due(database, state => state.grants.times(it => it.expires), advance)
 }
 
-// Expires all of the partner's grants that are due, so that it's compiled only once for them.
-fn expire(edit state: State, edit tx: Tx, due: (Text, Text)) {
+// All that's due goes in one change, so that no list has only a part of it.
+fn advance(edit state: State, edit tx: Tx, _due: (Text, Text)) {
   tx.allow_when_full()
-  (partner, _) = due
-  state.expire_grants(partner, tx.now)
+  state.advance(tx.now)
 }
 
 // Waits until every grant that's past its end date has left the allowlist, or fails with 503. The

@@ -75,9 +75,7 @@ fn path_of(grant: Reply) -> Text {
 fn approve(grant: Reply) -> Reply { operator().post("{path_of(grant)}/approve", "") }
 
 fn live_grant(partner: TestClient, blocks: List<Text>, duration: Duration = day) -> Reply {
-  grant = approve(ask(partner, blocks, duration))
-  expect grant.status() == 200
-  grant
+  approved(ask(partner, blocks, duration))
 }
 
 fn texts_at(reply: Reply, path: Str) -> List<Text> { json.decode<List<Text>>(reply.json_at(path)) }
@@ -95,6 +93,22 @@ fn changes_since(earlier: Str) -> (List<Text>, List<Text>) {
 
 fn report(addresses: List<Text>) -> Reply {
   gateway().post("/traffic", json.object().put("addresses", addresses).finish())
+}
+
+// Returns the time this many days after day 0, which is when a scene begins.
+fn on_day(days: Int) -> Moment { Moment.from_seconds(1_803_891_600) + day * days }
+
+fn set_clock(to: Moment) { move_clock(to - Moment.from_ms(checkpoint().at)) }
+
+fn ask_until(partner: TestClient, block: Str, ends_at: Moment) -> Reply {
+  body = json.object().put("blocks", [block]).put("ends_at", time.format(ends_at))
+  partner.post("/partners/{partner.name}/grants", body.finish())
+}
+
+fn approved(request: Reply) -> Reply {
+  grant = approve(request)
+  expect grant.status() == 200
+  grant
 }
 
 // Cuts a block out from a partner, and returns the exclusion's path.
@@ -753,6 +767,20 @@ test "the version changes only when the list does" {
     _ = live_grant(acme, ["192.0.2.0/25"])
     _ = exclude("acme", "10.0.0.0/8")
     expect version() == before
+  })
+}
+
+test "several partners' grants that end at one instant make one version" {
+  with_server(() => {
+    expect from_now(0s).starts_with("2027-03-01T09:00:0")
+    expect time.format(on_day(0)).starts_with("2027-03-01T09:00:00")
+    for net, name in ["acme", "bolt", "crux"] {
+      _ = approved(ask_until(new_partner(name), "10.{net}.0.0/16", on_day(1)))
+    }
+
+    set_clock(on_day(1))
+    expect open_blocks().is_empty()
+    expect scenarios.stored_rows("history.versions").size == 3 + 1
   })
 }
 
