@@ -199,6 +199,27 @@ pub fn BlockSet.find_any_overlap(self, blocks: [Block]) -> Block? {
   none
 }
 
+// Returns a part of this block that has none of the set's addresses, unless the set has all of it.
+pub fn BlockSet.find_gap(self, block: Block) -> Block? {
+  claim if @is_compact() and result is none { @has_all(block) }
+  claim if @is_compact() and result is some(gap) {
+    block.contains(gap) and every address: Address { not (gap.has(address) and @has(address)) }
+  }
+
+  if @enclosing(block) is not none { return none }
+
+  // The set can't have all of both halves, or they'd have been merged.
+  var gap = block
+  while @find_overlap(gap) is not none {
+    invariant block.contains(gap)
+
+    (lower, upper) = gap.halves()
+    gap = if @enclosing(lower) is none { lower } else { upper }
+  }
+
+  gap
+}
+
 // Returns the largest block that has this address, and only addresses that are in the set.
 pub fn BlockSet.block_around(self, address: Address) -> Block? {
   claim if @is_compact() { (result is not none) == @has(address) }

@@ -55,6 +55,18 @@ pub fn Block.contains(self, other: Block) -> Bool { @first <= other.first and ot
 
 pub fn Block.overlaps(self, other: Block) -> Bool { @first <= other.last and other.first <= @last }
 
+// Returns the addresses that are in both of two blocks that overlap.
+pub fn Block.common_part(self, other: Block) -> Block {
+  claim every address: Address {
+    if @overlaps(other) {
+      result.has(address) == (@has(address) and other.has(address))
+    }
+  }
+
+  proof overlapping_blocks_nest(self, other)
+  if @contains(other) { other } else { self }
+}
+
 pub spec fn covers(blocks: [Block], address: Address) -> Bool {
   blocks.any(block => block.has(address))
 }
