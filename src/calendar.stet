@@ -25,6 +25,22 @@ pub spec fn Calendar.has(self, address: Address, at: Moment) -> Bool {
   books(@bookings, address, at) and not reaches(@cuts, address, at)
 }
 
+// Leaves out the bookings that have none of these addresses.
+pub fn Calendar.near(self, addresses: BlockSet) -> Calendar {
+  claim every address: Address, at: Moment {
+    if result.has(address, at) { @has(address, at) }
+  }
+
+  claim every address: Address, at: Moment {
+    if addresses.is_compact() and addresses.has(address) and @has(address, at) {
+      result.has(address, at)
+    }
+  }
+
+  bookings = @bookings.filter(booking => addresses.find_overlap(booking.block) is not none)
+  Calendar { bookings, cuts: @cuts }
+}
+
 // Returns the earliest moment at which both have some address, and a block that both have then.
 pub fn Calendar.first_clash(self, other: Calendar) -> Onset? {
   claim every address: Address {

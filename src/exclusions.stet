@@ -75,6 +75,7 @@ fn lift(operator: Operator, request: Request, partner: Str, id: Str) -> Response
 
   expiry.catch_up()  // so that a grant that has just ended isn't in the way
   database.write(request, operator, (state, tx) => {
+    state.advance(tx.now)  // More may have come due since the wait.
     if not state.exclusions.has((partner, id)) { fail error.not_found() }
     state.save_exclusion((partner, id), none, tx.now)
     http.empty(204)

@@ -5,8 +5,9 @@ import ./blocks { Block }
 
 pub type Blocks = List<Block> where 1 <= it.size <= 500, "must have 1 to 500 blocks"
 
-// A grant has `expired` if it reached its end date, and `ended` if someone ended it before that.
-pub type Status = pending | rejected | live | expired | ended
+// A grant is `scheduled` if it was approved and hasn't started. It has `expired` if it reached its
+// end date, and `ended` if someone ended it before that.
+pub type Status = pending | rejected | scheduled | live | expired | ended
 
 pub data Decision { operator: Text, at: Moment }
 
@@ -27,6 +28,19 @@ pub data Grant {
 
   // The latest time that lifting an exclusion gave it an address back.
   reopened_at: Moment? = none,
+
+  // The start that was asked for. If it's approved later than this, it starts then.
+  starts_at: Moment? = none,
+}
+
+pub fn Grant.is_booked(self) -> Bool { @status is :scheduled | :live }
+
+// When a scheduled grant becomes live. One that's live stays so, even if the clock goes back.
+pub fn Grant.start(self) -> Moment { @starts_at else @requested_at }
+
+// When a booked grant next changes by itself.
+pub fn Grant.due_at(self) -> Moment {
+  if @status is :scheduled { min(@start(), @ends_at) } else { @ends_at }
 }
 
 // A grant counts as over from its end date, even if that isn't saved yet.
@@ -34,17 +48,19 @@ pub fn Grant.is_live(self, now: Moment) -> Bool { @status is :live and now < @en
 
 // When the wait for a suggestion began, or none if no operator has decided on the grant.
 pub fn Grant.watched_since(self) -> Moment? {
-  // It's the later of the approval and any lift.
+  // It's the latest of the approval, any start date and any lift.
   claim if @decision is some(approval) {
     result is some(start)
       and approval.at <= start
-      and (start == approval.at or result == @reopened_at)
+      and (start == approval.at or result == @starts_at or result == @reopened_at)
   }
 
   claim if result is some(start) and @reopened_at is some(lift) { lift <= start }
+  claim if result is some(start) and @starts_at is some(date) { date <= start }
 
   approval = try @decision
-  max(approval.at, @reopened_at else approval.at)
+  started = max(approval.at, @starts_at else approval.at)
+  max(started, @reopened_at else started)
 }
 
 // If the clock is behind, this mustn't cut short the wait that an earlier lift began.
@@ -64,33 +80,35 @@ pub fn Move.old_grant_ends_at(self, approved_at: Moment, planned_end: Moment) ->
   if overlap < planned_end - approved_at { approved_at + overlap } else { planned_end }
 }
 
-// The steps that a grant may take. None stands for a grant that isn't stored.
+// The steps that a caller may have a grant take. None stands for a grant that isn't stored.
 pub table may_become(was: Status?, now: Status?, by_operator: Bool) -> Bool {
-  none           | some(:pending)                 | _    => true
-  some(:pending) | none                           | _    => true
-  some(:pending) | some(:rejected)                | true => true
-  some(:pending) | some(:live)                    | true => true
-  some(:live)    | some(:expired) or some(:ended) | _    => true
-  some(:live)    | some(:live)                    | true => true
-  _              | _                              | _    => false
+  none             | some(:pending)                  | _    => true
+  some(:pending)   | none                            | _    => true
+  some(:pending)   | some(:rejected)                 | true => true
+  some(:pending)   | some(:scheduled) or some(:live) | true => true
+  some(:scheduled) | some(:ended)                    | _    => true
+  some(:live)      | some(:expired) or some(:ended)  | _    => true
+  some(:live)      | some(:live)                     | true => true
+  _                | _                               | _    => false
 }
 
 pub data GrantIndexes {
-  queue: store.Index<Text>,  // the pending grants, oldest first
-  live: store.Index<Text>,   // by partner
-  expires: store.Due,
-  quota_used: store.Index<Text>,  // how many blocks each partner has that are pending or live
+  queue: store.Index<Text>,      // the pending grants, oldest first
+  live: store.Index<Text>,       // by partner
+  scheduled: store.Index<Text>,  // by partner
+  due: store.Due,
+  quota_used: store.Index<Text>,  // how many blocks each partner has that are pending or booked
 }
 
 pub GrantIndexes is store.Indexes<(Text, Text), Grant> {
   fn add_keys(edit self, key: (Text, Text), grant: Grant) {
     (partner, id) = key
     if grant.status is :pending { @queue.add(grant.queue_place else id) }
-    if grant.status is :live {
-      @live.add(partner)
-      @expires.add(grant.ends_at)
+    if grant.status is :live { @live.add(partner) }
+    if grant.status is :scheduled { @scheduled.add(partner) }
+    if grant.is_booked() { @due.add(grant.due_at()) }
+    if grant.status is :pending or grant.is_booked() {
+      @quota_used.add_amount(partner, grant.blocks.size)
     }
-
-    if grant.status is :pending | :live { @quota_used.add_amount(partner, grant.blocks.size) }
   }
 }

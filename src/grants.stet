@@ -13,8 +13,8 @@ import ./ids
 import ./paging { Paging }
 import ./state { State, database }
 
-// How many blocks a partner may have in its pending and live grants. A move's request leaves out
-// the grant that it replaces, so the total can be over this by one grant.
+// How many blocks a partner may have in its pending, scheduled and live grants. A move's request
+// leaves out the grant that it replaces, so the total can be over this by one grant.
 const max_blocks = 2_000
 
 // How many blocks a partner may withdraw. The store keeps a write's idempotency key and reply for a
@@ -38,6 +38,7 @@ data GrantView is Json {
   status: Status,
   blocks: List<Block>,
   requested_at: Moment,
+  starts_at: Moment?,
   ends_at: Moment,
   replaces: Move?,
   decided_by: Text?,
@@ -53,6 +54,7 @@ fn view(key: (Text, Text), grant: Grant) -> GrantView {
     status: grant.status,
     blocks: grant.blocks,
     requested_at: grant.requested_at,
+    starts_at: grant.starts_at,
     ends_at: grant.ends_at,
     replaces: grant.replaces,
     decided_by: grant.decision?.operator,
@@ -73,9 +75,13 @@ fn quota_used(state: State, partner: Str) -> Size {
   state.grants.sum_by(it => it.quota_used, partner)
 }
 
-data NewGrant is Json { blocks: Blocks, ends_at: Moment, replaces: Move? }
+data NewGrant is Json { blocks: Blocks, starts_at: Moment?, ends_at: Moment, replaces: Move? }
 
 fn ask(who: ForPartner, request: Request, new: NewGrant) -> Response {
+  if new.starts_at is some(start) {
+    error.check(start < new.ends_at, "The start has to be before the end.", code: "bad_dates")
+  }
+
   // The partner may be over its quota only by a grant whose overlap has just ended.
   if quota_used(database.state(), who.partner) > max_blocks { expiry.catch_up_for(who.partner) }
   database.write(request, who.caller, (state, tx) => {
@@ -88,7 +94,7 @@ fn ask(who: ForPartner, request: Request, new: NewGrant) -> Response {
 
     if quota_used(state, who.partner) - replaced + new.blocks.size > max_blocks {
       fail error.conflict(
-        "A partner can have at most {max_blocks} blocks that are pending or live.",
+        "A partner can have at most {max_blocks} blocks that are pending, scheduled or live.",
         code: "too_many_blocks",
       )
     }
@@ -97,6 +103,7 @@ fn ask(who: ForPartner, request: Request, new: NewGrant) -> Response {
     grant = Grant {
       blocks: new.blocks,
       requested_at: tx.now,
+      starts_at: new.starts_at,
       ends_at: new.ends_at,
       replaces: new.replaces,
       queue_place: tx.new_id(),
@@ -158,21 +165,24 @@ fn approve(operator: Operator, request: Request, partner: Str, id: Str) -> Respo
   expiry.catch_up()  // so that a grant that has just ended isn't in the way
   key: (Text, Text) = (partner, id)
   database.write(request, operator, (state, tx) => {
-    grant = make_live(edit state, key, Decision { operator: tx.user_id, at: tx.now })
+    state.advance(tx.now)  // More may have come due since the wait.
+    grant = book(edit state, key, Decision { operator: tx.user_id, at: tx.now })
     http.json_of(200, view(key, grant))
   })
 }
 
-fn make_live(edit state: State, key: (Text, Text), decision: Decision) -> Grant {
+fn book(edit state: State, key: (Text, Text), decision: Decision) -> Grant {
   claim if succeeds { state.moves_keep_access(old state) }
 
-  grant = Grant { ..pending_grant(state, key), status: :live, decision }
+  asked = pending_grant(state, key)
+  start = max(decision.at, asked.starts_at else decision.at)
+  grant = Grant { ..asked, status: if decision.at < start { :scheduled } else { :live }, decision }
   if grant.ends_at <= decision.at {
     fail error.conflict("The end date has passed.", code: "already_ended")
   }
 
-  state.save_grant(key, grant)
-  if grant.replaces is some(move) {
+  state.save_grant(key, grant, decision.at)
+  if grant.status is :live and grant.replaces is some(move) {
     start_overlap(edit state, key.0, move, grant.blocks, decision.at)
     prove state.grants.row((key.0, key.1)) is some(row)
       and row.status is :live
@@ -206,18 +216,24 @@ fn start_overlap(edit state: State, partner: Str, move: Move, blocks: [Block], n
     )
   }
 
-  state.save_grant(key, Grant {
-    ..replaced,
-    ends_at: move.old_grant_ends_at(now, replaced.ends_at),
-  })
+  state.save_grant(
+    key,
+    Grant { ..replaced, ends_at: move.old_grant_ends_at(now, replaced.ends_at) },
+    now,
+  )
 }
 
 fn end(who: ForPartner, request: Request, id: Str) -> Response {
   key: (Text, Text) = (who.partner, id)
   database.write(request, who.caller, (state, tx) => {
     tx.allow_when_full()
-    grant = Grant { ..state.live_grant(key, tx.now), status: :ended, ends_at: tx.now }
-    state.save_grant(key, grant)
+    booked = match state.grants.get(key) {
+      some(found) if found.status is :scheduled and tx.now < found.ends_at => found
+      else => state.live_grant(key, tx.now)
+    }
+
+    grant = Grant { ..booked, status: :ended, ends_at: tx.now }
+    state.save_grant(key, grant, tx.now)
     http.json_of(200, view(key, grant))
   })
 }

@@ -105,6 +105,35 @@ fn ask_until(partner: TestClient, block: Str, ends_at: Moment) -> Reply {
   partner.post("/partners/{partner.name}/grants", body.finish())
 }
 
+fn ask_between(
+  partner: TestClient,
+  blocks: List<Text>,
+  starts_at: Moment,
+  ends_at: Moment,
+) -> Reply {
+  body = json.object().put("blocks", blocks).put("starts_at", time.format(starts_at))
+  partner.post(
+    "/partners/{partner.name}/grants",
+    body.put("ends_at", time.format(ends_at)).finish(),
+  )
+}
+
+fn ask_from(partner: TestClient, block: Str, starts_at: Moment) -> Reply {
+  ask_between(partner, [block], starts_at, on_day(90))
+}
+
+fn status_of(grant: Reply) -> Text { operator().get(path_of(grant)).text_at("status") }
+
+fn holder_of(address: Str) -> Text { operator().get("/addresses/{address}").text_at("partner") }
+
+// Returns the block, the holder and the time of a refusal for a clash.
+fn clash_in(refusal: Reply) -> (Text, Text, Moment) {
+  expect refusal.status() == 409 and refusal.text_at("error") == "address_taken"
+  (refusal.text_at("block"), refusal.text_at("held_by"), moment_at(refusal, "from"))
+}
+
+fn moment_at(reply: Reply, path: Str) -> Moment { json.decode<Moment>(reply.json_at(path)) }
+
 fn approved(request: Reply) -> Reply {
   grant = approve(request)
   expect grant.status() == 200
@@ -1083,6 +1112,141 @@ test "whatever fails during an expiry, no gateway is sent the expired addresses"
     wait(2m)
     expect changes_since(before) == (["192.0.2.7/32"], ["192.0.2.0/24"])
   })
+}
+
+test "a grant that's approved before its start opens nothing until then, and stays open after" {
+  with_server(() => {
+    acme = new_partner("acme")
+    grant = approved(ask_from(acme, "192.0.2.0/24", on_day(3)))
+    expect grant.text_at("status") == "scheduled" and moment_at(grant, "starts_at") == on_day(3)
+
+    set_clock(on_day(3) - 1s)
+    expect open_blocks().is_empty() and version() == "0"
+    expect operator().get("/addresses/192.0.2.1").status() == 404
+    expect report(["192.0.2.1"]).int_at("ignored") == 1
+
+    set_clock(on_day(3))
+    expect changes_since("0") == (["192.0.2.0/24"], []) and status_of(grant) == "live"
+    set_clock(on_day(10) - 1s)
+    expect suggestion_of(grant) == ("too_early", [])
+    set_clock(on_day(10))
+    expect suggestion_of(grant) == ("no_traffic", [])
+
+    set_clock(on_day(2))
+    wait(5s)
+    expect status_of(grant) == "live" and open_blocks() == ["192.0.2.0/24"]
+    early = ask_until(new_partner("bolt"), "192.0.2.1", on_day(2) + 1h)
+    expect clash_in(approve(early)).1 == "acme"
+  })
+}
+
+test "a request has to start before it ends" {
+  with_server(() => {
+    (start, end) = each((90, 90), (91, 90), (-1, -1))
+    refusal = ask_between(new_partner("acme"), ["192.0.2.0/24"], on_day(start), on_day(end))
+    expect refusal.status() == 400 and refusal.text_at("error") == "bad_dates"
+  })
+}
+
+test "a grant whose start has passed begins at its approval, and so do its 7 days" {
+  with_server(() => {
+    asked = ask_from(new_partner("acme"), "192.0.2.0/24", on_day(each(-30, 1)))
+    set_clock(on_day(5))
+    expect open_blocks().is_empty()
+    grant = approved(asked)
+    expect grant.text_at("status") == "live" and open_blocks() == ["192.0.2.0/24"]
+    set_clock(on_day(12) - 1s)
+    expect suggestion_of(grant) == ("too_early", [])
+  })
+}
+
+test "one partner's grant starts as another's ends, and no list is without the block" {
+  with_server(() => {
+    (acme, bolt) = (new_partner("acme"), new_partner("bolt"))
+    _ = approved(ask_until(acme, "192.0.2.0/24", on_day(10)))
+    list = gateway().get("/allowlist").body
+    expect clash_in(approve(ask_from(bolt, "192.0.2.0/24", on_day(10) - 1s)))
+      == ("192.0.2.0/24", "acme", on_day(10) - 1s)
+    _ = approved(ask_from(bolt, "192.0.2.0/24", on_day(10)))
+    expect clash_in(approve(ask_until(acme, "192.0.2.0/24", on_day(20))))
+      == ("192.0.2.0/24", "bolt", on_day(10))
+
+    set_clock(on_day(10) - 3s)
+    wait(2_950ms)
+    expect holder_of("192.0.2.1") == "acme"
+    for _ in 0..100 {
+      expect gateway().get("/allowlist").body == list
+      wait(1ms)
+    }
+
+    expect holder_of("192.0.2.1") == "bolt" and gateway().get("/allowlist").body == list
+  })
+}
+
+test "a refusal names the earliest clash, and only addresses that its holder has" {
+  with_server(() => {
+    (acme, bolt, crux) = (new_partner("acme"), new_partner("bolt"), new_partner("crux"))
+    _ = approved(ask_from(acme, "192.0.2.0/25", on_day(7)))
+    _ = approved(ask_from(crux, "192.0.2.128/25", on_day(5)))
+    asked = ask_until(bolt, "192.0.2.0/24", on_day(90))
+    expect clash_in(approve(asked)) == ("192.0.2.128/25", "crux", on_day(5))
+
+    set_clock(on_day(8))
+    (block, holder, from) = clash_in(approve(asked))
+    expect (block, holder) == ("192.0.2.0/25", "acme") and on_day(8) <= from < on_day(8) + 1s
+  })
+}
+
+test "a scheduled grant counts toward the quota, and can be ended but not used or withdrawn" {
+  with_server(() => {
+    acme = new_partner("acme")
+    booked = List.filled_by(4, net => {
+      approved(ask_between(acme, hosts(net, 500), on_day(3), on_day(90)))
+    })
+
+    expect is_over_quota(ask(acme, ["192.0.2.1"]))
+    refusals = [
+      acme.get("{path_of(booked[0])}/suggestion"),
+      ask_to_move(acme, booked[0], "192.0.2.1", 0s),
+      acme.delete(path_of(booked[0])),
+    ]
+    expect refusals.all(refusal => refusal.status() == 409)
+    expect refusals.map(refusal => refusal.text_at("error"))
+      == ["not_live", "not_live", "not_pending"]
+
+    expect acme.post("{path_of(booked[0])}/end", "").text_at("status") == "ended"
+    expect ask(acme, ["192.0.2.1"]).status() == 201
+    _ = approved(ask_until(new_partner("bolt"), "10.0.0.0/16", on_day(90)))
+  })
+}
+
+test "what fell due while the service was stopped ends up as if it had been running" {
+  with_server(() => {
+    (acme, bolt, crux) = (new_partner("acme"), new_partner("bolt"), new_partner("crux"))
+    over = [
+      approved(ask_until(acme, "192.0.2.0/24", on_day(2))),
+      approved(ask_between(bolt, ["192.0.2.0/24"], on_day(2), on_day(4))),
+      approved(ask_between(acme, ["198.51.100.0/24"], on_day(1), on_day(3))),
+    ]
+    _ = approved(ask_from(crux, "192.0.2.0/24", on_day(4)))
+
+    kill()
+    set_clock(on_day(5))
+    is_disk_full = each(false, true)
+    if is_disk_full { set_disk_fault(:full) }
+    start([])
+    if is_disk_full { expect_overdue(gateway().get("/allowlist")) }
+
+    expect open_blocks() == ["192.0.2.0/24"] and holder_of("192.0.2.1") == "crux"
+    expect over.all(grant => status_of(grant) == "expired")
+  })
+}
+
+// Checks a refusal for something that can't be saved, and then mends the disk.
+fn expect_overdue(refusal: Reply) {
+  expect refusal.status() == 503 and refusal.text_at("error") == "expiry_overdue"
+  set_disk_fault(:ok)
+  wait(2m)
 }
 
 type Hours = Int where 0 <= it <= 2

@@ -1,13 +1,15 @@
 // The stored data, and the rules that every change to it has to pass.
-part schedule
+part clashes, schedule
 
 import error
+import time
 import server/saved_state { Tx }
 import server/store
 import ./access
 import ./allowlist { Allowlist }
 import ./block_set { BlockSet }
 import ./blocks { Address, Block, covers }
+import ./calendar { Booking, Calendar, Onset }
 import ./grant { Grant, GrantIndexes }
 import ./history { History }
 import ./sightings { Sightings }
@@ -180,7 +182,7 @@ pub proof fn valid_state_is_safe(state: State, address: Address) {
 
 // Once nothing is overdue, which reads of the list wait for, that holds by the clock too.
 pub proof fn list_is_up_to_date(state: State, address: Address, now: Moment) {
-  require state.is_valid() and not state.has_overdue_grant(now)
+  require state.is_valid() and not state.has_overdue(now)
   claim covers(state.allowlist.open.blocks(), address)
     == any partner: Text { state.is_entitled_at(partner, address, now) }
 
@@ -236,8 +238,9 @@ fn State.granted_to(self, partner: Str) -> List<Block> {
   rows.flat_map(((_, row)) => row.blocks)
 }
 
-// Saves a grant, and opens or closes its addresses. It fails as `compile` does.
-pub fn State.save_grant(edit self, key: (Text, Text), take row: Grant) {
+// Saves a grant, and opens or closes its addresses. It fails with 409 if two partners would then
+// hold one address, now or later. To book a grant, `advance` first.
+pub fn State.save_grant(edit self, key: (Text, Text), take row: Grant, now: Moment) {
   claim @grants.row(key) == some(old row) and @grants.differs_only_at(old @grants, key)
   claim identical(self, State { ..old self, grants: @grants, allowlist: @allowlist })
   claim @allowlist.open.is_edit_of(old @allowlist.open)
@@ -245,15 +248,17 @@ pub fn State.save_grant(edit self, key: (Text, Text), take row: Grant) {
   claim if (old self).is_valid() { fails == @has_rival(key.0) }
 
   // Nothing can stop a grant from being closed.
-  claim if (old self).is_valid() and (old row).status is not :live { succeeds }
+  claim if (old self).is_valid() and not (old row).is_booked() { succeeds }
 
+  is_booked = row.is_booked()
   @grants.put(key, row)
   proof others_stay_valid(old self, self, key.0)
-  @compile(key.0)
+  @compile(key.0, now)
+  if is_booked { @refuse_later_clash(key.0, now) }
 }
 
 // Saves an exclusion, or removes it if `row` is none. A grant that gets an address back begins its
-// wait for a suggestion again. It fails as `compile` does.
+// wait for a suggestion again. It fails as `save_grant` does. To lift one, `advance` first.
 pub fn State.save_exclusion(edit self, key: (Text, Text), take row: Exclusion?, now: Moment) {
   claim @exclusions.row(key) == old row and @exclusions.differs_only_at(old @exclusions, key)
   claim identical(self, State {
@@ -288,7 +293,8 @@ pub fn State.save_exclusion(edit self, key: (Text, Text), take row: Exclusion?, 
   }
 
   proof others_stay_valid(old self, self, key.0)
-  @compile(key.0)
+  @compile(key.0, now)
+  if previous is not none { @refuse_later_clash(key.0, now) }
 }
 
 // Whether the grants are as before, apart from when this partner's live ones were reopened.
@@ -343,7 +349,7 @@ fn State.restart_waits(edit self, partner: Str, lifted: Block, now: Moment) {
 
 // Brings the allowlist up to date with a partner's grants and exclusions. It fails with 409 if the
 // partner would get an address that another holds.
-fn State.compile(edit self, partner: Str) {
+fn State.compile(edit self, partner: Str, now: Moment) {
   claim identical(self, State { ..old self, allowlist: @allowlist })
   claim @allowlist.open.is_edit_of(old @allowlist.open)
   claim if succeeds and (old self).is_valid_except_for(partner) { @is_valid() }
@@ -358,12 +364,8 @@ fn State.compile(edit self, partner: Str) {
       found is some((other, _)) and other != partner
     }
 
-    (holder, _) = found else panic("what's taken has a holder")
-    fail error.with_sentence(
-      error.conflict(code: "address_taken"),
-      "Another partner holds some of these addresses.",
-      [("block", "{taken.block}"), ("held_by", holder)],
-    )
+    (holder, held) = found else panic("what's taken has a holder")
+    fail address_taken(Onset { block: taken.block.common_part(held), from: now }, holder)
   }
 }
 
@@ -397,16 +399,14 @@ pub State is saved_state.Stored {
     kept_exclusions = exclusions.all_changes(before.exclusions, (_, _, _) => by_operator)
     tx.guard_rule("only an operator changes exclusions", kept_exclusions)
 
-    own_grants = grants.all_changes(before.grants, ((partner, _), _, now) => {
-      is_expiry =
-        now is some(after_edit) and after_edit.status is :expired and after_edit.ends_at <= tx.now
-      is_expiry or access.acts_for(tx.user_id, tx.role, partner)
+    own_grants = grants.all_changes(before.grants, ((partner, _), was, now) => {
+      is_due_step(was, now, tx.now) or access.acts_for(tx.user_id, tx.role, partner)
     })
 
     tx.guard_rule("a partner changes only its own grants", own_grants)
 
     in_order = grants.all_changes(before.grants, (_, was, now) => {
-      grant.may_become(was?.status, now?.status, by_operator)
+      is_due_step(was, now, tx.now) or grant.may_become(was?.status, now?.status, by_operator)
     })
 
     tx.guard_rule("a grant moves forward, and only an operator decides on one", in_order)
@@ -419,9 +419,18 @@ pub State is saved_state.Stored {
     kept_never_grows = tx.keeps_rule("a grant never gets other blocks or a later end", never_grows)
     proved require kept_never_grows
 
-    stays_closed = grants.all_old_rows(before.grants, row => row.status is :pending | :live)
+    stays_closed =
+      grants.all_old_rows(before.grants, row => row.status is :pending | :scheduled | :live)
     kept_stays_closed = tx.keeps_rule("a grant that's closed never changes", stays_closed)
     proved require kept_stays_closed
+
+    in_time = grants.all_changes(before.grants, (_, was, now) => {
+      opens = now?.status == some(:live) and was?.status != some(:live)
+      not opens or (now?.starts_at else tx.now) <= tx.now
+    })
+
+    kept_in_time = tx.keeps_rule("a grant never opens before its start", in_time)
+    proved require kept_in_time
 
     if not tx.skips_proof {
       // No route or job can leave the allowlist out of step with the grants and exclusions.

@@ -9,15 +9,19 @@ fn sample_grant(status: Status, ends_at: Moment = now + 1h) -> Grant {
   Grant { blocks: [block("192.0.2.0/24")], requested_at: now, ends_at, status }
 }
 
+fn ahead(status: Status) -> Grant { Grant { ..sample_grant(status), starts_at: now + 1ms } }
+
 // Returns whether the rules let a caller make this edit to a State in which Acme has a pending, a
-// live and an expired grant, each under the name of its status.
+// scheduled, a live and an expired grant, each under the name of its status. Another
+// scheduled one is `ahead`, and isn't due yet.
 fn is_allowed(caller: Str, make_edit: fn(edit State)) -> Bool {
   var before = State {}
   before.partners.put("acme", Partner { added_at: now })
-  for status in [Status.pending, Status.live, Status.expired] {
+  for status in [Status.pending, Status.scheduled, Status.live, Status.expired] {
     before.grants.put(("acme", status.name), sample_grant(status))
   }
 
+  before.grants.put(("acme", "ahead"), ahead(:scheduled))
   role = if caller == "operator:olga" { access.operator_role } else { 0 }
   var after = copy before, tx = saved_state.fake_tx(caller, now, role: role)
   make_edit(edit after)
@@ -42,7 +46,7 @@ test "only an operator changes partners, keys and exclusions, and no partner is 
 }
 
 test "only an operator approves or rejects a grant" {
-  decided = sample_grant(each(Status.live, Status.rejected))
+  decided = sample_grant(each(Status.scheduled, Status.live, Status.rejected))
   expect may_save("operator:olga", "pending", decided)
   expect not may_save("partner:acme", "pending", decided)
   expect not may_save("partner:acme", "new", decided)
@@ -57,6 +61,16 @@ test "a partner changes only its own grants" {
 test "a job expires a grant only at its end date" {
   expect may_save("", "live", sample_grant(:expired, ends_at: now))
   expect not may_save("", "live", sample_grant(:expired))
+}
+
+test "nobody opens a grant before its start, or puts one back" {
+  expect may_save("", "scheduled", sample_grant(:live))
+  expect not may_save(
+    each("", "partner:acme", "operator:olga"),
+    each("ahead", "pending"),
+    ahead(:live),
+  )
+  expect not may_save("operator:olga", "live", sample_grant(:scheduled))
 }
 
 test "a grant never grows, comes back or vanishes, even for an operator" {
