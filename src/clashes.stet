@@ -14,7 +14,11 @@ fn State.calendar_of(self, partner: Str, now: Moment) -> Calendar {
     row.blocks.map(block => Booking { block, from, until: row.ends_at })
   })
 
-  Calendar { bookings, cuts: @excluded_from(partner).map(block => Onset { block, from: now }) }
+  cuts = @exclusions_of(partner).map(((_, row)) => {
+    Onset { block: row.block, from: if row.is_scheduled { row.start() } else { now } }
+  })
+
+  Calendar { bookings, cuts }
 }
 
 // Fails with 409 if the partner and another are due to hold one address later on. Two live grants

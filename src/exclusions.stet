@@ -23,7 +23,7 @@ pub fn add_routes(edit router: http.Router<Text>) {
 
 type Reason = Text where it.char_count() <= 500
 
-data NewExclusion is Json { block: Block, reason: Reason = "" }
+data NewExclusion is Json { block: Block, reason: Reason = "", starts_at: Moment? }
 
 data ExclusionView is Json {
   id: Text,
@@ -31,13 +31,14 @@ data ExclusionView is Json {
   reason: Text,
   added_by: Text,
   added_at: Moment,
+  starts_at: Moment?,
 }
 
 data ExclusionPage is Json { exclusions: List<ExclusionView>, next: Text? }
 
 fn view(key: (Text, Text), exclusion: Exclusion) -> ExclusionView {
-  Exclusion { block, reason, added_by, added_at } = exclusion
-  ExclusionView { id: key.1, block, reason, added_by, added_at }
+  Exclusion { block, reason, added_by, added_at, starts_at, is_scheduled: _ } = exclusion
+  ExclusionView { id: key.1, block, reason, added_by, added_at, starts_at }
 }
 
 fn add(operator: Operator, request: Request, partner: Str, new: NewExclusion) -> Response {
@@ -56,6 +57,8 @@ fn add(operator: Operator, request: Request, partner: Str, new: NewExclusion) ->
       reason: new.reason,
       added_by: tx.user_id,
       added_at: tx.now,
+      starts_at: new.starts_at,
+      is_scheduled: new.starts_at is some(start) and tx.now < start,
     }
 
     state.save_exclusion(key, exclusion, tx.now)

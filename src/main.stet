@@ -24,7 +24,7 @@ fn add_routes(edit router: http.Router<Text>) {
   exclusions.add_routes(edit router)
   lists.add_routes(edit router)
   traffic.add_routes(edit router)
-  router.background(() => expiry.run())
+  expiry.add_jobs(edit router)
   router.health("/healthz", () => true)
 }
 

@@ -147,6 +147,16 @@ fn exclude(partner: Str, block: Str) -> Text {
   "{path}/{operator().post(path, body).text_at("id")}"
 }
 
+fn exclude_from(partner: Str, block: Str, starts_at: Moment) -> Text {
+  body = json.object().put("block", block).put("starts_at", time.format(starts_at)).finish()
+  path = "/partners/{partner}/exclusions"
+  "{path}/{operator().post(path, body).text_at("id")}"
+}
+
+fn addresses_of(partner: TestClient) -> List<Text> {
+  texts_at(partner.get("/partners/{partner.name}/addresses"), "blocks")
+}
+
 test "an operator adds a partner, whose id stays taken after a crash" {
   with_server(() => {
     expect add_partner(anonymous(), "acme").status() == 401
@@ -651,7 +661,12 @@ test "a range changes hands, and can't be given back while its new holder has it
 test "a partner has at most 250 exclusions" {
   with_server(() => {
     _ = new_partner("acme")
-    for host in 0..250 { _ = exclude("acme", "192.0.2.{host}") }
+    is_ahead = each(false, true)
+    for host in 0..250 {
+      block = "192.0.2.{host}"
+      _ = if is_ahead { exclude_from("acme", block, on_day(1)) } else { exclude("acme", block) }
+    }
+
     refusal = operator().post("/partners/acme/exclusions", `{"block":"192.0.2.250"}`)
     expect refusal.text_at("error") == "too_many_exclusions"
   })
@@ -1247,6 +1262,96 @@ fn expect_overdue(refusal: Reply) {
   expect refusal.status() == 503 and refusal.text_at("error") == "expiry_overdue"
   set_disk_fault(:ok)
   wait(2m)
+}
+
+test "a range is handed over as it's cut out, and the list stays the same" {
+  with_server(() => {
+    (acme, bolt) = (new_partner("acme"), new_partner("bolt"))
+    _ = approved(ask_until(acme, "192.0.2.0/24", on_day(90)))
+    list = gateway().get("/allowlist").body
+    cut = exclude_from("acme", "192.0.2.128/25", on_day(10))
+    expect moment_at(acme.get("/partners/acme/exclusions"), "exclusions.0.starts_at") == on_day(10)
+    expect clash_in(approve(ask_from(bolt, "192.0.2.128/25", on_day(10) - 1s))).1 == "acme"
+    _ = approved(ask_from(bolt, "192.0.2.128/25", on_day(10)))
+    expect clash_in(operator().delete(cut)) == ("192.0.2.128/25", "bolt", on_day(10))
+
+    set_clock(on_day(10) - 1s)
+    expect addresses_of(acme) == ["192.0.2.0/24"] and addresses_of(bolt).is_empty()
+    for days in [10, 5] {
+      set_clock(on_day(days))
+      expect addresses_of(acme) == ["192.0.2.0/25"] and addresses_of(bolt) == ["192.0.2.128/25"]
+      expect gateway().get("/allowlist").body == list
+    }
+  })
+}
+
+test "lifting an exclusion before its start cancels it, and restarts no grant's 7 days" {
+  with_server(() => {
+    (acme, bolt) = (new_partner("acme"), new_partner("bolt"))
+    grant = approved(ask_until(acme, "192.0.2.0/24", on_day(90)))
+    cut = exclude_from("acme", "192.0.2.128/25", on_day(10))
+    booked = approved(ask_from(bolt, "192.0.2.128/25", on_day(10)))
+    set_clock(on_day(1))
+    _ = report(["192.0.2.10", "192.0.2.11"])
+
+    set_clock(on_day(5))
+    expect bolt.post("{path_of(booked)}/end", "").text_at("status") == "ended"
+    expect operator().delete(cut).status() == 204
+    set_clock(on_day(7) + 1m)
+    expect suggestion_of(grant) == ("tighter", ["192.0.2.10/31"])
+    set_clock(on_day(10))
+    expect addresses_of(acme) == ["192.0.2.0/24"] and addresses_of(bolt).is_empty()
+  })
+}
+
+test "an exclusion whose start has passed begins at once, whatever is booked" {
+  with_server(() => {
+    acme = new_partner("acme")
+    _ = approved(ask_until(acme, "192.0.2.0/24", on_day(2)))
+    _ = approved(ask_from(acme, "192.0.2.0/24", on_day(2)))
+    _ = exclude_from("acme", "192.0.2.0/25", on_day(-1))
+    for days in [-2, 2] {
+      set_clock(on_day(days))
+      expect open_blocks() == ["192.0.2.128/25"]
+    }
+  })
+}
+
+type Start = grant | exclusion
+
+// Books something for Acme, which changes its addresses when it starts.
+fn book_start(acme: TestClient, kind: Start, starts_at: Moment) -> Reply {
+  if kind is :grant {
+    return approved(ask_from(acme, "198.51.100.0/24", starts_at))
+  }
+
+  body = json.object().put("block", "192.0.2.0/25").put("starts_at", time.format(starts_at))
+  operator().post("/partners/acme/exclusions", body.finish())
+}
+
+test "whatever waits for an overdue expiry waits for an overdue start, but no other partner does" {
+  with_server(() => {
+    (acme, bolt) = (new_partner("acme"), new_partner("bolt"))
+    _ = approved(ask_until(acme, "192.0.2.0/24", on_day(90)))
+    (asked, cut) = (ask_until(bolt, "10.0.0.1", on_day(90)), exclude("bolt", "10.0.0.2"))
+    _ = book_start(acme, each(Start.all), on_day(1))
+    before = open_blocks()
+    set_disk_fault(:full)
+    set_clock(on_day(1))
+
+    began = checkpoint().at
+    expect addresses_of(bolt).is_empty() and checkpoint().at - began < 100
+    refusals = [
+      gateway().get("/allowlist/changes?since=0"),
+      operator().get("/addresses/192.0.2.1"),
+      acme.get("/partners/acme/addresses"),
+      approve(asked),
+      operator().delete(cut),
+    ]
+    expect refusals.all(refusal => refusal.text_at("error") == "expiry_overdue")
+    expect_overdue(gateway().get("/allowlist"))
+    expect open_blocks() != before
+  })
 }
 
 type Hours = Int where 0 <= it <= 2

@@ -8,8 +8,13 @@ spec fn State.is_overdue(self, key: (Text, Text), now: Moment) -> Bool {
       or (row.status is :scheduled and row.start() <= now))
 }
 
+// Whether the exclusion's start has come, and that isn't saved yet.
+spec fn State.is_cut_overdue(self, key: (Text, Text), now: Moment) -> Bool {
+  @exclusions.row(key) is some(row) and row.is_scheduled and row.start() <= now
+}
+
 pub fn State.has_overdue(self, now: Moment) -> Bool {
-  claim result == any key: (Text, Text) { @is_overdue(key, now) }
+  claim result == any key: (Text, Text) { @is_overdue(key, now) or @is_cut_overdue(key, now) }
 
   due = @grants.all_by(it => it.due.index).through(now).limit(1).keys()
   prove every key in due { @grants.row(key) is not none }
@@ -18,18 +23,29 @@ pub fn State.has_overdue(self, now: Moment) -> Bool {
     if @is_overdue(key, now) { due.size > 0 }
   }
 
-  not due.is_empty()
+  cuts = @exclusions.all_by(it => it.due.index).through(now).limit(1).keys()
+  prove every key in cuts { @exclusions.row(key) is not none }
+  prove every key in cuts { @is_cut_overdue(key, now) }
+  prove every key: (Text, Text) {
+    if @is_cut_overdue(key, now) { cuts.size > 0 }
+  }
+
+  not due.is_empty() or not cuts.is_empty()
 }
 
 pub fn State.has_own_overdue(self, partner: Str, now: Moment) -> Bool {
-  claim result == any id: Text { @is_overdue((partner, id), now) }
+  claim result == any id: Text {
+    @is_overdue((partner, id), now) or @is_cut_overdue((partner, id), now)
+  }
 
   @booked_grants(partner).any(((_, row)) => row.due_at() <= now)
+    or @exclusions_of(partner).any(((_, row)) => row.is_scheduled and row.start() <= now)
 }
 
 // Returns each partner that has something overdue, once.
 fn State.overdue_partners(self, now: Moment) -> List<Text> {
   keys = @grants.all_by(it => it.due.index).through(now).keys()
+    + @exclusions.all_by(it => it.due.index).through(now).keys()
   Set.of(keys.map(key => key.0)).keys()
 }
 
@@ -40,10 +56,15 @@ pub fn State.advance(edit self, now: Moment) {
   for partner in @overdue_partners(now) { @open_due(partner, now) }
 }
 
-// Closes each of a partner's grants whose end date has come.
+// Closes each of a partner's grants whose end date has come, and starts its exclusions that are
+// due.
 fn State.close_due(edit self, partner: Str, now: Moment) {
   for (key, row) in @booked_grants(partner) {
     if row.ends_at <= now { @grants.put(key, Grant { ..row, status: :expired }) }
+  }
+
+  for (key, row) in @exclusions_of(partner) {
+    if row.is_scheduled and row.start() <= now { @exclusions.put(key, row.as_of(now)) }
   }
 
   proof others_stay_valid(old self, self, partner)

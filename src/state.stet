@@ -31,14 +31,40 @@ pub KeyIndexes is store.Indexes<(Text, Text), Key> {
 }
 
 // A range that one partner doesn't hold, whatever its grants say.
-pub data Exclusion { block: Block, reason: Text, added_by: Text, added_at: Moment }
+pub data Exclusion {
+  block: Block,
+  reason: Text,
+  added_by: Text,
+  added_at: Moment,
+  starts_at: Moment? = none,
+
+  // Whether it has yet to start. Once it has, it stays started, even if the clock goes back.
+  is_scheduled: Bool = false,
+}
+
+fn Exclusion.start(self) -> Moment { @starts_at else @added_at }
+
+fn Exclusion.cuts_at(self, at: Moment) -> Bool { not @is_scheduled or @start() <= at }
+
+fn Exclusion.as_of(self, now: Moment) -> Exclusion {
+  Exclusion { ..self, is_scheduled: not @cuts_at(now) }
+}
+
+pub data ExclusionIndexes { due: store.Due }
+
+pub ExclusionIndexes is store.Indexes<(Text, Text), Exclusion> {
+  fn add_keys(edit self, _key: (Text, Text), exclusion: Exclusion) {
+    if exclusion.is_scheduled { @due.add(exclusion.start()) }
+  }
+}
 
 // A row that belongs to a partner has the partner's id as the first part of its key.
 pub type State {
   pub partners: store.Table<Text, Partner> = store.Table(),
   pub keys: store.Table<(Text, Text), Key, store.InMemory, KeyIndexes> = store.Table(),
   pub grants: store.Table<(Text, Text), Grant, store.InMemory, GrantIndexes> = store.Table(),
-  pub readonly exclusions: store.Table<(Text, Text), Exclusion> = store.Table(),
+  pub readonly exclusions: store.Table<(Text, Text), Exclusion, store.InMemory, ExclusionIndexes> =
+    store.Table(),
   pub readonly allowlist: Allowlist = Allowlist.new(),
   pub readonly history: History = History.new(),
   pub sightings: Sightings = Sightings.new(),
@@ -48,7 +74,8 @@ pub State is store.Tables
 
 pub const database = saved_state.Database<State>.new()
 
-// Whether the address is in one of the partner's live grants, and in none of its exclusions.
+// Whether the address is in one of the partner's live grants, and in none of its started
+// exclusions.
 spec fn State.is_entitled(self, partner: Str, address: Address) -> Bool {
   @is_granted(partner, address) and not @is_excluded(partner, address)
 }
@@ -71,7 +98,14 @@ spec fn State.is_granted(self, partner: Str, address: Address) -> Bool {
 
 pub spec fn State.is_excluded(self, partner: Str, address: Address) -> Bool {
   any id: Text {
-    @exclusions.row((partner, id)) is some(row) and row.block.has(address)
+    @exclusions.row((partner, id)) is some(row) and not row.is_scheduled and row.block.has(address)
+  }
+}
+
+// The same, but counting the exclusions that start by this time.
+pub spec fn State.is_excluded_at(self, partner: Str, address: Address, at: Moment) -> Bool {
+  any id: Text {
+    @exclusions.row((partner, id)) is some(row) and row.cuts_at(at) and row.block.has(address)
   }
 }
 
@@ -205,15 +239,30 @@ pub fn State.live_grant(self, key: (Text, Text), now: Moment) -> Grant {
   found
 }
 
-pub fn State.excluded_from(self, partner: Str) -> List<Block> {
-  claim every address: Address { covers(result, address) == @is_excluded(partner, address) }
-
-  rows = @exclusions.all().under(partner).to_list()
-  prove every (key, row) in rows {
+fn State.exclusions_of(self, partner: Str) -> List<((Text, Text), Exclusion)> {
+  claim every (key, row) in result {
     key.0 == partner and @exclusions.row((partner, key.1)) == some(row)
   }
 
-  rows.map(((_, exclusion)) => exclusion.block)
+  claim every id: Text {
+    if @exclusions.row((partner, id)) is some(row) { result.has(((partner, id), row)) }
+  }
+
+  @exclusions.all().under(partner).to_list()
+}
+
+pub fn State.excluded_from(self, partner: Str) -> List<Block> {
+  claim every address: Address { covers(result, address) == @is_excluded(partner, address) }
+
+  @exclusions_of(partner).filter(((_, row)) => not row.is_scheduled).map(((_, row)) => row.block)
+}
+
+fn State.excluded_at(self, partner: Str, at: Moment) -> List<Block> {
+  claim every address: Address {
+    covers(result, address) == @is_excluded_at(partner, address, at)
+  }
+
+  @exclusions_of(partner).filter(((_, row)) => row.cuts_at(at)).map(((_, row)) => row.block)
 }
 
 // Whether the partner's exclusions together cover every address of these blocks.
@@ -283,7 +332,7 @@ pub fn State.save_exclusion(edit self, key: (Text, Text), take row: Exclusion?, 
     @exclusions.remove(key)
   }
 
-  if previous is some(lifted) { @restart_waits(key.0, lifted.block, now) }
+  if previous is some(lifted) and lifted.cuts_at(now) { @restart_waits(key.0, lifted.block, now) }
   prove every partner: Text, address: Address {
     ((old self).is_excluded(partner, address) and not @is_excluded(partner, address))
       == (partner == key.0
@@ -324,7 +373,7 @@ fn State.restart_waits(edit self, partner: Str, lifted: Block, now: Moment) {
     }
   }
 
-  given_back = BlockSet.of([lifted], @excluded_from(partner))
+  given_back = BlockSet.of([lifted], @excluded_at(partner, now))
   keys = @grants.all_with_key(it => it.live, partner).keys()
   prove every key: (Text, Text) {
     keys.has(key) == (key.0 == partner and @grants.row(key) is some(row) and row.status is :live)
@@ -396,8 +445,21 @@ pub State is saved_state.Stored {
     kept_keys = keys.all_changes(before.keys, (_, _, _) => by_operator)
     tx.guard_rule("only an operator changes partners and keys", kept_partners and kept_keys)
 
-    kept_exclusions = exclusions.all_changes(before.exclusions, (_, _, _) => by_operator)
+    kept_exclusions = exclusions.all_changes(before.exclusions, (_, was, now) => {
+      by_operator or (was is some(earlier) and now == some(earlier.as_of(tx.now)))
+    })
+
     tx.guard_rule("only an operator changes exclusions", kept_exclusions)
+
+    cut_in_time = exclusions.all_changes(before.exclusions, (_, was, now) => {
+      later = now else return true
+      if was?.is_scheduled == some(false) { return not later.is_scheduled }
+      later.is_scheduled or (later.starts_at else tx.now) <= tx.now
+    })
+
+    kept_cut_in_time =
+      tx.keeps_rule("an exclusion never starts early, and stays started", cut_in_time)
+    proved require kept_cut_in_time
 
     own_grants = grants.all_changes(before.grants, ((partner, _), was, now) => {
       is_due_step(was, now, tx.now) or access.acts_for(tx.user_id, tx.role, partner)

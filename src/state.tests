@@ -11,9 +11,20 @@ fn sample_grant(status: Status, ends_at: Moment = now + 1h) -> Grant {
 
 fn ahead(status: Status) -> Grant { Grant { ..sample_grant(status), starts_at: now + 1ms } }
 
+fn cut_from(starts_at: Moment, is_scheduled: Bool) -> Exclusion {
+  Exclusion {
+    block: block("10.0.0.2"),
+    reason: "",
+    added_by: "",
+    added_at: now,
+    starts_at,
+    is_scheduled,
+  }
+}
+
 // Returns whether the rules let a caller make this edit to a State in which Acme has a pending, a
 // scheduled, a live and an expired grant, each under the name of its status. Another
-// scheduled one is `ahead`, and isn't due yet.
+// scheduled one is `ahead`, and isn't due yet. Its exclusions are `started`, `due` and `ahead`.
 fn is_allowed(caller: Str, make_edit: fn(edit State)) -> Bool {
   var before = State {}
   before.partners.put("acme", Partner { added_at: now })
@@ -22,6 +33,9 @@ fn is_allowed(caller: Str, make_edit: fn(edit State)) -> Bool {
   }
 
   before.grants.put(("acme", "ahead"), ahead(:scheduled))
+  before.exclusions.put(("acme", "started"), cut_from(now, is_scheduled: false))
+  before.exclusions.put(("acme", "due"), cut_from(now, is_scheduled: true))
+  before.exclusions.put(("acme", "ahead"), cut_from(now + 1ms, is_scheduled: true))
   role = if caller == "operator:olga" { access.operator_role } else { 0 }
   var after = copy before, tx = saved_state.fake_tx(caller, now, role: role)
   make_edit(edit after)
@@ -71,6 +85,20 @@ test "nobody opens a grant before its start, or puts one back" {
     ahead(:live),
   )
   expect not may_save("operator:olga", "live", sample_grant(:scheduled))
+}
+
+fn may_save_cut(caller: Str, id: Str, row: Exclusion) -> Bool {
+  is_allowed(caller, state => state.exclusions.put(("acme", id), row))
+}
+
+test "a job starts an exclusion that's due, and nobody starts one early or puts one back" {
+  expect may_save_cut("", "due", cut_from(now, false))
+  expect not may_save_cut("", "due", Exclusion { ..cut_from(now, false), reason: "edited" })
+  expect not is_allowed("", state => state.exclusions.remove(("acme", "due")))
+
+  caller = each("", "operator:olga")
+  expect not may_save_cut(caller, each("ahead", "new"), cut_from(now + 1ms, false))
+  expect not may_save_cut(caller, "started", cut_from(now, true))
 }
 
 test "a grant never grows, comes back or vanishes, even for an operator" {
