@@ -69,15 +69,15 @@ pub fn Grant.reopened(self, now: Moment) -> Grant {
 }
 
 // Returns when the old grant of a move ends, given when it was going to.
-pub fn Move.old_grant_ends_at(self, approved_at: Moment, planned_end: Moment) -> Moment {
+pub fn Move.old_grant_ends_at(self, moved_at: Moment, planned_end: Moment) -> Moment {
   // It's never open for longer than an operator approved, and never closes during the overlap
   // unless it would have anyway.
   claim result <= planned_end
-  claim result == planned_end or result - approved_at == Duration.from_seconds(@overlap_seconds)
-  claim result - approved_at <= Duration.from_seconds(@overlap_seconds)
+  claim result == planned_end or result - moved_at == Duration.from_seconds(@overlap_seconds)
+  claim result - moved_at <= Duration.from_seconds(@overlap_seconds)
 
   overlap = Duration.from_seconds(@overlap_seconds)
-  if overlap < planned_end - approved_at { approved_at + overlap } else { planned_end }
+  if overlap < planned_end - moved_at { moved_at + overlap } else { planned_end }
 }
 
 // The steps that a caller may have a grant take. None stands for a grant that isn't stored.
@@ -96,6 +96,8 @@ pub data GrantIndexes {
   queue: store.Index<Text>,      // the pending grants, oldest first
   live: store.Index<Text>,       // by partner
   scheduled: store.Index<Text>,  // by partner
+  // the scheduled moves, by the key of the grant that they replace
+  moves: store.Index<(Text, Text)>,
   due: store.Due,
   quota_used: store.Index<Text>,  // how many blocks each partner has that are pending or booked
 }
@@ -106,6 +108,10 @@ pub GrantIndexes is store.Indexes<(Text, Text), Grant> {
     if grant.status is :pending { @queue.add(grant.queue_place else id) }
     if grant.status is :live { @live.add(partner) }
     if grant.status is :scheduled { @scheduled.add(partner) }
+    if grant.status is :scheduled and grant.replaces is some(move) {
+      @moves.add((partner, move.grant))
+    }
+
     if grant.is_booked() { @due.add(grant.due_at()) }
     if grant.status is :pending or grant.is_booked() {
       @quota_used.add_amount(partner, grant.blocks.size)

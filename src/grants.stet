@@ -174,53 +174,36 @@ fn approve(operator: Operator, request: Request, partner: Str, id: Str) -> Respo
 fn book(edit state: State, key: (Text, Text), decision: Decision) -> Grant {
   claim if succeeds { state.moves_keep_access(old state) }
 
-  asked = pending_grant(state, key)
-  start = max(decision.at, asked.starts_at else decision.at)
-  grant = Grant { ..asked, status: if decision.at < start { :scheduled } else { :live }, decision }
-  if grant.ends_at <= decision.at {
+  (asked, now) = (pending_grant(state, key), decision.at)
+  if asked.ends_at <= now {
     fail error.conflict("The end date has passed.", code: "already_ended")
   }
 
-  state.save_grant(key, grant, decision.at)
-  if grant.status is :live and grant.replaces is some(move) {
-    start_overlap(edit state, key.0, move, grant.blocks, decision.at)
-    prove state.grants.row((key.0, key.1)) is some(row)
-      and row.status is :live
-      and row.replaces == some(move)
-      and row.blocks == grant.blocks
-  }
-
+  start = max(now, asked.starts_at else now)
+  if asked.replaces is some(move) { check_move(state, key.0, move, asked.blocks, start, now) }
+  grant = Grant { ..asked, status: if now < start { :scheduled } else { :live }, decision }
+  state.save_grant(key, grant, now)
+  if grant.status is :live { state.start_overlap(key.0, grant, now) }
   grant
 }
 
-// Shortens the old grant of a move to `blocks`, or fails if they were all cut out. If the old grant
-// has closed since the move was requested, the new one is an ordinary grant.
-fn start_overlap(edit state: State, partner: Str, move: Move, blocks: [Block], now: Moment) {
-  claim if (old state).is_valid() {
-    fails
-      == ((old state).grants.row((partner, move.grant)) is some(row)
-        and row.status is :live
-        and now < row.ends_at
-        and every address: Address {
-          if covers(blocks, address) { (old state).is_excluded(partner, address) }
-        })
-  }
+// Fails if all of a move's `blocks` will be cut out at its start. If the old grant has closed since
+// the move was requested, the new one is an ordinary grant.
+fn check_move(state: State, partner: Str, move: Move, blocks: [Block], start: Moment, now: Moment) {
+  claim fails
+    == (state.grants.row((partner, move.grant)) is some(row)
+      and row.status is :live
+      and now < row.ends_at
+      and every address: Address {
+        if covers(blocks, address) { state.is_excluded_at(partner, address, start) }
+      })
 
-  key: (Text, Text) = (partner, move.grant)
-  replaced = state.grants.get(key) else panic("a grant that was once live is never removed")
-  if not replaced.is_live(now) { return }
-  if state.excludes_all(partner, blocks) {
+  if state.replaced_by(partner, move).is_live(now) and state.excludes_all(partner, blocks, start) {
     fail error.conflict(
       "All of the move's addresses are cut out from the partner.",
       code: "all_excluded",
     )
   }
-
-  state.save_grant(
-    key,
-    Grant { ..replaced, ends_at: move.old_grant_ends_at(now, replaced.ends_at) },
-    now,
-  )
 }
 
 fn end(who: ForPartner, request: Request, id: Str) -> Response {

@@ -1354,6 +1354,89 @@ test "whatever waits for an overdue expiry waits for an overdue start, but no ot
   })
 }
 
+// Gives Acme 192.0.2.0/24, and asks to move it to 198.51.100.0/24 from day 4, with a day's overlap.
+fn ask_to_move_ahead(acme: TestClient) -> (Reply, Reply) {
+  held = approved(ask_until(acme, "192.0.2.0/24", on_day(90)))
+  body = json.object()
+    .put("blocks", ["198.51.100.0/24"])
+    .put("starts_at", time.format(on_day(4)))
+    .put("ends_at", time.format(on_day(90)))
+    .object(
+      "replaces",
+      json.object().put("grant", held.text_at("id")).put("overlap_seconds", 86_400),
+    )
+  (held, acme.post("/partners/acme/grants", body.finish()))
+}
+
+fn end_date_of(grant: Reply) -> Moment { moment_at(operator().get(path_of(grant)), "ends_at") }
+
+test "a booked move's overlap begins at its start, and the old grant's dates stand until then" {
+  with_server(() => {
+    (held, move) = ask_to_move_ahead(new_partner("acme"))
+    expect approved(move).text_at("status") == "scheduled" and end_date_of(held) == on_day(90)
+    asked = ask_from(new_partner("bolt"), "192.0.2.0/24", on_day(6))
+    expect clash_in(approve(asked)) == ("192.0.2.0/24", "acme", on_day(6))
+
+    set_clock(on_day(4))
+    expect open_blocks() == ["192.0.2.0/24", "198.51.100.0/24"] and end_date_of(held) == on_day(5)
+    _ = approved(asked)
+    set_clock(on_day(5))
+    expect open_blocks() == ["198.51.100.0/24"]
+    set_clock(on_day(6))
+    expect open_blocks() == ["192.0.2.0/24", "198.51.100.0/24"]
+  })
+}
+
+test "a booked move that's ended, or all cut out by its start, leaves the old grant as it was" {
+  with_server(() => {
+    acme = new_partner("acme")
+    (held, move) = ask_to_move_ahead(acme)
+    _ = approved(move)
+    set_clock(on_day(2))
+    is_ended = each(true, false)
+    if is_ended {
+      expect acme.post("{path_of(move)}/end", "").status() == 200
+    } else {
+      _ = exclude("acme", "198.51.100.0/24")
+    }
+
+    for days in [4, 6] {
+      set_clock(on_day(days))
+      expect open_blocks() == ["192.0.2.0/24"] and end_date_of(held) == on_day(90)
+      expect status_of(move) == if is_ended { "ended" } else { "live" }
+    }
+  })
+}
+
+test "a move's approval goes by the exclusions that will be in force at its start" {
+  with_server(() => {
+    (_, move) = ask_to_move_ahead(new_partner("acme"))
+    cut = exclude_from("acme", "198.51.100.0/24", on_day(4))
+    refusal = approve(move)
+    expect refusal.status() == 409 and refusal.text_at("error") == "all_excluded"
+
+    expect operator().delete(cut).status() == 204
+    _ = exclude_from("acme", "198.51.100.0/24", on_day(4) + 1ms)
+    _ = approved(move)
+  })
+}
+
+test "a move that starts while the service is stopped goes by its own start" {
+  with_server(() => {
+    (held, move) = ask_to_move_ahead(new_partner("acme"))
+    _ = approved(move)
+    (cut_at, ends_at) = each((on_day(4), on_day(90)), (on_day(4) + 1ms, on_day(5)))
+    _ = exclude_from("acme", "198.51.100.0/24", cut_at)
+
+    kill()
+    now = on_day(each(4, 6, 100)) + 1h
+    set_clock(now)
+    start([])
+    expect open_blocks().has("192.0.2.0/24") == (now < ends_at) and end_date_of(held) == ends_at
+    expect status_of(move) == if now < on_day(90) { "live" } else { "expired" }
+  })
+}
+
 type Hours = Int where 0 <= it <= 2
 
 table Term    | hours: Int {

@@ -52,8 +52,32 @@ fn State.overdue_partners(self, now: Moment) -> List<Text> {
 // Carries out all that's due, for every partner. Closings go first, so that an address is free by
 // the time that its next holder's grant opens.
 pub fn State.advance(edit self, now: Moment) {
+  @start_overlaps(now)
   for partner in @overdue_partners(now) { @close_due(partner, now) }
   for partner in @overdue_partners(now) { @open_due(partner, now) }
+}
+
+// Begins the overlap of each move that's due, as of its own start. That needs the old grants and
+// the exclusions as they were then, so it comes before any are closed or started. The order of the
+// moves doesn't matter, since an old grant gets the earliest of their end dates.
+fn State.start_overlaps(edit self, now: Moment) {
+  for (key, row) in @grants.all_by(it => it.due.index).through(now).to_list() {
+    if row.status is :scheduled and row.start() <= now { @start_overlap(key.0, row, row.start()) }
+  }
+}
+
+// Shortens the old grant of a move that starts at this time, unless all of the move is cut out.
+pub fn State.start_overlap(edit self, partner: Str, successor: Grant, start: Moment) {
+  move = successor.replaces else return
+  replaced = @replaced_by(partner, move)
+  if replaced.is_live(start) and not @excludes_all(partner, successor.blocks, start) {
+    ends_at = move.old_grant_ends_at(start, replaced.ends_at)
+    @grants.put((partner, move.grant), Grant { ..replaced, ends_at })
+  }
+}
+
+pub fn State.replaced_by(self, partner: Str, move: Move) -> Grant {
+  @grants.get((partner, move.grant)) else panic("a grant that was once live is never removed")
 }
 
 // Closes each of a partner's grants whose end date has come, and starts its exclusions that are
@@ -84,11 +108,13 @@ fn State.open_due(edit self, partner: Str, now: Moment) {
 }
 
 // Whether the passing of time accounts for this edit to a grant, whoever's change it's in.
-fn is_due_step(was: Grant?, now: Grant?, at: Moment) -> Bool {
-  (some(earlier), some(later)) = (was, now) else return false
+fn State.is_due_step(self, key: (Text, Text), edited: Grant?, now: Moment) -> Bool {
+  (some(earlier), some(later)) = (@grants.get(key), edited) else return false
   match (earlier.status, later.status) {
-    (:scheduled, :live) => earlier.start() <= at
-    (:scheduled | :live, :expired) => later.ends_at <= at
+    (:scheduled, :live) => earlier.start() <= now
+    (:scheduled | :live, :expired) => later.ends_at <= now
+    (:live, :live) => later == Grant { ..earlier, ends_at: later.ends_at }
+      and @grants.all_with_key(it => it.moves, key).values().any(move => move.start() <= now)
     else => false
   }
 }

@@ -10,7 +10,7 @@ import ./allowlist { Allowlist }
 import ./block_set { BlockSet }
 import ./blocks { Address, Block, covers }
 import ./calendar { Booking, Calendar, Onset }
-import ./grant { Grant, GrantIndexes }
+import ./grant { Grant, GrantIndexes, Move }
 import ./history { History }
 import ./sightings { Sightings }
 
@@ -265,15 +265,21 @@ fn State.excluded_at(self, partner: Str, at: Moment) -> List<Block> {
   @exclusions_of(partner).filter(((_, row)) => row.cuts_at(at)).map(((_, row)) => row.block)
 }
 
-// Whether the partner's exclusions together cover every address of these blocks.
-pub fn State.excludes_all(self, partner: Str, blocks: [Block]) -> Bool {
+// Whether the partner's exclusions together cover every address of these blocks at this time.
+pub fn State.excludes_all(self, partner: Str, blocks: [Block], at: Moment) -> Bool {
   claim result == every address: Address {
-    if covers(blocks, address) { @is_excluded(partner, address) }
+    if covers(blocks, address) { @is_excluded_at(partner, address, at) }
   }
 
-  left = BlockSet.of(blocks, @excluded_from(partner)).blocks()
-  prove if left.size > 0 { covers(left, left[0].first) }
-  left.is_empty()
+  cut = BlockSet.of(@excluded_at(partner, at))
+  for block in blocks {
+    if cut.find_gap(block) is some(gap) {
+      prove covers(blocks, gap.first) and not cut.has(gap.first)
+      return false
+    }
+  }
+
+  true
 }
 
 fn State.granted_to(self, partner: Str) -> List<Block> {
@@ -461,14 +467,15 @@ pub State is saved_state.Stored {
       tx.keeps_rule("an exclusion never starts early, and stays started", cut_in_time)
     proved require kept_cut_in_time
 
-    own_grants = grants.all_changes(before.grants, ((partner, _), was, now) => {
-      is_due_step(was, now, tx.now) or access.acts_for(tx.user_id, tx.role, partner)
+    own_grants = grants.all_changes(before.grants, (key, _, now) => {
+      before.is_due_step(key, now, tx.now) or access.acts_for(tx.user_id, tx.role, key.0)
     })
 
     tx.guard_rule("a partner changes only its own grants", own_grants)
 
-    in_order = grants.all_changes(before.grants, (_, was, now) => {
-      is_due_step(was, now, tx.now) or grant.may_become(was?.status, now?.status, by_operator)
+    in_order = grants.all_changes(before.grants, (key, was, now) => {
+      before.is_due_step(key, now, tx.now)
+        or grant.may_become(was?.status, now?.status, by_operator)
     })
 
     tx.guard_rule("a grant moves forward, and only an operator decides on one", in_order)

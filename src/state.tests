@@ -87,6 +87,19 @@ test "nobody opens a grant before its start, or puts one back" {
   expect not may_save("operator:olga", "live", sample_grant(:scheduled))
 }
 
+test "a job shortens a grant only for a move that's due" {
+  (starts_at, replaced) = (each(now, now + 1ms), each("live", "expired"))
+  var before = State {}
+  replaces = Move { grant: replaced, overlap_seconds: 60 }
+  before.grants.put(("acme", "live"), sample_grant(:live))
+  before.grants.put(("acme", "move"), Grant { ..sample_grant(:scheduled), starts_at, replaces })
+
+  var after = copy before, tx = saved_state.fake_tx("", now)
+  after.grants.put(("acme", "live"), sample_grant(:live, ends_at: now + 1m))
+  saved_state.run_rules(before, after, edit tx)
+  expect (tx.broken_rule is none) == (starts_at == now and replaced == "live")
+}
+
 fn may_save_cut(caller: Str, id: Str, row: Exclusion) -> Bool {
   is_allowed(caller, state => state.exclusions.put(("acme", id), row))
 }
