@@ -51,6 +51,8 @@ fn add(operator: Operator, request: Request, partner: Str, new: NewExclusion) ->
       )
     }
 
+    // A move that has just started doesn't go by this exclusion.
+    state.advance_for(partner, tx.now)
     key = ids.new_key(state.exclusions, partner, tx.now)
     exclusion = Exclusion {
       block: new.block,

@@ -87,6 +87,7 @@ fn ask(who: ForPartner, request: Request, new: NewGrant) -> Response {
   database.write(request, who.caller, (state, tx) => {
     error.check(tx.now < new.ends_at, "The end date has passed.", code: "already_ended")
     replaced = if new.replaces is some(move) {
+      state.advance_for(who.partner, tx.now)  // The grant may just have started.
       state.live_grant((who.partner, move.grant), tx.now).blocks.size
     } else {
       0
@@ -210,8 +211,9 @@ fn end(who: ForPartner, request: Request, id: Str) -> Response {
   key: (Text, Text) = (who.partner, id)
   database.write(request, who.caller, (state, tx) => {
     tx.allow_when_full()
+    state.advance_for(who.partner, tx.now)  // A move that has just started can't be called off.
     booked = match state.grants.get(key) {
-      some(found) if found.status is :scheduled and tx.now < found.ends_at => found
+      some(found) if found.status is :scheduled => found
       else => state.live_grant(key, tx.now)
     }
 

@@ -1332,7 +1332,7 @@ fn book_start(acme: TestClient, kind: Start, starts_at: Moment) -> Reply {
 test "whatever waits for an overdue expiry waits for an overdue start, but no other partner does" {
   with_server(() => {
     (acme, bolt) = (new_partner("acme"), new_partner("bolt"))
-    _ = approved(ask_until(acme, "192.0.2.0/24", on_day(90)))
+    held = approved(ask_until(acme, "192.0.2.0/24", on_day(90)))
     (asked, cut) = (ask_until(bolt, "10.0.0.1", on_day(90)), exclude("bolt", "10.0.0.2"))
     _ = book_start(acme, each(Start.all), on_day(1))
     before = open_blocks()
@@ -1345,6 +1345,7 @@ test "whatever waits for an overdue expiry waits for an overdue start, but no ot
       gateway().get("/allowlist/changes?since=0"),
       operator().get("/addresses/192.0.2.1"),
       acme.get("/partners/acme/addresses"),
+      acme.get("{path_of(held)}/suggestion"),
       approve(asked),
       operator().delete(cut),
     ]
@@ -1434,6 +1435,109 @@ test "a move that starts while the service is stopped goes by its own start" {
     start([])
     expect open_blocks().has("192.0.2.0/24") == (now < ends_at) and end_date_of(held) == ends_at
     expect status_of(move) == if now < on_day(90) { "live" } else { "expired" }
+  })
+}
+
+// Sets the clock to a scheduled grant's start, at a time when the job won't notice for a moment.
+fn jump_to_start(grant: Reply) {
+  wait(1s)
+  set_clock(moment_at(grant, "starts_at"))
+  expect status_of(grant) == "scheduled"
+}
+
+test "traffic just after a handover counts for the new holder, before the job has run" {
+  with_server(() => {
+    _ = approved(ask_until(new_partner("acme"), "192.0.2.0/24", on_day(1)))
+    booked = approved(ask_from(new_partner("bolt"), "192.0.2.0/24", on_day(1)))
+    jump_to_start(booked)
+    expect report(["192.0.2.9"]).int_at("recorded") == 1
+    set_clock(on_day(8))
+    expect suggestion_of(booked) == ("tighter", ["192.0.2.9/32"])
+  })
+}
+
+type AfterStart = suggestion | next_move | end | cut
+
+test "a move counts as started from its start, before the job has run" {
+  with_server(() => {
+    acme = new_partner("acme")
+    (held, move) = ask_to_move_ahead(acme)
+    jump_to_start(approved(move))
+    match each(AfterStart.all) {
+      :suggestion => expect suggestion_of(move) == ("too_early", [])
+      :next_move => expect ask_to_move(acme, move, "10.0.0.1", 0s).status() == 201
+      :end => expect acme.post("{path_of(move)}/end", "").text_at("status") == "ended"
+      :cut => _ = exclude("acme", "198.51.100.0/24")
+    }
+
+    wait(5s)
+    expect end_date_of(held) == on_day(5)
+  })
+}
+
+test "a suggestion leaves out an exclusion from its start, before the job has run" {
+  with_server(() => {
+    grant = approved(ask_until(new_partner("acme"), "192.0.2.0/24", on_day(90)))
+    _ = exclude_from("acme", "192.0.2.128/25", on_day(8))
+    _ = report(["192.0.2.9", "192.0.2.200"])
+    wait(1s)
+    set_clock(on_day(8))
+    expect suggestion_of(grant) == ("tighter", ["192.0.2.9/32"])
+  })
+}
+
+// A change's time stands still through a small step back, so here the wait finds nothing overdue.
+test "an approval or a lift isn't refused for a grant that ended between its wait and its change" {
+  with_server(() => {
+    (handover, success) = each((Handover.approval, 200), (Handover.lift, 204))
+    (leaving, path) = prepare(handover)
+    wait(1s)
+    move_clock(1m)
+    _ = issue_key("acme")
+    move_clock(-30s)
+    expect holder_of("192.0.2.1") == "acme" and status_of(leaving) == "live"
+
+    expect hand_over(handover, path).status() == success
+    expect holder_of("192.0.2.1") == "bolt"
+  })
+}
+
+test "of two bookings for the same dates that are approved at once, only one wins" {
+  with_server(() => {
+    asked = ["acme", "bolt"].map(name => ask_from(new_partner(name), "10.0.0.0/8", on_day(1)))
+    statuses = simulate(only: [], () => tasks.map_index(2, i => approve(asked[i]).status()))
+    expect statuses.sorted() == [200, 409]
+    set_clock(on_day(1))
+    expect holder_of("10.0.0.1") == if statuses[0] == 200 { "acme" } else { "bolt" }
+  })
+}
+
+test "whatever fails and whoever calls during a handover, the list and its version stay" {
+  with_server(() => {
+    (acme, bolt) = (new_partner("acme"), new_partner("bolt"))
+    _ = approved(ask_until(acme, "192.0.2.0/25", on_day(1)))
+    _ = approved(ask_until(acme, "192.0.2.128/25", on_day(90)))
+    _ = exclude_from("acme", "192.0.2.128/25", on_day(1))
+    _ = approved(ask_from(bolt, "192.0.2.0/24", on_day(1)))
+    spare = approved(ask_from(acme, "10.0.0.1", on_day(50)))
+    list = gateway().get("/allowlist").body
+
+    replies = simulate(() => {
+      set_clock(on_day(1))
+      tasks.map_index(4, i => match i {
+        0 => acme.post("{path_of(spare)}/end", "")
+        1 => report(["192.0.2.1"])
+        else => gateway().get("/allowlist")
+      })
+    })
+
+    for reply in replies[2..] {
+      if reply.end is :status(200) { expect reply.body == list }
+    }
+
+    set_clock(on_day(2))
+    wait(2m)
+    expect gateway().get("/allowlist").body == list and addresses_of(bolt) == ["192.0.2.0/24"]
   })
 }
 
@@ -1759,7 +1863,7 @@ test "each route keeps partners apart" {
   access_test.run(with_server, set_up_customer, [asks_for_blocks])
 }
 
-type Secret = request | grant | rejection | ended_grant | exclusion | traffic | key
+type Secret = request | grant | booking | rejection | ended_grant | exclusion | traffic | key
 
 // Gives Acme a record that Bolt mustn't learn of. Its addresses are among those that Bolt asks for,
 // or next to those that Bolt holds.
@@ -1768,6 +1872,7 @@ fn make_secret(acme: TestClient, secret: Secret, earlier: Reply) -> Reply {
   match secret {
     :request => ask(acme, blocks)
     :grant => live_grant(acme, blocks)
+    :booking => approved(ask_between(acme, blocks, on_day(30), on_day(90)))
     :rejection => operator().post("{path_of(ask(acme, blocks))}/reject", "")
     :ended_grant => acme.post("{path_of(earlier)}/end", "")
     :exclusion => operator().post("/partners/acme/exclusions", `{"block":"192.0.2.0/24"}`)
@@ -1827,6 +1932,31 @@ test "no route tells a partner that another's grant has reached its end date" {
     _ = bolt.post("{path_of(waiting)}/reject", "")
     _ = bolt.post("{path_of(ours)}/end", "")
     for path in [path_of(waiting), cut, "/partners/bolt/keys/{key}"] { _ = bolt.delete(path) }
+  })
+}
+
+test "no route tells a partner that another's grant or exclusion has reached its start" {
+  set_time_limit(5m)
+  kind = each(Start.all)
+  two_worlds.run(with_server, worlds => {
+    (acme, bolt) = (new_partner("acme"), new_partner("bolt"))
+    ours = live_grant(bolt, ["10.0.0.0/24"], day * 90)
+    booked = approved(ask_from(bolt, "10.0.1.0/24", on_day(30)))
+    _ = report(["10.0.0.1"])
+    (cut, key) = (exclude("bolt", "10.0.0.0/30"), issue_key("bolt").text_at("id"))
+    _ = worlds.secretly_either(
+      owner: operator(),
+      outsiders: [bolt],
+      () => book_start(acme, kind, on_day(1)),
+      () => book_start(acme, kind, on_day(80)),
+    )
+
+    set_disk_fault(:full)
+    move_clock(day * 7)
+    _ = ask_from(bolt, "198.51.100.0/24", on_day(10))
+    _ = ask_to_move(bolt, ours, "198.51.100.0/24", 1h)
+    for action in ["reject", "end"] { _ = bolt.post("{path_of(booked)}/{action}", "") }
+    for path in [path_of(booked), cut, "/partners/bolt/keys/{key}"] { _ = bolt.delete(path) }
   })
 }
 

@@ -38,7 +38,19 @@ pub fn State.has_own_overdue(self, partner: Str, now: Moment) -> Bool {
     @is_overdue((partner, id), now) or @is_cut_overdue((partner, id), now)
   }
 
-  @booked_grants(partner).any(((_, row)) => row.due_at() <= now)
+  @has_own_overdue_start(partner, now)
+    or @booked_grants(partner).any(((_, row)) => row.ends_at <= now)
+}
+
+pub fn State.has_own_overdue_start(self, partner: Str, now: Moment) -> Bool {
+  claim result == any id: Text {
+    @is_cut_overdue((partner, id), now)
+      or (@grants.row((partner, id)) is some(row)
+        and row.status is :scheduled
+        and row.start() <= now)
+  }
+
+  @booked_grants(partner).any(((_, row)) => row.status is :scheduled and row.start() <= now)
     or @exclusions_of(partner).any(((_, row)) => row.is_scheduled and row.start() <= now)
 }
 
@@ -55,6 +67,12 @@ pub fn State.advance(edit self, now: Moment) {
   @start_overlaps(now)
   for partner in @overdue_partners(now) { @close_due(partner, now) }
   for partner in @overdue_partners(now) { @open_due(partner, now) }
+}
+
+// The same, but only if any of it is this partner's, so that others' bookings can't get in the way
+// of a change that's just about this one.
+pub fn State.advance_for(edit self, partner: Str, now: Moment) {
+  if @has_own_overdue(partner, now) { @advance(now) }
 }
 
 // Begins the overlap of each move that's due, as of its own start. That needs the old grants and

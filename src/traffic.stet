@@ -7,6 +7,7 @@ import server/verbs { Verbs }
 import ./access { ForPartner, Gateway }
 import ./block_set { BlockSet }
 import ./blocks { Address, Block, covers }
+import ./expiry
 import ./grant { Blocks }
 import ./state { State, database }
 import ./suggestion
@@ -36,6 +37,7 @@ data Receipt is Json { recorded: Int, ignored: Int }
 fn report(gateway: Gateway, request: Request, sent: Report) -> Response {
   addresses = sent.addresses.map(ip => Address.of(ip))
   database.write(request, gateway.caller, (state, tx) => {
+    state.advance(tx.now)  // An address may just have changed hands.
     recorded = state.sightings.record_all(state.allowlist, addresses, tx.now)
     http.json_of(200, Receipt { recorded, ignored: addresses.size - recorded })
   })
@@ -45,6 +47,11 @@ type Verdict = too_early | no_traffic | already_tight | too_much_traffic | tight
 data Suggestion is Json { verdict: Verdict, blocks: List<Block>? = none }
 
 fn suggest(who: ForPartner, request: Request, id: Str) -> Suggestion {
+  // An overdue expiry needs no wait, since a grant counts as over from its end date.
+  if database.state().has_own_overdue_start(who.partner, Clock.now()) {
+    expiry.catch_up_for(who.partner)
+  }
+
   now = Clock.now()
   database.read(request, state => suggestion_for(state, who.partner, id, now))
 }
