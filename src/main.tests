@@ -9,8 +9,8 @@ import server/scenarios {
   power_loss, set_disk_fault, start, wait,
 }
 import server/two_worlds
-import ./model { Model, ModelCut, ModelGrant, ModelMove, Net, Outcome, Spot, Stage, Who, all_spots }
-import ./samples { Host, Range }
+import ./model { Model, ModelGrant, ModelMove, Net, Outcome, Spot, Stage, Who, all_spots }
+import ./samples { Host, HostBits, Range }
 
 with scenarios
 
@@ -1559,8 +1559,17 @@ table Jump          | hours: Int {
   month_less_a_week | 552
 }
 
+// How far ahead something is booked.
+table Lead    | hours: Int {
+  passed      | 0
+  one_hour    | 1
+  two_hours   | 2
+  three_hours | 3
+  week        | 168
+}
+
 // A request is approved at once, unless it `waits` for a later step to decide on it.
-data Wanted { first: Net, second: Net?, third: Net?, term: Term, waits: Bool }
+data Wanted { first: Net, second: Net?, third: Net?, lead: Lead?, term: Term, waits: Bool }
 
 // A u8 picks one of the grants or exclusions so far.
 type Step =
@@ -1570,11 +1579,12 @@ type Step =
   | reject(u8)
   | withdraw(u8)
   | end(u8)
-  | cut(Who, Net)
+  | cut(Who, Net, Lead?)
   | lift(u8)
   | traffic(Spot, List<Spot>)
   | clock(Jump)
   | restart
+  | outage(Jump)
 
 type Steps = List<Step> where it.size <= 20
 
@@ -1582,8 +1592,15 @@ fn Wanted.nets(self) -> List<Net> { [some(@first), @second, @third].filter_map(n
 
 fn Wanted.blocks(self) -> List<Text> { @nets().map(net => net.cidr()) }
 
-// It ends on the half hour, so that the time that requests take makes no difference.
-fn Wanted.duration(self) -> Duration { 1h * @term.hours - 30m }
+// Dates are on the half hour, so that the time that requests take makes no difference.
+fn Model.date_in(self, hours: Int) -> Int { @minute + hours * 60 - 30 }
+
+fn time_at(minute: Int) -> Moment { on_day(0) + 1m * minute }
+
+// Returns the nearest half hour to a time in a reply, in the model's minutes.
+fn minute_at(reply: Reply, path: Str) -> Int {
+  (moment_at(reply, path) + 15m - on_day(0)).seconds().floor_div(30 * 60) * 30
+}
 
 // Usually picks a grant at this stage, and sometimes any, which the service may have to refuse.
 fn Model.pick(self, pick: u8, stage: Stage) -> Int? {
@@ -1595,17 +1612,52 @@ fn Model.pick(self, pick: u8, stage: Stage) -> Int? {
 
 fn expect_outcome(reply: Reply, success: Int, outcome: Outcome) {
   expect reply.status() == if outcome is :done { success } else { 409 }
-  if outcome is not :done { expect reply.text_at("error") == outcome.name }
+  match outcome {
+    :done => {}
+    :address_taken(clash) => {
+      (block, _, _) = clash_in(reply)
+      expect minute_at(reply, "from") == clash.from
+      nets = clash.spots.flat_map(spot => List.filled_by(6, bits => {
+        Net { family: spot.family, range: Range { host: spot.host, bits } }
+      }))
+
+      expect nets.any(net => {
+        net.cidr() == block and all_spots().all(spot => not net.has(spot) or clash.spots.has(spot))
+      })
+    }
+    else => expect reply.text_at("error") == "{outcome}".trim_prefix(":")
+  }
 }
 
-fn note_request(edit model: Model, asked: Reply, who: Who, wanted: Wanted, replaces: ModelMove?) {
+fn request(
+  edit model: Model,
+  partners: [TestClient],
+  who: Who,
+  wanted: Wanted,
+  replaces: ModelMove?,
+) {
+  lead = wanted.lead?.hours else 0
+  (start, end) = (model.date_in(lead), model.date_in(lead + wanted.term.hours))
+  var body = json.object().put("blocks", wanted.blocks()).put("ends_at", time.format(time_at(end)))
+  if wanted.lead is not none { body = body.put("starts_at", time.format(time_at(start))) }
+  if replaces is some(move) {
+    named = json.object().put("grant", operator().get(move.path).text_at("id"))
+    body = body.object("replaces", named.put("overlap_seconds", move.overlap_hours * 3_600))
+  }
+
+  asked = partners[Int(who)].post("/partners/{who.name}/grants", body.finish())
+  if replaces is some(move)
+      and model.grants.any(grant => grant.path == move.path and grant.stage is not :live) {
+    return expect_outcome(asked, 201, :not_live)
+  }
+
   expect asked.status() == 201
-  end_hour = model.hour + wanted.term.hours
   model.grants.push(ModelGrant {
     path: path_of(asked),
     who,
     nets: wanted.nets(),
-    end_hour,
+    start: if wanted.lead is none { none } else { start },
+    end,
     replaces,
   })
 
@@ -1617,16 +1669,10 @@ fn note_request(edit model: Model, asked: Reply, who: Who, wanted: Wanted, repla
 // Takes one step in both the service and the model.
 fn take_step(edit model: Model, partners: [TestClient], step: Step) {
   match step {
-    :grant(who, wanted) => {
-      asked = ask(partners[Int(who)], wanted.blocks(), wanted.duration())
-      note_request(edit model, asked, who, wanted, none)
-    }
+    :grant(who, wanted) => request(edit model, partners, who, wanted, none)
     :move(pick, wanted, overlap_hours) => {
-      ModelGrant { path, who, stage, .. } = model.grants[model.pick(pick, :live) else return]
-      (partner, grant) = (partners[Int(who)], operator().get(path))
-      asked = ask_to_replace(partner, grant, wanted.blocks(), wanted.duration(), 1h * overlap_hours)
-      if stage is not :live { return expect_outcome(asked, 201, :not_live) }
-      note_request(edit model, asked, who, wanted, ModelMove { path, overlap_hours })
+      ModelGrant { path, who, .. } = model.grants[model.pick(pick, :live) else return]
+      request(edit model, partners, who, wanted, ModelMove { path, overlap_hours })
     }
     :approve(pick) => {
       at = model.pick(pick, :pending) else return
@@ -1644,11 +1690,15 @@ fn take_step(edit model: Model, partners: [TestClient], step: Step) {
       expect_outcome(reply, 204, model.withdraw(at))
     }
     :end(pick) => {
-      at = model.pick(pick, :live) else return
+      at = model.pick(pick, if pick % 4 == 0 { :scheduled } else { :live }) else return
       reply = partners[Int(model.grants[at].who)].post("{model.grants[at].path}/end", "")
       expect_outcome(reply, 200, model.end(at))
     }
-    :cut(who, net) => model.cuts.push(ModelCut { path: exclude(who.name, net.cidr()), who, net })
+    :cut(who, net, none) => model.cut(exclude(who.name, net.cidr()), who, net, model.minute)
+    :cut(who, net, some(lead)) => {
+      start = model.date_in(lead.hours)
+      model.cut(exclude_from(who.name, net.cidr(), time_at(start)), who, net, start)
+    }
     :lift(pick) => {
       if model.cuts.is_empty() { return }
       at = pick % model.cuts.size
@@ -1662,9 +1712,11 @@ fn take_step(edit model: Model, partners: [TestClient], step: Step) {
       expect receipt.int_at("ignored") == spots.size - receipt.int_at("recorded")
       expect_same_holder(model, first)
     }
-    :clock(jump) => {
+    :clock(jump) | :outage(jump) => {
       visits = model.visits.size
+      if step is :outage(_) { kill() }
       move_clock(1h * jump.hours)
+      if step is :outage(_) { start([]) }
       model.move_clock(jump.hours)
 
       // Nothing waits for the job that forgets traffic, as reads do for an expiry.
@@ -1714,6 +1766,10 @@ fn expect_same_grants(model: Model) {
     own = model.grants.filter(grant => grant.who == who)
     expect grants_at("/partners/{who.name}/grants") == paths_and_stages(own).reversed()
   }
+
+  for grant in model.grants.filter(each_grant => each_grant.stage is not :ended) {
+    expect minute_at(operator().get(grant.path), "ends_at") == grant.end
+  }
 }
 
 fn expect_same_holder(model: Model, spot: Spot) {
@@ -1761,7 +1817,7 @@ test "the service agrees with a plain model, and so do its changes since every v
 fn grant_halves(who: Who, host: Host) -> Step {
   range = Range { host, bits: 4 }
   (first, second) = (Net { family: :ipv4, range }, Net { family: :ipv6, range })
-  :grant(who, Wanted { first, second, third: none, term: :year, waits: false })
+  :grant(who, Wanted { first, second, third: none, lead: none, term: :year, waits: false })
 }
 
 // Drawn steps seldom get as far as a suggestion by themselves.
@@ -1783,11 +1839,11 @@ fn in_ipv4(range: Range) -> Net { Net { family: :ipv4, range } }
 
 fn for_a_year(ranges: [Range; 2]) -> Wanted {
   (first, second) = (in_ipv4(ranges[0]), in_ipv4(ranges[1]))
-  Wanted { first, second, third: none, term: :year, waits: false }
+  Wanted { first, second, third: none, lead: none, term: :year, waits: false }
 }
 
 fn cuts_from_acme(ranges: [Range]) -> List<Step> {
-  ranges.map(range => Step.cut(:acme, in_ipv4(range)))
+  ranges.map(range => Step.cut(:acme, in_ipv4(range), none))
 }
 
 test "on a move among exclusions, the service agrees with a plain model" (
@@ -1815,6 +1871,46 @@ test "as exclusions are lifted from week-old grants, the service agrees with a p
   steps.push(:clock(:week))
   for jump in jumps { steps.append([:lift(0), :clock(jump)]) }
   compare_with_model(steps)
+}
+
+// A few wide blocks, so that bookings often clash, touch or are cut out.
+table Plot | host: Host | bits: HostBits {
+  whole    | 0          | 5
+  lower    | 0          | 4
+  upper    | 16         | 4
+  corner   | 0          | 3
+}
+
+fn Plot.net(self) -> Net { in_ipv4(Range { host: @host, bits: @bits }) }
+
+fn Plot.wanted(self, lead: Lead?, term: Term) -> Wanted {
+  Wanted { first: @net(), second: none, third: none, lead, term, waits: false }
+}
+
+type BookingStep =
+  | grant(Who, Plot, Lead?, Term)
+  | move(u8, Plot, Lead, Term, Hours)
+  | cut(Who, Plot, Lead)
+  | lift(u8)
+  | end(u8)
+  | hour
+
+test "as bookings clash and fall due, the service agrees with a plain model" (
+  drawn: [BookingStep; 12],
+  outage: Jump,
+) {
+  set_time_limit(120s)
+  steps = drawn[..].map(step => match step {
+    :grant(who, plot, lead, term) => Step.grant(who, plot.wanted(lead, term))
+    :move(pick, plot, lead, term, overlap) => Step.move(pick, plot.wanted(lead, term), overlap)
+    :cut(who, plot, lead) => Step.cut(who, plot.net(), lead)
+    :lift(pick) => Step.lift(pick)
+    :end(pick) => Step.end(pick)
+    :hour => Step.clock(:hour)
+  })
+
+  opening: List<Step> = [:grant(:acme, Plot.lower.wanted(none, :week))]
+  compare_with_model(opening + steps + [:outage(outage), :clock(:hour), :outage(:week)])
 }
 
 // Returns a block that's different for each of the access test's partners.

@@ -1,5 +1,6 @@
 // A plain model of the service, written from SPEC.md and NOTES.md. It calls none of the service's
-// code, works out each host's holders afresh, and counts time in whole hours.
+// code, works out each host's holders afresh, and counts time in minutes. Its clock is always
+// on the hour.
 import ./samples { Host, Range, fewest_ranges, host_count }
 
 pub type Who = acme | bolt
@@ -25,7 +26,7 @@ fn Spot.shares_subnet(self, other: Spot) -> Bool {
   @family == other.family and (@family is :ipv4 or @host / 4 == other.host / 4)
 }
 
-fn Net.has(self, spot: Spot) -> Bool { spot.family == @family and @range.has(spot.host) }
+pub fn Net.has(self, spot: Spot) -> Bool { spot.family == @family and @range.has(spot.host) }
 
 pub fn Net.cidr(self) -> Text {
   first = Spot { family: @family, host: (@range.host >> @range.bits) << @range.bits }
@@ -43,39 +44,71 @@ fn fewest_nets(is_open: fn(Spot) -> Bool) -> List<Net> {
   })
 }
 
-pub type Stage = pending | rejected | live | expired | ended
+pub type Stage = pending | rejected | scheduled | live | expired | ended
 
 // `path` is where the service keeps the record.
 pub data ModelGrant {
   path: Text,
   who: Who,
   nets: List<Net>,
-  end_hour: Int,
+  start: Int?,  // as it was asked for
+  end: Int,
   replaces: ModelMove? = none,
   stage: Stage = :pending,
-  approved_hour: Int = 0,
-  lift_hours: List<Int> = [],  // of the lifts that gave it an address back
+  approved: Int = 0,
+  lifts: List<Int> = [],  // the minutes of the lifts that gave it an address back
 }
 
-pub data ModelMove { path: Text, overlap_hours: Int }
-pub data ModelCut { path: Text, who: Who, net: Net }
+fn ModelGrant.begins(self) -> Int { max(@approved, @start else @approved) }
 
-pub data ModelVisit { who: Who, spot: Spot, hour: Int }
+pub data ModelMove { path: Text, overlap_hours: Int }
+pub data ModelCut { path: Text, who: Who, net: Net, start: Int, has_started: Bool }
+
+pub data ModelVisit { who: Who, spot: Spot, minute: Int }
 
 pub data Model {
-  hour: Int = 0,
+  minute: Int = 0,
   grants: List<ModelGrant> = [],
   cuts: List<ModelCut> = [],
   visits: List<ModelVisit> = [],
 }
 
 // What a request comes to. The refusals have the names of the service's errors.
-pub type Outcome = done | not_pending | not_live | already_ended | all_excluded | address_taken
+pub type Outcome =
+  | done
+  | not_pending
+  | not_live
+  | already_ended
+  | all_excluded
+  | address_taken(Clash)
+
+// The first minute at which both partners would hold some hosts, and those hosts.
+pub data Clash { from: Int, spots: List<Spot> }
 
 fn Model.opens(self, grant: ModelGrant, spot: Spot) -> Bool {
   grant.stage is :live
     and grant.nets.any(net => net.has(spot))
-    and not @cuts.any(cut => cut.who == grant.who and cut.net.has(spot))
+    and not @cuts.any(cut => cut.has_started and cut.who == grant.who and cut.net.has(spot))
+}
+
+// Whether the host is in the grant, and not cut out at this minute.
+fn Model.spares(self, grant: ModelGrant, spot: Spot, minute: Int) -> Bool {
+  grant.nets.any(net => net.has(spot)) and not @cuts.any(cut => {
+    cut.who == grant.who and cut.net.has(spot) and (cut.has_started or cut.start <= minute)
+  })
+}
+
+fn Model.will_hold(self, who: Who, spot: Spot, minute: Int) -> Bool {
+  @grants.any(grant => {
+    has_begun = grant.stage is :live or (grant.stage is :scheduled and grant.begins() <= minute)
+    grant.who == who and has_begun and minute < grant.end and @spares(grant, spot, minute)
+  })
+}
+
+// Returns the dates that are still to come, in order.
+fn Model.dates(self) -> List<Int> {
+  all = @grants.flat_map(grant => [grant.begins(), grant.end]) + @cuts.map(cut => cut.start)
+  all.filter(minute => minute > @minute).sorted()
 }
 
 fn Model.holds(self, who: Who, spot: Spot) -> Bool {
@@ -95,15 +128,16 @@ pub fn Model.holder_of(self, spot: Spot) -> (Who, Text)? {
 
 // Returns how many of the hosts had a holder.
 pub fn Model.report(edit self, spots: [Spot]) -> Int {
-  visits = spots.filter_map(spot => ModelVisit { who: (try @holder_of(spot)).0, spot, hour: @hour })
+  visits =
+    spots.filter_map(spot => ModelVisit { who: (try @holder_of(spot)).0, spot, minute: @minute })
   @visits.extend(visits)
   visits.size
 }
 
 // Returns a live grant's verdict, and the blocks that are suggested, if any.
 pub fn Model.suggestion(self, grant: ModelGrant) -> (Text, List<Text>) {
-  starts = grant.lift_hours + [grant.approved_hour]
-  if starts.any(start => @hour - start < 7 * 24) { return ("too_early", []) }
+  starts = grant.lifts + [grant.begins()]
+  if starts.any(start => @minute - start < 7 * 24 * 60) { return ("too_early", []) }
   used = all_spots().filter(spot => {
     @opens(grant, spot) and @visits.any(visit => visit.who == grant.who and visit.spot == spot)
   })
@@ -134,25 +168,23 @@ fn smallest_net(spots: [Spot]) -> Net {
 
 pub fn Model.approve(edit self, at: Int) -> Outcome {
   if @grants[at].stage is not :pending { return :not_pending }
-  if @grants[at].end_hour <= @hour { return :already_ended }
-  var next = copy self
-  next.grants[at].stage = :live
-  next.grants[at].approved_hour = @hour
-  if @grants[at].replaces is some(move) {
-    if @grants.any(grant => grant.path == move.path and grant.stage is :live)
-        and not all_spots().any(spot => next.opens(next.grants[at], spot)) {
-      return :all_excluded
-    }
-
-    for edit grant in next.grants {
-      if grant.path == move.path {
-        grant.end_hour = min(grant.end_hour, @hour + move.overlap_hours)
-      }
-    }
+  if @grants[at].end <= @minute { return :already_ended }
+  start = max(@grants[at].start else @minute, @minute)
+  if @grants[at].replaces is some(move)
+      and @grants.any(grant => grant.path == move.path and grant.stage is :live)
+      and not all_spots().any(spot => @spares(@grants[at], spot, start)) {
+    return :all_excluded
   }
 
-  next.move_clock(0)
+  var next = copy self
+  next.grants[at].stage = :scheduled
+  next.grants[at].approved = @minute
+  next.tick()
   @become(next)
+}
+
+pub fn Model.cut(edit self, path: Str, who: Who, net: Net, start: Int) {
+  @cuts.push(ModelCut { path, who, net, start, has_started: start <= @minute })
 }
 
 pub fn Model.reject(edit self, at: Int) -> Outcome {
@@ -168,7 +200,7 @@ pub fn Model.withdraw(edit self, at: Int) -> Outcome {
 }
 
 pub fn Model.end(edit self, at: Int) -> Outcome {
-  if @grants[at].stage is not :live { return :not_live }
+  if @grants[at].stage is not :live | :scheduled { return :not_live }
   @grants[at].stage = :ended
   :done
 }
@@ -178,26 +210,52 @@ pub fn Model.lift(edit self, at: Int) -> Outcome {
   _ = next.cuts.remove(at)
   for index, grant in @grants {
     if all_spots().any(spot => next.opens(grant, spot) and not @opens(grant, spot)) {
-      next.grants[index].lift_hours.push(@hour)
+      next.grants[index].lifts.push(@minute)
     }
   }
 
   @become(next)
 }
 
-// What has expired or been forgotten stays so, even if the clock then goes back.
+// The model never stops, so it takes each date in turn. What has started, expired or been forgotten
+// stays so, even if the clock then goes back.
 pub fn Model.move_clock(edit self, hours: Int) {
-  @hour += hours
-  now = @hour
-  @visits.retain(visit => now - visit.hour < 30 * 24)
+  now = @minute + hours * 60
+  while @dates().first() is some(date) and date <= now {
+    @minute = date
+    @tick()
+  }
+
+  @minute = now
+  @visits.retain(visit => now - visit.minute < 30 * 24 * 60)
+}
+
+// Does what's due at this minute.
+fn Model.tick(edit self) {
+  now = @minute
+  for edit cut in @cuts {
+    if cut.start <= now { cut.has_started = true }
+  }
+
+  for at in 0..@grants.size {
+    if @grants[at].stage is not :scheduled or now < @grants[at].begins() { continue }
+    @grants[at].stage = :live
+    move = (copy @grants[at].replaces) else continue
+    if not all_spots().any(spot => @opens(@grants[at], spot)) { continue }
+    for edit grant in @grants {
+      if grant.path == move.path { grant.end = min(grant.end, now + move.overlap_hours * 60) }
+    }
+  }
+
   for edit grant in @grants {
-    if grant.stage is :live and grant.end_hour <= @hour { grant.stage = :expired }
+    if grant.stage is :live and grant.end <= now { grant.stage = :expired }
   }
 }
 
 fn Model.become(edit self, take next: Model) -> Outcome {
-  if all_spots().any(spot => next.holds(:acme, spot) and next.holds(:bolt, spot)) {
-    return :address_taken
+  for from in [@minute] + next.dates() {
+    spots = all_spots().filter(spot => Who.all.all(who => next.will_hold(who, spot, from)))
+    if not spots.is_empty() { return :address_taken(Clash { from, spots }) }
   }
 
   self = next
