@@ -423,6 +423,8 @@ fn BlockSet.enclosing(self, block: Block) -> Block? {
     }
   }
 
+  // This saves a walk, which gets slow in a change that has already made many edits.
+  if @lists(block) { return block }
   nearest = try @last_to_start_by(block.first)
   if nearest.contains(block) { nearest } else { none }
 }

@@ -44,12 +44,16 @@ fn main() {
   http_config = http.Config {
     max_body: 65_536,
     staff_role: access.operator_role,
+    max_background_slice: 60s,  // for all that's due at once
     logged_params: ["partner", "id"],
   }
 
   // Check the settings first, since opening the data may upgrade it, and that can't be undone.
   http_config.validate(host)
-  with saved_state.Store = database.open() {
+
+  // All that's due is one change, which would be refused forever if it were over a limit.
+  with saved_state.Store =
+      database.open(saved_state.Options { max_change_bytes: system.no_limit }) {
     cores.each(config.core_count(port), _ => {
       http.serve(
         host,
