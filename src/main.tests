@@ -1913,6 +1913,34 @@ test "as bookings clash and fall due, the service agrees with a plain model" (
   compare_with_model(opening + steps + [:outage(outage), :clock(:hour), :outage(:week)])
 }
 
+// Drawn steps seldom have a move fall due in an outage, or lift a cut that a booking relies on.
+test "on moves and cuts that fall due in an outage, the service agrees with a plain model" (
+  moves: [(Plot, Lead, Term, Hours); 2],
+  cuts: [(Plot, Lead); 2],
+) {
+  set_time_limit(120s)
+  var steps: List<Step> = [:grant(:acme, Plot.whole.wanted(none, :year))]
+  for (plot, lead, term, overlap) in moves {
+    steps.push(:move(0, plot.wanted(lead, term), overlap))
+  }
+
+  for (plot, lead) in cuts { steps.push(:cut(:acme, plot.net(), lead)) }
+  compare_with_model(steps + [:outage(:week), :outage(:week_back)])
+}
+
+test "on lifts around booked handovers, the service agrees with a plain model" (
+  cuts: [(Plot, Lead); 3],
+  bookings: [(Plot, Lead, Term); 3],
+  picks: [u8; 3],
+) {
+  set_time_limit(120s)
+  var steps: List<Step> = [:grant(:acme, Plot.whole.wanted(none, :year))]
+  for (plot, lead) in cuts { steps.push(:cut(:acme, plot.net(), lead)) }
+  for (plot, lead, term) in bookings { steps.push(:grant(:bolt, plot.wanted(lead, term))) }
+  for pick in picks { steps.append([:lift(pick), :clock(:hour)]) }
+  compare_with_model(steps + [:clock(:week)])
+}
+
 // Returns a block that's different for each of the access test's partners.
 fn block_for(name: Str, number: Int) -> Text {
   "10.{name.bytes.sum(byte => Int(byte)) % 256}.{number}.0/24"
