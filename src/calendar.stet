@@ -25,6 +25,16 @@ pub spec fn Calendar.has(self, address: Address, at: Moment) -> Bool {
   books(@bookings, address, at) and not reaches(@cuts, address, at)
 }
 
+// Returns every address that's ever booked, even if it's cut out.
+pub fn Calendar.addresses(self) -> BlockSet {
+  claim result.is_compact()
+  claim every address: Address, at: Moment {
+    if @has(address, at) { result.has(address) }
+  }
+
+  BlockSet.of(@bookings.map(booking => booking.block))
+}
+
 // Leaves out the bookings that have none of these addresses.
 pub fn Calendar.near(self, addresses: BlockSet) -> Calendar {
   claim every address: Address, at: Moment {

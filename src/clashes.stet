@@ -1,49 +1,237 @@
 // Keeps an address from being booked to two partners for the same moment.
 part of state
 
+// No address is booked to two partners for the same moment. `rules` proves that every change keeps
+// it so.
+pub spec fn State.has_no_clash(self) -> Bool {
+  every one: Text, other: Text, address: Address, at: Moment {
+    if @is_entitled_at(one, address, at) and @is_entitled_at(other, address, at) { one == other }
+  }
+}
+
+// Whether two partners are both due to hold the address at this time.
+spec fn State.is_clash(self, one: Str, other: Str, address: Address, at: Moment) -> Bool {
+  one != other and @is_entitled_at(one, address, at) and @is_entitled_at(other, address, at)
+}
+
+spec fn State.has_rival_from(self, partner: Str, now: Moment) -> Bool {
+  any other: Text, address: Address, at: Moment {
+    now <= at and @is_clash(partner, other, address, at)
+  }
+}
+
+// Whether nobody is due to hold anything that they weren't before.
+spec fn State.books_no_more_than(self, before: State) -> Bool {
+  every partner: Text, address: Address, at: Moment {
+    if @is_entitled_at(partner, address, at) { before.is_entitled_at(partner, address, at) }
+  }
+}
+
+// After one partner's rows are edited, only its own clashes from now on need to be looked for.
+proof fn edit_adds_no_clash(before: State, after: State, edited: Str, now: Moment) {
+  require every key: (Text, Text) {
+    key.0 == edited
+      or (identical(after.grants.row(key), before.grants.row(key))
+        and identical(after.exclusions.row(key), before.exclusions.row(key)))
+  }
+
+  claim if before.has_no_clash()
+      and after.is_settled(now)
+      and not after.has_rival_from(edited, now) {
+    after.has_no_clash()
+  }
+
+  prove every partner: Text, address: Address, at: Moment {
+    partner == edited
+      or after.is_granted_at(partner, address, at) == before.is_granted_at(partner, address, at)
+  }
+
+  prove every partner: Text, address: Address, at: Moment {
+    partner == edited
+      or after.is_excluded_at(partner, address, at) == before.is_excluded_at(partner, address, at)
+  }
+
+  dates_agree(after, now)
+}
+
 // Returns a partner's live and scheduled grants.
 fn State.booked_grants(self, partner: Str) -> List<((Text, Text), Grant)> {
+  claim every (key, row) in result {
+    key.0 == partner and row.is_booked() and @grants.row((partner, key.1)) == some(row)
+  }
+
+  claim every id: Text {
+    if @grants.row((partner, id)) is some(row) and row.is_booked() {
+      result.has(((partner, id), row))
+    }
+  }
+
   @grants.all_with_key(it => it.live, partner).to_list()
     + @grants.all_with_key(it => it.scheduled, partner).to_list()
 }
 
 // Returns what a partner is due to hold from now on.
 fn State.calendar_of(self, partner: Str, now: Moment) -> Calendar {
-  bookings = @booked_grants(partner).flat_map(((_, row)) => {
-    from = if row.status is :scheduled { max(row.start(), now) } else { now }
-    row.blocks.map(block => Booking { block, from, until: row.ends_at })
-  })
+  claim every address: Address, at: Moment {
+    result.has(address, at) == (now <= at and @is_entitled_at(partner, address, at))
+  }
+
+  bookings = @booked_grants(partner).flat_map(((_, row)) => bookings_of(row, now))
+  prove every address: Address, at: Moment {
+    books(bookings, address, at) == (now <= at and @is_granted_at(partner, address, at))
+  }
 
   cuts = @exclusions_of(partner).map(((_, row)) => {
     Onset { block: row.block, from: if row.is_scheduled { row.start() } else { now } }
   })
 
+  prove every address: Address, at: Moment {
+    if now <= at {
+      reaches(cuts, address, at) == @is_excluded_at(partner, address, at)
+    }
+  }
+
   Calendar { bookings, cuts }
 }
 
-// Fails with 409 if the partner and another are due to hold one address later on. Two live grants
-// that ever clash do so now, which `compile` finds, so this only looks for a scheduled one's.
-fn State.refuse_later_clash(self, partner: Str, now: Moment) {
-  candidates = if @grants.count_by(it => it.scheduled, partner) > 0 {
-    @grants.all_by(it => it.due.index).to_list()
-  } else {
-    @grants.all_by(it => it.scheduled).to_list()
+fn bookings_of(row: Grant, now: Moment) -> List<Booking> {
+  claim every address: Address, at: Moment {
+    if row.is_booked() {
+      books(result, address, at) == (now <= at and runs_at(row, at) and covers(row.blocks, address))
+    }
   }
 
-  if candidates.is_empty() { return }
-  ours = @calendar_of(partner, now)
-  wanted = BlockSet.of(ours.bookings.map(booking => booking.block))
-  near = candidates.filter(((key, row)) => {
-    key.0 != partner and wanted.find_any_overlap(row.blocks) is not none
-  })
+  from = if row.status is :scheduled { max(row.start(), now) } else { now }
+  row.blocks.map(block => Booking { block, from, until: row.ends_at })
+}
 
-  clashes = Set.of(near.map(((key, _)) => key.0)).keys().filter_map(rival => {
-    (copy rival, try ours.first_clash(@calendar_of(rival, now).near(wanted)))
-  })
+// Fails with 409 if the partner and another are due to hold one address later on.
+fn State.refuse_later_clash(self, partner: Str, now: Moment) {
+  claim if fails { @has_rival_from(partner, now) }
+  claim if succeeds and not @has_rival(partner) { not @has_rival_from(partner, now) }
 
-  if clashes.min_by(((_, clash)) => clash.from) is some((rival, clash)) {
+  if @find_later_clash(partner, now) is some((rival, clash)) {
+    prove @is_clash(partner, rival, clash.block.first, clash.from)
     fail address_taken(clash, rival)
   }
+}
+
+// Returns the partner's earliest clash from now on, and whom it's with. Two live grants that ever
+// clash do so now, which `compile` finds, so this may overlook those.
+fn State.find_later_clash(self, partner: Str, now: Moment) -> (Text, Onset)? {
+  claim every address: Address {
+    if result is some((rival, clash)) and clash.block.has(address) {
+      now <= clash.from and @is_clash(partner, rival, address, clash.from)
+    }
+  }
+
+  claim every other: Text, address: Address, at: Moment {
+    if not @has_rival(partner) and now <= at and @is_clash(partner, other, address, at) {
+      result is some((_, clash)) and clash.from <= at
+    }
+  }
+
+  candidates = @grants_in_the_way(partner)
+  if candidates.is_empty() { return none }
+  ours = @calendar_of(partner, now)
+  wanted = ours.addresses()
+  rivals = partners_near(candidates, wanted)
+  prove every other: Text, address: Address, at: Moment {
+    if not @has_rival(partner) and now <= at and @is_clash(partner, other, address, at) {
+      ours.has(address, at) and wanted.has(address) and rivals.has(other)
+    }
+  }
+
+  var first: (Text, Onset)? = none
+  for done, rival in rivals {
+    invariant every address: Address {
+      if first is some((holder, clash)) and clash.block.has(address) {
+        now <= clash.from and @is_clash(partner, holder, address, clash.from)
+      }
+    }
+
+    invariant every other: Text, address: Address, at: Moment {
+      if rivals[..done].has(other) and now <= at and @is_clash(partner, other, address, at) {
+        first is some((_, clash)) and clash.from <= at
+      }
+    }
+
+    if rival == partner { continue }
+    clash = ours.first_clash(@calendar_of(rival, now).near(wanted)) else continue
+    if first is some((_, earlier)) and earlier.from <= clash.from { continue }
+    first = (copy rival, clash)
+  }
+
+  first
+}
+
+// Returns the grants that may clash with a partner's later on, but not now. Unless the partner has
+// a scheduled grant, those are just the scheduled ones, so an ordinary approval stays quick.
+fn State.grants_in_the_way(self, partner: Str) -> List<((Text, Text), Grant)> {
+  claim every other: Text, address: Address, at: Moment {
+    if not @has_rival(partner) and @is_clash(partner, other, address, at) {
+      any (key, row) in result { key.0 == other and covers(row.blocks, address) }
+    }
+  }
+
+  spec has_scheduled = any id: Text { @grants.row((partner, id))?.status == some(:scheduled) }
+  rows = if @grants.all_with_key(it => it.scheduled, partner).keys().is_empty() {
+    prove not has_scheduled
+    @all_scheduled()
+  } else {
+    @all_booked()
+  }
+
+  prove every other: Text, id: Text {
+    if @grants.row((other, id)) is some(row)
+        and (row.status is :scheduled or (has_scheduled and row.is_booked())) {
+      rows.has(((other, id), row))
+    }
+  }
+
+  rows
+}
+
+fn State.all_scheduled(self) -> List<((Text, Text), Grant)> {
+  claim every key: (Text, Text) {
+    if @grants.row(key) is some(row) and row.status is :scheduled { result.has((key, row)) }
+  }
+
+  @grants.all_by(it => it.scheduled).to_list()
+}
+
+fn State.all_booked(self) -> List<((Text, Text), Grant)> {
+  claim every key: (Text, Text) {
+    if @grants.row(key) is some(row) and row.is_booked() { result.has((key, row)) }
+  }
+
+  @grants.all_by(it => it.due.index).to_list()
+}
+
+// Returns the partner of each of these grants that has any of the addresses, once.
+fn partners_near(rows: [((Text, Text), Grant)], addresses: BlockSet) -> List<Text> {
+  claim every (key, row) in rows {
+    every address: Address {
+      if addresses.is_compact() and addresses.has(address) and covers(row.blocks, address) {
+        result.has(key.0)
+      }
+    }
+  }
+
+  var found = Set<Text>()
+  for done, (key, row) in rows {
+    invariant every i in 0..done {
+      every address: Address {
+        if addresses.is_compact() and addresses.has(address) and covers(rows[i].1.blocks, address) {
+          found.has(rows[i].0.0)
+        }
+      }
+    }
+
+    if addresses.find_any_overlap(row.blocks) is not none { found.add(key.0) }
+  }
+
+  found.keys()
 }
 
 fn address_taken(clash: Onset, holder: Str) -> error.Error {

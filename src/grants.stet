@@ -110,7 +110,7 @@ fn ask(who: ForPartner, request: Request, new: NewGrant) -> Response {
       queue_place: tx.new_id(),
     }
 
-    state.grants.insert(key, grant)
+    state.add_request(key, grant)
     Created(view(key, grant)).respond()
   })
 }
@@ -173,7 +173,18 @@ fn approve(operator: Operator, request: Request, partner: Str, id: Str) -> Respo
 }
 
 fn book(edit state: State, key: (Text, Text), decision: Decision) -> Grant {
-  claim if succeeds { state.moves_keep_access(old state) }
+  claim every partner: Text, id: Text {
+    if succeeds and state.has_shortened(old state, partner, id) {
+      state.has_open_successor(partner, id)
+    }
+  }
+
+  claim if succeeds
+      and (old state).is_valid()
+      and (old state).has_no_clash()
+      and (old state).is_settled(decision.at) {
+    state.has_no_clash()
+  }
 
   (asked, now) = (pending_grant(state, key), decision.at)
   if asked.ends_at <= now {

@@ -14,11 +14,15 @@ pub fn new_key<V: Copy + Owned, By: store.Indexes<(Text, Text), V>>(
   partner: Str,
   now: Moment,
 ) -> (Text, Text) {
+  claim rows.row(result) is none
+
   var micros = now.micros()
   if rows.all().under(partner).reversed().limit(1).keys().first() is some((_, newest)) {
     made = newest.first_bytes(time_digits).parse_digits(16) else panic("an id begins with its time")
     micros = max(micros, made + 1)
   }
 
-  (partner, micros.hex(time_digits) + codec.hex(Random.bytes(9)))
+  key: (Text, Text) = (partner, micros.hex(time_digits) + codec.hex(Random.bytes(9)))
+  if rows.has(key) { panic("a new id sorts after the partner's others") }
+  key
 }

@@ -9,7 +9,7 @@ import ./access
 import ./allowlist { Allowlist }
 import ./block_set { BlockSet }
 import ./blocks { Address, Block, covers }
-import ./calendar { Booking, Calendar, Onset }
+import ./calendar { Booking, Calendar, Onset, books, reaches }
 import ./grant { Grant, GrantIndexes, Move }
 import ./history { History }
 import ./sightings { Sightings }
@@ -80,14 +80,19 @@ spec fn State.is_entitled(self, partner: Str, address: Address) -> Bool {
   @is_granted(partner, address) and not @is_excluded(partner, address)
 }
 
-// The same, but leaving out the grants whose end date has come, whatever their saved status.
-spec fn State.is_entitled_at(self, partner: Str, address: Address, now: Moment) -> Bool {
-  not @is_excluded(partner, address) and any id: Text {
-    @grants.row((partner, id)) is some(row)
-      and row.status is :live
-      and now < row.ends_at
-      and covers(row.blocks, address)
+// The same at a given time, going by the dates. What has started counts as started at any time.
+spec fn State.is_entitled_at(self, partner: Str, address: Address, at: Moment) -> Bool {
+  @is_granted_at(partner, address, at) and not @is_excluded_at(partner, address, at)
+}
+
+spec fn State.is_granted_at(self, partner: Str, address: Address, at: Moment) -> Bool {
+  any id: Text {
+    @grants.row((partner, id)) is some(row) and runs_at(row, at) and covers(row.blocks, address)
   }
+}
+
+spec fn runs_at(row: Grant, at: Moment) -> Bool {
+  (row.status is :live or (row.status is :scheduled and row.start() <= at)) and at < row.ends_at
 }
 
 spec fn State.is_granted(self, partner: Str, address: Address) -> Bool {
@@ -116,21 +121,53 @@ pub spec fn State.opens(self, partner: Str, id: Str, address: Address) -> Bool {
     and not @is_excluded(partner, address)
 }
 
+// The same, but counting the exclusions that start by this time.
+spec fn State.opens_at(self, partner: Str, id: Str, address: Address, at: Moment) -> Bool {
+  @grants.row((partner, id)) is some(row)
+    and covers(row.blocks, address)
+    and not @is_excluded_at(partner, address, at)
+}
+
 // Whether each grant that has been shortened, but not ended, is replaced by one with an open
-// address.
-pub spec fn State.moves_keep_access(self, before: State) -> Bool {
+// address, or by one whose start has come and that had an open address then.
+pub spec fn State.moves_keep_access(self, before: State, now: Moment) -> Bool {
   every partner: Text, id: Text {
-    if before.grants.row((partner, id)) is some(earlier)
-        and @grants.row((partner, id)) is some(later)
-        and later.ends_at < earlier.ends_at
-        and later.status is not :ended {
-      any next: Text, address: Address {
-        @grants.row((partner, next)) is some(successor)
-          and successor.status is :live
-          and successor.replaces?.grant == id
-          and @opens(partner, next, address)
-      }
+    if @has_shortened(before, partner, id) {
+      @has_open_successor(partner, id)
+        or any next: Text { before.is_due_move(partner, next, id, now) }
     }
+  }
+}
+
+pub spec fn State.has_shortened(self, before: State, partner: Str, id: Str) -> Bool {
+  before.grants.row((partner, id)) is some(earlier)
+    and @grants.row((partner, id)) is some(later)
+    and later.ends_at < earlier.ends_at
+    and later.status is not :ended
+}
+
+pub spec fn State.has_open_successor(self, partner: Str, id: Str) -> Bool {
+  any next: Text, address: Address {
+    @grants.row((partner, next)) is some(successor)
+      and successor.status is :live
+      and successor.replaces?.grant == id
+      and @opens(partner, next, address)
+  }
+}
+
+// Whether `next` is a scheduled move from `id`, whose start has come, and that wasn't all cut out
+// then.
+spec fn State.is_due_move(self, partner: Str, next: Str, id: Str, now: Moment) -> Bool {
+  @grants.row((partner, next)) is some(successor)
+    and successor.status is :scheduled
+    and successor.start() <= now
+    and successor.replaces?.grant == id
+    and not @is_all_excluded(partner, successor.blocks, successor.start())
+}
+
+spec fn State.is_all_excluded(self, partner: Str, blocks: [Block], at: Moment) -> Bool {
+  every address: Address {
+    if covers(blocks, address) { @is_excluded_at(partner, address, at) }
   }
 }
 
@@ -139,11 +176,11 @@ pub spec fn State.moves_keep_access(self, before: State) -> Bool {
 pub spec fn State.watches_what_reopened(self, before: State, now: Moment) -> Bool {
   every partner: Text, id: Text {
     if before.grants.row((partner, id)) is some(earlier)
-        and earlier.status is :live
+        and earlier.is_booked()
         and earlier.watched_since() is some(start)
         and @grants.row((partner, id)) is some(later) {
-      has_regained = any address: Address {
-        @opens(partner, id, address) and not before.opens(partner, id, address)
+      has_regained = later.status is :live and any address: Address {
+        @opens_at(partner, id, address, now) and not before.opens_at(partner, id, address, now)
       }
 
       later.watched_since() == some(if has_regained { max(start, now) } else { start })
@@ -198,6 +235,7 @@ proof fn others_stay_valid(before: State, after: State, edited: Str) {
 
 pub proof fn new_state_is_valid() {
   claim State {}.is_valid() and State {}.is_versioned() and State {}.sightings.is_valid()
+  claim State {}.has_no_clash()
 }
 
 // What that means for gateways and partners.
@@ -221,6 +259,7 @@ pub proof fn list_is_up_to_date(state: State, address: Address, now: Moment) {
     == any partner: Text { state.is_entitled_at(partner, address, now) }
 
   valid_state_is_safe(state, address)
+  dates_agree(state, now)
 }
 
 pub fn State.require_partner(self, id: Str) {
@@ -267,9 +306,7 @@ fn State.excluded_at(self, partner: Str, at: Moment) -> List<Block> {
 
 // Whether the partner's exclusions together cover every address of these blocks at this time.
 pub fn State.excludes_all(self, partner: Str, blocks: [Block], at: Moment) -> Bool {
-  claim result == every address: Address {
-    if covers(blocks, address) { @is_excluded_at(partner, address, at) }
-  }
+  claim result == @is_all_excluded(partner, blocks, at)
 
   cut = BlockSet.of(@excluded_at(partner, at))
   for block in blocks {
@@ -293,6 +330,18 @@ fn State.granted_to(self, partner: Str) -> List<Block> {
   rows.flat_map(((_, row)) => row.blocks)
 }
 
+// Saves a new request, which opens and reserves nothing.
+pub fn State.add_request(edit self, key: (Text, Text), take row: Grant) {
+  proved require row.status is :pending
+  claim (old @grants).row(key) is none and @grants.row(key) == some(old row)
+  claim @grants.differs_only_at(old @grants, key)
+  claim identical(self, State { ..old self, grants: @grants })
+  claim if (old self).is_valid() { @is_valid() }
+  claim if (old self).has_no_clash() { @has_no_clash() }
+
+  @grants.insert(key, row)
+}
+
 // Saves a grant, and opens or closes its addresses. It fails with 409 if two partners would then
 // hold one address, now or later. To book a grant, `advance` first.
 pub fn State.save_grant(edit self, key: (Text, Text), take row: Grant, now: Moment) {
@@ -300,7 +349,16 @@ pub fn State.save_grant(edit self, key: (Text, Text), take row: Grant, now: Mome
   claim identical(self, State { ..old self, grants: @grants, allowlist: @allowlist })
   claim @allowlist.open.is_edit_of(old @allowlist.open)
   claim if succeeds and (old self).is_valid() { @is_valid() }
-  claim if (old self).is_valid() { fails == @has_rival(key.0) }
+  claim if (old self).is_valid() and (old row).is_booked() and @is_settled(now) {
+    fails == @has_rival_from(key.0, now)
+  }
+
+  claim if succeeds
+      and (old self).is_valid()
+      and (old self).has_no_clash()
+      and (@is_settled(now) or not (old row).is_booked()) {
+    @has_no_clash()
+  }
 
   // Nothing can stop a grant from being closed.
   claim if (old self).is_valid() and not (old row).is_booked() { succeeds }
@@ -308,8 +366,10 @@ pub fn State.save_grant(edit self, key: (Text, Text), take row: Grant, now: Mome
   is_booked = row.is_booked()
   @grants.put(key, row)
   proof others_stay_valid(old self, self, key.0)
+  proof dates_agree(self, now)
   @compile(key.0, now)
   if is_booked { @refuse_later_clash(key.0, now) }
+  proof edit_adds_no_clash(old self, self, key.0, now)
 }
 
 // Saves an exclusion, or removes it if `row` is none. A grant that gets an address back begins its
@@ -326,10 +386,20 @@ pub fn State.save_exclusion(edit self, key: (Text, Text), take row: Exclusion?, 
   claim @only_restarts_waits(old self, key.0) and @watches_what_reopened(old self, now)
   claim @allowlist.open.is_edit_of(old @allowlist.open)
   claim if succeeds and (old self).is_valid() { @is_valid() }
-  claim if (old self).is_valid() { fails == @has_rival(key.0) }
+  spec is_new = (old @exclusions).row(key) is none
+  claim if (old self).is_valid() and not is_new and @is_settled(now) {
+    fails == @has_rival_from(key.0, now)
+  }
+
+  claim if succeeds
+      and (old self).is_valid()
+      and (old self).has_no_clash()
+      and (@is_settled(now) or is_new) {
+    @has_no_clash()
+  }
 
   // Nothing can stop a range from being cut out.
-  claim if (old self).is_valid() and (old @exclusions).row(key) is none { succeeds }
+  claim if (old self).is_valid() and is_new { succeeds }
 
   previous = @exclusions.get(key)
   if take row is some(exclusion) {
@@ -340,16 +410,20 @@ pub fn State.save_exclusion(edit self, key: (Text, Text), take row: Exclusion?, 
 
   if previous is some(lifted) and lifted.cuts_at(now) { @restart_waits(key.0, lifted.block, now) }
   prove every partner: Text, address: Address {
-    ((old self).is_excluded(partner, address) and not @is_excluded(partner, address))
+    ((old self).is_excluded_at(partner, address, now)
+        and not @is_excluded_at(partner, address, now))
       == (partner == key.0
         and previous is some(lifted)
+        and lifted.cuts_at(now)
         and lifted.block.has(address)
-        and not @is_excluded(partner, address))
+        and not @is_excluded_at(partner, address, now))
   }
 
   proof others_stay_valid(old self, self, key.0)
+  proof dates_agree(self, now)
   @compile(key.0, now)
   if previous is not none { @refuse_later_clash(key.0, now) }
+  proof edit_adds_no_clash(old self, self, key.0, now)
 }
 
 // Whether the grants are as before, apart from when this partner's live ones were reopened.
@@ -372,7 +446,7 @@ fn State.restart_waits(edit self, partner: Str, lifted: Block, now: Moment) {
   claim every id: Text {
     if (old @grants).row((partner, id)) is some(earlier) and earlier.status is :live {
       has_regained = any address: Address {
-        lifted.has(address) and (old self).opens(partner, id, address)
+        lifted.has(address) and (old self).opens_at(partner, id, address, now)
       }
 
       @grants.row((partner, id)) == some(if has_regained { earlier.reopened(now) } else { earlier })
@@ -505,13 +579,16 @@ pub State is saved_state.Stored {
       // No route or job can leave the allowlist out of step with the grants and exclusions.
       proved require if before.is_valid() { after.is_valid() }
 
+      // Nor can one book an address to two partners for the same moment.
+      proved require if before.is_valid() and before.has_no_clash() { after.has_no_clash() }
+
       // Nor can one change the list without saving a version, or change what an old version means.
       proved require if before.is_valid() and before.is_versioned() {
         after.is_versioned() and after.history.keeps(before.history)
       }
 
       // Nor can one shorten a grant for a move to addresses that were all cut out.
-      proved require after.moves_keep_access(before)
+      proved require after.moves_keep_access(before, tx.now)
 
       // Nor can one reopen a grant's address and leave it to be suggested away at once.
       proved require after.watches_what_reopened(before, tx.now)
