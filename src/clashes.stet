@@ -9,6 +9,21 @@ pub spec fn State.has_no_clash(self) -> Bool {
   }
 }
 
+// That's also true of data from before anything could be booked ahead.
+pub proof fn earlier_data_has_no_clash(state: State) {
+  require state.is_valid()
+  require every key: (Text, Text) {
+    state.grants.row(key)?.status != some(:scheduled)
+      and state.exclusions.row(key)?.is_scheduled != some(true)
+  }
+
+  claim state.has_no_clash()
+
+  prove every partner: Text, address: Address, at: Moment {
+    if state.is_entitled_at(partner, address, at) { state.is_entitled(partner, address) }
+  }
+}
+
 // Whether two partners are both due to hold the address at this time.
 spec fn State.is_clash(self, one: Str, other: Str, address: Address, at: Moment) -> Bool {
   one != other and @is_entitled_at(one, address, at) and @is_entitled_at(other, address, at)

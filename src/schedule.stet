@@ -206,6 +206,40 @@ pub fn State.advance(edit self, now: Moment) {
   @open_all_due(now)
 }
 
+// What that means for gateways. An address that anyone was due to hold by now is in the new list,
+// whoever had it before, unless a move of theirs has just begun. No other address is.
+pub proof fn handover_leaves_no_gap(before: State, after: State, address: Address, now: Moment) {
+  require after.has_advanced(before, now) and after.is_settled(now) and after.is_valid()
+
+  spec is_listed = covers(after.allowlist.open.blocks(), address)
+  claim every partner: Text {
+    if before.is_entitled_at(partner, address, now) {
+      is_listed or any next: Text, id: Text { before.is_due_move(partner, next, id, now) }
+    }
+  }
+
+  claim if is_listed {
+    any partner: Text { before.is_entitled_at(partner, address, now) }
+  }
+
+  prove every partner: Text {
+    after.is_excluded(partner, address) == before.is_excluded_at(partner, address, now)
+  }
+
+  prove every partner: Text {
+    if after.is_granted(partner, address) { before.is_granted_at(partner, address, now) }
+  }
+
+  prove every partner: Text {
+    if before.is_granted_at(partner, address, now) {
+      after.is_granted(partner, address)
+        or any next: Text, id: Text { before.is_due_move(partner, next, id, now) }
+    }
+  }
+
+  valid_state_is_safe(after, address)
+}
+
 // The same, but only if any of it is this partner's, so that others' bookings can't get in the way
 // of a change that's just about this one.
 pub fn State.advance_for(edit self, partner: Str, now: Moment) {
