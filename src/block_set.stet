@@ -211,8 +211,6 @@ pub fn BlockSet.find_gap(self, block: Block) -> Block? {
   // The set can't have all of both halves, or they'd have been merged.
   var gap = block
   while @find_overlap(gap) is not none {
-    invariant block.contains(gap)
-
     (lower, upper) = gap.halves()
     gap = if @enclosing(lower) is none { lower } else { upper }
   }

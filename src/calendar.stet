@@ -68,12 +68,6 @@ pub fn Calendar.first_clash(self, other: Calendar) -> Onset? {
   doubles = double_bookings(@bookings, other.bookings)
   var first: Onset? = none
   for done, double in doubles {
-    invariant every address: Address {
-      if first is some(clash) and clash.block.has(address) {
-        @has(address, clash.from) and other.has(address, clash.from)
-      }
-    }
-
     invariant every address: Address, at: Moment {
       if reaches(doubles[..done], address, at) and not reaches(cuts, address, at) {
         first is some(clash) and clash.from <= at
@@ -103,8 +97,6 @@ fn double_bookings(ours: [Booking], theirs: [Booking]) -> List<Onset> {
 
   var earliest = Map<Block, Moment>()
   for i, our in ours {
-    invariant are_double(earliest, ours, theirs) and has_doubles(earliest, ours[..i], theirs)
-
     for j, their in theirs {
       invariant are_double(earliest, ours, theirs) and has_doubles(earliest, ours[..i], theirs)
       invariant has_doubles(earliest, [our], theirs[..j])

@@ -18,10 +18,6 @@ pub proof fn earlier_data_has_no_clash(state: State) {
   }
 
   claim state.has_no_clash()
-
-  prove every partner: Text, address: Address, at: Moment {
-    if state.is_entitled_at(partner, address, at) { state.is_entitled(partner, address) }
-  }
 }
 
 // Whether two partners are both due to hold the address at this time.
@@ -125,10 +121,7 @@ fn State.refuse_later_clash(self, partner: Str, now: Moment) {
   claim if fails { @has_rival_from(partner, now) }
   claim if succeeds and not @has_rival(partner) { not @has_rival_from(partner, now) }
 
-  if @find_later_clash(partner, now) is some((rival, clash)) {
-    prove @is_clash(partner, rival, clash.block.first, clash.from)
-    fail address_taken(clash, rival)
-  }
+  if @find_later_clash(partner, now) is some((rival, clash)) { fail address_taken(clash, rival) }
 }
 
 // Returns the partner's earliest clash from now on, and whom it's with. Two live grants that ever
@@ -151,20 +144,9 @@ fn State.find_later_clash(self, partner: Str, now: Moment) -> (Text, Onset)? {
   ours = @calendar_of(partner, now)
   wanted = ours.addresses()
   rivals = partners_near(candidates, wanted)
-  prove every other: Text, address: Address, at: Moment {
-    if not @has_rival(partner) and now <= at and @is_clash(partner, other, address, at) {
-      ours.has(address, at) and wanted.has(address) and rivals.has(other)
-    }
-  }
 
   var first: (Text, Onset)? = none
   for done, rival in rivals {
-    invariant every address: Address {
-      if first is some((holder, clash)) and clash.block.has(address) {
-        now <= clash.from and @is_clash(partner, holder, address, clash.from)
-      }
-    }
-
     invariant every other: Text, address: Address, at: Moment {
       if rivals[..done].has(other) and now <= at and @is_clash(partner, other, address, at) {
         first is some((_, clash)) and clash.from <= at
@@ -189,22 +171,12 @@ fn State.grants_in_the_way(self, partner: Str) -> List<((Text, Text), Grant)> {
     }
   }
 
-  spec has_scheduled = any id: Text { @grants.row((partner, id))?.status == some(:scheduled) }
-  rows = if @grants.all_with_key(it => it.scheduled, partner).keys().is_empty() {
-    prove not has_scheduled
+  if @grants.all_with_key(it => it.scheduled, partner).keys().is_empty() {
+    prove every id: Text { @grants.row((partner, id))?.status != some(:scheduled) }
     @all_scheduled()
   } else {
     @all_booked()
   }
-
-  prove every other: Text, id: Text {
-    if @grants.row((other, id)) is some(row)
-        and (row.status is :scheduled or (has_scheduled and row.is_booked())) {
-      rows.has(((other, id), row))
-    }
-  }
-
-  rows
 }
 
 fn State.all_scheduled(self) -> List<((Text, Text), Grant)> {

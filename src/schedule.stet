@@ -109,10 +109,6 @@ fn State.overdue_partners(self, now: Moment) -> List<Text> {
   }
 
   keys = @overdue_grants(now) + @overdue_cuts(now)
-  prove every key: (Text, Text) {
-    if @is_overdue(key, now) or @is_cut_overdue(key, now) { keys.has(key) }
-  }
-
   Set.of(keys.map(key => key.0)).keys()
 }
 
@@ -224,17 +220,6 @@ pub proof fn handover_leaves_no_gap(before: State, after: State, address: Addres
 
   prove every partner: Text {
     after.is_excluded(partner, address) == before.is_excluded_at(partner, address, now)
-  }
-
-  prove every partner: Text {
-    if after.is_granted(partner, address) { before.is_granted_at(partner, address, now) }
-  }
-
-  prove every partner: Text {
-    if before.is_granted_at(partner, address, now) {
-      after.is_granted(partner, address)
-        or any next: Text, id: Text { before.is_due_move(partner, next, id, now) }
-    }
   }
 
   valid_state_is_safe(after, address)
@@ -365,7 +350,6 @@ fn State.close_all_due(edit self, now: Moment) {
 
   partners = @overdue_partners(now)
   for done, partner in partners {
-    invariant @is_edit_of(old self)
     invariant if (old self).is_valid() { @is_valid() }
     invariant every key: (Text, Text) {
       (row, cut) = ((old @grants).row(key), (old @exclusions).row(key))
@@ -438,9 +422,7 @@ fn State.open_all_due(edit self, now: Moment) {
 
   partners = @overdue_partners(now)
   for done, partner in partners {
-    invariant @is_edit_of(old self) and identical(@exclusions, old @exclusions) and @has_closed(now)
     invariant if (old self).is_valid() { @is_valid() }
-    invariant if (old self).has_no_clash() { @has_no_clash() }
     invariant every key: (Text, Text) {
       row = (old @grants).row(key)
       @grants.row(key) == if partners[..done].has(key.0) { opened(row, now) } else { row }

@@ -259,7 +259,6 @@ pub proof fn list_is_up_to_date(state: State, address: Address, now: Moment) {
     == any partner: Text { state.is_entitled_at(partner, address, now) }
 
   valid_state_is_safe(state, address)
-  dates_agree(state, now)
 }
 
 pub fn State.require_partner(self, id: Str) {
@@ -325,6 +324,13 @@ fn State.granted_to(self, partner: Str) -> List<Block> {
   rows = @grants.all_with_key(it => it.live, partner).to_list()
   prove every (key, row) in rows {
     key.0 == partner and row.status is :live and @grants.row((partner, key.1)) == some(row)
+  }
+
+  // Without this step, the proof needs the longer search.
+  prove every id: Text {
+    if @grants.row((partner, id)) is some(row) and row.status is :live {
+      rows.has(((partner, id), row))
+    }
   }
 
   rows.flat_map(((_, row)) => row.blocks)
@@ -409,15 +415,6 @@ pub fn State.save_exclusion(edit self, key: (Text, Text), take row: Exclusion?, 
   }
 
   if previous is some(lifted) and lifted.cuts_at(now) { @restart_waits(key.0, lifted.block, now) }
-  prove every partner: Text, address: Address {
-    ((old self).is_excluded_at(partner, address, now)
-        and not @is_excluded_at(partner, address, now))
-      == (partner == key.0
-        and previous is some(lifted)
-        and lifted.cuts_at(now)
-        and lifted.block.has(address)
-        and not @is_excluded_at(partner, address, now))
-  }
 
   proof others_stay_valid(old self, self, key.0)
   proof dates_agree(self, now)
