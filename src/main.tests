@@ -1951,6 +1951,8 @@ fn set_up_customer(name: Str) -> Customer {
   _ = ask(partner, [block_for(name, 0)])
   grant = live_grant(partner, [block_for(name, 1)])
   _ = ask_to_move(partner, grant, block_for(name, 3), 1h)
+  _ = approved(ask_from(partner, block_for(name, 4), on_day(1)))
+  _ = exclude_from(name, block_for(name, 5), on_day(1))
   address = block_for(name, 1).trim_suffix("/24")
   _ = operator().get("/addresses/{address}")
   _ = report([address])
