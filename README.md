@@ -2,8 +2,8 @@
 
 An HTTP service that grants partners temporary network access to a travel search feed. Partners
 request IPv4 and IPv6 blocks with an end date. Operators approve them, and cut out ranges that have
-changed hands. Gateways fetch the compiled list or its changes, and report traffic, from which the
-service suggests tighter blocks.
+changed hands. Both can be booked ahead. Gateways fetch the compiled list or its changes, and report
+traffic, from which the service suggests tighter blocks.
 
 ## Running it
 
@@ -33,10 +33,44 @@ it, cut a range out and fetch the list:
     api $gateway /allowlist
     # {"version":"…","blocks":["192.0.2.0/26","192.0.2.128/25"]}
 
-**Watch for 503s, and not just `/healthz`.** While an expiry can't be saved, as on a full disk,
-gateways get 503 `expiry_overdue`. A gateway that keeps its last list then leaves the expired
-addresses open, and `/healthz` still says 200. Ending a grant or cutting out a range can fail then
-too.
+**Watch for 503s, and not just `/healthz`.** While an expiry or a start can't be saved, as on a full
+disk, gateways get 503 `expiry_overdue`. A gateway that keeps its last list then leaves the expired
+addresses open, and `/healthz` still says 200. Ending a grant, cutting out a range or reporting
+traffic can fail then too.
+
+All that's due at once is saved as one change, so leave memory for the largest. On four cores,
+200,000 blocks that expired together took a second and 135 MB. Handing over 20,000 blocks took 0.8
+s, and 60,000 took 3 s. Much more than that gives gateways 503 until it's saved.
+
+## Booking ahead
+
+A request or an exclusion with a `starts_at` takes effect by itself at that time. To go on from
+above, Acme books **a move** to new servers for a Saturday, with a day's overlap:
+
+    move=$(api $key /partners/acme/grants --json '{
+      "blocks": ["198.51.100.0/24"],
+      "starts_at": "2034-06-03T00:00:00Z", "ends_at": "2035-01-01T00:00:00Z",
+      "replaces": {"grant": "'$grant'", "overlap_seconds": 86400}}' | field id)
+    api $operator /partners/acme/grants/$move/approve -X POST
+    # {…,"status":"scheduled",…}
+
+The new block opens on Saturday, and only then is the old grant's end brought forward to Sunday.
+Until Saturday its dates stand, so no other partner can book what the move will free. To call the
+move off, `end` the scheduled grant, which leaves the old one as it was.
+
+For **a handover,** cut the range out from its holder, and start the next partner's grant at the
+same instant. If the holder's grant ends then anyway, it needs no exclusion.
+
+    api $operator /partners --json '{"id": "bolt"}'
+    api $operator /partners/acme/exclusions \
+      --json '{"block": "192.0.2.128/25", "starts_at": "2034-03-01T00:00:00Z"}'
+    next=$(api $operator /partners/bolt/grants --json '{
+      "blocks": ["192.0.2.128/25"],
+      "starts_at": "2034-03-01T00:00:00Z", "ends_at": "2035-01-01T00:00:00Z"}' | field id)
+    api $operator /partners/bolt/grants/$next/approve -X POST
+
+At midnight the range passes to Bolt, and the list and its version stay as they were. To call that
+off, end Bolt's grant and then lift the exclusion.
 
 ## Routes
 
@@ -48,15 +82,15 @@ is `/partners/:partner`.
 | `POST /partners`, `GET /partners` | operators | Adds a partner, from `{id}`, or lists them |
 | `POST …/keys`, `DELETE …/keys/:id` | operators | Issues a key, which is shown once, or revokes one |
 | `GET …`, `GET …/keys` | the partner | Shows the partner, or its keys' ids |
-| `POST …/grants` | the partner | Requests `{blocks, ends_at}`. For a server move, add `replaces: {grant, overlap_seconds}` |
-| `GET …/grants`, `GET …/grants/:id` | the partner | Shows grants, newest first. Each is `pending`, `rejected`, `live`, `expired` or `ended` |
+| `POST …/grants` | the partner | Requests `{blocks, ends_at}`, and optionally `starts_at`. For a server move, add `replaces: {grant, overlap_seconds}` |
+| `GET …/grants`, `GET …/grants/:id` | the partner | Shows grants, newest first. Each is `pending`, `rejected`, `scheduled`, `live`, `expired` or `ended` |
 | `DELETE …/grants/:id` | the partner | Withdraws a pending request, and deletes it |
-| `POST …/grants/:id/end` | the partner | Ends a live grant now |
+| `POST …/grants/:id/end` | the partner | Ends a live or scheduled grant now |
 | `GET …/grants/:id/suggestion` | the partner | Gives the `verdict` `too_early` or `no_traffic`, or else `already_tight`, `too_much_traffic`, `tighter` or `too_many_blocks` with `blocks` |
-| `GET …/addresses`, `GET …/exclusions` | the partner | Shows the blocks that it holds now, or what was cut out |
+| `GET …/addresses`, `GET …/exclusions` | the partner | Shows the blocks that it holds now, or its exclusions, started or not |
 | `GET /requests` | operators | Lists the pending requests, oldest first |
 | `POST …/grants/:id/approve`, `POST …/grants/:id/reject` | operators | Decides on a request |
-| `POST …/exclusions`, `DELETE …/exclusions/:id` | operators | Cuts `{block, reason}` out from the partner, or lifts that |
+| `POST …/exclusions`, `DELETE …/exclusions/:id` | operators | Cuts `{block, reason}` out from the partner, now or from `starts_at`, or lifts that |
 | `GET /addresses/:address` | operators | Says which partner holds an address |
 | `GET /allowlist` | gateways | Gives `{version, blocks}` |
 | `GET /allowlist/changes?since=VERSION` | gateways | Gives `{version, added, removed}` |
@@ -64,17 +98,21 @@ is `/partners/:partner`.
 | `GET /healthz` | anyone | Says that the service is up |
 
 - **Pages.** Lists of records take `limit`, and `from`, which is the `next` of the page before.
-- **Errors** are `{error, message}`. An approval or a lift that would give an address to a second
-  partner gets 409 `address_taken`, with the `block` and whom it's `held_by`. While the grant that a
-  move replaces is live, the move's approval gets 409 `all_excluded` if the partner's exclusions
-  cover all of its addresses. The request stays pending.
+- **Errors** are `{error, message}`. A request that doesn't start before it ends gets 400
+  `bad_dates`. An approval or a lift that would have two partners hold one address, now or later,
+  gets 409 `address_taken`. That says `from` when they first would, with a `block` and whom it's
+  `held_by` then. While the grant that a move replaces is live, the move's approval gets 409
+  `all_excluded` if the partner's exclusions will cover all of its addresses at its start. The
+  request stays pending.
+- **A scheduled grant** runs from its `starts_at` up to, but not including, its `ends_at`. Until it
+  starts, its suggestion or a move from it gets 409 `not_live`. Withdrawing it gets `not_pending`.
 - **Changes** are whole blocks to put in and take out of the gateway's list. If a /24 shrinks to a
   /25, the /24 is removed and the /25 is added. So apply both at once, or the additions first. On
   409 `unknown_version`, as after a restore from a backup, fetch the whole list.
-- **The quota** is 2,000 blocks in a partner's pending and live grants. A request that would go past
-  it gets 409 `too_many_blocks`, but a move doesn't count the grant that it replaces. So a partner
-  at its quota renews by a move to the same blocks. For its other requests, both grants count until
-  the old one is over.
+- **The quota** is 2,000 blocks in a partner's pending, scheduled and live grants. A request that
+  would go past it gets 409 `too_many_blocks`, but a move doesn't count the grant that it replaces.
+  So a partner at its quota renews by a move to the same blocks. For its other requests, both grants
+  count until the old one is over.
 - **To take up a suggestion,** request its blocks with `replaces`. `too_many_blocks` means that
   exclusions break it into more than one request may have. Request wider blocks that span those
   gaps, since the exclusions apply to the new grant too.
@@ -88,9 +126,13 @@ is `/partners/:partner`.
 These hold after every change that a route or a job can make, starting from an empty store:
 
 - The list covers exactly the addresses that are in a partner's live grant and in none of that
-  partner's exclusions. So when a grant expires, the addresses of another live grant stay open.
+  partner's started exclusions. So when a grant expires, the addresses of another live grant stay
+  open.
 - Its blocks never overlap, and no list that covers the same addresses is shorter.
-- No address belongs to two partners.
+- No address belongs to two partners, or is booked to two for the same moment. Data from before
+  there were bookings starts out that way too.
+- No grant becomes live, and no exclusion starts, before the `starts_at` that it shows, by the
+  server's clock. An exclusion that has started stays started until it's lifted.
 - A gateway with any earlier version is sent exactly the blocks that have joined and left the list
   since, and the current version. It's never told that its version is unknown, unless a backup was
   restored. This rests on two things that are checked on every change (below).
@@ -99,34 +141,42 @@ These hold after every change that a route or a job can make, starting from an e
 - No partner is removed. No grant gets other blocks or a later end date, or changes once it's
   rejected, expired or ended.
 - A grant is shortened, other than by ending it, only if a live grant that replaces it has an
-  address that isn't cut out at that moment.
+  address that isn't cut out at that moment, or a scheduled one has reached its start and had such
+  an address then.
 - A change that gives a live grant an address back restarts its 7 days' wait for a suggestion,
   unless that would shorten the wait. No other change moves it.
 
-"Live" there is the grant's saved status. These are proved of the functions that the routes and jobs
+"Live" and "started" there are as saved. These are proved of the functions that the routes and jobs
 call:
 
 - **Saving.** A grant or an exclusion is saved as given, and no other is touched, except that a lift
-  restarts those 7 days. Saving is refused if, and only if, it would give an address to a second
-  partner, so that never stops a grant from being closed or a range from being cut out. The routes'
-  own refusals are only tested, apart from a move's (below).
-- **Expiry.** The job's step closes each of a partner's live grants whose end date has come, leaves
-  all others alone, and never refuses. The wait before a read of the list succeeds only once no
-  grant that was due at its start is still live, and the list then has just the grants that hadn't
-  reached their end dates. For one partner's addresses, it waits until none of that partner's is
-  overdue. An approval or a lift begins its change only once the list's wait has succeeded. That the
-  job runs on time, and that each read does wait, are only tested.
-- **Moves.** The end date that's worked out for the old grant is the end of the overlap or the date
-  that it already had, whichever is sooner. That an approval applies it is only tested. The step
-  that does so refuses if, and only if, the old grant is live and before its end date, and all of
-  the new one is cut out.
+  restarts those 7 days. With nothing overdue, saving an approval or a lift is refused if, and only
+  if, it would have that partner and another hold one address at some moment from now on. Nothing
+  stops a grant from being closed or a range from being cut out. The refusal's `from`, `block` and
+  `held_by`, and the routes' own refusals, are only tested, apart from a move's (below).
+- **Starts and expiries.** The job's step gives every grant and exclusion the status that its dates
+  call for, all in one change, and otherwise changes only the end dates that moves set. It never
+  refuses, so no partner's access keeps a scheduled grant from opening. The list then has no address
+  that wasn't due to be held, and every one that was, whoever had it before, unless a move of its
+  holder's has just begun. That an unchanged list keeps its version is only tested.
+- **Waits.** The wait before a read of the list succeeds only once no start or expiry that was due
+  when it began is unsaved, and the list then goes by the dates. For one partner's addresses, it
+  waits until none of that partner's is overdue. An approval or a lift begins its change only once
+  the list's wait has succeeded. That the job runs on time, that each read does wait, and that
+  reports and other writes come after what was due, are only tested.
+- **Moves.** When a scheduled move starts, however late the job runs, a live old grant ends at the
+  move's start plus the overlap, or at the date that it already had, whichever is sooner. If all of
+  the move was cut out at its start, that date stays. For a move that starts at its approval, the
+  date is worked out the same way, but that the approval applies it is only tested. The test for
+  `all_excluded` refuses if, and only if, the old grant is live and before its end date, and all of
+  the new one is cut out at the start that it's given.
 - **Holders.** A lookup gives the partner that holds an address, and nobody only if none does.
 - **Traffic.** Each reported address is recorded for the partner that holds it, and nothing is
   recorded for a partner outside what it holds.
 - **Suggestions.** One keeps each address that's in the grant, hasn't been cut out, and is on record
   as the partner's traffic, so `no_traffic` means that there's none. It has no address that's
-  outside the grant or was cut out. The verdict is `too_early` until just 7 days after the approval
-  or the latest lift that gave it an address back, whichever is later. It's never `already_tight` if
+  outside the grant or was cut out. The verdict is `too_early` until just 7 days after the latest of
+  its approval, its start and the lifts that gave it an address back. It's never `already_tight` if
   any of the grant's open addresses is on record in a block of several, and never `too_much_traffic`
   if none is. That a `tighter` one fits in a request is checked on every call. How tight a
   suggestion is, that only exclusions can keep it from fitting, that blocks are marked only past
@@ -141,19 +191,23 @@ a request, passing on its values and writing the reply are only tested.
 A change that fails one of these saves nothing:
 
 - Only an operator decides on a grant, or changes partners, keys and exclusions. A partner changes
-  only its own grants, and a grant's status only moves forward.
+  only its own grants, and a grant's status only moves forward. Any change may carry out a start, an
+  expiry or a move that's due.
 - A new version's id sorts after the earlier ones, and the store names the same edited blocks each
   time that it's asked. The store promises both, but a proof can't see that.
 
 ## What's only tested
 
 - The whole service against a plain model, with IPv4 and IPv6, grants of several blocks, requests
-  that wait, moves, exclusions, traffic, suggestions, restarts, and a clock that's set both ways.
+  that wait, start dates, clashes, moves, exclusions, traffic, suggestions, restarts, outages, and a
+  clock that's set both ways.
 - That an expired grant is never served, through restarts, clock changes and disk faults, and that
-  an acknowledged approval survives them.
+  an acknowledged approval survives them. That a handover leaves the list and its version alone
+  through those too.
 - Who may read what, and that a partner can't tell from any reply whether another exists, or has a
-  request, a grant, an exclusion, a key or traffic. That covers counts, orders, ids and refusals,
-  but not how long a reply takes, or the `x-request-id` of a 5xx, which counts everyone's requests.
+  request, a grant, a booking, an exclusion, a key or traffic. That covers counts, orders, ids,
+  refusals and the wait for what's overdue. It doesn't cover how long a reply takes otherwise, or
+  the `x-request-id` of a 5xx, which counts everyone's requests.
   A partner whose request is approved does learn that nobody else held those addresses.
 - The quota, against a plain count: a partner within it can always request a move that adds no
   blocks, and never gets past 2,500.
@@ -161,4 +215,4 @@ A change that fails one of these saves nothing:
 - Reading and writing blocks as text.
 - Size: test/largest.py builds a list of 58,000 blocks, with partners at their limits, and compares
   it with Python's. On four cores, fetching it took about 10 ms, and the slowest change about 0.15
-  s.
+  s. test/bookings.py hands over 20,000 blocks at one instant, while a gateway reads without pause.
