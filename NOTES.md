@@ -1,5 +1,14 @@
 # Notes
 
+## Open question
+
+- May a partner bring its own start forward onto dates that it hasn't booked? The ticket on
+  rescheduling asks for no approval. But rule 11 means refusing when another partner has the
+  addresses then, and even a bare refusal would show that booking, and after a few tries its end
+  date, against rules 7 and 15. So for now a partner gets 409 `needs_operator` whether or not the
+  dates are free, and an operator can make the same call. To allow it, those two rules need an
+  exception.
+
 ## Rules that must always hold
 
 1. The list opens an address if, and only if, it's in an approved grant that has started and hasn't
@@ -23,6 +32,9 @@
     instant.
 14. No booking can stop a range from being cut out.
 15. A partner learns nothing of another's bookings, by a reply or by a wait.
+16. Rescheduling never changes a grant's blocks or its end date, or any other grant.
+17. A grant that has started never goes back to being scheduled.
+18. A grant that's put off opens nothing, and shortens nothing, at its former start.
 
 ## Other rules
 
@@ -42,8 +54,14 @@
   503 after five seconds. A read of one partner's addresses waits only for that partner's, as does a
   request by a partner that has over 2,000 blocks. A suggestion waits only for that partner's
   starts. A grant's own record doesn't wait, so it can show its earlier status for a moment.
-- Reporting traffic, naming a grant in a move, ending a grant and cutting out a range don't wait,
-  but count as coming after all that was due.
+- Reporting traffic, naming a grant in a move, rescheduling or ending a grant and cutting out a
+  range don't wait, but count as coming after all that was due.
+- Once a grant is rescheduled, everything goes by its new start. The dates that it gave up are free
+  at once, so taking them back is like any other earlier start. If the clock is behind and the new
+  start is before the approval, it opens at that start, but its 7 days count from the approval.
+- Putting off a move never extends the old grant, so it can leave a gap. Putting off a handover's
+  new grant leaves one too.
+- A partner's `idempotency-key` is ignored when it reschedules, so a retry runs again.
 - An exclusion names one partner. It applies to all of that partner's grants, even later ones, until
   an operator lifts it. Another partner can be granted the range from the exclusion's start. Lifting
   it before its start cancels it, and restarts no grant's 7 days.
