@@ -43,6 +43,9 @@ pub fn Grant.due_at(self) -> Moment {
   if @status is :scheduled { min(@start(), @ends_at) } else { @ends_at }
 }
 
+// A grant counts as started from its start, even if that isn't saved yet.
+pub fn Grant.is_scheduled(self, now: Moment) -> Bool { @status is :scheduled and now < @start() }
+
 // A grant counts as over from its end date, even if that isn't saved yet.
 pub fn Grant.is_live(self, now: Moment) -> Bool { @status is :live and now < @ends_at }
 
@@ -82,14 +85,14 @@ pub fn Move.old_grant_ends_at(self, moved_at: Moment, planned_end: Moment) -> Mo
 
 // The steps that a caller may have a grant take. None stands for a grant that isn't stored.
 pub table may_become(was: Status?, now: Status?, by_operator: Bool) -> Bool {
-  none             | some(:pending)                  | _    => true
-  some(:pending)   | none                            | _    => true
-  some(:pending)   | some(:rejected)                 | true => true
-  some(:pending)   | some(:scheduled) or some(:live) | true => true
-  some(:scheduled) | some(:ended)                    | _    => true
-  some(:live)      | some(:expired) or some(:ended)  | _    => true
-  some(:live)      | some(:live)                     | true => true
-  _                | _                               | _    => false
+  none             | some(:pending)                   | _    => true
+  some(:pending)   | none                             | _    => true
+  some(:pending)   | some(:rejected)                  | true => true
+  some(:pending)   | some(:scheduled) or some(:live)  | true => true
+  some(:scheduled) | some(:scheduled) or some(:ended) | _    => true
+  some(:live)      | some(:expired) or some(:ended)   | _    => true
+  some(:live)      | some(:live)                      | true => true
+  _                | _                                | _    => false
 }
 
 pub data GrantIndexes {

@@ -29,6 +29,7 @@ pub fn add_routes(edit router: http.Router<Text>) {
   router.read("GET /requests", list_pending)
   router.write("POST /partners/:partner/grants/:id/reject", reject)
   router.write("POST /partners/:partner/grants/:id/approve", approve)
+  router.write("POST /partners/:partner/grants/:id/reschedule", reschedule)
   router.write("POST /partners/:partner/grants/:id/end", end)
 }
 
@@ -216,6 +217,72 @@ fn check_move(state: State, partner: Str, move: Move, blocks: [Block], start: Mo
       code: "all_excluded",
     )
   }
+}
+
+data NewStart is Json { starts_at: Moment }
+
+fn reschedule(who: ForPartner, request: Request, id: Str, new: NewStart) -> Response {
+  key: (Text, Text) = (who.partner, id)
+  database.write(request, who.caller, (state, tx) => {
+    grant = if access.is_operator(tx.role) {
+      state.advance(tx.now)  // so that a grant that has just ended isn't in the way
+      reschedule_as_operator(edit state, key, new.starts_at, tx.now)
+    } else {
+      state.advance_for(who.partner, tx.now)
+      reschedule_as_partner(edit state, key, new.starts_at, tx.now)
+    }
+
+    http.json_of(200, view(key, grant))
+  })
+}
+
+fn reschedule_as_operator(
+  edit state: State,
+  key: (Text, Text),
+  start: Moment,
+  now: Moment,
+) -> Grant {
+  grant = Grant { ..grant_to_reschedule(state, key, start, now), starts_at: start }
+  state.save_grant(key, grant, now)
+  grant
+}
+
+// A partner can't book more by itself, since any answer that went by whether the dates are free
+// would tell it of others' bookings. So there's no clash to look for.
+fn reschedule_as_partner(
+  edit state: State,
+  key: (Text, Text),
+  start: Moment,
+  now: Moment,
+) -> Grant {
+  booked = grant_to_reschedule(state, key, start, now)
+  if start < booked.start() {
+    fail error.conflict(
+      "Only an operator can give the partner these addresses sooner.",
+      code: "needs_operator",
+    )
+  }
+
+  grant = Grant { ..booked, starts_at: start }
+  state.grants.put(key, grant)
+  grant
+}
+
+// Returns the grant as it stands, or fails if nobody may give it this start.
+fn grant_to_reschedule(state: State, key: (Text, Text), start: Moment, now: Moment) -> Grant {
+  grant = error.found(state.grants.get(key))
+  if not grant.is_scheduled(now) {
+    fail error.conflict("The grant isn't scheduled.", code: "not_scheduled")
+  }
+
+  error.check(
+    now < start < grant.ends_at,
+    "The start has to be after now, and before the end.",
+    code: "bad_dates",
+  )
+
+  if grant.replaces is some(move) { check_move(state, key.0, move, grant.blocks, start, now) }
+  grant
 }
 
 fn end(who: ForPartner, request: Request, id: Str) -> Response {

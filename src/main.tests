@@ -1541,6 +1541,178 @@ test "whatever fails and whoever calls during a handover, the list and its versi
   })
 }
 
+fn reschedule(caller: TestClient, grant: Reply, starts_at: Moment) -> Reply {
+  body = json.object().put("starts_at", time.format(starts_at)).finish()
+  caller.post("{path_of(grant)}/reschedule", body)
+}
+
+fn refusal_in(reply: Reply) -> (Int, Text) { (reply.status(), reply.text_at("error")) }
+
+fn is_unchanged(grant: Reply) -> Bool { operator().get(path_of(grant)).body == grant.body }
+
+test "a grant that's put off goes by its new start, across a restart" {
+  with_server(() => {
+    acme = new_partner("acme")
+    grant = approved(ask_from(acme, "192.0.2.0/24", on_day(3)))
+    set_clock(on_day(1))
+    for _ in 0..2 {
+      reply = reschedule(acme, grant, on_day(10))
+      expect reply.status() == 200 and reply.text_at("status") == "scheduled"
+      expect moment_at(reply, "starts_at") == on_day(10)
+      expect reply.body
+        == grant.body.replace(grant.text_at("starts_at"), reply.text_at("starts_at"))
+    }
+
+    power_loss()
+    start([])
+    for now in [on_day(3), on_day(10) - 1s] {
+      set_clock(now)
+      expect open_blocks().is_empty() and version() == "0"
+    }
+
+    set_clock(on_day(10))
+    expect open_blocks() == ["192.0.2.0/24"] and status_of(grant) == "live"
+    set_clock(on_day(17) - 1s)
+    expect suggestion_of(grant) == ("too_early", [])
+    set_clock(on_day(17))
+    expect suggestion_of(grant) == ("no_traffic", [])
+  })
+}
+
+test "a move that's put off shortens the old grant only at its new start" {
+  with_server(() => {
+    acme = new_partner("acme")
+    (held, move) = ask_to_move_ahead(acme)
+    _ = approved(move)
+    set_clock(on_day(2))
+    expect reschedule(acme, move, on_day(11)).status() == 200
+
+    set_clock(on_day(6))
+    expect open_blocks() == ["192.0.2.0/24"] and is_unchanged(held)
+    set_clock(on_day(11))
+    expect open_blocks() == ["192.0.2.0/24", "198.51.100.0/24"] and end_date_of(held) == on_day(12)
+    set_clock(on_day(12))
+    expect open_blocks() == ["198.51.100.0/24"]
+  })
+}
+
+test "an operator brings a start forward" {
+  with_server(() => {
+    grant = approved(ask_from(new_partner("acme"), "2001:db8::/48", on_day(10)))
+    expect reschedule(operator(), grant, on_day(2)).status() == 200
+    set_clock(on_day(2) - 1s)
+    expect open_blocks().is_empty()
+    wait(1s)
+    expect changes_since("0") == (["2001:db8::/48"], [])
+  })
+}
+
+test "the dates that a grant is put off from are free at once" {
+  with_server(() => {
+    (acme, bolt) = (new_partner("acme"), new_partner("bolt"))
+    grant = approved(ask_from(acme, "192.0.2.0/24", on_day(3)))
+    expect reschedule(acme, grant, on_day(10)).status() == 200
+    _ = approved(ask_until(bolt, "192.0.2.0/24", on_day(10)))
+
+    set_clock(on_day(9))
+    before = version()
+    expect holder_of("192.0.2.1") == "bolt"
+    set_clock(on_day(10))
+    expect holder_of("192.0.2.1") == "acme" and version() == before
+  })
+}
+
+test "a start changes only before it has come, and to a time between now and the end" {
+  with_server(() => {
+    (acme, bolt) = (new_partner("acme"), new_partner("bolt"))
+    grant = approved(ask_from(acme, "192.0.2.0/24", on_day(3)))
+    caller = if each(true, false) { acme } else { operator() }
+    set_clock(on_day(1))
+    for days in [1, 0, 90] {
+      expect refusal_in(reschedule(caller, grant, on_day(days))) == (400, "bad_dates")
+    }
+
+    expect caller.post("{path_of(grant)}/reschedule", `{}`).status() == 400
+    expect reschedule(bolt, grant, on_day(10)).status() == 404
+    expect is_unchanged(grant)
+
+    is_disk_full = each(false, true)
+    if is_disk_full { set_disk_fault(:full) }
+    jump_to_start(grant)
+    expect refusal_in(reschedule(caller, grant, on_day(10))) == (409, "not_scheduled")
+    if is_disk_full { expect_overdue(gateway().get("/allowlist")) }
+    expect open_blocks() == ["192.0.2.0/24"]
+
+    set_clock(on_day(1))
+    expect refusal_in(reschedule(caller, grant, on_day(10))) == (409, "not_scheduled")
+  })
+}
+
+test "only a scheduled grant is rescheduled, whatever the date" {
+  with_server(() => {
+    acme = new_partner("acme")
+    grants = [
+      ask_from(acme, "192.0.2.1", on_day(3)),
+      operator().post("{path_of(ask_from(acme, "192.0.2.2", on_day(3)))}/reject", ""),
+      approved(ask_until(acme, "192.0.2.3", on_day(90))),
+      approved(ask_until(acme, "192.0.2.4", on_day(1))),
+      acme.post("{path_of(approved(ask_from(acme, "192.0.2.5", on_day(3))))}/end", ""),
+    ]
+    set_clock(on_day(1))
+    wait(5s)
+    expect grants.map(grant => status_of(grant))
+      == ["pending", "rejected", "live", "expired", "ended"]
+
+    starts_at = on_day(each(10, 95))
+    for grant in grants {
+      expect refusal_in(reschedule(acme, grant, starts_at)) == (409, "not_scheduled")
+    }
+  })
+}
+
+test "a move isn't put off to when it's all cut out, while its old grant is live" {
+  with_server(() => {
+    acme = new_partner("acme")
+    (held, asked) = ask_to_move_ahead(acme)
+    move = approved(asked)
+    _ = exclude_from("acme", "198.51.100.0/24", on_day(60))
+    expect refusal_in(reschedule(acme, move, on_day(60))) == (409, "all_excluded")
+    expect refusal_in(reschedule(acme, move, on_day(90))) == (400, "bad_dates")
+    expect is_unchanged(move)
+    expect reschedule(acme, move, on_day(11)).status() == 200
+
+    // That goes for the start that it already has too, and for an earlier one.
+    _ = exclude("acme", "198.51.100.0/24")
+    expect refusal_in(reschedule(acme, move, on_day(each(11, 2)))) == (409, "all_excluded")
+    expect acme.post("{path_of(held)}/end", "").status() == 200
+    expect reschedule(acme, move, on_day(60)).status() == 200
+  })
+}
+
+test "an earlier start never runs into another partner's dates, and only an operator is told so" {
+  with_server(() => {
+    (acme, bolt) = (new_partner("acme"), new_partner("bolt"))
+    grant = approved(ask_from(acme, "192.0.2.0/24", on_day(10)))
+    while_free = reschedule(acme, grant, on_day(2))
+    expect refusal_in(while_free) == (409, "needs_operator")
+
+    _ = approved(ask_between(bolt, ["192.0.2.0/25"], on_day(4), on_day(6)))
+    expect reschedule(acme, grant, on_day(2)).body == while_free.body
+    expect clash_in(reschedule(operator(), grant, on_day(2))) == ("192.0.2.0/25", "bolt", on_day(4))
+    expect is_unchanged(grant)
+    expect reschedule(operator(), grant, on_day(6)).status() == 200
+  })
+}
+
+test "an earlier start can take dates that another's move has just freed, before the job has run" {
+  with_server(() => {
+    (_, move) = ask_to_move_ahead(new_partner("acme"))
+    next = approved(ask_between(new_partner("bolt"), ["192.0.2.0/24"], on_day(90), on_day(99)))
+    jump_to_start(approved(move))
+    expect reschedule(operator(), next, on_day(5)).status() == 200
+  })
+}
+
 type Hours = Int where 0 <= it <= 2
 
 table Term    | hours: Int {
@@ -1951,7 +2123,8 @@ fn set_up_customer(name: Str) -> Customer {
   _ = ask(partner, [block_for(name, 0)])
   grant = live_grant(partner, [block_for(name, 1)])
   _ = ask_to_move(partner, grant, block_for(name, 3), 1h)
-  _ = approved(ask_from(partner, block_for(name, 4), on_day(1)))
+  booked = approved(ask_from(partner, block_for(name, 4), on_day(1)))
+  _ = reschedule(partner, booked, on_day(1))
   _ = exclude_from(name, block_for(name, 5), on_day(1))
   address = block_for(name, 1).trim_suffix("/24")
   _ = operator().get("/addresses/{address}")
@@ -2015,6 +2188,10 @@ test "a partner can't tell what records another has, by a count, an order or a r
     (acme, bolt) = (new_partner("acme"), new_partner("bolt"))
     theirs = live_grant(acme, ["192.0.2.64/26"], day * 90)
     ours = live_grant(bolt, ["192.0.2.0/26", "2001:db8::/48"], day * 90)
+    booked = ["192.0.2.64/26", "192.0.2.128/26"].map(block => {
+      approved(ask_between(bolt, [block], on_day(100), on_day(120)))
+    })
+
     _ = exclude("bolt", "192.0.2.0/30")
     _ = report(["192.0.2.9"])
     move_clock(day * 7)
@@ -2028,6 +2205,10 @@ test "a partner can't tell what records another has, by a count, an order or a r
     _ = ask(bolt, ["192.0.2.0/24", "2001:db8::/32"])
     _ = ask_to_move(bolt, ours, "192.0.2.128/26", 1h)
     _ = ask_to_move(bolt, theirs, "192.0.2.64/26", 1h)
+    for grant in booked {
+      for starts_at in [on_day(110), on_day(7) + 1h] { _ = reschedule(bolt, grant, starts_at) }
+    }
+
     worlds.also_get([
       "/partners/bolt/grants?limit=1",
       "{path_of(ours)}/suggestion",
@@ -2056,6 +2237,7 @@ test "no route tells a partner that another's grant has reached its end date" {
     move_clock(day * 7)
     _ = ask(bolt, ["192.0.2.0/24"])
     _ = bolt.post("{path_of(waiting)}/reject", "")
+    _ = reschedule(bolt, waiting, on_day(10))
     _ = bolt.post("{path_of(ours)}/end", "")
     for path in [path_of(waiting), cut, "/partners/bolt/keys/{key}"] { _ = bolt.delete(path) }
   })
@@ -2081,6 +2263,7 @@ test "no route tells a partner that another's grant or exclusion has reached its
     move_clock(day * 7)
     _ = ask_from(bolt, "198.51.100.0/24", on_day(10))
     _ = ask_to_move(bolt, ours, "198.51.100.0/24", 1h)
+    for days in [20, 40] { _ = reschedule(bolt, booked, on_day(days)) }
     for action in ["reject", "end"] { _ = bolt.post("{path_of(booked)}/{action}", "") }
     for path in [path_of(booked), cut, "/partners/bolt/keys/{key}"] { _ = bolt.delete(path) }
   })
@@ -2095,7 +2278,7 @@ test "a partner's ids don't count another's records, even while the clock is beh
     _ = report(["192.0.2.1"])
     move_clock(-1h)
     _ = worlds.secretly(owner: acme, outsiders: [bolt], () => ask(acme, ["198.51.100.0/24"]))
-    _ = ask(bolt, ["192.0.2.0/24"])
+    _ = reschedule(bolt, ask(bolt, ["192.0.2.0/24"]), on_day(1))
     _ = exclude("bolt", "192.0.2.0/30")
     _ = issue_key("bolt")
   })
@@ -2112,8 +2295,9 @@ test "a partner can't tell whether another exists" {
       outsiders: [bolt, anonymous()],
       () => add_partner(operator(), "acme"),
     )
-    _ = ask(bolt, ["192.0.2.0/24"])
+    asked = ask(bolt, ["192.0.2.0/24"])
     for outsider in [bolt, anonymous()] {
+      _ = reschedule(outsider, asked, on_day(1))
       _ = outsider.post("/traffic", `{"addresses":["192.0.2.1"]}`)
     }
 

@@ -572,6 +572,17 @@ pub State is saved_state.Stored {
     kept_in_time = tx.keeps_rule("a grant never opens before its start", in_time)
     proved require kept_in_time
 
+    only_start = grants.all_changes(before.grants, (_, was, now) => {
+      (some(earlier), some(later)) = (was, now) else return true
+      if earlier.status is :pending or later.status is not :scheduled { return true }
+      later == Grant { ..earlier, starts_at: later.starts_at }
+        and (later == earlier or (earlier.is_scheduled(tx.now) and later.is_scheduled(tx.now)))
+    })
+
+    kept_only_start =
+      tx.keeps_rule("rescheduling changes just the start, and only before it has come", only_start)
+    proved require kept_only_start
+
     if not tx.skips_proof {
       // No route or job can leave the allowlist out of step with the grants and exclusions.
       proved require if before.is_valid() { after.is_valid() }

@@ -87,6 +87,23 @@ test "nobody opens a grant before its start, or puts one back" {
   expect not may_save("operator:olga", "live", sample_grant(:scheduled))
 }
 
+test "a scheduled grant's start changes only while it's ahead, and nothing changes with it" {
+  (caller, put_off) =
+    (each("partner:acme", "operator:olga"), Grant { ..ahead(:scheduled), starts_at: now + 1m })
+  expect may_save(caller, "ahead", put_off)
+  expect not may_save(each("partner:bolt", "gateway:edge", ""), "ahead", put_off)
+  expect not may_save(caller, each("scheduled", "live", "expired"), put_off)
+  expect not may_save(
+    caller,
+    "ahead",
+    each(
+      Grant { ..put_off, starts_at: now },
+      Grant { ..put_off, ends_at: now + 2m },
+      Grant { ..put_off, replaces: Move { grant: "live", overlap_seconds: 0 } },
+    ),
+  )
+}
+
 test "a job shortens a grant only for a move that's due" {
   (starts_at, replaced) = (each(now, now + 1ms), each("live", "expired"))
   var before = State {}
