@@ -116,6 +116,12 @@ fn bookings_of(row: Grant, now: Moment) -> List<Booking> {
   row.blocks.map(block => Booking { block, from, until: row.ends_at })
 }
 
+// Whether having these blocks from one time up to another would give the partner any address, at
+// any moment, that it isn't already due to hold.
+pub fn State.would_gain(self, partner: Str, blocks: [Block], from: Moment, until: Moment) -> Bool {
+  from < until and not @calendar_of(partner, from).accounts_for(blocks, from, until)
+}
+
 // Fails with 409 if the partner and another are due to hold one address later on.
 fn State.refuse_later_clash(self, partner: Str, now: Moment) {
   claim if fails { @has_rival_from(partner, now) }

@@ -256,7 +256,7 @@ fn reschedule_as_partner(
   now: Moment,
 ) -> Grant {
   booked = grant_to_reschedule(state, key, start, now)
-  if start < booked.start() {
+  if state.would_gain(key.0, booked.blocks, start, booked.start()) {
     fail error.conflict(
       "Only an operator can give the partner these addresses sooner.",
       code: "needs_operator",

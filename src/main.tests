@@ -1704,6 +1704,21 @@ test "an earlier start never runs into another partner's dates, and only an oper
   })
 }
 
+test "a partner brings a start forward if it already has the addresses for those dates" {
+  with_server(() => {
+    acme = new_partner("acme")
+    _ = approved(ask_until(acme, "192.0.2.0/24", on_day(5)))
+    _ = approved(ask_between(acme, ["192.0.2.0/25"], on_day(5), on_day(10)))
+    renewal = approved(ask_from(acme, "192.0.2.0/24", on_day(10)))
+    expect refusal_in(reschedule(acme, renewal, on_day(2))) == (409, "needs_operator")
+
+    _ = exclude_from("acme", "192.0.2.128/25", on_day(5))
+    expect reschedule(acme, renewal, on_day(2)).status() == 200
+    set_clock(on_day(2))
+    expect open_blocks() == ["192.0.2.0/24"] and status_of(renewal) == "live"
+  })
+}
+
 test "an earlier start can take dates that another's move has just freed, before the job has run" {
   with_server(() => {
     (_, move) = ask_to_move_ahead(new_partner("acme"))
