@@ -3,6 +3,7 @@ import error
 import json { Json }
 import server/http { Created, Reply, Request, Response }
 import server/rate
+import server/rules
 import server/saved_state
 import server/verbs { Verbs }
 import ./access { ForPartner, Operator }
@@ -223,8 +224,12 @@ data NewStart is Json { starts_at: Moment }
 
 fn reschedule(who: ForPartner, request: Request, id: Str, new: NewStart) -> Response {
   key: (Text, Text) = (who.partner, id)
-  database.write(request, who.caller, (state, tx) => {
-    grant = if access.is_operator(tx.role) {
+  (caller, by_operator) = (rules.caller(who.caller), access.is_operator(who.caller.role))
+
+  // A partner may do this any number of times, so keeping its replies would let it fill the memory.
+  author = if by_operator { caller } else { caller.ignore_idempotency_key() }
+  database.write(request, author, (state, tx) => {
+    grant = if by_operator {
       state.advance(tx.now)  // so that a grant that has just ended isn't in the way
       reschedule_as_operator(edit state, key, new.starts_at, tx.now)
     } else {

@@ -1728,6 +1728,19 @@ test "an earlier start can take dates that another's move has just freed, before
   })
 }
 
+test "a rescheduling's reply is kept for an operator's retry, but not for a partner's" {
+  with_server(() => {
+    (acme, by_operator) = (new_partner("acme"), each(false, true))
+    grant = approved(ask_from(acme, "192.0.2.0/24", on_day(3)))
+    retrying = (if by_operator { operator() } else { acme }).with_header("idempotency-key", "slip")
+    first = reschedule(retrying, grant, on_day(10))
+    expect first.status() == 200 and reschedule(retrying, grant, on_day(10)).body == first.body
+
+    expect acme.post("{path_of(grant)}/end", "").status() == 200
+    expect reschedule(retrying, grant, on_day(10)).status() == if by_operator { 200 } else { 409 }
+  })
+}
+
 type Hours = Int where 0 <= it <= 2
 
 table Term    | hours: Int {

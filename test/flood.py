@@ -1,5 +1,5 @@
 #!/usr/bin/env python3
-"""Has two partners write all they can to a server with little memory. A third mustn't notice.
+"""Has three partners write all they can to a server with little memory. A fourth mustn't notice.
 
 PROGRAM is the server's path, and PORT a free port.
 """
@@ -32,9 +32,9 @@ def new_partner(partner):
     return call("POST", f"/partners/{partner}/keys")[1]["key"]
 
 
-def ask(partner, key, count):
-    blocks = [f"2001:db8:aaaa:bbbb:cccc:dddd:eeee:{0x1000 + 2 * number:x}" for number in range(count)]
-    body = {"blocks": blocks, "ends_at": "9000-01-01T00:00:00Z"}
+def ask(partner, key, count, net="eeee", **dates):
+    blocks = [f"2001:db8:aaaa:bbbb:cccc:dddd:{net}:{0x1000 + 2 * number:x}" for number in range(count)]
+    body = {"blocks": blocks, "ends_at": "9000-01-01T00:00:00Z", **dates}
     return call("POST", f"/partners/{partner}/grants", body, key)
 
 
@@ -48,15 +48,27 @@ def flood(partner, sizes):
         call("DELETE", f"/partners/{partner}/grants/{grant['id']}", token=key)
 
 
+def keep_putting_off(partner, times):
+    key = new_partner(partner)
+    _, grant = ask(partner, key, 500, net="ffff", starts_at="3000-01-01T00:00:00Z")
+    path = f"/partners/{partner}/grants/{grant['id']}"
+    call("POST", f"{path}/approve")
+    for done in range(times):
+        body = {"starts_at": f"{3000 + done // 10}-01-01T00:00:00Z"}
+        status, reply = call("POST", f"{path}/reschedule", body, key)
+        assert status == 200, (done, status, reply)
+
+
 settings = {
     "OPERATOR_TOKENS": f"olga:{OPERATOR}",
     "GATEWAY_TOKENS": f"edge:{GATEWAY}",
-    "STET_MEMORY": "64M",
+    "STET_MEMORY": "32M",
 }
 server = subprocess.Popen([os.environ["PROGRAM"]], env=os.environ | settings, stdout=subprocess.PIPE)
 try:
     assert server.stdout.readline(), "the server didn't start"
     bystander = new_partner("bystander")
+    keep_putting_off("slipping", 20_000)
     flood("large", [500] * 3_000)
     flood("small", [1] * 50_000)
 
