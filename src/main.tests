@@ -1741,6 +1741,46 @@ test "a rescheduling's reply is kept for an operator's retry, but not for a part
   })
 }
 
+test "of a start that's brought forward and an approval for those dates at once, only one wins" {
+  with_server(() => {
+    grant = approved(ask_from(new_partner("acme"), "10.0.0.0/8", on_day(10)))
+    asked = ask_until(new_partner("bolt"), "10.0.0.0/8", on_day(10))
+    statuses = simulate(only: [], () => tasks.map_index(2, i => {
+      (if i == 0 { reschedule(operator(), grant, on_day(1)) } else { approve(asked) }).status()
+    }))
+
+    expect statuses.sorted() == [200, 409]
+    set_clock(on_day(1))
+    expect holder_of("10.0.0.1") == if statuses[0] == 200 { "acme" } else { "bolt" }
+  })
+}
+
+test "whatever fails as a move is put off at its start, it either starts then or does nothing" {
+  with_server(() => {
+    acme = new_partner("acme")
+    (held, move) = ask_to_move_ahead(acme)
+    _ = approved(move)
+    (reply, list) = simulate(
+      () => tasks.all(
+        () => reschedule(acme, move, on_day(11)),
+        () => {
+          set_clock(on_day(4))
+          gateway().get("/allowlist")
+        },
+      )
+    )
+
+    set_clock(on_day(6))
+    wait(2m)
+    is_put_off = status_of(move) == "scheduled"
+    if reply.end is :status(200) { expect is_put_off }
+    was_listed = list.end is :status(200) and list.contains("198.51.100.0")
+    if reply.end is :status(409) or was_listed { expect not is_put_off }
+    expect end_date_of(held) == on_day(if is_put_off { 90 } else { 5 })
+    expect open_blocks() == [if is_put_off { "192.0.2.0/24" } else { "198.51.100.0/24" }]
+  })
+}
+
 type Hours = Int where 0 <= it <= 2
 
 table Term    | hours: Int {
@@ -1778,6 +1818,7 @@ type Step =
   | approve(u8)
   | reject(u8)
   | withdraw(u8)
+  | reschedule(pick: u8, lead: Lead, by_operator: Bool)
   | end(u8)
   | cut(Who, Net, Lead?)
   | lift(u8)
@@ -1811,7 +1852,8 @@ fn Model.pick(self, pick: u8, stage: Stage) -> Int? {
 }
 
 fn expect_outcome(reply: Reply, success: Int, outcome: Outcome) {
-  expect reply.status() == if outcome is :done { success } else { 409 }
+  refusal = if outcome is :bad_dates { 400 } else { 409 }
+  expect reply.status() == if outcome is :done { success } else { refusal }
   match outcome {
     :done => {}
     :address_taken(clash) => {
@@ -1888,6 +1930,13 @@ fn take_step(edit model: Model, partners: [TestClient], step: Step) {
       at = model.pick(pick, :pending) else return
       reply = partners[Int(model.grants[at].who)].delete(model.grants[at].path)
       expect_outcome(reply, 204, model.withdraw(at))
+    }
+    :reschedule(pick, lead, by_operator) => {
+      at = model.pick(pick, :scheduled) else return
+      start = model.date_in(lead.hours)
+      caller = if by_operator { operator() } else { partners[Int(model.grants[at].who)] }
+      reply = reschedule(caller, operator().get(model.grants[at].path), time_at(start))
+      expect_outcome(reply, 200, model.reschedule(at, start, by_operator))
     }
     :end(pick) => {
       at = model.pick(pick, if pick % 4 == 0 { :scheduled } else { :live }) else return
@@ -1968,7 +2017,9 @@ fn expect_same_grants(model: Model) {
   }
 
   for grant in model.grants.filter(each_grant => each_grant.stage is not :ended) {
-    expect minute_at(operator().get(grant.path), "ends_at") == grant.end
+    shown = operator().get(grant.path)
+    expect minute_at(shown, "ends_at") == grant.end
+    if grant.start is some(start) { expect minute_at(shown, "starts_at") == start }
   }
 }
 
@@ -2090,6 +2141,7 @@ fn Plot.wanted(self, lead: Lead?, term: Term) -> Wanted {
 type BookingStep =
   | grant(Who, Plot, Lead?, Term)
   | move(u8, Plot, Lead, Term, Hours)
+  | reschedule(pick: u8, lead: Lead, by_operator: Bool)
   | cut(Who, Plot, Lead)
   | lift(u8)
   | end(u8)
@@ -2103,6 +2155,7 @@ test "as bookings clash and fall due, the service agrees with a plain model" (
   steps = drawn[..].map(step => match step {
     :grant(who, plot, lead, term) => Step.grant(who, plot.wanted(lead, term))
     :move(pick, plot, lead, term, overlap) => Step.move(pick, plot.wanted(lead, term), overlap)
+    :reschedule(pick, lead, by_operator) => Step.reschedule(pick, lead, by_operator)
     :cut(who, plot, lead) => Step.cut(who, plot.net(), lead)
     :lift(pick) => Step.lift(pick)
     :end(pick) => Step.end(pick)
@@ -2139,6 +2192,30 @@ test "on lifts around booked handovers, the service agrees with a plain model" (
   for (plot, lead, term) in bookings { steps.push(:grant(:bolt, plot.wanted(lead, term))) }
   for pick in picks { steps.append([:lift(pick), :clock(:hour)]) }
   compare_with_model(steps + [:clock(:week)])
+}
+
+// Acme has a move and a grant a week ahead, so that most of the drawn grants come before them.
+test "as starts move among other bookings, the service agrees with a plain model" (
+  target: Plot,
+  grants: [(Who, Plot, Lead, Term); 3],
+  cut: (Plot, Lead),
+  changes: [(u8, Lead, Bool); 6],
+  jump: Jump,
+) {
+  set_time_limit(120s)
+  var steps: List<Step> = [
+    :grant(:acme, Plot.lower.wanted(none, :year)),
+    :move(0, target.wanted(:week, :week), 1),
+    :grant(:acme, Plot.upper.wanted(:week, :year)),
+    :cut(:acme, cut.0.net(), cut.1),
+  ]
+  for (who, plot, lead, term) in grants { steps.push(:grant(who, plot.wanted(lead, term))) }
+  for done, (pick, lead, by_operator) in changes {
+    if done == 4 { steps.push(:clock(jump)) }
+    steps.push(:reschedule(pick, lead, by_operator))
+  }
+
+  compare_with_model(steps + [:clock(:hour), :clock(:hour), :outage(:week)])
 }
 
 // Returns a block that's different for each of the access test's partners.

@@ -51,7 +51,7 @@ pub data ModelGrant {
   path: Text,
   who: Who,
   nets: List<Net>,
-  start: Int?,  // as it was asked for
+  start: Int?,  // as it was last asked for
   end: Int,
   replaces: ModelMove? = none,
   stage: Stage = :pending,
@@ -59,7 +59,7 @@ pub data ModelGrant {
   lifts: List<Int> = [],  // the minutes of the lifts that gave it an address back
 }
 
-fn ModelGrant.begins(self) -> Int { max(@approved, @start else @approved) }
+fn ModelGrant.begins(self) -> Int { @start else @approved }
 
 pub data ModelMove { path: Text, overlap_hours: Int }
 pub data ModelCut { path: Text, who: Who, net: Net, start: Int, has_started: Bool }
@@ -78,6 +78,9 @@ pub type Outcome =
   | done
   | not_pending
   | not_live
+  | not_scheduled
+  | bad_dates
+  | needs_operator
   | already_ended
   | all_excluded
   | address_taken(Clash)
@@ -136,7 +139,7 @@ pub fn Model.report(edit self, spots: [Spot]) -> Int {
 
 // Returns a live grant's verdict, and the blocks that are suggested, if any.
 pub fn Model.suggestion(self, grant: ModelGrant) -> (Text, List<Text>) {
-  starts = grant.lifts + [grant.begins()]
+  starts = grant.lifts + [grant.approved, grant.begins()]
   if starts.any(start => @minute - start < 7 * 24 * 60) { return ("too_early", []) }
   used = all_spots().filter(spot => {
     @opens(grant, spot) and @visits.any(visit => visit.who == grant.who and visit.spot == spot)
@@ -170,16 +173,34 @@ pub fn Model.approve(edit self, at: Int) -> Outcome {
   if @grants[at].stage is not :pending { return :not_pending }
   if @grants[at].end <= @minute { return :already_ended }
   start = max(@grants[at].start else @minute, @minute)
-  if @grants[at].replaces is some(move)
-      and @grants.any(grant => grant.path == move.path and grant.stage is :live)
-      and not all_spots().any(spot => @spares(@grants[at], spot, start)) {
-    return :all_excluded
-  }
+  if @moves_to_nothing(@grants[at], start) { return :all_excluded }
 
   var next = copy self
   next.grants[at].stage = :scheduled
   next.grants[at].approved = @minute
   next.tick()
+  @become(next)
+}
+
+fn Model.moves_to_nothing(self, successor: ModelGrant, start: Int) -> Bool {
+  successor.replaces is some(move)
+    and @grants.any(grant => grant.path == move.path and grant.stage is :live)
+    and not all_spots().any(spot => @spares(successor, spot, start))
+}
+
+pub fn Model.reschedule(edit self, at: Int, start: Int, by_operator: Bool) -> Outcome {
+  ModelGrant { who, stage, end, .. } = @grants[at]
+  if stage is not :scheduled { return :not_scheduled }
+  if start <= @minute or end <= start { return :bad_dates }
+  if @moves_to_nothing(@grants[at], start) { return :all_excluded }
+
+  var next = copy self
+  next.grants[at].start = start
+  gains = next.dates().any(minute => {
+    all_spots().any(spot => next.will_hold(who, spot, minute) and not @will_hold(who, spot, minute))
+  })
+
+  if gains and not by_operator { return :needs_operator }
   @become(next)
 }
 
