@@ -113,12 +113,39 @@ def book_around_everyone():
     assert refusal["from"] == date(now + 30)
 
 
+def reschedule(grant, start, key=None, refusal=None):
+    path = f"/partners/{grant['partner']}/grants/{grant['id']}/reschedule"
+    label = "reschedule as a partner" if key else "reschedule as an operator"
+    call(label, "POST", path, {"starts_at": date(start)}, key or OPERATOR, refusal)
+
+
+def reschedule_over_many_grants():
+    """The largest grant moves back over 1,500 others and 250 exclusions, and needs each of them."""
+    start = int(time.time()) + DAY
+    add_partner("slipping")
+    key = call("issue key", "POST", "/partners/slipping/keys")["key"]
+    blocks = [IPv6Network((0x3FFF << 112 | number << 64, 126)) for number in range(500)]
+    for number, block in enumerate(blocks):
+        if number < 250:
+            cut("slipping", block[3], start)
+        parts = [block[0], block[1], block[2] if number < 250 else f"{block[2]}/127"]
+        for part in parts:
+            book("slipping", [part], start - number, start + DAY + number)
+
+    grant = book("slipping", blocks, start + DAY, start + 2 * DAY)
+    for caller in [key, None]:
+        reschedule(grant, start, caller)
+        reschedule(grant, start + DAY, caller)
+    reschedule(grant, start - 1, key, refusal="needs_operator")
+
+
 tokens = {"OPERATOR_TOKENS": f"olga:{OPERATOR}", "GATEWAY_TOKENS": f"edge:{GATEWAY}"}
 server = subprocess.Popen([os.environ["PROGRAM"]], env=os.environ | tokens, stdout=subprocess.PIPE)
 try:
     assert server.stdout.readline(), "the server didn't start"
     hand_over_at_one_instant()
     book_around_everyone()
+    reschedule_over_many_grants()
 finally:
     server.kill()
 
