@@ -1,7 +1,7 @@
 // Which addresses a partner is due to hold at each moment, and when two partners would first hold
 // the same one.
 import ./block_set { BlockSet }
-import ./blocks { Address, Block }
+import ./blocks { Address, Block, covers }
 
 // A block that's granted from one moment up to, but not including, another.
 pub data Booking { block: Block, from: Moment, until: Moment }
@@ -54,6 +54,12 @@ pub fn Calendar.near(self, addresses: BlockSet) -> Calendar {
 // Whether each address of these blocks is either booked or cut out, at every moment from one time
 // up to another. Booking them for that time would then add nothing.
 pub fn Calendar.accounts_for(self, blocks: [Block], from: Moment, until: Moment) -> Bool {
+  claim result == every address: Address, at: Moment {
+    if covers(blocks, address) and from <= at < until {
+      books(@bookings, address, at) or reaches(@cuts, address, at)
+    }
+  }
+
   cuts = @cuts.map(cut => Booking { block: cut.block, from: cut.from, until })
   in_order = (@bookings + cuts).sorted_by(booking => booking.from)
   BlockSet.of(blocks).blocks().all(block => books_all(in_order, Booking { block, from, until }))
@@ -61,11 +67,30 @@ pub fn Calendar.accounts_for(self, blocks: [Block], from: Moment, until: Moment)
 
 // Whether these bookings, which are in the order of their starts, together have all of `wanted`.
 fn books_all(bookings: [Booking], wanted: Booking) -> Bool {
+  proved require every j in 0..bookings.size {
+    every i in 0..j { bookings[i].from <= bookings[j].from }
+  }
+
+  claim result == every address: Address, at: Moment {
+    if wanted.block.has(address) and wanted.from <= at < wanted.until {
+      books(bookings, address, at)
+    }
+  }
+
   claim terminates
   decreases wanted.block.last.number() - wanted.block.first.number()
 
   var from = wanted.from
-  for booking in bookings {
+  for done, booking in bookings {
+    invariant wanted.from <= from and every address: Address, at: Moment {
+      if wanted.block.has(address) and wanted.from <= at < from { books(bookings, address, at) }
+    }
+
+    invariant every i in 0..done {
+      not (bookings[i].block.contains(wanted.block)
+        and bookings[i].from <= from < bookings[i].until)
+    }
+
     if booking.block.contains(wanted.block) and booking.from <= from {
       from = max(from, booking.until)
     }
@@ -79,6 +104,8 @@ fn books_all(bookings: [Booking], wanted: Booking) -> Bool {
   }
 
   (lower, upper) = wanted.block.halves()
+
+  // allow(deep-input): a block can be halved only 128 times
   books_all(bookings, Booking { ..wanted, block: lower })
     and books_all(bookings, Booking { ..wanted, block: upper })
 }

@@ -25,14 +25,14 @@ spec fn State.is_clash(self, one: Str, other: Str, address: Address, at: Moment)
   one != other and @is_entitled_at(one, address, at) and @is_entitled_at(other, address, at)
 }
 
-spec fn State.has_rival_from(self, partner: Str, now: Moment) -> Bool {
+pub spec fn State.has_rival_from(self, partner: Str, now: Moment) -> Bool {
   any other: Text, address: Address, at: Moment {
     now <= at and @is_clash(partner, other, address, at)
   }
 }
 
 // Whether nobody is due to hold anything that they weren't before.
-spec fn State.books_no_more_than(self, before: State) -> Bool {
+pub spec fn State.books_no_more_than(self, before: State) -> Bool {
   every partner: Text, address: Address, at: Moment {
     if @is_entitled_at(partner, address, at) { before.is_entitled_at(partner, address, at) }
   }
@@ -87,6 +87,12 @@ fn State.calendar_of(self, partner: Str, now: Moment) -> Calendar {
     result.has(address, at) == (now <= at and @is_entitled_at(partner, address, at))
   }
 
+  claim every address: Address, at: Moment {
+    if now <= at {
+      reaches(result.cuts, address, at) == @is_excluded_at(partner, address, at)
+    }
+  }
+
   bookings = @booked_grants(partner).flat_map(((_, row)) => bookings_of(row, now))
   prove every address: Address, at: Moment {
     books(bookings, address, at) == (now <= at and @is_granted_at(partner, address, at))
@@ -116,9 +122,28 @@ fn bookings_of(row: Grant, now: Moment) -> List<Booking> {
   row.blocks.map(block => Booking { block, from, until: row.ends_at })
 }
 
+// Whether the partner has no grant for some address of these blocks, at some moment in this time,
+// and it isn't cut out then either.
+pub spec fn State.lacks_any(
+  self,
+  partner: Str,
+  blocks: [Block],
+  from: Moment,
+  until: Moment,
+) -> Bool {
+  any address: Address, at: Moment {
+    covers(blocks, address)
+      and from <= at < until
+      and not @is_granted_at(partner, address, at)
+      and not @is_excluded_at(partner, address, at)
+  }
+}
+
 // Whether having these blocks from one time up to another would give the partner any address, at
 // any moment, that it isn't already due to hold.
 pub fn State.would_gain(self, partner: Str, blocks: [Block], from: Moment, until: Moment) -> Bool {
+  claim result == @lacks_any(partner, blocks, from, until)
+
   from < until and not @calendar_of(partner, from).accounts_for(blocks, from, until)
 }
 

@@ -241,12 +241,45 @@ fn reschedule(who: ForPartner, request: Request, id: Str, new: NewStart) -> Resp
   })
 }
 
+spec fn may_reschedule(state: State, key: (Text, Text), start: Moment, now: Moment) -> Bool {
+  row = state.grants.row(key) else return false
+  is_all_excluded = row.replaces is some(move)
+    and state.grants.row((key.0, move.grant)) is some(replaced)
+    and replaced.status is :live
+    and now < replaced.ends_at
+    and state.is_all_excluded(key.0, row.blocks, start)
+  row.status is :scheduled
+    and now < row.start()
+    and now < start < row.ends_at
+    and not is_all_excluded
+}
+
 fn reschedule_as_operator(
   edit state: State,
   key: (Text, Text),
   start: Moment,
   now: Moment,
 ) -> Grant {
+  claim if may_reschedule(old state, key, start, now) {
+    state.has_rescheduled(old state, key, start)
+  } else {
+    fails
+  }
+
+  claim if (old state).is_valid()
+      and (old state).is_settled(now)
+      and may_reschedule(old state, key, start, now) {
+    fails == state.has_rival_from(key.0, now)
+  }
+
+  claim if succeeds and (old state).is_valid() { state.is_valid() }
+  claim if succeeds
+      and (old state).is_valid()
+      and (old state).has_no_clash()
+      and (old state).is_settled(now) {
+    state.has_no_clash()
+  }
+
   grant = Grant { ..grant_to_reschedule(state, key, start, now), starts_at: start }
   state.save_grant(key, grant, now)
   grant
@@ -260,6 +293,17 @@ fn reschedule_as_partner(
   start: Moment,
   now: Moment,
 ) -> Grant {
+  // Whether it's refused goes by the partner's own grants and exclusions alone.
+  claim succeeds
+    == (may_reschedule(old state, key, start, now)
+      and (old state).grants.row(key) is some(row)
+      and not (old state).lacks_any(key.0, row.blocks, start, row.start()))
+  claim if succeeds { state.has_rescheduled(old state, key, start) }
+
+  // It gives nobody an address for a moment that they didn't already have it for.
+  claim state.books_no_more_than(old state)
+  claim if (old state).is_valid() { state.is_valid() }
+
   booked = grant_to_reschedule(state, key, start, now)
   if state.would_gain(key.0, booked.blocks, start, booked.start()) {
     fail error.conflict(
@@ -275,6 +319,9 @@ fn reschedule_as_partner(
 
 // Returns the grant as it stands, or fails if nobody may give it this start.
 fn grant_to_reschedule(state: State, key: (Text, Text), start: Moment, now: Moment) -> Grant {
+  claim succeeds == may_reschedule(state, key, start, now)
+  claim if succeeds { state.grants.row(key) == some(result) }
+
   grant = error.found(state.grants.get(key))
   if not grant.is_scheduled(now) {
     fail error.conflict("The grant isn't scheduled.", code: "not_scheduled")

@@ -471,6 +471,56 @@ fn State.open_due(edit self, partner: Str, now: Moment) {
   @compile(partner, now)
 }
 
+// Whether a scheduled grant has this start, and the grants and exclusions are otherwise as before.
+pub spec fn State.has_rescheduled(self, before: State, key: (Text, Text), start: Moment) -> Bool {
+  identical(self, State { ..before, grants: @grants, allowlist: @allowlist })
+    and @allowlist.open.is_edit_of(before.allowlist.open)
+    and @grants.differs_only_at(before.grants, key)
+    and before.grants.row(key) is some(row)
+    and row.status is :scheduled
+    and @grants.row(key) == some(Grant { ..row, starts_at: start })
+}
+
+pub proof fn rescheduling_keeps_the_list(
+  before: State,
+  after: State,
+  key: (Text, Text),
+  start: Moment,
+  address: Address,
+) {
+  require after.has_rescheduled(before, key, start) and before.is_valid() and after.is_valid()
+  claim covers(after.allowlist.open.blocks(), address)
+    == covers(before.allowlist.open.blocks(), address)
+
+  prove every partner: Text {
+    after.is_entitled(partner, address) == before.is_entitled(partner, address)
+  }
+
+  valid_state_is_safe(before, address)
+  valid_state_is_safe(after, address)
+}
+
+// Until its new start, time doesn't open a grant that was put off, and only another move shortens
+// any grant.
+pub proof fn former_start_does_nothing(
+  before: State,
+  put_off: State,
+  later: State,
+  key: (Text, Text),
+  start: Moment,
+  now: Moment,
+) {
+  require put_off.has_rescheduled(before, key, start)
+    and later.has_advanced(put_off, now)
+    and now < start
+  claim later.grants.row(key)?.status != some(:live)
+  claim every id: Text {
+    if later.has_shortened(put_off, key.0, id) {
+      any next: Text { next != key.1 and put_off.is_due_move(key.0, next, id, now) }
+    }
+  }
+}
+
 // Whether the passing of time accounts for this edit to a grant, whoever's change it's in.
 fn State.is_due_step(self, key: (Text, Text), edited: Grant?, now: Moment) -> Bool {
   (some(earlier), some(later)) = (@grants.get(key), edited) else return false

@@ -165,20 +165,21 @@ spec fn State.is_due_move(self, partner: Str, next: Str, id: Str, now: Moment) -
     and not @is_all_excluded(partner, successor.blocks, successor.start())
 }
 
-spec fn State.is_all_excluded(self, partner: Str, blocks: [Block], at: Moment) -> Bool {
+pub spec fn State.is_all_excluded(self, partner: Str, blocks: [Block], at: Moment) -> Bool {
   every address: Address {
     if covers(blocks, address) { @is_excluded_at(partner, address, at) }
   }
 }
 
 // Whether the wait for a suggestion has begun again for just the live grants that got an address
-// back.
+// back. A scheduled grant's wait hasn't begun, and moves with its start.
 pub spec fn State.watches_what_reopened(self, before: State, now: Moment) -> Bool {
   every partner: Text, id: Text {
     if before.grants.row((partner, id)) is some(earlier)
         and earlier.is_booked()
         and earlier.watched_since() is some(start)
-        and @grants.row((partner, id)) is some(later) {
+        and @grants.row((partner, id)) is some(later)
+        and (later.status is not :scheduled or later.starts_at == earlier.starts_at) {
       has_regained = later.status is :live and any address: Address {
         @opens_at(partner, id, address, now) and not before.opens_at(partner, id, address, now)
       }
