@@ -81,14 +81,9 @@ fn books_all(bookings: [Booking], wanted: Booking) -> Bool {
   decreases wanted.block.last.number() - wanted.block.first.number()
 
   var from = wanted.from
-  for done, booking in bookings {
+  for booking in bookings {
     invariant wanted.from <= from and every address: Address, at: Moment {
       if wanted.block.has(address) and wanted.from <= at < from { books(bookings, address, at) }
-    }
-
-    invariant every i in 0..done {
-      not (bookings[i].block.contains(wanted.block)
-        and bookings[i].from <= from < bookings[i].until)
     }
 
     if booking.block.contains(wanted.block) and booking.from <= from {
