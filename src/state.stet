@@ -575,7 +575,7 @@ pub State is saved_state.Stored {
 
     only_start = grants.all_changes(before.grants, (_, was, now) => {
       (some(earlier), some(later)) = (was, now) else return true
-      if earlier.status is :pending or later.status is not :scheduled { return true }
+      if earlier.status is :pending or later.status is not :pending | :scheduled { return true }
       later == Grant { ..earlier, starts_at: later.starts_at }
         and (later == earlier or (earlier.is_scheduled(tx.now) and later.is_scheduled(tx.now)))
     })
