@@ -58,6 +58,14 @@ The new block opens on Saturday, and only then is the old grant's end brought fo
 Until Saturday its dates stand, so no other partner can book what the move will free. To call the
 move off, `end` the scheduled grant, which leaves the old one as it was.
 
+To **put the move off** by a week, Acme gives it a new start, which needs no new approval:
+
+    api $key /partners/acme/grants/$move/reschedule --json '{"starts_at": "2034-06-10T00:00:00Z"}'
+    # {…,"status":"scheduled",…,"starts_at":"2034-06-10T00:00:00.000Z",…}
+
+Nothing now happens on the first Saturday, and the overlap begins on the second. Another partner can
+book the block for the week between at once, so only an operator can give that week back to Acme.
+
 For **a handover,** cut the range out from its holder, and start the next partner's grant at the
 same instant. If the holder's grant ends then anyway, it needs no exclusion.
 
@@ -85,6 +93,7 @@ is `/partners/:partner`.
 | `POST …/grants` | the partner | Requests `{blocks, ends_at}`, and optionally `starts_at`. For a server move, add `replaces: {grant, overlap_seconds}` |
 | `GET …/grants`, `GET …/grants/:id` | the partner | Shows grants, newest first. Each is `pending`, `rejected`, `scheduled`, `live`, `expired` or `ended` |
 | `DELETE …/grants/:id` | the partner | Withdraws a pending request, and deletes it |
+| `POST …/grants/:id/reschedule` | the partner | Gives a scheduled grant a new start, from `{starts_at}` |
 | `POST …/grants/:id/end` | the partner | Ends a live or scheduled grant now |
 | `GET …/grants/:id/suggestion` | the partner | Gives the `verdict` `too_early` or `no_traffic`, or else `already_tight`, `too_much_traffic`, `tighter` or `too_many_blocks` with `blocks` |
 | `GET …/addresses`, `GET …/exclusions` | the partner | Shows the blocks that it holds now, or its exclusions, started or not |
@@ -106,6 +115,14 @@ is `/partners/:partner`.
   request stays pending.
 - **A scheduled grant** runs from its `starts_at` up to, but not including, its `ends_at`. Until it
   starts, its suggestion or a move from it gets 409 `not_live`. Withdrawing it gets `not_pending`.
+- **Rescheduling** changes only a scheduled grant's start, any number of times. An exclusion's can't
+  be changed. A refusal leaves the grant as it was, and is the first of these that applies:
+  1. 409 `not_scheduled`, if the grant isn't `scheduled`, or its start has come.
+  2. 400 `bad_dates`, unless the new start is after now and before the grant's end.
+  3. 409 `all_excluded`, for a move whose approval would get that with the new start.
+  4. For a partner, 409 `needs_operator`, if an earlier start would give it an address at any
+     moment that its grants don't already. That's so even if the dates are free, or the answer would
+     show others' bookings. For an operator, 409 `address_taken`, as for an approval.
 - **Changes** are whole blocks to put in and take out of the gateway's list. If a /24 shrinks to a
   /25, the /24 is removed and the /25 is added. So apply both at once, or the additions first. On
   409 `unknown_version`, as after a restore from a backup, fetch the whole list.
@@ -140,11 +157,14 @@ These hold after every change that a route or a job can make, starting from an e
   clock.
 - No partner is removed. No grant gets other blocks or a later end date, or changes once it's
   rejected, expired or ended.
+- A grant that has started never goes back to being scheduled. While one stays scheduled, only its
+  start can change, and only from one time that's still to come to another.
 - A grant is shortened, other than by ending it, only if a live grant that replaces it has an
   address that isn't cut out at that moment, or a scheduled one has reached its start and had such
   an address then.
 - A change that gives a live grant an address back restarts its 7 days' wait for a suggestion,
-  unless that would shorten the wait. No other change moves it.
+  unless that would shorten the wait. No other change moves it, except a new start for a grant
+  that's still scheduled.
 
 "Live" and "started" there are as saved. These are proved of the functions that the routes and jobs
 call:
@@ -153,7 +173,7 @@ call:
   restarts those 7 days. With nothing overdue, saving an approval or a lift is refused if, and only
   if, it would have that partner and another hold one address at some moment from now on. Nothing
   stops a grant from being closed or a range from being cut out. The refusal's `from`, `block` and
-  `held_by`, and the routes' own refusals, are only tested, apart from a move's (below).
+  `held_by`, and the routes' own refusals, are only tested, apart from those below.
 - **Starts and expiries.** The job's step gives every grant and exclusion the status that its dates
   call for, all in one change, and otherwise changes only the end dates that moves set. It never
   refuses, so no partner's access keeps a scheduled grant from opening. The list then has no address
@@ -170,6 +190,11 @@ call:
   date is worked out the same way, but that the approval applies it is only tested. The test for
   `all_excluded` refuses if, and only if, the old grant is live and before its end date, and all of
   the new one is cut out at the start that it's given.
+- **Rescheduling.** It saves the start that it's given, and changes nothing else in any grant or
+  exclusion, nor which addresses are listed. Until that start, the job's step doesn't open the grant
+  or shorten another for it. With nothing overdue, it's refused if, and only if, one of the four
+  reasons above applies, so whether a partner is refused goes by its own records alone. Which error
+  it gets, and that the version stays, are only tested.
 - **Holders.** A lookup gives the partner that holds an address, and nobody only if none does.
 - **Traffic.** Each reported address is recorded for the partner that holds it, and nothing is
   recorded for a partner outside what it holds.
@@ -199,11 +224,11 @@ A change that fails one of these saves nothing:
 ## What's only tested
 
 - The whole service against a plain model, with IPv4 and IPv6, grants of several blocks, requests
-  that wait, start dates, clashes, moves, exclusions, traffic, suggestions, restarts, outages, and a
-  clock that's set both ways.
+  that wait, start dates, rescheduling, clashes, moves, exclusions, traffic, suggestions, restarts,
+  outages, and a clock that's set both ways.
 - That an expired grant is never served, through restarts, clock changes and disk faults, and that
   an acknowledged approval survives them. That a handover leaves the list and its version alone
-  through those too.
+  through those too, and that an acknowledged rescheduling survives them.
 - Who may read what, and that a partner can't tell from any reply whether another exists, or has a
   request, a grant, a booking, an exclusion, a key or traffic. That covers counts, orders, ids,
   refusals and the wait for what's overdue. It doesn't cover how long a reply takes otherwise, or
@@ -216,3 +241,4 @@ A change that fails one of these saves nothing:
 - Size: test/largest.py builds a list of 58,000 blocks, with partners at their limits, and compares
   it with Python's. On four cores, fetching it took about 10 ms, and the slowest change about 0.15
   s. test/bookings.py hands over 20,000 blocks at one instant, while a gateway reads without pause.
+  It also reschedules 500 blocks over 1,500 other grants and 250 exclusions, in about 10 ms.
