@@ -121,8 +121,9 @@ is `/partners/:partner`.
   2. 400 `bad_dates`, unless the new start is after now and before the grant's end.
   3. 409 `all_excluded`, for a move whose approval would get that with the new start.
   4. For a partner, 409 `needs_operator`, if an earlier start would give it an address at any
-     moment that its grants don't already. That's so even if the dates are free, or the answer would
-     show others' bookings. For an operator, 409 `address_taken`, as for an approval.
+     moment that its grants don't already. Addresses that are cut out then don't count. It's refused
+     even if the dates are free, or the answer would show others' bookings. For an operator, 409
+     `address_taken`, as for an approval.
 - **Changes** are whole blocks to put in and take out of the gateway's list. If a /24 shrinks to a
   /25, the /24 is removed and the /25 is added. So apply both at once, or the additions first. On
   409 `unknown_version`, as after a restore from a backup, fetch the whole list.
@@ -140,7 +141,12 @@ is `/partners/:partner`.
 
 ## What's proved
 
-These hold after every change that a route or a job can make, starting from an empty store:
+The proofs are about what the service decides. Any change, even an expiry, an ending or a cut, can
+still fail for lack of memory, disk or CPU time (see REVIEWS.md). Reading a request, passing on its
+values and writing the reply are only tested. The store is trusted to work as documented.
+
+These hold after every change that a route or a job can make, starting from an empty store. "Live"
+and "started" mean saved as such, which a background job does when the date comes.
 
 - The list covers exactly the addresses that are in a partner's live grant and in none of that
   partner's started exclusions. So when a grant expires, the addresses of another live grant stay
@@ -159,57 +165,53 @@ These hold after every change that a route or a job can make, starting from an e
   rejected, expired or ended.
 - A grant that has started never goes back to being scheduled. While one stays scheduled, only its
   start can change, and only from one time that's still to come to another.
-- A grant is shortened, other than by ending it, only if a live grant that replaces it has an
-  address that isn't cut out at that moment, or a scheduled one has reached its start and had such
-  an address then.
+- A grant's end date is brought forward only by ending it, or for a move that replaces it, has
+  started, and wasn't all cut out. That no route closes a grant early in some other way is only
+  tested.
 - A change that gives a live grant an address back restarts its 7 days' wait for a suggestion,
   unless that would shorten the wait. No other change moves it, except a new start for a grant
   that's still scheduled.
 
-"Live" and "started" there are as saved. These are proved of the functions that the routes and jobs
-call:
+These are proved of the functions that the routes and the job call:
 
 - **Saving.** A grant or an exclusion is saved as given, and no other is touched, except that a lift
-  restarts those 7 days. With nothing overdue, saving an approval or a lift is refused if, and only
-  if, it would have that partner and another hold one address at some moment from now on. Nothing
-  stops a grant from being closed or a range from being cut out. The refusal's `from`, `block` and
-  `held_by`, and the routes' own refusals, are only tested, apart from those below.
-- **Starts and expiries.** The job's step gives every grant and exclusion the status that its dates
-  call for, all in one change, and otherwise changes only the end dates that moves set. It never
-  refuses, so no partner's access keeps a scheduled grant from opening. The list then has no address
-  that wasn't due to be held, and every one that was, whoever had it before, unless a move of its
-  holder's has just begun. That an unchanged list keeps its version is only tested.
-- **Waits.** The wait before a read of the list succeeds only once no start or expiry that was due
-  when it began is unsaved, and the list then goes by the dates. For one partner's addresses, it
-  waits until none of that partner's is overdue. An approval or a lift begins its change only once
-  the list's wait has succeeded. That the job runs on time, that each read does wait, and that
-  reports and other writes come after what was due, are only tested.
+  restarts those 7 days. That an approval keeps the start that was asked for is only tested.
+- **Clashes.** With nothing overdue, an approval or a lift is refused as a clash if, and only if,
+  that partner and another would hold one address at some moment from now on. Ending a grant or
+  cutting out a range is never refused as a clash. The refusal's `from`, `block` and `held_by` are
+  only tested, as are all refusals that this section doesn't name.
+- **Starts and expiries.** The job gives every grant and exclusion the status that its dates call
+  for, all in one change, and otherwise changes only the end dates that moves set. No partner's
+  access keeps a scheduled grant from opening. The list then has no address that wasn't due to be
+  held. It has every one that was, whoever had it before, unless a move of its holder's has just
+  begun. That an unchanged list keeps its version is only tested.
+- **Waits.** The wait before a read of the list succeeds only once all that was due when it began
+  has been saved, so the list then goes by the dates. An approval or a lift always waits like that
+  first. The wait for one partner's addresses does the same for that partner's dates. That the job
+  runs on time, that each read does wait, and that reports and other writes come after what was due,
+  are only tested.
 - **Moves.** When a scheduled move starts, however late the job runs, a live old grant ends at the
   move's start plus the overlap, or at the date that it already had, whichever is sooner. If all of
-  the move was cut out at its start, that date stays. For a move that starts at its approval, the
-  date is worked out the same way, but that the approval applies it is only tested. The test for
-  `all_excluded` refuses if, and only if, the old grant is live and before its end date, and all of
-  the new one is cut out at the start that it's given.
-- **Rescheduling.** It saves the start that it's given, and changes nothing else in any grant or
-  exclusion, nor which addresses are listed. Until that start, the job's step doesn't open the grant
-  or shorten another for it. With nothing overdue, it's refused if, and only if, one of the four
-  reasons above applies, so whether a partner is refused goes by its own records alone. Which error
-  it gets, and that the version stays, are only tested.
+  the move was cut out at its start, that date stays. A move is `all_excluded` if, and only if, the
+  old grant is still live and all of the new one is cut out at its start. That an approval refuses
+  such a move, and begins the overlap of one that starts at once, are only tested.
+- **Rescheduling.** It saves the new start, and changes nothing else in any grant or exclusion, nor
+  which addresses are listed. Until that start, the job doesn't open the grant or shorten another
+  for it. With nothing overdue, it's refused if, and only if, one of the four reasons under Routes
+  applies, so whether a partner is refused goes by its own records alone. That a partner's call is
+  never treated as an operator's, which error is sent, and that the version stays, are only tested.
 - **Holders.** A lookup gives the partner that holds an address, and nobody only if none does.
 - **Traffic.** Each reported address is recorded for the partner that holds it, and nothing is
   recorded for a partner outside what it holds.
 - **Suggestions.** One keeps each address that's in the grant, hasn't been cut out, and is on record
   as the partner's traffic, so `no_traffic` means that there's none. It has no address that's
-  outside the grant or was cut out. The verdict is `too_early` until just 7 days after the latest of
-  its approval, its start and the lifts that gave it an address back. It's never `already_tight` if
-  any of the grant's open addresses is on record in a block of several, and never `too_much_traffic`
-  if none is. That a `tighter` one fits in a request is checked on every call. How tight a
-  suggestion is, that only exclusions can keep it from fitting, that blocks are marked only past
-  20,000 addresses, and that old traffic does get forgotten, are only tested.
-
-The proofs rely on the store's tables working as documented. They cover calls that return, so any
-change, even an expiry, can still fail for lack of memory or disk. They stop short of HTTP: reading
-a request, passing on its values and writing the reply are only tested.
+  outside the grant or was cut out. That a `tighter` one fits in a request is checked on every call.
+  How tight it is, that only exclusions can keep it from fitting, and that old traffic does get
+  forgotten, are only tested.
+- **Verdicts.** A grant is `too_early` until exactly 7 days after the latest of its approval, its
+  start and the lifts that gave it an address back. It's never `already_tight` if the limit on
+  traffic has marked a block with any of its open addresses, and never `too_much_traffic` otherwise.
+  That blocks are marked only past 20,000 addresses is only tested.
 
 ## What's checked on every change
 
