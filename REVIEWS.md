@@ -74,3 +74,75 @@ Each of these follows from README.md or NOTES.md, was seen, and could hurt a use
    90-day grant for good, and opened one that was booked for day 300.
 9. **An outage counts toward the 7 days.** A /24 started during a week's outage. After the restart
    and one report, it was `tighter`, with a single address.
+
+## 2027-01-08, at fefe067
+
+A second review of the same code, where the first didn't look. Two more bugs: an outage that doesn't
+end by itself, with very large data, and a small miscount. The two above are still open.
+
+### What I tried
+
+All on the built program, with four cores:
+- Opening the data of four earlier releases, each directly and all in turn. Records, keys, holders,
+  versions and the order of requests were kept, and their pending moves could be approved.
+- Restoring a copy of the data, going back a release, two servers on one folder, a linked folder,
+  and files that were cut short, changed or missing. A version from after the copy got
+  `unknown_version`. With a damaged file, it had the right data or refused to start.
+- Renewals of 25,000 to 720,000 blocks at one instant, with and without other calls meanwhile.
+- Withdrawals sent twice, a repeated issue of a key, another partner's page marks, and odd reasons
+  and reported addresses.
+- One partner rescheduling on 200 connections during another's expiry, twelve of the largest
+  approvals at once, and recovery from 20 s of refused disk writes. Others' calls went through.
+- The largest suggestions (0.35 s), and forgetting 500,000 addresses of traffic (under 3 s). For
+  these, a scratch copy of the program wrote backdated data, and the committed one ran on it.
+
+### Bugs
+
+**1. A very large renewal is never saved while anyone keeps writing, so no gateway gets a list.**
+- Input: `p0` to `p349` each have two grants of 500 single addresses that don't merge, ending at
+  time T. Each has the same blocks approved again from T, as for a renewal at the year's end.
+  From just after T, one gateway sends `POST /traffic` with one address, a second after each reply.
+  It's within every limit, though few sites will have 350,000 blocks.
+- Right answer: `GET /allowlist` gives the same list and version, after a short wait at most.
+  README.md says that a booking takes effect by itself, and that a large one gives 503 "until it's
+  saved". Ordinary calls, with memory and disk to spare, shouldn't keep it from being saved.
+- What it did: every read of the list got 503 `expiry_overdue` for as long as the reports went on,
+  which was four minutes, with a restart halfway. All 55 reports that were answered got 422. The
+  list came back 33 s after I stopped them.
+- Fifteen partners are enough, each with 250 IPv6 /32s and one address cut out of each, which makes
+  360,000 blocks. With no other writes that renewal took 24 s. But while Acme, an unrelated partner,
+  requested one block a second with its own key, the list got 503 for all five minutes and 42 s
+  more. A grant of Acme's that ended a second after T stayed `live` throughout, and `/healthz` said
+  200. So a partner can keep its own access open at any gateway that keeps its last list.
+- With those renewals booked from two seconds before T, the list came in 0.3 s. A renewal of 240,000
+  blocks at T was saved in 11 s, even with a cut waiting.
+
+**2. A withdrawal that's sent twice counts twice against the day's 4,000 blocks.**
+- Input: Acme requests 500 blocks, and sends two `DELETE …/grants/:id` for it at the same time, with
+  its own key and the same `idempotency-key`. It does that four times, and then requests 500 blocks
+  again and withdraws those.
+- Right answer: 204. It has withdrawn 2,000 blocks, and NOTES.md allows 4,000 in any 24 hours.
+- What it did: 429 `too_many`, and the request stayed pending. The same happens with no
+  `idempotency-key`, where one of each pair gets 404. With eight at once, it was refused after 1,000
+  blocks. Sent singly, all 4,000 went through.
+
+### For the owner to decide
+
+Each of these was seen, and could hurt a user.
+
+1. **Renewing a grant keeps a booked move from closing the old servers.** A partner booked a move,
+   and then renewed the old grant by a move to the same blocks, as README.md advises at the quota.
+   After the booked overlap it held both the old block and the new one, with no warning.
+2. **After 250 handovers, nothing more can be cut out from a partner.** 250 of the /24s in its /16
+   were cut out and granted to another. The next cut got `too_many_exclusions`, and a lift to make
+   room got `address_taken`. The grant has to be replaced or ended first.
+3. **Restoring a copy of the data reopens access.** A grant that had since been ended was `live`
+   again, and a revoked key worked. README.md mentions only `unknown_version`.
+4. **A barely used grant can be `already_tight`.** 2001:db8::/32 with traffic from 500 scattered
+   addresses was `tighter`. With 501 it was `already_tight`, with the whole /32. NOTES.md allows
+   that, but an earlier ticket called the same verdict untrue at the limit on traffic.
+5. **A gateway that sends an `idempotency-key` gets 100,000 reports a day,** which is little over
+   one a second. That's the server library's default, and README.md doesn't give it. Later reports
+   got 429, and a suggestion left out an address that was only in those.
+6. **One bad address loses a whole traffic report.** One with a port or a zone, such as
+   `fe80::1%eth0`, got 400 for the good addresses beside it too.
