@@ -1719,6 +1719,43 @@ test "a partner brings a start forward if it already has the addresses for those
   })
 }
 
+test "a partner can't bring forward a block that's cut out, so a lift opens nothing early" {
+  with_server(() => {
+    acme = new_partner("acme")
+    grant = approved(ask_from(acme, "192.0.2.0/24", on_day(30)))
+    cut = exclude("acme", "192.0.2.0/24")
+    expect refusal_in(reschedule(acme, grant, on_day(1))) == (409, "needs_operator")
+
+    set_clock(on_day(2))
+    expect operator().delete(cut).status() == 204
+    expect open_blocks().is_empty() and version() == "0"
+    expect refusal_in(reschedule(acme, grant, on_day(1))) == (400, "bad_dates")
+    for days in [30, 40] { expect reschedule(acme, grant, on_day(days)).status() == 200 }
+    expect refusal_in(reschedule(acme, grant, on_day(35))) == (409, "needs_operator")
+
+    expect reschedule(operator(), grant, on_day(3)).status() == 200
+    set_clock(on_day(3))
+    expect open_blocks() == ["192.0.2.0/24"]
+  })
+}
+
+test "a partner can't bring forward a renewal, so ending its current grant closes the block" {
+  with_server(() => {
+    acme = new_partner("acme")
+    held = approved(ask_until(acme, "192.0.2.0/24", on_day(30)))
+    renewal = approved(ask_from(acme, "192.0.2.0/24", on_day(30)))
+    expect refusal_in(reschedule(acme, renewal, on_day(1))) == (409, "needs_operator")
+
+    set_clock(on_day(2))
+    expect operator().post("{path_of(held)}/end", "").status() == 200
+    expect open_blocks().is_empty()
+    set_clock(on_day(30) - 1s)
+    expect open_blocks().is_empty()
+    set_clock(on_day(30))
+    expect open_blocks() == ["192.0.2.0/24"]
+  })
+}
+
 test "an earlier start can take dates that another's move has just freed, before the job has run" {
   with_server(() => {
     (_, move) = ask_to_move_ahead(new_partner("acme"))
