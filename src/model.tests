@@ -189,18 +189,14 @@ fn Model.moves_to_nothing(self, successor: ModelGrant, start: Int) -> Bool {
 }
 
 pub fn Model.reschedule(edit self, at: Int, start: Int, by_operator: Bool) -> Outcome {
-  ModelGrant { who, stage, end, .. } = @grants[at]
+  ModelGrant { stage, end, .. } = @grants[at]
   if stage is not :scheduled { return :not_scheduled }
   if start <= @minute or end <= start { return :bad_dates }
   if @moves_to_nothing(@grants[at], start) { return :all_excluded }
+  if start < @grants[at].begins() and not by_operator { return :needs_operator }
 
   var next = copy self
   next.grants[at].start = start
-  gains = next.dates().any(minute => {
-    all_spots().any(spot => next.will_hold(who, spot, minute) and not @will_hold(who, spot, minute))
-  })
-
-  if gains and not by_operator { return :needs_operator }
   @become(next)
 }
 

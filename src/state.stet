@@ -552,6 +552,13 @@ pub State is saved_state.Stored {
 
     tx.guard_rule("a grant moves forward, and only an operator decides on one", in_order)
 
+    no_sooner = grants.all_changes(before.grants, (_, was, now) => {
+      (some(earlier), some(later)) = (was, now) else return true
+      by_operator or earlier.start() <= later.start()
+    })
+
+    tx.guard_rule("only an operator makes a grant's start earlier", no_sooner)
+
     never_grows = grants.all_changes(before.grants, (_, was, now) => {
       (some(earlier), some(later)) = (was, now) else return true
       later.blocks == earlier.blocks and later.ends_at <= earlier.ends_at

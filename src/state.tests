@@ -104,6 +104,12 @@ test "a scheduled grant's start changes only while it's ahead, and nothing chang
   )
 }
 
+test "only an operator makes a start earlier" {
+  sooner = Grant { ..ahead(:scheduled), starts_at: now + 999us }
+  expect may_save("operator:olga", "ahead", sooner)
+  expect not may_save(each("partner:acme", "gateway:edge", ""), "ahead", sooner)
+}
+
 test "a job shortens a grant only for a move that's due" {
   (starts_at, replaced) = (each(now, now + 1ms), each("live", "expired"))
   var before = State {}
