@@ -1,14 +1,5 @@
 # Notes
 
-## Open question
-
-- May a partner bring its own start forward onto dates that it hasn't booked? The ticket on
-  rescheduling asks for no approval. But rule 11 means refusing when another partner has the
-  addresses then, and even a bare refusal would show that booking, and after a few tries its end
-  date, against rules 7 and 15. So for now a partner gets 409 `needs_operator` whether or not the
-  dates are free, and an operator can make the same call. To allow it, those two rules need an
-  exception.
-
 ## Rules that must always hold
 
 1. The list opens an address if, and only if, it's in an approved grant that has started and hasn't
@@ -35,6 +26,7 @@
 16. Rescheduling never changes a grant's blocks or its end date, or any other grant.
 17. A grant that has started never goes back to being scheduled.
 18. A grant that's put off opens nothing, and shortens nothing, at its former start.
+19. Only an operator can make a grant's start earlier.
 
 ## Other rules
 

@@ -120,10 +120,8 @@ is `/partners/:partner`.
   1. 409 `not_scheduled`, if the grant isn't `scheduled`, or its start has come.
   2. 400 `bad_dates`, unless the new start is after now and before the grant's end.
   3. 409 `all_excluded`, for a move whose approval would get that with the new start.
-  4. For a partner, 409 `needs_operator`, if an earlier start would give it an address at any
-     moment that its grants don't already. Addresses that are cut out then don't count. It's refused
-     even if the dates are free, or the answer would show others' bookings. For an operator, 409
-     `address_taken`, as for an approval.
+  4. For a partner, 409 `needs_operator`, if the new start is earlier than the present one, whatever
+     anyone holds or has had cut out. For an operator, 409 `address_taken`, as for an approval.
 - **Changes** are whole blocks to put in and take out of the gateway's list. If a /24 shrinks to a
   /25, the /24 is removed and the /25 is added. So apply both at once, or the additions first. On
   409 `unknown_version`, as after a restore from a backup, fetch the whole list.
@@ -217,9 +215,9 @@ These are proved of the functions that the routes and the job call:
 
 A change that fails one of these saves nothing:
 
-- Only an operator decides on a grant, or changes partners, keys and exclusions. A partner changes
-  only its own grants, and a grant's status only moves forward. Any change may carry out a start, an
-  expiry or a move that's due.
+- Only an operator decides on a grant, makes its start earlier, or changes partners, keys and
+  exclusions. A partner changes only its own grants, and a grant's status only moves forward. Any
+  change may carry out a start, an expiry or a move that's due.
 - A new version's id sorts after the earlier ones, and the store names the same edited blocks each
   time that it's asked. The store promises both, but a proof can't see that.
 

@@ -51,60 +51,6 @@ pub fn Calendar.near(self, addresses: BlockSet) -> Calendar {
   Calendar { bookings, cuts: @cuts }
 }
 
-// Whether each address of these blocks is either booked or cut out, at every moment from one time
-// up to another. Booking them for that time would then add nothing.
-pub fn Calendar.accounts_for(self, blocks: [Block], from: Moment, until: Moment) -> Bool {
-  claim result == every address: Address, at: Moment {
-    if covers(blocks, address) and from <= at < until {
-      books(@bookings, address, at) or reaches(@cuts, address, at)
-    }
-  }
-
-  cuts = @cuts.map(cut => Booking { block: cut.block, from: cut.from, until })
-  in_order = (@bookings + cuts).sorted_by(booking => booking.from)
-  BlockSet.of(blocks).blocks().all(block => books_all(in_order, Booking { block, from, until }))
-}
-
-// Whether these bookings, which are in the order of their starts, together have all of `wanted`.
-fn books_all(bookings: [Booking], wanted: Booking) -> Bool {
-  proved require every j in 0..bookings.size {
-    every i in 0..j { bookings[i].from <= bookings[j].from }
-  }
-
-  claim result == every address: Address, at: Moment {
-    if wanted.block.has(address) and wanted.from <= at < wanted.until {
-      books(bookings, address, at)
-    }
-  }
-
-  claim terminates
-  decreases wanted.block.last.number() - wanted.block.first.number()
-
-  var from = wanted.from
-  for booking in bookings {
-    invariant wanted.from <= from and every address: Address, at: Moment {
-      if wanted.block.has(address) and wanted.from <= at < from { books(bookings, address, at) }
-    }
-
-    if booking.block.contains(wanted.block) and booking.from <= from {
-      from = max(from, booking.until)
-    }
-  }
-
-  if wanted.until <= from { return true }
-
-  // No booking has the whole block at `from`, but smaller ones may make it up.
-  if not bookings.any(it => it.block.overlaps(wanted.block) and it.from <= from < it.until) {
-    return false
-  }
-
-  (lower, upper) = wanted.block.halves()
-
-  // allow(deep-input): a block can be halved only 128 times
-  books_all(bookings, Booking { ..wanted, block: lower })
-    and books_all(bookings, Booking { ..wanted, block: upper })
-}
-
 // Returns the earliest moment at which both have some address, and a block that both have then.
 pub fn Calendar.first_clash(self, other: Calendar) -> Onset? {
   claim every address: Address {

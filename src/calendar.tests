@@ -54,21 +54,3 @@ test "a block doesn't clash once the two partners' cuts cover it between them" {
   expect ours.first_clash(in_time) is none
   expect ours.first_clash(too_late) == Onset { block: upper, from: time_at(1) }
 }
-
-test "blocks are accounted for just if each host is booked or cut out at every hour" (
-  plan: Plan,
-  ranges: [Range; 2],
-) {
-  (calendar, blocks) = (plan.calendar(), ranges[..].map(range => block(range.cidr())))
-  hosts = List.filled_by(host_count, host => host).filter(host => ranges.any(it => it.has(host)))
-  for from in 0..=5 {
-    var expected = true
-    for hour in from..=5 {
-      expected = expected and hosts.all(host => {
-        plan.holds(host, hour) or plan.sales.any(sale => sale.range.has(host) and sale.from <= hour)
-      })
-
-      expect calendar.accounts_for(blocks, time_at(from), time_at(hour + 1)) == expected
-    }
-  }
-}

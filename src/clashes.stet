@@ -87,12 +87,6 @@ fn State.calendar_of(self, partner: Str, now: Moment) -> Calendar {
     result.has(address, at) == (now <= at and @is_entitled_at(partner, address, at))
   }
 
-  claim every address: Address, at: Moment {
-    if now <= at {
-      reaches(result.cuts, address, at) == @is_excluded_at(partner, address, at)
-    }
-  }
-
   bookings = @booked_grants(partner).flat_map(((_, row)) => bookings_of(row, now))
   prove every address: Address, at: Moment {
     books(bookings, address, at) == (now <= at and @is_granted_at(partner, address, at))
@@ -120,31 +114,6 @@ fn bookings_of(row: Grant, now: Moment) -> List<Booking> {
 
   from = if row.status is :scheduled { max(row.start(), now) } else { now }
   row.blocks.map(block => Booking { block, from, until: row.ends_at })
-}
-
-// Whether the partner has no grant for some address of these blocks, at some moment in this time,
-// and it isn't cut out then either.
-pub spec fn State.lacks_any(
-  self,
-  partner: Str,
-  blocks: [Block],
-  from: Moment,
-  until: Moment,
-) -> Bool {
-  any address: Address, at: Moment {
-    covers(blocks, address)
-      and from <= at < until
-      and not @is_granted_at(partner, address, at)
-      and not @is_excluded_at(partner, address, at)
-  }
-}
-
-// Whether having these blocks from one time up to another would give the partner any address, at
-// any moment, that it isn't already due to hold.
-pub fn State.would_gain(self, partner: Str, blocks: [Block], from: Moment, until: Moment) -> Bool {
-  claim result == @lacks_any(partner, blocks, from, until)
-
-  from < until and not @calendar_of(partner, from).accounts_for(blocks, from, until)
 }
 
 // Fails with 409 if the partner and another are due to hold one address later on.

@@ -285,8 +285,7 @@ fn reschedule_as_operator(
   grant
 }
 
-// A partner can't book more by itself, since any answer that went by whether the dates are free
-// would tell it of others' bookings. So there's no clash to look for.
+// A partner can only give dates up, so there's no clash to look for.
 fn reschedule_as_partner(
   edit state: State,
   key: (Text, Text),
@@ -297,7 +296,7 @@ fn reschedule_as_partner(
   claim succeeds
     == (may_reschedule(old state, key, start, now)
       and (old state).grants.row(key) is some(row)
-      and not (old state).lacks_any(key.0, row.blocks, start, row.start()))
+      and row.start() <= start)
   claim if succeeds { state.has_rescheduled(old state, key, start) }
 
   // It gives nobody an address for a moment that they didn't already have it for.
@@ -305,11 +304,8 @@ fn reschedule_as_partner(
   claim if (old state).is_valid() { state.is_valid() }
 
   booked = grant_to_reschedule(state, key, start, now)
-  if state.would_gain(key.0, booked.blocks, start, booked.start()) {
-    fail error.conflict(
-      "Only an operator can give the partner these addresses sooner.",
-      code: "needs_operator",
-    )
+  if start < booked.start() {
+    fail error.conflict("Only an operator can make a start earlier.", code: "needs_operator")
   }
 
   grant = Grant { ..booked, starts_at: start }

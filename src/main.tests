@@ -1704,7 +1704,7 @@ test "an earlier start never runs into another partner's dates, and only an oper
   })
 }
 
-test "a partner brings a start forward if it already has the addresses for those dates" {
+test "only an operator brings a start forward, even over dates that the partner already has" {
   with_server(() => {
     acme = new_partner("acme")
     _ = approved(ask_until(acme, "192.0.2.0/24", on_day(5)))
@@ -1713,7 +1713,8 @@ test "a partner brings a start forward if it already has the addresses for those
     expect refusal_in(reschedule(acme, renewal, on_day(2))) == (409, "needs_operator")
 
     _ = exclude_from("acme", "192.0.2.128/25", on_day(5))
-    expect reschedule(acme, renewal, on_day(2)).status() == 200
+    expect refusal_in(reschedule(acme, renewal, on_day(2))) == (409, "needs_operator")
+    expect reschedule(operator(), renewal, on_day(2)).status() == 200
     set_clock(on_day(2))
     expect open_blocks() == ["192.0.2.0/24"] and status_of(renewal) == "live"
   })

@@ -120,7 +120,7 @@ def reschedule(grant, start, key=None, refusal=None):
 
 
 def reschedule_over_many_grants():
-    """The largest grant moves back over 1,500 others and 250 exclusions, and needs each of them."""
+    """The largest grant moves back over 1,500 others and 250 exclusions."""
     start = int(time.time()) + DAY
     add_partner("slipping")
     key = call("issue key", "POST", "/partners/slipping/keys")["key"]
@@ -134,7 +134,8 @@ def reschedule_over_many_grants():
 
     grant = book("slipping", blocks, start + DAY, start + 2 * DAY)
     for caller in [key, None]:
-        reschedule(grant, start, caller)
+        reschedule(grant, start, key, refusal="needs_operator")
+        reschedule(grant, start)
         reschedule(grant, start + DAY, caller)
     reschedule(grant, start - 1, key, refusal="needs_operator")
 
