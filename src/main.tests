@@ -400,6 +400,23 @@ test "a partner may withdraw its whole quota twice in a day, and an operator any
   })
 }
 
+test "a withdrawal that's sent twice at once counts once" {
+  with_server(() => {
+    (acme, has_key) = (new_partner("acme"), each(true, false))
+    set_disk_fault(:slow(10ms))  // so that the two overlap
+    for _ in 0..8 {
+      path = path_of(ask(acme, hosts(0, 500)))
+      client = if has_key { acme.with_header("idempotency-key", path) } else { acme }
+      statuses = tasks.map_index(2, _ => client.delete(path).status())
+      expect statuses.sorted() == [204, if has_key { 204 } else { 404 }]
+    }
+
+    ninth = ask(acme, hosts(0, 500))
+    expect refusal_in(acme.delete(path_of(ninth))) == (429, "too_many")
+    expect status_of(ninth) == "pending" and operator().delete(path_of(ninth)).status() == 204
+  })
+}
+
 type RequestSize = Int where 100 <= it <= 500
 
 // The writes that a partner can make without an operator.
