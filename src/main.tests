@@ -417,6 +417,47 @@ test "a withdrawal that's sent twice at once counts once" {
   })
 }
 
+// What else happens to a request as its partner withdraws it.
+type Upset = operator_withdraws | operator_rejects | full_disk
+
+type Copies = Int where 1 <= it <= 4
+
+data Withdrawal { bulk: Bulk, copies: Copies, has_key: Bool, upset: Upset? }
+
+test "the day's limit counts just the requests that the partner deleted, each once" (
+  withdrawals: [Withdrawal; 4],
+) {
+  set_time_limit(120s)
+  with_server(() => {
+    acme = new_partner("acme")
+    var left = 4_000
+    for Withdrawal { bulk, copies, has_key, upset } in withdrawals {
+      path = path_of(ask(acme, hosts(0, bulk.blocks)))
+      client = if has_key { acme.with_header("idempotency-key", path) } else { acme }
+      set_disk_fault(if upset is some(:full_disk) { :full } else { :slow(10ms) })
+      statuses = tasks.map_index(1 + copies, i => match (i, upset) {
+        (0, some(:operator_withdraws)) => operator().delete(path).status()
+        (0, some(:operator_rejects)) => operator().post("{path}/reject", "").status()
+        (0, _) => 0
+        else => client.delete(path).status()
+      })
+
+      if statuses[1..].has(204) { left -= bulk.blocks }
+      set_disk_fault(:ok)
+      wait(10s)
+      _ = operator().delete(path)
+    }
+
+    while left > 0 {
+      size = min(left, 500)
+      expect acme.delete(path_of(ask(acme, hosts(0, size)))).status() == 204
+      left -= size
+    }
+
+    expect acme.delete(path_of(ask(acme, hosts(0, 1)))).status() == 429
+  })
+}
+
 type RequestSize = Int where 100 <= it <= 500
 
 // The writes that a partner can make without an operator.
