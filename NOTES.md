@@ -27,6 +27,7 @@
 17. A grant that has started never goes back to being scheduled.
 18. A grant that's put off opens nothing, and shortens nothing, at its former start.
 19. Only an operator can make a grant's start earlier.
+20. A withdrawn request counts against the day's limit once at most.
 
 ## Other rules
 
@@ -89,6 +90,7 @@
   live grants. A move leaves the grant that it names out of that count, for that request alone, so a
   partner never has over 2,500.
 - A partner can withdraw requests for 4,000 blocks in any 24 hours, counted since the server
-  started. Past that it gets 429, but an operator can still withdraw or reject them.
+  started. Only a withdrawal that deletes a request counts. Past that it gets 429, but an operator
+  can still withdraw or reject them.
 - A partner may learn how busy the service is. A 5xx has an `x-request-id`, which counts all
   callers' requests, and a write waits for others' changes. Neither says whose they were.

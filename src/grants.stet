@@ -5,6 +5,7 @@ import server/http { Created, Reply, Request, Response }
 import server/rate
 import server/rules
 import server/saved_state
+import server/slots
 import server/verbs { Verbs }
 import ./access { ForPartner, Operator }
 import ./blocks { Address, Block, covers }
@@ -129,15 +130,38 @@ fn show(who: ForPartner, request: Request, id: Str) -> GrantView {
   database.read(request, state => view(key, error.found(state.grants.get(key))))
 }
 
-// A withdrawn request is deleted, so that they can't pile up.
 fn withdraw(who: ForPartner, request: Request, id: Str) -> Response {
-  key: (Text, Text) = (who.partner, id)
-  if not access.is_operator(who.caller.role)
-      and database.state().grants.get(key) is some(grant)
-      and grant.status is :pending {
-    rate.enforce(withdrawals, who.partner, grant.blocks.size)
+  if access.is_operator(who.caller.role) { return delete_request(who, request, id) }
+
+  // A partner's withdrawals take turns, so that none comes between another's check and its count.
+  slots.run_when_free(who.partner, () => 1, forever, () => withdraw_within_limit(who, request, id))
+    else fail error.unavailable("the partner's other withdrawals took too long")
+}
+
+// The count comes after the deletion, since this kind of limit can't give any back.
+fn withdraw_within_limit(who: ForPartner, request: Request, id: Str) -> Response {
+  claim rate.spend.calls.size <= 1
+  claim before rate.spend {
+    last delete_request returned response and not response.is_repeat
   }
 
+  blocks = match database.state().grants.get((who.partner, id)) {
+    some(grant) if grant.status is :pending => grant.blocks.size
+    else => 0
+  }
+
+  if rate.remaining(withdrawals, who.partner).n < blocks {
+    fail rate.over_limit_error(withdrawals, who.partner, blocks)
+  }
+
+  response = delete_request(who, request, id)
+  if not response.is_repeat { _ = rate.spend(withdrawals, who.partner, blocks) }
+  response
+}
+
+// A withdrawn request is deleted, so that they can't pile up.
+fn delete_request(who: ForPartner, request: Request, id: Str) -> Response {
+  key: (Text, Text) = (who.partner, id)
   database.write(request, who.caller, (state, _) => {
     _ = pending_grant(state, key)
     state.grants.remove(key)

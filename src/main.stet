@@ -9,6 +9,7 @@ import system
 import server/config
 import server/http
 import server/saved_state
+import server/slots
 import ./access
 import ./exclusions
 import ./expiry
@@ -52,8 +53,8 @@ fn main() {
   http_config.validate(host)
 
   // All that's due is one change, which would be refused forever if it were over a limit.
-  with saved_state.Store =
-      database.open(saved_state.Options { max_change_bytes: system.no_limit }) {
+  store_options = saved_state.Options { max_change_bytes: system.no_limit }
+  with saved_state.Store = database.open(store_options), slots.Slots = slots.SlotTable.new() {
     cores.each(config.core_count(port), _ => {
       http.serve(
         host,
