@@ -9,12 +9,19 @@ pub data Booking { block: Block, from: Moment, until: Moment }
 // A block from some moment on.
 pub data Onset { block: Block, from: Moment }
 
-pub data Calendar { bookings: List<Booking>, cuts: List<Onset> }
+pub type Calendar { bookings: List<Booking>, cuts: List<Onset> }
+  claim is_in_order(@bookings)
+
+spec fn is_in_order(bookings: [Booking]) -> Bool {
+  every j in 0..bookings.size, i in 0..j { bookings[i].block.first <= bookings[j].block.first }
+}
+
+spec fn Booking.has(self, address: Address, at: Moment) -> Bool {
+  @block.has(address) and @from <= at < @until
+}
 
 pub spec fn books(bookings: [Booking], address: Address, at: Moment) -> Bool {
-  any booking in bookings {
-    booking.block.has(address) and booking.from <= at < booking.until
-  }
+  any booking in bookings { booking.has(address, at) }
 }
 
 pub spec fn reaches(onsets: [Onset], address: Address, at: Moment) -> Bool {
@@ -23,6 +30,15 @@ pub spec fn reaches(onsets: [Onset], address: Address, at: Moment) -> Bool {
 
 pub spec fn Calendar.has(self, address: Address, at: Moment) -> Bool {
   books(@bookings, address, at) and not reaches(@cuts, address, at)
+}
+
+// A grant may repeat a block, and each repeat would be paired with all of a rival's blocks again.
+pub fn Calendar.new(bookings: [Booking], cuts: [Onset]) -> Calendar {
+  claim every address: Address, at: Moment {
+    result.has(address, at) == (books(bookings, address, at) and not reaches(cuts, address, at))
+  }
+
+  Calendar { bookings: Set.of(bookings).keys().sorted_by(booking => booking.block.first), cuts }
 }
 
 // Returns every address that's ever booked, even if it's cut out.
@@ -83,6 +99,7 @@ pub fn Calendar.first_clash(self, other: Calendar) -> Onset? {
 
 // Returns the blocks that both lists book at once, each from the earliest moment that they do.
 fn double_bookings(ours: [Booking], theirs: [Booking]) -> List<Onset> {
+  proved require is_in_order(ours) and is_in_order(theirs)
   claim every double in result {
     every address: Address {
       if double.block.has(address) {
@@ -95,19 +112,35 @@ fn double_bookings(ours: [Booking], theirs: [Booking]) -> List<Onset> {
     if books(ours, address, at) and books(theirs, address, at) { reaches(result, address, at) }
   }
 
+  // If two blocks overlap, one of them begins inside the other.
   var earliest = Map<Block, Moment>()
-  for i, our in ours {
-    for j, their in theirs {
-      invariant are_double(earliest, ours, theirs) and has_doubles(earliest, ours[..i], theirs)
-      invariant has_doubles(earliest, [our], theirs[..j])
+  add_doubles(edit earliest, ours, theirs)
+  add_doubles(edit earliest, theirs, ours)
+  earliest.map((block, from) => Onset { block, from })
+}
 
-      if our.overlap(their) is some(double) {
+// Adds what each of `outers` books at once with those of `inners` that begin inside its block.
+fn add_doubles(edit earliest: Map<Block, Moment>, outers: [Booking], inners: [Booking]) {
+  proved require is_in_order(inners) and are_double(earliest, outers, inners)
+  claim are_double(earliest, outers, inners) and has_doubles(earliest, outers, inners)
+  claim keeps_doubles(earliest, old earliest)
+
+  for i, outer in outers {
+    invariant are_double(earliest, outers, inners) and keeps_doubles(earliest, old earliest)
+    invariant has_doubles(earliest, outers[..i], inners)
+
+    start = inners.partition_point(inner => inner.block.first < outer.block.first)
+    end = inners.partition_point(inner => inner.block.first <= outer.block.last)
+    for j in start..end {
+      invariant are_double(earliest, outers, inners) and keeps_doubles(earliest, old earliest)
+      invariant has_doubles(earliest, outers[..i], inners)
+      invariant has_doubles(earliest, [outer], inners[..j])
+
+      if outer.overlap(inners[j]) is some(double) {
         earliest[double.block] = min(double.from, earliest.get(double.block) else double.from)
       }
     }
   }
-
-  earliest.map((block, from) => Onset { block, from })
 }
 
 spec fn are_double(found: Map<Block, Moment>, ours: [Booking], theirs: [Booking]) -> Bool {
@@ -118,13 +151,25 @@ spec fn are_double(found: Map<Block, Moment>, ours: [Booking], theirs: [Booking]
   }
 }
 
-spec fn has_doubles(found: Map<Block, Moment>, ours: [Booking], theirs: [Booking]) -> Bool {
-  every address: Address, at: Moment {
-    if books(ours, address, at) and books(theirs, address, at) {
-      any block: Block {
-        block.has(address) and found.get(block) is some(from) and from <= at
+spec fn has_double(found: Map<Block, Moment>, address: Address, at: Moment) -> Bool {
+  any block: Block {
+    block.has(address) and found.get(block) is some(from) and from <= at
+  }
+}
+
+spec fn has_doubles(found: Map<Block, Moment>, outers: [Booking], inners: [Booking]) -> Bool {
+  every outer in outers, inner in inners {
+    every address: Address, at: Moment {
+      if outer.block.has(inner.block.first) and outer.has(address, at) and inner.has(address, at) {
+        has_double(found, address, at)
       }
     }
+  }
+}
+
+spec fn keeps_doubles(found: Map<Block, Moment>, before: Map<Block, Moment>) -> Bool {
+  every address: Address, at: Moment {
+    if has_double(before, address, at) { has_double(found, address, at) }
   }
 }
 

@@ -9,14 +9,14 @@ data Plan { stays: List<Stay>, sales: List<Sale> }
 fn time_at(hour: Int) -> Moment { Moment.epoch() + 1h * hour }
 
 fn Plan.calendar(self) -> Calendar {
-  Calendar {
-    bookings: @stays.map(stay => Booking {
+  Calendar.new(
+    @stays.map(stay => Booking {
       block: block(stay.range.cidr()),
       from: time_at(stay.from),
       until: time_at(stay.until),
     }),
-    cuts: @sales.map(sale => Onset { block: block(sale.range.cidr()), from: time_at(sale.from) }),
-  }
+    @sales.map(sale => Onset { block: block(sale.range.cidr()), from: time_at(sale.from) }),
+  )
 }
 
 fn Plan.holds(self, host: Int, hour: Int) -> Bool {
@@ -48,9 +48,9 @@ test "the first clash is the one that's found by trying every host at every hour
 test "a block doesn't clash once the two partners' cuts cover it between them" {
   wide = Booking { block: block("2001:db8::/32"), from: time_at(1), until: time_at(9) }
   (lower, upper) = (block("2001:db8::/33"), block("2001:db8:8000::/33"))
-  ours = Calendar { bookings: [wide], cuts: [Onset { block: lower, from: time_at(0) }] }
-  in_time = Calendar { bookings: [wide], cuts: [Onset { block: upper, from: time_at(1) }] }
-  too_late = Calendar { bookings: [wide], cuts: [Onset { block: upper, from: time_at(2) }] }
+  ours = Calendar.new([wide], [Onset { block: lower, from: time_at(0) }])
+  in_time = Calendar.new([wide], [Onset { block: upper, from: time_at(1) }])
+  too_late = Calendar.new([wide], [Onset { block: upper, from: time_at(2) }])
   expect ours.first_clash(in_time) is none
   expect ours.first_clash(too_late) == Onset { block: upper, from: time_at(1) }
 }

@@ -102,7 +102,7 @@ fn State.calendar_of(self, partner: Str, now: Moment) -> Calendar {
     }
   }
 
-  Calendar { bookings, cuts }
+  Calendar.new(bookings, cuts)
 }
 
 fn bookings_of(row: Grant, now: Moment) -> List<Booking> {
