@@ -1877,6 +1877,47 @@ test "whatever fails as a move is put off at its start, it either starts then or
   })
 }
 
+// The writes that go by a partner's dates, or by everyone's.
+type DatedWrite = cut | end | move | put_off | put_off_by_operator | report
+
+// Acme has the two grants of `ask_to_move_ahead`.
+fn DatedWrite.send(self, acme: TestClient, held: Reply, move: Reply) -> Reply {
+  match self {
+    :cut => operator().post("/partners/acme/exclusions", `{"block":"192.0.2.0/25"}`)
+    :end => acme.post("{path_of(held)}/end", "")
+    :move => ask_to_move(acme, held, "203.0.113.0/24", 1h)
+    :put_off => reschedule(acme, move, on_day(10))
+    :put_off_by_operator => reschedule(operator(), move, on_day(10))
+    :report => report(["192.0.2.1"])
+  }
+}
+
+test "a write waits five seconds for the dates that it goes by, and for no others" {
+  with_server(() => {
+    (acme, bolt) = (new_partner("acme"), new_partner("bolt"))
+    (held, move) = ask_to_move_ahead(acme)
+    _ = approved(move)
+    (write, is_own) = (each(DatedWrite.all), each(true, false))
+    _ = approved(ask_until(if is_own { acme } else { bolt }, "10.0.0.0/8", on_day(1)))
+    rows = scenarios.stored_rows()
+    set_disk_fault(:full)
+    set_clock(on_day(1))
+
+    began = checkpoint().at
+    refusal = write.send(acme, held, move)
+    if is_own or write is :put_off_by_operator | :report {
+      expect refusal_in(refusal) == (503, "expiry_overdue") and refusal.header("retry-after") == "1"
+      expect 5_000 <= checkpoint().at - began < 6_000
+    } else {
+      expect refusal.status() == 507 and checkpoint().at - began < 100
+    }
+
+    expect scenarios.stored_rows() == rows
+    set_disk_fault(:ok)
+    expect write.send(acme, held, move).status() == if write is :cut | :move { 201 } else { 200 }
+  })
+}
+
 type Hours = Int where 0 <= it <= 2
 
 table Term    | hours: Int {
