@@ -48,7 +48,10 @@
   request by a partner that has over 2,000 blocks. A suggestion waits only for that partner's
   starts. A grant's own record doesn't wait, so it can show its earlier status for a moment.
 - Reporting traffic, naming a grant in a move, rescheduling or ending a grant and cutting out a
-  range don't wait, but count as coming after all that was due.
+  range count as coming after all that was due. A report and an operator's rescheduling wait for that
+  to be saved. The others wait only if their partner has something overdue, and a partner's
+  rescheduling only if it's of a move. They get 503, with nothing saved, only if something stays
+  unsaved for five seconds of that wait. `not_scheduled` and `bad_dates` come before it.
 - Once a grant is rescheduled, everything goes by its new start. The dates that it gave up are free
   at once, so taking them back is like any other earlier start. If the clock is behind and the new
   start is before the approval, it opens at that start, but its 7 days count from the approval.

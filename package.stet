@@ -6,6 +6,6 @@ limits src/main.stet
   may read $BACKUP_SENT
   nobody may use saved_state.Tx.skip_proof
   // Any amount can be due at once, so a route has to leave that to the job.
-  only src/expiry may use src/state.State.advance, src/state.State.advance_for
+  only src/expiry may use src/state.State.advance
   // `including` lets an operator link a subfolder to another disk, which they name in MORE_DATA.
   may edit ($DATA or data) including $MORE_DATA

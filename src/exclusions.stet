@@ -42,7 +42,7 @@ fn view(key: (Text, Text), exclusion: Exclusion) -> ExclusionView {
 }
 
 fn add(operator: Operator, request: Request, partner: Str, new: NewExclusion) -> Response {
-  database.write(request, operator, (state, tx) => {
+  expiry.write(request, operator, (state, tx) => {
     state.require_partner(partner)
     if state.exclusions.count_under(partner) >= max_exclusions {
       fail error.conflict(
@@ -52,7 +52,7 @@ fn add(operator: Operator, request: Request, partner: Str, new: NewExclusion) ->
     }
 
     // A move that has just started doesn't go by this exclusion.
-    state.advance_for(partner, tx.now)
+    expiry.come_after_due_for(edit state, edit tx, partner)
     key = ids.new_key(state.exclusions, partner, tx.now)
     exclusion = Exclusion {
       block: new.block,
@@ -79,8 +79,8 @@ fn lift(operator: Operator, request: Request, partner: Str, id: Str) -> Response
   claim before saved_state.Database.write { expiry.catch_up() returned _ }
 
   expiry.catch_up()  // so that a grant that has just ended isn't in the way
-  database.write(request, operator, (state, tx) => {
-    state.advance(tx.now)  // More may have come due since the wait.
+  expiry.write(request, operator, (state, tx) => {
+    expiry.come_after_due(edit state, edit tx)  // More may have come due since the wait.
     if not state.exclusions.has((partner, id)) { fail error.not_found() }
     state.save_exclusion((partner, id), none, tx.now)
     http.empty(204)

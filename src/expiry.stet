@@ -2,9 +2,9 @@
 // change, so it stays done even if the clock is set back.
 import error
 import tasks
-import server/http
+import server/http { Request, Response }
 import server/jobs
-import server/saved_state { Tx }
+import server/saved_state { Author, Edit, Tx }
 import ./state { State, database }
 
 const max_wait = 5s
@@ -46,8 +46,55 @@ pub fn catch_up_for(partner: Str) {
   while database.state().has_own_overdue(partner, now) { pause(started) }
 }
 
-fn pause(started: MonotonicTime) {
-  if Clock.monotonic() - started > max_wait or tasks.sleep(10ms) is not :woke {
-    fail error.unavailable("an expiry or a start is overdue", code: "expiry_overdue")
+// Makes a route's change, and tries again for as long as `come_after_due` turns it back. It fails
+// with 503 only if something stays overdue throughout `max_wait`.
+pub fn write(request: Request, by: any Author, change: Edit<State, Response>) -> Response {
+  var due_by = Clock.now(), started = Clock.monotonic()
+  loop {
+    return database.write(request, by, change) catch failure {
+      if failure.code != overdue().code { fail failure }
+      if not database.state().has_overdue(due_by) {
+        due_by = Clock.now()
+        started = Clock.monotonic()
+      }
+
+      pause(started)
+      continue
+    }
   }
+}
+
+// Call this in a `write`, before anything that depends on dates. It turns the change back while the
+// job has anything to save. That can be any amount of work, which a refusal would throw away.
+pub fn come_after_due(edit state: State, edit tx: Tx) {
+  claim if succeeds {
+    state.has_advanced(old state, tx.now) and state.is_settled(tx.now)
+  }
+
+  if state.has_overdue(Clock.now()) {
+    tx.rollback()  // so that the request may write again
+    fail overdue()
+  }
+
+  // After a small step back of the clock, a change's time is ahead of the job's.
+  state.advance(tx.now)
+}
+
+// The same, but only if any of it is this partner's, so that others' bookings can't get in the way
+// of a change that's just about this one.
+pub fn come_after_due_for(edit state: State, edit tx: Tx, partner: Str) {
+  claim if succeeds { not state.has_own_overdue(partner, tx.now) }
+  claim if not (old state).has_own_overdue(partner, tx.now) {
+    succeeds and identical(state, old state)
+  }
+
+  if state.has_own_overdue(partner, tx.now) { come_after_due(edit state, edit tx) }
+}
+
+fn pause(started: MonotonicTime) {
+  if Clock.monotonic() - started > max_wait or tasks.sleep(10ms) is not :woke { fail overdue() }
+}
+
+fn overdue() -> error.Error {
+  error.unavailable("an expiry or a start is overdue", code: "expiry_overdue")
 }

@@ -87,10 +87,11 @@ fn ask(who: ForPartner, request: Request, new: NewGrant) -> Response {
 
   // The partner may be over its quota only by a grant whose overlap has just ended.
   if quota_used(database.state(), who.partner) > max_blocks { expiry.catch_up_for(who.partner) }
-  database.write(request, who.caller, (state, tx) => {
+  expiry.write(request, who.caller, (state, tx) => {
     error.check(tx.now < new.ends_at, "The end date has passed.", code: "already_ended")
     replaced = if new.replaces is some(move) {
-      state.advance_for(who.partner, tx.now)  // The grant may just have started.
+      // The grant may just have started.
+      expiry.come_after_due_for(edit state, edit tx, who.partner)
       state.live_grant((who.partner, move.grant), tx.now).blocks.size
     } else {
       0
@@ -191,8 +192,8 @@ fn approve(operator: Operator, request: Request, partner: Str, id: Str) -> Respo
 
   expiry.catch_up()  // so that a grant that has just ended isn't in the way
   key: (Text, Text) = (partner, id)
-  database.write(request, operator, (state, tx) => {
-    state.advance(tx.now)  // More may have come due since the wait.
+  expiry.write(request, operator, (state, tx) => {
+    expiry.come_after_due(edit state, edit tx)  // More may have come due since the wait.
     grant = book(edit state, key, Decision { operator: tx.user_id, at: tx.now })
     http.json_of(200, view(key, grant))
   })
@@ -252,12 +253,16 @@ fn reschedule(who: ForPartner, request: Request, id: Str, new: NewStart) -> Resp
 
   // A partner may do this any number of times, so keeping its replies would let it fill the memory.
   author = if by_operator { caller } else { caller.ignore_idempotency_key() }
-  database.write(request, author, (state, tx) => {
+  expiry.write(request, author, (state, tx) => {
+    // These refusals go by the grant's own dates, so they needn't wait.
+    booked = check_dates(state, key, new.starts_at, tx.now)
     grant = if by_operator {
-      state.advance(tx.now)  // so that a grant that has just ended isn't in the way
+      // A grant that was in the way may just have ended.
+      expiry.come_after_due(edit state, edit tx)
       reschedule_as_operator(edit state, key, new.starts_at, tx.now)
     } else {
-      state.advance_for(who.partner, tx.now)
+      // Another move may just have closed the grant that this one replaces.
+      if booked.replaces is not none { expiry.come_after_due_for(edit state, edit tx, who.partner) }
       reschedule_as_partner(edit state, key, new.starts_at, tx.now)
     }
 
@@ -342,6 +347,12 @@ fn grant_to_reschedule(state: State, key: (Text, Text), start: Moment, now: Mome
   claim succeeds == may_reschedule(state, key, start, now)
   claim if succeeds { state.grants.row(key) == some(result) }
 
+  grant = check_dates(state, key, start, now)
+  if grant.replaces is some(move) { check_move(state, key.0, move, grant.blocks, start, now) }
+  grant
+}
+
+fn check_dates(state: State, key: (Text, Text), start: Moment, now: Moment) -> Grant {
   grant = error.found(state.grants.get(key))
   if not grant.is_scheduled(now) {
     fail error.conflict("The grant isn't scheduled.", code: "not_scheduled")
@@ -353,15 +364,16 @@ fn grant_to_reschedule(state: State, key: (Text, Text), start: Moment, now: Mome
     code: "bad_dates",
   )
 
-  if grant.replaces is some(move) { check_move(state, key.0, move, grant.blocks, start, now) }
   grant
 }
 
 fn end(who: ForPartner, request: Request, id: Str) -> Response {
   key: (Text, Text) = (who.partner, id)
-  database.write(request, who.caller, (state, tx) => {
+  expiry.write(request, who.caller, (state, tx) => {
     tx.allow_when_full()
-    state.advance_for(who.partner, tx.now)  // A move that has just started can't be called off.
+
+    // A move that has just started can't be called off.
+    expiry.come_after_due_for(edit state, edit tx, who.partner)
     booked = match state.grants.get(key) {
       some(found) if found.status is :scheduled => found
       else => state.live_grant(key, tx.now)

@@ -225,22 +225,6 @@ pub proof fn handover_leaves_no_gap(before: State, after: State, address: Addres
   valid_state_is_safe(after, address)
 }
 
-// The same, but only if any of it is this partner's, so that others' bookings can't get in the way
-// of a change that's just about this one.
-pub fn State.advance_for(edit self, partner: Str, now: Moment) {
-  claim if succeeds { identical(self, old self) or @has_advanced(old self, now) }
-  claim every id: Text {
-    if succeeds { not @is_overdue((partner, id), now) }
-  }
-
-  claim if succeeds and (old self).is_valid() { @is_valid() }
-  claim if succeeds and (old self).has_no_clash() { @has_no_clash() }
-  claim if succeeds { @watches_what_reopened(old self, now) }
-  claim if (old self).is_valid() and (old self).has_no_clash() { succeeds }
-
-  if @has_own_overdue(partner, now) { @advance(now) }
-}
-
 // Begins the overlap of each move that's due, as of its own start. That needs the old grants and
 // the exclusions as they were then, so it comes before any are closed or started. The order of the
 // moves doesn't matter, since an old grant gets the earliest of their end dates.

@@ -36,8 +36,8 @@ data Receipt is Json { recorded: Int, ignored: Int }
 
 fn report(gateway: Gateway, request: Request, sent: Report) -> Response {
   addresses = sent.addresses.map(ip => Address.of(ip))
-  database.write(request, gateway.caller, (state, tx) => {
-    state.advance(tx.now)  // An address may just have changed hands.
+  expiry.write(request, gateway.caller, (state, tx) => {
+    expiry.come_after_due(edit state, edit tx)  // An address may just have changed hands.
     recorded = state.sightings.record_all(state.allowlist, addresses, tx.now)
     http.json_of(200, Receipt { recorded, ignored: addresses.size - recorded })
   })
