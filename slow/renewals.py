@@ -1,0 +1,106 @@
+#!/usr/bin/env python3
+"""Renews very many blocks at one instant, and checks that callers don't put off the saving of it."""
+import os
+import random
+import sys
+import threading
+import time
+from concurrent.futures import ThreadPoolExecutor
+from contextlib import contextmanager
+from ipaddress import IPv6Network
+
+sys.path.insert(0, os.path.join(os.path.dirname(__file__), "../test"))
+from harness import GATEWAY, add_partner, ask, book, call, cut, server, singles, sleep_until, whole_list
+
+
+@contextmanager
+def repeating(make_call, callers):
+    """Has each caller make the call, a second after each reply."""
+    stop = threading.Event()
+
+    def repeat():
+        make_call()
+        while not stop.wait(1):
+            make_call()
+
+    with ThreadPoolExecutor(callers or 1) as pool:
+        runs = [pool.submit(repeat) for _ in range(callers)]
+        try:
+            yield
+        finally:
+            stop.set()
+    for run in runs:
+        run.result()
+
+
+def unless_overdue(method, path, body=None, token=GATEWAY, status=200):
+    """Returns the reply, or None for a 503."""
+    got, reply = call(method, path, body, token)
+    if (got, reply.get("error")) == (503, "expiry_overdue"):
+        return None
+    assert got == status, (method, path, got, reply)
+    return reply
+
+
+def wait_for_list(deadline):
+    while not (listed := unless_overdue("GET", "/allowlist")):
+        assert time.time() < deadline, "the list didn't come back in time"
+    return listed
+
+
+def singles_with_reports(callers, limit):
+    instant = int(time.time()) + 120
+    for number in range(350):
+        blocks = singles(range(number * 1000, (number + 1) * 1000))
+        add_partner(f"p{number}")
+        book(f"p{number}", blocks, end=instant)
+        book(f"p{number}", blocks, start=instant)
+
+    before = whole_list()
+    assert len(before["blocks"]) == 350_000
+    sleep_until(instant)
+    with repeating(lambda: unless_overdue("POST", "/traffic", {"addresses": ["10.0.0.0"]}), callers):
+        assert wait_for_list(instant + limit) == before
+        return time.time() - instant
+
+
+def book_holes(instant):
+    """Books a renewal for fifteen partners, whose exclusions break their blocks into 360,000."""
+    rng = random.Random(1)
+    for number in range(15):
+        wide = [IPv6Network((0x2001_0000 + 2 * (number * 250 + at) << 96, 32)) for at in range(250)]
+        add_partner(f"p{number}")
+        for block in wide:
+            cut(f"p{number}", str(block[rng.getrandbits(96)]))
+        for dates in [{"end": instant}, {"start": instant}]:
+            book(f"p{number}", [str(block) for block in wide], **dates)
+
+
+def holes_with_requests(callers, limit):
+    instant = int(time.time()) + 30
+    book_holes(instant)
+    key = add_partner("acme")
+    book("acme", ["192.0.2.0/24"], end=instant + 1)
+
+    def request():
+        ask("acme", ["203.0.113.1"], token=key)
+
+    sleep_until(instant)
+    with repeating(request, callers):
+        sleep_until(instant + 1)
+        blocks = wait_for_list(instant + limit)["blocks"]
+        assert len(blocks) == 360_000 and "192.0.2.0/24" not in blocks
+        return time.time() - instant
+
+
+def compare(renew, callers):
+    with server():
+        alone = renew(0, limit=300)
+    with server():
+        busy = renew(callers, limit=1.5 * alone + 2)
+    print(f"{renew.__name__}: {alone:.1f} s alone, and {busy:.1f} s with callers")
+    assert busy < 1.5 * alone + 2
+
+
+compare(holes_with_requests, callers=1)
+compare(singles_with_reports, callers=1)
