@@ -5,12 +5,16 @@ import random
 import sys
 import threading
 import time
+import uuid
 from concurrent.futures import ThreadPoolExecutor
 from contextlib import contextmanager
 from ipaddress import IPv6Network
 
 sys.path.insert(0, os.path.join(os.path.dirname(__file__), "../test"))
-from harness import GATEWAY, add_partner, ask, book, call, cut, server, singles, sleep_until, whole_list
+from harness import (
+    GATEWAY, OPERATOR, add_partner, ask, book, call, cut, date, expect, on_day, server, singles,
+    sleep_until, whole_list,
+)
 
 
 @contextmanager
@@ -93,6 +97,38 @@ def holes_with_requests(callers, limit):
         return time.time() - instant
 
 
+def holes_with_a_crowd(callers, limit):
+    """Callers use every route that writes, are refused, and read. Only Acme has anything overdue."""
+    acme, bolt = add_partner("acme"), add_partner("bolt")
+    for address in singles(range(1999)):
+        book("acme", [address])
+    booked = book("bolt", ["198.51.100.0/24"], start=on_day(30))
+    instant = int(time.time()) + 30
+    book_holes(instant)
+    book("acme", ["192.0.2.0/24"], end=instant)
+
+    calls = [
+        lambda: add_partner(uuid.uuid4().hex),
+        lambda: expect(404, "DELETE", "/partners/bolt/keys/unknown"),
+        lambda: expect(204, "DELETE", ask("bolt", ["203.0.113.1"], token=bolt), token=bolt),
+        lambda: expect(409, "POST", f"{booked}/reject"),
+        lambda: expect(200, "POST", f"{booked}/reschedule", {"starts_at": date(on_day(40))}, bolt),
+        lambda: unless_overdue("DELETE", cut("bolt", "203.0.113.2"), None, OPERATOR, 204),
+        lambda: unless_overdue("POST", f"{booked}/approve", None, OPERATOR, 409),
+        lambda: unless_overdue("POST", "/partners/acme/grants/unknown/end", None, acme, 404),
+        lambda: unless_overdue("POST", "/traffic", {"addresses": ["192.0.2.1"]}),
+    ]
+
+    def read():
+        unless_overdue("GET", "/partners/acme/addresses", token=acme)
+
+    sleep_until(instant - 2)
+    with repeating(lambda: random.choice(calls)(), callers), repeating(read, callers):
+        sleep_until(instant)
+        wait_for_list(instant + limit)
+        return time.time() - instant
+
+
 def compare(renew, callers):
     with server():
         alone = renew(0, limit=300)
@@ -104,3 +140,4 @@ def compare(renew, callers):
 
 compare(holes_with_requests, callers=1)
 compare(singles_with_reports, callers=1)
+compare(holes_with_a_crowd, callers=300)
