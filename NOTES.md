@@ -28,6 +28,7 @@
 18. A grant that's put off opens nothing, and shortens nothing, at its former start.
 19. Only an operator can make a grant's start earlier.
 20. A withdrawn request counts against the day's limit once at most.
+21. No caller can keep a due start or expiry from taking effect.
 
 ## Other rules
 
@@ -47,6 +48,7 @@
   503 after five seconds. A read of one partner's addresses waits only for that partner's, as does a
   request by a partner that has over 2,000 blocks. A suggestion waits only for that partner's
   starts. A grant's own record doesn't wait, so it can show its earlier status for a moment.
+- Any write waits its turn while what's due is being saved, for up to an hour.
 - Reporting traffic, naming a grant in a move, rescheduling or ending a grant and cutting out a
   range count as coming after all that was due. A report and an operator's rescheduling wait for that
   to be saved. The others wait only if their partner has something overdue, and a partner's

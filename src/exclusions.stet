@@ -10,15 +10,16 @@ import ./expiry
 import ./ids
 import ./paging { Paging }
 import ./state { Exclusion, database }
+import ./writes
 
 // For each partner. One exclusion can break an IPv6 block into about a hundred, and this keeps the
 // time to compile a partner well within what one change may take.
 const max_exclusions = 250
 
 pub fn add_routes(edit router: http.Router<Text>) {
-  router.write("POST /partners/:partner/exclusions", add)
+  writes.add_route(edit router, "POST /partners/:partner/exclusions", add)
   router.read("GET /partners/:partner/exclusions", list)
-  router.write("DELETE /partners/:partner/exclusions/:id", lift)
+  writes.add_route(edit router, "DELETE /partners/:partner/exclusions/:id", lift)
 }
 
 type Reason = Text where it.char_count() <= 500

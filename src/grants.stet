@@ -14,6 +14,7 @@ import ./grant { Blocks, Decision, Grant, Move, Status }
 import ./ids
 import ./paging { Paging }
 import ./state { State, database }
+import ./writes
 
 // How many blocks a partner may have in its pending, scheduled and live grants. A move's request
 // leaves out the grant that it replaces, so the total can be over this by one grant.
@@ -24,15 +25,15 @@ const max_blocks = 2_000
 const withdrawals = rate.Rate { name: "withdrawals", n: 2 * max_blocks, per: 24h }
 
 pub fn add_routes(edit router: http.Router<Text>) {
-  router.write("POST /partners/:partner/grants", ask)
+  writes.add_route(edit router, "POST /partners/:partner/grants", ask)
   router.read("GET /partners/:partner/grants", list)
   router.read("GET /partners/:partner/grants/:id", show)
-  router.write("DELETE /partners/:partner/grants/:id", withdraw)
+  writes.add_route(edit router, "DELETE /partners/:partner/grants/:id", withdraw)
   router.read("GET /requests", list_pending)
-  router.write("POST /partners/:partner/grants/:id/reject", reject)
-  router.write("POST /partners/:partner/grants/:id/approve", approve)
-  router.write("POST /partners/:partner/grants/:id/reschedule", reschedule)
-  router.write("POST /partners/:partner/grants/:id/end", end)
+  writes.add_route(edit router, "POST /partners/:partner/grants/:id/reject", reject)
+  writes.add_route(edit router, "POST /partners/:partner/grants/:id/approve", approve)
+  writes.add_route(edit router, "POST /partners/:partner/grants/:id/reschedule", reschedule)
+  writes.add_route(edit router, "POST /partners/:partner/grants/:id/end", end)
 }
 
 data GrantView is Json {

@@ -9,14 +9,15 @@ import ./access { ForPartner, Operator }
 import ./ids
 import ./paging { Paging }
 import ./state { Key, Partner, PartnerId, database }
+import ./writes
 
 pub fn add_routes(edit router: http.Router<Text>) {
-  router.write("POST /partners", add)
+  writes.add_route(edit router, "POST /partners", add)
   router.read("GET /partners", list)
   router.read("GET /partners/:partner", show)
-  router.write("POST /partners/:partner/keys", issue_key)
+  writes.add_route(edit router, "POST /partners/:partner/keys", issue_key)
   router.read("GET /partners/:partner/keys", list_keys)
-  router.write("DELETE /partners/:partner/keys/:id", revoke_key)
+  writes.add_route(edit router, "DELETE /partners/:partner/keys/:id", revoke_key)
 }
 
 data NewPartner is Json { id: PartnerId }

@@ -11,12 +11,13 @@ import ./expiry
 import ./grant { Blocks }
 import ./state { State, database }
 import ./suggestion
+import ./writes
 
 // How long a grant has to be live before it gets a suggestion, so that a weekly job is seen.
 const min_observation = 168h
 
 pub fn add_routes(edit router: http.Router<Text>) {
-  router.write("POST /traffic", report)
+  writes.add_route(edit router, "POST /traffic", report)
   router.read("GET /partners/:partner/grants/:id/suggestion", suggest)
   router.background(() => forget_old_traffic())
 }
