@@ -71,6 +71,10 @@ pub fn come_after_due(edit state: State, edit tx: Tx) {
     state.has_advanced(old state, tx.now) and state.is_settled(tx.now)
   }
 
+  claim if succeeds and (old state).is_valid() { state.is_valid() }
+  claim if succeeds and (old state).has_no_clash() { state.has_no_clash() }
+  claim if succeeds { state.watches_what_reopened(old state, tx.now) }
+
   if state.has_overdue(Clock.now()) {
     tx.rollback()  // so that the request may write again
     fail overdue()
@@ -83,7 +87,14 @@ pub fn come_after_due(edit state: State, edit tx: Tx) {
 // The same, but only if any of it is this partner's, so that others' bookings can't get in the way
 // of a change that's just about this one.
 pub fn come_after_due_for(edit state: State, edit tx: Tx, partner: Str) {
+  claim if succeeds {
+    identical(state, old state) or state.has_advanced(old state, tx.now)
+  }
+
   claim if succeeds { not state.has_own_overdue(partner, tx.now) }
+  claim if succeeds and (old state).is_valid() { state.is_valid() }
+  claim if succeeds and (old state).has_no_clash() { state.has_no_clash() }
+  claim if succeeds { state.watches_what_reopened(old state, tx.now) }
   claim if not (old state).has_own_overdue(partner, tx.now) {
     succeeds and identical(state, old state)
   }
