@@ -102,6 +102,7 @@ pub data GrantIndexes {
   // the scheduled moves, by the key of the grant that they replace
   moves: store.Index<(Text, Text)>,
   due: store.Due,
+  due_for: store.Index<(Text, Moment)>,  // the same, by partner
   quota_used: store.Index<Text>,  // how many blocks each partner has that are pending or booked
 }
 
@@ -115,7 +116,11 @@ pub GrantIndexes is store.Indexes<(Text, Text), Grant> {
       @moves.add((partner, move.grant))
     }
 
-    if grant.is_booked() { @due.add(grant.due_at()) }
+    if grant.is_booked() {
+      @due.add(grant.due_at())
+      @due_for.add((partner, grant.due_at()))
+    }
+
     if grant.status is :pending or grant.is_booked() {
       @quota_used.add_amount(partner, grant.blocks.size)
     }

@@ -70,8 +70,38 @@ pub fn State.has_own_overdue(self, partner: Str, now: Moment) -> Bool {
     @is_overdue((partner, id), now) or @is_cut_overdue((partner, id), now)
   }
 
-  @has_own_overdue_start(partner, now)
-    or @booked_grants(partner).any(((_, row)) => row.ends_at <= now)
+  @has_own_overdue_grant(partner, now) or @has_own_overdue_cut(partner, now)
+}
+
+fn State.has_own_overdue_grant(self, partner: Str, now: Moment) -> Bool {
+  claim result == any id: Text { @is_overdue((partner, id), now) }
+
+  due = @grants.all_by(it => it.due_for).under(partner).through((partner, now)).limit(1).keys()
+  prove every key in due { @grants.row(key) is not none }
+  prove every key in due { key.0 == partner and @is_overdue((partner, key.1), now) }
+  prove every id: Text {
+    if @is_overdue((partner, id), now) { due.size > 0 }
+  }
+
+  not due.is_empty()
+}
+
+fn State.has_own_overdue_cut(self, partner: Str, now: Moment) -> Bool {
+  claim result == any id: Text { @is_cut_overdue((partner, id), now) }
+
+  cuts = @exclusions.all_by(it => it.due_for).under(partner).through((partner, now)).limit(1).keys()
+  prove every key in cuts { @exclusions.row(key) is not none }
+  prove every key in cuts { key.0 == partner }
+  prove every key in cuts {
+    @exclusions.row(key) is some(row) and (key.0, row.start()) <= (partner, now)
+  }
+
+  prove every key in cuts { @is_cut_overdue((partner, key.1), now) }
+  prove every id: Text {
+    if @is_cut_overdue((partner, id), now) { cuts.size > 0 }
+  }
+
+  not cuts.is_empty()
 }
 
 pub fn State.has_own_overdue_start(self, partner: Str, now: Moment) -> Bool {

@@ -50,11 +50,17 @@ fn Exclusion.as_of(self, now: Moment) -> Exclusion {
   Exclusion { ..self, is_scheduled: not @cuts_at(now) }
 }
 
-pub data ExclusionIndexes { due: store.Due }
+pub data ExclusionIndexes {
+  due: store.Due,
+  due_for: store.Index<(Text, Moment)>,  // the same, by partner
+}
 
 pub ExclusionIndexes is store.Indexes<(Text, Text), Exclusion> {
-  fn add_keys(edit self, _key: (Text, Text), exclusion: Exclusion) {
-    if exclusion.is_scheduled { @due.add(exclusion.start()) }
+  fn add_keys(edit self, key: (Text, Text), exclusion: Exclusion) {
+    if exclusion.is_scheduled {
+      @due.add(exclusion.start())
+      @due_for.add((key.0, exclusion.start()))
+    }
   }
 }
 
