@@ -84,17 +84,22 @@ def holes_with_requests(callers, limit):
     instant = int(time.time()) + 30
     book_holes(instant)
     key = add_partner("acme")
-    book("acme", ["192.0.2.0/24"], end=instant + 1)
+    expired = book("acme", ["192.0.2.0/24"], end=instant + 1)
 
     def request():
         ask("acme", ["203.0.113.1"], token=key)
 
+    def read():
+        record = unless_overdue("GET", expired, token=key)
+        assert not record or record["status"] == "expired", record
+
     sleep_until(instant)
     with repeating(request, callers):
         sleep_until(instant + 1)
-        blocks = wait_for_list(instant + limit)["blocks"]
-        assert len(blocks) == 360_000 and "192.0.2.0/24" not in blocks
-        return time.time() - instant
+        with repeating(read, callers):
+            blocks = wait_for_list(instant + limit)["blocks"]
+            assert len(blocks) == 360_000 and "192.0.2.0/24" not in blocks
+            return time.time() - instant
 
 
 def holes_with_a_crowd(callers, limit):

@@ -1413,6 +1413,26 @@ test "whatever waits for an overdue expiry waits for an overdue start, but no ot
   })
 }
 
+test "on a full disk, a grant's record doesn't show a status that's out of date" {
+  with_server(() => {
+    (acme, bolt) = (new_partner("acme"), new_partner("bolt"))
+    ending = approved(ask_until(acme, "192.0.2.0/24", on_day(1)))
+    starting = approved(ask_from(acme, "198.51.100.0/24", on_day(1)))
+    other = approved(ask_until(bolt, "203.0.113.0/24", on_day(90)))
+    set_disk_fault(:full)
+    set_clock(on_day(1) + 10s)
+
+    for path in [path_of(ending), path_of(starting), "/partners/acme/grants"] {
+      expect refusal_in(acme.get(path)) == (503, "expiry_overdue")
+    }
+
+    began = checkpoint().at
+    expect bolt.get(path_of(other)).text_at("status") == "live" and checkpoint().at - began < 100
+    expect_overdue(operator().get(path_of(ending)))
+    expect status_of(ending) == "expired" and status_of(starting) == "live"
+  })
+}
+
 // Gives Acme 192.0.2.0/24, and asks to move it to 198.51.100.0/24 from day 4, with a day's overlap.
 fn ask_to_move_ahead(acme: TestClient) -> (Reply, Reply) {
   held = approved(ask_until(acme, "192.0.2.0/24", on_day(90)))
