@@ -2375,6 +2375,59 @@ test "as starts move among other bookings, the service agrees with a plain model
   compare_with_model(steps + [:clock(:hour), :clock(:hour), :outage(:week)])
 }
 
+type DiskState = ok | slow | full
+
+// Nothing reads the list first here, since that would wait for the job on the records' behalf.
+test "whatever the disk does, a grant's record agrees with a plain model or gets 503" (
+  grants: [(Who, Plot, Lead?, Term); 3],
+  move: (Plot, Lead, Hours),
+  disk: DiskState,
+  reads: [(Hours, u8?); 4],
+) {
+  set_time_limit(120s)
+  with_server(() => {
+    partners = Who.all.map(who => new_partner(who.name))
+    var model = Model {}
+    for (who, plot, lead, term) in grants {
+      take_step(edit model, partners, :grant(who, plot.wanted(lead, term)))
+    }
+
+    take_step(edit model, partners, :move(0, move.0.wanted(move.1, :week), move.2))
+    _ = open_blocks()
+    if disk is :slow { set_disk_fault(:slow(1s), optional: true) }
+    if disk is :full { set_disk_fault(:full, optional: true) }
+    for (hours, pick) in reads {
+      move_clock(1h * hours)
+      model.move_clock(hours)
+      own = model.grants.filter(grant => grant.who == model.grants[0].who).reversed()
+      shown = if pick is some(number) { [own[number % own.size]] } else { own }
+      path = if pick is none { "/partners/{own[0].who.name}/grants" } else { shown[0].path }
+      reply = partners[Int(own[0].who)].get(path)
+      if disk is :full and reply.status() == 503 {
+        expect reply.text_at("error") == "expiry_overdue"
+        continue
+      }
+
+      for at, grant in shown {
+        expect reply.text_at(if pick is none { "grants.{at}.status" } else { "status" })
+          == grant.stage.name
+      }
+    }
+  })
+}
+
+test "a record that has waited for one expiry doesn't miss another that came meanwhile" {
+  with_server(() => {
+    acme = new_partner("acme")
+    _ = approved(ask_until(acme, "192.0.2.0/24", on_day(1)))
+    later = approved(ask_until(acme, "198.51.100.0/24", on_day(1) + 1s))
+    set_clock(on_day(1) - 2s)
+    set_disk_fault(:slow(2s))
+    wait(2s)
+    expect status_of(later) == "expired"
+  })
+}
+
 // Returns a block that's different for each of the access test's partners.
 fn block_for(name: Str, number: Int) -> Text {
   "10.{name.bytes.sum(byte => Int(byte)) % 256}.{number}.0/24"
