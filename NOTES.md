@@ -29,6 +29,7 @@
 19. Only an operator can make a grant's start earlier.
 20. A withdrawn request counts against the day's limit once at most.
 21. No caller can keep a due start or expiry from taking effect.
+22. A grant's record never shows `live` past its end, or `scheduled` past its start.
 
 ## Other rules
 
@@ -45,9 +46,9 @@
 - All that's due takes effect together, and makes at most one version. What fell due while the
   service was stopped ends up as if it had been running, but the lists in between get no versions.
 - While an expiry or a start is overdue, reads of the list, approvals and lifts wait for it, and get
-  503 after five seconds. A read of one partner's addresses waits only for that partner's, as does a
-  request by a partner that has over 2,000 blocks. A suggestion waits only for that partner's
-  starts. A grant's own record doesn't wait, so it can show its earlier status for a moment.
+  503 after five seconds. A read of one partner's addresses or grants waits only for that partner's,
+  as does a request by a partner that has over 2,000 blocks. A suggestion waits only for that
+  partner's starts.
 - Any write waits its turn while what's due is being saved, for up to an hour.
 - Reporting traffic, naming a grant in a move, rescheduling or ending a grant and cutting out a
   range count as coming after all that was due. A report and an operator's rescheduling wait for that

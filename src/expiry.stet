@@ -46,6 +46,15 @@ pub fn catch_up_for(partner: Str) {
   while database.state().has_own_overdue(partner, now) { pause(started) }
 }
 
+// The same, but also for what falls due during the wait.
+pub fn keep_up_with(partner: Str) {
+  claim if succeeds {
+    last Clock.now() returned time and last State.has_own_overdue(_, partner, time) returned false
+  }
+
+  while database.state().has_own_overdue(partner, Clock.now()) { catch_up_for(partner) }
+}
+
 // Makes a route's change, and tries again for as long as `come_after_due` turns it back. It fails
 // with 503 only if something stays overdue throughout `max_wait`.
 pub fn write(request: Request, by: any Author, change: Edit<State, Response>) -> Response {

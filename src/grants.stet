@@ -121,6 +121,9 @@ fn ask(who: ForPartner, request: Request, new: NewGrant) -> Response {
 }
 
 fn list(who: ForPartner, request: Request, paging: Paging) -> GrantPage {
+  claim before saved_state.Database.read { expiry.keep_up_with(who.partner) returned _ }
+
+  expiry.keep_up_with(who.partner)
   database.read(request, state => {
     page = state.grants.all().under(who.partner).reversed().page(paging.from, paging.limit, view)
     GrantPage { grants: page.items, next: page.next }
@@ -128,6 +131,9 @@ fn list(who: ForPartner, request: Request, paging: Paging) -> GrantPage {
 }
 
 fn show(who: ForPartner, request: Request, id: Str) -> GrantView {
+  claim before saved_state.Database.read { expiry.keep_up_with(who.partner) returned _ }
+
+  expiry.keep_up_with(who.partner)
   key: (Text, Text) = (who.partner, id)
   database.read(request, state => view(key, error.found(state.grants.get(key))))
 }

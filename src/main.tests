@@ -124,6 +124,13 @@ fn ask_from(partner: TestClient, block: Str, starts_at: Moment) -> Reply {
 
 fn status_of(grant: Reply) -> Text { operator().get(path_of(grant)).text_at("status") }
 
+// Whether the store has the grant at this status. Unlike a read of its record, this doesn't wait.
+fn is_saved_as(grant: Reply, status: Str) -> Bool {
+  scenarios.stored_rows("grants").any(row => {
+    row.key.contains(grant.text_at("id")) and json.parse(row.value).at("status").text() == status
+  })
+}
+
 fn holder_of(address: Str) -> Text { operator().get("/addresses/{address}").text_at("partner") }
 
 // Returns the block, the holder and the time of a refusal for a clash.
@@ -319,7 +326,7 @@ test "a grant whose overlap has just ended isn't in the way of the partner's nex
     expect approve(ask_to_replace(acme, held[0], hosts(0, 500), day * 90, 1h)).status() == 200
     wait(1s)
     move_clock(1h)
-    expect acme.get(path_of(held[0])).text_at("status") == "live"  // The expiry isn't saved yet.
+    expect is_saved_as(held[0], "live")  // The expiry isn't saved yet.
     expect ask_to_replace(acme, held[1], hosts(1, 500), day * 90, 1h).status() == 201
   })
 }
@@ -644,10 +651,10 @@ test "an approval or a lift just after another partner's end date waits for the 
     (leaving, path) = prepare(handover)
     wait(1s)
     move_clock(1m)
-    expect operator().get(path_of(leaving)).text_at("status") == "live"  // It isn't saved yet.
+    expect is_saved_as(leaving, "live")  // It isn't saved yet.
 
     expect hand_over(handover, path).status() == success
-    expect operator().get(path_of(leaving)).text_at("status") == "expired"
+    expect is_saved_as(leaving, "expired")
     expect operator().get("/addresses/192.0.2.1").text_at("partner") == "bolt"
   })
 }
@@ -1520,7 +1527,7 @@ test "a move that starts while the service is stopped goes by its own start" {
 fn jump_to_start(grant: Reply) {
   wait(1s)
   set_clock(moment_at(grant, "starts_at"))
-  expect status_of(grant) == "scheduled"
+  expect is_saved_as(grant, "scheduled")
 }
 
 test "traffic just after a handover counts for the new holder, before the job has run" {
