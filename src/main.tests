@@ -1945,6 +1945,42 @@ test "a write waits five seconds for the dates that it goes by, and for no other
   })
 }
 
+test "writes get no 503 while one expiry follows another, if each is saved within five seconds" {
+  with_server(() => {
+    acme = new_partner("acme")
+    (held, move) = ask_to_move_ahead(acme)
+    _ = approved(move)
+    for second in 0..12 {
+      _ = approved(ask_until(acme, "10.0.0.1", on_day(1) + 1s * second))
+    }
+
+    set_disk_fault(:slow(1_500ms))
+    set_clock(on_day(1))
+
+    sent = DatedWrite.all.filter(write => write is not :end)
+    statuses = tasks.map(sent, write => write.send(acme, held, move).status())
+    expect statuses == [201, 201, 200, 200, 200]
+  })
+}
+
+test "a write that had to wait is saved once, and its retry gets the same reply" {
+  with_server(() => {
+    _ = approved(ask_until(new_partner("acme"), "192.0.2.0/24", on_day(1)))
+    set_disk_fault(:full, optional: true)
+    set_clock(on_day(1))
+    wait(each(0s, 10m, 10m + 20s))
+    set_disk_fault(:ok)
+
+    retrying = operator().with_header("idempotency-key", "sale")
+    replies = List.filled_by(2, _ => {
+      retrying.post("/partners/acme/exclusions", `{"block":"198.51.100.0/24"}`)
+    })
+
+    expect replies[0].status() == 201 and replies[1].body == replies[0].body
+    expect scenarios.stored_rows("exclusions").size == 1
+  })
+}
+
 type Hours = Int where 0 <= it <= 2
 
 table Term    | hours: Int {
