@@ -100,7 +100,10 @@ pub fn come_after_due_for(edit state: State, edit tx: Tx, partner: Str) {
     identical(state, old state) or state.has_advanced(old state, tx.now)
   }
 
-  claim if succeeds { not state.has_own_overdue(partner, tx.now) }
+  claim every id: Text {
+    if succeeds { not state.is_overdue((partner, id), tx.now) }
+  }
+
   claim if succeeds and (old state).is_valid() { state.is_valid() }
   claim if succeeds and (old state).has_no_clash() { state.has_no_clash() }
   claim if succeeds { state.watches_what_reopened(old state, tx.now) }

@@ -2,7 +2,7 @@
 part of state
 
 // Whether the grant's start or end date has come, and that isn't saved yet.
-spec fn State.is_overdue(self, key: (Text, Text), now: Moment) -> Bool {
+pub spec fn State.is_overdue(self, key: (Text, Text), now: Moment) -> Bool {
   @grants.row(key) is some(row)
     and ((row.is_booked() and row.ends_at <= now)
       or (row.status is :scheduled and row.start() <= now))
