@@ -51,8 +51,8 @@
   partner's starts.
 - Any write waits its turn while what's due is being saved, for up to an hour.
 - Reporting traffic, naming a grant in a move, rescheduling or ending a grant and cutting out a
-  range count as coming after all that was due. A report and an operator's rescheduling wait for that
-  to be saved. The others wait only if their partner has something overdue, and a partner's
+  range count as coming after all that was due. A report and an operator's rescheduling wait for
+  that to be saved. The others wait only if their partner has something overdue, and a partner's
   rescheduling only if it's of a move. They get 503, with nothing saved, only if something stays
   unsaved for five seconds of that wait. `not_scheduled` and `bad_dates` come before it.
 - Once a grant is rescheduled, everything goes by its new start. The dates that it gave up are free
@@ -91,7 +91,8 @@
   2, 4 or more bits until it doesn't, which may leave the grant `already_tight`. A suggestion
   changes nothing by itself.
 - A request has at most 500 blocks, and a report 1,000 addresses. A partner has at most 250
-  exclusions, counting those that haven't started.
+  exclusions, counting those that haven't started, and those that a handover keeps from being
+  lifted.
 - A request is refused if it would give the partner over 2,000 blocks in its pending, scheduled and
   live grants. A move leaves the grant that it names out of that count, for that request alone, so a
   partner never has over 2,500.
@@ -99,4 +100,5 @@
   started. Only a withdrawal that deletes a request counts. Past that it gets 429, but an operator
   can still withdraw or reject them.
 - A partner may learn how busy the service is. A 5xx has an `x-request-id`, which counts all
-  callers' requests, and a write waits for others' changes. Neither says whose they were.
+  callers' requests, and a write waits for others' changes. Its own dates are saved along with
+  everyone's, so how long it waits for them counts too. None of those says whose the work was.

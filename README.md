@@ -35,12 +35,26 @@ it, cut a range out and fetch the list:
 
 **Watch for 503s, and not just `/healthz`.** While an expiry or a start can't be saved, as on a full
 disk, gateways get 503 `expiry_overdue`. A gateway that keeps its last list then leaves the expired
-addresses open, and `/healthz` still says 200. Ending a grant, cutting out a range or reporting
-traffic can fail then too.
+addresses open, and `/healthz` still says 200. After five seconds, a traffic report gets that 503
+too, and so does a read of a grant, an ending or a cut if its partner has something overdue. Nothing
+was saved, so try again.
 
 All that's due at once is saved as one change, so leave memory for the largest. On four cores,
 200,000 blocks that expired together took a second and 135 MB. Handing over 20,000 blocks took 0.8
-s, and 60,000 took 3 s. Much more than that gives gateways 503 until it's saved.
+s, and 60,000 took 3 s. Much more than that gives gateways 503 until it's saved. Writes wait their
+turn meanwhile, which for a renewal of 360,000 blocks was about 30 s.
+
+## Take care
+
+- Restoring old data brings back the grants that were ended, and the keys that were revoked, since.
+- A clock that's briefly ahead expires and opens grants for good.
+- A booked move closes only the grant that it names, and not a renewal of that grant.
+- Ending or cutting out a move after its start, or putting it off past the old grant's end, can
+  leave the partner with nothing.
+- An outage counts toward a suggestion's 7 days, and a grant with traffic from over 500 scattered
+  subnets can be `already_tight`.
+- One malformed address gets a whole traffic report refused. A gateway that sends an
+  `idempotency-key` gets 100,000 reports a day.
 
 ## Booking ahead
 
@@ -140,8 +154,8 @@ is `/partners/:partner`.
 ## What's proved
 
 The proofs are about what the service decides. Any change, even an expiry, an ending or a cut, can
-still fail for lack of memory, disk or CPU time (see REVIEWS.md). Reading a request, passing on its
-values and writing the reply are only tested. The store is trusted to work as documented.
+still fail for lack of memory or disk. Reading a request, passing on its values and writing the
+reply are only tested. The store is trusted to work as documented.
 
 These hold after every change that a route or a job can make, starting from an empty store. "Live"
 and "started" mean saved as such, which a background job does when the date comes.
@@ -185,9 +199,9 @@ These are proved of the functions that the routes and the job call:
   begun. That an unchanged list keeps its version is only tested.
 - **Waits.** The wait before a read of the list succeeds only once all that was due when it began
   has been saved, so the list then goes by the dates. An approval or a lift always waits like that
-  first. The wait for one partner's addresses does the same for that partner's dates. That the job
-  runs on time, that each read does wait, and that reports and other writes come after what was due,
-  are only tested.
+  first. The wait for one partner's addresses does the same for that partner's dates, and its grants
+  are only read once it has been found to have nothing overdue. That the job runs on time, that the
+  other reads do wait, and that reports and other writes come after what was due, are only tested.
 - **Moves.** When a scheduled move starts, however late the job runs, a live old grant ends at the
   move's start plus the overlap, or at the date that it already had, whichever is sooner. If all of
   the move was cut out at its start, that date stays. A move is `all_excluded` if, and only if, the
@@ -198,6 +212,8 @@ These are proved of the functions that the routes and the job call:
   for it. With nothing overdue, it's refused if, and only if, one of the four reasons under Routes
   applies, so whether a partner is refused goes by its own records alone. That a partner's call is
   never treated as an operator's, which error is sent, and that the version stays, are only tested.
+- **Withdrawals.** A call is counted against the day's limit once at most, and only after its
+  deletion has succeeded and wasn't a repeat. How much it counts for is only tested.
 - **Holders.** A lookup gives the partner that holds an address, and nobody only if none does.
 - **Traffic.** Each reported address is recorded for the partner that holds it, and nothing is
   recorded for a partner outside what it holds.
@@ -229,6 +245,13 @@ A change that fails one of these saves nothing:
 - That an expired grant is never served, through restarts, clock changes and disk faults, and that
   an acknowledged approval survives them. That a handover leaves the list and its version alone
   through those too, and that an acknowledged rescheduling survives them.
+- That no caller puts off the saving of what's due: slow/renewals.py renews 360,000 blocks among 600
+  callers, and slow/handover.py makes calls at a large handover. This rests on how the store queues
+  writes (see src/writes.stet). They take about 15 minutes, so run them by hand, as in
+  `PROGRAM=tmp/main PORT=8090 slow/renewals.py`.
+- That a grant's record shows the status that its dates call for, or gets 503, on a slow or full
+  disk.
+- That the day's limit counts each withdrawn request once, through repeats, races and a full disk.
 - Who may read what, and that a partner can't tell from any reply whether another exists, or has a
   request, a grant, a booking, an exclusion, a key or traffic. That covers counts, orders, ids,
   refusals and the wait for what's overdue. It doesn't cover how long a reply takes otherwise, or
@@ -242,3 +265,4 @@ A change that fails one of these saves nothing:
   it with Python's. On four cores, fetching it took about 10 ms, and the slowest change about 0.15
   s. test/bookings.py hands over 20,000 blocks at one instant, while a gateway reads without pause.
   It also reschedules 500 blocks over 1,500 other grants and 250 exclusions, in about 10 ms.
+  test/crowd.py searches for clashes among 600,000 blocks, which took 0.2 to 0.7 s.

@@ -1,5 +1,8 @@
 # Reviews
 
+The bugs in the reviews at 1f964d1 and fefe067 are fixed, and the owner has settled their questions.
+README.md and NOTES.md say what holds now.
+
 ## 2027-01-08, at 1f964d1
 
 Two bugs, both only with large data. I found no wrong list, double booking or lost grant, and no way

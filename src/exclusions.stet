@@ -13,7 +13,7 @@ import ./state { Exclusion, database }
 import ./writes
 
 // For each partner. One exclusion can break an IPv6 block into about a hundred, and this keeps the
-// time to compile a partner well within what one change may take.
+// time to compile a partner short, since other writes wait for that.
 const max_exclusions = 250
 
 pub fn add_routes(edit router: http.Router<Text>) {
