@@ -53,12 +53,13 @@ def wait_for_list(deadline):
 
 
 def singles_with_reports(callers, limit):
-    instant = int(time.time()) + 120
-    for number in range(350):
-        blocks = singles(range(number * 1000, (number + 1) * 1000))
-        add_partner(f"p{number}")
-        book(f"p{number}", blocks, end=instant)
-        book(f"p{number}", blocks, start=instant)
+    instant = int(time.time()) + 150
+    held = {f"p{number}": singles(range(number * 1000, (number + 1) * 1000)) for number in range(350)}
+    for partner, blocks in held.items():
+        add_partner(partner)
+        book(partner, blocks, end=instant)
+    for partner, blocks in held.items():
+        book(partner, blocks, start=instant)
 
     before = whole_list()
     assert len(before["blocks"]) == 350_000
