@@ -42,29 +42,29 @@ fn new_partner(id: Str) -> TestClient {
 
 fn issue_key(partner: Str) -> Reply { operator().post("/partners/{partner}/keys", "") }
 
-fn from_now(duration: Duration) -> Text { time.format(Moment.from_ms(checkpoint().at) + duration) }
+fn from_now(duration: Duration) -> Moment { Moment.from_ms(checkpoint().at) + duration }
+
+data Replaced { grant: Text, overlap: Duration }
+
+fn move_from(grant: Reply, overlap: Duration) -> Replaced {
+  Replaced { grant: grant.text_at("id"), overlap }
+}
 
 // Asks for blocks as the partner that the client is named after.
-fn ask(partner: TestClient, blocks: List<Text>, duration: Duration = day) -> Reply {
-  body = json.object().put("blocks", blocks).put("ends_at", from_now(duration)).finish()
-  partner.post("/partners/{partner.name}/grants", body)
-}
-
-// Asks to move from a grant to a new block, for a week.
-fn ask_to_move(partner: TestClient, grant: Reply, block: Str, overlap: Duration) -> Reply {
-  ask_to_replace(partner, grant, [block], day * 7, overlap)
-}
-
-fn ask_to_replace(
+fn ask(
   partner: TestClient,
-  grant: Reply,
   blocks: List<Text>,
-  duration: Duration,
-  overlap: Duration,
+  starts_at: Moment? = none,
+  ends_at: Moment = on_day(90),
+  replaces: Replaced? = none,
 ) -> Reply {
-  move = json.object().put("grant", grant.text_at("id")).put("overlap_seconds", overlap.seconds())
-  body =
-    json.object().put("blocks", blocks).put("ends_at", from_now(duration)).object("replaces", move)
+  var body = json.object().put("blocks", blocks).put("ends_at", time.format(ends_at))
+  if starts_at is some(date) { body = body.put("starts_at", time.format(date)) }
+  if replaces is some(Replaced { grant, overlap }) {
+    move = json.object().put("grant", grant).put("overlap_seconds", overlap.seconds())
+    body = body.object("replaces", move)
+  }
+
   partner.post("/partners/{partner.name}/grants", body.finish())
 }
 
@@ -73,10 +73,6 @@ fn path_of(grant: Reply) -> Text {
 }
 
 fn approve(grant: Reply) -> Reply { operator().post("{path_of(grant)}/approve", "") }
-
-fn live_grant(partner: TestClient, blocks: List<Text>, duration: Duration = day) -> Reply {
-  approved(ask(partner, blocks, duration))
-}
 
 fn texts_at(reply: Reply, path: Str) -> List<Text> { json.decode<List<Text>>(reply.json_at(path)) }
 
@@ -99,28 +95,6 @@ fn report(addresses: List<Text>) -> Reply {
 fn on_day(days: Int) -> Moment { Moment.from_seconds(1_803_891_600) + day * days }
 
 fn set_clock(to: Moment) { move_clock(to - Moment.from_ms(checkpoint().at)) }
-
-fn ask_until(partner: TestClient, block: Str, ends_at: Moment) -> Reply {
-  body = json.object().put("blocks", [block]).put("ends_at", time.format(ends_at))
-  partner.post("/partners/{partner.name}/grants", body.finish())
-}
-
-fn ask_between(
-  partner: TestClient,
-  blocks: List<Text>,
-  starts_at: Moment,
-  ends_at: Moment,
-) -> Reply {
-  body = json.object().put("blocks", blocks).put("starts_at", time.format(starts_at))
-  partner.post(
-    "/partners/{partner.name}/grants",
-    body.put("ends_at", time.format(ends_at)).finish(),
-  )
-}
-
-fn ask_from(partner: TestClient, block: Str, starts_at: Moment) -> Reply {
-  ask_between(partner, [block], starts_at, on_day(90))
-}
 
 fn status_of(grant: Reply) -> Text { operator().get(path_of(grant)).text_at("status") }
 
@@ -264,8 +238,8 @@ test "a request needs well-formed blocks and an end date in the future" {
     acme = new_partner("acme")
     expect ask(acme, []).text_at("field") == "blocks"
     expect ask(acme, ["192.0.2.0/24", "192.0.2.1/24"]).text_at("field") == "blocks[1]"
-    expect ask(acme, ["192.0.2.0/24"], 0s).text_at("error") == "already_ended"
-    expect ask(acme, ["192.0.2.0/24"], day * 365 * 7000).status() == 201
+    expect ask(acme, ["192.0.2.0/24"], ends_at: from_now(0s)).text_at("error") == "already_ended"
+    expect ask(acme, ["192.0.2.0/24"], ends_at: from_now(day * 365 * 7000)).status() == 201
   })
 }
 
@@ -287,7 +261,7 @@ fn hosts(net: Int, count: Int) -> List<Text> {
 
 // Gives the partner a live grant with each of these numbers of blocks.
 fn grants_of_sizes(partner: TestClient, sizes: [Int]) -> List<Reply> {
-  List.filled_by(sizes.size, net => live_grant(partner, hosts(net, sizes[net]), day * 90))
+  List.filled_by(sizes.size, net => approved(ask(partner, hosts(net, sizes[net]))))
 }
 
 fn is_over_quota(reply: Reply) -> Bool {
@@ -298,15 +272,15 @@ test "a partner at its quota renews its grants by moves, one at a time" {
   with_server(() => {
     acme = new_partner("acme")
     held = grants_of_sizes(acme, [500, 500, 500, 500])
-    renewal = ask_to_replace(acme, held[0], hosts(0, 500), day * 90, 0s)
+    renewal = ask(acme, hosts(0, 500), replaces: move_from(held[0], 0s))
     expect renewal.status() == 201
     expect is_over_quota(ask(acme, ["192.0.2.1"]))
-    expect is_over_quota(ask_to_move(acme, held[1], "192.0.2.1", 0s))
-    expect is_over_quota(ask_to_move(acme, held[0], "192.0.2.1", 0s))
+    expect is_over_quota(ask(acme, ["192.0.2.1"], replaces: move_from(held[1], 0s)))
+    expect is_over_quota(ask(acme, ["192.0.2.1"], replaces: move_from(held[0], 0s)))
 
     expect approve(renewal).status() == 200
     expect becomes_true(5s, () => acme.get(path_of(held[0])).text_at("status") == "expired")
-    expect ask_to_replace(acme, held[1], hosts(1, 500), day * 90, 0s).status() == 201
+    expect ask(acme, hosts(1, 500), replaces: move_from(held[1], 0s)).status() == 201
   })
 }
 
@@ -314,8 +288,8 @@ test "at the quota, a move has no more blocks than the grant that it replaces" {
   with_server(() => {
     acme = new_partner("acme")
     held = grants_of_sizes(acme, [500, 500, 500, 499, 1])
-    expect is_over_quota(ask_to_replace(acme, held[4], hosts(9, 2), day * 90, 0s))
-    expect ask_to_replace(acme, held[4], hosts(9, 1), day * 90, 0s).status() == 201
+    expect is_over_quota(ask(acme, hosts(9, 2), replaces: move_from(held[4], 0s)))
+    expect ask(acme, hosts(9, 1), replaces: move_from(held[4], 0s)).status() == 201
   })
 }
 
@@ -323,11 +297,11 @@ test "a grant whose overlap has just ended isn't in the way of the partner's nex
   with_server(() => {
     acme = new_partner("acme")
     held = grants_of_sizes(acme, [500, 500, 500, 500])
-    expect approve(ask_to_replace(acme, held[0], hosts(0, 500), day * 90, 1h)).status() == 200
+    expect approve(ask(acme, hosts(0, 500), replaces: move_from(held[0], 1h))).status() == 200
     wait(1s)
     move_clock(1h)
     expect is_saved_as(held[0], "live")  // The expiry isn't saved yet.
-    expect ask_to_replace(acme, held[1], hosts(1, 500), day * 90, 1h).status() == 201
+    expect ask(acme, hosts(1, 500), replaces: move_from(held[1], 1h)).status() == 201
   })
 }
 
@@ -355,7 +329,7 @@ test "the quota counts all that's pending or live, except the grant that the req
       blocks = hosts(9, attempt.bulk.blocks)
       (reply, freed) = if attempt.replaces is some(pick) {
         named = live[pick % live.size]
-        (ask_to_replace(acme, named, blocks, day, day), named.int_at("blocks.size"))
+        (ask(acme, blocks, replaces: move_from(named, day)), named.int_at("blocks.size"))
       } else {
         (ask(acme, blocks), 0)
       }
@@ -379,7 +353,7 @@ test "of the largest moves that a partner at its quota asks for at once, only on
     acme = new_partner("acme")
     held = grants_of_sizes(acme, [500, 500, 500, 500])
     statuses = simulate(only: [], () => tasks.map_index(3, i => {
-      ask_to_replace(acme, held[i / 2], hosts(9, 500), day, 0s).status()
+      ask(acme, hosts(9, 500), replaces: move_from(held[i / 2], 0s)).status()
     }))
 
     expect statuses.sorted() == [201, 409, 409]
@@ -397,7 +371,8 @@ test "a partner may withdraw its whole quota twice in a day, and an operator any
       expect retrying.delete(path).status() == 204 and retrying.delete(path).status() == 204
     }
 
-    (first, second) = (path_of(ask(acme, ["192.0.2.1"])), path_of(ask(acme, ["192.0.2.2"])))
+    first = path_of(ask(acme, ["192.0.2.1"], ends_at: from_now(day)))
+    second = path_of(ask(acme, ["192.0.2.2"], ends_at: from_now(day)))
     expect acme.delete(first).status() == 429
     expect operator().delete(first).status() == 204
     expect bolt.delete(path_of(ask(bolt, ["192.0.2.1"]))).status() == 204
@@ -477,14 +452,14 @@ test "whatever a partner repeats by itself, it soon has no more saved" (round: R
   set_time_limit(120s)
   with_server(() => {
     acme = new_partner("acme")
-    held = live_grant(acme, ["192.0.2.0/24"])
+    held = approved(ask(acme, ["192.0.2.0/24"]))
     var pending = List<Text>(), reply_bytes = 0
     loop {
       before = reply_bytes
       for write in round {
         reply = match write {
           :request(size) => ask(acme, List.filled(size, "10.0.0.1"))
-          :move(size) => ask_to_replace(acme, held, List.filled(size, "10.0.0.1"), day, 1h)
+          :move(size) => ask(acme, List.filled(size, "10.0.0.1"), replaces: move_from(held, 1h))
           :withdraw => acme.delete(pending.pop() else continue)
           :end => acme.post("{path_of(held)}/end", "")
         }
@@ -502,8 +477,8 @@ test "whatever a partner repeats by itself, it soon has no more saved" (round: R
 test "approved blocks merge in the gateways' list, and pending ones stay out" {
   with_server(() => {
     (acme, bolt) = (new_partner("acme"), new_partner("bolt"))
-    _ = live_grant(acme, ["192.0.2.0/26", "2001:db8::/48"])
-    _ = live_grant(acme, ["192.0.2.0/25"])
+    _ = approved(ask(acme, ["192.0.2.0/26", "2001:db8::/48"]))
+    _ = approved(ask(acme, ["192.0.2.0/25"]))
     waiting = ask(bolt, ["192.0.2.128/25"])
     expect bolt.post("{path_of(waiting)}/approve", "").status() == 403
     expect open_blocks() == ["192.0.2.0/25", "2001:db8::/48"]
@@ -521,7 +496,7 @@ test "approved blocks merge in the gateways' list, and pending ones stay out" {
 
 test "a grant isn't approved while another partner holds any of it" {
   with_server(() => {
-    _ = live_grant(new_partner("acme"), ["192.0.2.64/26"])
+    _ = approved(ask(new_partner("acme"), ["192.0.2.64/26"]))
     wanted = ask(new_partner("bolt"), ["198.51.100.0/24", "192.0.2.0/24"])
     refusal = approve(wanted)
     expect refusal.status() == 409 and refusal.text_at("error") == "address_taken"
@@ -542,7 +517,7 @@ test "of two partners' overlapping requests that are approved at once, only one 
 
 test "a request can't be approved after its end date" {
   with_server(() => {
-    late = ask(new_partner("acme"), ["192.0.2.0/24"], 1m)
+    late = ask(new_partner("acme"), ["192.0.2.0/24"], ends_at: from_now(1m))
     wait(1m)
     expect approve(late).text_at("error") == "already_ended"
   })
@@ -551,15 +526,15 @@ test "a request can't be approved after its end date" {
 test "when a grant expires, the addresses of another live grant stay open" {
   with_server(() => {
     acme = new_partner("acme")
-    wide = live_grant(acme, ["192.0.2.0/24"], 1m)
-    _ = live_grant(acme, ["192.0.2.64/26"], 2m)
+    wide = approved(ask(acme, ["192.0.2.0/24"], ends_at: from_now(1m)))
+    _ = approved(ask(acme, ["192.0.2.64/26"], ends_at: from_now(2m)))
     wait(59s)
     expect open_blocks() == ["192.0.2.0/24"]
 
     wait(1s)
     expect open_blocks() == ["192.0.2.64/26"]
     expect acme.get(path_of(wide)).text_at("status") == "expired"
-    _ = live_grant(new_partner("bolt"), ["192.0.2.0/26"])
+    _ = approved(ask(new_partner("bolt"), ["192.0.2.0/26"]))
 
     wait(1m)
     expect open_blocks() == ["192.0.2.0/26"]
@@ -578,7 +553,7 @@ test "an end date with a fraction of a millisecond is kept too" {
 
 test "a grant that ran out while the server was down is never served, even if the clock goes back" {
   with_server(() => {
-    _ = live_grant(new_partner("acme"), ["192.0.2.0/24"])
+    _ = approved(ask(new_partner("acme"), ["192.0.2.0/24"], ends_at: from_now(day)))
     kill()
     move_clock(day)
     start([])
@@ -591,7 +566,7 @@ test "a grant that ran out while the server was down is never served, even if th
 
 test "while an expiry can't be saved, every read of the list gets 503 and not the old one" {
   with_server(() => {
-    _ = live_grant(new_partner("acme"), ["192.0.2.0/24"], 1m)
+    _ = approved(ask(new_partner("acme"), ["192.0.2.0/24"], ends_at: from_now(1m)))
     set_disk_fault(:slow(20s))
     wait(1m)
     path = each(
@@ -613,8 +588,8 @@ test "while an expiry can't be saved, every read of the list gets 503 and not th
 test "another partner's overdue expiry doesn't keep a partner from reading its own addresses" {
   with_server(() => {
     (acme, bolt) = (new_partner("acme"), new_partner("bolt"))
-    _ = live_grant(acme, ["192.0.2.0/24"], 1m)
-    _ = live_grant(bolt, ["198.51.100.0/24"])
+    _ = approved(ask(acme, ["192.0.2.0/24"], ends_at: from_now(1m)))
+    _ = approved(ask(bolt, ["198.51.100.0/24"]))
     set_disk_fault(:full)
     wait(1m)
     expect acme.get("/partners/acme/addresses").status() == 503
@@ -629,8 +604,8 @@ type Handover = approval | lift
 // exclusion, which is all that keeps Bolt from holding the block too.
 fn prepare(handover: Handover) -> (Reply, Text) {
   (acme, bolt) = (new_partner("acme"), new_partner("bolt"))
-  leaving = live_grant(acme, ["192.0.2.0/24"], 1m)
-  wanted = ask(bolt, ["192.0.2.0/24"], day * 90)
+  leaving = approved(ask(acme, ["192.0.2.0/24"], ends_at: from_now(1m)))
+  wanted = ask(bolt, ["192.0.2.0/24"])
   if handover is :approval { return (leaving, path_of(wanted)) }
   cut = exclude("bolt", "192.0.2.0/24")
   expect approve(wanted).status() == 200
@@ -680,7 +655,7 @@ test "an approval or a lift gets 503 if the expiry can't be saved, while /health
 test "a partner or an operator ends a grant early" {
   with_server(() => {
     acme = new_partner("acme")
-    (wide, narrow) = (live_grant(acme, ["192.0.2.0/24"]), live_grant(acme, ["192.0.2.7"]))
+    (wide, narrow) = (approved(ask(acme, ["192.0.2.0/24"])), approved(ask(acme, ["192.0.2.7"])))
     expect acme.post("{path_of(wide)}/end", "").text_at("status") == "ended"
     expect acme.post("{path_of(wide)}/end", "").text_at("error") == "not_live"
     expect open_blocks() == ["192.0.2.7/32"]
@@ -693,9 +668,9 @@ test "a partner or an operator ends a grant early" {
 test "a range that's cut out stays out of the partner's later grants, until it's lifted" {
   with_server(() => {
     acme = new_partner("acme")
-    _ = live_grant(acme, ["192.0.2.0/24"])
+    _ = approved(ask(acme, ["192.0.2.0/24"]))
     cut = exclude("acme", "192.0.2.64/26")
-    _ = live_grant(acme, ["192.0.2.0/25"])
+    _ = approved(ask(acme, ["192.0.2.0/25"]))
     expect open_blocks() == ["192.0.2.0/26", "192.0.2.128/25"]
     expect acme.get("/partners/acme/exclusions").text_at("exclusions.0.reason") == "acme sold it"
 
@@ -709,9 +684,9 @@ test "a range that's cut out stays out of the partner's later grants, until it's
 test "a range changes hands, and can't be given back while its new holder has it" {
   with_server(() => {
     (acme, bolt) = (new_partner("acme"), new_partner("bolt"))
-    _ = live_grant(acme, ["192.0.2.0/24"])
+    _ = approved(ask(acme, ["192.0.2.0/24"]))
     cut = exclude("acme", "192.0.2.128/25")
-    _ = live_grant(bolt, ["192.0.2.128/25"], 1m)
+    _ = approved(ask(bolt, ["192.0.2.128/25"], ends_at: from_now(1m)))
     expect open_blocks() == ["192.0.2.0/24"]
     expect texts_at(acme.get("/partners/acme/addresses"), "blocks") == ["192.0.2.0/25"]
     expect bolt.get("/partners/acme/addresses").status() == 404
@@ -740,7 +715,8 @@ test "a partner has at most 250 exclusions" {
 test "in a move, both grants are open for the overlap, which starts at the approval" {
   with_server(() => {
     acme = new_partner("acme")
-    move = ask_to_move(acme, live_grant(acme, ["192.0.2.0/24"]), "198.51.100.0/24", 1m)
+    held = approved(ask(acme, ["192.0.2.0/24"]))
+    move = ask(acme, ["198.51.100.0/24"], replaces: move_from(held, 1m))
     wait(2m)
     expect open_blocks() == ["192.0.2.0/24"]
 
@@ -755,7 +731,8 @@ test "in a move, both grants are open for the overlap, which starts at the appro
 test "a move with no overlap keeps the addresses that both grants have" {
   with_server(() => {
     acme = new_partner("acme")
-    move = ask_to_move(acme, live_grant(acme, ["192.0.2.0/24"]), "192.0.2.0/28", 0s)
+    held = approved(ask(acme, ["192.0.2.0/24"]))
+    move = ask(acme, ["192.0.2.0/28"], replaces: move_from(held, 0s))
     expect approve(move).status() == 200
     expect open_blocks() == ["192.0.2.0/28"]
   })
@@ -764,10 +741,10 @@ test "a move with no overlap keeps the addresses that both grants have" {
 test "a long overlap doesn't extend the old grant, or bring it back" {
   with_server(() => {
     acme = new_partner("acme")
-    grant = live_grant(acme, ["192.0.2.0/24"], 1m)
+    grant = approved(ask(acme, ["192.0.2.0/24"], ends_at: from_now(1m)))
     (early, late) = (
-      ask_to_move(acme, grant, "10.0.0.1", day * 365_000),
-      ask_to_move(acme, grant, "10.0.0.2", day),
+      ask(acme, ["10.0.0.1"], replaces: move_from(grant, day * 365_000)),
+      ask(acme, ["10.0.0.2"], replaces: move_from(grant, day)),
     )
     expect approve(early).status() == 200
     wait(1m)
@@ -779,13 +756,15 @@ test "a long overlap doesn't extend the old grant, or bring it back" {
 test "a move replaces a live grant of the partner's own, and only once it's approved" {
   with_server(() => {
     (acme, bolt) = (new_partner("acme"), new_partner("bolt"))
-    (ours, theirs) = (live_grant(acme, ["192.0.2.0/24"]), live_grant(bolt, ["10.0.0.0/8"]))
-    expect ask_to_move(acme, theirs, "192.0.3.0/24", 0s).status() == 404
-    expect ask_to_move(acme, ours, "192.0.3.0/24", -1s).status() == 400
-    expect ask_to_move(acme, ask(acme, ["10.0.0.1"]), "192.0.3.0/24", 0s).text_at("error")
+    (ours, theirs) = (approved(ask(acme, ["192.0.2.0/24"])), approved(ask(bolt, ["10.0.0.0/8"])))
+    expect ask(acme, ["192.0.3.0/24"], replaces: move_from(theirs, 0s)).status() == 404
+    expect ask(acme, ["192.0.3.0/24"], replaces: move_from(ours, -1s)).status() == 400
+    expect ask(acme, ["192.0.3.0/24"], replaces: move_from(ask(acme, ["10.0.0.1"]), 0s))
+        .text_at("error")
       == "not_live"
 
-    expect approve(ask_to_move(acme, ours, "10.0.0.0/24", 0s)).text_at("error") == "address_taken"
+    expect approve(ask(acme, ["10.0.0.0/24"], replaces: move_from(ours, 0s))).text_at("error")
+      == "address_taken"
     expect open_blocks() == ["10.0.0.0/8", "192.0.2.0/24"]
   })
 }
@@ -793,10 +772,10 @@ test "a move replaces a live grant of the partner's own, and only once it's appr
 test "a move isn't approved until some of its addresses are no longer cut out" {
   with_server(() => {
     acme = new_partner("acme")
-    grant = live_grant(acme, ["192.0.2.0/24"], day * 90)
+    grant = approved(ask(acme, ["192.0.2.0/24"]))
     (_, upper) = (exclude("acme", "198.51.100.0/25"), exclude("acme", "198.51.100.128/25"))
     before = version()
-    move = ask_to_replace(acme, grant, ["198.51.100.0/24"], day * 90, 0s)
+    move = ask(acme, ["198.51.100.0/24"], replaces: move_from(grant, 0s))
     expect move.status() == 201
 
     refusal = approve(move)
@@ -814,13 +793,13 @@ test "a move isn't approved until some of its addresses are no longer cut out" {
 test "addresses that were all cut out are approved if they replace no live grant" {
   with_server(() => {
     acme = new_partner("acme")
-    grant = live_grant(acme, ["192.0.2.0/24"], day * 90)
-    move = ask_to_replace(acme, grant, ["198.51.100.0/24"], day * 90, each(1h, day * 365))
+    grant = approved(ask(acme, ["192.0.2.0/24"]))
+    move = ask(acme, ["198.51.100.0/24"], replaces: move_from(grant, each(1h, day * 365)))
     _ = exclude("acme", "198.51.100.0/24")
     refusal = approve(move)
     expect refusal.status() == 409 and refusal.text_at("error") == "all_excluded"
 
-    _ = live_grant(acme, ["198.51.100.0/24"], day * 90)
+    _ = approved(ask(acme, ["198.51.100.0/24"]))
     expect open_blocks() == ["192.0.2.0/24"]
 
     expect acme.post("{path_of(grant)}/end", "").status() == 200
@@ -833,9 +812,9 @@ test "a gateway gets the additions and removals since any earlier version" {
   with_server(() => {
     acme = new_partner("acme")
     empty = version()
-    _ = live_grant(acme, ["192.0.2.0/25"])
+    _ = approved(ask(acme, ["192.0.2.0/25"]))
     half = version()
-    _ = live_grant(acme, ["192.0.2.128/25", "10.0.0.0/8"], 1m)
+    _ = approved(ask(acme, ["192.0.2.128/25", "10.0.0.0/8"], ends_at: from_now(1m)))
     whole = version()
     expect changes_since(half) == (["10.0.0.0/8", "192.0.2.0/24"], ["192.0.2.0/25"])
     expect changes_since(whole) == ([], [])
@@ -852,10 +831,10 @@ test "a gateway gets the additions and removals since any earlier version" {
 test "versions stay in order when the clock is set back, even across a restart" {
   with_server(() => {
     acme = new_partner("acme")
-    _ = live_grant(acme, ["192.0.2.0/25"])
+    _ = approved(ask(acme, ["192.0.2.0/25"]))
     first = version()
     move_clock(-day)
-    _ = live_grant(acme, ["192.0.2.128/25"])
+    _ = approved(ask(acme, ["192.0.2.128/25"]))
     second = version()
 
     power_loss()
@@ -871,9 +850,9 @@ test "versions stay in order when the clock is set back, even across a restart" 
 test "the version changes only when the list does" {
   with_server(() => {
     acme = new_partner("acme")
-    _ = live_grant(acme, ["192.0.2.0/24"])
+    _ = approved(ask(acme, ["192.0.2.0/24"]))
     before = version()
-    _ = live_grant(acme, ["192.0.2.0/25"])
+    _ = approved(ask(acme, ["192.0.2.0/25"]))
     _ = exclude("acme", "10.0.0.0/8")
     expect version() == before
   })
@@ -881,10 +860,10 @@ test "the version changes only when the list does" {
 
 test "several partners' grants that end at one instant make one version" {
   with_server(() => {
-    expect from_now(0s).starts_with("2027-03-01T09:00:0")
+    expect time.format(from_now(0s)).starts_with("2027-03-01T09:00:0")
     expect time.format(on_day(0)).starts_with("2027-03-01T09:00:00")
     for net, name in ["acme", "bolt", "crux"] {
-      _ = approved(ask_until(new_partner(name), "10.{net}.0.0/16", on_day(1)))
+      _ = approved(ask(new_partner(name), ["10.{net}.0.0/16"], ends_at: on_day(1)))
     }
 
     set_clock(on_day(1))
@@ -895,7 +874,7 @@ test "several partners' grants that end at one instant make one version" {
 
 test "a gateway whose version isn't known is told to fetch the whole list" {
   with_server(() => {
-    _ = live_grant(new_partner("acme"), ["192.0.2.0/24"])
+    _ = approved(ask(new_partner("acme"), ["192.0.2.0/24"]))
     for unknown in ["00", "1", "{version()}0"] {
       expect gateway().get("/allowlist/changes?since={unknown}").text_at("error")
         == "unknown_version"
@@ -905,7 +884,7 @@ test "a gateway whose version isn't known is told to fetch the whole list" {
 
 test "traffic from held addresses is kept for 30 days after it was last reported" {
   with_server(() => {
-    _ = live_grant(new_partner("acme"), ["192.0.2.0/24"], day * 90)
+    _ = approved(ask(new_partner("acme"), ["192.0.2.0/24"]))
     receipt = report(["192.0.2.1", "::ffff:192.0.2.2", "192.0.2.3", "192.0.3.1", "::1"])
     expect receipt.int_at("recorded") == 3 and receipt.int_at("ignored") == 2
     expect report(["192.0.2"]).status() == 400
@@ -922,7 +901,7 @@ test "traffic from held addresses is kept for 30 days after it was last reported
 test "a report made while the clock is behind doesn't cut short an earlier one's 30 days" {
   with_server(() => {
     acme = new_partner("acme")
-    grant = live_grant(acme, ["192.0.2.0/24"], day * 90)
+    grant = approved(ask(acme, ["192.0.2.0/24"]))
     _ = report(["192.0.2.9"])
     move_clock(day * -25)
     _ = report(["192.0.2.9"])
@@ -937,7 +916,7 @@ test "a report made while the clock is behind doesn't cut short an earlier one's
 test "after a week, a grant's traffic suggests tighter blocks" {
   with_server(() => {
     acme = new_partner("acme")
-    grant = live_grant(acme, ["192.0.2.0/24", "2001:db8::/48"], day * 90)
+    grant = approved(ask(acme, ["192.0.2.0/24", "2001:db8::/48"]))
     path = "{path_of(grant)}/suggestion"
     _ = report(["192.0.2.9", "192.0.2.14", "192.0.2.200"])
     _ = exclude("acme", "192.0.2.128/25")
@@ -969,8 +948,8 @@ fn suggestion_of(grant: Reply) -> (Text, List<Text>) {
 test "a lift restarts the 7 days of just the grant that gets addresses back, across a restart" {
   with_server(() => {
     acme = new_partner("acme")
-    regained = live_grant(acme, ["192.0.2.0/24"], day * 90)
-    other = live_grant(acme, ["198.51.100.0/24"], day * 90)
+    regained = approved(ask(acme, ["192.0.2.0/24"]))
+    other = approved(ask(acme, ["198.51.100.0/24"]))
     cut = exclude("acme", "192.0.2.128/25")
     _ = report(["192.0.2.10", "192.0.2.11", "198.51.100.7"])
     move_clock(day * 10)
@@ -991,14 +970,14 @@ test "a lift restarts the 7 days of just the grant that gets addresses back, acr
 
 test "a lift that gives nothing back, or is refused, restarts nothing" {
   with_server(() => {
-    grant = live_grant(new_partner("acme"), ["192.0.2.0/24"], day * 90)
+    grant = approved(ask(new_partner("acme"), ["192.0.2.0/24"]))
     (half, quarter) = (exclude("acme", "192.0.2.128/25"), exclude("acme", "192.0.2.192/26"))
     _ = report(["192.0.2.10", "192.0.2.11"])
     move_clock(day * 10)
     expect operator().delete(quarter).status() == 204
     expect suggestion_of(grant) == ("tighter", ["192.0.2.10/31"])
 
-    _ = live_grant(new_partner("bolt"), ["192.0.2.128/25"])
+    _ = approved(ask(new_partner("bolt"), ["192.0.2.128/25"]))
     expect operator().delete(half).text_at("error") == "address_taken"
     expect suggestion_of(grant) == ("tighter", ["192.0.2.10/31"])
   })
@@ -1006,7 +985,7 @@ test "a lift that gives nothing back, or is refused, restarts nothing" {
 
 test "a lift while the clock is behind doesn't cut short the 7 days of an approval or a lift" {
   with_server(() => {
-    grant = live_grant(new_partner("acme"), ["192.0.2.0/24"], day * 90)
+    grant = approved(ask(new_partner("acme"), ["192.0.2.0/24"]))
     if each(false, true) {
       move_clock(day * 10)
       expect operator().delete(exclude("acme", "192.0.2.1")).status() == 204
@@ -1024,14 +1003,14 @@ test "a lift while the clock is behind doesn't cut short the 7 days of an approv
 test "a suggestion can be taken up, even with traffic from more subnets than a request has blocks" {
   with_server(() => {
     acme = new_partner("acme")
-    grant = live_grant(acme, ["10.0.0.0/8"], day * 90)
+    grant = approved(ask(acme, ["10.0.0.0/8"]))
     used = List.filled_by(501, subnet => "10.{subnet / 256}.{subnet % 256}.1")
     _ = report(used)
     move_clock(day * 7)
 
     suggestion = acme.get("{path_of(grant)}/suggestion")
     expect suggestion.text_at("verdict") == "tighter"
-    move = ask_to_replace(acme, grant, texts_at(suggestion, "blocks"), day, 0s)
+    move = ask(acme, texts_at(suggestion, "blocks"), replaces: move_from(grant, 0s))
     expect move.status() == 201 and approve(move).status() == 200
     expect report(used).int_at("ignored") == 0
     expect report(["10.2.0.0"]).int_at("ignored") == 1
@@ -1041,7 +1020,7 @@ test "a suggestion can be taken up, even with traffic from more subnets than a r
 test "a suggestion says so if exclusions break it into more blocks than a request may have" {
   with_server(() => {
     acme = new_partner("acme")
-    grant = live_grant(acme, ["2001:db8::/48"], day * 90)
+    grant = approved(ask(acme, ["2001:db8::/48"]))
     for host in 1..=10 { _ = exclude("acme", "2001:db8::{host.hex(1)}000:0:0:1") }
     _ = report(["2001:db8::1", "2001:db8::ffff:0:0:1"])
     move_clock(day * 7)
@@ -1063,10 +1042,10 @@ test "past the limit on traffic, a barely used grant isn't called tight" {
   set_time_limit(120s)
   with_server(() => {
     acme = new_partner("acme")
-    wide = live_grant(acme, ["10.0.0.0/8"], day * 90)
-    single = live_grant(acme, ["192.0.2.1"], day * 90)
-    half_used = live_grant(acme, ["198.51.100.0/24", "203.0.113.0/24"], day * 90)
-    unused = live_grant(acme, ["2001:db8::/48"], day * 90)
+    wide = approved(ask(acme, ["10.0.0.0/8"]))
+    single = approved(ask(acme, ["192.0.2.1"]))
+    half_used = approved(ask(acme, ["198.51.100.0/24", "203.0.113.0/24"]))
+    unused = approved(ask(acme, ["2001:db8::/48"]))
     move_clock(day * 8)
     report_up_to_the_limit()
     expect suggestion_of(wide)
@@ -1090,8 +1069,8 @@ test "a block that the limit marked counts against a grant only while they share
   set_time_limit(120s)
   with_server(() => {
     acme = new_partner("acme")
-    _ = live_grant(acme, ["10.0.0.0/8"], day * 90)
-    grant = live_grant(acme, ["10.9.9.9", "192.0.2.1"], day * 90)
+    _ = approved(ask(acme, ["10.0.0.0/8"]))
+    grant = approved(ask(acme, ["10.9.9.9", "192.0.2.1"]))
     move_clock(day * 8)
     report_up_to_the_limit()
     _ = report(["10.0.78.32", "192.0.2.1"])
@@ -1105,11 +1084,11 @@ test "a block that the limit marked counts against a grant only while they share
 test "traffic follows a partner to its next grant, but doesn't go with a range to its next holder" {
   with_server(() => {
     (acme, bolt) = (new_partner("acme"), new_partner("bolt"))
-    first = live_grant(acme, ["192.0.2.0/24"])
+    first = approved(ask(acme, ["192.0.2.0/24"]))
     _ = report(["192.0.2.1", "192.0.2.200"])
     expect acme.post("{path_of(first)}/end", "").status() == 200
-    ours = live_grant(acme, ["192.0.2.1"], day * 90)
-    theirs = live_grant(bolt, ["192.0.2.128/25"], day * 90)
+    ours = approved(ask(acme, ["192.0.2.1"]))
+    theirs = approved(ask(bolt, ["192.0.2.128/25"]))
 
     move_clock(day * 7)
     expect acme.get("{path_of(first)}/suggestion").text_at("error") == "not_live"
@@ -1122,7 +1101,7 @@ test "a gateway that polls while others approve, end and cut out grants still ca
   with_server(() => {
     (acme, bolt) = (new_partner("acme"), new_partner("bolt"))
     (leaving, asked) =
-      (live_grant(acme, ["10.0.0.0/25", "10.1.0.0/16"]), ask(bolt, ["10.0.0.128/25"]))
+      (approved(ask(acme, ["10.0.0.0/25", "10.1.0.0/16"])), ask(bolt, ["10.0.0.128/25"]))
     earlier = gateway().get("/allowlist")
     replies = simulate(only: [], () => tasks.map_index(4, i => match i {
       0 => approve(asked)
@@ -1177,8 +1156,8 @@ test "whatever fails, an acknowledged approval is kept, and the list and its ver
 test "whatever fails during an expiry, no gateway is sent the expired addresses" {
   with_server(() => {
     acme = new_partner("acme")
-    _ = live_grant(acme, ["192.0.2.0/24"], 1h)
-    _ = live_grant(acme, ["192.0.2.7"])
+    _ = approved(ask(acme, ["192.0.2.0/24"], ends_at: from_now(1h)))
+    _ = approved(ask(acme, ["192.0.2.7"]))
     before = version()
 
     // If the clock jumps back before the server reads it, then to the server the end date hasn't
@@ -1197,7 +1176,7 @@ test "whatever fails during an expiry, no gateway is sent the expired addresses"
 test "a grant that's approved before its start opens nothing until then, and stays open after" {
   with_server(() => {
     acme = new_partner("acme")
-    grant = approved(ask_from(acme, "192.0.2.0/24", on_day(3)))
+    grant = approved(ask(acme, ["192.0.2.0/24"], starts_at: on_day(3)))
     expect grant.text_at("status") == "scheduled" and moment_at(grant, "starts_at") == on_day(3)
 
     set_clock(on_day(3) - 1s)
@@ -1215,7 +1194,7 @@ test "a grant that's approved before its start opens nothing until then, and sta
     set_clock(on_day(2))
     wait(5s)
     expect status_of(grant) == "live" and open_blocks() == ["192.0.2.0/24"]
-    early = ask_until(new_partner("bolt"), "192.0.2.1", on_day(2) + 1h)
+    early = ask(new_partner("bolt"), ["192.0.2.1"], ends_at: on_day(2) + 1h)
     expect clash_in(approve(early)).1 == "acme"
   })
 }
@@ -1223,14 +1202,15 @@ test "a grant that's approved before its start opens nothing until then, and sta
 test "a request has to start before it ends" {
   with_server(() => {
     (start, end) = each((90, 90), (91, 90), (-1, -1))
-    refusal = ask_between(new_partner("acme"), ["192.0.2.0/24"], on_day(start), on_day(end))
+    refusal =
+      ask(new_partner("acme"), ["192.0.2.0/24"], starts_at: on_day(start), ends_at: on_day(end))
     expect refusal.status() == 400 and refusal.text_at("error") == "bad_dates"
   })
 }
 
 test "a grant whose start has passed begins at its approval, and so do its 7 days" {
   with_server(() => {
-    asked = ask_from(new_partner("acme"), "192.0.2.0/24", on_day(each(-30, 1)))
+    asked = ask(new_partner("acme"), ["192.0.2.0/24"], starts_at: on_day(each(-30, 1)))
     set_clock(on_day(5))
     expect open_blocks().is_empty()
     grant = approved(asked)
@@ -1243,12 +1223,12 @@ test "a grant whose start has passed begins at its approval, and so do its 7 day
 test "one partner's grant starts as another's ends, and no list is without the block" {
   with_server(() => {
     (acme, bolt) = (new_partner("acme"), new_partner("bolt"))
-    _ = approved(ask_until(acme, "192.0.2.0/24", on_day(10)))
+    _ = approved(ask(acme, ["192.0.2.0/24"], ends_at: on_day(10)))
     list = gateway().get("/allowlist").body
-    expect clash_in(approve(ask_from(bolt, "192.0.2.0/24", on_day(10) - 1s)))
+    expect clash_in(approve(ask(bolt, ["192.0.2.0/24"], starts_at: on_day(10) - 1s)))
       == ("192.0.2.0/24", "acme", on_day(10) - 1s)
-    _ = approved(ask_from(bolt, "192.0.2.0/24", on_day(10)))
-    expect clash_in(approve(ask_until(acme, "192.0.2.0/24", on_day(20))))
+    _ = approved(ask(bolt, ["192.0.2.0/24"], starts_at: on_day(10)))
+    expect clash_in(approve(ask(acme, ["192.0.2.0/24"], ends_at: on_day(20))))
       == ("192.0.2.0/24", "bolt", on_day(10))
 
     set_clock(on_day(10) - 3s)
@@ -1266,9 +1246,9 @@ test "one partner's grant starts as another's ends, and no list is without the b
 test "a refusal names the earliest clash, and only addresses that its holder has" {
   with_server(() => {
     (acme, bolt, crux) = (new_partner("acme"), new_partner("bolt"), new_partner("crux"))
-    _ = approved(ask_from(acme, "192.0.2.0/25", on_day(7)))
-    _ = approved(ask_from(crux, "192.0.2.128/25", on_day(5)))
-    asked = ask_until(bolt, "192.0.2.0/24", on_day(90))
+    _ = approved(ask(acme, ["192.0.2.0/25"], starts_at: on_day(7)))
+    _ = approved(ask(crux, ["192.0.2.128/25"], starts_at: on_day(5)))
+    asked = ask(bolt, ["192.0.2.0/24"])
     expect clash_in(approve(asked)) == ("192.0.2.128/25", "crux", on_day(5))
 
     set_clock(on_day(8))
@@ -1280,14 +1260,12 @@ test "a refusal names the earliest clash, and only addresses that its holder has
 test "a scheduled grant counts toward the quota, and can be ended but not used or withdrawn" {
   with_server(() => {
     acme = new_partner("acme")
-    booked = List.filled_by(4, net => {
-      approved(ask_between(acme, hosts(net, 500), on_day(3), on_day(90)))
-    })
+    booked = List.filled_by(4, net => approved(ask(acme, hosts(net, 500), starts_at: on_day(3))))
 
     expect is_over_quota(ask(acme, ["192.0.2.1"]))
     refusals = [
       acme.get("{path_of(booked[0])}/suggestion"),
-      ask_to_move(acme, booked[0], "192.0.2.1", 0s),
+      ask(acme, ["192.0.2.1"], replaces: move_from(booked[0], 0s)),
       acme.delete(path_of(booked[0])),
     ]
     expect refusals.all(refusal => refusal.status() == 409)
@@ -1296,7 +1274,7 @@ test "a scheduled grant counts toward the quota, and can be ended but not used o
 
     expect acme.post("{path_of(booked[0])}/end", "").text_at("status") == "ended"
     expect ask(acme, ["192.0.2.1"]).status() == 201
-    _ = approved(ask_until(new_partner("bolt"), "10.0.0.0/16", on_day(90)))
+    _ = approved(ask(new_partner("bolt"), ["10.0.0.0/16"]))
   })
 }
 
@@ -1304,11 +1282,11 @@ test "what fell due while the service was stopped ends up as if it had been runn
   with_server(() => {
     (acme, bolt, crux) = (new_partner("acme"), new_partner("bolt"), new_partner("crux"))
     over = [
-      approved(ask_until(acme, "192.0.2.0/24", on_day(2))),
-      approved(ask_between(bolt, ["192.0.2.0/24"], on_day(2), on_day(4))),
-      approved(ask_between(acme, ["198.51.100.0/24"], on_day(1), on_day(3))),
+      approved(ask(acme, ["192.0.2.0/24"], ends_at: on_day(2))),
+      approved(ask(bolt, ["192.0.2.0/24"], starts_at: on_day(2), ends_at: on_day(4))),
+      approved(ask(acme, ["198.51.100.0/24"], starts_at: on_day(1), ends_at: on_day(3))),
     ]
-    _ = approved(ask_from(crux, "192.0.2.0/24", on_day(4)))
+    _ = approved(ask(crux, ["192.0.2.0/24"], starts_at: on_day(4)))
 
     kill()
     set_clock(on_day(5))
@@ -1332,12 +1310,12 @@ fn expect_overdue(refusal: Reply) {
 test "a range is handed over as it's cut out, and the list stays the same" {
   with_server(() => {
     (acme, bolt) = (new_partner("acme"), new_partner("bolt"))
-    _ = approved(ask_until(acme, "192.0.2.0/24", on_day(90)))
+    _ = approved(ask(acme, ["192.0.2.0/24"]))
     list = gateway().get("/allowlist").body
     cut = exclude_from("acme", "192.0.2.128/25", on_day(10))
     expect moment_at(acme.get("/partners/acme/exclusions"), "exclusions.0.starts_at") == on_day(10)
-    expect clash_in(approve(ask_from(bolt, "192.0.2.128/25", on_day(10) - 1s))).1 == "acme"
-    _ = approved(ask_from(bolt, "192.0.2.128/25", on_day(10)))
+    expect clash_in(approve(ask(bolt, ["192.0.2.128/25"], starts_at: on_day(10) - 1s))).1 == "acme"
+    _ = approved(ask(bolt, ["192.0.2.128/25"], starts_at: on_day(10)))
     expect clash_in(operator().delete(cut)) == ("192.0.2.128/25", "bolt", on_day(10))
 
     set_clock(on_day(10) - 1s)
@@ -1353,9 +1331,9 @@ test "a range is handed over as it's cut out, and the list stays the same" {
 test "lifting an exclusion before its start cancels it, and restarts no grant's 7 days" {
   with_server(() => {
     (acme, bolt) = (new_partner("acme"), new_partner("bolt"))
-    grant = approved(ask_until(acme, "192.0.2.0/24", on_day(90)))
+    grant = approved(ask(acme, ["192.0.2.0/24"]))
     cut = exclude_from("acme", "192.0.2.128/25", on_day(10))
-    booked = approved(ask_from(bolt, "192.0.2.128/25", on_day(10)))
+    booked = approved(ask(bolt, ["192.0.2.128/25"], starts_at: on_day(10)))
     set_clock(on_day(1))
     _ = report(["192.0.2.10", "192.0.2.11"])
 
@@ -1372,8 +1350,8 @@ test "lifting an exclusion before its start cancels it, and restarts no grant's 
 test "an exclusion whose start has passed begins at once, whatever is booked" {
   with_server(() => {
     acme = new_partner("acme")
-    _ = approved(ask_until(acme, "192.0.2.0/24", on_day(2)))
-    _ = approved(ask_from(acme, "192.0.2.0/24", on_day(2)))
+    _ = approved(ask(acme, ["192.0.2.0/24"], ends_at: on_day(2)))
+    _ = approved(ask(acme, ["192.0.2.0/24"], starts_at: on_day(2)))
     _ = exclude_from("acme", "192.0.2.0/25", on_day(-1))
     for days in [-2, 2] {
       set_clock(on_day(days))
@@ -1387,7 +1365,7 @@ type Start = grant | exclusion
 // Books something for Acme, which changes its addresses when it starts.
 fn book_start(acme: TestClient, kind: Start, starts_at: Moment) -> Reply {
   if kind is :grant {
-    return approved(ask_from(acme, "198.51.100.0/24", starts_at))
+    return approved(ask(acme, ["198.51.100.0/24"], starts_at: starts_at))
   }
 
   body = json.object().put("block", "192.0.2.0/25").put("starts_at", time.format(starts_at))
@@ -1397,8 +1375,8 @@ fn book_start(acme: TestClient, kind: Start, starts_at: Moment) -> Reply {
 test "whatever waits for an overdue expiry waits for an overdue start, but no other partner does" {
   with_server(() => {
     (acme, bolt) = (new_partner("acme"), new_partner("bolt"))
-    held = approved(ask_until(acme, "192.0.2.0/24", on_day(90)))
-    (asked, cut) = (ask_until(bolt, "10.0.0.1", on_day(90)), exclude("bolt", "10.0.0.2"))
+    held = approved(ask(acme, ["192.0.2.0/24"]))
+    (asked, cut) = (ask(bolt, ["10.0.0.1"]), exclude("bolt", "10.0.0.2"))
     _ = book_start(acme, each(Start.all), on_day(1))
     before = open_blocks()
     set_disk_fault(:full)
@@ -1423,9 +1401,9 @@ test "whatever waits for an overdue expiry waits for an overdue start, but no ot
 test "on a full disk, a grant's record doesn't show a status that's out of date" {
   with_server(() => {
     (acme, bolt) = (new_partner("acme"), new_partner("bolt"))
-    ending = approved(ask_until(acme, "192.0.2.0/24", on_day(1)))
-    starting = approved(ask_from(acme, "198.51.100.0/24", on_day(1)))
-    other = approved(ask_until(bolt, "203.0.113.0/24", on_day(90)))
+    ending = approved(ask(acme, ["192.0.2.0/24"], ends_at: on_day(1)))
+    starting = approved(ask(acme, ["198.51.100.0/24"], starts_at: on_day(1)))
+    other = approved(ask(bolt, ["203.0.113.0/24"]))
     set_disk_fault(:full)
     set_clock(on_day(1) + 10s)
 
@@ -1441,26 +1419,18 @@ test "on a full disk, a grant's record doesn't show a status that's out of date"
 }
 
 // Gives Acme 192.0.2.0/24, and asks to move it to 198.51.100.0/24 from day 4, with a day's overlap.
-fn ask_to_move_ahead(acme: TestClient) -> (Reply, Reply) {
-  held = approved(ask_until(acme, "192.0.2.0/24", on_day(90)))
-  body = json.object()
-    .put("blocks", ["198.51.100.0/24"])
-    .put("starts_at", time.format(on_day(4)))
-    .put("ends_at", time.format(on_day(90)))
-    .object(
-      "replaces",
-      json.object().put("grant", held.text_at("id")).put("overlap_seconds", 86_400),
-    )
-  (held, acme.post("/partners/acme/grants", body.finish()))
+fn grant_and_move(acme: TestClient) -> (Reply, Reply) {
+  held = approved(ask(acme, ["192.0.2.0/24"]))
+  (held, ask(acme, ["198.51.100.0/24"], starts_at: on_day(4), replaces: move_from(held, day)))
 }
 
 fn end_date_of(grant: Reply) -> Moment { moment_at(operator().get(path_of(grant)), "ends_at") }
 
 test "a booked move's overlap begins at its start, and the old grant's dates stand until then" {
   with_server(() => {
-    (held, move) = ask_to_move_ahead(new_partner("acme"))
+    (held, move) = grant_and_move(new_partner("acme"))
     expect approved(move).text_at("status") == "scheduled" and end_date_of(held) == on_day(90)
-    asked = ask_from(new_partner("bolt"), "192.0.2.0/24", on_day(6))
+    asked = ask(new_partner("bolt"), ["192.0.2.0/24"], starts_at: on_day(6))
     expect clash_in(approve(asked)) == ("192.0.2.0/24", "acme", on_day(6))
 
     set_clock(on_day(4))
@@ -1476,7 +1446,7 @@ test "a booked move's overlap begins at its start, and the old grant's dates sta
 test "a booked move that's ended, or all cut out by its start, leaves the old grant as it was" {
   with_server(() => {
     acme = new_partner("acme")
-    (held, move) = ask_to_move_ahead(acme)
+    (held, move) = grant_and_move(acme)
     _ = approved(move)
     set_clock(on_day(2))
     is_ended = each(true, false)
@@ -1496,7 +1466,7 @@ test "a booked move that's ended, or all cut out by its start, leaves the old gr
 
 test "a move's approval goes by the exclusions that will be in force at its start" {
   with_server(() => {
-    (_, move) = ask_to_move_ahead(new_partner("acme"))
+    (_, move) = grant_and_move(new_partner("acme"))
     cut = exclude_from("acme", "198.51.100.0/24", on_day(4))
     refusal = approve(move)
     expect refusal.status() == 409 and refusal.text_at("error") == "all_excluded"
@@ -1509,7 +1479,7 @@ test "a move's approval goes by the exclusions that will be in force at its star
 
 test "a move that starts while the service is stopped goes by its own start" {
   with_server(() => {
-    (held, move) = ask_to_move_ahead(new_partner("acme"))
+    (held, move) = grant_and_move(new_partner("acme"))
     _ = approved(move)
     (cut_at, ends_at) = each((on_day(4), on_day(90)), (on_day(4) + 1ms, on_day(5)))
     _ = exclude_from("acme", "198.51.100.0/24", cut_at)
@@ -1532,8 +1502,8 @@ fn jump_to_start(grant: Reply) {
 
 test "traffic just after a handover counts for the new holder, before the job has run" {
   with_server(() => {
-    _ = approved(ask_until(new_partner("acme"), "192.0.2.0/24", on_day(1)))
-    booked = approved(ask_from(new_partner("bolt"), "192.0.2.0/24", on_day(1)))
+    _ = approved(ask(new_partner("acme"), ["192.0.2.0/24"], ends_at: on_day(1)))
+    booked = approved(ask(new_partner("bolt"), ["192.0.2.0/24"], starts_at: on_day(1)))
     jump_to_start(booked)
     expect report(["192.0.2.9"]).int_at("recorded") == 1
     set_clock(on_day(8))
@@ -1546,11 +1516,11 @@ type AfterStart = suggestion | next_move | end | cut
 test "a move counts as started from its start, before the job has run" {
   with_server(() => {
     acme = new_partner("acme")
-    (held, move) = ask_to_move_ahead(acme)
+    (held, move) = grant_and_move(acme)
     jump_to_start(approved(move))
     match each(AfterStart.all) {
       :suggestion => expect suggestion_of(move) == ("too_early", [])
-      :next_move => expect ask_to_move(acme, move, "10.0.0.1", 0s).status() == 201
+      :next_move => expect ask(acme, ["10.0.0.1"], replaces: move_from(move, 0s)).status() == 201
       :end => expect acme.post("{path_of(move)}/end", "").text_at("status") == "ended"
       :cut => _ = exclude("acme", "198.51.100.0/24")
     }
@@ -1562,7 +1532,7 @@ test "a move counts as started from its start, before the job has run" {
 
 test "a suggestion leaves out an exclusion from its start, before the job has run" {
   with_server(() => {
-    grant = approved(ask_until(new_partner("acme"), "192.0.2.0/24", on_day(90)))
+    grant = approved(ask(new_partner("acme"), ["192.0.2.0/24"]))
     _ = exclude_from("acme", "192.0.2.128/25", on_day(8))
     _ = report(["192.0.2.9", "192.0.2.200"])
     wait(1s)
@@ -1589,7 +1559,8 @@ test "an approval or a lift isn't refused for a grant that ended between its wai
 
 test "of two bookings for the same dates that are approved at once, only one wins" {
   with_server(() => {
-    asked = ["acme", "bolt"].map(name => ask_from(new_partner(name), "10.0.0.0/8", on_day(1)))
+    asked =
+      ["acme", "bolt"].map(name => ask(new_partner(name), ["10.0.0.0/8"], starts_at: on_day(1)))
     statuses = simulate(only: [], () => tasks.map_index(2, i => approve(asked[i]).status()))
     expect statuses.sorted() == [200, 409]
     set_clock(on_day(1))
@@ -1600,11 +1571,11 @@ test "of two bookings for the same dates that are approved at once, only one win
 test "whatever fails and whoever calls during a handover, the list and its version stay" {
   with_server(() => {
     (acme, bolt) = (new_partner("acme"), new_partner("bolt"))
-    _ = approved(ask_until(acme, "192.0.2.0/25", on_day(1)))
-    _ = approved(ask_until(acme, "192.0.2.128/25", on_day(90)))
+    _ = approved(ask(acme, ["192.0.2.0/25"], ends_at: on_day(1)))
+    _ = approved(ask(acme, ["192.0.2.128/25"]))
     _ = exclude_from("acme", "192.0.2.128/25", on_day(1))
-    _ = approved(ask_from(bolt, "192.0.2.0/24", on_day(1)))
-    spare = approved(ask_from(acme, "10.0.0.1", on_day(50)))
+    _ = approved(ask(bolt, ["192.0.2.0/24"], starts_at: on_day(1)))
+    spare = approved(ask(acme, ["10.0.0.1"], starts_at: on_day(50)))
     list = gateway().get("/allowlist").body
 
     replies = simulate(() => {
@@ -1638,7 +1609,7 @@ fn is_unchanged(grant: Reply) -> Bool { operator().get(path_of(grant)).body == g
 test "a grant that's put off goes by its new start, across a restart" {
   with_server(() => {
     acme = new_partner("acme")
-    grant = approved(ask_from(acme, "192.0.2.0/24", on_day(3)))
+    grant = approved(ask(acme, ["192.0.2.0/24"], starts_at: on_day(3)))
     set_clock(on_day(1))
     for _ in 0..2 {
       reply = reschedule(acme, grant, on_day(10))
@@ -1667,7 +1638,7 @@ test "a grant that's put off goes by its new start, across a restart" {
 test "a move that's put off shortens the old grant only at its new start" {
   with_server(() => {
     acme = new_partner("acme")
-    (held, move) = ask_to_move_ahead(acme)
+    (held, move) = grant_and_move(acme)
     _ = approved(move)
     set_clock(on_day(2))
     expect reschedule(acme, move, on_day(11)).status() == 200
@@ -1683,7 +1654,7 @@ test "a move that's put off shortens the old grant only at its new start" {
 
 test "an operator brings a start forward" {
   with_server(() => {
-    grant = approved(ask_from(new_partner("acme"), "2001:db8::/48", on_day(10)))
+    grant = approved(ask(new_partner("acme"), ["2001:db8::/48"], starts_at: on_day(10)))
     expect reschedule(operator(), grant, on_day(2)).status() == 200
     set_clock(on_day(2) - 1s)
     expect open_blocks().is_empty()
@@ -1695,9 +1666,9 @@ test "an operator brings a start forward" {
 test "the dates that a grant is put off from are free at once" {
   with_server(() => {
     (acme, bolt) = (new_partner("acme"), new_partner("bolt"))
-    grant = approved(ask_from(acme, "192.0.2.0/24", on_day(3)))
+    grant = approved(ask(acme, ["192.0.2.0/24"], starts_at: on_day(3)))
     expect reschedule(acme, grant, on_day(10)).status() == 200
-    _ = approved(ask_until(bolt, "192.0.2.0/24", on_day(10)))
+    _ = approved(ask(bolt, ["192.0.2.0/24"], ends_at: on_day(10)))
 
     set_clock(on_day(9))
     before = version()
@@ -1710,7 +1681,7 @@ test "the dates that a grant is put off from are free at once" {
 test "a start changes only before it has come, and to a time between now and the end" {
   with_server(() => {
     (acme, bolt) = (new_partner("acme"), new_partner("bolt"))
-    grant = approved(ask_from(acme, "192.0.2.0/24", on_day(3)))
+    grant = approved(ask(acme, ["192.0.2.0/24"], starts_at: on_day(3)))
     caller = if each(true, false) { acme } else { operator() }
     set_clock(on_day(1))
     for days in [1, 0, 90] {
@@ -1737,11 +1708,11 @@ test "only a scheduled grant is rescheduled, whatever the date" {
   with_server(() => {
     acme = new_partner("acme")
     grants = [
-      ask_from(acme, "192.0.2.1", on_day(3)),
-      operator().post("{path_of(ask_from(acme, "192.0.2.2", on_day(3)))}/reject", ""),
-      approved(ask_until(acme, "192.0.2.3", on_day(90))),
-      approved(ask_until(acme, "192.0.2.4", on_day(1))),
-      acme.post("{path_of(approved(ask_from(acme, "192.0.2.5", on_day(3))))}/end", ""),
+      ask(acme, ["192.0.2.1"], starts_at: on_day(3)),
+      operator().post("{path_of(ask(acme, ["192.0.2.2"], starts_at: on_day(3)))}/reject", ""),
+      approved(ask(acme, ["192.0.2.3"])),
+      approved(ask(acme, ["192.0.2.4"], ends_at: on_day(1))),
+      acme.post("{path_of(approved(ask(acme, ["192.0.2.5"], starts_at: on_day(3))))}/end", ""),
     ]
     set_clock(on_day(1))
     wait(5s)
@@ -1758,7 +1729,7 @@ test "only a scheduled grant is rescheduled, whatever the date" {
 test "a move isn't put off to when it's all cut out, while its old grant is live" {
   with_server(() => {
     acme = new_partner("acme")
-    (held, asked) = ask_to_move_ahead(acme)
+    (held, asked) = grant_and_move(acme)
     move = approved(asked)
     _ = exclude_from("acme", "198.51.100.0/24", on_day(60))
     expect refusal_in(reschedule(acme, move, on_day(60))) == (409, "all_excluded")
@@ -1777,11 +1748,11 @@ test "a move isn't put off to when it's all cut out, while its old grant is live
 test "an earlier start never runs into another partner's dates, and only an operator is told so" {
   with_server(() => {
     (acme, bolt) = (new_partner("acme"), new_partner("bolt"))
-    grant = approved(ask_from(acme, "192.0.2.0/24", on_day(10)))
+    grant = approved(ask(acme, ["192.0.2.0/24"], starts_at: on_day(10)))
     while_free = reschedule(acme, grant, on_day(2))
     expect refusal_in(while_free) == (409, "needs_operator")
 
-    _ = approved(ask_between(bolt, ["192.0.2.0/25"], on_day(4), on_day(6)))
+    _ = approved(ask(bolt, ["192.0.2.0/25"], starts_at: on_day(4), ends_at: on_day(6)))
     expect reschedule(acme, grant, on_day(2)).body == while_free.body
     expect clash_in(reschedule(operator(), grant, on_day(2))) == ("192.0.2.0/25", "bolt", on_day(4))
     expect is_unchanged(grant)
@@ -1792,9 +1763,9 @@ test "an earlier start never runs into another partner's dates, and only an oper
 test "only an operator brings a start forward, even over dates that the partner already has" {
   with_server(() => {
     acme = new_partner("acme")
-    _ = approved(ask_until(acme, "192.0.2.0/24", on_day(5)))
-    _ = approved(ask_between(acme, ["192.0.2.0/25"], on_day(5), on_day(10)))
-    renewal = approved(ask_from(acme, "192.0.2.0/24", on_day(10)))
+    _ = approved(ask(acme, ["192.0.2.0/24"], ends_at: on_day(5)))
+    _ = approved(ask(acme, ["192.0.2.0/25"], starts_at: on_day(5), ends_at: on_day(10)))
+    renewal = approved(ask(acme, ["192.0.2.0/24"], starts_at: on_day(10)))
     expect refusal_in(reschedule(acme, renewal, on_day(2))) == (409, "needs_operator")
 
     _ = exclude_from("acme", "192.0.2.128/25", on_day(5))
@@ -1808,7 +1779,7 @@ test "only an operator brings a start forward, even over dates that the partner 
 test "a partner can't bring forward a block that's cut out, so a lift opens nothing early" {
   with_server(() => {
     acme = new_partner("acme")
-    grant = approved(ask_from(acme, "192.0.2.0/24", on_day(30)))
+    grant = approved(ask(acme, ["192.0.2.0/24"], starts_at: on_day(30)))
     cut = exclude("acme", "192.0.2.0/24")
     expect refusal_in(reschedule(acme, grant, on_day(1))) == (409, "needs_operator")
 
@@ -1828,8 +1799,8 @@ test "a partner can't bring forward a block that's cut out, so a lift opens noth
 test "a partner can't bring forward a renewal, so ending its current grant closes the block" {
   with_server(() => {
     acme = new_partner("acme")
-    held = approved(ask_until(acme, "192.0.2.0/24", on_day(30)))
-    renewal = approved(ask_from(acme, "192.0.2.0/24", on_day(30)))
+    held = approved(ask(acme, ["192.0.2.0/24"], ends_at: on_day(30)))
+    renewal = approved(ask(acme, ["192.0.2.0/24"], starts_at: on_day(30)))
     expect refusal_in(reschedule(acme, renewal, on_day(1))) == (409, "needs_operator")
 
     set_clock(on_day(2))
@@ -1844,8 +1815,9 @@ test "a partner can't bring forward a renewal, so ending its current grant close
 
 test "an earlier start can take dates that another's move has just freed, before the job has run" {
   with_server(() => {
-    (_, move) = ask_to_move_ahead(new_partner("acme"))
-    next = approved(ask_between(new_partner("bolt"), ["192.0.2.0/24"], on_day(90), on_day(99)))
+    (_, move) = grant_and_move(new_partner("acme"))
+    bolt = new_partner("bolt")
+    next = approved(ask(bolt, ["192.0.2.0/24"], starts_at: on_day(90), ends_at: on_day(99)))
     jump_to_start(approved(move))
     expect reschedule(operator(), next, on_day(5)).status() == 200
   })
@@ -1854,7 +1826,7 @@ test "an earlier start can take dates that another's move has just freed, before
 test "a rescheduling's reply is kept for an operator's retry, but not for a partner's" {
   with_server(() => {
     (acme, by_operator) = (new_partner("acme"), each(false, true))
-    grant = approved(ask_from(acme, "192.0.2.0/24", on_day(3)))
+    grant = approved(ask(acme, ["192.0.2.0/24"], starts_at: on_day(3)))
     retrying = (if by_operator { operator() } else { acme }).with_header("idempotency-key", "slip")
     first = reschedule(retrying, grant, on_day(10))
     expect first.status() == 200 and reschedule(retrying, grant, on_day(10)).body == first.body
@@ -1866,8 +1838,8 @@ test "a rescheduling's reply is kept for an operator's retry, but not for a part
 
 test "of a start that's brought forward and an approval for those dates at once, only one wins" {
   with_server(() => {
-    grant = approved(ask_from(new_partner("acme"), "10.0.0.0/8", on_day(10)))
-    asked = ask_until(new_partner("bolt"), "10.0.0.0/8", on_day(10))
+    grant = approved(ask(new_partner("acme"), ["10.0.0.0/8"], starts_at: on_day(10)))
+    asked = ask(new_partner("bolt"), ["10.0.0.0/8"], ends_at: on_day(10))
     statuses = simulate(only: [], () => tasks.map_index(2, i => {
       (if i == 0 { reschedule(operator(), grant, on_day(1)) } else { approve(asked) }).status()
     }))
@@ -1881,7 +1853,7 @@ test "of a start that's brought forward and an approval for those dates at once,
 test "whatever fails as a move is put off at its start, it either starts then or does nothing" {
   with_server(() => {
     acme = new_partner("acme")
-    (held, move) = ask_to_move_ahead(acme)
+    (held, move) = grant_and_move(acme)
     _ = approved(move)
     (reply, list) = simulate(
       () => tasks.all(
@@ -1907,12 +1879,12 @@ test "whatever fails as a move is put off at its start, it either starts then or
 // The writes that go by a partner's dates, or by everyone's.
 type DatedWrite = cut | end | move | put_off | put_off_by_operator | report
 
-// Acme has the two grants of `ask_to_move_ahead`.
+// Acme has the two grants of `grant_and_move`.
 fn DatedWrite.send(self, acme: TestClient, held: Reply, move: Reply) -> Reply {
   match self {
     :cut => operator().post("/partners/acme/exclusions", `{"block":"192.0.2.0/25"}`)
     :end => acme.post("{path_of(held)}/end", "")
-    :move => ask_to_move(acme, held, "203.0.113.0/24", 1h)
+    :move => ask(acme, ["203.0.113.0/24"], replaces: move_from(held, 1h))
     :put_off => reschedule(acme, move, on_day(10))
     :put_off_by_operator => reschedule(operator(), move, on_day(10))
     :report => report(["192.0.2.1"])
@@ -1922,10 +1894,10 @@ fn DatedWrite.send(self, acme: TestClient, held: Reply, move: Reply) -> Reply {
 test "a write waits five seconds for the dates that it goes by, and for no others" {
   with_server(() => {
     (acme, bolt) = (new_partner("acme"), new_partner("bolt"))
-    (held, move) = ask_to_move_ahead(acme)
+    (held, move) = grant_and_move(acme)
     _ = approved(move)
     (write, is_own) = (each(DatedWrite.all), each(true, false))
-    _ = approved(ask_until(if is_own { acme } else { bolt }, "10.0.0.0/8", on_day(1)))
+    _ = approved(ask(if is_own { acme } else { bolt }, ["10.0.0.0/8"], ends_at: on_day(1)))
     rows = scenarios.stored_rows()
     set_disk_fault(:full)
     set_clock(on_day(1))
@@ -1948,10 +1920,10 @@ test "a write waits five seconds for the dates that it goes by, and for no other
 test "writes get no 503 while one expiry follows another, if each is saved within five seconds" {
   with_server(() => {
     acme = new_partner("acme")
-    (held, move) = ask_to_move_ahead(acme)
+    (held, move) = grant_and_move(acme)
     _ = approved(move)
     for second in 0..12 {
-      _ = approved(ask_until(acme, "10.0.0.1", on_day(1) + 1s * second))
+      _ = approved(ask(acme, ["10.0.0.1"], ends_at: on_day(1) + 1s * second))
     }
 
     set_disk_fault(:slow(1_500ms))
@@ -1965,7 +1937,7 @@ test "writes get no 503 while one expiry follows another, if each is saved withi
 
 test "a write that had to wait is saved once, and its retry gets the same reply" {
   with_server(() => {
-    _ = approved(ask_until(new_partner("acme"), "192.0.2.0/24", on_day(1)))
+    _ = approved(ask(new_partner("acme"), ["192.0.2.0/24"], ends_at: on_day(1)))
     set_disk_fault(:full, optional: true)
     set_clock(on_day(1))
     wait(each(0s, 10m, 10m + 20s))
@@ -2080,14 +2052,14 @@ fn request(
 ) {
   lead = wanted.lead?.hours else 0
   (start, end) = (model.date_in(lead), model.date_in(lead + wanted.term.hours))
-  var body = json.object().put("blocks", wanted.blocks()).put("ends_at", time.format(time_at(end)))
-  if wanted.lead is not none { body = body.put("starts_at", time.format(time_at(start))) }
-  if replaces is some(move) {
-    named = json.object().put("grant", operator().get(move.path).text_at("id"))
-    body = body.object("replaces", named.put("overlap_seconds", move.overlap_hours * 3_600))
-  }
+  asked = ask(
+    partners[Int(who)],
+    wanted.blocks(),
+    starts_at: wanted.lead.map(_ => time_at(start)),
+    ends_at: time_at(end),
+    replaces: replaces.map(move => move_from(operator().get(move.path), 1h * move.overlap_hours)),
+  )
 
-  asked = partners[Int(who)].post("/partners/{who.name}/grants", body.finish())
   if replaces is some(move)
       and model.grants.any(grant => grant.path == move.path and grant.stage is not :live) {
     return expect_outcome(asked, 201, :not_live)
@@ -2462,8 +2434,8 @@ test "whatever the disk does, a grant's record agrees with a plain model or gets
 test "a record that has waited for one expiry doesn't miss another that came meanwhile" {
   with_server(() => {
     acme = new_partner("acme")
-    _ = approved(ask_until(acme, "192.0.2.0/24", on_day(1)))
-    later = approved(ask_until(acme, "198.51.100.0/24", on_day(1) + 1s))
+    _ = approved(ask(acme, ["192.0.2.0/24"], ends_at: on_day(1)))
+    later = approved(ask(acme, ["198.51.100.0/24"], ends_at: on_day(1) + 1s))
     set_clock(on_day(1) - 2s)
     set_disk_fault(:slow(2s))
     wait(2s)
@@ -2478,10 +2450,10 @@ fn block_for(name: Str, number: Int) -> Text {
 
 fn set_up_customer(name: Str) -> Customer {
   partner = new_partner(name)
-  _ = ask(partner, [block_for(name, 0)])
-  grant = live_grant(partner, [block_for(name, 1)])
-  _ = ask_to_move(partner, grant, block_for(name, 3), 1h)
-  booked = approved(ask_from(partner, block_for(name, 4), on_day(1)))
+  _ = ask(partner, [block_for(name, 0)], ends_at: from_now(day))
+  grant = approved(ask(partner, [block_for(name, 1)], ends_at: from_now(day)))
+  _ = ask(partner, [block_for(name, 3)], ends_at: on_day(7), replaces: move_from(grant, 1h))
+  booked = approved(ask(partner, [block_for(name, 4)], starts_at: on_day(1)))
   _ = reschedule(partner, booked, on_day(1))
   _ = exclude_from(name, block_for(name, 5), on_day(1))
   address = block_for(name, 1).trim_suffix("/24")
@@ -2528,8 +2500,8 @@ fn make_secret(acme: TestClient, secret: Secret, earlier: Reply) -> Reply {
   blocks: List<Text> = ["192.0.2.128/26", "2001:db8:1::/48"]
   match secret {
     :request => ask(acme, blocks)
-    :grant => live_grant(acme, blocks)
-    :booking => approved(ask_between(acme, blocks, on_day(30), on_day(90)))
+    :grant => approved(ask(acme, blocks))
+    :booking => approved(ask(acme, blocks, starts_at: on_day(30)))
     :rejection => operator().post("{path_of(ask(acme, blocks))}/reject", "")
     :ended_grant => acme.post("{path_of(earlier)}/end", "")
     :exclusion => operator().post("/partners/acme/exclusions", `{"block":"192.0.2.0/24"}`)
@@ -2544,10 +2516,10 @@ test "a partner can't tell what records another has, by a count, an order or a r
   secret = each(Secret.all)
   two_worlds.run(with_server, worlds => {
     (acme, bolt) = (new_partner("acme"), new_partner("bolt"))
-    theirs = live_grant(acme, ["192.0.2.64/26"], day * 90)
-    ours = live_grant(bolt, ["192.0.2.0/26", "2001:db8::/48"], day * 90)
+    theirs = approved(ask(acme, ["192.0.2.64/26"]))
+    ours = approved(ask(bolt, ["192.0.2.0/26", "2001:db8::/48"]))
     booked = ["192.0.2.64/26", "192.0.2.128/26"].map(block => {
-      approved(ask_between(bolt, [block], on_day(100), on_day(120)))
+      approved(ask(bolt, [block], starts_at: on_day(100), ends_at: on_day(120)))
     })
 
     _ = exclude("bolt", "192.0.2.0/30")
@@ -2561,8 +2533,8 @@ test "a partner can't tell what records another has, by a count, an order or a r
     )
 
     _ = ask(bolt, ["192.0.2.0/24", "2001:db8::/32"])
-    _ = ask_to_move(bolt, ours, "192.0.2.128/26", 1h)
-    _ = ask_to_move(bolt, theirs, "192.0.2.64/26", 1h)
+    _ = ask(bolt, ["192.0.2.128/26"], replaces: move_from(ours, 1h))
+    _ = ask(bolt, ["192.0.2.64/26"], replaces: move_from(theirs, 1h))
     for grant in booked {
       for starts_at in [on_day(110), on_day(7) + 1h] { _ = reschedule(bolt, grant, starts_at) }
     }
@@ -2581,14 +2553,15 @@ test "no route tells a partner that another's grant has reached its end date" {
   set_time_limit(5m)
   two_worlds.run(with_server, worlds => {
     (acme, bolt) = (new_partner("acme"), new_partner("bolt"))
-    (ours, waiting) = (live_grant(bolt, ["192.0.2.0/26"], day * 90), ask(bolt, ["10.0.0.1"]))
+    (ours, waiting) =
+      (approved(ask(bolt, ["192.0.2.0/26"])), ask(bolt, ["10.0.0.1"], ends_at: from_now(day)))
     _ = report(["192.0.2.1"])
     (cut, key) = (exclude("bolt", "192.0.2.0/30"), issue_key("bolt").text_at("id"))
     _ = worlds.secretly_either(
       owner: operator(),
       outsiders: [bolt],
-      () => live_grant(acme, ["192.0.2.64/26"], day),
-      () => live_grant(acme, ["192.0.2.64/26"], day * 90),
+      () => approved(ask(acme, ["192.0.2.64/26"], ends_at: from_now(day))),
+      () => approved(ask(acme, ["192.0.2.64/26"])),
     )
 
     set_disk_fault(:full)
@@ -2606,8 +2579,8 @@ test "no route tells a partner that another's grant or exclusion has reached its
   kind = each(Start.all)
   two_worlds.run(with_server, worlds => {
     (acme, bolt) = (new_partner("acme"), new_partner("bolt"))
-    ours = live_grant(bolt, ["10.0.0.0/24"], day * 90)
-    booked = approved(ask_from(bolt, "10.0.1.0/24", on_day(30)))
+    ours = approved(ask(bolt, ["10.0.0.0/24"]))
+    booked = approved(ask(bolt, ["10.0.1.0/24"], starts_at: on_day(30)))
     _ = report(["10.0.0.1"])
     (cut, key) = (exclude("bolt", "10.0.0.0/30"), issue_key("bolt").text_at("id"))
     _ = worlds.secretly_either(
@@ -2619,8 +2592,8 @@ test "no route tells a partner that another's grant or exclusion has reached its
 
     set_disk_fault(:full)
     move_clock(day * 7)
-    _ = ask_from(bolt, "198.51.100.0/24", on_day(10))
-    _ = ask_to_move(bolt, ours, "198.51.100.0/24", 1h)
+    _ = ask(bolt, ["198.51.100.0/24"], starts_at: on_day(10))
+    _ = ask(bolt, ["198.51.100.0/24"], replaces: move_from(ours, 1h))
     for days in [20, 40] { _ = reschedule(bolt, booked, on_day(days)) }
     for action in ["reject", "end"] { _ = bolt.post("{path_of(booked)}/{action}", "") }
     for path in [path_of(booked), cut, "/partners/bolt/keys/{key}"] { _ = bolt.delete(path) }
@@ -2632,7 +2605,7 @@ test "a partner's ids don't count another's records, even while the clock is beh
   set_time_limit(5m)
   two_worlds.run(with_server, worlds => {
     (acme, bolt) = (new_partner("acme"), new_partner("bolt"))
-    _ = live_grant(bolt, ["192.0.2.0/26"])
+    _ = approved(ask(bolt, ["192.0.2.0/26"]))
     _ = report(["192.0.2.1"])
     move_clock(-1h)
     _ = worlds.secretly(owner: acme, outsiders: [bolt], () => ask(acme, ["198.51.100.0/24"]))
@@ -2646,7 +2619,7 @@ test "a partner can't tell whether another exists" {
   set_time_limit(5m)
   two_worlds.run(with_server, worlds => {
     bolt = new_partner("bolt")
-    _ = live_grant(bolt, ["192.0.2.0/26"])
+    _ = approved(ask(bolt, ["192.0.2.0/26"]))
     _ = report(["192.0.2.1"])
     _ = worlds.secretly(
       owner: operator(),
