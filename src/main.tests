@@ -121,18 +121,24 @@ fn approved(request: Reply) -> Reply {
   grant
 }
 
-// Cuts a block out from a partner, and returns the exclusion's path.
-fn exclude(partner: Str, block: Str) -> Text {
-  body = json.object().put("block", block).put("reason", "{partner} sold it").finish()
-  path = "/partners/{partner}/exclusions"
-  "{path}/{operator().post(path, body).text_at("id")}"
+fn exclude(
+  partner: Str,
+  block: Str,
+  starts_at: Moment? = none,
+  reason: Str? = none,
+  caller: TestClient = operator(),
+) -> Reply {
+  var body = json.object().put("block", block)
+  if starts_at is some(date) { body = body.put("starts_at", time.format(date)) }
+  if reason is some(text) { body = body.put("reason", text) }
+  caller.post("/partners/{partner}/exclusions", body.finish())
 }
 
-fn exclude_from(partner: Str, block: Str, starts_at: Moment) -> Text {
-  body = json.object().put("block", block).put("starts_at", time.format(starts_at)).finish()
-  path = "/partners/{partner}/exclusions"
-  "{path}/{operator().post(path, body).text_at("id")}"
+fn exclusion_path(partner: Str, cut: Reply) -> Text {
+  "/partners/{partner}/exclusions/{cut.text_at("id")}"
 }
+
+fn lift(partner: Str, cut: Reply) -> Reply { operator().delete(exclusion_path(partner, cut)) }
 
 fn addresses_of(partner: TestClient) -> List<Text> {
   texts_at(partner.get("/partners/{partner.name}/addresses"), "blocks")
@@ -600,35 +606,31 @@ test "another partner's overdue expiry doesn't keep a partner from reading its o
 
 type Handover = approval | lift
 
-// Gives Acme 192.0.2.0/24 for a minute. Returns that grant, and the path of Bolt's request or
-// exclusion, which is all that keeps Bolt from holding the block too.
-fn prepare(handover: Handover) -> (Reply, Text) {
+// Gives Acme 192.0.2.0/24 for a minute. Returns that grant, and Bolt's request or exclusion, which
+// is all that keeps Bolt from holding the block too.
+fn prepare(handover: Handover) -> (Reply, Reply) {
   (acme, bolt) = (new_partner("acme"), new_partner("bolt"))
   leaving = approved(ask(acme, ["192.0.2.0/24"], ends_at: from_now(1m)))
   wanted = ask(bolt, ["192.0.2.0/24"])
-  if handover is :approval { return (leaving, path_of(wanted)) }
+  if handover is :approval { return (leaving, wanted) }
   cut = exclude("bolt", "192.0.2.0/24")
   expect approve(wanted).status() == 200
   (leaving, cut)
 }
 
-fn hand_over(handover: Handover, path: Str) -> Reply {
-  if handover is :approval {
-    operator().post("{path}/approve", "")
-  } else {
-    operator().delete(path)
-  }
+fn hand_over(handover: Handover, record: Reply) -> Reply {
+  if handover is :approval { approve(record) } else { lift("bolt", record) }
 }
 
 test "an approval or a lift just after another partner's end date waits for the expiry" {
   with_server(() => {
     (handover, success) = each((Handover.approval, 200), (Handover.lift, 204))
-    (leaving, path) = prepare(handover)
+    (leaving, record) = prepare(handover)
     wait(1s)
     move_clock(1m)
     expect is_saved_as(leaving, "live")  // It isn't saved yet.
 
-    expect hand_over(handover, path).status() == success
+    expect hand_over(handover, record).status() == success
     expect is_saved_as(leaving, "expired")
     expect operator().get("/addresses/192.0.2.1").text_at("partner") == "bolt"
   })
@@ -637,18 +639,18 @@ test "an approval or a lift just after another partner's end date waits for the 
 test "an approval or a lift gets 503 if the expiry can't be saved, while /healthz says 200" {
   with_server(() => {
     (handover, success) = each((Handover.approval, 200), (Handover.lift, 204))
-    (_, path) = prepare(handover)
+    (_, record) = prepare(handover)
     set_disk_fault(each(:full, :slow(20s)))
     wait(1m)
     began = checkpoint().at
-    refusal = hand_over(handover, path)
+    refusal = hand_over(handover, record)
     expect refusal.status() == 503 and refusal.text_at("error") == "expiry_overdue"
     expect 5_000 <= checkpoint().at - began < 6_000
     expect anonymous().get("/healthz").status() == 200
 
     set_disk_fault(:ok)
     wait(2m)
-    expect hand_over(handover, path).status() == success
+    expect hand_over(handover, record).status() == success
   })
 }
 
@@ -669,14 +671,14 @@ test "a range that's cut out stays out of the partner's later grants, until it's
   with_server(() => {
     acme = new_partner("acme")
     _ = approved(ask(acme, ["192.0.2.0/24"]))
-    cut = exclude("acme", "192.0.2.64/26")
+    cut = exclude("acme", "192.0.2.64/26", reason: "acme sold it")
     _ = approved(ask(acme, ["192.0.2.0/25"]))
     expect open_blocks() == ["192.0.2.0/26", "192.0.2.128/25"]
     expect acme.get("/partners/acme/exclusions").text_at("exclusions.0.reason") == "acme sold it"
 
-    expect acme.delete(cut).status() == 403
-    expect operator().delete(cut).status() == 204
-    expect operator().delete(cut).status() == 404
+    expect acme.delete(exclusion_path("acme", cut)).status() == 403
+    expect lift("acme", cut).status() == 204
+    expect lift("acme", cut).status() == 404
     expect open_blocks() == ["192.0.2.0/24"]
   })
 }
@@ -690,24 +692,23 @@ test "a range changes hands, and can't be given back while its new holder has it
     expect open_blocks() == ["192.0.2.0/24"]
     expect texts_at(acme.get("/partners/acme/addresses"), "blocks") == ["192.0.2.0/25"]
     expect bolt.get("/partners/acme/addresses").status() == 404
-    expect operator().delete(cut).text_at("held_by") == "bolt"
+    expect lift("acme", cut).text_at("held_by") == "bolt"
 
     wait(1m)
     expect open_blocks() == ["192.0.2.0/25"]
-    expect operator().delete(cut).status() == 204
+    expect lift("acme", cut).status() == 204
   })
 }
 
 test "a partner has at most 250 exclusions" {
   with_server(() => {
     _ = new_partner("acme")
-    is_ahead = each(false, true)
+    starts_at = each(none, some(on_day(1)))
     for host in 0..250 {
-      block = "192.0.2.{host}"
-      _ = if is_ahead { exclude_from("acme", block, on_day(1)) } else { exclude("acme", block) }
+      expect exclude("acme", "192.0.2.{host}", starts_at).status() == 201
     }
 
-    refusal = operator().post("/partners/acme/exclusions", `{"block":"192.0.2.250"}`)
+    refusal = exclude("acme", "192.0.2.250")
     expect refusal.text_at("error") == "too_many_exclusions"
   })
 }
@@ -784,7 +785,7 @@ test "a move isn't approved until some of its addresses are no longer cut out" {
     expect acme.get(path_of(grant)).text_at("ends_at") == grant.text_at("ends_at")
     expect open_blocks() == ["192.0.2.0/24"] and version() == before
 
-    expect operator().delete(upper).status() == 204
+    expect lift("acme", upper).status() == 204
     expect approve(move).status() == 200
     expect open_blocks() == ["198.51.100.128/25"]
   })
@@ -795,7 +796,7 @@ test "addresses that were all cut out are approved if they replace no live grant
     acme = new_partner("acme")
     grant = approved(ask(acme, ["192.0.2.0/24"]))
     move = ask(acme, ["198.51.100.0/24"], replaces: move_from(grant, each(1h, day * 365)))
-    _ = exclude("acme", "198.51.100.0/24")
+    expect exclude("acme", "198.51.100.0/24").status() == 201
     refusal = approve(move)
     expect refusal.status() == 409 and refusal.text_at("error") == "all_excluded"
 
@@ -840,7 +841,7 @@ test "versions stay in order when the clock is set back, even across a restart" 
     power_loss()
     move_clock(-day)
     start([])
-    _ = exclude("acme", "192.0.2.0/25")
+    expect exclude("acme", "192.0.2.0/25").status() == 201
     expect first < second and second < version()
     expect changes_since(first) == (["192.0.2.128/25"], ["192.0.2.0/25"])
     expect changes_since(second) == (["192.0.2.128/25"], ["192.0.2.0/24"])
@@ -853,7 +854,7 @@ test "the version changes only when the list does" {
     _ = approved(ask(acme, ["192.0.2.0/24"]))
     before = version()
     _ = approved(ask(acme, ["192.0.2.0/25"]))
-    _ = exclude("acme", "10.0.0.0/8")
+    expect exclude("acme", "10.0.0.0/8").status() == 201
     expect version() == before
   })
 }
@@ -919,7 +920,7 @@ test "after a week, a grant's traffic suggests tighter blocks" {
     grant = approved(ask(acme, ["192.0.2.0/24", "2001:db8::/48"]))
     path = "{path_of(grant)}/suggestion"
     _ = report(["192.0.2.9", "192.0.2.14", "192.0.2.200"])
-    _ = exclude("acme", "192.0.2.128/25")
+    expect exclude("acme", "192.0.2.128/25").status() == 201
     expect acme.get(path).text_at("verdict") == "too_early"
 
     move_clock(day * 7)
@@ -953,7 +954,7 @@ test "a lift restarts the 7 days of just the grant that gets addresses back, acr
     cut = exclude("acme", "192.0.2.128/25")
     _ = report(["192.0.2.10", "192.0.2.11", "198.51.100.7"])
     move_clock(day * 10)
-    expect operator().delete(cut).status() == 204
+    expect lift("acme", cut).status() == 204
     lifted_at = checkpoint().at
 
     kill()
@@ -974,11 +975,11 @@ test "a lift that gives nothing back, or is refused, restarts nothing" {
     (half, quarter) = (exclude("acme", "192.0.2.128/25"), exclude("acme", "192.0.2.192/26"))
     _ = report(["192.0.2.10", "192.0.2.11"])
     move_clock(day * 10)
-    expect operator().delete(quarter).status() == 204
+    expect lift("acme", quarter).status() == 204
     expect suggestion_of(grant) == ("tighter", ["192.0.2.10/31"])
 
     _ = approved(ask(new_partner("bolt"), ["192.0.2.128/25"]))
-    expect operator().delete(half).text_at("error") == "address_taken"
+    expect lift("acme", half).text_at("error") == "address_taken"
     expect suggestion_of(grant) == ("tighter", ["192.0.2.10/31"])
   })
 }
@@ -988,11 +989,11 @@ test "a lift while the clock is behind doesn't cut short the 7 days of an approv
     grant = approved(ask(new_partner("acme"), ["192.0.2.0/24"]))
     if each(false, true) {
       move_clock(day * 10)
-      expect operator().delete(exclude("acme", "192.0.2.1")).status() == 204
+      expect lift("acme", exclude("acme", "192.0.2.1")).status() == 204
     }
 
     move_clock(day * -5)
-    expect operator().delete(exclude("acme", "192.0.2.2")).status() == 204
+    expect lift("acme", exclude("acme", "192.0.2.2")).status() == 204
     move_clock(day * (5 + 6))
     expect suggestion_of(grant) == ("too_early", [])
     move_clock(day)
@@ -1021,7 +1022,10 @@ test "a suggestion says so if exclusions break it into more blocks than a reques
   with_server(() => {
     acme = new_partner("acme")
     grant = approved(ask(acme, ["2001:db8::/48"]))
-    for host in 1..=10 { _ = exclude("acme", "2001:db8::{host.hex(1)}000:0:0:1") }
+    for host in 1..=10 {
+      expect exclude("acme", "2001:db8::{host.hex(1)}000:0:0:1").status() == 201
+    }
+
     _ = report(["2001:db8::1", "2001:db8::ffff:0:0:1"])
     move_clock(day * 7)
 
@@ -1076,7 +1080,7 @@ test "a block that the limit marked counts against a grant only while they share
     _ = report(["10.0.78.32", "192.0.2.1"])
     expect suggestion_of(grant) == ("too_much_traffic", ["10.9.9.9/32", "192.0.2.1/32"])
 
-    _ = exclude("acme", "10.9.9.9")
+    expect exclude("acme", "10.9.9.9").status() == 201
     expect suggestion_of(grant) == ("already_tight", ["192.0.2.1/32"])
   })
 }
@@ -1106,7 +1110,7 @@ test "a gateway that polls while others approve, end and cut out grants still ca
     replies = simulate(only: [], () => tasks.map_index(4, i => match i {
       0 => approve(asked)
       1 => acme.post("{path_of(leaving)}/end", "")
-      2 => operator().post("/partners/bolt/exclusions", `{"block":"10.0.0.192/26"}`)
+      2 => exclude("bolt", "10.0.0.192/26")
       else => gateway().get("/allowlist/changes?since={earlier.text_at("version")}")
     }))
 
@@ -1312,11 +1316,11 @@ test "a range is handed over as it's cut out, and the list stays the same" {
     (acme, bolt) = (new_partner("acme"), new_partner("bolt"))
     _ = approved(ask(acme, ["192.0.2.0/24"]))
     list = gateway().get("/allowlist").body
-    cut = exclude_from("acme", "192.0.2.128/25", on_day(10))
+    cut = exclude("acme", "192.0.2.128/25", starts_at: on_day(10))
     expect moment_at(acme.get("/partners/acme/exclusions"), "exclusions.0.starts_at") == on_day(10)
     expect clash_in(approve(ask(bolt, ["192.0.2.128/25"], starts_at: on_day(10) - 1s))).1 == "acme"
     _ = approved(ask(bolt, ["192.0.2.128/25"], starts_at: on_day(10)))
-    expect clash_in(operator().delete(cut)) == ("192.0.2.128/25", "bolt", on_day(10))
+    expect clash_in(lift("acme", cut)) == ("192.0.2.128/25", "bolt", on_day(10))
 
     set_clock(on_day(10) - 1s)
     expect addresses_of(acme) == ["192.0.2.0/24"] and addresses_of(bolt).is_empty()
@@ -1332,14 +1336,14 @@ test "lifting an exclusion before its start cancels it, and restarts no grant's 
   with_server(() => {
     (acme, bolt) = (new_partner("acme"), new_partner("bolt"))
     grant = approved(ask(acme, ["192.0.2.0/24"]))
-    cut = exclude_from("acme", "192.0.2.128/25", on_day(10))
+    cut = exclude("acme", "192.0.2.128/25", starts_at: on_day(10))
     booked = approved(ask(bolt, ["192.0.2.128/25"], starts_at: on_day(10)))
     set_clock(on_day(1))
     _ = report(["192.0.2.10", "192.0.2.11"])
 
     set_clock(on_day(5))
     expect bolt.post("{path_of(booked)}/end", "").text_at("status") == "ended"
-    expect operator().delete(cut).status() == 204
+    expect lift("acme", cut).status() == 204
     set_clock(on_day(7) + 1m)
     expect suggestion_of(grant) == ("tighter", ["192.0.2.10/31"])
     set_clock(on_day(10))
@@ -1352,7 +1356,7 @@ test "an exclusion whose start has passed begins at once, whatever is booked" {
     acme = new_partner("acme")
     _ = approved(ask(acme, ["192.0.2.0/24"], ends_at: on_day(2)))
     _ = approved(ask(acme, ["192.0.2.0/24"], starts_at: on_day(2)))
-    _ = exclude_from("acme", "192.0.2.0/25", on_day(-1))
+    expect exclude("acme", "192.0.2.0/25", starts_at: on_day(-1)).status() == 201
     for days in [-2, 2] {
       set_clock(on_day(days))
       expect open_blocks() == ["192.0.2.128/25"]
@@ -1364,12 +1368,10 @@ type Start = grant | exclusion
 
 // Books something for Acme, which changes its addresses when it starts.
 fn book_start(acme: TestClient, kind: Start, starts_at: Moment) -> Reply {
-  if kind is :grant {
-    return approved(ask(acme, ["198.51.100.0/24"], starts_at: starts_at))
+  match kind {
+    :grant => approved(ask(acme, ["198.51.100.0/24"], starts_at))
+    :exclusion => exclude("acme", "192.0.2.0/25", starts_at)
   }
-
-  body = json.object().put("block", "192.0.2.0/25").put("starts_at", time.format(starts_at))
-  operator().post("/partners/acme/exclusions", body.finish())
 }
 
 test "whatever waits for an overdue expiry waits for an overdue start, but no other partner does" {
@@ -1390,7 +1392,7 @@ test "whatever waits for an overdue expiry waits for an overdue start, but no ot
       acme.get("/partners/acme/addresses"),
       acme.get("{path_of(held)}/suggestion"),
       approve(asked),
-      operator().delete(cut),
+      lift("bolt", cut),
     ]
     expect refusals.all(refusal => refusal.text_at("error") == "expiry_overdue")
     expect_overdue(gateway().get("/allowlist"))
@@ -1453,7 +1455,7 @@ test "a booked move that's ended, or all cut out by its start, leaves the old gr
     if is_ended {
       expect acme.post("{path_of(move)}/end", "").status() == 200
     } else {
-      _ = exclude("acme", "198.51.100.0/24")
+      expect exclude("acme", "198.51.100.0/24").status() == 201
     }
 
     for days in [4, 6] {
@@ -1467,12 +1469,12 @@ test "a booked move that's ended, or all cut out by its start, leaves the old gr
 test "a move's approval goes by the exclusions that will be in force at its start" {
   with_server(() => {
     (_, move) = grant_and_move(new_partner("acme"))
-    cut = exclude_from("acme", "198.51.100.0/24", on_day(4))
+    cut = exclude("acme", "198.51.100.0/24", starts_at: on_day(4))
     refusal = approve(move)
     expect refusal.status() == 409 and refusal.text_at("error") == "all_excluded"
 
-    expect operator().delete(cut).status() == 204
-    _ = exclude_from("acme", "198.51.100.0/24", on_day(4) + 1ms)
+    expect lift("acme", cut).status() == 204
+    expect exclude("acme", "198.51.100.0/24", starts_at: on_day(4) + 1ms).status() == 201
     _ = approved(move)
   })
 }
@@ -1482,7 +1484,7 @@ test "a move that starts while the service is stopped goes by its own start" {
     (held, move) = grant_and_move(new_partner("acme"))
     _ = approved(move)
     (cut_at, ends_at) = each((on_day(4), on_day(90)), (on_day(4) + 1ms, on_day(5)))
-    _ = exclude_from("acme", "198.51.100.0/24", cut_at)
+    expect exclude("acme", "198.51.100.0/24", starts_at: cut_at).status() == 201
 
     kill()
     now = on_day(each(4, 6, 100)) + 1h
@@ -1522,7 +1524,7 @@ test "a move counts as started from its start, before the job has run" {
       :suggestion => expect suggestion_of(move) == ("too_early", [])
       :next_move => expect ask(acme, ["10.0.0.1"], replaces: move_from(move, 0s)).status() == 201
       :end => expect acme.post("{path_of(move)}/end", "").text_at("status") == "ended"
-      :cut => _ = exclude("acme", "198.51.100.0/24")
+      :cut => expect exclude("acme", "198.51.100.0/24").status() == 201
     }
 
     wait(5s)
@@ -1533,7 +1535,7 @@ test "a move counts as started from its start, before the job has run" {
 test "a suggestion leaves out an exclusion from its start, before the job has run" {
   with_server(() => {
     grant = approved(ask(new_partner("acme"), ["192.0.2.0/24"]))
-    _ = exclude_from("acme", "192.0.2.128/25", on_day(8))
+    expect exclude("acme", "192.0.2.128/25", starts_at: on_day(8)).status() == 201
     _ = report(["192.0.2.9", "192.0.2.200"])
     wait(1s)
     set_clock(on_day(8))
@@ -1545,14 +1547,14 @@ test "a suggestion leaves out an exclusion from its start, before the job has ru
 test "an approval or a lift isn't refused for a grant that ended between its wait and its change" {
   with_server(() => {
     (handover, success) = each((Handover.approval, 200), (Handover.lift, 204))
-    (leaving, path) = prepare(handover)
+    (leaving, record) = prepare(handover)
     wait(1s)
     move_clock(1m)
     _ = issue_key("acme")
     move_clock(-30s)
     expect holder_of("192.0.2.1") == "acme" and status_of(leaving) == "live"
 
-    expect hand_over(handover, path).status() == success
+    expect hand_over(handover, record).status() == success
     expect holder_of("192.0.2.1") == "bolt"
   })
 }
@@ -1573,7 +1575,7 @@ test "whatever fails and whoever calls during a handover, the list and its versi
     (acme, bolt) = (new_partner("acme"), new_partner("bolt"))
     _ = approved(ask(acme, ["192.0.2.0/25"], ends_at: on_day(1)))
     _ = approved(ask(acme, ["192.0.2.128/25"]))
-    _ = exclude_from("acme", "192.0.2.128/25", on_day(1))
+    expect exclude("acme", "192.0.2.128/25", starts_at: on_day(1)).status() == 201
     _ = approved(ask(bolt, ["192.0.2.0/24"], starts_at: on_day(1)))
     spare = approved(ask(acme, ["10.0.0.1"], starts_at: on_day(50)))
     list = gateway().get("/allowlist").body
@@ -1731,14 +1733,14 @@ test "a move isn't put off to when it's all cut out, while its old grant is live
     acme = new_partner("acme")
     (held, asked) = grant_and_move(acme)
     move = approved(asked)
-    _ = exclude_from("acme", "198.51.100.0/24", on_day(60))
+    expect exclude("acme", "198.51.100.0/24", starts_at: on_day(60)).status() == 201
     expect refusal_in(reschedule(acme, move, on_day(60))) == (409, "all_excluded")
     expect refusal_in(reschedule(acme, move, on_day(90))) == (400, "bad_dates")
     expect is_unchanged(move)
     expect reschedule(acme, move, on_day(11)).status() == 200
 
     // That goes for the start that it already has too, and for an earlier one.
-    _ = exclude("acme", "198.51.100.0/24")
+    expect exclude("acme", "198.51.100.0/24").status() == 201
     expect refusal_in(reschedule(acme, move, on_day(each(11, 2)))) == (409, "all_excluded")
     expect acme.post("{path_of(held)}/end", "").status() == 200
     expect reschedule(acme, move, on_day(60)).status() == 200
@@ -1768,7 +1770,7 @@ test "only an operator brings a start forward, even over dates that the partner 
     renewal = approved(ask(acme, ["192.0.2.0/24"], starts_at: on_day(10)))
     expect refusal_in(reschedule(acme, renewal, on_day(2))) == (409, "needs_operator")
 
-    _ = exclude_from("acme", "192.0.2.128/25", on_day(5))
+    expect exclude("acme", "192.0.2.128/25", starts_at: on_day(5)).status() == 201
     expect refusal_in(reschedule(acme, renewal, on_day(2))) == (409, "needs_operator")
     expect reschedule(operator(), renewal, on_day(2)).status() == 200
     set_clock(on_day(2))
@@ -1784,7 +1786,7 @@ test "a partner can't bring forward a block that's cut out, so a lift opens noth
     expect refusal_in(reschedule(acme, grant, on_day(1))) == (409, "needs_operator")
 
     set_clock(on_day(2))
-    expect operator().delete(cut).status() == 204
+    expect lift("acme", cut).status() == 204
     expect open_blocks().is_empty() and version() == "0"
     expect refusal_in(reschedule(acme, grant, on_day(1))) == (400, "bad_dates")
     for days in [30, 40] { expect reschedule(acme, grant, on_day(days)).status() == 200 }
@@ -1882,7 +1884,7 @@ type DatedWrite = cut | end | move | put_off | put_off_by_operator | report
 // Acme has the two grants of `grant_and_move`.
 fn DatedWrite.send(self, acme: TestClient, held: Reply, move: Reply) -> Reply {
   match self {
-    :cut => operator().post("/partners/acme/exclusions", `{"block":"192.0.2.0/25"}`)
+    :cut => exclude("acme", "192.0.2.0/25")
     :end => acme.post("{path_of(held)}/end", "")
     :move => ask(acme, ["203.0.113.0/24"], replaces: move_from(held, 1h))
     :put_off => reschedule(acme, move, on_day(10))
@@ -1944,10 +1946,7 @@ test "a write that had to wait is saved once, and its retry gets the same reply"
     set_disk_fault(:ok)
 
     retrying = operator().with_header("idempotency-key", "sale")
-    replies = List.filled_by(2, _ => {
-      retrying.post("/partners/acme/exclusions", `{"block":"198.51.100.0/24"}`)
-    })
-
+    replies = List.filled_by(2, _ => exclude("acme", "198.51.100.0/24", caller: retrying))
     expect replies[0].status() == 201 and replies[1].body == replies[0].body
     expect scenarios.stored_rows("exclusions").size == 1
   })
@@ -2115,10 +2114,10 @@ fn take_step(edit model: Model, partners: [TestClient], step: Step) {
       reply = partners[Int(model.grants[at].who)].post("{model.grants[at].path}/end", "")
       expect_outcome(reply, 200, model.end(at))
     }
-    :cut(who, net, none) => model.cut(exclude(who.name, net.cidr()), who, net, model.minute)
-    :cut(who, net, some(lead)) => {
-      start = model.date_in(lead.hours)
-      model.cut(exclude_from(who.name, net.cidr(), time_at(start)), who, net, start)
+    :cut(who, net, lead) => {
+      start = lead.map(ahead => model.date_in(ahead.hours))
+      cut = exclude(who.name, net.cidr(), starts_at: start.map(time_at))
+      model.cut(exclusion_path(who.name, cut), who, net, start else model.minute)
     }
     :lift(pick) => {
       if model.cuts.is_empty() { return }
@@ -2455,11 +2454,11 @@ fn set_up_customer(name: Str) -> Customer {
   _ = ask(partner, [block_for(name, 3)], ends_at: on_day(7), replaces: move_from(grant, 1h))
   booked = approved(ask(partner, [block_for(name, 4)], starts_at: on_day(1)))
   _ = reschedule(partner, booked, on_day(1))
-  _ = exclude_from(name, block_for(name, 5), on_day(1))
+  expect exclude(name, block_for(name, 5), starts_at: on_day(1)).status() == 201
   address = block_for(name, 1).trim_suffix("/24")
   _ = operator().get("/addresses/{address}")
   _ = report([address])
-  _ = exclude(name, block_for(name, 2))
+  expect exclude(name, block_for(name, 2), reason: "{name} sold it").status() == 201
   _ = gateway().get("/allowlist/changes?since=0")
   spare = issue_key(name)
   revoke = operator().new_request("DELETE", "/partners/{name}/keys/{spare.text_at("id")}", "")
@@ -2504,7 +2503,7 @@ fn make_secret(acme: TestClient, secret: Secret, earlier: Reply) -> Reply {
     :booking => approved(ask(acme, blocks, starts_at: on_day(30)))
     :rejection => operator().post("{path_of(ask(acme, blocks))}/reject", "")
     :ended_grant => acme.post("{path_of(earlier)}/end", "")
-    :exclusion => operator().post("/partners/acme/exclusions", `{"block":"192.0.2.0/24"}`)
+    :exclusion => exclude("acme", "192.0.2.0/24")
     :traffic => report(["192.0.2.65", "192.0.2.127"])
     :key => issue_key("acme")
   }
@@ -2522,7 +2521,7 @@ test "a partner can't tell what records another has, by a count, an order or a r
       approved(ask(bolt, [block], starts_at: on_day(100), ends_at: on_day(120)))
     })
 
-    _ = exclude("bolt", "192.0.2.0/30")
+    expect exclude("bolt", "192.0.2.0/30").status() == 201
     _ = report(["192.0.2.9"])
     move_clock(day * 7)
 
@@ -2570,7 +2569,9 @@ test "no route tells a partner that another's grant has reached its end date" {
     _ = bolt.post("{path_of(waiting)}/reject", "")
     _ = reschedule(bolt, waiting, on_day(10))
     _ = bolt.post("{path_of(ours)}/end", "")
-    for path in [path_of(waiting), cut, "/partners/bolt/keys/{key}"] { _ = bolt.delete(path) }
+    for path in [path_of(waiting), exclusion_path("bolt", cut), "/partners/bolt/keys/{key}"] {
+      _ = bolt.delete(path)
+    }
   })
 }
 
@@ -2596,7 +2597,9 @@ test "no route tells a partner that another's grant or exclusion has reached its
     _ = ask(bolt, ["198.51.100.0/24"], replaces: move_from(ours, 1h))
     for days in [20, 40] { _ = reschedule(bolt, booked, on_day(days)) }
     for action in ["reject", "end"] { _ = bolt.post("{path_of(booked)}/{action}", "") }
-    for path in [path_of(booked), cut, "/partners/bolt/keys/{key}"] { _ = bolt.delete(path) }
+    for path in [path_of(booked), exclusion_path("bolt", cut), "/partners/bolt/keys/{key}"] {
+      _ = bolt.delete(path)
+    }
   })
 }
 
@@ -2610,7 +2613,7 @@ test "a partner's ids don't count another's records, even while the clock is beh
     move_clock(-1h)
     _ = worlds.secretly(owner: acme, outsiders: [bolt], () => ask(acme, ["198.51.100.0/24"]))
     _ = reschedule(bolt, ask(bolt, ["192.0.2.0/24"]), on_day(1))
-    _ = exclude("bolt", "192.0.2.0/30")
+    expect exclude("bolt", "192.0.2.0/30").status() == 201
     _ = issue_key("bolt")
   })
 }
