@@ -72,7 +72,19 @@ fn path_of(grant: Reply) -> Text {
   "/partners/{grant.text_at("partner")}/grants/{grant.text_at("id")}"
 }
 
-fn approve(grant: Reply) -> Reply { operator().post("{path_of(grant)}/approve", "") }
+fn approve(grant: Reply, caller: TestClient = operator()) -> Reply {
+  caller.post("{path_of(grant)}/approve", "")
+}
+
+fn reject(grant: Reply, caller: TestClient = operator()) -> Reply {
+  caller.post("{path_of(grant)}/reject", "")
+}
+
+fn withdraw(caller: TestClient, grant: Reply) -> Reply { caller.delete(path_of(grant)) }
+
+fn end_grant(caller: TestClient, grant: Reply) -> Reply { caller.post("{path_of(grant)}/end", "") }
+
+fn suggest(caller: TestClient, grant: Reply) -> Reply { caller.get("{path_of(grant)}/suggestion") }
 
 fn texts_at(reply: Reply, path: Str) -> List<Text> { json.decode<List<Text>>(reply.json_at(path)) }
 
@@ -109,7 +121,7 @@ fn holder_of(address: Str) -> Text { operator().get("/addresses/{address}").text
 
 // Returns the block, the holder and the time of a refusal for a clash.
 fn clash_in(refusal: Reply) -> (Text, Text, Moment) {
-  expect refusal.status() == 409 and refusal.text_at("error") == "address_taken"
+  expect refusal_in(refusal) == (409, "address_taken")
   (refusal.text_at("block"), refusal.text_at("held_by"), moment_at(refusal, "from"))
 }
 
@@ -152,7 +164,7 @@ test "an operator adds a partner, whose id stays taken after a crash" {
 
     kill()
     start([])
-    expect add_partner(operator(), "acme").text_at("error") == "id_taken"
+    expect refusal_in(add_partner(operator(), "acme")) == (409, "id_taken")
   })
 }
 
@@ -184,7 +196,7 @@ test "a key that's revoked while its request is arriving changes nothing" {
       },
     )
 
-    expect refusal.status() == 401 and refusal.text_at("error") == "key_revoked"
+    expect refusal_in(refusal) == (401, "key_revoked")
     expect grants_at("/requests").is_empty()
   })
 }
@@ -217,12 +229,12 @@ test "a request waits in the operators' queue until it's rejected or withdrawn" 
 
     for_bolt = `{"blocks":["10.0.0.0/8"],"ends_at":"2030-01-01T00:00:00Z"}`
     expect acme.post("/partners/bolt/grants", for_bolt).status() == 404
-    expect bolt.post("{path_of(first)}/reject", "").status() == 403
-    expect operator().post("{path_of(first)}/reject", "").text_at("status") == "rejected"
-    expect bolt.delete(path_of(first)).text_at("error") == "not_pending"
+    expect reject(first, caller: bolt).status() == 403
+    expect reject(first).text_at("status") == "rejected"
+    expect refusal_in(withdraw(bolt, first)) == (409, "not_pending")
     expect bolt.get("/partners/bolt/grants").text_at("grants.0.decided_by") == "operator:olga"
 
-    expect acme.delete(path_of(second)).status() == 204
+    expect withdraw(acme, second).status() == 204
     expect acme.get(path_of(second)).status() == 404
     expect operator().get("/requests").int_at("grants.size") == 0
   })
@@ -244,7 +256,7 @@ test "a request needs well-formed blocks and an end date in the future" {
     acme = new_partner("acme")
     expect ask(acme, []).text_at("field") == "blocks"
     expect ask(acme, ["192.0.2.0/24", "192.0.2.1/24"]).text_at("field") == "blocks[1]"
-    expect ask(acme, ["192.0.2.0/24"], ends_at: from_now(0s)).text_at("error") == "already_ended"
+    expect refusal_in(ask(acme, ["192.0.2.0/24"], ends_at: from_now(0s))) == (400, "already_ended")
     expect ask(acme, ["192.0.2.0/24"], ends_at: from_now(day * 365 * 7000)).status() == 201
   })
 }
@@ -253,9 +265,9 @@ test "a partner has at most 2,000 blocks that are pending or live" {
   with_server(() => {
     acme = new_partner("acme")
     asked = List.filled_by(4, _ => ask(acme, List.filled(500, "192.0.2.0/24")))
-    expect ask(acme, ["192.0.2.0/24"]).text_at("error") == "too_many_blocks"
+    expect refusal_in(ask(acme, ["192.0.2.0/24"])) == (409, "too_many_blocks")
     expect ask(new_partner("bolt"), ["192.0.2.0/24"]).status() == 201
-    expect acme.delete(path_of(asked[3])).status() == 204
+    expect withdraw(acme, asked[3]).status() == 204
     expect ask(acme, ["192.0.2.0/24"]).status() == 201
   })
 }
@@ -270,9 +282,7 @@ fn grants_of_sizes(partner: TestClient, sizes: [Int]) -> List<Reply> {
   List.filled_by(sizes.size, net => approved(ask(partner, hosts(net, sizes[net]))))
 }
 
-fn is_over_quota(reply: Reply) -> Bool {
-  reply.status() == 409 and reply.text_at("error") == "too_many_blocks"
-}
+fn is_over_quota(reply: Reply) -> Bool { refusal_in(reply) == (409, "too_many_blocks") }
 
 test "a partner at its quota renews its grants by moves, one at a time" {
   with_server(() => {
@@ -370,21 +380,21 @@ test "a partner may withdraw its whole quota twice in a day, and an operator any
   with_server(() => {
     (acme, bolt) = (new_partner("acme"), new_partner("bolt"))
     for _ in 0..8 {
-      path = path_of(ask(acme, List.filled(500, "192.0.2.0/24")))
+      asked = ask(acme, List.filled(500, "192.0.2.0/24"))
 
       // A retry gets the first answer, and isn't counted again.
-      retrying = acme.with_header("idempotency-key", path)
-      expect retrying.delete(path).status() == 204 and retrying.delete(path).status() == 204
+      retrying = acme.with_header("idempotency-key", path_of(asked))
+      expect withdraw(retrying, asked).status() == 204 and withdraw(retrying, asked).status() == 204
     }
 
-    first = path_of(ask(acme, ["192.0.2.1"], ends_at: from_now(day)))
-    second = path_of(ask(acme, ["192.0.2.2"], ends_at: from_now(day)))
-    expect acme.delete(first).status() == 429
-    expect operator().delete(first).status() == 204
-    expect bolt.delete(path_of(ask(bolt, ["192.0.2.1"]))).status() == 204
+    first = ask(acme, ["192.0.2.1"], ends_at: from_now(day))
+    second = ask(acme, ["192.0.2.2"], ends_at: from_now(day))
+    expect withdraw(acme, first).status() == 429
+    expect withdraw(operator(), first).status() == 204
+    expect withdraw(bolt, ask(bolt, ["192.0.2.1"])).status() == 204
 
     wait(25h)
-    expect acme.delete(second).status() == 204
+    expect withdraw(acme, second).status() == 204
   })
 }
 
@@ -393,15 +403,15 @@ test "a withdrawal that's sent twice at once counts once" {
     (acme, has_key) = (new_partner("acme"), each(true, false))
     set_disk_fault(:slow(10ms))  // so that the two overlap
     for _ in 0..8 {
-      path = path_of(ask(acme, hosts(0, 500)))
-      client = if has_key { acme.with_header("idempotency-key", path) } else { acme }
-      statuses = tasks.map_index(2, _ => client.delete(path).status())
+      asked = ask(acme, hosts(0, 500))
+      client = if has_key { acme.with_header("idempotency-key", path_of(asked)) } else { acme }
+      statuses = tasks.map_index(2, _ => withdraw(client, asked).status())
       expect statuses.sorted() == [204, if has_key { 204 } else { 404 }]
     }
 
     ninth = ask(acme, hosts(0, 500))
-    expect refusal_in(acme.delete(path_of(ninth))) == (429, "too_many")
-    expect status_of(ninth) == "pending" and operator().delete(path_of(ninth)).status() == 204
+    expect refusal_in(withdraw(acme, ninth)) == (429, "too_many")
+    expect status_of(ninth) == "pending" and withdraw(operator(), ninth).status() == 204
   })
 }
 
@@ -420,29 +430,29 @@ test "the day's limit counts just the requests that the partner deleted, each on
     acme = new_partner("acme")
     var left = 4_000
     for Withdrawal { bulk, copies, has_key, upset } in withdrawals {
-      path = path_of(ask(acme, hosts(0, bulk.blocks)))
-      client = if has_key { acme.with_header("idempotency-key", path) } else { acme }
+      asked = ask(acme, hosts(0, bulk.blocks))
+      client = if has_key { acme.with_header("idempotency-key", path_of(asked)) } else { acme }
       set_disk_fault(if upset is some(:full_disk) { :full } else { :slow(10ms) })
       statuses = tasks.map_index(1 + copies, i => match (i, upset) {
-        (0, some(:operator_withdraws)) => operator().delete(path).status()
-        (0, some(:operator_rejects)) => operator().post("{path}/reject", "").status()
+        (0, some(:operator_withdraws)) => withdraw(operator(), asked).status()
+        (0, some(:operator_rejects)) => reject(asked).status()
         (0, _) => 0
-        else => client.delete(path).status()
+        else => withdraw(client, asked).status()
       })
 
       if statuses[1..].has(204) { left -= bulk.blocks }
       set_disk_fault(:ok)
       wait(10s)
-      _ = operator().delete(path)
+      _ = withdraw(operator(), asked)
     }
 
     while left > 0 {
       size = min(left, 500)
-      expect acme.delete(path_of(ask(acme, hosts(0, size)))).status() == 204
+      expect withdraw(acme, ask(acme, hosts(0, size))).status() == 204
       left -= size
     }
 
-    expect acme.delete(path_of(ask(acme, hosts(0, 1)))).status() == 429
+    expect withdraw(acme, ask(acme, hosts(0, 1))).status() == 429
   })
 }
 
@@ -459,18 +469,18 @@ test "whatever a partner repeats by itself, it soon has no more saved" (round: R
   with_server(() => {
     acme = new_partner("acme")
     held = approved(ask(acme, ["192.0.2.0/24"]))
-    var pending = List<Text>(), reply_bytes = 0
+    var pending = List<Reply>(), reply_bytes = 0
     loop {
       before = reply_bytes
       for write in round {
         reply = match write {
           :request(size) => ask(acme, List.filled(size, "10.0.0.1"))
           :move(size) => ask(acme, List.filled(size, "10.0.0.1"), replaces: move_from(held, 1h))
-          :withdraw => acme.delete(pending.pop() else continue)
-          :end => acme.post("{path_of(held)}/end", "")
+          :withdraw => withdraw(acme, pending.pop() else continue)
+          :end => end_grant(acme, held)
         }
 
-        if reply.status() == 201 { pending.push(path_of(reply)) }
+        if reply.status() == 201 { pending.push(reply) }
         if reply.status() < 300 { reply_bytes += reply.body.size }
       }
 
@@ -486,15 +496,15 @@ test "approved blocks merge in the gateways' list, and pending ones stay out" {
     _ = approved(ask(acme, ["192.0.2.0/26", "2001:db8::/48"]))
     _ = approved(ask(acme, ["192.0.2.0/25"]))
     waiting = ask(bolt, ["192.0.2.128/25"])
-    expect bolt.post("{path_of(waiting)}/approve", "").status() == 403
+    expect approve(waiting, caller: bolt).status() == 403
     expect open_blocks() == ["192.0.2.0/25", "2001:db8::/48"]
 
     expect approve(waiting).text_at("status") == "live"
-    expect approve(waiting).text_at("error") == "not_pending"
+    expect refusal_in(approve(waiting)) == (409, "not_pending")
     kill()
     start([])
     expect open_blocks() == ["192.0.2.0/24", "2001:db8::/48"]
-    expect texts_at(bolt.get("/partners/bolt/addresses"), "blocks") == ["192.0.2.128/25"]
+    expect addresses_of(bolt) == ["192.0.2.128/25"]
     expect operator().get("/addresses/192.0.2.127").text_at("partner") == "acme"
     expect operator().get("/addresses/192.0.3.0").status() == 404
   })
@@ -505,9 +515,9 @@ test "a grant isn't approved while another partner holds any of it" {
     _ = approved(ask(new_partner("acme"), ["192.0.2.64/26"]))
     wanted = ask(new_partner("bolt"), ["198.51.100.0/24", "192.0.2.0/24"])
     refusal = approve(wanted)
-    expect refusal.status() == 409 and refusal.text_at("error") == "address_taken"
+    expect refusal_in(refusal) == (409, "address_taken")
     expect refusal.text_at("block") == "192.0.2.64/26" and refusal.text_at("held_by") == "acme"
-    expect operator().get(path_of(wanted)).text_at("status") == "pending"
+    expect status_of(wanted) == "pending"
     expect open_blocks() == ["192.0.2.64/26"]
   })
 }
@@ -525,7 +535,7 @@ test "a request can't be approved after its end date" {
   with_server(() => {
     late = ask(new_partner("acme"), ["192.0.2.0/24"], ends_at: from_now(1m))
     wait(1m)
-    expect approve(late).text_at("error") == "already_ended"
+    expect refusal_in(approve(late)) == (409, "already_ended")
   })
 }
 
@@ -643,8 +653,7 @@ test "an approval or a lift gets 503 if the expiry can't be saved, while /health
     set_disk_fault(each(:full, :slow(20s)))
     wait(1m)
     began = checkpoint().at
-    refusal = hand_over(handover, record)
-    expect refusal.status() == 503 and refusal.text_at("error") == "expiry_overdue"
+    expect refusal_in(hand_over(handover, record)) == (503, "expiry_overdue")
     expect 5_000 <= checkpoint().at - began < 6_000
     expect anonymous().get("/healthz").status() == 200
 
@@ -658,11 +667,11 @@ test "a partner or an operator ends a grant early" {
   with_server(() => {
     acme = new_partner("acme")
     (wide, narrow) = (approved(ask(acme, ["192.0.2.0/24"])), approved(ask(acme, ["192.0.2.7"])))
-    expect acme.post("{path_of(wide)}/end", "").text_at("status") == "ended"
-    expect acme.post("{path_of(wide)}/end", "").text_at("error") == "not_live"
+    expect end_grant(acme, wide).text_at("status") == "ended"
+    expect refusal_in(end_grant(acme, wide)) == (409, "not_live")
     expect open_blocks() == ["192.0.2.7/32"]
 
-    expect operator().post("{path_of(narrow)}/end", "").status() == 200
+    expect end_grant(operator(), narrow).status() == 200
     expect open_blocks().is_empty()
   })
 }
@@ -690,7 +699,7 @@ test "a range changes hands, and can't be given back while its new holder has it
     cut = exclude("acme", "192.0.2.128/25")
     _ = approved(ask(bolt, ["192.0.2.128/25"], ends_at: from_now(1m)))
     expect open_blocks() == ["192.0.2.0/24"]
-    expect texts_at(acme.get("/partners/acme/addresses"), "blocks") == ["192.0.2.0/25"]
+    expect addresses_of(acme) == ["192.0.2.0/25"]
     expect bolt.get("/partners/acme/addresses").status() == 404
     expect lift("acme", cut).text_at("held_by") == "bolt"
 
@@ -708,8 +717,7 @@ test "a partner has at most 250 exclusions" {
       expect exclude("acme", "192.0.2.{host}", starts_at).status() == 201
     }
 
-    refusal = exclude("acme", "192.0.2.250")
-    expect refusal.text_at("error") == "too_many_exclusions"
+    expect refusal_in(exclude("acme", "192.0.2.250")) == (409, "too_many_exclusions")
   })
 }
 
@@ -760,12 +768,11 @@ test "a move replaces a live grant of the partner's own, and only once it's appr
     (ours, theirs) = (approved(ask(acme, ["192.0.2.0/24"])), approved(ask(bolt, ["10.0.0.0/8"])))
     expect ask(acme, ["192.0.3.0/24"], replaces: move_from(theirs, 0s)).status() == 404
     expect ask(acme, ["192.0.3.0/24"], replaces: move_from(ours, -1s)).status() == 400
-    expect ask(acme, ["192.0.3.0/24"], replaces: move_from(ask(acme, ["10.0.0.1"]), 0s))
-        .text_at("error")
-      == "not_live"
+    expect refusal_in(ask(acme, ["192.0.3.0/24"], replaces: move_from(ask(acme, ["10.0.0.1"]), 0s)))
+      == (409, "not_live")
 
-    expect approve(ask(acme, ["10.0.0.0/24"], replaces: move_from(ours, 0s))).text_at("error")
-      == "address_taken"
+    expect refusal_in(approve(ask(acme, ["10.0.0.0/24"], replaces: move_from(ours, 0s))))
+      == (409, "address_taken")
     expect open_blocks() == ["10.0.0.0/8", "192.0.2.0/24"]
   })
 }
@@ -779,8 +786,7 @@ test "a move isn't approved until some of its addresses are no longer cut out" {
     move = ask(acme, ["198.51.100.0/24"], replaces: move_from(grant, 0s))
     expect move.status() == 201
 
-    refusal = approve(move)
-    expect refusal.status() == 409 and refusal.text_at("error") == "all_excluded"
+    expect refusal_in(approve(move)) == (409, "all_excluded")
     expect acme.get(path_of(move)).text_at("status") == "pending"
     expect acme.get(path_of(grant)).text_at("ends_at") == grant.text_at("ends_at")
     expect open_blocks() == ["192.0.2.0/24"] and version() == before
@@ -797,13 +803,12 @@ test "addresses that were all cut out are approved if they replace no live grant
     grant = approved(ask(acme, ["192.0.2.0/24"]))
     move = ask(acme, ["198.51.100.0/24"], replaces: move_from(grant, each(1h, day * 365)))
     expect exclude("acme", "198.51.100.0/24").status() == 201
-    refusal = approve(move)
-    expect refusal.status() == 409 and refusal.text_at("error") == "all_excluded"
+    expect refusal_in(approve(move)) == (409, "all_excluded")
 
     _ = approved(ask(acme, ["198.51.100.0/24"]))
     expect open_blocks() == ["192.0.2.0/24"]
 
-    expect acme.post("{path_of(grant)}/end", "").status() == 200
+    expect end_grant(acme, grant).status() == 200
     expect approve(move).status() == 200
     expect open_blocks().is_empty()
   })
@@ -877,8 +882,8 @@ test "a gateway whose version isn't known is told to fetch the whole list" {
   with_server(() => {
     _ = approved(ask(new_partner("acme"), ["192.0.2.0/24"]))
     for unknown in ["00", "1", "{version()}0"] {
-      expect gateway().get("/allowlist/changes?since={unknown}").text_at("error")
-        == "unknown_version"
+      expect refusal_in(gateway().get("/allowlist/changes?since={unknown}"))
+        == (409, "unknown_version")
     }
   })
 }
@@ -910,7 +915,7 @@ test "a report made while the clock is behind doesn't cut short an earlier one's
     move_clock(day * (25 + 7))
     wait(5s)
     _ = report(["192.0.2.14"])
-    expect texts_at(acme.get("{path_of(grant)}/suggestion"), "blocks") == ["192.0.2.8/29"]
+    expect texts_at(suggest(acme, grant), "blocks") == ["192.0.2.8/29"]
   })
 }
 
@@ -918,28 +923,27 @@ test "after a week, a grant's traffic suggests tighter blocks" {
   with_server(() => {
     acme = new_partner("acme")
     grant = approved(ask(acme, ["192.0.2.0/24", "2001:db8::/48"]))
-    path = "{path_of(grant)}/suggestion"
     _ = report(["192.0.2.9", "192.0.2.14", "192.0.2.200"])
     expect exclude("acme", "192.0.2.128/25").status() == 201
-    expect acme.get(path).text_at("verdict") == "too_early"
+    expect suggest(acme, grant).text_at("verdict") == "too_early"
 
     move_clock(day * 7)
     _ = report(["2001:db8::1"])
-    expect acme.get(path).text_at("verdict") == "tighter"
-    expect texts_at(acme.get(path), "blocks") == ["192.0.2.8/29", "2001:db8::1/128"]
+    expect suggest(acme, grant).text_at("verdict") == "tighter"
+    expect texts_at(suggest(acme, grant), "blocks") == ["192.0.2.8/29", "2001:db8::1/128"]
 
     move_clock(day * 23)
     wait(5s)
-    expect texts_at(acme.get(path), "blocks") == ["2001:db8::1/128"]
+    expect texts_at(suggest(acme, grant), "blocks") == ["2001:db8::1/128"]
     move_clock(day * 7)
     wait(5s)
-    expect acme.get(path).text_at("verdict") == "no_traffic"
+    expect suggest(acme, grant).text_at("verdict") == "no_traffic"
   })
 }
 
 // Returns a grant's verdict, and the blocks that are suggested, if any.
 fn suggestion_of(grant: Reply) -> (Text, List<Text>) {
-  reply = operator().get("{path_of(grant)}/suggestion")
+  reply = suggest(operator(), grant)
   (
     reply.text_at("verdict"),
     if reply.body.contains(`"blocks"`) { texts_at(reply, "blocks") } else { [] },
@@ -979,7 +983,7 @@ test "a lift that gives nothing back, or is refused, restarts nothing" {
     expect suggestion_of(grant) == ("tighter", ["192.0.2.10/31"])
 
     _ = approved(ask(new_partner("bolt"), ["192.0.2.128/25"]))
-    expect lift("acme", half).text_at("error") == "address_taken"
+    expect refusal_in(lift("acme", half)) == (409, "address_taken")
     expect suggestion_of(grant) == ("tighter", ["192.0.2.10/31"])
   })
 }
@@ -1009,7 +1013,7 @@ test "a suggestion can be taken up, even with traffic from more subnets than a r
     _ = report(used)
     move_clock(day * 7)
 
-    suggestion = acme.get("{path_of(grant)}/suggestion")
+    suggestion = suggest(acme, grant)
     expect suggestion.text_at("verdict") == "tighter"
     move = ask(acme, texts_at(suggestion, "blocks"), replaces: move_from(grant, 0s))
     expect move.status() == 201 and approve(move).status() == 200
@@ -1029,7 +1033,7 @@ test "a suggestion says so if exclusions break it into more blocks than a reques
     _ = report(["2001:db8::1", "2001:db8::ffff:0:0:1"])
     move_clock(day * 7)
 
-    suggestion = acme.get("{path_of(grant)}/suggestion")
+    suggestion = suggest(acme, grant)
     expect suggestion.text_at("verdict") == "too_many_blocks"
     expect suggestion.int_at("blocks.size") == 10 * 60 + 3  // the /64, less its exclusions
   })
@@ -1090,14 +1094,14 @@ test "traffic follows a partner to its next grant, but doesn't go with a range t
     (acme, bolt) = (new_partner("acme"), new_partner("bolt"))
     first = approved(ask(acme, ["192.0.2.0/24"]))
     _ = report(["192.0.2.1", "192.0.2.200"])
-    expect acme.post("{path_of(first)}/end", "").status() == 200
+    expect end_grant(acme, first).status() == 200
     ours = approved(ask(acme, ["192.0.2.1"]))
     theirs = approved(ask(bolt, ["192.0.2.128/25"]))
 
     move_clock(day * 7)
-    expect acme.get("{path_of(first)}/suggestion").text_at("error") == "not_live"
-    expect acme.get("{path_of(ours)}/suggestion").text_at("verdict") == "already_tight"
-    expect bolt.get("{path_of(theirs)}/suggestion").text_at("verdict") == "no_traffic"
+    expect refusal_in(suggest(acme, first)) == (409, "not_live")
+    expect suggest(acme, ours).text_at("verdict") == "already_tight"
+    expect suggest(bolt, theirs).text_at("verdict") == "no_traffic"
   })
 }
 
@@ -1109,7 +1113,7 @@ test "a gateway that polls while others approve, end and cut out grants still ca
     earlier = gateway().get("/allowlist")
     replies = simulate(only: [], () => tasks.map_index(4, i => match i {
       0 => approve(asked)
-      1 => acme.post("{path_of(leaving)}/end", "")
+      1 => end_grant(acme, leaving)
       2 => exclude("bolt", "10.0.0.192/26")
       else => gateway().get("/allowlist/changes?since={earlier.text_at("version")}")
     }))
@@ -1138,7 +1142,7 @@ test "whatever fails, an acknowledged approval is kept, and the list and its ver
     asked = [ask(acme, ["10.0.0.0/25"]), ask(bolt, ["10.0.0.128/25"]), ask(bolt, ["10.0.0.7"])]
     replies = simulate(() => tasks.map_index(3, i => approve(asked[i])))
 
-    is_live = asked.map(grant => operator().get(path_of(grant)).text_at("status") == "live")
+    is_live = asked.map(grant => status_of(grant) == "live")
     for i, reply in replies {
       if reply.end is :status(200) { expect is_live[i] }
     }
@@ -1208,7 +1212,7 @@ test "a request has to start before it ends" {
     (start, end) = each((90, 90), (91, 90), (-1, -1))
     refusal =
       ask(new_partner("acme"), ["192.0.2.0/24"], starts_at: on_day(start), ends_at: on_day(end))
-    expect refusal.status() == 400 and refusal.text_at("error") == "bad_dates"
+    expect refusal_in(refusal) == (400, "bad_dates")
   })
 }
 
@@ -1268,15 +1272,13 @@ test "a scheduled grant counts toward the quota, and can be ended but not used o
 
     expect is_over_quota(ask(acme, ["192.0.2.1"]))
     refusals = [
-      acme.get("{path_of(booked[0])}/suggestion"),
+      suggest(acme, booked[0]),
       ask(acme, ["192.0.2.1"], replaces: move_from(booked[0], 0s)),
-      acme.delete(path_of(booked[0])),
+      withdraw(acme, booked[0]),
     ]
-    expect refusals.all(refusal => refusal.status() == 409)
-    expect refusals.map(refusal => refusal.text_at("error"))
-      == ["not_live", "not_live", "not_pending"]
+    expect refusals.map(refusal_in) == [(409, "not_live"), (409, "not_live"), (409, "not_pending")]
 
-    expect acme.post("{path_of(booked[0])}/end", "").text_at("status") == "ended"
+    expect end_grant(acme, booked[0]).text_at("status") == "ended"
     expect ask(acme, ["192.0.2.1"]).status() == 201
     _ = approved(ask(new_partner("bolt"), ["10.0.0.0/16"]))
   })
@@ -1306,7 +1308,7 @@ test "what fell due while the service was stopped ends up as if it had been runn
 
 // Checks a refusal for something that can't be saved, and then mends the disk.
 fn expect_overdue(refusal: Reply) {
-  expect refusal.status() == 503 and refusal.text_at("error") == "expiry_overdue"
+  expect refusal_in(refusal) == (503, "expiry_overdue")
   set_disk_fault(:ok)
   wait(2m)
 }
@@ -1342,7 +1344,7 @@ test "lifting an exclusion before its start cancels it, and restarts no grant's 
     _ = report(["192.0.2.10", "192.0.2.11"])
 
     set_clock(on_day(5))
-    expect bolt.post("{path_of(booked)}/end", "").text_at("status") == "ended"
+    expect end_grant(bolt, booked).text_at("status") == "ended"
     expect lift("acme", cut).status() == 204
     set_clock(on_day(7) + 1m)
     expect suggestion_of(grant) == ("tighter", ["192.0.2.10/31"])
@@ -1390,11 +1392,11 @@ test "whatever waits for an overdue expiry waits for an overdue start, but no ot
       gateway().get("/allowlist/changes?since=0"),
       operator().get("/addresses/192.0.2.1"),
       acme.get("/partners/acme/addresses"),
-      acme.get("{path_of(held)}/suggestion"),
+      suggest(acme, held),
       approve(asked),
       lift("bolt", cut),
     ]
-    expect refusals.all(refusal => refusal.text_at("error") == "expiry_overdue")
+    expect refusals.all(refusal => refusal_in(refusal) == (503, "expiry_overdue"))
     expect_overdue(gateway().get("/allowlist"))
     expect open_blocks() != before
   })
@@ -1453,7 +1455,7 @@ test "a booked move that's ended, or all cut out by its start, leaves the old gr
     set_clock(on_day(2))
     is_ended = each(true, false)
     if is_ended {
-      expect acme.post("{path_of(move)}/end", "").status() == 200
+      expect end_grant(acme, move).status() == 200
     } else {
       expect exclude("acme", "198.51.100.0/24").status() == 201
     }
@@ -1470,8 +1472,7 @@ test "a move's approval goes by the exclusions that will be in force at its star
   with_server(() => {
     (_, move) = grant_and_move(new_partner("acme"))
     cut = exclude("acme", "198.51.100.0/24", starts_at: on_day(4))
-    refusal = approve(move)
-    expect refusal.status() == 409 and refusal.text_at("error") == "all_excluded"
+    expect refusal_in(approve(move)) == (409, "all_excluded")
 
     expect lift("acme", cut).status() == 204
     expect exclude("acme", "198.51.100.0/24", starts_at: on_day(4) + 1ms).status() == 201
@@ -1523,7 +1524,7 @@ test "a move counts as started from its start, before the job has run" {
     match each(AfterStart.all) {
       :suggestion => expect suggestion_of(move) == ("too_early", [])
       :next_move => expect ask(acme, ["10.0.0.1"], replaces: move_from(move, 0s)).status() == 201
-      :end => expect acme.post("{path_of(move)}/end", "").text_at("status") == "ended"
+      :end => expect end_grant(acme, move).text_at("status") == "ended"
       :cut => expect exclude("acme", "198.51.100.0/24").status() == 201
     }
 
@@ -1583,7 +1584,7 @@ test "whatever fails and whoever calls during a handover, the list and its versi
     replies = simulate(() => {
       set_clock(on_day(1))
       tasks.map_index(4, i => match i {
-        0 => acme.post("{path_of(spare)}/end", "")
+        0 => end_grant(acme, spare)
         1 => report(["192.0.2.1"])
         else => gateway().get("/allowlist")
       })
@@ -1711,10 +1712,10 @@ test "only a scheduled grant is rescheduled, whatever the date" {
     acme = new_partner("acme")
     grants = [
       ask(acme, ["192.0.2.1"], starts_at: on_day(3)),
-      operator().post("{path_of(ask(acme, ["192.0.2.2"], starts_at: on_day(3)))}/reject", ""),
+      reject(ask(acme, ["192.0.2.2"], starts_at: on_day(3))),
       approved(ask(acme, ["192.0.2.3"])),
       approved(ask(acme, ["192.0.2.4"], ends_at: on_day(1))),
-      acme.post("{path_of(approved(ask(acme, ["192.0.2.5"], starts_at: on_day(3))))}/end", ""),
+      end_grant(acme, approved(ask(acme, ["192.0.2.5"], starts_at: on_day(3)))),
     ]
     set_clock(on_day(1))
     wait(5s)
@@ -1742,7 +1743,7 @@ test "a move isn't put off to when it's all cut out, while its old grant is live
     // That goes for the start that it already has too, and for an earlier one.
     expect exclude("acme", "198.51.100.0/24").status() == 201
     expect refusal_in(reschedule(acme, move, on_day(each(11, 2)))) == (409, "all_excluded")
-    expect acme.post("{path_of(held)}/end", "").status() == 200
+    expect end_grant(acme, held).status() == 200
     expect reschedule(acme, move, on_day(60)).status() == 200
   })
 }
@@ -1806,7 +1807,7 @@ test "a partner can't bring forward a renewal, so ending its current grant close
     expect refusal_in(reschedule(acme, renewal, on_day(1))) == (409, "needs_operator")
 
     set_clock(on_day(2))
-    expect operator().post("{path_of(held)}/end", "").status() == 200
+    expect end_grant(operator(), held).status() == 200
     expect open_blocks().is_empty()
     set_clock(on_day(30) - 1s)
     expect open_blocks().is_empty()
@@ -1833,7 +1834,7 @@ test "a rescheduling's reply is kept for an operator's retry, but not for a part
     first = reschedule(retrying, grant, on_day(10))
     expect first.status() == 200 and reschedule(retrying, grant, on_day(10)).body == first.body
 
-    expect acme.post("{path_of(grant)}/end", "").status() == 200
+    expect end_grant(acme, grant).status() == 200
     expect reschedule(retrying, grant, on_day(10)).status() == if by_operator { 200 } else { 409 }
   })
 }
@@ -1885,7 +1886,7 @@ type DatedWrite = cut | end | move | put_off | put_off_by_operator | report
 fn DatedWrite.send(self, acme: TestClient, held: Reply, move: Reply) -> Reply {
   match self {
     :cut => exclude("acme", "192.0.2.0/25")
-    :end => acme.post("{path_of(held)}/end", "")
+    :end => end_grant(acme, held)
     :move => ask(acme, ["203.0.113.0/24"], replaces: move_from(held, 1h))
     :put_off => reschedule(acme, move, on_day(10))
     :put_off_by_operator => reschedule(operator(), move, on_day(10))
@@ -2022,6 +2023,8 @@ fn Model.pick(self, pick: u8, stage: Stage) -> Int? {
   if choices.is_empty() { none } else { choices[(pick / 4) % choices.size] }
 }
 
+fn record_of(grant: ModelGrant) -> Reply { operator().get(grant.path) }
+
 fn expect_outcome(reply: Reply, success: Int, outcome: Outcome) {
   refusal = if outcome is :bad_dates { 400 } else { 409 }
   expect reply.status() == if outcome is :done { success } else { refusal }
@@ -2089,29 +2092,29 @@ fn take_step(edit model: Model, partners: [TestClient], step: Step) {
     }
     :approve(pick) => {
       at = model.pick(pick, :pending) else return
-      reply = operator().post("{model.grants[at].path}/approve", "")
+      reply = approve(record_of(model.grants[at]))
       expect_outcome(reply, 200, model.approve(at))
     }
     :reject(pick) => {
       at = model.pick(pick, :pending) else return
-      reply = operator().post("{model.grants[at].path}/reject", "")
+      reply = reject(record_of(model.grants[at]))
       expect_outcome(reply, 200, model.reject(at))
     }
     :withdraw(pick) => {
       at = model.pick(pick, :pending) else return
-      reply = partners[Int(model.grants[at].who)].delete(model.grants[at].path)
+      reply = withdraw(partners[Int(model.grants[at].who)], record_of(model.grants[at]))
       expect_outcome(reply, 204, model.withdraw(at))
     }
     :reschedule(pick, lead, by_operator) => {
       at = model.pick(pick, :scheduled) else return
       start = model.date_in(lead.hours)
       caller = if by_operator { operator() } else { partners[Int(model.grants[at].who)] }
-      reply = reschedule(caller, operator().get(model.grants[at].path), time_at(start))
+      reply = reschedule(caller, record_of(model.grants[at]), time_at(start))
       expect_outcome(reply, 200, model.reschedule(at, start, by_operator))
     }
     :end(pick) => {
       at = model.pick(pick, if pick % 4 == 0 { :scheduled } else { :live }) else return
-      reply = partners[Int(model.grants[at].who)].post("{model.grants[at].path}/end", "")
+      reply = end_grant(partners[Int(model.grants[at].who)], record_of(model.grants[at]))
       expect_outcome(reply, 200, model.end(at))
     }
     :cut(who, net, lead) => {
@@ -2188,7 +2191,7 @@ fn expect_same_grants(model: Model) {
   }
 
   for grant in model.grants.filter(each_grant => each_grant.stage is not :ended) {
-    shown = operator().get(grant.path)
+    shown = record_of(grant)
     expect minute_at(shown, "ends_at") == grant.end
     if grant.start is some(start) { expect minute_at(shown, "starts_at") == start }
   }
@@ -2418,7 +2421,7 @@ test "whatever the disk does, a grant's record agrees with a plain model or gets
       path = if pick is none { "/partners/{own[0].who.name}/grants" } else { shown[0].path }
       reply = partners[Int(own[0].who)].get(path)
       if disk is :full and reply.status() == 503 {
-        expect reply.text_at("error") == "expiry_overdue"
+        expect refusal_in(reply) == (503, "expiry_overdue")
         continue
       }
 
@@ -2501,8 +2504,8 @@ fn make_secret(acme: TestClient, secret: Secret, earlier: Reply) -> Reply {
     :request => ask(acme, blocks)
     :grant => approved(ask(acme, blocks))
     :booking => approved(ask(acme, blocks, starts_at: on_day(30)))
-    :rejection => operator().post("{path_of(ask(acme, blocks))}/reject", "")
-    :ended_grant => acme.post("{path_of(earlier)}/end", "")
+    :rejection => reject(ask(acme, blocks))
+    :ended_grant => end_grant(acme, earlier)
     :exclusion => exclude("acme", "192.0.2.0/24")
     :traffic => report(["192.0.2.65", "192.0.2.127"])
     :key => issue_key("acme")
@@ -2566,9 +2569,9 @@ test "no route tells a partner that another's grant has reached its end date" {
     set_disk_fault(:full)
     move_clock(day * 7)
     _ = ask(bolt, ["192.0.2.0/24"])
-    _ = bolt.post("{path_of(waiting)}/reject", "")
+    _ = reject(waiting, caller: bolt)
     _ = reschedule(bolt, waiting, on_day(10))
-    _ = bolt.post("{path_of(ours)}/end", "")
+    _ = end_grant(bolt, ours)
     for path in [path_of(waiting), exclusion_path("bolt", cut), "/partners/bolt/keys/{key}"] {
       _ = bolt.delete(path)
     }
