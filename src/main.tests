@@ -1,204 +1,34 @@
-// These tests run the real server on a simulated network, disk and clock.
-import json
+// The scenes, here and in scenes/, run the real server on a simulated network, disk and clock.
 import tasks
 import time
 import server/access_test { Customer }
 import server/request_search
 import server/scenarios {
-  Reply, TestClient, anonymous, as_user, becomes_true, checkpoint, day, kill, move_clock,
-  power_loss, set_disk_fault, start, wait,
+  Reply, TestClient, anonymous, becomes_true, checkpoint, day, kill, move_clock, power_loss,
+  set_disk_fault, start, wait,
 }
 import server/two_worlds
 import ./model { Model, ModelGrant, ModelMove, Net, Outcome, Spot, Stage, Who, all_spots }
 import ./samples { Host, HostBits, Range }
+import ./scenes/calls {
+  add_partner, addresses_of, approve, approved, ask, changes_since, clash_in, end_date_of,
+  end_grant, exclude, exclusion_path, from_now, gateway, grants_at, holder_of, is_saved_as,
+  is_unchanged, issue_key, lift, moment_at, move_from, new_partner, on_day, open_blocks, operator,
+  path_of, refusal_in, reject, report, reschedule, set_clock, status_of, suggest, suggestion_of,
+  texts_at, version, with_token, withdraw,
+}
+import ./scenes/setups {
+  Bulk, Start, book_start, expect_overdue, grant_and_move, hosts, jump_to_start,
+}
 
 with scenarios
 
-const operator_token = "operator-token-for-tests"
-const gateway_token = "gateway-token-for-tests"
+pub const operator_token = "operator-token-for-tests"
+pub const gateway_token = "gateway-token-for-tests"
 
-fn with_server(scene: fn()) {
+pub fn with_server(scene: fn()) {
   tokens = ["OPERATOR_TOKENS=olga:{operator_token}", "GATEWAY_TOKENS=edge:{gateway_token}"]
   scenarios.run(main, settings: tokens, scene)
-}
-
-fn with_token(name: Str, token: Str) -> TestClient {
-  as_user(name).with_header("authorization", "Bearer {token}")
-}
-
-fn operator() -> TestClient { with_token("olga", operator_token) }
-
-fn gateway() -> TestClient { with_token("edge", gateway_token) }
-
-fn add_partner(client: TestClient, id: Str) -> Reply {
-  client.post("/partners", json.object().put("id", id).finish())
-}
-
-// Adds a partner, and returns a client that has its key.
-fn new_partner(id: Str) -> TestClient {
-  expect add_partner(operator(), id).status() == 201
-  with_token(id, issue_key(id).text_at("key"))
-}
-
-fn issue_key(partner: Str) -> Reply { operator().post("/partners/{partner}/keys", "") }
-
-fn from_now(duration: Duration) -> Moment { Moment.from_ms(checkpoint().at) + duration }
-
-data Replaced { grant: Text, overlap: Duration }
-
-fn move_from(grant: Reply, overlap: Duration) -> Replaced {
-  Replaced { grant: grant.text_at("id"), overlap }
-}
-
-// Asks for blocks as the partner that the client is named after.
-fn ask(
-  partner: TestClient,
-  blocks: List<Text>,
-  starts_at: Moment? = none,
-  ends_at: Moment = on_day(90),
-  replaces: Replaced? = none,
-) -> Reply {
-  var body = json.object().put("blocks", blocks).put("ends_at", time.format(ends_at))
-  if starts_at is some(date) { body = body.put("starts_at", time.format(date)) }
-  if replaces is some(Replaced { grant, overlap }) {
-    move = json.object().put("grant", grant).put("overlap_seconds", overlap.seconds())
-    body = body.object("replaces", move)
-  }
-
-  partner.post("/partners/{partner.name}/grants", body.finish())
-}
-
-fn path_of(grant: Reply) -> Text {
-  "/partners/{grant.text_at("partner")}/grants/{grant.text_at("id")}"
-}
-
-fn approve(grant: Reply, caller: TestClient = operator()) -> Reply {
-  caller.post("{path_of(grant)}/approve", "")
-}
-
-fn reject(grant: Reply, caller: TestClient = operator()) -> Reply {
-  caller.post("{path_of(grant)}/reject", "")
-}
-
-fn withdraw(caller: TestClient, grant: Reply) -> Reply { caller.delete(path_of(grant)) }
-
-fn end_grant(caller: TestClient, grant: Reply) -> Reply { caller.post("{path_of(grant)}/end", "") }
-
-fn suggest(caller: TestClient, grant: Reply) -> Reply { caller.get("{path_of(grant)}/suggestion") }
-
-fn texts_at(reply: Reply, path: Str) -> List<Text> { json.decode<List<Text>>(reply.json_at(path)) }
-
-fn open_blocks() -> List<Text> { texts_at(gateway().get("/allowlist"), "blocks") }
-
-fn version() -> Text { gateway().get("/allowlist").text_at("version") }
-
-// Returns the blocks that were added, and those that were removed.
-fn changes_since(earlier: Str) -> (List<Text>, List<Text>) {
-  reply = gateway().get("/allowlist/changes?since={earlier}")
-  expect reply.text_at("version") == version()
-  (texts_at(reply, "added"), texts_at(reply, "removed"))
-}
-
-fn report(addresses: List<Text>) -> Reply {
-  gateway().post("/traffic", json.object().put("addresses", addresses).finish())
-}
-
-// Returns the time this many days after day 0, which is when a scene begins.
-fn on_day(days: Int) -> Moment { Moment.from_seconds(1_803_891_600) + day * days }
-
-fn set_clock(to: Moment) { move_clock(to - Moment.from_ms(checkpoint().at)) }
-
-fn status_of(grant: Reply) -> Text { operator().get(path_of(grant)).text_at("status") }
-
-// Whether the store has the grant at this status. Unlike a read of its record, this doesn't wait.
-fn is_saved_as(grant: Reply, status: Str) -> Bool {
-  scenarios.stored_rows("grants").any(row => {
-    row.key.contains(grant.text_at("id")) and json.parse(row.value).at("status").text() == status
-  })
-}
-
-fn holder_of(address: Str) -> Text { operator().get("/addresses/{address}").text_at("partner") }
-
-// Returns the block, the holder and the time of a refusal for a clash.
-fn clash_in(refusal: Reply) -> (Text, Text, Moment) {
-  expect refusal_in(refusal) == (409, "address_taken")
-  (refusal.text_at("block"), refusal.text_at("held_by"), moment_at(refusal, "from"))
-}
-
-fn moment_at(reply: Reply, path: Str) -> Moment { json.decode<Moment>(reply.json_at(path)) }
-
-fn approved(request: Reply) -> Reply {
-  grant = approve(request)
-  expect grant.status() == 200
-  grant
-}
-
-fn exclude(
-  partner: Str,
-  block: Str,
-  starts_at: Moment? = none,
-  reason: Str? = none,
-  caller: TestClient = operator(),
-) -> Reply {
-  var body = json.object().put("block", block)
-  if starts_at is some(date) { body = body.put("starts_at", time.format(date)) }
-  if reason is some(text) { body = body.put("reason", text) }
-  caller.post("/partners/{partner}/exclusions", body.finish())
-}
-
-fn exclusion_path(partner: Str, cut: Reply) -> Text {
-  "/partners/{partner}/exclusions/{cut.text_at("id")}"
-}
-
-fn lift(partner: Str, cut: Reply) -> Reply { operator().delete(exclusion_path(partner, cut)) }
-
-fn addresses_of(partner: TestClient) -> List<Text> {
-  texts_at(partner.get("/partners/{partner.name}/addresses"), "blocks")
-}
-
-test "an operator adds a partner, whose id stays taken after a crash" {
-  with_server(() => {
-    expect add_partner(anonymous(), "acme").status() == 401
-    expect add_partner(operator(), "Acme Travel").status() == 400
-    expect add_partner(operator(), "acme").status() == 201
-
-    kill()
-    start([])
-    expect refusal_in(add_partner(operator(), "acme")) == (409, "id_taken")
-  })
-}
-
-test "a partner's key works until it's revoked, and isn't stored" {
-  with_server(() => {
-    other_key = new_partner("acme")
-    issued = issue_key("acme")
-    acme = with_token("acme", issued.text_at("key"))
-    expect acme.get("/partners/acme/keys").int_at("keys.size") == 2
-    expect scenarios.count_writes_containing(issued.text_at("key")) == 0
-
-    expect operator().delete("/partners/acme/keys/{issued.text_at("id")}").status() == 204
-    expect acme.get("/partners/acme").status() == 401
-    expect other_key.get("/partners/acme").status() == 200
-    expect issue_key("nobody").status() == 404
-  })
-}
-
-test "a key that's revoked while its request is arriving changes nothing" {
-  with_server(() => {
-    _ = new_partner("acme")
-    issued = issue_key("acme")
-    slow = with_token("acme", issued.text_at("key")).with_slow_body(400ms)
-    (refusal, _) = tasks.all(
-      () => ask(slow, ["192.0.2.0/24"]),
-      () => {
-        wait(200ms)
-        operator().delete("/partners/acme/keys/{issued.text_at("id")}")
-      },
-    )
-
-    expect refusal_in(refusal) == (401, "key_revoked")
-    expect grants_at("/requests").is_empty()
-  })
 }
 
 test "the service doesn't start if a gateway has an operator's token" {
@@ -207,57 +37,6 @@ test "the service doesn't start if a gateway has an operator's token" {
     since = checkpoint()
     expect scenarios.start_command("").wait_for_exit(5s) == 2
     expect since.was_logged("also in OPERATOR_TOKENS")
-  })
-}
-
-test "an operator pages through the partners" {
-  with_server(() => {
-    for id in ["cove", "acme", "bolt"] { _ = new_partner(id) }
-    first = operator().get("/partners?limit=2")
-    expect first.text_at("partners.1.id") == "bolt"
-    expect operator().get("/partners?from={first.text_at("next")}").text_at("partners.0.id")
-      == "cove"
-  })
-}
-
-test "a request waits in the operators' queue until it's rejected or withdrawn" {
-  with_server(() => {
-    (acme, bolt) = (new_partner("acme"), new_partner("bolt"))
-    (first, second) = (ask(bolt, ["192.0.2.0/24"]), ask(acme, ["2001:DB8::/48", "10.0.0.1"]))
-    expect second.json_at("blocks") == `["2001:db8::/48","10.0.0.1/32"]`
-    expect operator().get("/requests").text_at("grants.0.partner") == "bolt"
-
-    for_bolt = `{"blocks":["10.0.0.0/8"],"ends_at":"2030-01-01T00:00:00Z"}`
-    expect acme.post("/partners/bolt/grants", for_bolt).status() == 404
-    expect reject(first, caller: bolt).status() == 403
-    expect reject(first).text_at("status") == "rejected"
-    expect refusal_in(withdraw(bolt, first)) == (409, "not_pending")
-    expect bolt.get("/partners/bolt/grants").text_at("grants.0.decided_by") == "operator:olga"
-
-    expect withdraw(acme, second).status() == 204
-    expect acme.get(path_of(second)).status() == 404
-    expect operator().get("/requests").int_at("grants.size") == 0
-  })
-}
-
-test "requests keep their order when the clock is set back" {
-  with_server(() => {
-    (acme, bolt) = (new_partner("acme"), new_partner("bolt"))
-    first = path_of(ask(acme, ["192.0.2.1"]))
-    move_clock(-1h)
-    (second, third) = (path_of(ask(bolt, ["192.0.2.2"])), path_of(ask(acme, ["192.0.2.3"])))
-    expect grants_at("/requests").map(((path, _)) => path) == [first, second, third]
-    expect grants_at("/partners/acme/grants").map(((path, _)) => path) == [third, first]
-  })
-}
-
-test "a request needs well-formed blocks and an end date in the future" {
-  with_server(() => {
-    acme = new_partner("acme")
-    expect ask(acme, []).text_at("field") == "blocks"
-    expect ask(acme, ["192.0.2.0/24", "192.0.2.1/24"]).text_at("field") == "blocks[1]"
-    expect refusal_in(ask(acme, ["192.0.2.0/24"], ends_at: from_now(0s))) == (400, "already_ended")
-    expect ask(acme, ["192.0.2.0/24"], ends_at: from_now(day * 365 * 7000)).status() == 201
   })
 }
 
@@ -270,11 +49,6 @@ test "a partner has at most 2,000 blocks that are pending or live" {
     expect withdraw(acme, asked[3]).status() == 204
     expect ask(acme, ["192.0.2.0/24"]).status() == 201
   })
-}
-
-// Returns this many single addresses, all in 10.`net`.0.0/16.
-fn hosts(net: Int, count: Int) -> List<Text> {
-  List.filled_by(count, host => "10.{net}.{host / 256}.{host % 256}")
 }
 
 // Gives the partner a live grant with each of these numbers of blocks.
@@ -319,14 +93,6 @@ test "a grant whose overlap has just ended isn't in the way of the partner's nex
     expect is_saved_as(held[0], "live")  // The expiry isn't saved yet.
     expect ask(acme, hosts(1, 500), replaces: move_from(held[1], 1h)).status() == 201
   })
-}
-
-// Few sizes, so that totals often land on the quota, or just past it.
-table Bulk    | blocks: Int {
-  one         | 1
-  two         | 2
-  nearly_most | 499
-  most        | 500
 }
 
 // `replaces` picks one of the live grants.
@@ -490,26 +256,6 @@ test "whatever a partner repeats by itself, it soon has no more saved" (round: R
   })
 }
 
-test "approved blocks merge in the gateways' list, and pending ones stay out" {
-  with_server(() => {
-    (acme, bolt) = (new_partner("acme"), new_partner("bolt"))
-    _ = approved(ask(acme, ["192.0.2.0/26", "2001:db8::/48"]))
-    _ = approved(ask(acme, ["192.0.2.0/25"]))
-    waiting = ask(bolt, ["192.0.2.128/25"])
-    expect approve(waiting, caller: bolt).status() == 403
-    expect open_blocks() == ["192.0.2.0/25", "2001:db8::/48"]
-
-    expect approve(waiting).text_at("status") == "live"
-    expect refusal_in(approve(waiting)) == (409, "not_pending")
-    kill()
-    start([])
-    expect open_blocks() == ["192.0.2.0/24", "2001:db8::/48"]
-    expect addresses_of(bolt) == ["192.0.2.128/25"]
-    expect operator().get("/addresses/192.0.2.127").text_at("partner") == "acme"
-    expect operator().get("/addresses/192.0.3.0").status() == 404
-  })
-}
-
 test "a grant isn't approved while another partner holds any of it" {
   with_server(() => {
     _ = approved(ask(new_partner("acme"), ["192.0.2.64/26"]))
@@ -528,14 +274,6 @@ test "of two partners' overlapping requests that are approved at once, only one 
     statuses = simulate(only: [], () => tasks.map_index(2, i => approve(asked[i]).status()))
     expect statuses.sorted() == [200, 409]
     expect open_blocks() == [if statuses[0] == 200 { "10.0.0.0/8" } else { "10.1.0.0/16" }]
-  })
-}
-
-test "a request can't be approved after its end date" {
-  with_server(() => {
-    late = ask(new_partner("acme"), ["192.0.2.0/24"], ends_at: from_now(1m))
-    wait(1m)
-    expect refusal_in(approve(late)) == (409, "already_ended")
   })
 }
 
@@ -941,15 +679,6 @@ test "after a week, a grant's traffic suggests tighter blocks" {
   })
 }
 
-// Returns a grant's verdict, and the blocks that are suggested, if any.
-fn suggestion_of(grant: Reply) -> (Text, List<Text>) {
-  reply = suggest(operator(), grant)
-  (
-    reply.text_at("verdict"),
-    if reply.body.contains(`"blocks"`) { texts_at(reply, "blocks") } else { [] },
-  )
-}
-
 test "a lift restarts the 7 days of just the grant that gets addresses back, across a restart" {
   with_server(() => {
     acme = new_partner("acme")
@@ -1136,31 +865,6 @@ fn apply_changes(edit list: List<Text>, changes: Reply) {
   list.append(texts_at(changes, "added"))
 }
 
-test "whatever fails, an acknowledged approval is kept, and the list and its versions agree" {
-  with_server(() => {
-    (acme, bolt) = (new_partner("acme"), new_partner("bolt"))
-    asked = [ask(acme, ["10.0.0.0/25"]), ask(bolt, ["10.0.0.128/25"]), ask(bolt, ["10.0.0.7"])]
-    replies = simulate(() => tasks.map_index(3, i => approve(asked[i])))
-
-    is_live = asked.map(grant => status_of(grant) == "live")
-    for i, reply in replies {
-      if reply.end is :status(200) { expect is_live[i] }
-    }
-
-    expect not (is_live[0] and is_live[2])
-    expected: List<Text> = match (is_live[0], is_live[1], is_live[2]) {
-      (true, true, _) => ["10.0.0.0/24"]
-      (true, false, _) => ["10.0.0.0/25"]
-      (false, true, true) => ["10.0.0.7/32", "10.0.0.128/25"]
-      (false, true, false) => ["10.0.0.128/25"]
-      (false, false, true) => ["10.0.0.7/32"]
-      (false, false, false) => []
-    }
-
-    expect open_blocks() == expected and changes_since("0") == (expected, [])
-  })
-}
-
 test "whatever fails during an expiry, no gateway is sent the expired addresses" {
   with_server(() => {
     acme = new_partner("acme")
@@ -1204,15 +908,6 @@ test "a grant that's approved before its start opens nothing until then, and sta
     expect status_of(grant) == "live" and open_blocks() == ["192.0.2.0/24"]
     early = ask(new_partner("bolt"), ["192.0.2.1"], ends_at: on_day(2) + 1h)
     expect clash_in(approve(early)).1 == "acme"
-  })
-}
-
-test "a request has to start before it ends" {
-  with_server(() => {
-    (start, end) = each((90, 90), (91, 90), (-1, -1))
-    refusal =
-      ask(new_partner("acme"), ["192.0.2.0/24"], starts_at: on_day(start), ends_at: on_day(end))
-    expect refusal_in(refusal) == (400, "bad_dates")
   })
 }
 
@@ -1306,13 +1001,6 @@ test "what fell due while the service was stopped ends up as if it had been runn
   })
 }
 
-// Checks a refusal for something that can't be saved, and then mends the disk.
-fn expect_overdue(refusal: Reply) {
-  expect refusal_in(refusal) == (503, "expiry_overdue")
-  set_disk_fault(:ok)
-  wait(2m)
-}
-
 test "a range is handed over as it's cut out, and the list stays the same" {
   with_server(() => {
     (acme, bolt) = (new_partner("acme"), new_partner("bolt"))
@@ -1366,16 +1054,6 @@ test "an exclusion whose start has passed begins at once, whatever is booked" {
   })
 }
 
-type Start = grant | exclusion
-
-// Books something for Acme, which changes its addresses when it starts.
-fn book_start(acme: TestClient, kind: Start, starts_at: Moment) -> Reply {
-  match kind {
-    :grant => approved(ask(acme, ["198.51.100.0/24"], starts_at))
-    :exclusion => exclude("acme", "192.0.2.0/25", starts_at)
-  }
-}
-
 test "whatever waits for an overdue expiry waits for an overdue start, but no other partner does" {
   with_server(() => {
     (acme, bolt) = (new_partner("acme"), new_partner("bolt"))
@@ -1421,14 +1099,6 @@ test "on a full disk, a grant's record doesn't show a status that's out of date"
     expect status_of(ending) == "expired" and status_of(starting) == "live"
   })
 }
-
-// Gives Acme 192.0.2.0/24, and asks to move it to 198.51.100.0/24 from day 4, with a day's overlap.
-fn grant_and_move(acme: TestClient) -> (Reply, Reply) {
-  held = approved(ask(acme, ["192.0.2.0/24"]))
-  (held, ask(acme, ["198.51.100.0/24"], starts_at: on_day(4), replaces: move_from(held, day)))
-}
-
-fn end_date_of(grant: Reply) -> Moment { moment_at(operator().get(path_of(grant)), "ends_at") }
 
 test "a booked move's overlap begins at its start, and the old grant's dates stand until then" {
   with_server(() => {
@@ -1494,13 +1164,6 @@ test "a move that starts while the service is stopped goes by its own start" {
     expect open_blocks().has("192.0.2.0/24") == (now < ends_at) and end_date_of(held) == ends_at
     expect status_of(move) == if now < on_day(90) { "live" } else { "expired" }
   })
-}
-
-// Sets the clock to a scheduled grant's start, at a time when the job won't notice for a moment.
-fn jump_to_start(grant: Reply) {
-  wait(1s)
-  set_clock(moment_at(grant, "starts_at"))
-  expect is_saved_as(grant, "scheduled")
 }
 
 test "traffic just after a handover counts for the new holder, before the job has run" {
@@ -1599,15 +1262,6 @@ test "whatever fails and whoever calls during a handover, the list and its versi
     expect gateway().get("/allowlist").body == list and addresses_of(bolt) == ["192.0.2.0/24"]
   })
 }
-
-fn reschedule(caller: TestClient, grant: Reply, starts_at: Moment) -> Reply {
-  body = json.object().put("starts_at", time.format(starts_at)).finish()
-  caller.post("{path_of(grant)}/reschedule", body)
-}
-
-fn refusal_in(reply: Reply) -> (Int, Text) { (reply.status(), reply.text_at("error")) }
-
-fn is_unchanged(grant: Reply) -> Bool { operator().get(path_of(grant)).body == grant.body }
 
 test "a grant that's put off goes by its new start, across a restart" {
   with_server(() => {
@@ -2167,15 +1821,6 @@ fn expect_same_lists(model: Model, edit lists: Map<Text, List<Text>>) {
     added = list.filter(block => not had.has(block))
     expect changes_since(earlier) == (added, had.filter(block => not list.has(block)))
   }
-}
-
-// Returns the path and the status of each grant on a page.
-fn grants_at(path: Str) -> List<(Text, Text)> {
-  page = operator().get(path)
-  List.filled_by(page.int_at("grants.size"), at => {
-    (partner, id) = (page.text_at("grants.{at}.partner"), page.text_at("grants.{at}.id"))
-    ("/partners/{partner}/grants/{id}", page.text_at("grants.{at}.status"))
-  })
 }
 
 fn paths_and_stages(grants: [ModelGrant]) -> List<(Text, Text)> {

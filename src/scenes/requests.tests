@@ -1,0 +1,113 @@
+// Asking for a grant, and deciding on the request.
+import tasks
+import server/scenarios { day, kill, move_clock, start, wait }
+import ../main { with_server }
+import ./calls {
+  addresses_of, approve, approved, ask, changes_since, from_now, grants_at, new_partner, on_day,
+  open_blocks, operator, path_of, refusal_in, reject, status_of, withdraw,
+}
+
+with scenarios
+
+test "a request waits in the operators' queue until it's rejected or withdrawn" {
+  with_server(() => {
+    (acme, bolt) = (new_partner("acme"), new_partner("bolt"))
+    (first, second) = (ask(bolt, ["192.0.2.0/24"]), ask(acme, ["2001:DB8::/48", "10.0.0.1"]))
+    expect second.json_at("blocks") == `["2001:db8::/48","10.0.0.1/32"]`
+    expect operator().get("/requests").text_at("grants.0.partner") == "bolt"
+
+    for_bolt = `{"blocks":["10.0.0.0/8"],"ends_at":"2030-01-01T00:00:00Z"}`
+    expect acme.post("/partners/bolt/grants", for_bolt).status() == 404
+    expect reject(first, caller: bolt).status() == 403
+    expect reject(first).text_at("status") == "rejected"
+    expect refusal_in(withdraw(bolt, first)) == (409, "not_pending")
+    expect bolt.get("/partners/bolt/grants").text_at("grants.0.decided_by") == "operator:olga"
+
+    expect withdraw(acme, second).status() == 204
+    expect acme.get(path_of(second)).status() == 404
+    expect operator().get("/requests").int_at("grants.size") == 0
+  })
+}
+
+test "requests keep their order when the clock is set back" {
+  with_server(() => {
+    (acme, bolt) = (new_partner("acme"), new_partner("bolt"))
+    first = path_of(ask(acme, ["192.0.2.1"]))
+    move_clock(-1h)
+    (second, third) = (path_of(ask(bolt, ["192.0.2.2"])), path_of(ask(acme, ["192.0.2.3"])))
+    expect grants_at("/requests").map(((path, _)) => path) == [first, second, third]
+    expect grants_at("/partners/acme/grants").map(((path, _)) => path) == [third, first]
+  })
+}
+
+test "a request needs well-formed blocks and an end date in the future" {
+  with_server(() => {
+    acme = new_partner("acme")
+    expect ask(acme, []).text_at("field") == "blocks"
+    expect ask(acme, ["192.0.2.0/24", "192.0.2.1/24"]).text_at("field") == "blocks[1]"
+    expect refusal_in(ask(acme, ["192.0.2.0/24"], ends_at: from_now(0s))) == (400, "already_ended")
+    expect ask(acme, ["192.0.2.0/24"], ends_at: from_now(day * 365 * 7000)).status() == 201
+  })
+}
+
+test "a request has to start before it ends" {
+  with_server(() => {
+    (start, end) = each((90, 90), (91, 90), (-1, -1))
+    refusal =
+      ask(new_partner("acme"), ["192.0.2.0/24"], starts_at: on_day(start), ends_at: on_day(end))
+    expect refusal_in(refusal) == (400, "bad_dates")
+  })
+}
+
+test "approved blocks merge in the gateways' list, and pending ones stay out" {
+  with_server(() => {
+    (acme, bolt) = (new_partner("acme"), new_partner("bolt"))
+    _ = approved(ask(acme, ["192.0.2.0/26", "2001:db8::/48"]))
+    _ = approved(ask(acme, ["192.0.2.0/25"]))
+    waiting = ask(bolt, ["192.0.2.128/25"])
+    expect approve(waiting, caller: bolt).status() == 403
+    expect open_blocks() == ["192.0.2.0/25", "2001:db8::/48"]
+
+    expect approve(waiting).text_at("status") == "live"
+    expect refusal_in(approve(waiting)) == (409, "not_pending")
+    kill()
+    start([])
+    expect open_blocks() == ["192.0.2.0/24", "2001:db8::/48"]
+    expect addresses_of(bolt) == ["192.0.2.128/25"]
+    expect operator().get("/addresses/192.0.2.127").text_at("partner") == "acme"
+    expect operator().get("/addresses/192.0.3.0").status() == 404
+  })
+}
+
+test "a request can't be approved after its end date" {
+  with_server(() => {
+    late = ask(new_partner("acme"), ["192.0.2.0/24"], ends_at: from_now(1m))
+    wait(1m)
+    expect refusal_in(approve(late)) == (409, "already_ended")
+  })
+}
+
+test "whatever fails, an acknowledged approval is kept, and the list and its versions agree" {
+  with_server(() => {
+    (acme, bolt) = (new_partner("acme"), new_partner("bolt"))
+    asked = [ask(acme, ["10.0.0.0/25"]), ask(bolt, ["10.0.0.128/25"]), ask(bolt, ["10.0.0.7"])]
+    replies = simulate(() => tasks.map_index(3, i => approve(asked[i])))
+
+    is_live = asked.map(grant => status_of(grant) == "live")
+    for i, reply in replies {
+      if reply.end is :status(200) { expect is_live[i] }
+    }
+
+    expect not (is_live[0] and is_live[2])
+    expected: List<Text> = match (is_live[0], is_live[1], is_live[2]) {
+      (true, true, _) => ["10.0.0.0/24"]
+      (true, false, _) => ["10.0.0.0/25"]
+      (false, true, true) => ["10.0.0.7/32", "10.0.0.128/25"]
+      (false, true, false) => ["10.0.0.128/25"]
+      (false, false, true) => ["10.0.0.7/32"]
+      (false, false, false) => []
+    }
+
+    expect open_blocks() == expected and changes_since("0") == (expected, [])
+  })
+}
