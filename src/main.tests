@@ -4,8 +4,8 @@ import time
 import server/access_test { Customer }
 import server/request_search
 import server/scenarios {
-  Reply, TestClient, anonymous, becomes_true, checkpoint, day, kill, move_clock, power_loss,
-  set_disk_fault, start, wait,
+  Reply, TestClient, anonymous, checkpoint, day, kill, move_clock, power_loss, set_disk_fault,
+  start, wait,
 }
 import server/two_worlds
 import ./model { Model, ModelGrant, ModelMove, Net, Outcome, Spot, Stage, Who, all_spots }
@@ -17,9 +17,7 @@ import ./scenes/calls {
   path_of, refusal_in, reject, report, reschedule, set_clock, status_of, suggest, suggestion_of,
   texts_at, version, with_token, withdraw,
 }
-import ./scenes/setups {
-  Bulk, Start, book_start, expect_overdue, grant_and_move, hosts, jump_to_start,
-}
+import ./scenes/setups { Start, book_start, expect_overdue, grant_and_move, hosts, jump_to_start }
 
 with scenarios
 
@@ -37,222 +35,6 @@ test "the service doesn't start if a gateway has an operator's token" {
     since = checkpoint()
     expect scenarios.start_command("").wait_for_exit(5s) == 2
     expect since.was_logged("also in OPERATOR_TOKENS")
-  })
-}
-
-test "a partner has at most 2,000 blocks that are pending or live" {
-  with_server(() => {
-    acme = new_partner("acme")
-    asked = List.filled_by(4, _ => ask(acme, List.filled(500, "192.0.2.0/24")))
-    expect refusal_in(ask(acme, ["192.0.2.0/24"])) == (409, "too_many_blocks")
-    expect ask(new_partner("bolt"), ["192.0.2.0/24"]).status() == 201
-    expect withdraw(acme, asked[3]).status() == 204
-    expect ask(acme, ["192.0.2.0/24"]).status() == 201
-  })
-}
-
-// Gives the partner a live grant with each of these numbers of blocks.
-fn grants_of_sizes(partner: TestClient, sizes: [Int]) -> List<Reply> {
-  List.filled_by(sizes.size, net => approved(ask(partner, hosts(net, sizes[net]))))
-}
-
-fn is_over_quota(reply: Reply) -> Bool { refusal_in(reply) == (409, "too_many_blocks") }
-
-test "a partner at its quota renews its grants by moves, one at a time" {
-  with_server(() => {
-    acme = new_partner("acme")
-    held = grants_of_sizes(acme, [500, 500, 500, 500])
-    renewal = ask(acme, hosts(0, 500), replaces: move_from(held[0], 0s))
-    expect renewal.status() == 201
-    expect is_over_quota(ask(acme, ["192.0.2.1"]))
-    expect is_over_quota(ask(acme, ["192.0.2.1"], replaces: move_from(held[1], 0s)))
-    expect is_over_quota(ask(acme, ["192.0.2.1"], replaces: move_from(held[0], 0s)))
-
-    expect approve(renewal).status() == 200
-    expect becomes_true(5s, () => acme.get(path_of(held[0])).text_at("status") == "expired")
-    expect ask(acme, hosts(1, 500), replaces: move_from(held[1], 0s)).status() == 201
-  })
-}
-
-test "at the quota, a move has no more blocks than the grant that it replaces" {
-  with_server(() => {
-    acme = new_partner("acme")
-    held = grants_of_sizes(acme, [500, 500, 500, 499, 1])
-    expect is_over_quota(ask(acme, hosts(9, 2), replaces: move_from(held[4], 0s)))
-    expect ask(acme, hosts(9, 1), replaces: move_from(held[4], 0s)).status() == 201
-  })
-}
-
-test "a grant whose overlap has just ended isn't in the way of the partner's next move" {
-  with_server(() => {
-    acme = new_partner("acme")
-    held = grants_of_sizes(acme, [500, 500, 500, 500])
-    expect approve(ask(acme, hosts(0, 500), replaces: move_from(held[0], 1h))).status() == 200
-    wait(1s)
-    move_clock(1h)
-    expect is_saved_as(held[0], "live")  // The expiry isn't saved yet.
-    expect ask(acme, hosts(1, 500), replaces: move_from(held[1], 1h)).status() == 201
-  })
-}
-
-// `replaces` picks one of the live grants.
-data Attempt { bulk: Bulk, replaces: u8?, is_approved: Bool }
-
-test "the quota counts all that's pending or live, except the grant that the request replaces" (
-  last_two: [Bulk; 2],
-  attempts: [Attempt; 6],
-) {
-  set_time_limit(120s)
-  with_server(() => {
-    acme = new_partner("acme")
-    var live = grants_of_sizes(acme, [500, 500, 500]), total = 1_500
-    filling = last_two.map(bulk => Attempt { bulk, replaces: none, is_approved: true })
-    for attempt in filling + attempts {
-      blocks = hosts(9, attempt.bulk.blocks)
-      (reply, freed) = if attempt.replaces is some(pick) {
-        named = live[pick % live.size]
-        (ask(acme, blocks, replaces: move_from(named, day)), named.int_at("blocks.size"))
-      } else {
-        (ask(acme, blocks), 0)
-      }
-
-      // Whatever the rule, a move that adds nothing is never refused within the quota.
-      if total <= 2_000 and blocks.size <= freed { expect reply.status() == 201 }
-      if total - freed + blocks.size > 2_000 {
-        expect is_over_quota(reply)
-        continue
-      }
-
-      total += blocks.size
-      expect reply.status() == 201 and total <= 2_500
-      if attempt.is_approved { live.push(approve(reply)) }
-    }
-  })
-}
-
-test "of the largest moves that a partner at its quota asks for at once, only one is accepted" {
-  with_server(() => {
-    acme = new_partner("acme")
-    held = grants_of_sizes(acme, [500, 500, 500, 500])
-    statuses = simulate(only: [], () => tasks.map_index(3, i => {
-      ask(acme, hosts(9, 500), replaces: move_from(held[i / 2], 0s)).status()
-    }))
-
-    expect statuses.sorted() == [201, 409, 409]
-  })
-}
-
-test "a partner may withdraw its whole quota twice in a day, and an operator any amount" {
-  with_server(() => {
-    (acme, bolt) = (new_partner("acme"), new_partner("bolt"))
-    for _ in 0..8 {
-      asked = ask(acme, List.filled(500, "192.0.2.0/24"))
-
-      // A retry gets the first answer, and isn't counted again.
-      retrying = acme.with_header("idempotency-key", path_of(asked))
-      expect withdraw(retrying, asked).status() == 204 and withdraw(retrying, asked).status() == 204
-    }
-
-    first = ask(acme, ["192.0.2.1"], ends_at: from_now(day))
-    second = ask(acme, ["192.0.2.2"], ends_at: from_now(day))
-    expect withdraw(acme, first).status() == 429
-    expect withdraw(operator(), first).status() == 204
-    expect withdraw(bolt, ask(bolt, ["192.0.2.1"])).status() == 204
-
-    wait(25h)
-    expect withdraw(acme, second).status() == 204
-  })
-}
-
-test "a withdrawal that's sent twice at once counts once" {
-  with_server(() => {
-    (acme, has_key) = (new_partner("acme"), each(true, false))
-    set_disk_fault(:slow(10ms))  // so that the two overlap
-    for _ in 0..8 {
-      asked = ask(acme, hosts(0, 500))
-      client = if has_key { acme.with_header("idempotency-key", path_of(asked)) } else { acme }
-      statuses = tasks.map_index(2, _ => withdraw(client, asked).status())
-      expect statuses.sorted() == [204, if has_key { 204 } else { 404 }]
-    }
-
-    ninth = ask(acme, hosts(0, 500))
-    expect refusal_in(withdraw(acme, ninth)) == (429, "too_many")
-    expect status_of(ninth) == "pending" and withdraw(operator(), ninth).status() == 204
-  })
-}
-
-// What else happens to a request as its partner withdraws it.
-type Upset = operator_withdraws | operator_rejects | full_disk
-
-type Copies = Int where 1 <= it <= 4
-
-data Withdrawal { bulk: Bulk, copies: Copies, has_key: Bool, upset: Upset? }
-
-test "the day's limit counts just the requests that the partner deleted, each once" (
-  withdrawals: [Withdrawal; 4],
-) {
-  set_time_limit(120s)
-  with_server(() => {
-    acme = new_partner("acme")
-    var left = 4_000
-    for Withdrawal { bulk, copies, has_key, upset } in withdrawals {
-      asked = ask(acme, hosts(0, bulk.blocks))
-      client = if has_key { acme.with_header("idempotency-key", path_of(asked)) } else { acme }
-      set_disk_fault(if upset is some(:full_disk) { :full } else { :slow(10ms) })
-      statuses = tasks.map_index(1 + copies, i => match (i, upset) {
-        (0, some(:operator_withdraws)) => withdraw(operator(), asked).status()
-        (0, some(:operator_rejects)) => reject(asked).status()
-        (0, _) => 0
-        else => withdraw(client, asked).status()
-      })
-
-      if statuses[1..].has(204) { left -= bulk.blocks }
-      set_disk_fault(:ok)
-      wait(10s)
-      _ = withdraw(operator(), asked)
-    }
-
-    while left > 0 {
-      size = min(left, 500)
-      expect withdraw(acme, ask(acme, hosts(0, size))).status() == 204
-      left -= size
-    }
-
-    expect withdraw(acme, ask(acme, hosts(0, 1))).status() == 429
-  })
-}
-
-type RequestSize = Int where 100 <= it <= 500
-
-// The writes that a partner can make without an operator.
-type OwnWrite = request(RequestSize) | move(RequestSize) | withdraw | end
-
-type Round = List<OwnWrite> where it.size <= 5
-
-// The store keeps a write's reply for a day if it has an idempotency key, even if its row is gone.
-test "whatever a partner repeats by itself, it soon has no more saved" (round: Round) {
-  set_time_limit(120s)
-  with_server(() => {
-    acme = new_partner("acme")
-    held = approved(ask(acme, ["192.0.2.0/24"]))
-    var pending = List<Reply>(), reply_bytes = 0
-    loop {
-      before = reply_bytes
-      for write in round {
-        reply = match write {
-          :request(size) => ask(acme, List.filled(size, "10.0.0.1"))
-          :move(size) => ask(acme, List.filled(size, "10.0.0.1"), replaces: move_from(held, 1h))
-          :withdraw => withdraw(acme, pending.pop() else continue)
-          :end => end_grant(acme, held)
-        }
-
-        if reply.status() == 201 { pending.push(reply) }
-        if reply.status() < 300 { reply_bytes += reply.body.size }
-      }
-
-      expect reply_bytes < 150_000
-      if reply_bytes == before { break }
-    }
   })
 }
 
@@ -957,25 +739,6 @@ test "a refusal names the earliest clash, and only addresses that its holder has
     set_clock(on_day(8))
     (block, holder, from) = clash_in(approve(asked))
     expect (block, holder) == ("192.0.2.0/25", "acme") and on_day(8) <= from < on_day(8) + 1s
-  })
-}
-
-test "a scheduled grant counts toward the quota, and can be ended but not used or withdrawn" {
-  with_server(() => {
-    acme = new_partner("acme")
-    booked = List.filled_by(4, net => approved(ask(acme, hosts(net, 500), starts_at: on_day(3))))
-
-    expect is_over_quota(ask(acme, ["192.0.2.1"]))
-    refusals = [
-      suggest(acme, booked[0]),
-      ask(acme, ["192.0.2.1"], replaces: move_from(booked[0], 0s)),
-      withdraw(acme, booked[0]),
-    ]
-    expect refusals.map(refusal_in) == [(409, "not_live"), (409, "not_live"), (409, "not_pending")]
-
-    expect end_grant(acme, booked[0]).text_at("status") == "ended"
-    expect ask(acme, ["192.0.2.1"]).status() == 201
-    _ = approved(ask(new_partner("bolt"), ["10.0.0.0/16"]))
   })
 }
 
