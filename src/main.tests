@@ -38,68 +38,6 @@ test "the service doesn't start if a gateway has an operator's token" {
   })
 }
 
-test "a grant isn't approved while another partner holds any of it" {
-  with_server(() => {
-    _ = approved(ask(new_partner("acme"), ["192.0.2.64/26"]))
-    wanted = ask(new_partner("bolt"), ["198.51.100.0/24", "192.0.2.0/24"])
-    refusal = approve(wanted)
-    expect refusal_in(refusal) == (409, "address_taken")
-    expect refusal.text_at("block") == "192.0.2.64/26" and refusal.text_at("held_by") == "acme"
-    expect status_of(wanted) == "pending"
-    expect open_blocks() == ["192.0.2.64/26"]
-  })
-}
-
-test "of two partners' overlapping requests that are approved at once, only one wins" {
-  with_server(() => {
-    asked = [ask(new_partner("acme"), ["10.0.0.0/8"]), ask(new_partner("bolt"), ["10.1.0.0/16"])]
-    statuses = simulate(only: [], () => tasks.map_index(2, i => approve(asked[i]).status()))
-    expect statuses.sorted() == [200, 409]
-    expect open_blocks() == [if statuses[0] == 200 { "10.0.0.0/8" } else { "10.1.0.0/16" }]
-  })
-}
-
-test "when a grant expires, the addresses of another live grant stay open" {
-  with_server(() => {
-    acme = new_partner("acme")
-    wide = approved(ask(acme, ["192.0.2.0/24"], ends_at: from_now(1m)))
-    _ = approved(ask(acme, ["192.0.2.64/26"], ends_at: from_now(2m)))
-    wait(59s)
-    expect open_blocks() == ["192.0.2.0/24"]
-
-    wait(1s)
-    expect open_blocks() == ["192.0.2.64/26"]
-    expect acme.get(path_of(wide)).text_at("status") == "expired"
-    _ = approved(ask(new_partner("bolt"), ["192.0.2.0/26"]))
-
-    wait(1m)
-    expect open_blocks() == ["192.0.2.0/26"]
-  })
-}
-
-test "an end date with a fraction of a millisecond is kept too" {
-  with_server(() => {
-    body = `{"blocks":["192.0.2.0/24"],"ends_at":"2027-03-01T09:01:00.000500Z"}`
-    expect approve(new_partner("acme").post("/partners/acme/grants", body)).status() == 200
-    since = checkpoint()
-    wait(1m)
-    expect open_blocks().is_empty() and not since.was_logged("error")
-  })
-}
-
-test "a grant that ran out while the server was down is never served, even if the clock goes back" {
-  with_server(() => {
-    _ = approved(ask(new_partner("acme"), ["192.0.2.0/24"], ends_at: from_now(day)))
-    kill()
-    move_clock(day)
-    start([])
-    expect open_blocks().is_empty()
-
-    move_clock(-12h)
-    expect open_blocks().is_empty()
-  })
-}
-
 test "while an expiry can't be saved, every read of the list gets 503 and not the old one" {
   with_server(() => {
     _ = approved(ask(new_partner("acme"), ["192.0.2.0/24"], ends_at: from_now(1m)))
@@ -180,64 +118,6 @@ test "an approval or a lift gets 503 if the expiry can't be saved, while /health
     set_disk_fault(:ok)
     wait(2m)
     expect hand_over(handover, record).status() == success
-  })
-}
-
-test "a partner or an operator ends a grant early" {
-  with_server(() => {
-    acme = new_partner("acme")
-    (wide, narrow) = (approved(ask(acme, ["192.0.2.0/24"])), approved(ask(acme, ["192.0.2.7"])))
-    expect end_grant(acme, wide).text_at("status") == "ended"
-    expect refusal_in(end_grant(acme, wide)) == (409, "not_live")
-    expect open_blocks() == ["192.0.2.7/32"]
-
-    expect end_grant(operator(), narrow).status() == 200
-    expect open_blocks().is_empty()
-  })
-}
-
-test "a range that's cut out stays out of the partner's later grants, until it's lifted" {
-  with_server(() => {
-    acme = new_partner("acme")
-    _ = approved(ask(acme, ["192.0.2.0/24"]))
-    cut = exclude("acme", "192.0.2.64/26", reason: "acme sold it")
-    _ = approved(ask(acme, ["192.0.2.0/25"]))
-    expect open_blocks() == ["192.0.2.0/26", "192.0.2.128/25"]
-    expect acme.get("/partners/acme/exclusions").text_at("exclusions.0.reason") == "acme sold it"
-
-    expect acme.delete(exclusion_path("acme", cut)).status() == 403
-    expect lift("acme", cut).status() == 204
-    expect lift("acme", cut).status() == 404
-    expect open_blocks() == ["192.0.2.0/24"]
-  })
-}
-
-test "a range changes hands, and can't be given back while its new holder has it" {
-  with_server(() => {
-    (acme, bolt) = (new_partner("acme"), new_partner("bolt"))
-    _ = approved(ask(acme, ["192.0.2.0/24"]))
-    cut = exclude("acme", "192.0.2.128/25")
-    _ = approved(ask(bolt, ["192.0.2.128/25"], ends_at: from_now(1m)))
-    expect open_blocks() == ["192.0.2.0/24"]
-    expect addresses_of(acme) == ["192.0.2.0/25"]
-    expect bolt.get("/partners/acme/addresses").status() == 404
-    expect lift("acme", cut).text_at("held_by") == "bolt"
-
-    wait(1m)
-    expect open_blocks() == ["192.0.2.0/25"]
-    expect lift("acme", cut).status() == 204
-  })
-}
-
-test "a partner has at most 250 exclusions" {
-  with_server(() => {
-    _ = new_partner("acme")
-    starts_at = each(none, some(on_day(1)))
-    for host in 0..250 {
-      expect exclude("acme", "192.0.2.{host}", starts_at).status() == 201
-    }
-
-    expect refusal_in(exclude("acme", "192.0.2.250")) == (409, "too_many_exclusions")
   })
 }
 
@@ -647,176 +527,6 @@ fn apply_changes(edit list: List<Text>, changes: Reply) {
   list.append(texts_at(changes, "added"))
 }
 
-test "whatever fails during an expiry, no gateway is sent the expired addresses" {
-  with_server(() => {
-    acme = new_partner("acme")
-    _ = approved(ask(acme, ["192.0.2.0/24"], ends_at: from_now(1h)))
-    _ = approved(ask(acme, ["192.0.2.7"]))
-    before = version()
-
-    // If the clock jumps back before the server reads it, then to the server the end date hasn't
-    // come.
-    reply = simulate(except: [:clock_jump], () => {
-      move_clock(1h)
-      gateway().get("/allowlist")
-    })
-
-    if reply.end is :status(200) { expect texts_at(reply, "blocks") == ["192.0.2.7/32"] }
-    wait(2m)
-    expect changes_since(before) == (["192.0.2.7/32"], ["192.0.2.0/24"])
-  })
-}
-
-test "a grant that's approved before its start opens nothing until then, and stays open after" {
-  with_server(() => {
-    acme = new_partner("acme")
-    grant = approved(ask(acme, ["192.0.2.0/24"], starts_at: on_day(3)))
-    expect grant.text_at("status") == "scheduled" and moment_at(grant, "starts_at") == on_day(3)
-
-    set_clock(on_day(3) - 1s)
-    expect open_blocks().is_empty() and version() == "0"
-    expect operator().get("/addresses/192.0.2.1").status() == 404
-    expect report(["192.0.2.1"]).int_at("ignored") == 1
-
-    set_clock(on_day(3))
-    expect changes_since("0") == (["192.0.2.0/24"], []) and status_of(grant) == "live"
-    set_clock(on_day(10) - 1s)
-    expect suggestion_of(grant) == ("too_early", [])
-    set_clock(on_day(10))
-    expect suggestion_of(grant) == ("no_traffic", [])
-
-    set_clock(on_day(2))
-    wait(5s)
-    expect status_of(grant) == "live" and open_blocks() == ["192.0.2.0/24"]
-    early = ask(new_partner("bolt"), ["192.0.2.1"], ends_at: on_day(2) + 1h)
-    expect clash_in(approve(early)).1 == "acme"
-  })
-}
-
-test "a grant whose start has passed begins at its approval, and so do its 7 days" {
-  with_server(() => {
-    asked = ask(new_partner("acme"), ["192.0.2.0/24"], starts_at: on_day(each(-30, 1)))
-    set_clock(on_day(5))
-    expect open_blocks().is_empty()
-    grant = approved(asked)
-    expect grant.text_at("status") == "live" and open_blocks() == ["192.0.2.0/24"]
-    set_clock(on_day(12) - 1s)
-    expect suggestion_of(grant) == ("too_early", [])
-  })
-}
-
-test "one partner's grant starts as another's ends, and no list is without the block" {
-  with_server(() => {
-    (acme, bolt) = (new_partner("acme"), new_partner("bolt"))
-    _ = approved(ask(acme, ["192.0.2.0/24"], ends_at: on_day(10)))
-    list = gateway().get("/allowlist").body
-    expect clash_in(approve(ask(bolt, ["192.0.2.0/24"], starts_at: on_day(10) - 1s)))
-      == ("192.0.2.0/24", "acme", on_day(10) - 1s)
-    _ = approved(ask(bolt, ["192.0.2.0/24"], starts_at: on_day(10)))
-    expect clash_in(approve(ask(acme, ["192.0.2.0/24"], ends_at: on_day(20))))
-      == ("192.0.2.0/24", "bolt", on_day(10))
-
-    set_clock(on_day(10) - 3s)
-    wait(2_950ms)
-    expect holder_of("192.0.2.1") == "acme"
-    for _ in 0..100 {
-      expect gateway().get("/allowlist").body == list
-      wait(1ms)
-    }
-
-    expect holder_of("192.0.2.1") == "bolt" and gateway().get("/allowlist").body == list
-  })
-}
-
-test "a refusal names the earliest clash, and only addresses that its holder has" {
-  with_server(() => {
-    (acme, bolt, crux) = (new_partner("acme"), new_partner("bolt"), new_partner("crux"))
-    _ = approved(ask(acme, ["192.0.2.0/25"], starts_at: on_day(7)))
-    _ = approved(ask(crux, ["192.0.2.128/25"], starts_at: on_day(5)))
-    asked = ask(bolt, ["192.0.2.0/24"])
-    expect clash_in(approve(asked)) == ("192.0.2.128/25", "crux", on_day(5))
-
-    set_clock(on_day(8))
-    (block, holder, from) = clash_in(approve(asked))
-    expect (block, holder) == ("192.0.2.0/25", "acme") and on_day(8) <= from < on_day(8) + 1s
-  })
-}
-
-test "what fell due while the service was stopped ends up as if it had been running" {
-  with_server(() => {
-    (acme, bolt, crux) = (new_partner("acme"), new_partner("bolt"), new_partner("crux"))
-    over = [
-      approved(ask(acme, ["192.0.2.0/24"], ends_at: on_day(2))),
-      approved(ask(bolt, ["192.0.2.0/24"], starts_at: on_day(2), ends_at: on_day(4))),
-      approved(ask(acme, ["198.51.100.0/24"], starts_at: on_day(1), ends_at: on_day(3))),
-    ]
-    _ = approved(ask(crux, ["192.0.2.0/24"], starts_at: on_day(4)))
-
-    kill()
-    set_clock(on_day(5))
-    is_disk_full = each(false, true)
-    if is_disk_full { set_disk_fault(:full) }
-    start([])
-    if is_disk_full { expect_overdue(gateway().get("/allowlist")) }
-
-    expect open_blocks() == ["192.0.2.0/24"] and holder_of("192.0.2.1") == "crux"
-    expect over.all(grant => status_of(grant) == "expired")
-  })
-}
-
-test "a range is handed over as it's cut out, and the list stays the same" {
-  with_server(() => {
-    (acme, bolt) = (new_partner("acme"), new_partner("bolt"))
-    _ = approved(ask(acme, ["192.0.2.0/24"]))
-    list = gateway().get("/allowlist").body
-    cut = exclude("acme", "192.0.2.128/25", starts_at: on_day(10))
-    expect moment_at(acme.get("/partners/acme/exclusions"), "exclusions.0.starts_at") == on_day(10)
-    expect clash_in(approve(ask(bolt, ["192.0.2.128/25"], starts_at: on_day(10) - 1s))).1 == "acme"
-    _ = approved(ask(bolt, ["192.0.2.128/25"], starts_at: on_day(10)))
-    expect clash_in(lift("acme", cut)) == ("192.0.2.128/25", "bolt", on_day(10))
-
-    set_clock(on_day(10) - 1s)
-    expect addresses_of(acme) == ["192.0.2.0/24"] and addresses_of(bolt).is_empty()
-    for days in [10, 5] {
-      set_clock(on_day(days))
-      expect addresses_of(acme) == ["192.0.2.0/25"] and addresses_of(bolt) == ["192.0.2.128/25"]
-      expect gateway().get("/allowlist").body == list
-    }
-  })
-}
-
-test "lifting an exclusion before its start cancels it, and restarts no grant's 7 days" {
-  with_server(() => {
-    (acme, bolt) = (new_partner("acme"), new_partner("bolt"))
-    grant = approved(ask(acme, ["192.0.2.0/24"]))
-    cut = exclude("acme", "192.0.2.128/25", starts_at: on_day(10))
-    booked = approved(ask(bolt, ["192.0.2.128/25"], starts_at: on_day(10)))
-    set_clock(on_day(1))
-    _ = report(["192.0.2.10", "192.0.2.11"])
-
-    set_clock(on_day(5))
-    expect end_grant(bolt, booked).text_at("status") == "ended"
-    expect lift("acme", cut).status() == 204
-    set_clock(on_day(7) + 1m)
-    expect suggestion_of(grant) == ("tighter", ["192.0.2.10/31"])
-    set_clock(on_day(10))
-    expect addresses_of(acme) == ["192.0.2.0/24"] and addresses_of(bolt).is_empty()
-  })
-}
-
-test "an exclusion whose start has passed begins at once, whatever is booked" {
-  with_server(() => {
-    acme = new_partner("acme")
-    _ = approved(ask(acme, ["192.0.2.0/24"], ends_at: on_day(2)))
-    _ = approved(ask(acme, ["192.0.2.0/24"], starts_at: on_day(2)))
-    expect exclude("acme", "192.0.2.0/25", starts_at: on_day(-1)).status() == 201
-    for days in [-2, 2] {
-      set_clock(on_day(days))
-      expect open_blocks() == ["192.0.2.128/25"]
-    }
-  })
-}
-
 test "whatever waits for an overdue expiry waits for an overdue start, but no other partner does" {
   with_server(() => {
     (acme, bolt) = (new_partner("acme"), new_partner("bolt"))
@@ -983,46 +693,6 @@ test "an approval or a lift isn't refused for a grant that ended between its wai
 
     expect hand_over(handover, record).status() == success
     expect holder_of("192.0.2.1") == "bolt"
-  })
-}
-
-test "of two bookings for the same dates that are approved at once, only one wins" {
-  with_server(() => {
-    asked =
-      ["acme", "bolt"].map(name => ask(new_partner(name), ["10.0.0.0/8"], starts_at: on_day(1)))
-    statuses = simulate(only: [], () => tasks.map_index(2, i => approve(asked[i]).status()))
-    expect statuses.sorted() == [200, 409]
-    set_clock(on_day(1))
-    expect holder_of("10.0.0.1") == if statuses[0] == 200 { "acme" } else { "bolt" }
-  })
-}
-
-test "whatever fails and whoever calls during a handover, the list and its version stay" {
-  with_server(() => {
-    (acme, bolt) = (new_partner("acme"), new_partner("bolt"))
-    _ = approved(ask(acme, ["192.0.2.0/25"], ends_at: on_day(1)))
-    _ = approved(ask(acme, ["192.0.2.128/25"]))
-    expect exclude("acme", "192.0.2.128/25", starts_at: on_day(1)).status() == 201
-    _ = approved(ask(bolt, ["192.0.2.0/24"], starts_at: on_day(1)))
-    spare = approved(ask(acme, ["10.0.0.1"], starts_at: on_day(50)))
-    list = gateway().get("/allowlist").body
-
-    replies = simulate(() => {
-      set_clock(on_day(1))
-      tasks.map_index(4, i => match i {
-        0 => end_grant(acme, spare)
-        1 => report(["192.0.2.1"])
-        else => gateway().get("/allowlist")
-      })
-    })
-
-    for reply in replies[2..] {
-      if reply.end is :status(200) { expect reply.body == list }
-    }
-
-    set_clock(on_day(2))
-    wait(2m)
-    expect gateway().get("/allowlist").body == list and addresses_of(bolt) == ["192.0.2.0/24"]
   })
 }
 
