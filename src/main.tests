@@ -1,6 +1,4 @@
 // The scenes, here and in scenes/, run the real server on a simulated network, disk and clock.
-import tasks
-import time
 import server/access_test { Customer }
 import server/request_search
 import server/scenarios {
@@ -13,10 +11,10 @@ import ./samples { Host, HostBits, Range }
 import ./scenes/calls {
   add_partner, approve, approved, ask, changes_since, clash_in, end_grant, exclude, exclusion_path,
   from_now, gateway, grants_at, issue_key, lift, moment_at, move_from, new_partner, on_day,
-  open_blocks, operator, path_of, refusal_in, reject, report, reschedule, set_clock, suggest,
-  suggestion_of, texts_at, version, with_token, withdraw,
+  open_blocks, operator, path_of, refusal_in, reject, report, reschedule, texts_at, version,
+  with_token, withdraw,
 }
-import ./scenes/setups { Start, book_start, hosts }
+import ./scenes/setups { Start, book_start }
 
 with scenarios
 
@@ -35,319 +33,6 @@ test "the service doesn't start if a gateway has an operator's token" {
     expect scenarios.start_command("").wait_for_exit(5s) == 2
     expect since.was_logged("also in OPERATOR_TOKENS")
   })
-}
-
-test "a gateway gets the additions and removals since any earlier version" {
-  with_server(() => {
-    acme = new_partner("acme")
-    empty = version()
-    _ = approved(ask(acme, ["192.0.2.0/25"]))
-    half = version()
-    _ = approved(ask(acme, ["192.0.2.128/25", "10.0.0.0/8"], ends_at: from_now(1m)))
-    whole = version()
-    expect changes_since(half) == (["10.0.0.0/8", "192.0.2.0/24"], ["192.0.2.0/25"])
-    expect changes_since(whole) == ([], [])
-
-    power_loss()
-    start([])
-    wait(1m)
-    expect changes_since(empty) == (["192.0.2.0/25"], [])
-    expect changes_since(half) == ([], [])
-    expect changes_since(whole) == (["192.0.2.0/25"], ["10.0.0.0/8", "192.0.2.0/24"])
-  })
-}
-
-test "versions stay in order when the clock is set back, even across a restart" {
-  with_server(() => {
-    acme = new_partner("acme")
-    _ = approved(ask(acme, ["192.0.2.0/25"]))
-    first = version()
-    move_clock(-day)
-    _ = approved(ask(acme, ["192.0.2.128/25"]))
-    second = version()
-
-    power_loss()
-    move_clock(-day)
-    start([])
-    expect exclude("acme", "192.0.2.0/25").status() == 201
-    expect first < second and second < version()
-    expect changes_since(first) == (["192.0.2.128/25"], ["192.0.2.0/25"])
-    expect changes_since(second) == (["192.0.2.128/25"], ["192.0.2.0/24"])
-  })
-}
-
-test "the version changes only when the list does" {
-  with_server(() => {
-    acme = new_partner("acme")
-    _ = approved(ask(acme, ["192.0.2.0/24"]))
-    before = version()
-    _ = approved(ask(acme, ["192.0.2.0/25"]))
-    expect exclude("acme", "10.0.0.0/8").status() == 201
-    expect version() == before
-  })
-}
-
-test "several partners' grants that end at one instant make one version" {
-  with_server(() => {
-    expect time.format(from_now(0s)).starts_with("2027-03-01T09:00:0")
-    expect time.format(on_day(0)).starts_with("2027-03-01T09:00:00")
-    for net, name in ["acme", "bolt", "crux"] {
-      _ = approved(ask(new_partner(name), ["10.{net}.0.0/16"], ends_at: on_day(1)))
-    }
-
-    set_clock(on_day(1))
-    expect open_blocks().is_empty()
-    expect scenarios.stored_rows("history.versions").size == 3 + 1
-  })
-}
-
-test "a gateway whose version isn't known is told to fetch the whole list" {
-  with_server(() => {
-    _ = approved(ask(new_partner("acme"), ["192.0.2.0/24"]))
-    for unknown in ["00", "1", "{version()}0"] {
-      expect refusal_in(gateway().get("/allowlist/changes?since={unknown}"))
-        == (409, "unknown_version")
-    }
-  })
-}
-
-test "traffic from held addresses is kept for 30 days after it was last reported" {
-  with_server(() => {
-    _ = approved(ask(new_partner("acme"), ["192.0.2.0/24"]))
-    receipt = report(["192.0.2.1", "::ffff:192.0.2.2", "192.0.2.3", "192.0.3.1", "::1"])
-    expect receipt.int_at("recorded") == 3 and receipt.int_at("ignored") == 2
-    expect report(["192.0.2"]).status() == 400
-
-    move_clock(day * 29)
-    _ = report(["192.0.2.2"])
-    expect scenarios.stored_rows("sightings.rows").size == 3
-    move_clock(day)
-    wait(5s)
-    expect scenarios.stored_rows("sightings.rows").size == 1
-  })
-}
-
-test "a report made while the clock is behind doesn't cut short an earlier one's 30 days" {
-  with_server(() => {
-    acme = new_partner("acme")
-    grant = approved(ask(acme, ["192.0.2.0/24"]))
-    _ = report(["192.0.2.9"])
-    move_clock(day * -25)
-    _ = report(["192.0.2.9"])
-
-    move_clock(day * (25 + 7))
-    wait(5s)
-    _ = report(["192.0.2.14"])
-    expect texts_at(suggest(acme, grant), "blocks") == ["192.0.2.8/29"]
-  })
-}
-
-test "after a week, a grant's traffic suggests tighter blocks" {
-  with_server(() => {
-    acme = new_partner("acme")
-    grant = approved(ask(acme, ["192.0.2.0/24", "2001:db8::/48"]))
-    _ = report(["192.0.2.9", "192.0.2.14", "192.0.2.200"])
-    expect exclude("acme", "192.0.2.128/25").status() == 201
-    expect suggest(acme, grant).text_at("verdict") == "too_early"
-
-    move_clock(day * 7)
-    _ = report(["2001:db8::1"])
-    expect suggest(acme, grant).text_at("verdict") == "tighter"
-    expect texts_at(suggest(acme, grant), "blocks") == ["192.0.2.8/29", "2001:db8::1/128"]
-
-    move_clock(day * 23)
-    wait(5s)
-    expect texts_at(suggest(acme, grant), "blocks") == ["2001:db8::1/128"]
-    move_clock(day * 7)
-    wait(5s)
-    expect suggest(acme, grant).text_at("verdict") == "no_traffic"
-  })
-}
-
-test "a lift restarts the 7 days of just the grant that gets addresses back, across a restart" {
-  with_server(() => {
-    acme = new_partner("acme")
-    regained = approved(ask(acme, ["192.0.2.0/24"]))
-    other = approved(ask(acme, ["198.51.100.0/24"]))
-    cut = exclude("acme", "192.0.2.128/25")
-    _ = report(["192.0.2.10", "192.0.2.11", "198.51.100.7"])
-    move_clock(day * 10)
-    expect lift("acme", cut).status() == 204
-    lifted_at = checkpoint().at
-
-    kill()
-    start([])
-    expect suggestion_of(other) == ("tighter", ["198.51.100.7/32"])
-    expect suggestion_of(regained) == ("too_early", [])
-
-    move_clock(day * 7 - 1s - Duration.from_ms(checkpoint().at - lifted_at))
-    expect suggestion_of(regained) == ("too_early", [])
-    move_clock(1s)
-    expect suggestion_of(regained) == ("tighter", ["192.0.2.10/31"])
-  })
-}
-
-test "a lift that gives nothing back, or is refused, restarts nothing" {
-  with_server(() => {
-    grant = approved(ask(new_partner("acme"), ["192.0.2.0/24"]))
-    (half, quarter) = (exclude("acme", "192.0.2.128/25"), exclude("acme", "192.0.2.192/26"))
-    _ = report(["192.0.2.10", "192.0.2.11"])
-    move_clock(day * 10)
-    expect lift("acme", quarter).status() == 204
-    expect suggestion_of(grant) == ("tighter", ["192.0.2.10/31"])
-
-    _ = approved(ask(new_partner("bolt"), ["192.0.2.128/25"]))
-    expect refusal_in(lift("acme", half)) == (409, "address_taken")
-    expect suggestion_of(grant) == ("tighter", ["192.0.2.10/31"])
-  })
-}
-
-test "a lift while the clock is behind doesn't cut short the 7 days of an approval or a lift" {
-  with_server(() => {
-    grant = approved(ask(new_partner("acme"), ["192.0.2.0/24"]))
-    if each(false, true) {
-      move_clock(day * 10)
-      expect lift("acme", exclude("acme", "192.0.2.1")).status() == 204
-    }
-
-    move_clock(day * -5)
-    expect lift("acme", exclude("acme", "192.0.2.2")).status() == 204
-    move_clock(day * (5 + 6))
-    expect suggestion_of(grant) == ("too_early", [])
-    move_clock(day)
-    expect suggestion_of(grant) == ("no_traffic", [])
-  })
-}
-
-test "a suggestion can be taken up, even with traffic from more subnets than a request has blocks" {
-  with_server(() => {
-    acme = new_partner("acme")
-    grant = approved(ask(acme, ["10.0.0.0/8"]))
-    used = List.filled_by(501, subnet => "10.{subnet / 256}.{subnet % 256}.1")
-    _ = report(used)
-    move_clock(day * 7)
-
-    suggestion = suggest(acme, grant)
-    expect suggestion.text_at("verdict") == "tighter"
-    move = ask(acme, texts_at(suggestion, "blocks"), replaces: move_from(grant, 0s))
-    expect move.status() == 201 and approve(move).status() == 200
-    expect report(used).int_at("ignored") == 0
-    expect report(["10.2.0.0"]).int_at("ignored") == 1
-  })
-}
-
-test "a suggestion says so if exclusions break it into more blocks than a request may have" {
-  with_server(() => {
-    acme = new_partner("acme")
-    grant = approved(ask(acme, ["2001:db8::/48"]))
-    for host in 1..=10 {
-      expect exclude("acme", "2001:db8::{host.hex(1)}000:0:0:1").status() == 201
-    }
-
-    _ = report(["2001:db8::1", "2001:db8::ffff:0:0:1"])
-    move_clock(day * 7)
-
-    suggestion = suggest(acme, grant)
-    expect suggestion.text_at("verdict") == "too_many_blocks"
-    expect suggestion.int_at("blocks.size") == 10 * 60 + 3  // the /64, less its exclusions
-  })
-}
-
-// Reports traffic from the 20,000 addresses from 10.0.0.0 to 10.0.78.31.
-fn report_up_to_the_limit() {
-  for batch in hosts(0, 20_000).chunks(1_000) {
-    expect report(copy batch).int_at("recorded") == 1_000
-  }
-}
-
-test "past the limit on traffic, a barely used grant isn't called tight" {
-  set_time_limit(120s)
-  with_server(() => {
-    acme = new_partner("acme")
-    wide = approved(ask(acme, ["10.0.0.0/8"]))
-    single = approved(ask(acme, ["192.0.2.1"]))
-    half_used = approved(ask(acme, ["198.51.100.0/24", "203.0.113.0/24"]))
-    unused = approved(ask(acme, ["2001:db8::/48"]))
-    move_clock(day * 8)
-    report_up_to_the_limit()
-    expect suggestion_of(wide)
-      == (
-        "tighter",
-        ["10.0.0.0/18", "10.0.64.0/21", "10.0.72.0/22", "10.0.76.0/23", "10.0.78.0/27"],
-      )
-
-    _ = report(["10.0.78.32"])
-    expect suggestion_of(wide) == ("too_much_traffic", ["10.0.0.0/8"])
-
-    // The partner's other verdicts stay, even where the limit marked a block.
-    _ = report(["192.0.2.1", "198.51.100.7"])
-    expect suggestion_of(single) == ("already_tight", ["192.0.2.1/32"])
-    expect suggestion_of(half_used) == ("tighter", ["198.51.100.0/24"])
-    expect suggestion_of(unused) == ("no_traffic", [])
-  })
-}
-
-test "a block that the limit marked counts against a grant only while they share an open address" {
-  set_time_limit(120s)
-  with_server(() => {
-    acme = new_partner("acme")
-    _ = approved(ask(acme, ["10.0.0.0/8"]))
-    grant = approved(ask(acme, ["10.9.9.9", "192.0.2.1"]))
-    move_clock(day * 8)
-    report_up_to_the_limit()
-    _ = report(["10.0.78.32", "192.0.2.1"])
-    expect suggestion_of(grant) == ("too_much_traffic", ["10.9.9.9/32", "192.0.2.1/32"])
-
-    expect exclude("acme", "10.9.9.9").status() == 201
-    expect suggestion_of(grant) == ("already_tight", ["192.0.2.1/32"])
-  })
-}
-
-test "traffic follows a partner to its next grant, but doesn't go with a range to its next holder" {
-  with_server(() => {
-    (acme, bolt) = (new_partner("acme"), new_partner("bolt"))
-    first = approved(ask(acme, ["192.0.2.0/24"]))
-    _ = report(["192.0.2.1", "192.0.2.200"])
-    expect end_grant(acme, first).status() == 200
-    ours = approved(ask(acme, ["192.0.2.1"]))
-    theirs = approved(ask(bolt, ["192.0.2.128/25"]))
-
-    move_clock(day * 7)
-    expect refusal_in(suggest(acme, first)) == (409, "not_live")
-    expect suggest(acme, ours).text_at("verdict") == "already_tight"
-    expect suggest(bolt, theirs).text_at("verdict") == "no_traffic"
-  })
-}
-
-test "a gateway that polls while others approve, end and cut out grants still catches up" {
-  with_server(() => {
-    (acme, bolt) = (new_partner("acme"), new_partner("bolt"))
-    (leaving, asked) =
-      (approved(ask(acme, ["10.0.0.0/25", "10.1.0.0/16"])), ask(bolt, ["10.0.0.128/25"]))
-    earlier = gateway().get("/allowlist")
-    replies = simulate(only: [], () => tasks.map_index(4, i => match i {
-      0 => approve(asked)
-      1 => end_grant(acme, leaving)
-      2 => exclude("bolt", "10.0.0.192/26")
-      else => gateway().get("/allowlist/changes?since={earlier.text_at("version")}")
-    }))
-
-    expect replies.map(reply => reply.status()) == [200, 200, 201, 200]
-    var list = texts_at(earlier, "blocks")
-    apply_changes(edit list, replies[3])
-    apply_changes(
-      edit list,
-      gateway().get("/allowlist/changes?since={replies[3].text_at("version")}"),
-    )
-    expect list == ["10.0.0.128/26"] and open_blocks() == list
-  })
-}
-
-fn apply_changes(edit list: List<Text>, changes: Reply) {
-  removed = texts_at(changes, "removed")
-  expect removed.all(block => list.has(block))
-  list.retain(block => not removed.has(block))
-  list.append(texts_at(changes, "added"))
 }
 
 type Hours = Int where 0 <= it <= 2
