@@ -45,6 +45,10 @@ pub fn new_partner(id: Str) -> TestClient {
 
 pub fn issue_key(partner: Str) -> Reply { operator().post("/partners/{partner}/keys", "") }
 
+pub fn revoke_key(partner: Str, key: Reply, caller: TestClient = operator()) -> Reply {
+  caller.delete("/partners/{partner}/keys/{key.text_at("id")}")
+}
+
 pub data Replaced { grant: Text, overlap: Duration }
 
 pub fn move_from(grant: Reply, overlap: Duration) -> Replaced {
@@ -137,7 +141,9 @@ pub fn exclusion_path(partner: Str, cut: Reply) -> Text {
   "/partners/{partner}/exclusions/{cut.text_at("id")}"
 }
 
-pub fn lift(partner: Str, cut: Reply) -> Reply { operator().delete(exclusion_path(partner, cut)) }
+pub fn lift(partner: Str, cut: Reply, caller: TestClient = operator()) -> Reply {
+  caller.delete(exclusion_path(partner, cut))
+}
 
 pub fn open_blocks() -> List<Text> { texts_at(gateway().get("/allowlist"), "blocks") }
 
@@ -156,8 +162,8 @@ pub fn addresses_of(partner: TestClient) -> List<Text> {
 
 pub fn holder_of(address: Str) -> Text { operator().get("/addresses/{address}").text_at("partner") }
 
-pub fn report(addresses: List<Text>) -> Reply {
-  gateway().post("/traffic", json.object().put("addresses", addresses).finish())
+pub fn report(addresses: List<Text>, caller: TestClient = gateway()) -> Reply {
+  caller.post("/traffic", json.object().put("addresses", addresses).finish())
 }
 
 pub fn suggest(caller: TestClient, grant: Reply) -> Reply {

@@ -2,8 +2,8 @@
 import server/scenarios
 import ../main { with_server }
 import ./calls {
-  addresses_of, approved, ask, end_grant, exclude, exclusion_path, lift, new_partner, on_day,
-  open_blocks, refusal_in, report, set_clock, suggestion_of,
+  addresses_of, approved, ask, end_grant, exclude, lift, new_partner, on_day, open_blocks,
+  refusal_in, report, set_clock, suggestion_of,
 }
 
 with scenarios
@@ -17,7 +17,7 @@ test "a range that's cut out stays out of the partner's later grants, until it's
     expect open_blocks() == ["192.0.2.0/26", "192.0.2.128/25"]
     expect acme.get("/partners/acme/exclusions").text_at("exclusions.0.reason") == "acme sold it"
 
-    expect acme.delete(exclusion_path("acme", cut)).status() == 403
+    expect lift("acme", cut, caller: acme).status() == 403
     expect lift("acme", cut).status() == 204
     expect lift("acme", cut).status() == 404
     expect open_blocks() == ["192.0.2.0/24"]

@@ -3,7 +3,7 @@ import tasks
 import server/scenarios { anonymous, kill, start, wait }
 import ../main { with_server }
 import ./calls {
-  add_partner, ask, grants_at, issue_key, new_partner, operator, refusal_in, with_token,
+  add_partner, ask, grants_at, issue_key, new_partner, operator, refusal_in, revoke_key, with_token,
 }
 
 with scenarios
@@ -38,7 +38,7 @@ test "a partner's key works until it's revoked, and isn't stored" {
     expect acme.get("/partners/acme/keys").int_at("keys.size") == 2
     expect scenarios.count_writes_containing(issued.text_at("key")) == 0
 
-    expect operator().delete("/partners/acme/keys/{issued.text_at("id")}").status() == 204
+    expect revoke_key("acme", issued).status() == 204
     expect acme.get("/partners/acme").status() == 401
     expect other_key.get("/partners/acme").status() == 200
     expect issue_key("nobody").status() == 404
@@ -54,7 +54,7 @@ test "a key that's revoked while its request is arriving changes nothing" {
       () => ask(slow, ["192.0.2.0/24"]),
       () => {
         wait(200ms)
-        operator().delete("/partners/acme/keys/{issued.text_at("id")}")
+        revoke_key("acme", issued)
       },
     )
 

@@ -5,8 +5,9 @@ import server/scenarios { Reply, TestClient, anonymous, day, move_clock, set_dis
 import server/two_worlds
 import ../main { with_server }
 import ./calls {
-  add_partner, approved, ask, end_grant, exclude, exclusion_path, from_now, gateway, issue_key,
-  move_from, new_partner, on_day, operator, path_of, reject, report, reschedule, with_token,
+  add_partner, approved, ask, end_grant, exclude, from_now, gateway, issue_key, lift, move_from,
+  new_partner, on_day, operator, path_of, reject, report, reschedule, revoke_key, with_token,
+  withdraw,
 }
 import ./setups { Start, book_start }
 
@@ -130,7 +131,7 @@ test "no route tells a partner that another's grant has reached its end date" {
     (ours, waiting) =
       (approved(ask(bolt, ["192.0.2.0/26"])), ask(bolt, ["10.0.0.1"], ends_at: from_now(day)))
     _ = report(["192.0.2.1"])
-    (cut, key) = (exclude("bolt", "192.0.2.0/30"), issue_key("bolt").text_at("id"))
+    (cut, key) = (exclude("bolt", "192.0.2.0/30"), issue_key("bolt"))
     _ = worlds.secretly_either(
       owner: operator(),
       outsiders: [bolt],
@@ -144,9 +145,9 @@ test "no route tells a partner that another's grant has reached its end date" {
     _ = reject(waiting, caller: bolt)
     _ = reschedule(bolt, waiting, on_day(10))
     _ = end_grant(bolt, ours)
-    for path in [path_of(waiting), exclusion_path("bolt", cut), "/partners/bolt/keys/{key}"] {
-      _ = bolt.delete(path)
-    }
+    _ = withdraw(bolt, waiting)
+    _ = lift("bolt", cut, caller: bolt)
+    _ = revoke_key("bolt", key, caller: bolt)
   })
 }
 
@@ -158,7 +159,7 @@ test "no route tells a partner that another's grant or exclusion has reached its
     ours = approved(ask(bolt, ["10.0.0.0/24"]))
     booked = approved(ask(bolt, ["10.0.1.0/24"], starts_at: on_day(30)))
     _ = report(["10.0.0.1"])
-    (cut, key) = (exclude("bolt", "10.0.0.0/30"), issue_key("bolt").text_at("id"))
+    (cut, key) = (exclude("bolt", "10.0.0.0/30"), issue_key("bolt"))
     _ = worlds.secretly_either(
       owner: operator(),
       outsiders: [bolt],
@@ -171,10 +172,11 @@ test "no route tells a partner that another's grant or exclusion has reached its
     _ = ask(bolt, ["198.51.100.0/24"], starts_at: on_day(10))
     _ = ask(bolt, ["198.51.100.0/24"], replaces: move_from(ours, 1h))
     for days in [20, 40] { _ = reschedule(bolt, booked, on_day(days)) }
-    for action in ["reject", "end"] { _ = bolt.post("{path_of(booked)}/{action}", "") }
-    for path in [path_of(booked), exclusion_path("bolt", cut), "/partners/bolt/keys/{key}"] {
-      _ = bolt.delete(path)
-    }
+    _ = reject(booked, caller: bolt)
+    _ = end_grant(bolt, booked)
+    _ = withdraw(bolt, booked)
+    _ = lift("bolt", cut, caller: bolt)
+    _ = revoke_key("bolt", key, caller: bolt)
   })
 }
 
@@ -207,7 +209,7 @@ test "a partner can't tell whether another exists" {
     asked = ask(bolt, ["192.0.2.0/24"])
     for outsider in [bolt, anonymous()] {
       _ = reschedule(outsider, asked, on_day(1))
-      _ = outsider.post("/traffic", `{"addresses":["192.0.2.1"]}`)
+      _ = report(["192.0.2.1"], caller: outsider)
     }
 
     worlds.also_get(["/partners/acme", "/partners/acme/grants", "/partners/acme/addresses"])

@@ -17,11 +17,11 @@ fn grants_of_sizes(partner: TestClient, sizes: [Int]) -> List<Reply> {
 
 fn is_over_quota(reply: Reply) -> Bool { refusal_in(reply) == (409, "too_many_blocks") }
 
-test "a partner has at most 2,000 blocks that are pending or live" {
+test "a partner has at most 2,000 blocks that are pending, scheduled or live" {
   with_server(() => {
     acme = new_partner("acme")
     asked = List.filled_by(4, _ => ask(acme, List.filled(500, "192.0.2.0/24")))
-    expect refusal_in(ask(acme, ["192.0.2.0/24"])) == (409, "too_many_blocks")
+    expect is_over_quota(ask(acme, ["192.0.2.0/24"]))
     expect ask(new_partner("bolt"), ["192.0.2.0/24"]).status() == 201
     expect withdraw(acme, asked[3]).status() == 204
     expect ask(acme, ["192.0.2.0/24"]).status() == 201
@@ -87,7 +87,7 @@ test "a grant whose overlap has just ended isn't in the way of the partner's nex
 // `replaces` picks one of the live grants.
 data Attempt { bulk: Bulk, replaces: u8?, is_approved: Bool }
 
-test "the quota counts all that's pending or live, except the grant that the request replaces" (
+test "the quota counts all that's pending, scheduled or live, but not what a move replaces" (
   last_two: [Bulk; 2],
   attempts: [Attempt; 6],
 ) {

@@ -3,8 +3,8 @@ import tasks
 import server/scenarios { day, kill, move_clock, start, wait }
 import ../main { with_server }
 import ./calls {
-  addresses_of, approve, approved, ask, changes_since, from_now, grants_at, new_partner, on_day,
-  open_blocks, operator, path_of, refusal_in, reject, status_of, withdraw,
+  addresses_of, approve, approved, ask, changes_since, from_now, grants_at, holder_of, new_partner,
+  on_day, open_blocks, operator, path_of, refusal_in, reject, status_of, withdraw,
 }
 
 with scenarios
@@ -74,7 +74,7 @@ test "approved blocks merge in the gateways' list, and pending ones stay out" {
     start([])
     expect open_blocks() == ["192.0.2.0/24", "2001:db8::/48"]
     expect addresses_of(bolt) == ["192.0.2.128/25"]
-    expect operator().get("/addresses/192.0.2.127").text_at("partner") == "acme"
+    expect holder_of("192.0.2.127") == "acme"
     expect operator().get("/addresses/192.0.3.0").status() == 404
   })
 }

@@ -144,7 +144,7 @@ test "an approval or a lift just after another partner's end date waits for the 
 
     expect hand_over(handover, record).status() == success
     expect is_saved_as(leaving, "expired")
-    expect operator().get("/addresses/192.0.2.1").text_at("partner") == "bolt"
+    expect holder_of("192.0.2.1") == "bolt"
   })
 }
 
