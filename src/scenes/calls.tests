@@ -27,6 +27,12 @@ pub fn moment_at(reply: Reply, path: Str) -> Moment { json.decode<Moment>(reply.
 
 pub fn refusal_in(reply: Reply) -> (Int, Text) { (reply.status(), reply.text_at("error")) }
 
+// Returns the field that a malformed request was refused for.
+pub fn bad_field_in(refusal: Reply) -> Text {
+  expect refusal_in(refusal) == (400, "bad_request")
+  refusal.text_at("field")
+}
+
 // Returns the block, the holder and the time of a refusal for a clash.
 pub fn clash_in(refusal: Reply) -> (Text, Text, Moment) {
   expect refusal_in(refusal) == (409, "address_taken")

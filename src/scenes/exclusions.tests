@@ -2,8 +2,8 @@
 import server/scenarios
 import ../main { with_server }
 import ./calls {
-  addresses_of, approved, ask, end_grant, exclude, lift, new_partner, on_day, open_blocks,
-  refusal_in, report, set_clock, suggestion_of,
+  addresses_of, approved, ask, bad_field_in, end_grant, exclude, lift, new_partner, on_day,
+  open_blocks, refusal_in, report, set_clock, suggestion_of,
 }
 
 with scenarios
@@ -65,5 +65,13 @@ test "a partner has at most 250 exclusions" {
     }
 
     expect refusal_in(exclude("acme", "192.0.2.250")) == (409, "too_many_exclusions")
+  })
+}
+
+test "an exclusion's reason has at most 500 characters, however many bytes they take" {
+  with_server(() => {
+    _ = new_partner("acme")
+    expect exclude("acme", "192.0.2.0/24", reason: "é".repeat(500)).status() == 201
+    expect bad_field_in(exclude("acme", "192.0.2.0/24", reason: "é".repeat(501))) == "reason"
   })
 }

@@ -119,6 +119,23 @@ test "a booked move's overlap begins at its start, and the old grant's dates sta
   })
 }
 
+test "a move closes the grant that it names, and not a renewal that's booked after it" {
+  with_server(() => {
+    acme = new_partner("acme")
+    held = approved(ask(acme, ["192.0.2.0/24"], ends_at: on_day(6)))
+    _ = approved(ask(acme, ["192.0.2.0/24"], starts_at: on_day(6)))
+    move = ask(acme, ["198.51.100.0/24"], starts_at: on_day(2), replaces: move_from(held, day))
+    _ = approved(move)
+
+    set_clock(on_day(2))
+    expect open_blocks() == ["192.0.2.0/24", "198.51.100.0/24"]
+    set_clock(on_day(3))
+    expect open_blocks() == ["198.51.100.0/24"]
+    set_clock(on_day(6))
+    expect open_blocks() == ["192.0.2.0/24", "198.51.100.0/24"]
+  })
+}
+
 test "a booked move that's ended, or all cut out by its start, leaves the old grant as it was" {
   with_server(() => {
     acme = new_partner("acme")

@@ -3,7 +3,8 @@ import tasks
 import server/scenarios { anonymous, kill, start, wait }
 import ../main { with_server }
 import ./calls {
-  add_partner, ask, grants_at, issue_key, new_partner, operator, refusal_in, revoke_key, with_token,
+  add_partner, ask, bad_field_in, grants_at, issue_key, new_partner, operator, refusal_in,
+  revoke_key, with_token,
 }
 
 with scenarios
@@ -17,6 +18,13 @@ test "an operator adds a partner, whose id stays taken after a crash" {
     kill()
     start([])
     expect refusal_in(add_partner(operator(), "acme")) == (409, "id_taken")
+  })
+}
+
+test "a partner's id has at most 64 letters" {
+  with_server(() => {
+    expect add_partner(operator(), "a".repeat(64)).status() == 201
+    expect bad_field_in(add_partner(operator(), "a".repeat(65))) == "id"
   })
 }
 

@@ -1,11 +1,12 @@
 // Asking for a grant, and deciding on the request.
 import tasks
-import server/scenarios { day, kill, move_clock, start, wait }
+import server/scenarios { Reply, day, kill, move_clock, start, wait }
 import ../main { with_server }
 import ./calls {
-  addresses_of, approve, approved, ask, changes_since, from_now, grants_at, holder_of, new_partner,
-  on_day, open_blocks, operator, path_of, refusal_in, reject, status_of, withdraw,
+  addresses_of, approve, approved, ask, bad_field_in, changes_since, from_now, grants_at, holder_of,
+  new_partner, on_day, open_blocks, operator, path_of, refusal_in, reject, status_of, withdraw,
 }
+import ./setups { hosts }
 
 with scenarios
 
@@ -40,13 +41,53 @@ test "requests keep their order when the clock is set back" {
   })
 }
 
+test "a page's `next` holds its place when the request that came next is withdrawn" {
+  with_server(() => {
+    acme = new_partner("acme")
+    asked = List.filled_by(5, host => ask(acme, ["192.0.2.{host}"]))
+    (own, queue) = (acme.get("/partners/acme/grants?limit=2"), operator().get("/requests?limit=2"))
+    expect numbers_on(own, asked) == [5, 4] and numbers_on(queue, asked) == [1, 2]
+
+    expect withdraw(acme, asked[2]).status() == 204
+    own_rest = acme.get("/partners/acme/grants?limit=2&from={own.text_at("next")}")
+    queue_rest = operator().get("/requests?limit=2&from={queue.text_at("next")}")
+    expect numbers_on(own_rest, asked) == [2, 1] and numbers_on(queue_rest, asked) == [4, 5]
+    expect not own_rest.body.contains(`"next"`) and not queue_rest.body.contains(`"next"`)
+  })
+}
+
+// Returns which of the requests a page shows, counting from 1.
+fn numbers_on(page: Reply, asked: [Reply]) -> List<Int> {
+  List.filled_by(page.int_at("grants.size"), at => {
+    id = page.text_at("grants.{at}.id")
+    1 + (asked.find_where(request => request.text_at("id") == id) else panic("nobody asked for it"))
+  })
+}
+
+test "a page has 1 to 200 records" {
+  with_server(() => {
+    (reader, path) = each((new_partner("acme"), "/partners/acme/grants"), (operator(), "/requests"))
+    for (limit, status) in [(0, 400), (1, 200), (200, 200), (201, 400)] {
+      expect reader.get("{path}?limit={limit}").status() == status
+    }
+  })
+}
+
 test "a request needs well-formed blocks and an end date in the future" {
   with_server(() => {
     acme = new_partner("acme")
-    expect ask(acme, []).text_at("field") == "blocks"
-    expect ask(acme, ["192.0.2.0/24", "192.0.2.1/24"]).text_at("field") == "blocks[1]"
+    expect bad_field_in(ask(acme, [])) == "blocks"
+    expect bad_field_in(ask(acme, ["192.0.2.0/24", "192.0.2.1/24"])) == "blocks[1]"
     expect refusal_in(ask(acme, ["192.0.2.0/24"], ends_at: from_now(0s))) == (400, "already_ended")
     expect ask(acme, ["192.0.2.0/24"], ends_at: from_now(day * 365 * 7000)).status() == 201
+  })
+}
+
+test "a request has at most 500 blocks" {
+  with_server(() => {
+    acme = new_partner("acme")
+    expect bad_field_in(ask(acme, hosts(0, 501))) == "blocks"
+    expect ask(acme, hosts(0, 500)).status() == 201
   })
 }
 

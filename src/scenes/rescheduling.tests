@@ -1,11 +1,11 @@
 // Giving a scheduled grant a new start.
 import tasks
-import server/scenarios { power_loss, set_disk_fault, start, wait }
+import server/scenarios { day, power_loss, set_disk_fault, start, wait }
 import ../main { with_server }
 import ./calls {
   approve, approved, ask, changes_since, clash_in, end_date_of, end_grant, exclude, gateway,
-  holder_of, is_unchanged, lift, moment_at, new_partner, on_day, open_blocks, operator, path_of,
-  refusal_in, reject, reschedule, set_clock, status_of, suggestion_of, version,
+  holder_of, is_unchanged, lift, moment_at, move_from, new_partner, on_day, open_blocks, operator,
+  path_of, refusal_in, reject, reschedule, set_clock, status_of, suggestion_of, version,
 }
 import ./setups { expect_overdue, grant_and_move, jump_to_start }
 
@@ -130,6 +130,23 @@ test "a move that's put off shortens the old grant only at its new start" {
     expect open_blocks() == ["192.0.2.0/24", "198.51.100.0/24"] and end_date_of(held) == on_day(12)
     set_clock(on_day(12))
     expect open_blocks() == ["198.51.100.0/24"]
+  })
+}
+
+test "a move that's put off past the old grant's end leaves a gap, and doesn't extend that grant" {
+  with_server(() => {
+    acme = new_partner("acme")
+    held = approved(ask(acme, ["192.0.2.0/24"], ends_at: on_day(3)))
+    move = ask(acme, ["198.51.100.0/24"], starts_at: on_day(2), replaces: move_from(held, day))
+    expect reschedule(acme, approved(move), on_day(5)).status() == 200
+
+    set_clock(on_day(2))
+    expect open_blocks() == ["192.0.2.0/24"]
+    set_clock(on_day(3))
+    expect open_blocks().is_empty()
+    set_clock(on_day(5))
+    expect open_blocks() == ["198.51.100.0/24"]
+    expect status_of(held) == "expired" and end_date_of(held) == on_day(3)
   })
 }
 

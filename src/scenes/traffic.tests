@@ -2,8 +2,8 @@
 import server/scenarios { checkpoint, day, kill, move_clock, start, wait }
 import ../main { with_server }
 import ./calls {
-  approve, approved, ask, end_grant, exclude, lift, move_from, new_partner, refusal_in, report,
-  suggest, suggestion_of, texts_at,
+  approve, approved, ask, bad_field_in, end_grant, exclude, lift, move_from, new_partner,
+  refusal_in, report, suggest, suggestion_of, texts_at,
 }
 import ./setups { hosts }
 
@@ -22,6 +22,18 @@ test "traffic from held addresses is kept for 30 days after it was last reported
     move_clock(day)
     wait(5s)
     expect scenarios.stored_rows("sightings.rows").size == 1
+  })
+}
+
+test "a report has from none to 1,000 addresses" {
+  with_server(() => {
+    _ = new_partner("acme")
+    expect bad_field_in(report(hosts(0, 1_001))) == "addresses"
+    for count in [0, 1_000] {
+      receipt = report(hosts(0, count))
+      expect receipt.status() == 200
+      expect receipt.int_at("recorded") == 0 and receipt.int_at("ignored") == count
+    }
   })
 }
 

@@ -105,6 +105,28 @@ test "a record that has waited for one expiry doesn't miss another that came mea
   })
 }
 
+test "an overdue expiry holds up a grant's record, but not suggestions, exclusions or the queue" {
+  with_server(() => {
+    acme = new_partner("acme")
+    over = approved(ask(acme, ["192.0.2.0/24"], ends_at: on_day(1)))
+    held = approved(ask(acme, ["198.51.100.0/24"]))
+    set_disk_fault(:full)
+    set_clock(on_day(2))
+
+    began = checkpoint().at
+    expect refusal_in(suggest(acme, over)) == (409, "not_live")
+    suggestion = suggest(acme, held)
+    expect suggestion.status() == 200 and suggestion.text_at("verdict") == "too_early"
+    expect acme.get("/partners/acme/exclusions").status() == 200
+    expect operator().get("/requests").status() == 200
+    expect checkpoint().at - began < 100
+
+    read_at = checkpoint().at
+    expect refusal_in(acme.get(path_of(held))) == (503, "expiry_overdue")
+    expect 5_000 <= checkpoint().at - read_at < 6_000
+  })
+}
+
 test "a suggestion leaves out an exclusion from its start, before the job has run" {
   with_server(() => {
     grant = approved(ask(new_partner("acme"), ["192.0.2.0/24"]))
