@@ -7,9 +7,10 @@ import ../main { with_server }
 import ./calls {
   addresses_of, approve, approved, ask, end_date_of, end_grant, exclude, from_now, gateway,
   holder_of, is_saved_as, issue_key, lift, move_from, new_partner, on_day, open_blocks, operator,
-  path_of, refusal_in, report, reschedule, set_clock, status_of, suggest, suggestion_of, texts_at,
+  path_of, refusal_in, reject, report, reschedule, set_clock, status_of, suggest, suggestion_of,
+  texts_at, withdraw,
 }
-import ./setups { Start, book_start, expect_overdue, grant_and_move, jump_to_start }
+import ./setups { Start, book_start, expect_overdue, grant_and_move, hosts, jump_to_start }
 
 with scenarios
 
@@ -281,6 +282,63 @@ test "a write waits five seconds for the dates that it goes by, and for no other
     expect scenarios.stored_rows() == rows
     set_disk_fault(:ok)
     expect write.send(acme, held, move).status() == if write is :cut | :move { 201 } else { 200 }
+  })
+}
+
+test "while a partner has something overdue, only the answers that go by it wait" {
+  with_server(() => {
+    acme = new_partner("acme")
+    (held, move) = grant_and_move(acme)
+    _ = approved(move)
+    booked = approved(ask(acme, ["203.0.113.0/24"], starts_at: on_day(4)))
+    (pending, gone) = (ask(acme, ["10.0.0.1"]), ask(acme, ["10.0.0.2"]))
+    expect withdraw(acme, gone).status() == 204
+    for block in hosts(1, 250) { expect exclude("acme", block).status() == 201 }
+    _ = approved(ask(acme, ["10.0.0.3"], ends_at: on_day(1)))
+    set_disk_fault(:full)
+    set_clock(on_day(1))
+
+    began = checkpoint().at
+    late = ask(acme, ["10.0.0.4"], ends_at: on_day(0), replaces: move_from(held, 0s))
+    expect refusal_in(late) == (400, "already_ended")
+    expect refusal_in(exclude("acme", "10.0.0.4")) == (409, "too_many_exclusions")
+    for caller in [acme, operator()] {
+      expect reschedule(caller, gone, on_day(10)).status() == 404
+      expect refusal_in(reschedule(caller, held, on_day(10))) == (409, "not_scheduled")
+      expect refusal_in(reschedule(caller, move, on_day(90))) == (400, "bad_dates")
+    }
+
+    unsaved = [
+      ask(acme, ["10.0.0.4"]),
+      reschedule(acme, booked, on_day(10)),
+      reject(pending),
+      withdraw(acme, pending),
+    ]
+    expect unsaved.all(reply => reply.status() == 507) and checkpoint().at - began < 1_000
+
+    waited = [
+      ask(acme, ["10.0.0.4"], replaces: move_from(gone, 0s)),
+      approve(gone),
+      end_grant(acme, gone),
+      lift("acme", gone),
+      reschedule(acme, move, on_day(2)),
+    ]
+    expect waited.all(reply => refusal_in(reply) == (503, "expiry_overdue"))
+  })
+}
+
+test "the repeat of an approval waits for what's overdue, but that of a cut doesn't" {
+  with_server(() => {
+    asked = ask(new_partner("acme"), ["192.0.2.0/24"], ends_at: from_now(1m))
+    approving = operator().with_header("idempotency-key", "approval")
+    cutting = operator().with_header("idempotency-key", "sale")
+    expect approve(asked, caller: approving).status() == 200
+    cut = exclude("acme", "192.0.2.1", caller: cutting)
+    set_disk_fault(:full)
+    move_clock(1m)  // A reply is kept for only a day.
+
+    expect refusal_in(approve(asked, caller: approving)) == (503, "expiry_overdue")
+    expect cut.status() == 201 and exclude("acme", "192.0.2.1", caller: cutting).body == cut.body
   })
 }
 
