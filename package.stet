@@ -6,8 +6,8 @@ limits src/main.stet
   may read $BACKUP_SENT
   nobody may use saved_state.Tx.skip_proof
   // Any amount can be due at once, so a route has to leave that to the job.
-  only src/expiry may use src/state.State.advance
+  only src/due_job, src/waits may use src/state.State.advance
   // A write that doesn't wait its turn can keep what's due from ever being saved.
-  only src/writes may use verbs.Verbs.write
+  only src/waits may use verbs.Verbs.write
   // `including` lets an operator link a subfolder to another disk, which they name in MORE_DATA.
   may edit ($DATA or data) including $MORE_DATA

@@ -6,20 +6,19 @@ import server/saved_state
 import server/verbs { Verbs }
 import ./access { ForPartner, Operator }
 import ./blocks { Block }
-import ./expiry
 import ./ids
 import ./paging { Paging }
 import ./state { Exclusion, database }
-import ./writes
+import ./waits
 
 // For each partner. One exclusion can break an IPv6 block into about a hundred, and this keeps the
 // time to compile a partner short, since other writes wait for that.
 const max_exclusions = 250
 
 pub fn add_routes(edit router: http.Router<Text>) {
-  writes.add_route(edit router, "POST /partners/:partner/exclusions", add)
+  waits.add_write_route(edit router, "POST /partners/:partner/exclusions", add)
   router.read("GET /partners/:partner/exclusions", list)
-  writes.add_route(edit router, "DELETE /partners/:partner/exclusions/:id", lift)
+  waits.add_write_route(edit router, "DELETE /partners/:partner/exclusions/:id", lift)
 }
 
 type Reason = Text where it.char_count() <= 500
@@ -43,7 +42,7 @@ fn view(key: (Text, Text), exclusion: Exclusion) -> ExclusionView {
 }
 
 fn add(operator: Operator, request: Request, partner: Str, new: NewExclusion) -> Response {
-  expiry.write(request, operator, (state, tx) => {
+  waits.write(request, operator, (state, tx) => {
     state.require_partner(partner)
     if state.exclusions.count_under(partner) >= max_exclusions {
       fail error.conflict(
@@ -53,7 +52,7 @@ fn add(operator: Operator, request: Request, partner: Str, new: NewExclusion) ->
     }
 
     // A move that has just started doesn't go by this exclusion.
-    expiry.come_after_due_for(edit state, edit tx, partner)
+    waits.come_after_due_for(edit state, edit tx, partner)
     key = ids.new_key(state.exclusions, partner, tx.now)
     exclusion = Exclusion {
       block: new.block,
@@ -77,11 +76,11 @@ fn list(who: ForPartner, request: Request, paging: Paging) -> ExclusionPage {
 }
 
 fn lift(operator: Operator, request: Request, partner: Str, id: Str) -> Response {
-  claim before saved_state.Database.write { expiry.catch_up() returned _ }
+  claim before saved_state.Database.write { waits.for_everyone() returned _ }
 
-  expiry.catch_up()  // so that a grant that has just ended isn't in the way
-  expiry.write(request, operator, (state, tx) => {
-    expiry.come_after_due(edit state, edit tx)  // More may have come due since the wait.
+  waits.for_everyone()  // so that a grant that has just ended isn't in the way
+  waits.write(request, operator, (state, tx) => {
+    waits.come_after_due(edit state, edit tx)  // More may have come due since the wait.
     if not state.exclusions.has((partner, id)) { fail error.not_found() }
     state.save_exclusion((partner, id), none, tx.now)
     http.empty(204)

@@ -9,31 +9,27 @@ import server/slots
 import server/verbs { Verbs }
 import ./access { ForPartner, Operator }
 import ./blocks { Address, Block, covers }
-import ./expiry
 import ./grant { Blocks, Decision, Grant, Move, Status }
 import ./ids
 import ./paging { Paging }
+import ./quota
 import ./state { State, database }
-import ./writes
-
-// How many blocks a partner may have in its pending, scheduled and live grants. A move's request
-// leaves out the grant that it replaces, so the total can be over this by one grant.
-const max_blocks = 2_000
+import ./waits
 
 // How many blocks a partner may withdraw. The store keeps a write's idempotency key and reply for a
 // day, so without this a partner could fill its memory by asking and withdrawing again and again.
-const withdrawals = rate.Rate { name: "withdrawals", n: 2 * max_blocks, per: 24h }
+const withdrawals = rate.Rate { name: "withdrawals", n: 2 * quota.max_blocks, per: 24h }
 
 pub fn add_routes(edit router: http.Router<Text>) {
-  writes.add_route(edit router, "POST /partners/:partner/grants", ask)
+  waits.add_write_route(edit router, "POST /partners/:partner/grants", ask)
   router.read("GET /partners/:partner/grants", list)
   router.read("GET /partners/:partner/grants/:id", show)
-  writes.add_route(edit router, "DELETE /partners/:partner/grants/:id", withdraw)
+  waits.add_write_route(edit router, "DELETE /partners/:partner/grants/:id", withdraw)
   router.read("GET /requests", list_pending)
-  writes.add_route(edit router, "POST /partners/:partner/grants/:id/reject", reject)
-  writes.add_route(edit router, "POST /partners/:partner/grants/:id/approve", approve)
-  writes.add_route(edit router, "POST /partners/:partner/grants/:id/reschedule", reschedule)
-  writes.add_route(edit router, "POST /partners/:partner/grants/:id/end", end)
+  waits.add_write_route(edit router, "POST /partners/:partner/grants/:id/reject", reject)
+  waits.add_write_route(edit router, "POST /partners/:partner/grants/:id/approve", approve)
+  waits.add_write_route(edit router, "POST /partners/:partner/grants/:id/reschedule", reschedule)
+  waits.add_write_route(edit router, "POST /partners/:partner/grants/:id/end", end)
 }
 
 data GrantView is Json {
@@ -75,10 +71,6 @@ fn pending_grant(state: State, key: (Text, Text)) -> Grant {
   grant
 }
 
-fn quota_used(state: State, partner: Str) -> Size {
-  state.grants.sum_by(it => it.quota_used, partner)
-}
-
 data NewGrant is Json { blocks: Blocks, starts_at: Moment?, ends_at: Moment, replaces: Move? }
 
 fn ask(who: ForPartner, request: Request, new: NewGrant) -> Response {
@@ -86,25 +78,18 @@ fn ask(who: ForPartner, request: Request, new: NewGrant) -> Response {
     error.check(start < new.ends_at, "The start has to be before the end.", code: "bad_dates")
   }
 
-  // The partner may be over its quota only by a grant whose overlap has just ended.
-  if quota_used(database.state(), who.partner) > max_blocks { expiry.catch_up_for(who.partner) }
-  expiry.write(request, who.caller, (state, tx) => {
+  waits.for_partner_if_over_quota(who.partner)
+  waits.write(request, who.caller, (state, tx) => {
     error.check(tx.now < new.ends_at, "The end date has passed.", code: "already_ended")
     replaced = if new.replaces is some(move) {
       // The grant may just have started.
-      expiry.come_after_due_for(edit state, edit tx, who.partner)
+      waits.come_after_due_for(edit state, edit tx, who.partner)
       state.live_grant((who.partner, move.grant), tx.now).blocks.size
     } else {
       0
     }
 
-    if quota_used(state, who.partner) - replaced + new.blocks.size > max_blocks {
-      fail error.conflict(
-        "A partner can have at most {max_blocks} blocks that are pending, scheduled or live.",
-        code: "too_many_blocks",
-      )
-    }
-
+    quota.require_room(state, who.partner, new.blocks.size, replaced)
     key = ids.new_key(state.grants, who.partner, tx.now)
     grant = Grant {
       blocks: new.blocks,
@@ -121,9 +106,9 @@ fn ask(who: ForPartner, request: Request, new: NewGrant) -> Response {
 }
 
 fn list(who: ForPartner, request: Request, paging: Paging) -> GrantPage {
-  claim before saved_state.Database.read { expiry.keep_up_with(who.partner) returned _ }
+  claim before saved_state.Database.read { waits.until_partner_is_current(who.partner) returned _ }
 
-  expiry.keep_up_with(who.partner)
+  waits.until_partner_is_current(who.partner)
   database.read(request, state => {
     page = state.grants.all().under(who.partner).reversed().page(paging.from, paging.limit, view)
     GrantPage { grants: page.items, next: page.next }
@@ -131,9 +116,9 @@ fn list(who: ForPartner, request: Request, paging: Paging) -> GrantPage {
 }
 
 fn show(who: ForPartner, request: Request, id: Str) -> GrantView {
-  claim before saved_state.Database.read { expiry.keep_up_with(who.partner) returned _ }
+  claim before saved_state.Database.read { waits.until_partner_is_current(who.partner) returned _ }
 
-  expiry.keep_up_with(who.partner)
+  waits.until_partner_is_current(who.partner)
   key: (Text, Text) = (who.partner, id)
   database.read(request, state => view(key, error.found(state.grants.get(key))))
 }
@@ -195,12 +180,12 @@ fn reject(operator: Operator, request: Request, partner: Str, id: Str) -> Respon
 }
 
 fn approve(operator: Operator, request: Request, partner: Str, id: Str) -> Response {
-  claim before saved_state.Database.write { expiry.catch_up() returned _ }
+  claim before saved_state.Database.write { waits.for_everyone() returned _ }
 
-  expiry.catch_up()  // so that a grant that has just ended isn't in the way
+  waits.for_everyone()  // so that a grant that has just ended isn't in the way
   key: (Text, Text) = (partner, id)
-  expiry.write(request, operator, (state, tx) => {
-    expiry.come_after_due(edit state, edit tx)  // More may have come due since the wait.
+  waits.write(request, operator, (state, tx) => {
+    waits.come_after_due(edit state, edit tx)  // More may have come due since the wait.
     grant = book(edit state, key, Decision { operator: tx.user_id, at: tx.now })
     http.json_of(200, view(key, grant))
   })
@@ -260,16 +245,16 @@ fn reschedule(who: ForPartner, request: Request, id: Str, new: NewStart) -> Resp
 
   // A partner may do this any number of times, so keeping its replies would let it fill the memory.
   author = if by_operator { caller } else { caller.ignore_idempotency_key() }
-  expiry.write(request, author, (state, tx) => {
+  waits.write(request, author, (state, tx) => {
     // These refusals go by the grant's own dates, so they needn't wait.
     booked = check_dates(state, key, new.starts_at, tx.now)
     grant = if by_operator {
       // A grant that was in the way may just have ended.
-      expiry.come_after_due(edit state, edit tx)
+      waits.come_after_due(edit state, edit tx)
       reschedule_as_operator(edit state, key, new.starts_at, tx.now)
     } else {
       // Another move may just have closed the grant that this one replaces.
-      if booked.replaces is not none { expiry.come_after_due_for(edit state, edit tx, who.partner) }
+      if booked.replaces is not none { waits.come_after_due_for(edit state, edit tx, who.partner) }
       reschedule_as_partner(edit state, key, new.starts_at, tx.now)
     }
 
@@ -376,11 +361,11 @@ fn check_dates(state: State, key: (Text, Text), start: Moment, now: Moment) -> G
 
 fn end(who: ForPartner, request: Request, id: Str) -> Response {
   key: (Text, Text) = (who.partner, id)
-  expiry.write(request, who.caller, (state, tx) => {
+  waits.write(request, who.caller, (state, tx) => {
     tx.allow_when_full()
 
     // A move that has just started can't be called off.
-    expiry.come_after_due_for(edit state, edit tx, who.partner)
+    waits.come_after_due_for(edit state, edit tx, who.partner)
     booked = match state.grants.get(key) {
       some(found) if found.status is :scheduled => found
       else => state.live_grant(key, tx.now)

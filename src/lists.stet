@@ -7,8 +7,8 @@ import server/verbs { Verbs }
 import ./access { ForPartner, Gateway, Operator }
 import ./block_set { Changes }
 import ./blocks { Address, Block }
-import ./expiry
 import ./state { State, database }
+import ./waits
 
 pub fn add_routes(edit router: http.Router<Text>) {
   router.read("GET /allowlist", whole_list)
@@ -20,7 +20,7 @@ pub fn add_routes(edit router: http.Router<Text>) {
 data WholeList is Json { version: Text, blocks: List<Block> }
 
 fn whole_list(_: Gateway, request: Request) -> WholeList {
-  expiry.catch_up()
+  waits.for_everyone()
   database.read(request, state => whole_list_in(state))
 }
 
@@ -32,7 +32,7 @@ data Since is http.Query { since: Text }
 data ListChanges is Json { version: Text, added: List<Block>, removed: List<Block> }
 
 fn changes(_: Gateway, request: Request, query: Since) -> ListChanges {
-  expiry.catch_up()
+  waits.for_everyone()
   database.read(request, state => {
     changes_in(state, query.since) else fail error.conflict(
       "There's no such version. Fetch the whole list.",
@@ -67,14 +67,14 @@ pub fn gateway_catches_up(then: State, now: State) -> ProofOnly<Bool> {
 data BlockList is Json { blocks: List<Block> }
 
 fn held_by_partner(who: ForPartner, request: Request) -> BlockList {
-  expiry.catch_up_for(who.partner)
+  waits.for_partner(who.partner)
   database.read(request, state => BlockList { blocks: state.allowlist.held_by(who.partner) })
 }
 
 data Holder is Json { partner: Text, block: Block }
 
 fn holder(_: Operator, request: Request, address: addr.Addr) -> Holder {
-  expiry.catch_up()
+  waits.for_everyone()
   database.read(request, state => {
     (partner, block) = error.found(state.allowlist.find_holder(Address.of(address)))
     Holder { partner, block }

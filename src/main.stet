@@ -11,8 +11,8 @@ import server/http
 import server/saved_state
 import server/slots
 import ./access
+import ./due_job
 import ./exclusions
-import ./expiry
 import ./grants
 import ./lists
 import ./partners
@@ -25,7 +25,7 @@ fn add_routes(edit router: http.Router<Text>) {
   exclusions.add_routes(edit router)
   lists.add_routes(edit router)
   traffic.add_routes(edit router)
-  expiry.add_jobs(edit router)
+  due_job.add_jobs(edit router)
   router.health("/healthz", () => true)
 }
 

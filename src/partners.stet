@@ -9,15 +9,15 @@ import ./access { ForPartner, Operator }
 import ./ids
 import ./paging { Paging }
 import ./state { Key, Partner, PartnerId, database }
-import ./writes
+import ./waits
 
 pub fn add_routes(edit router: http.Router<Text>) {
-  writes.add_route(edit router, "POST /partners", add)
+  waits.add_write_route(edit router, "POST /partners", add)
   router.read("GET /partners", list)
   router.read("GET /partners/:partner", show)
-  writes.add_route(edit router, "POST /partners/:partner/keys", issue_key)
+  waits.add_write_route(edit router, "POST /partners/:partner/keys", issue_key)
   router.read("GET /partners/:partner/keys", list_keys)
-  writes.add_route(edit router, "DELETE /partners/:partner/keys/:id", revoke_key)
+  waits.add_write_route(edit router, "DELETE /partners/:partner/keys/:id", revoke_key)
 }
 
 data NewPartner is Json { id: PartnerId }

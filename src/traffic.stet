@@ -7,17 +7,16 @@ import server/verbs { Verbs }
 import ./access { ForPartner, Gateway }
 import ./block_set { BlockSet }
 import ./blocks { Address, Block, covers }
-import ./expiry
 import ./grant { Blocks }
 import ./state { State, database }
 import ./suggestion
-import ./writes
+import ./waits
 
 // How long a grant has to be live before it gets a suggestion, so that a weekly job is seen.
 const min_observation = 168h
 
 pub fn add_routes(edit router: http.Router<Text>) {
-  writes.add_route(edit router, "POST /traffic", report)
+  waits.add_write_route(edit router, "POST /traffic", report)
   router.read("GET /partners/:partner/grants/:id/suggestion", suggest)
   router.background(() => forget_old_traffic())
 }
@@ -37,8 +36,8 @@ data Receipt is Json { recorded: Int, ignored: Int }
 
 fn report(gateway: Gateway, request: Request, sent: Report) -> Response {
   addresses = sent.addresses.map(ip => Address.of(ip))
-  expiry.write(request, gateway.caller, (state, tx) => {
-    expiry.come_after_due(edit state, edit tx)  // An address may just have changed hands.
+  waits.write(request, gateway.caller, (state, tx) => {
+    waits.come_after_due(edit state, edit tx)  // An address may just have changed hands.
     recorded = state.sightings.record_all(state.allowlist, addresses, tx.now)
     http.json_of(200, Receipt { recorded, ignored: addresses.size - recorded })
   })
@@ -48,11 +47,7 @@ type Verdict = too_early | no_traffic | already_tight | too_much_traffic | tight
 data Suggestion is Json { verdict: Verdict, blocks: List<Block>? = none }
 
 fn suggest(who: ForPartner, request: Request, id: Str) -> Suggestion {
-  // An overdue expiry needs no wait, since a grant counts as over from its end date.
-  if database.state().has_own_overdue_start(who.partner, Clock.now()) {
-    expiry.catch_up_for(who.partner)
-  }
-
+  waits.for_partner_if_starting(who.partner)
   now = Clock.now()
   database.read(request, state => suggestion_for(state, who.partner, id, now))
 }

@@ -1,32 +1,17 @@
-// Starts grants and exclusions, and closes grants, at their dates. That's saved like any other
-// change, so it stays done even if the clock is set back.
+// How a route waits for the job in due_job.stet, which can run late, as after a restart or on a
+// full disk. A start or an expiry is overdue from its date until that job has saved it.
 import error
 import tasks
 import server/http { Request, Response }
-import server/jobs
 import server/saved_state { Author, Edit, Tx }
+import server/verbs { Verbs }
+import ./quota
 import ./state { State, database }
 
 const max_wait = 5s
 
-pub fn add_jobs(edit router: http.Router<Text>) {
-  router.background(
-    () => jobs.when_due(database, state => state.grants.times(it => it.due), advance)
-  )
-  router.background(
-    () => jobs.when_due(database, state => state.exclusions.times(it => it.due), advance)
-  )
-}
-
-// All that's due goes in one change, so that no list has only a part of it.
-fn advance(edit state: State, edit tx: Tx, _due: (Text, Text)) {
-  tx.allow_when_full()
-  state.advance(tx.now)
-}
-
-// Waits until the allowlist has every start and expiry that's due, or fails with 503. The
-// job can run late, as after a restart, so call this before relying on the allowlist.
-pub fn catch_up() {
+// Waits until all that was due when it began has been saved, or fails with 503.
+pub fn for_everyone() {
   claim if succeeds {
     last Clock.now() returned time and last State.has_overdue(_, time) returned false
   }
@@ -35,9 +20,8 @@ pub fn catch_up() {
   while database.state().has_overdue(now) { pause(started) }
 }
 
-// The same for one partner's. A route that partners can call has to use this one, or its
-// wait would tell them when another's grant starts or ends.
-pub fn catch_up_for(partner: Str) {
+// The same for one partner's dates.
+pub fn for_partner(partner: Str) {
   claim if succeeds {
     last Clock.now() returned time and last State.has_own_overdue(_, partner, time) returned false
   }
@@ -47,12 +31,37 @@ pub fn catch_up_for(partner: Str) {
 }
 
 // The same, but also for what falls due during the wait.
-pub fn keep_up_with(partner: Str) {
+pub fn until_partner_is_current(partner: Str) {
   claim if succeeds {
     last Clock.now() returned time and last State.has_own_overdue(_, partner, time) returned false
   }
 
-  while database.state().has_own_overdue(partner, Clock.now()) { catch_up_for(partner) }
+  while database.state().has_own_overdue(partner, Clock.now()) { for_partner(partner) }
+}
+
+// An overdue expiry alone needs no wait here, since `Grant.is_live` goes by the end date.
+pub fn for_partner_if_starting(partner: Str) {
+  if database.state().has_own_overdue_start(partner, Clock.now()) { for_partner(partner) }
+}
+
+// The partner may be over its quota only by a grant whose overlap has just ended.
+pub fn for_partner_if_over_quota(partner: Str) {
+  if quota.used_by(database.state(), partner) > quota.max_blocks { for_partner(partner) }
+}
+
+// Under the default limit, a write that has waited ten seconds goes ahead of the change that's
+// running, and the store drops that one. With a limit of its own it keeps waiting, as
+// slow/renewals.py checks. Nor is its change stopped after a second of CPU time.
+const waits_its_turn = http.Options { time_limit: 1h }
+
+pub fn add_write_route<W: verbs.Caller<Text>, A: record of http.Input, R: http.Reply>(
+  edit router: http.Router<Text>,
+  route: verbs.Route<http.Writes, Text, W, A, R>,
+  handler: concurrent fn(W, ..A) -> R fails error.Error,
+) {
+  from handler
+
+  router.with(waits_its_turn, group => group.write(route, handler))
 }
 
 // Makes a route's change, and tries again for as long as `come_after_due` turns it back. It fails
