@@ -8,7 +8,7 @@ import ./access { ForPartner, Operator }
 import ./blocks { Block }
 import ./ids
 import ./paging { Paging }
-import ./state { Exclusion, database }
+import ./state { Exclusion, State, database }
 import ./waits
 
 // For each partner. One exclusion can break an IPv6 block into about a hundred, and this keeps the
@@ -42,30 +42,37 @@ fn view(key: (Text, Text), exclusion: Exclusion) -> ExclusionView {
 }
 
 fn add(operator: Operator, request: Request, partner: Str, new: NewExclusion) -> Response {
-  waits.write(request, operator, (state, tx) => {
-    state.require_partner(partner)
-    if state.exclusions.count_under(partner) >= max_exclusions {
-      fail error.conflict(
-        "A partner can have at most {max_exclusions} exclusions.",
-        code: "too_many_exclusions",
-      )
-    }
-
+  waits.write(
+    request,
+    operator,
     // A move that has just started doesn't go by this exclusion.
-    waits.come_after_due_for(edit state, edit tx, partner)
-    key = ids.new_key(state.exclusions, partner, tx.now)
-    exclusion = Exclusion {
-      block: new.block,
-      reason: new.reason,
-      added_by: tx.user_id,
-      added_at: tx.now,
-      starts_at: new.starts_at,
-      is_scheduled: new.starts_at is some(start) and tx.now < start,
-    }
+    goes_by: _ => :partner(partner),
+    check_first: (state, _) => require_room(state, partner),
+    (state, tx) => {
+      key = ids.new_key(state.exclusions, partner, tx.now)
+      exclusion = Exclusion {
+        block: new.block,
+        reason: new.reason,
+        added_by: tx.user_id,
+        added_at: tx.now,
+        starts_at: new.starts_at,
+        is_scheduled: new.starts_at is some(start) and tx.now < start,
+      }
 
-    state.save_exclusion(key, exclusion, tx.now)
-    Created(view(key, exclusion)).respond()
-  })
+      state.save_exclusion(key, exclusion, tx.now)
+      Created(view(key, exclusion)).respond()
+    },
+  )
+}
+
+fn require_room(state: State, partner: Str) {
+  state.require_partner(partner)
+  if state.exclusions.count_under(partner) >= max_exclusions {
+    fail error.conflict(
+      "A partner can have at most {max_exclusions} exclusions.",
+      code: "too_many_exclusions",
+    )
+  }
 }
 
 fn list(who: ForPartner, request: Request, paging: Paging) -> ExclusionPage {
@@ -78,9 +85,7 @@ fn list(who: ForPartner, request: Request, paging: Paging) -> ExclusionPage {
 fn lift(operator: Operator, request: Request, partner: Str, id: Str) -> Response {
   claim before saved_state.Database.write { waits.for_everyone() returned _ }
 
-  waits.for_everyone()  // so that a grant that has just ended isn't in the way
-  waits.write(request, operator, (state, tx) => {
-    waits.come_after_due(edit state, edit tx)  // More may have come due since the wait.
+  waits.write_after_waiting(request, operator, (state, tx) => {
     if not state.exclusions.has((partner, id)) { fail error.not_found() }
     state.save_exclusion((partner, id), none, tx.now)
     http.empty(204)

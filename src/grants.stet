@@ -79,30 +79,36 @@ fn ask(who: ForPartner, request: Request, new: NewGrant) -> Response {
   }
 
   waits.for_partner_if_over_quota(who.partner)
-  waits.write(request, who.caller, (state, tx) => {
-    error.check(tx.now < new.ends_at, "The end date has passed.", code: "already_ended")
-    replaced = if new.replaces is some(move) {
-      // The grant may just have started.
-      waits.come_after_due_for(edit state, edit tx, who.partner)
-      state.live_grant((who.partner, move.grant), tx.now).blocks.size
-    } else {
-      0
-    }
+  waits.write(
+    request,
+    who.caller,
+    // The grant that a move names may just have started.
+    goes_by: _ => if new.replaces is none { :nobody } else { :partner(who.partner) },
+    check_first: (_, now) => {
+      error.check(now < new.ends_at, "The end date has passed.", code: "already_ended")
+    },
+    (state, tx) => {
+      replaced = if new.replaces is some(move) {
+        state.live_grant((who.partner, move.grant), tx.now).blocks.size
+      } else {
+        0
+      }
 
-    quota.require_room(state, who.partner, new.blocks.size, replaced)
-    key = ids.new_key(state.grants, who.partner, tx.now)
-    grant = Grant {
-      blocks: new.blocks,
-      requested_at: tx.now,
-      starts_at: new.starts_at,
-      ends_at: new.ends_at,
-      replaces: new.replaces,
-      queue_place: tx.new_id(),
-    }
+      quota.require_room(state, who.partner, new.blocks.size, replaced)
+      key = ids.new_key(state.grants, who.partner, tx.now)
+      grant = Grant {
+        blocks: new.blocks,
+        requested_at: tx.now,
+        starts_at: new.starts_at,
+        ends_at: new.ends_at,
+        replaces: new.replaces,
+        queue_place: tx.new_id(),
+      }
 
-    state.add_request(key, grant)
-    Created(view(key, grant)).respond()
-  })
+      state.add_request(key, grant)
+      Created(view(key, grant)).respond()
+    },
+  )
 }
 
 fn list(who: ForPartner, request: Request, paging: Paging) -> GrantPage {
@@ -182,10 +188,8 @@ fn reject(operator: Operator, request: Request, partner: Str, id: Str) -> Respon
 fn approve(operator: Operator, request: Request, partner: Str, id: Str) -> Response {
   claim before saved_state.Database.write { waits.for_everyone() returned _ }
 
-  waits.for_everyone()  // so that a grant that has just ended isn't in the way
   key: (Text, Text) = (partner, id)
-  waits.write(request, operator, (state, tx) => {
-    waits.come_after_due(edit state, edit tx)  // More may have come due since the wait.
+  waits.write_after_waiting(request, operator, (state, tx) => {
     grant = book(edit state, key, Decision { operator: tx.user_id, at: tx.now })
     http.json_of(200, view(key, grant))
   })
@@ -245,21 +249,28 @@ fn reschedule(who: ForPartner, request: Request, id: Str, new: NewStart) -> Resp
 
   // A partner may do this any number of times, so keeping its replies would let it fill the memory.
   author = if by_operator { caller } else { caller.ignore_idempotency_key() }
-  waits.write(request, author, (state, tx) => {
-    // These refusals go by the grant's own dates, so they needn't wait.
-    booked = check_dates(state, key, new.starts_at, tx.now)
-    grant = if by_operator {
-      // A grant that was in the way may just have ended.
-      waits.come_after_due(edit state, edit tx)
-      reschedule_as_operator(edit state, key, new.starts_at, tx.now)
-    } else {
-      // Another move may just have closed the grant that this one replaces.
-      if booked.replaces is not none { waits.come_after_due_for(edit state, edit tx, who.partner) }
-      reschedule_as_partner(edit state, key, new.starts_at, tx.now)
-    }
+  waits.write(
+    request,
+    author,
+    goes_by: state => dates_to_go_by(state, key, by_operator),
+    check_first: (state, now) => _ = check_dates(state, key, new.starts_at, now),
+    (state, tx) => {
+      grant = if by_operator {
+        reschedule_as_operator(edit state, key, new.starts_at, tx.now)
+      } else {
+        reschedule_as_partner(edit state, key, new.starts_at, tx.now)
+      }
 
-    http.json_of(200, view(key, grant))
-  })
+      http.json_of(200, view(key, grant))
+    },
+  )
+}
+
+fn dates_to_go_by(state: State, key: (Text, Text), by_operator: Bool) -> waits.Dates {
+  if by_operator { return :everyone }  // A grant that was in the way may just have ended.
+
+  // Another move may just have closed the grant that this one replaces.
+  if state.grants.get(key)?.replaces is none { :nobody } else { :partner(key.0) }
 }
 
 spec fn may_reschedule(state: State, key: (Text, Text), start: Moment, now: Moment) -> Bool {
@@ -360,12 +371,10 @@ fn check_dates(state: State, key: (Text, Text), start: Moment, now: Moment) -> G
 }
 
 fn end(who: ForPartner, request: Request, id: Str) -> Response {
-  key: (Text, Text) = (who.partner, id)
-  waits.write(request, who.caller, (state, tx) => {
+  // A move that has just started can't be called off.
+  waits.write(request, who.caller, goes_by: _ => :partner(who.partner), (state, tx) => {
     tx.allow_when_full()
-
-    // A move that has just started can't be called off.
-    waits.come_after_due_for(edit state, edit tx, who.partner)
+    key: (Text, Text) = (who.partner, id)
     booked = match state.grants.get(key) {
       some(found) if found.status is :scheduled => found
       else => state.live_grant(key, tx.now)

@@ -36,8 +36,9 @@ data Receipt is Json { recorded: Int, ignored: Int }
 
 fn report(gateway: Gateway, request: Request, sent: Report) -> Response {
   addresses = sent.addresses.map(ip => Address.of(ip))
-  waits.write(request, gateway.caller, (state, tx) => {
-    waits.come_after_due(edit state, edit tx)  // An address may just have changed hands.
+
+  // An address may just have changed hands.
+  waits.write(request, gateway.caller, goes_by: _ => :everyone, (state, tx) => {
     recorded = state.sightings.record_all(state.allowlist, addresses, tx.now)
     http.json_of(200, Receipt { recorded, ignored: addresses.size - recorded })
   })

@@ -1,5 +1,21 @@
 // How a route waits for the job in due_job.stet, which can run late, as after a restart or on a
 // full disk. A start or an expiry is overdue from its date until that job has saved it.
+//
+// A route waits for just the dates that its answer goes by. A partner's call never waits for
+// everyone's, since that would tell it when another's grant starts or ends.
+//
+//   If a route                                             it calls
+//   reads the list, or who holds an address                for_everyone
+//   reads one partner's addresses                          for_partner
+//   shows a grant's status, which is never out of date     until_partner_is_current
+//   makes a suggestion, which can tell an expiry itself    for_partner_if_starting
+//   counts a request against the quota                     for_partner_if_over_quota
+//   approves or lifts, where any grant may be in the way   write_after_waiting
+//   reports traffic, or reschedules for an operator        write, with :everyone
+//   ends a grant, cuts, or asks for or puts off a move     write, with :partner
+//
+// Other routes go by no dates, and use the database directly. But every route that writes is added
+// by `add_write_route`, so that it can't keep the job from saving.
 import error
 import tasks
 import server/http { Request, Response }
@@ -64,12 +80,35 @@ pub fn add_write_route<W: verbs.Caller<Text>, A: record of http.Input, R: http.R
   router.with(waits_its_turn, group => group.write(route, handler))
 }
 
-// Makes a route's change, and tries again for as long as `come_after_due` turns it back. It fails
-// with 503 only if something stays overdue throughout `max_wait`.
-pub fn write(request: Request, by: any Author, change: Edit<State, Response>) -> Response {
+// Whose starts and expiries a change has to come after.
+pub type Dates = nobody | partner(Text) | everyone
+
+// Makes a route's change, once nothing that it `goes_by` is overdue. `check_first` makes any
+// refusals that needn't wait. This fails with 503 only if something stays overdue throughout
+// `max_wait`, so it outlasts a run of dates that are each saved in time.
+//
+// The proofs of `State.rules` need to see each route's wait, so this is inline, and `goes_by` is a
+// function.
+pub inline fn write(
+  request: Request,
+  by: any Author,
+  goes_by: pure fn(State) -> Dates,
+  check_first: pure fn(State, Moment) fails error.Error = no_check,
+  change: Edit<State, Response>,
+) -> Response {
   var due_by = Clock.now(), started = Clock.monotonic()
   loop {
-    return database.write(request, by, change) catch failure {
+    return database.write(request, by, (state, tx) => {
+      check_first(state, tx.now)
+      match goes_by(state) {
+        :nobody => {}
+        :partner(partner) => require_none_overdue_for(edit state, edit tx, partner)
+        :everyone => require_none_overdue(edit state, edit tx)
+      }
+
+      change(edit state, edit tx)
+    }) catch failure {
+      // A change can't wait, since the job's is queued behind it. So it fails, and is tried again.
       if failure.code != overdue().code { fail failure }
       if not database.state().has_overdue(due_by) {
         due_by = Clock.now()
@@ -82,9 +121,22 @@ pub fn write(request: Request, by: any Author, change: Edit<State, Response>) ->
   }
 }
 
-// Call this in a `write`, before anything that depends on dates. It turns the change back while the
-// job has anything to save. That can be any amount of work, which a refusal would throw away.
-pub fn come_after_due(edit state: State, edit tx: Tx) {
+pub fn no_check(_state: State, _now: Moment) {}
+
+// Waits as a read of the list does, and then writes by everyone's dates, since more may have come
+// due. So while the job is slow this gets 503, where `write` alone would wait its turn.
+pub inline fn write_after_waiting(
+  request: Request,
+  by: any Author,
+  change: Edit<State, Response>,
+) -> Response {
+  for_everyone()
+  write(request, by, goes_by: _ => :everyone, change)
+}
+
+// Turns a change back while the job has anything to save. That can be any amount of work, which a
+// refusal would throw away, so the change doesn't do it itself.
+fn require_none_overdue(edit state: State, edit tx: Tx) {
   claim if succeeds {
     state.has_advanced(old state, tx.now) and state.is_settled(tx.now)
   }
@@ -104,7 +156,7 @@ pub fn come_after_due(edit state: State, edit tx: Tx) {
 
 // The same, but only if any of it is this partner's, so that others' bookings can't get in the way
 // of a change that's just about this one.
-pub fn come_after_due_for(edit state: State, edit tx: Tx, partner: Str) {
+fn require_none_overdue_for(edit state: State, edit tx: Tx, partner: Str) {
   claim if succeeds {
     identical(state, old state) or state.has_advanced(old state, tx.now)
   }
@@ -120,7 +172,7 @@ pub fn come_after_due_for(edit state: State, edit tx: Tx, partner: Str) {
     succeeds and identical(state, old state)
   }
 
-  if state.has_own_overdue(partner, tx.now) { come_after_due(edit state, edit tx) }
+  if state.has_own_overdue(partner, tx.now) { require_none_overdue(edit state, edit tx) }
 }
 
 fn pause(started: MonotonicTime) {
