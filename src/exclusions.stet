@@ -6,9 +6,10 @@ import server/saved_state
 import server/verbs { Verbs }
 import ./access { ForPartner, Operator }
 import ./blocks { Block }
+import ./exclusion { Exclusion }
 import ./ids
 import ./paging { Paging }
-import ./state { Exclusion, State, database }
+import ./state { State, database }
 import ./waits
 
 // For each partner. One exclusion can break an IPv6 block into about a hundred, and this keeps the

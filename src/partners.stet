@@ -8,7 +8,8 @@ import server/verbs { Verbs }
 import ./access { ForPartner, Operator }
 import ./ids
 import ./paging { Paging }
-import ./state { Key, Partner, PartnerId, database }
+import ./partner { Key, Partner, PartnerId }
+import ./state { database }
 import ./waits
 
 pub fn add_routes(edit router: http.Router<Text>) {

@@ -10,59 +10,11 @@ import ./allowlist { Allowlist }
 import ./block_set { BlockSet }
 import ./blocks { Address, Block, covers }
 import ./calendar { Booking, Calendar, Onset, books, reaches }
+import ./exclusion { Exclusion, ExclusionIndexes }
 import ./grant { Grant, GrantIndexes, Move }
 import ./history { History }
+import ./partner { Key, KeyIndexes, Partner }
 import ./sightings { Sightings }
-
-const id_letters = ascii_set("abcdefghijklmnopqrstuvwxyz0123456789-")
-
-pub type PartnerId = Text
-  where 1 <= it.size <= 64 and it.bytes.all(byte => id_letters.has(byte)),
-    "must be 1 to 64 lower-case letters, digits and hyphens"
-
-pub data Partner { added_at: Moment }
-
-// A partner signs in with a key, of which only the hash is stored.
-pub data Key { hash: Text, issued_at: Moment }
-pub data KeyIndexes { hash: store.Index<Text> }
-
-pub KeyIndexes is store.Indexes<(Text, Text), Key> {
-  fn add_keys(edit self, _id: (Text, Text), key: Key) { @hash.add_unique(key.hash) }
-}
-
-// A range that one partner doesn't hold, whatever its grants say.
-pub data Exclusion {
-  block: Block,
-  reason: Text,
-  added_by: Text,
-  added_at: Moment,
-  starts_at: Moment? = none,
-
-  // Whether it has yet to start. Once it has, it stays started, even if the clock goes back.
-  is_scheduled: Bool = false,
-}
-
-fn Exclusion.start(self) -> Moment { @starts_at else @added_at }
-
-fn Exclusion.cuts_at(self, at: Moment) -> Bool { not @is_scheduled or @start() <= at }
-
-fn Exclusion.as_of(self, now: Moment) -> Exclusion {
-  Exclusion { ..self, is_scheduled: not @cuts_at(now) }
-}
-
-pub data ExclusionIndexes {
-  due: store.Due,
-  due_for: store.Index<(Text, Moment)>,  // the same, by partner
-}
-
-pub ExclusionIndexes is store.Indexes<(Text, Text), Exclusion> {
-  fn add_keys(edit self, key: (Text, Text), exclusion: Exclusion) {
-    if exclusion.is_scheduled {
-      @due.add(exclusion.start())
-      @due_for.add((key.0, exclusion.start()))
-    }
-  }
-}
 
 // A row that belongs to a partner has the partner's id as the first part of its key.
 pub type State {
