@@ -1,5 +1,5 @@
 // The stored data, and the rules that every change to it has to pass.
-part clashes, schedule
+part clashes, edits, schedule, specification
 
 import error
 import time
@@ -31,194 +31,6 @@ pub type State {
 pub State is store.Tables
 
 pub const database = saved_state.Database<State>.new()
-
-// Whether the address is in one of the partner's live grants, and in none of its started
-// exclusions.
-spec fn State.is_entitled(self, partner: Str, address: Address) -> Bool {
-  @is_granted(partner, address) and not @is_excluded(partner, address)
-}
-
-// The same at a given time, going by the dates. What has started counts as started at any time.
-spec fn State.is_entitled_at(self, partner: Str, address: Address, at: Moment) -> Bool {
-  @is_granted_at(partner, address, at) and not @is_excluded_at(partner, address, at)
-}
-
-spec fn State.is_granted_at(self, partner: Str, address: Address, at: Moment) -> Bool {
-  any id: Text {
-    @grants.row((partner, id)) is some(row) and runs_at(row, at) and covers(row.blocks, address)
-  }
-}
-
-spec fn runs_at(row: Grant, at: Moment) -> Bool {
-  (row.status is :live or (row.status is :scheduled and row.start() <= at)) and at < row.ends_at
-}
-
-spec fn State.is_granted(self, partner: Str, address: Address) -> Bool {
-  any id: Text {
-    @grants.row((partner, id)) is some(row) and row.status is :live and covers(row.blocks, address)
-  }
-}
-
-pub spec fn State.is_excluded(self, partner: Str, address: Address) -> Bool {
-  any id: Text {
-    @exclusions.row((partner, id)) is some(row) and not row.is_scheduled and row.block.has(address)
-  }
-}
-
-// The same, but counting the exclusions that start by this time.
-pub spec fn State.is_excluded_at(self, partner: Str, address: Address, at: Moment) -> Bool {
-  any id: Text {
-    @exclusions.row((partner, id)) is some(row) and row.cuts_at(at) and row.block.has(address)
-  }
-}
-
-// Whether the address is in this grant, and hasn't been cut out from its partner.
-pub spec fn State.opens(self, partner: Str, id: Str, address: Address) -> Bool {
-  @grants.row((partner, id)) is some(row)
-    and covers(row.blocks, address)
-    and not @is_excluded(partner, address)
-}
-
-// The same, but counting the exclusions that start by this time.
-spec fn State.opens_at(self, partner: Str, id: Str, address: Address, at: Moment) -> Bool {
-  @grants.row((partner, id)) is some(row)
-    and covers(row.blocks, address)
-    and not @is_excluded_at(partner, address, at)
-}
-
-// Whether each grant that has been shortened, but not ended, is replaced by one with an open
-// address, or by one whose start has come and that had an open address then.
-pub spec fn State.moves_keep_access(self, before: State, now: Moment) -> Bool {
-  every partner: Text, id: Text {
-    if @has_shortened(before, partner, id) {
-      @has_open_successor(partner, id)
-        or any next: Text { before.is_due_move(partner, next, id, now) }
-    }
-  }
-}
-
-pub spec fn State.has_shortened(self, before: State, partner: Str, id: Str) -> Bool {
-  before.grants.row((partner, id)) is some(earlier)
-    and @grants.row((partner, id)) is some(later)
-    and later.ends_at < earlier.ends_at
-    and later.status is not :ended
-}
-
-pub spec fn State.has_open_successor(self, partner: Str, id: Str) -> Bool {
-  any next: Text, address: Address {
-    @grants.row((partner, next)) is some(successor)
-      and successor.status is :live
-      and successor.replaces?.grant == id
-      and @opens(partner, next, address)
-  }
-}
-
-// Whether `next` is a scheduled move from `id`, whose start has come, and that wasn't all cut out
-// then.
-spec fn State.is_due_move(self, partner: Str, next: Str, id: Str, now: Moment) -> Bool {
-  @grants.row((partner, next)) is some(successor)
-    and successor.status is :scheduled
-    and successor.start() <= now
-    and successor.replaces?.grant == id
-    and not @is_all_excluded(partner, successor.blocks, successor.start())
-}
-
-pub spec fn State.is_all_excluded(self, partner: Str, blocks: [Block], at: Moment) -> Bool {
-  every address: Address {
-    if covers(blocks, address) { @is_excluded_at(partner, address, at) }
-  }
-}
-
-// Whether the wait for a suggestion has begun again for just the live grants that got an address
-// back. A scheduled grant's wait hasn't begun, and moves with its start.
-pub spec fn State.watches_what_reopened(self, before: State, now: Moment) -> Bool {
-  every partner: Text, id: Text {
-    if before.grants.row((partner, id)) is some(earlier)
-        and earlier.is_booked()
-        and earlier.watched_since() is some(start)
-        and @grants.row((partner, id)) is some(later)
-        and (later.status is not :scheduled or later.starts_at == earlier.starts_at) {
-      has_regained = later.status is :live and any address: Address {
-        @opens_at(partner, id, address, now) and not before.opens_at(partner, id, address, now)
-      }
-
-      later.watched_since() == some(if has_regained { max(start, now) } else { start })
-    }
-  }
-}
-
-// Whether the partner is entitled to an address that another partner is entitled to as well.
-spec fn State.has_rival(self, partner: Str) -> Bool {
-  any other: Text, address: Address {
-    other != partner and @is_entitled(partner, address) and @is_entitled(other, address)
-  }
-}
-
-// Each partner holds just what it's entitled to. A new store is valid, and `rules` proves that
-// every change keeps it so.
-pub spec fn State.is_valid(self) -> Bool {
-  @allowlist.is_valid() and every partner: Text, address: Address {
-    @allowlist.holds(partner, address) == @is_entitled(partner, address)
-  }
-}
-
-// The saved versions, taken in order, make the list.
-pub spec fn State.is_versioned(self) -> Bool { @history.leads_to(@allowlist.open) }
-
-spec fn State.is_valid_except_for(self, edited: Str) -> Bool {
-  opaque
-  @allowlist.is_valid() and every partner: Text, address: Address {
-    partner == edited or @allowlist.holds(partner, address) == @is_entitled(partner, address)
-  }
-}
-
-// After one partner's rows are edited, only that partner needs to be compiled.
-proof fn others_stay_valid(before: State, after: State, edited: Str) {
-  require identical(after.allowlist, before.allowlist)
-  require every key: (Text, Text) {
-    key.0 == edited
-      or (identical(after.grants.row(key), before.grants.row(key))
-        and identical(after.exclusions.row(key), before.exclusions.row(key)))
-  }
-
-  claim if before.is_valid() { after.is_valid_except_for(edited) }
-
-  prove every partner: Text, address: Address {
-    partner == edited or after.is_granted(partner, address) == before.is_granted(partner, address)
-  }
-
-  prove every partner: Text, address: Address {
-    partner == edited or after.is_excluded(partner, address) == before.is_excluded(partner, address)
-  }
-}
-
-pub proof fn new_state_is_valid() {
-  claim State {}.is_valid() and State {}.is_versioned() and State {}.sightings.is_valid()
-  claim State {}.has_no_clash()
-}
-
-// What that means for gateways and partners.
-pub proof fn valid_state_is_safe(state: State, address: Address) {
-  require state.is_valid()
-
-  // The list that's served opens an address exactly when some partner is entitled to it.
-  claim covers(state.allowlist.open.blocks(), address)
-    == any partner: Text { state.is_entitled(partner, address) }
-
-  // No address belongs to two partners.
-  claim every one: Text, other: Text {
-    if state.is_entitled(one, address) and state.is_entitled(other, address) { one == other }
-  }
-}
-
-// Once nothing is overdue, which reads of the list wait for, that holds by the clock too.
-pub proof fn list_is_up_to_date(state: State, address: Address, now: Moment) {
-  require state.is_valid() and not state.has_overdue(now)
-  claim covers(state.allowlist.open.blocks(), address)
-    == any partner: Text { state.is_entitled_at(partner, address, now) }
-
-  valid_state_is_safe(state, address)
-}
 
 pub fn State.require_partner(self, id: Str) {
   if not @partners.has(id) { fail error.not_found() }
@@ -293,165 +105,6 @@ fn State.granted_to(self, partner: Str) -> List<Block> {
   }
 
   rows.flat_map(((_, row)) => row.blocks)
-}
-
-// Saves a new request, which opens and reserves nothing.
-pub fn State.add_request(edit self, key: (Text, Text), take row: Grant) {
-  proved require row.status is :pending
-  claim (old @grants).row(key) is none and @grants.row(key) == some(old row)
-  claim @grants.differs_only_at(old @grants, key)
-  claim identical(self, State { ..old self, grants: @grants })
-  claim if (old self).is_valid() { @is_valid() }
-  claim if (old self).has_no_clash() { @has_no_clash() }
-
-  @grants.insert(key, row)
-}
-
-// Saves a grant, and opens or closes its addresses. It fails with 409 if two partners would then
-// hold one address, now or later. To book a grant, `advance` first.
-pub fn State.save_grant(edit self, key: (Text, Text), take row: Grant, now: Moment) {
-  claim @grants.row(key) == some(old row) and @grants.differs_only_at(old @grants, key)
-  claim identical(self, State { ..old self, grants: @grants, allowlist: @allowlist })
-  claim @allowlist.open.is_edit_of(old @allowlist.open)
-  claim if succeeds and (old self).is_valid() { @is_valid() }
-  claim if (old self).is_valid() and (old row).is_booked() and @is_settled(now) {
-    fails == @has_rival_from(key.0, now)
-  }
-
-  claim if succeeds
-      and (old self).is_valid()
-      and (old self).has_no_clash()
-      and (@is_settled(now) or not (old row).is_booked()) {
-    @has_no_clash()
-  }
-
-  // Nothing can stop a grant from being closed.
-  claim if (old self).is_valid() and not (old row).is_booked() { succeeds }
-
-  is_booked = row.is_booked()
-  @grants.put(key, row)
-  proof others_stay_valid(old self, self, key.0)
-  proof dates_agree(self, now)
-  @compile(key.0, now)
-  if is_booked { @refuse_later_clash(key.0, now) }
-  proof edit_adds_no_clash(old self, self, key.0, now)
-}
-
-// Saves an exclusion, or removes it if `row` is none. A grant that gets an address back begins its
-// wait for a suggestion again. It fails as `save_grant` does. To lift one, `advance` first.
-pub fn State.save_exclusion(edit self, key: (Text, Text), take row: Exclusion?, now: Moment) {
-  claim @exclusions.row(key) == old row and @exclusions.differs_only_at(old @exclusions, key)
-  claim identical(self, State {
-    ..old self,
-    exclusions: @exclusions,
-    grants: @grants,
-    allowlist: @allowlist,
-  })
-
-  claim @only_restarts_waits(old self, key.0) and @watches_what_reopened(old self, now)
-  claim @allowlist.open.is_edit_of(old @allowlist.open)
-  claim if succeeds and (old self).is_valid() { @is_valid() }
-  spec is_new = (old @exclusions).row(key) is none
-  claim if (old self).is_valid() and not is_new and @is_settled(now) {
-    fails == @has_rival_from(key.0, now)
-  }
-
-  claim if succeeds
-      and (old self).is_valid()
-      and (old self).has_no_clash()
-      and (@is_settled(now) or is_new) {
-    @has_no_clash()
-  }
-
-  // Nothing can stop a range from being cut out.
-  claim if (old self).is_valid() and is_new { succeeds }
-
-  previous = @exclusions.get(key)
-  if take row is some(exclusion) {
-    @exclusions.put(key, exclusion)
-  } else {
-    @exclusions.remove(key)
-  }
-
-  if previous is some(lifted) and lifted.cuts_at(now) { @restart_waits(key.0, lifted.block, now) }
-
-  proof others_stay_valid(old self, self, key.0)
-  proof dates_agree(self, now)
-  @compile(key.0, now)
-  if previous is not none { @refuse_later_clash(key.0, now) }
-  proof edit_adds_no_clash(old self, self, key.0, now)
-}
-
-// Whether the grants are as before, apart from when this partner's live ones were reopened.
-spec fn State.only_restarts_waits(self, before: State, partner: Str) -> Bool {
-  @grants.has_same_origin(before.grants) and every key: (Text, Text) {
-    if key.0 == partner and before.grants.row(key) is some(earlier) and earlier.status is :live {
-      @grants.row(key) is some(later)
-        and later == Grant { ..earlier, reopened_at: later.reopened_at }
-    } else {
-      @grants.row(key) == before.grants.row(key)
-    }
-  }
-}
-
-// Restarts the wait for a suggestion of each of a partner's live grants that now opens any of
-// `lifted`.
-fn State.restart_waits(edit self, partner: Str, lifted: Block, now: Moment) {
-  claim identical(self, State { ..old self, grants: @grants })
-  claim @only_restarts_waits(old self, partner)
-  claim every id: Text {
-    if (old @grants).row((partner, id)) is some(earlier) and earlier.status is :live {
-      has_regained = any address: Address {
-        lifted.has(address) and (old self).opens_at(partner, id, address, now)
-      }
-
-      @grants.row((partner, id)) == some(if has_regained { earlier.reopened(now) } else { earlier })
-    }
-  }
-
-  given_back = BlockSet.of([lifted], @excluded_at(partner, now))
-  keys = @grants.all_with_key(it => it.live, partner).keys()
-  prove every key: (Text, Text) {
-    keys.has(key) == (key.0 == partner and @grants.row(key) is some(row) and row.status is :live)
-  }
-
-  for done, key in keys {
-    invariant every other: (Text, Text) {
-      if keys[..done].has(other)
-          and (old @grants).row(other) is some(row)
-          and any address: Address { covers(row.blocks, address) and given_back.has(address) } {
-        @grants.row(other) == some(row.reopened(now))
-      } else {
-        @grants.row(other) == (old @grants).row(other)
-      }
-    }
-
-    if @grants.get(key) is some(row) and given_back.find_any_overlap(row.blocks) is not none {
-      @grants.put(key, row.reopened(now))
-    }
-  }
-}
-
-// Brings the allowlist up to date with a partner's grants and exclusions. It fails with 409 if the
-// partner would get an address that another holds.
-fn State.compile(edit self, partner: Str, now: Moment) {
-  claim identical(self, State { ..old self, allowlist: @allowlist })
-  claim @allowlist.open.is_edit_of(old @allowlist.open)
-  claim if succeeds and (old self).is_valid_except_for(partner) { @is_valid() }
-  claim if (old self).is_valid_except_for(partner) { fails == (old self).has_rival(partner) }
-
-  wanted = BlockSet.of(@granted_to(partner), @excluded_from(partner))
-  @allowlist.assign(partner, wanted) catch taken {
-    found = @allowlist.find_holder(taken.block.first)
-
-    // So the refusal names another partner, and is never a panic.
-    prove if (old self).is_valid_except_for(partner) {
-      found is some((other, _)) and other != partner
-    }
-
-    (holder, held) = found else panic("what's taken has a holder")
-    fail address_taken(Onset { block: taken.block.common_part(held), from: now }, holder)
-  }
 }
 
 pub State is saved_state.Stored {
