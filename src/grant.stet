@@ -84,7 +84,7 @@ pub fn Move.old_grant_ends_at(self, moved_at: Moment, planned_end: Moment) -> Mo
 }
 
 // The steps that a caller may have a grant take. None stands for a grant that isn't stored.
-pub table may_become(was: Status?, now: Status?, by_operator: Bool) -> Bool {
+pub table may_become(was: Status?, becomes: Status?, by_operator: Bool) -> Bool {
   none             | some(:pending)                   | _    => true
   some(:pending)   | none                             | _    => true
   some(:pending)   | some(:rejected)                  | true => true
