@@ -14,7 +14,8 @@ pub fn State.add_request(edit self, key: (Text, Text), take row: Grant) {
 }
 
 // Saves a grant, and opens or closes its addresses. It fails with 409 if two partners would then
-// hold one address, now or later. To book a grant, `advance` first.
+// hold one address, now or later. To book a grant, use a write that goes by everyone's dates, or
+// one that's over may be in the way.
 pub fn State.save_grant(edit self, key: (Text, Text), take row: Grant, now: Moment) {
   claim @grants.row(key) == some(old row) and @grants.differs_only_at(old @grants, key)
   claim identical(self, State { ..old self, grants: @grants, allowlist: @allowlist })
@@ -43,10 +44,29 @@ pub fn State.save_grant(edit self, key: (Text, Text), take row: Grant, now: Mome
   proof edit_adds_no_clash(old self, self, key.0, now)
 }
 
-// Saves an exclusion, or removes it if `row` is none. A grant that gets an address back begins its
-// wait for a suggestion again. It fails as `save_grant` does. To lift one, `advance` first.
-pub fn State.save_exclusion(edit self, key: (Text, Text), take row: Exclusion?, now: Moment) {
-  claim @exclusions.row(key) == old row and @exclusions.differs_only_at(old @exclusions, key)
+// Saves a new exclusion, and closes its addresses if it has started.
+pub fn State.cut_out(edit self, key: (Text, Text), take row: Exclusion, now: Moment) {
+  proved require @exclusions.row(key) is none
+  claim @exclusions.row(key) == some(old row) and @exclusions.differs_only_at(old @exclusions, key)
+  claim identical(self, State { ..old self, exclusions: @exclusions, allowlist: @allowlist })
+  claim @watches_what_reopened(old self, now)
+  claim @allowlist.open.is_edit_of(old @allowlist.open)
+
+  // Nothing can stop a range from being cut out.
+  claim if (old self).is_valid() { succeeds and @is_valid() }
+  claim if (old self).has_no_clash() { @has_no_clash() }
+
+  @exclusions.put(key, row)
+  proof others_stay_valid(old self, self, key.0)
+  @compile(key.0, now)
+}
+
+// Removes an exclusion. A grant that gets an address back begins its wait for a suggestion again.
+// Like booking a grant, this fails with 409 for a clash, so its write has to go by everyone's
+// dates.
+pub fn State.lift(edit self, key: (Text, Text), now: Moment) {
+  proved require @exclusions.row(key) is not none
+  claim @exclusions.row(key) is none and @exclusions.differs_only_at(old @exclusions, key)
   claim identical(self, State {
     ..old self,
     exclusions: @exclusions,
@@ -57,34 +77,19 @@ pub fn State.save_exclusion(edit self, key: (Text, Text), take row: Exclusion?, 
   claim @only_restarts_waits(old self, key.0) and @watches_what_reopened(old self, now)
   claim @allowlist.open.is_edit_of(old @allowlist.open)
   claim if succeeds and (old self).is_valid() { @is_valid() }
-  spec is_new = (old @exclusions).row(key) is none
-  claim if (old self).is_valid() and not is_new and @is_settled(now) {
-    fails == @has_rival_from(key.0, now)
-  }
-
-  claim if succeeds
-      and (old self).is_valid()
-      and (old self).has_no_clash()
-      and (@is_settled(now) or is_new) {
+  claim if (old self).is_valid() and @is_settled(now) { fails == @has_rival_from(key.0, now) }
+  claim if succeeds and (old self).is_valid() and (old self).has_no_clash() and @is_settled(now) {
     @has_no_clash()
   }
 
-  // Nothing can stop a range from being cut out.
-  claim if (old self).is_valid() and is_new { succeeds }
-
-  previous = @exclusions.get(key)
-  if take row is some(exclusion) {
-    @exclusions.put(key, exclusion)
-  } else {
-    @exclusions.remove(key)
-  }
-
-  if previous is some(lifted) and lifted.cuts_at(now) { @restart_waits(key.0, lifted.block, now) }
+  lifted = @exclusions.get(key) else panic("only an exclusion that exists is lifted")
+  @exclusions.remove(key)
+  if lifted.cuts_at(now) { @restart_waits(key.0, lifted.block, now) }
 
   proof others_stay_valid(old self, self, key.0)
   proof dates_agree(self, now)
   @compile(key.0, now)
-  if previous is not none { @refuse_later_clash(key.0, now) }
+  @refuse_later_clash(key.0, now)
   proof edit_adds_no_clash(old self, self, key.0, now)
 }
 

@@ -60,7 +60,7 @@ fn add(operator: Operator, request: Request, partner: Str, new: NewExclusion) ->
         is_scheduled: new.starts_at is some(start) and tx.now < start,
       }
 
-      state.save_exclusion(key, exclusion, tx.now)
+      state.cut_out(key, exclusion, tx.now)
       Created(view(key, exclusion)).respond()
     },
   )
@@ -88,7 +88,7 @@ fn lift(operator: Operator, request: Request, partner: Str, id: Str) -> Response
 
   waits.write_after_waiting(request, operator, (state, tx) => {
     if not state.exclusions.has((partner, id)) { fail error.not_found() }
-    state.save_exclusion((partner, id), none, tx.now)
+    state.lift((partner, id), tx.now)
     http.empty(204)
   })
 }
