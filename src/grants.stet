@@ -2,10 +2,8 @@
 import error
 import json { Json }
 import server/http { Created, Reply, Request, Response }
-import server/rate
 import server/rules
 import server/saved_state
-import server/slots
 import server/verbs { Verbs }
 import ./access { ForPartner, Operator }
 import ./blocks { Address, Block, covers }
@@ -16,15 +14,10 @@ import ./quota
 import ./state { State, database }
 import ./waits
 
-// How many blocks a partner may withdraw. The store keeps a write's idempotency key and reply for a
-// day, so without this a partner could fill its memory by asking and withdrawing again and again.
-const withdrawals = rate.Rate { name: "withdrawals", n: 2 * quota.max_blocks, per: 24h }
-
 pub fn add_routes(edit router: http.Router<Text>) {
   waits.add_write_route(edit router, "POST /partners/:partner/grants", ask)
   router.read("GET /partners/:partner/grants", list)
   router.read("GET /partners/:partner/grants/:id", show)
-  waits.add_write_route(edit router, "DELETE /partners/:partner/grants/:id", withdraw)
   router.read("GET /requests", list_pending)
   waits.add_write_route(edit router, "POST /partners/:partner/grants/:id/reject", reject)
   waits.add_write_route(edit router, "POST /partners/:partner/grants/:id/approve", approve)
@@ -60,15 +53,6 @@ fn view(key: (Text, Text), grant: Grant) -> GrantView {
     decided_by: grant.decision?.operator,
     decided_at: grant.decision?.at,
   }
-}
-
-fn pending_grant(state: State, key: (Text, Text)) -> Grant {
-  grant = error.found(state.grants.get(key))
-  if grant.status is not :pending {
-    fail error.conflict("The grant is {grant.status}.", code: "not_pending")
-  }
-
-  grant
 }
 
 data NewGrant is Json { blocks: Blocks, starts_at: Moment?, ends_at: Moment, replaces: Move? }
@@ -129,45 +113,6 @@ fn show(who: ForPartner, request: Request, id: Str) -> GrantView {
   database.read(request, state => view(key, error.found(state.grants.get(key))))
 }
 
-fn withdraw(who: ForPartner, request: Request, id: Str) -> Response {
-  if access.is_operator(who.caller.role) { return delete_request(who, request, id) }
-
-  // A partner's withdrawals take turns, so that none comes between another's check and its count.
-  slots.run_when_free(who.partner, () => 1, forever, () => withdraw_within_limit(who, request, id))
-    else fail error.unavailable("the partner's other withdrawals took too long")
-}
-
-// The count comes after the deletion, since this kind of limit can't give any back.
-fn withdraw_within_limit(who: ForPartner, request: Request, id: Str) -> Response {
-  claim rate.spend.calls.size <= 1
-  claim before rate.spend {
-    last delete_request returned response and not response.is_repeat
-  }
-
-  blocks = match database.state().grants.get((who.partner, id)) {
-    some(grant) if grant.status is :pending => grant.blocks.size
-    else => 0
-  }
-
-  if rate.remaining(withdrawals, who.partner).n < blocks {
-    fail rate.over_limit_error(withdrawals, who.partner, blocks)
-  }
-
-  response = delete_request(who, request, id)
-  if not response.is_repeat { _ = rate.spend(withdrawals, who.partner, blocks) }
-  response
-}
-
-// A withdrawn request is deleted, so that they can't pile up.
-fn delete_request(who: ForPartner, request: Request, id: Str) -> Response {
-  key: (Text, Text) = (who.partner, id)
-  database.write(request, who.caller, (state, _) => {
-    _ = pending_grant(state, key)
-    state.grants.remove(key)
-    http.empty(204)
-  })
-}
-
 fn list_pending(_: Operator, request: Request, paging: Paging) -> GrantPage {
   database.read(request, state => {
     page = state.grants.all_by(it => it.queue).page(paging.from, paging.limit, view)
@@ -179,7 +124,7 @@ fn reject(operator: Operator, request: Request, partner: Str, id: Str) -> Respon
   key: (Text, Text) = (partner, id)
   database.write(request, operator, (state, tx) => {
     decision = Decision { operator: tx.user_id, at: tx.now }
-    grant = Grant { ..pending_grant(state, key), status: :rejected, decision }
+    grant = Grant { ..state.pending_grant(key), status: :rejected, decision }
     state.grants.put(key, grant)
     http.json_of(200, view(key, grant))
   })
@@ -209,7 +154,7 @@ fn book(edit state: State, key: (Text, Text), decision: Decision) -> Grant {
     state.has_no_clash()
   }
 
-  (asked, now) = (pending_grant(state, key), decision.at)
+  (asked, now) = (state.pending_grant(key), decision.at)
   if asked.ends_at <= now {
     fail error.conflict("The end date has passed.", code: "already_ended")
   }

@@ -18,10 +18,12 @@ import ./lists
 import ./partners
 import ./state { database }
 import ./traffic
+import ./withdrawals
 
 fn add_routes(edit router: http.Router<Text>) {
   partners.add_routes(edit router)
   grants.add_routes(edit router)
+  withdrawals.add_routes(edit router)
   exclusions.add_routes(edit router)
   lists.add_routes(edit router)
   traffic.add_routes(edit router)

@@ -36,6 +36,15 @@ pub fn State.require_partner(self, id: Str) {
   if not @partners.has(id) { fail error.not_found() }
 }
 
+pub fn State.pending_grant(self, key: (Text, Text)) -> Grant {
+  found = error.found(@grants.get(key))
+  if found.status is not :pending {
+    fail error.conflict("The grant is {found.status}.", code: "not_pending")
+  }
+
+  found
+}
+
 pub fn State.live_grant(self, key: (Text, Text), now: Moment) -> Grant {
   claim succeeds == (@grants.row(key) is some(row) and row.status is :live and now < row.ends_at)
   claim if succeeds { @grants.row(key) == some(result) }
