@@ -2,11 +2,10 @@
 import error
 import json { Json }
 import server/http { Created, Reply, Request, Response }
-import server/rules
 import server/saved_state
 import server/verbs { Verbs }
 import ./access { ForPartner, Operator }
-import ./blocks { Address, Block, covers }
+import ./blocks { Block }
 import ./grant { Blocks, Decision, Grant, Move, Status }
 import ./ids
 import ./paging { Paging }
@@ -21,11 +20,10 @@ pub fn add_routes(edit router: http.Router<Text>) {
   router.read("GET /requests", list_pending)
   waits.add_write_route(edit router, "POST /partners/:partner/grants/:id/reject", reject)
   waits.add_write_route(edit router, "POST /partners/:partner/grants/:id/approve", approve)
-  waits.add_write_route(edit router, "POST /partners/:partner/grants/:id/reschedule", reschedule)
   waits.add_write_route(edit router, "POST /partners/:partner/grants/:id/end", end)
 }
 
-data GrantView is Json {
+pub data GrantView is Json {
   id: Text,
   partner: Text,
   status: Status,
@@ -40,7 +38,7 @@ data GrantView is Json {
 
 data GrantPage is Json { grants: List<GrantView>, next: Text? }
 
-fn view(key: (Text, Text), grant: Grant) -> GrantView {
+pub fn view(key: (Text, Text), grant: Grant) -> GrantView {
   GrantView {
     id: key.1,
     partner: key.0,
@@ -160,158 +158,13 @@ fn book(edit state: State, key: (Text, Text), decision: Decision) -> Grant {
   }
 
   start = max(now, asked.starts_at else now)
-  if asked.replaces is some(move) { check_move(state, key.0, move, asked.blocks, start, now) }
+  if asked.replaces is some(move) {
+    state.refuse_excluded_move(key.0, move, asked.blocks, start, now)
+  }
+
   grant = Grant { ..asked, status: if now < start { :scheduled } else { :live }, decision }
   state.save_grant(key, grant, now)
   if grant.status is :live { state.start_overlap(key.0, grant, now) }
-  grant
-}
-
-// Fails if all of a move's `blocks` will be cut out at its start. If the old grant has closed since
-// the move was requested, the new one is an ordinary grant.
-fn check_move(state: State, partner: Str, move: Move, blocks: [Block], start: Moment, now: Moment) {
-  claim fails
-    == (state.grants.row((partner, move.grant)) is some(row)
-      and row.status is :live
-      and now < row.ends_at
-      and every address: Address {
-        if covers(blocks, address) { state.is_excluded_at(partner, address, start) }
-      })
-
-  if state.replaced_by(partner, move).is_live(now) and state.excludes_all(partner, blocks, start) {
-    fail error.conflict(
-      "All of the move's addresses are cut out from the partner.",
-      code: "all_excluded",
-    )
-  }
-}
-
-data NewStart is Json { starts_at: Moment }
-
-fn reschedule(who: ForPartner, request: Request, id: Str, new: NewStart) -> Response {
-  key: (Text, Text) = (who.partner, id)
-  (caller, by_operator) = (rules.caller(who.caller), access.is_operator(who.caller.role))
-
-  // A partner may do this any number of times, so keeping its replies would let it fill the memory.
-  author = if by_operator { caller } else { caller.ignore_idempotency_key() }
-  waits.write(
-    request,
-    author,
-    goes_by: state => dates_to_go_by(state, key, by_operator),
-    check_first: (state, now) => _ = check_dates(state, key, new.starts_at, now),
-    (state, tx) => {
-      grant = if by_operator {
-        reschedule_as_operator(edit state, key, new.starts_at, tx.now)
-      } else {
-        reschedule_as_partner(edit state, key, new.starts_at, tx.now)
-      }
-
-      http.json_of(200, view(key, grant))
-    },
-  )
-}
-
-fn dates_to_go_by(state: State, key: (Text, Text), by_operator: Bool) -> waits.Dates {
-  if by_operator { return :everyone }  // A grant that was in the way may just have ended.
-
-  // Another move may just have closed the grant that this one replaces.
-  if state.grants.get(key)?.replaces is none { :nobody } else { :partner(key.0) }
-}
-
-spec fn may_reschedule(state: State, key: (Text, Text), start: Moment, now: Moment) -> Bool {
-  row = state.grants.row(key) else return false
-  is_all_excluded = row.replaces is some(move)
-    and state.grants.row((key.0, move.grant)) is some(replaced)
-    and replaced.status is :live
-    and now < replaced.ends_at
-    and state.is_all_excluded(key.0, row.blocks, start)
-  row.status is :scheduled
-    and now < row.start()
-    and now < start < row.ends_at
-    and not is_all_excluded
-}
-
-fn reschedule_as_operator(
-  edit state: State,
-  key: (Text, Text),
-  start: Moment,
-  now: Moment,
-) -> Grant {
-  claim if may_reschedule(old state, key, start, now) {
-    state.has_rescheduled(old state, key, start)
-  } else {
-    fails
-  }
-
-  claim if (old state).is_valid()
-      and (old state).is_settled(now)
-      and may_reschedule(old state, key, start, now) {
-    fails == state.has_rival_from(key.0, now)
-  }
-
-  claim if succeeds and (old state).is_valid() { state.is_valid() }
-  claim if succeeds
-      and (old state).is_valid()
-      and (old state).has_no_clash()
-      and (old state).is_settled(now) {
-    state.has_no_clash()
-  }
-
-  grant = Grant { ..grant_to_reschedule(state, key, start, now), starts_at: start }
-  state.save_grant(key, grant, now)
-  grant
-}
-
-// A partner can only give dates up, so there's no clash to look for.
-fn reschedule_as_partner(
-  edit state: State,
-  key: (Text, Text),
-  start: Moment,
-  now: Moment,
-) -> Grant {
-  // Whether it's refused goes by the partner's own grants and exclusions alone.
-  claim succeeds
-    == (may_reschedule(old state, key, start, now)
-      and (old state).grants.row(key) is some(row)
-      and row.start() <= start)
-  claim if succeeds { state.has_rescheduled(old state, key, start) }
-
-  // It gives nobody an address for a moment that they didn't already have it for.
-  claim state.books_no_more_than(old state)
-  claim if (old state).is_valid() { state.is_valid() }
-
-  booked = grant_to_reschedule(state, key, start, now)
-  if start < booked.start() {
-    fail error.conflict("Only an operator can make a start earlier.", code: "needs_operator")
-  }
-
-  grant = Grant { ..booked, starts_at: start }
-  state.grants.put(key, grant)
-  grant
-}
-
-// Returns the grant as it stands, or fails if nobody may give it this start.
-fn grant_to_reschedule(state: State, key: (Text, Text), start: Moment, now: Moment) -> Grant {
-  claim succeeds == may_reschedule(state, key, start, now)
-  claim if succeeds { state.grants.row(key) == some(result) }
-
-  grant = check_dates(state, key, start, now)
-  if grant.replaces is some(move) { check_move(state, key.0, move, grant.blocks, start, now) }
-  grant
-}
-
-fn check_dates(state: State, key: (Text, Text), start: Moment, now: Moment) -> Grant {
-  grant = error.found(state.grants.get(key))
-  if not grant.is_scheduled(now) {
-    fail error.conflict("The grant isn't scheduled.", code: "not_scheduled")
-  }
-
-  error.check(
-    now < start < grant.ends_at,
-    "The start has to be after now, and before the end.",
-    code: "bad_dates",
-  )
-
   grant
 }
 

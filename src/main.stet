@@ -16,6 +16,7 @@ import ./exclusions
 import ./grants
 import ./lists
 import ./partners
+import ./rescheduling
 import ./state { database }
 import ./traffic
 import ./withdrawals
@@ -24,6 +25,7 @@ fn add_routes(edit router: http.Router<Text>) {
   partners.add_routes(edit router)
   grants.add_routes(edit router)
   withdrawals.add_routes(edit router)
+  rescheduling.add_routes(edit router)
   exclusions.add_routes(edit router)
   lists.add_routes(edit router)
   traffic.add_routes(edit router)

@@ -348,7 +348,7 @@ pub fn State.start_overlap(edit self, partner: Str, successor: Grant, start: Mom
   }
 }
 
-pub fn State.replaced_by(self, partner: Str, move: Move) -> Grant {
+fn State.replaced_by(self, partner: Str, move: Move) -> Grant {
   @grants.get((partner, move.grant)) else panic("a grant that was once live is never removed")
 }
 

@@ -84,7 +84,7 @@ fn State.excluded_at(self, partner: Str, at: Moment) -> List<Block> {
 }
 
 // Whether the partner's exclusions together cover every address of these blocks at this time.
-pub fn State.excludes_all(self, partner: Str, blocks: [Block], at: Moment) -> Bool {
+fn State.excludes_all(self, partner: Str, blocks: [Block], at: Moment) -> Bool {
   claim result == @is_all_excluded(partner, blocks, at)
 
   cut = BlockSet.of(@excluded_at(partner, at))
@@ -96,6 +96,32 @@ pub fn State.excludes_all(self, partner: Str, blocks: [Block], at: Moment) -> Bo
   }
 
   true
+}
+
+// Fails if all of a move's `blocks` will be cut out at its start. If the old grant has closed since
+// the move was requested, the new one is an ordinary grant.
+pub fn State.refuse_excluded_move(
+  self,
+  partner: Str,
+  move: Move,
+  blocks: [Block],
+  start: Moment,
+  now: Moment,
+) {
+  claim fails
+    == (@grants.row((partner, move.grant)) is some(row)
+      and row.status is :live
+      and now < row.ends_at
+      and every address: Address {
+        if covers(blocks, address) { @is_excluded_at(partner, address, start) }
+      })
+
+  if @replaced_by(partner, move).is_live(now) and @excludes_all(partner, blocks, start) {
+    fail error.conflict(
+      "All of the move's addresses are cut out from the partner.",
+      code: "all_excluded",
+    )
+  }
 }
 
 fn State.granted_to(self, partner: Str) -> List<Block> {
