@@ -11,11 +11,13 @@ import server/http
 import server/saved_state
 import server/slots
 import ./access
+import ./decisions
 import ./due_job
 import ./exclusions
 import ./grants
 import ./lists
 import ./partners
+import ./requests
 import ./rescheduling
 import ./state { database }
 import ./traffic
@@ -23,8 +25,10 @@ import ./withdrawals
 
 fn add_routes(edit router: http.Router<Text>) {
   partners.add_routes(edit router)
+  requests.add_routes(edit router)
   grants.add_routes(edit router)
   withdrawals.add_routes(edit router)
+  decisions.add_routes(edit router)
   rescheduling.add_routes(edit router)
   exclusions.add_routes(edit router)
   lists.add_routes(edit router)
