@@ -2,7 +2,7 @@
 // doesn't say whose an address is, so neighboring blocks of two partners merge in it.
 import server/store
 import ./block_set { BlockSet }
-import ./blocks { Address, Block, covers, overlapping_blocks_nest, parent_is_smallest }
+import ./blocks { Address, Block, covers, overlapping_blocks_nest }
 
 pub type Allowlist {
   held: store.Table<Text, List<Block>, store.InMemory, HeldIndexes> = store.Table(),  // by partner

@@ -178,9 +178,7 @@ pub fn BlockSet.find_overlap(self, block: Block) -> Block? {
   }
 
   nearest = try @last_to_start_by(block.last)
-  if not nearest.overlaps(block) { return none }
-  proof overlapping_blocks_nest(nearest, block)
-  if nearest.contains(block) { block } else { nearest }
+  if nearest.overlaps(block) { nearest.common_part(block) } else { none }
 }
 
 pub fn BlockSet.find_any_overlap(self, blocks: [Block]) -> Block? {
