@@ -12,8 +12,8 @@ from ipaddress import IPv6Network
 
 sys.path.insert(0, os.path.join(os.path.dirname(__file__), "../test"))
 from harness import (
-    GATEWAY, OPERATOR, add_partner, ask, book, call, cut, date, expect, on_day, server, singles,
-    sleep_until, whole_list,
+    GATEWAY, OPERATOR, add_partner, ask, book, call, cut, date, expect, on_day, server_ready_before,
+    singles, sleep_until, whole_list,
 )
 
 
@@ -52,8 +52,8 @@ def wait_for_list(deadline):
     return listed
 
 
-def singles_with_reports(callers, limit):
-    instant = int(time.time()) + 150
+def book_singles(instant):
+    """Books a renewal for 350 partners, of 1,000 addresses each. Returns the list."""
     held = {f"p{number}": singles(range(number * 1000, (number + 1) * 1000)) for number in range(350)}
     for partner, blocks in held.items():
         add_partner(partner)
@@ -63,6 +63,10 @@ def singles_with_reports(callers, limit):
 
     before = whole_list()
     assert len(before["blocks"]) == 350_000
+    return before
+
+
+def singles_with_reports(instant, before, callers, limit):
     sleep_until(instant)
     with repeating(lambda: unless_overdue("POST", "/traffic", {"addresses": ["10.0.0.0"]}), callers):
         assert wait_for_list(instant + limit) == before
@@ -81,11 +85,14 @@ def book_holes(instant):
             book(f"p{number}", [str(block) for block in wide], **dates)
 
 
-def holes_with_requests(callers, limit):
-    instant = int(time.time()) + 30
+def book_holes_and_an_expiry(instant):
     book_holes(instant)
     key = add_partner("acme")
-    expired = book("acme", ["192.0.2.0/24"], end=instant + 1)
+    return key, book("acme", ["192.0.2.0/24"], end=instant + 1)
+
+
+def holes_with_requests(instant, made, callers, limit):
+    key, expired = made
 
     def request():
         ask("acme", ["203.0.113.1"], token=key)
@@ -103,16 +110,19 @@ def holes_with_requests(callers, limit):
             return time.time() - instant
 
 
-def holes_with_a_crowd(callers, limit):
-    """Callers use every route that writes, are refused, and read. Only Acme has anything overdue."""
+def book_holes_and_many_grants(instant):
     acme, bolt = add_partner("acme"), add_partner("bolt")
     for address in singles(range(1999)):
         book("acme", [address])
     booked = book("bolt", ["198.51.100.0/24"], start=on_day(30))
-    instant = int(time.time()) + 30
     book_holes(instant)
     book("acme", ["192.0.2.0/24"], end=instant)
+    return acme, bolt, booked
 
+
+def holes_with_a_crowd(instant, made, callers, limit):
+    """Callers use every route that writes, are refused, and read. Only Acme has anything overdue."""
+    acme, bolt, booked = made
     calls = [
         lambda: add_partner(uuid.uuid4().hex),
         lambda: expect(404, "DELETE", "/partners/bolt/keys/unknown"),
@@ -135,15 +145,17 @@ def holes_with_a_crowd(callers, limit):
         return time.time() - instant
 
 
-def compare(renew, callers):
-    with server():
-        alone = renew(0, limit=300)
-    with server():
-        busy = renew(callers, limit=1.5 * alone + 2)
+def compare(set_up, renew, setup_seconds, callers):
+    with server_ready_before(set_up, setup_seconds) as (instant, made):
+        alone = renew(instant, made, 0, limit=300)
+    with server_ready_before(set_up, setup_seconds) as (instant, made):
+        busy = renew(instant, made, callers, limit=1.5 * alone + 2)
     print(f"{renew.__name__}: {alone:.1f} s alone, and {busy:.1f} s with callers")
     assert busy < 1.5 * alone + 2
 
 
-compare(holes_with_requests, callers=1)
-compare(singles_with_reports, callers=1)
-compare(holes_with_a_crowd, callers=300)
+compare(book_holes_and_an_expiry, holes_with_requests, setup_seconds=30, callers=1)
+
+# Approving each of the 700 renewals searches all that's booked, about 150 s in all on four cores.
+compare(book_singles, singles_with_reports, setup_seconds=240, callers=1)
+compare(book_holes_and_many_grants, holes_with_a_crowd, setup_seconds=60, callers=300)

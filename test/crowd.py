@@ -21,18 +21,18 @@ def approve_around_everyone():
     add_partner("acme")
     book("acme", singles(range(1996), "11.0.0.0"))
     version = whole_list()["version"]
-    grant = ask("acme", ["10.0.0.0/8"], on_day(30))
+    grant = ask("acme", ["10.0.0.0/8"], start=on_day(30))
     assert timed(200, "POST", f"{grant}/approve")["status"] == "scheduled"
     assert whole_list()["version"] == version
     expect(200, "POST", f"{grant}/end")
-    expect_clash_on_day_29("POST", ask("acme", ["10.0.0.0/8"], on_day(29)) + "/approve")
+    expect_clash_on_day_29("POST", ask("acme", ["10.0.0.0/8"], start=on_day(29)) + "/approve")
 
 
 def search_by_each_route(partner, blocks):
     """An approval, a rescheduling and a lift each answer by the dates, whatever the blocks are."""
     add_partner(partner)
     book(partner, blocks, start=on_day(30))
-    grant = ask(partner, ["10.0.0.0/8"], on_day(31))
+    grant = ask(partner, ["10.0.0.0/8"], start=on_day(31))
     timed(200, "POST", f"{grant}/approve")
     timed(200, "POST", f"{grant}/reschedule", {"starts_at": date(on_day(30))})
     expect_clash_on_day_29("POST", f"{grant}/reschedule", {"starts_at": date(on_day(29))})
