@@ -1,11 +1,34 @@
 # Partner address allowlist
 
-An HTTP service that grants partners temporary network access to a travel search feed. Partners
-request IPv4 and IPv6 blocks with an end date. Operators approve them, and cut out ranges that have
-changed hands. Both can be booked ahead. Gateways fetch the compiled list or its changes, and report
-traffic, from which the service suggests tighter blocks.
+A travel site opens its search feed only to its partners' network addresses, and this HTTP service
+keeps the list of them. Partners request IPv4 and IPv6 blocks for a limited time, and the site's
+operators approve them. The gateways in front of the feed fetch the compiled list, or its changes
+since any earlier version. They also report traffic, from which the service suggests tighter blocks.
+
+The service makes three promises, and [each is proved](#whats-proved):
+
+1. The list covers exactly the allowed addresses, with the fewest blocks that don't overlap.
+2. One address never belongs to two partners at once.
+3. When a grant expires, the addresses that another live grant covers stay open.
+
+## Terms
+
+- A **block** is a starting address and a prefix length, such as 192.0.2.0/24.
+- A **grant** gives a partner some blocks until an end date. It begins as a pending **request**.
+  Once it's approved it is **live**, or **scheduled** if it was booked for a later start.
+- A **move** is a grant that replaces one of the partner's live grants, as when it changes servers.
+  Both are open for an **overlap** that the partner chooses, and then the old one expires.
+- A **cut** takes a range away from one partner, whatever its grants say, as when the range has been
+  sold. An operator makes it, and its record is an **exclusion**.
+- A **lift** removes an exclusion, which gives the range back.
+- A **handover** passes addresses from one partner to another at one instant, with no gap.
+- A **clash** is when two partners would hold one address at the same moment.
+- A start or an expiry is **overdue** if its date has come, but the service's background job hasn't
+  saved it yet. That usually lasts only a moment, and calls that depend on it wait.
 
 ## Running it
+
+Build the service, and start it with a token for an operator and one for a gateway:
 
     stet build
     export OPERATOR_TOKENS=olga:a-long-random-operator-token
@@ -14,11 +37,9 @@ traffic, from which the service suggests tighter blocks.
 
 Both settings are lists of `name:token` pairs, separated by commas. It listens on `HOST` (127.0.0.1)
 and `PORT` (8080), answers to the names in `HOSTS`, and keeps its data in the folder `DATA` (data).
-All of that is held in memory too, including every version of the list. A list of 230,000 blocks
-needed 160 MB, and with 128 MB the expiry that led to it couldn't be saved.
 
-In another shell, add a partner and give it a key. Then ask for a block as that partner, approve
-it, cut a range out and fetch the list:
+In another Bash shell, add a partner and give it a key. Then ask for a block as that partner,
+approve it, cut a range out and fetch the list:
 
     api() { curl -s "127.0.0.1:8080$2" -H "Authorization: Bearer $1" "${@:3}"; echo; }
     field() { sed -E "s/.*\"$1\":\"([^\"]*)\".*/\1/"; }
@@ -32,29 +53,6 @@ it, cut a range out and fetch the list:
     api $operator /partners/acme/exclusions --json '{"block": "192.0.2.64/26", "reason": "sold"}'
     api $gateway /allowlist
     # {"version":"…","blocks":["192.0.2.0/26","192.0.2.128/25"]}
-
-**Watch for 503s, and not just `/healthz`.** While an expiry or a start can't be saved, as on a full
-disk, gateways get 503 `expiry_overdue`. A gateway that keeps its last list then leaves the expired
-addresses open, and `/healthz` still says 200. After five seconds, a traffic report gets that 503
-too, and so does a read of a grant, an ending or a cut if its partner has something overdue. Nothing
-was saved, so try again.
-
-All that's due at once is saved as one change, so leave memory for the largest. On four cores,
-200,000 blocks that expired together took a second and 135 MB. Handing over 20,000 blocks took 0.8
-s, and 60,000 took 3 s. Much more than that gives gateways 503 until it's saved. Writes wait their
-turn meanwhile, which for a renewal of 360,000 blocks was about 30 s.
-
-## Take care
-
-- Restoring old data brings back the grants that were ended, and the keys that were revoked, since.
-- A clock that's briefly ahead expires and opens grants for good.
-- A booked move closes only the grant that it names, and not a renewal of that grant.
-- Ending or cutting out a move after its start, or putting it off past the old grant's end, can
-  leave the partner with nothing.
-- An outage counts toward a suggestion's 7 days, and a grant with traffic from over 500 scattered
-  subnets can be `already_tight`.
-- One malformed address gets a whole traffic report refused. A gateway that sends an
-  `idempotency-key` gets 100,000 reports a day.
 
 ## Booking ahead
 
@@ -151,85 +149,81 @@ is `/partners/:partner`.
   grant that would be `already_tight` is `too_much_traffic` if any of its open addresses is in such
   a block of several addresses. It may be wider than it needs to be.
 
+## Take care
+
+**Watch for 503s, and not just `/healthz`.** While an expiry or a start can't be saved, as on a full
+disk, gateways get 503 `expiry_overdue`. A gateway that keeps its last list then leaves the expired
+addresses open, and `/healthz` still says 200. After five seconds, a traffic report gets that 503
+too, and so does a read of a grant, an ending or a cut if its partner has something overdue. Nothing
+was saved, so try again.
+
+**Leave enough memory.** All of the data is held there, including every version of the list. A list
+of 230,000 blocks needed 160 MB, and with 128 MB the expiry that led to it couldn't be saved.
+
+All that's due at once is saved as one change, so leave memory for the largest. On four cores,
+200,000 blocks that expired together took a second and 135 MB. Handing over 20,000 blocks took 0.8
+s, and 60,000 took 3 s. Much more than that gives gateways 503 until it's saved. Writes wait their
+turn meanwhile, which for a renewal of 360,000 blocks was about 30 s.
+
+These can catch you out too:
+
+- Restoring old data brings back the grants that were ended, and the keys that were revoked, since.
+- A clock that's briefly ahead expires and opens grants for good.
+- A booked move closes only the grant that it names, and not a renewal of that grant.
+- Ending or cutting out a move after its start, or putting it off past the old grant's end, can
+  leave the partner with nothing.
+- An outage counts toward a suggestion's 7 days, and a grant with traffic from over 500 scattered
+  subnets can be `already_tight`.
+- One malformed address gets a whole traffic report refused. A gateway that sends an
+  `idempotency-key` gets 100,000 reports a day.
+
 ## What's proved
 
-The proofs are about what the service decides. Any change, even an expiry, an ending or a cut, can
-still fail for lack of memory or disk. Reading a request, passing on its values and writing the
-reply are only tested. The store is trusted to work as documented.
+The proofs are about what the service decides, and they trust the store to work as documented. Any
+change can still fail for lack of memory or disk. Here "live" and "started" mean saved as such.
 
-These hold after every change that a route or a job can make, starting from an empty store. "Live"
-and "started" mean saved as such, which a background job does when the date comes.
+These hold after every change that a route or a job can make, starting from an empty store:
 
-- The list covers exactly the addresses that are in a partner's live grant and in none of that
+- **The list** covers exactly the addresses that are in a partner's live grant and in none of that
   partner's started exclusions. So when a grant expires, the addresses of another live grant stay
-  open.
-- Its blocks never overlap, and no list that covers the same addresses is shorter.
-- No address belongs to two partners, or is booked to two for the same moment. Data from before
-  there were bookings starts out that way too.
-- No grant becomes live, and no exclusion starts, before the `starts_at` that it shows, by the
-  server's clock. An exclusion that has started stays started until it's lifted.
-- A gateway with any earlier version is sent exactly the blocks that have joined and left the list
-  since, and the current version. It's never told that its version is unknown, unless a backup was
-  restored. This rests on two things that are checked on every change (below).
-- Traffic that's on record stays there for at least 30 days after it was reported, by the server's
-  clock.
-- No partner is removed. No grant gets other blocks or a later end date, or changes once it's
-  rejected, expired or ended.
-- A grant that has started never goes back to being scheduled. While one stays scheduled, only its
-  start can change, and only from one time that's still to come to another.
-- A grant's end date is brought forward only by ending it, or for a move that replaces it, has
-  started, and wasn't all cut out. That no route closes a grant early in some other way is only
-  tested.
-- A change that gives a live grant an address back restarts its 7 days' wait for a suggestion,
-  unless that would shorten the wait. No other change moves it, except a new start for a grant
-  that's still scheduled.
+  open. Its blocks never overlap, and no list that covers the same addresses is shorter.
+- **No address** belongs to two partners, or is booked to two for the same moment.
+- **A gateway** with any earlier version is sent exactly the blocks that have joined and left the
+  list since, unless a backup was restored. This rests on two checks that run on every change.
+- **Nothing starts early,** by the server's clock, and what has started is never scheduled again.
+- **A grant** never gets other blocks or a later end, and never changes once it's rejected, expired
+  or ended. While it stays scheduled, only its start can change. Its end date is brought forward
+  only by ending it, or by a move from it that has started and wasn't all cut out.
+- **A lift** that gives a live grant an address back restarts its 7 days' wait for a suggestion, and
+  never shortens that wait.
+- **No partner** is removed, and recorded traffic is kept for at least 30 days.
 
 These are proved of the functions that the routes and the job call:
 
-- **Saving.** A grant or an exclusion is saved as given, and no other is touched, except that a lift
-  restarts those 7 days. That an approval keeps the start that was asked for is only tested.
 - **Clashes.** With nothing overdue, an approval or a lift is refused as a clash if, and only if,
-  that partner and another would hold one address at some moment from now on. Ending a grant or
-  cutting out a range is never refused as a clash. The refusal's `from`, `block` and `held_by` are
-  only tested, as are all refusals that this section doesn't name.
+  that partner would have one, now or later. An ending or a cut is never refused as a clash.
 - **Starts and expiries.** The job gives every grant and exclusion the status that its dates call
-  for, all in one change, and otherwise changes only the end dates that moves set. No partner's
-  access keeps a scheduled grant from opening. The list then has no address that wasn't due to be
-  held. It has every one that was, whoever had it before, unless a move of its holder's has just
-  begun. That an unchanged list keeps its version is only tested.
-- **Waits.** The wait before a read of the list succeeds only once all that was due when it began
-  has been saved, so the list then goes by the dates. An approval or a lift always waits like that
-  first. The wait for one partner's addresses does the same for that partner's dates, and its grants
-  are only read once it has been found to have nothing overdue. That the job runs on time, that the
-  other reads do wait, and that reports and other writes come after what was due, are only tested.
-- **Moves.** When a scheduled move starts, however late the job runs, a live old grant ends at the
-  move's start plus the overlap, or at the date that it already had, whichever is sooner. If all of
-  the move was cut out at its start, that date stays. A move is `all_excluded` if, and only if, the
-  old grant is still live and all of the new one is cut out at its start. That an approval refuses
-  such a move, and begins the overlap of one that starts at once, are only tested.
-- **Rescheduling.** It saves the new start, and changes nothing else in any grant or exclusion, nor
-  which addresses are listed. Until that start, the job doesn't open the grant or shorten another
-  for it. With nothing overdue, it's refused if, and only if, one of the four reasons under Routes
-  applies, so whether a partner is refused goes by its own records alone. That a partner's call is
-  never treated as an operator's, which error is sent, and that the version stays, are only tested.
-- **Withdrawals.** A call is counted against the day's limit once at most, and only after its
-  deletion has succeeded and wasn't a repeat. How much it counts for is only tested.
-- **Holders.** A lookup gives the partner that holds an address, and nobody only if none does.
-- **Traffic.** Each reported address is recorded for the partner that holds it, and nothing is
-  recorded for a partner outside what it holds.
-- **Suggestions.** One keeps each address that's in the grant, hasn't been cut out, and is on record
-  as the partner's traffic, so `no_traffic` means that there's none. It has no address that's
-  outside the grant or was cut out. That a `tighter` one fits in a request is checked on every call.
-  How tight it is, that only exclusions can keep it from fitting, and that old traffic does get
-  forgotten, are only tested.
-- **Verdicts.** A grant is `too_early` until exactly 7 days after the latest of its approval, its
-  start and the lifts that gave it an address back. It's never `already_tight` if the limit on
-  traffic has marked a block with any of its open addresses, and never `too_much_traffic` otherwise.
-  That blocks are marked only past 20,000 addresses is only tested.
+  for, in one change, and no partner's access keeps a scheduled grant from opening. The list then
+  has just the addresses that were due to be held, less any that a move has just closed.
+- **Waits.** The wait for the list succeeds only once all that was due when it began has been saved,
+  and an approval or a lift always waits like that first. A partner's grants are shown only after it
+  has been found to have nothing overdue.
+- **Moves.** When a scheduled move starts, a live old grant ends after the overlap or at its own end
+  date, whichever is sooner. If all of the move is cut out at its start, the old date stays.
+- **Rescheduling** saves the new start, and changes nothing else in any grant or exclusion. With
+  nothing overdue, it's refused if, and only if, one of the four reasons under Routes applies.
+- **A withdrawal** counts against the day's limit once at most, and only after it has succeeded.
+- **Holders and traffic.** A lookup gives the partner that holds an address, and nobody only if none
+  does. Each reported address is recorded for its holder, and for no other partner.
+- **A suggestion** keeps each of the grant's open addresses that's on record as the partner's
+  traffic, and has none that's outside the grant or cut out. It's `too_early` until exactly 7 days
+  after the latest of the grant's approval, its start and the lifts that gave it an address back.
+  It's never `already_tight` if the limit on traffic has marked any of the grant's open addresses,
+  and never `too_much_traffic` otherwise.
 
 ## What's checked on every change
 
-A change that fails one of these saves nothing:
+These aren't proved, but a change that fails one saves nothing:
 
 - Only an operator decides on a grant, makes its start earlier, or changes partners, keys and
   exclusions. A partner changes only its own grants, and a grant's status only moves forward. Any
@@ -239,30 +233,36 @@ A change that fails one of these saves nothing:
 
 ## What's only tested
 
-- The whole service against a plain model, with IPv4 and IPv6, grants of several blocks, requests
-  that wait, start dates, rescheduling, clashes, moves, exclusions, traffic, suggestions, restarts,
-  outages, and a clock that's set both ways.
-- That an expired grant is never served, through restarts, clock changes and disk faults, and that
-  an acknowledged approval survives them. That a handover leaves the list and its version alone
-  through those too, and that an acknowledged rescheduling survives them.
-- That no caller puts off the saving of what's due: slow/renewals.py renews 360,000 blocks among 600
-  callers, and slow/handover.py makes calls at a large handover. This rests on how the store queues
-  writes (see src/writes.stet). They take about 15 minutes, so run them by hand, as in
-  `PROGRAM=tmp/main PORT=8090 slow/renewals.py`.
-- That a grant's record shows the status that its dates call for, or gets 503, on a slow or full
-  disk.
-- That the day's limit counts each withdrawn request once, through repeats, races and a full disk.
-- Who may read what, and that a partner can't tell from any reply whether another exists, or has a
-  request, a grant, a booking, an exclusion, a key or traffic. That covers counts, orders, ids,
-  refusals and the wait for what's overdue. It doesn't cover how long a reply takes otherwise, or
-  the `x-request-id` of a 5xx, which counts everyone's requests.
-  A partner whose request is approved does learn that nobody else held those addresses.
-- The quota, against a plain count: a partner within it can always request a move that adds no
-  blocks, and never gets past 2,500.
-- That a partner can't fill the server's memory without an operator's approvals (test/flood.py).
-- Reading and writing blocks as text.
-- Size: test/largest.py builds a list of 58,000 blocks, with partners at their limits, and compares
-  it with Python's. On four cores, fetching it took about 10 ms, and the slowest change about 0.15
-  s. test/bookings.py hands over 20,000 blocks at one instant, while a gateway reads without pause.
-  It also reschedules 500 blocks over 1,500 other grants and 250 exclusions, in about 10 ms.
-  test/crowd.py searches for clashes among 600,000 blocks, which took 0.2 to 0.7 s.
+Everything else is only tested, mostly by running the real server on a simulated network, disk and
+clock. That includes the following:
+
+- **The routes** read each request, pass its values on and write the reply. That covers blocks as
+  text, which error is sent and what it says, telling a partner's call from an operator's, and every
+  refusal that isn't named above.
+- **The whole service** agrees with a plain model, through generated calls, restarts, outages and a
+  clock that's set both ways.
+- **An approval** keeps the start that was asked for, refuses a move that's all cut out, and begins
+  the overlap of one that starts at once. Only an ending or a move closes a grant early.
+- **The version** stays the same for as long as the list does.
+- **The job** runs on time, reads of the list do wait for it, and other writes come after what was
+  due. No caller can put it off, which rests on how the store queues writes (see src/waits.stet).
+- **Through crashes and disk faults,** an expired grant is never served, a handover leaves the list
+  alone, and an acknowledged approval or rescheduling is kept. On a slow or full disk, a grant's
+  record shows the status that its dates call for, or gets 503.
+- **A partner** can't read another's records, or tell from any reply that they exist. The tests
+  cover the wait for what's overdue, but not how long a reply takes otherwise, or the `x-request-id`
+  of a 5xx. A partner whose request is approved does learn that nobody else held those addresses.
+- **The limits** on blocks, withdrawals and traffic count as they should. A partner never gets past
+  2,500 blocks, and can't fill the server's memory without an operator's approvals.
+- **A suggestion** is as tight as NOTES.md says, and old traffic is forgotten. That a `tighter` one
+  fits in a request is also checked on every call.
+- **At full size,** the built server's list of 58,000 blocks matches one that Python works out. On
+  four cores, fetching it took 10 to 50 ms, and the slowest change about 0.2 s. Looking for a clash
+  among 600,000 blocks took 0.2 to 0.7 s.
+
+To run the proofs and the tests, use `stet prove --thorough` and `stet test --thorough --scripts`.
+Those leave out the largest handover and renewals, which take about 20 minutes:
+
+    stet build
+    PROGRAM=tmp/main PORT=8090 slow/handover.py
+    PROGRAM=tmp/main PORT=8090 slow/renewals.py
