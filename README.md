@@ -261,7 +261,7 @@ clock. That includes the following:
   among 600,000 blocks took 0.2 to 0.7 s.
 
 To run the proofs and the tests, use `stet prove --thorough` and `stet test --thorough --scripts`.
-Those leave out the largest handover and renewals, which take about 20 minutes:
+Those leave out the largest handover and renewals, which take about 15 minutes:
 
     stet build
     PROGRAM=tmp/main PORT=8090 slow/handover.py
